@@ -1,0 +1,142 @@
+// Reads dates as loose as "the 1920s" into the years that they could mean.
+import json { Json }
+import ./years { Span, earliest, latest }
+
+// How many years either way "about 1900" reaches.
+const circa_margin = 5
+
+// A date in the words that it was given in, and the years that those were taken to mean.
+pub data Dating { written: Text, span: Span }
+pub Dating is Json
+
+// Returns none for anything that isn't wholly understood, since a guess could misfile a source.
+pub fn parse(written: Str) -> Dating? {
+  Dating { written: written.trim(), span: try read_span(words_of(written)) }
+}
+
+fn words_of(written: Str) -> List<Text> {
+  var text: Text = written.lower_ascii()
+  for apostrophe in ["'", "’"] { text = text.replace(apostrophe, "") }
+  for mark in [".", ",", "[", "]", "(", ")"] { text = text.replace(mark, " ") }
+  for word in ["early", "mid", "late", "pre", "post"] { text = text.replace("{word}-", "{word} ") }
+  for dash in ["-", "–", "—", "/"] { text = text.replace(dash, " to ") }
+  text = text.replace("?", " ?").replace("c1", "c 1").replace("c2", "c 2")
+  text.words().list().filter(word => word is not "the" | "in" | "of").map(word => "{word}")
+}
+
+fn read_span(words: [Text]) -> Span? {
+  match words {
+    ["undated" | "unknown"] | ["n", "d"] => years.all_time
+    ["between", "wars"] => years.between(1918, 1939)
+    ["before" | "pre", ..] => years.between(earliest, (try read_limit(words[1..])).last - 1)
+    ["after" | "post", ..] => years.between((try read_limit(words[1..])).first + 1, latest)
+    ["by" | "until", ..] => years.between(earliest, (try read_period(words[1..])).last)
+    ["between", ..] => read_range(words[1..])
+    else => read_loosely(words)
+  }
+}
+
+// Reads what follows "before" or "after", which is one year, give or take.
+fn read_limit(words: [Text]) -> Span? {
+  _ = try read_year(try words.last())
+  read_loosely(words)
+}
+
+fn read_loosely(words: [Text]) -> Span? {
+  if words is ["c" | "ca" | "circa" | "about" | "around", ..] {
+    return widen(try read_range(words[1..]))
+  }
+
+  if words.last() == "?" { return widen(try read_range(words[..words.size - 1])) }
+  read_range(words)
+}
+
+fn widen(span: Span) -> Span? {
+  years.between(span.first - circa_margin, span.last + circa_margin)
+}
+
+fn read_range(words: [Text]) -> Span? {
+  if read_numeric_day(words) is some(year) { return year }
+  at = words.find_where(word => word is "to" | "or" | "and") else return read_period(words)
+  start = try read_period(words[..at])
+  years.between(start.first, try read_range_end(start.first, words[at + 1..]))
+}
+
+// The end of a range may leave out the digits that it shares with the start, as in 1923–25.
+fn read_range_end(start: Int, words: [Text]) -> Int? {
+  if words is [word] and word.size <= 2 {
+    return start - start % 10.pow(word.size) + try word.to_int()
+  }
+
+  (try read_period(words)).last
+}
+
+// Reads a day such as 1903-04-12 or 12/4/1903. Its separators have become "to" by now.
+fn read_numeric_day(words: [Text]) -> Span? {
+  [first, "to", middle, "to", last] = words else return none
+  if not is_day(middle) { return none }
+  if is_day(last) { read_year(first) } else if is_day(first) { read_year(last) } else { none }
+}
+
+fn read_period(words: [Text]) -> Span? {
+  match words {
+    ["early", ..] => part_of(try read_period(words[1..]), 0, 4)
+    ["mid", ..] => part_of(try read_period(words[1..]), 3, 7)
+    ["late", ..] => part_of(try read_period(words[1..]), 6, 10)
+    ["georgian"] => years.between(1714, 1837)
+    ["victorian"] => years.between(1837, 1901)
+    ["edwardian"] => years.between(1901, 1914)
+    [ordinal, "century"] => read_century(ordinal)
+    [word] => read_decade(word) else read_year(word)
+    else => read_day(words)
+  }
+}
+
+// Returns the part of a span between two of its tenths. The parts overlap, as the words do.
+fn part_of(span: Span, from_tenth: Int, to_tenth: Int) -> Span? {
+  length = span.last - span.first + 1
+  last = span.first + (length * to_tenth).ceil_div(10) - 1
+  years.between(span.first + length * from_tenth / 10, last)
+}
+
+fn read_century(ordinal: Str) -> Span? {
+  start = (Int(try read_ordinal(ordinal)) - 1) * 100
+  years.between(start, start + 99)
+}
+
+fn read_decade(word: Str) -> Span? {
+  start = (try read_year(try word.strip_suffix("s"))).first
+  if start % 10 != 0 { return none }
+
+  // People say "the 1800s" of a century, but "the 1900s" of the decade before the 1910s.
+  is_century = start % 100 == 0 and start < 1900
+  years.between(start, start + (if is_century { 99 } else { 9 }))
+}
+
+// Reads a date such as "12 March 1903" or "summer 1911", of which only the year counts.
+fn read_day(words: [Text]) -> Span? {
+  year = try read_year(try words.last())
+  is_understood = words[..words.size - 1].all(word => is_day(word) or is_time_of_year(word))
+  if is_understood { year } else { none }
+}
+
+fn read_year(word: Str) -> Span? {
+  year = try word.to_int()
+  years.between(year, year)
+}
+
+fn read_ordinal(word: Str) -> u8? {
+  digits = ["st", "nd", "rd", "th"].filter_map(ending => word.strip_suffix(ending))
+  u8.of(try (digits.first() else word).to_int())
+}
+
+fn is_day(word: Str) -> Bool { read_ordinal(word) is some(1..=31) }
+
+const times_of_year: List<Text> = [
+  "january", "february", "march", "april", "may", "june", "july", "august", "september", "october",
+  "november", "december", "spring", "summer", "autumn", "winter", "easter", "christmas",
+]
+
+fn is_time_of_year(word: Str) -> Bool {
+  word.size >= 3 and times_of_year.any(name => name.starts_with(word))
+}
