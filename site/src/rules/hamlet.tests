@@ -1,0 +1,53 @@
+// A town that's small enough to work out by hand, for the other tests to share.
+//
+//   High Street, which was Corn Street until 1872, is renumbered in 1903:
+//     the bakery (1850) goes from 2 to 3, and the Bell (1800) from 3 to 5.
+//     The forge (1820) stays 4 until it's pulled down in 1924. The cinema (1926) is 4 after it.
+//   Station Road becomes Old Station Road in 1926, when Gallows Lane takes its name.
+//     Each has a number 1: the hotel (1862) and the villa (the 1880s).
+import ./dating { Dating }
+import ./town { Building, BuildingId, Renaming, Renumbering, RenumberingId, Street, StreetId, Town }
+
+pub const high_street = StreetId(1)
+pub const old_station_road = StreetId(2)
+pub const station_road = StreetId(3)
+pub const bakery = BuildingId(4)
+pub const bell = BuildingId(5)
+pub const forge = BuildingId(6)
+pub const cinema = BuildingId(7)
+pub const hotel = BuildingId(8)
+pub const villa = BuildingId(9)
+pub const odds_and_evens = RenumberingId(10)
+
+pub fn date(written: Str) -> Dating {
+  dating.parse(written) else panic("a test's date is unreadable")
+}
+
+pub fn house(street: StreetId, first_number: Str, built: Str, name: Str) -> Building {
+  Building { street, first_number, built: date(built), name }
+}
+
+fn renamed(first_name: Str, name: Str, year: Str) -> Street {
+  Street { first_name, renamings: [Renaming { name, date: date(year) }] }
+}
+
+pub fn renumbered_in(written: Str) -> Renumbering {
+  numbers = Map.of_pairs<BuildingId, Text>([(bakery, "3"), (bell, "5")])
+  Renumbering { street: high_street, date: date(written), numbers }
+}
+
+pub fn records() -> Town {
+  var made = Town {}
+  made.streets[high_street] = renamed("Corn Street", "High Street", "1872")
+  made.streets[old_station_road] = renamed("Station Road", "Old Station Road", "1926")
+  made.streets[station_road] = renamed("Gallows Lane", "Station Road", "1926")
+  made.buildings[bakery] = house(high_street, "2", "1850", "Bakery")
+  made.buildings[bell] = house(high_street, "3", "1800", "Bell")
+  made.buildings[forge] = house(high_street, "4", "1820", "Forge")
+  made.buildings[forge].demolished = date("1924")
+  made.buildings[cinema] = house(high_street, "4", "1926", "Cinema")
+  made.buildings[hotel] = house(old_station_road, "1", "1862", "Hotel")
+  made.buildings[villa] = house(station_road, "1", "the 1880s", "Villa")
+  made.renumberings[odds_and_evens] = renumbered_in("1903")
+  made
+}

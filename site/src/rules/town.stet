@@ -1,0 +1,67 @@
+// The librarian's records of the town itself: its streets, its buildings and its renumberings.
+import json { Json }
+import ./dating { Dating }
+import ./succession { Label }
+import ./years { Span, latest }
+
+pub type StreetId = distinct Int
+pub type BuildingId = distinct Int
+pub type RenumberingId = distinct Int
+
+pub data Renaming { name: Text, date: Dating }
+
+pub data Street { first_name: Text, renamings: List<Renaming> = [] }
+
+// `name` and `first_number` are empty for a building that had none.
+pub data Building {
+  street: StreetId,
+  first_number: Text,
+  built: Dating,
+  demolished: Dating? = none,
+  name: Text = "",
+  note: Text = "",
+}
+
+// `numbers` has the number that each building was given. One that's left out kept what it had.
+// Naming the buildings, and not their old numbers, lets one renumbering be corrected without
+// upsetting those that came after it.
+pub data Renumbering {
+  street: StreetId,
+  date: Dating,
+  numbers: Map<BuildingId, Text>,
+  note: Text = "",
+}
+
+pub data Town {
+  streets: Map<StreetId, Street> = Map(),
+  buildings: Map<BuildingId, Building> = Map(),
+  renumberings: Map<RenumberingId, Renumbering> = Map(),
+}
+
+pub Town is Json
+
+pub fn Street.names(self) -> List<Label> {
+  later = @renamings.map(renaming => Label { text: renaming.name, given: renaming.date.span })
+  [succession.original(@first_name)] + later
+}
+
+pub fn Town.numbers_of(self, id: BuildingId, building: Building) -> List<Label> {
+  var numbers: List<Label> = [succession.original(building.first_number)]
+  for _, renumbering in @renumberings {
+    number = renumbering.numbers.get(id) else continue
+    numbers.push(Label { text: number, given: renumbering.date.span })
+  }
+
+  numbers
+}
+
+// The years in which it could have been standing.
+pub fn Building.life(self) -> Span? {
+  (first, last) = (@built.span.first, @demolished?.span.last else latest)
+  if first <= last { Span { first, last } } else { none }
+}
+
+// Whether it was standing from the start of a span to its end, however the loose dates fell.
+pub fn Building.stood_throughout(self, span: Span) -> Bool {
+  @built.span.last < span.first and not (@demolished is some(end) and end.span.first <= span.last)
+}
