@@ -1,0 +1,52 @@
+// Finds the buildings that an address could have meant in a span of years.
+import ./address { Address }
+import ./gazetteer { Gazetteer, Keys, Listing }
+import ./town { BuildingId }
+import ./years { Span }
+
+pub fn gives_number(address: Address, keys: Keys) -> Bool {
+  address.names.has(keys.street) and address.numbers.has(keys.number)
+}
+
+// A house's name counts beside its own street's, or at the end, where no street's follows it.
+pub fn gives_house_name(address: Address, keys: Keys) -> Bool {
+  address.names.has(keys.house)
+    and (address.names.has(keys.street) or address.names.last() == keys.house)
+}
+
+// Whether the address picks out no house, and so could mean any on its street.
+pub fn is_street_only(places: Gazetteer, address: Address) -> Bool {
+  address.numbers.is_empty() and not places.listings.any(it => gives_house_name(address, it.keys))
+}
+
+pub fn fits(address: Address, keys: Keys, street_only: Bool) -> Bool {
+  gives_number(address, keys)
+    or gives_house_name(address, keys)
+    or (street_only and address.names.has(keys.street))
+}
+
+// Returns the listings that fit the address at some time in the span.
+pub fn matches(places: Gazetteer, address: Address, span: Span) -> List<Listing> {
+  street_only = is_street_only(places, address)
+  places.listings.filter(it => it.years.overlaps(span) and fits(address, it.keys, street_only))
+}
+
+pub spec fn could_mean(places: Gazetteer, address: Address, span: Span, id: BuildingId) -> Bool {
+  any listing in places.listings {
+    listing.building == id
+      and listing.years.overlaps(span)
+      and fits(address, listing.keys, is_street_only(places, address))
+  }
+}
+
+// Returns each building that the address could have meant, once.
+pub fn candidates(places: Gazetteer, address: Address, span: Span) -> List<BuildingId> {
+  claim every id: BuildingId { result.has(id) == could_mean(places, address, span, id) }
+
+  var found = List<BuildingId>()
+  for listing in matches(places, address, span) {
+    if not found.has(listing.building) { found.push(listing.building) }
+  }
+
+  found
+}

@@ -1,0 +1,70 @@
+import ./hamlet { bakery, bell, cinema, date, forge, hotel, villa }
+import ./town { Renumbering, RenumberingId, Street, StreetId, Town }
+
+fn meant(written: Str, when: Str) -> List<BuildingId> {
+  candidates(Gazetteer(hamlet.records()), address.parse(written), date(when).span)
+}
+
+test "one address means different buildings on each side of a renumbering" {
+  expect meant("3 High Street", "1902") == [bell]
+  expect meant("3 High Street", "1904") == [bakery]
+}
+
+test "a date that straddles a renumbering means both" {
+  expect meant("3 High St.", each("1903", "the 1900s", "c. 1900", "undated")) == [bakery, bell]
+}
+
+test "a street's name can pass to another street" {
+  expect meant("1 Station Road", "1910") == [hotel]
+  expect meant("1 Station Road", "1930") == [villa]
+  expect meant("1 Station Road", "the 1920s") == [hotel, villa]
+  expect meant("1 Old Station Road", "1930") == [hotel]
+  expect meant("1 Gallows Lane", "1930") == []
+}
+
+test "the name and the number have to have been in use together" {
+  expect meant("5 Corn Street", "undated") == []
+}
+
+test "a building isn't meant before it's built, or after it's gone" {
+  expect meant("4 High Street", "1924") == [forge]
+  expect meant("4 High Street", "1925") == []
+  expect meant("4 High Street", "1926") == [cinema]
+  expect meant("The Cinema", "1925") == []
+}
+
+test "a house is found by its name, but not on another street" {
+  expect meant(each("The Bell", "Mr Pike, The Bell, High St"), "1900") == [bell]
+  expect meant("The Bell, Pig Lane", "1900") == []
+}
+
+test "a street alone means whatever stood on it, and each building only once" {
+  expect meant("High Street", "1900-1910") == [bakery, bell, forge]
+  expect meant("", "undated") == []
+}
+
+type Decade = Int where 0 <= it <= 5
+type Door = Int where 1 <= it <= 3
+data Guess { truth: Decade, too_early: Decade, too_late: Decade, door: Door }
+
+// The model picks the year in which each change really came, and replays them in order.
+test "the real history is always among the candidates" (guesses: List<Guess>, asked: Decade) {
+  var records = Town {}, true_door = 1
+  records.streets[StreetId(1)] = Street { first_name: "Mill Lane" }
+  records.buildings[bakery] = hamlet.house(StreetId(1), "1", "1800", "")
+  for at, guess in guesses {
+    year = 1900 + guess.truth
+    records.renumberings[RenumberingId(at)] = Renumbering {
+      street: StreetId(1),
+      date: date("{year - guess.too_early} to {year + guess.too_late}"),
+      numbers: Map.of_pairs<BuildingId, Text>([(bakery, "{guess.door}")]),
+    }
+  }
+
+  for guess in guesses.sorted_by(it => it.truth) {
+    if guess.truth <= asked { true_door = guess.door }
+  }
+
+  written = address.parse("{true_door} Mill Lane")
+  expect candidates(Gazetteer(records), written, years.only(1900 + asked)) == [bakery]
+}
