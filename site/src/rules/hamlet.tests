@@ -6,6 +6,7 @@
 //   Station Road becomes Old Station Road in 1926, when Gallows Lane takes its name.
 //     Each has a number 1: the hotel (1862) and the villa (the 1880s).
 import ./dating { Dating }
+import ./source { Details, Source }
 import ./town { Building, BuildingId, Renaming, Renumbering, RenumberingId, Street, StreetId, Town }
 
 pub const high_street = StreetId(1)
@@ -25,6 +26,10 @@ pub fn date(written: Str) -> Dating {
 
 pub fn house(street: StreetId, first_number: Str, built: Str, name: Str) -> Building {
   Building { street, first_number, built: date(built), name }
+}
+
+pub fn photo(address: Str, when: Str, title: Str = "A photograph") -> Source {
+  Source { address, details: Details { kind: :photograph, title, date: date(when) } }
 }
 
 fn renamed(first_name: Str, name: Str, year: Str) -> Street {

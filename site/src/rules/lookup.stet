@@ -43,8 +43,12 @@ pub spec fn could_mean(places: Gazetteer, address: Address, span: Span, id: Buil
 pub fn candidates(places: Gazetteer, address: Address, span: Span) -> List<BuildingId> {
   claim every id: BuildingId { result.has(id) == could_mean(places, address, span, id) }
 
+  fitting = matches(places, address, span)
   var found = List<BuildingId>()
-  for listing in matches(places, address, span) {
+  for at, listing in fitting {
+    invariant every done in 0..at { found.has(fitting[done].building) }
+    invariant every id in found { could_mean(places, address, span, id) }
+
     if not found.has(listing.building) { found.push(listing.building) }
   }
 

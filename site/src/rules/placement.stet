@@ -1,0 +1,79 @@
+// Decides which buildings a source is listed under, and how surely.
+import ./gazetteer { Gazetteer }
+import ./lookup
+import ./source { Source }
+import ./town { BuildingId, Town }
+import ./years { Span }
+
+pub table Status | label: Str {
+  certain        | "Certain"
+  decided        | "Decided"
+  possible       | "Possible"
+  unplaced       | "Unplaced"
+}
+
+// Why a decision needs another look, after the records have changed under it.
+pub type Doubt =
+  | set_aside       // Its building wasn't yet built, or has left the records, so it doesn't count.
+  | no_longer_fits  // It still counts, but the address has stopped leading to its building.
+
+pub data Placement { status: Status, buildings: List<BuildingId>, doubt: Doubt? = none }
+
+// Whether the building could have been built by the end of the span.
+pub fn could_be_built(records: Town, id: BuildingId, span: Span) -> Bool {
+  records.buildings.get(id) is some(building) and building.built.span.first <= span.last
+}
+
+pub fn place(places: Gazetteer, source: Source) -> Placement {
+  spec dated = source.details.date.span
+
+  // Nothing is attached to a building that wasn't yet built, even by a decision.
+  claim every id in result.buildings {
+    places.town.buildings.get(id) is some(building) and building.built.span.first <= dated.last
+  }
+
+  // Until someone decides, a source is under every building that it could mean, and no other.
+  claim if source.decision is none {
+    result.status != :decided and every id: BuildingId {
+      result.buildings.has(id) == lookup.could_mean(places, source.reading(), dated, id)
+    }
+  }
+
+  // It's only called certain under one building, which was surely built before the source's date.
+  claim if result.status == :certain {
+    result.buildings.size == 1
+      and places.town.buildings.get(result.buildings[0]) is some(building)
+      and building.built.span.last < dated.first
+  }
+
+  // A decision holds for as long as its building could have been there.
+  claim if source.decision is some(chosen) and could_be_built(places.town, chosen.building, dated) {
+    result.status == :decided and result.buildings == [chosen.building]
+  }
+
+  found = place_by_address(places, source)
+  decision = source.decision else return found
+  if not could_be_built(places.town, decision.building, source.details.date.span) {
+    return Placement { ..found, doubt: :set_aside }
+  }
+
+  has_drifted = decision.fitted and not found.buildings.has(decision.building)
+  doubt: Doubt? = if has_drifted { :no_longer_fits } else { none }
+  Placement { status: :decided, buildings: [decision.building], doubt }
+}
+
+fn place_by_address(places: Gazetteer, source: Source) -> Placement {
+  (address, span) = (source.reading(), source.details.date.span)
+  buildings = lookup.candidates(places, address, span)
+  is_certain = buildings is [only]
+    and places.town.buildings.get(only) is some(building)
+    and building.stood_throughout(span)
+    and not lookup.is_street_only(places, address)
+
+  if is_certain { return Placement { status: :certain, buildings } }
+  Placement { status: if buildings.is_empty() { :unplaced } else { :possible }, buildings }
+}
+
+pub fn Placement.is_settled(self) -> Bool { @status is :certain | :decided }
+
+pub fn Placement.needs_decision(self) -> Bool { not @is_settled() or @doubt is not none }

@@ -1,0 +1,55 @@
+import ./hamlet { bakery, bell, cinema, photo, villa }
+import ./source { Decision }
+
+fn placed(source: Source) -> Placement { place(Gazetteer(hamlet.records()), source) }
+
+fn decided(take source: Source, building: BuildingId, fitted: Bool) -> Source {
+  Source { ..source, decision: Decision { building, reason: "", fitted } }
+}
+
+test "one building that stood throughout is certain" {
+  expect placed(photo("3 High St", "1890s")) == Placement { status: :certain, buildings: [bell] }
+}
+
+test "a source that straddles a renumbering is possible under both, until it's decided" {
+  source = photo("3 High St", "1900s")
+  expect placed(source) == Placement { status: :possible, buildings: [bakery, bell] }
+  expect placed(decided(source, bell, true)) == Placement { status: :decided, buildings: [bell] }
+}
+
+test "a building that may not have been built yet is only possible" {
+  expect placed(photo("1 Gallows Lane", "1879")) == Placement { status: :unplaced, buildings: [] }
+  expect placed(photo("1 Gallows Lane", each("1880", "1889")))
+    == Placement { status: :possible, buildings: [villa] }
+  expect placed(photo("1 Gallows Lane", "1890")).status == :certain
+}
+
+test "a building that may have gone is only possible" {
+  expect placed(photo("The Forge", "1923")).status == :certain
+  expect placed(photo("The Forge", "1923-24")).status == :possible
+}
+
+test "a street alone is never certain, even if only one building is recorded there" {
+  expect placed(photo("Gallows Lane", "1900"))
+    == Placement { status: :possible, buildings: [villa] }
+}
+
+test "the librarian's reading is looked up in place of a garbled address" {
+  var source = photo("3 Hihg St", "1890")
+  expect placed(source).status == :unplaced
+  source.details.read_as = "3 High Street"
+  expect placed(source).buildings == [bell]
+}
+
+test "a decision for a building that wasn't yet built, or isn't recorded, is set aside" {
+  source = decided(photo("3 High St", "1900s"), each(cinema, BuildingId(99)), false)
+  expect placed(source)
+    == Placement { status: :possible, buildings: [bakery, bell], doubt: :set_aside }
+}
+
+test "a decision is doubted only if the address used to support it" {
+  source = photo("3 High St", "1890")
+  expect placed(decided(source, bakery, true)).doubt == :no_longer_fits
+  expect placed(decided(source, bakery, true)).needs_decision()
+  expect not placed(decided(source, bakery, false)).needs_decision()
+}

@@ -1,0 +1,37 @@
+// A photograph, a directory entry or another document that gives an address.
+import json { Json }
+import ./address { Address }
+import ./dating { Dating }
+import ./town { BuildingId }
+
+pub type SourceId = distinct Int
+
+pub table Kind | label: Str {
+  photograph   | "Photograph"
+  directory    | "Directory entry"
+  newspaper    | "Newspaper"
+  letter       | "Letter"
+  deed         | "Deed or bill"
+}
+
+// All that can be revised about a source. If the address is misspelled or garbled, `read_as` has
+// the librarian's reading of it, which is looked up in its place.
+pub data Details {
+  kind: Kind,
+  title: Text,
+  date: Dating,
+  read_as: Text = "",
+  shelf_mark: Text = "",
+  note: Text = "",
+}
+
+// Someone's choice of building. `fitted` is whether the address led there when they chose it.
+pub data Decision { building: BuildingId, reason: Text, fitted: Bool }
+
+// `address` is exactly as the source wrote it, down to its spaces.
+pub data Source { address: Text, details: Details, decision: Decision? = none }
+pub Source is Json
+
+pub fn Source.reading(self) -> Address {
+  address.parse(if @details.read_as.is_blank() { @address } else { @details.read_as })
+}
