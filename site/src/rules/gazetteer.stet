@@ -18,6 +18,22 @@ pub type Gazetteer { pub readonly town: Town, pub readonly listings: List<Listin
   claim every listing in @listings {
     @town.buildings.get(listing.building) is some(building) and is_within_life(listing, building)
   }
+  // And no address that a building could have had is left out.
+  claim every id, _ in @town.buildings { has_every_address(@listings, @town, id) }
+
+pub spec fn has_every_address(listings: [Listing], records: Town, id: BuildingId) -> Bool {
+  building = records.buildings.get(id) else return true
+  street = records.streets.get(building.street) else return true
+  names = street.names()
+  numbers = records.numbers_of(id, building)
+  every name in names {
+    every number in numbers {
+      if years_with(building, name.tenure(names), number.tenure(numbers)) is some(span) {
+        listings.has(listing_for(id, building, name, number, span))
+      }
+    }
+  }
+}
 
 pub spec fn is_within_life(listing: Listing, building: Building) -> Bool {
   building.built.span.first <= listing.years.first
@@ -36,17 +52,29 @@ pub fn listings_of(records: Town, id: BuildingId) -> List<Listing> {
       and is_within_life(listing, found)
   }
 
+  claim has_every_address(result, records, id)
+
   building = records.buildings.get(id) else return []
   names = (records.streets.get(building.street) else return []).names()
   numbers = records.numbers_of(id, building)
   names.flat_map(name => numbers.filter_map(number => {
-    both = try name.tenure(names).shared_with(number.tenure(numbers))
-    Listing {
-      building: id,
-      number: number.text,
-      street: name.text,
-      years: try both.shared_with(try building.life()),
-      keys: keys_of(building.name, number.text, name.text),
-    }
+    span = try years_with(building, name.tenure(names), number.tenure(numbers))
+    listing_for(id, building, name, number, span)
   }))
+}
+
+// The years in which a building could have stood with both a street's name and a number.
+pub fn years_with(building: Building, name_in_use: Span, number_in_use: Span) -> Span? {
+  (try name_in_use.shared_with(number_in_use)).shared_with(try building.life())
+}
+
+pub fn listing_for(
+  id: BuildingId,
+  building: Building,
+  name: Label,
+  number: Label,
+  span: Span,
+) -> Listing {
+  keys = keys_of(building.name, number.text, name.text)
+  Listing { building: id, number: number.text, street: name.text, years: span, keys }
 }

@@ -1,0 +1,62 @@
+// The harm that the index must never do is to lose a source from the building that it's really
+// about. This states that from the side of what really happened, and not of how it's looked up.
+import ./gazetteer { Gazetteer }
+import ./lookup
+import ./placement
+import ./source { Source }
+import ./succession { was_in_use }
+import ./town { BuildingId }
+import ./years { Year }
+import ./address
+
+// What really happened, which the records give only loosely. The source was made in `year`, about
+// `building`. The street's names and the building's numbers were given in `named_in` and
+// `numbered_in`, and the source used the ones at the positions `name` and `number`.
+pub data Truth {
+  building: BuildingId,
+  year: Year,
+  named_in: List<Year>,
+  numbered_in: List<Year>,
+  name: Int,
+  number: Int,
+}
+
+pub proof fn the_true_building_is_listed(places: Gazetteer, source: Source, truth: Truth) {
+  require places.town.buildings.has(truth.building)
+
+  spec building = places.town.buildings[truth.building]
+
+  require places.town.streets.has(building.street)
+
+  spec names = places.town.streets[building.street].names()
+  spec numbers = places.town.numbers_of(truth.building, building)
+
+  require source.decision is none and source.details.date.span.has(truth.year)
+  require building.built.span.first <= truth.year
+  require if building.demolished is some(end) { truth.year <= end.span.last }
+  require was_in_use(names, truth.named_in, truth.name, truth.year)
+  require was_in_use(numbers, truth.numbered_in, truth.number, truth.year)
+  require source.reading().names.has(address.key_of(names[truth.name].text))
+  require source.reading().numbers.has(address.key_of(numbers[truth.number].text))
+
+  // This only rules out running out of memory.
+  require gazetteer.keys_of(
+    building.name,
+    numbers[truth.number].text,
+    names[truth.name].text,
+  ) returns _
+
+  claim placement.place(places, source).buildings.has(truth.building)
+
+  (name, number) = (names[truth.name], numbers[truth.number])
+  succession.tenure_covers_the_truth(names, truth.named_in, truth.name, truth.year)
+  succession.tenure_covers_the_truth(numbers, truth.numbered_in, truth.number, truth.year)
+  prove gazetteer.has_every_address(places.listings, places.town, truth.building)
+  found = gazetteer.years_with(building, name.tenure(names), number.tenure(numbers))
+  prove found is some(shared) and shared.has(truth.year)
+  if found is some(span) {
+    prove places.listings.has(gazetteer.listing_for(truth.building, building, name, number, span))
+  }
+
+  prove lookup.could_mean(places, source.reading(), source.details.date.span, truth.building)
+}
