@@ -5,8 +5,9 @@
 //     The forge (1820) stays 4 until it's pulled down in 1924. The cinema (1926) is 4 after it.
 //   Station Road becomes Old Station Road in 1926, when Gallows Lane takes its name.
 //     Each has a number 1: the hotel (1862) and the villa (the 1880s).
+import ./archive { Archive }
 import ./dating { Dating }
-import ./source { Details, Source }
+import ./source { Details, Source, SourceId }
 import ./town { Building, BuildingId, Renaming, Renumbering, RenumberingId, Street, StreetId, Town }
 
 pub const high_street = StreetId(1)
@@ -19,6 +20,11 @@ pub const cinema = BuildingId(7)
 pub const hotel = BuildingId(8)
 pub const villa = BuildingId(9)
 pub const odds_and_evens = RenumberingId(10)
+pub const dray = SourceId(11)
+pub const bunting = SourceId(12)
+pub const snow = SourceId(13)
+pub const loaves = SourceId(14)
+pub const rubble = SourceId(15)
 
 pub fn date(written: Str) -> Dating {
   dating.parse(written) else panic("a test's date is unreadable")
@@ -54,5 +60,25 @@ pub fn records() -> Town {
   made.buildings[hotel] = house(old_station_road, "1", "1862", "Hotel")
   made.buildings[villa] = house(station_road, "1", "the 1880s", "Villa")
   made.renumberings[odds_and_evens] = renumbered_in("1903")
+  made
+}
+
+// The same town, with five photographs.
+pub fn filed() -> Archive {
+  var made = Archive()
+  for _, street in records().streets { made.apply(:save_street(none, street)) }
+  for _, building in records().buildings { made.apply(:save_building(none, building)) }
+  made.apply(:save_renumbering(none, renumbered_in("1903")))
+  photos = [
+    photo("3 High St.", "1895", title: "Dray"),
+    photo("No. 3,  HIGH-street ", "the 1900s", title: "Bunting"),
+    photo("3 High Street", "1905", title: "Snow"),
+    photo("3 High Street", "1930", title: "Loaves"),
+    photo("4 High Street", "1925", title: "Rubble"),
+  ]
+  for each_photo in photos {
+    made.apply(:add_source(each_photo.address, each_photo.details))
+  }
+
   made
 }

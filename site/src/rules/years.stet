@@ -34,6 +34,12 @@ pub fn Span.shared_with(self, other: Span) -> Span? {
   Span { first: max(@first, other.first), last: min(@last, other.last) }
 }
 
+// One year to stand for the span, in a sorted list or on the map.
+pub fn Span.middle(self) -> Year {
+  if @first <= earliest { return @last }
+  if @last == latest { @first } else { (@first + @last) / 2 }
+}
+
 pub fn Span.words(self) -> Text {
   match (@first <= earliest, @last == latest) {
     (true, true) => "any year"

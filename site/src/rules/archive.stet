@@ -1,0 +1,129 @@
+// Everything that the history room keeps, and the only ways in which it can change.
+import json { Json }
+import ./placement
+import ./source { Decision, Details, Source, SourceId }
+import ./town { Building, BuildingId, Renumbering, RenumberingId, Street, StreetId, Town }
+
+// Records of every kind take their ids from `next_id`, so a removed one's is never used again.
+pub type Archive {
+  pub readonly town: Town,
+  pub readonly sources: Map<SourceId, Source>,
+  pub readonly next_id: Int,
+}
+  claim every id, _ in @sources { Int(id) < @next_id }
+  claim every id, _ in @town.streets { Int(id) < @next_id }
+  claim every id, _ in @town.buildings { Int(id) < @next_id }
+  claim every id, _ in @town.renumberings { Int(id) < @next_id }
+  claim every _, building in @town.buildings { @town.streets.has(building.street) }
+
+pub Archive is Json
+
+// A `save` with no id adds a record. Only `add_source` has an address, so none can be rewritten.
+pub type Change =
+  | add_source(address: Text, details: Details)
+  | revise_source(SourceId, Details)
+  | remove_source(SourceId)
+  | decide(SourceId, Decision)
+  | reopen(SourceId)
+  | save_street(StreetId?, Street)
+  | remove_street(StreetId)
+  | save_building(BuildingId?, Building)
+  | remove_building(BuildingId)
+  | save_renumbering(RenumberingId?, Renumbering)
+  | remove_renumbering(RenumberingId)
+
+pub table Refusal | message: Str {
+  missing         | "That record is no longer in the index."
+  not_yet_built   | "That building wasn't yet built at the date of this source."
+  street_in_use   | "A street can't be removed while it has buildings."
+}
+
+pub fn Archive.new() -> Archive { Archive { town: Town {}, sources: Map(), next_id: 1 } }
+
+pub fn Archive.apply(edit self, change: Change) {
+  // An address is stored exactly as it's given, and stays so until its source is removed.
+  claim if change is :add_source(address, _) {
+    succeeds and @sources.get(SourceId(old @next_id))?.address == address
+  }
+
+  claim every id, before in old @sources {
+    change == :remove_source(id) or @sources.get(id)?.address == before.address
+  }
+
+  // A decision is made or withdrawn only by someone who means to, and never by a correction.
+  claim every id, after in @sources {
+    after.decision == (old @sources).get(id)?.decision
+      or change == :reopen(id)
+      or (change is :decide(decided, _) and decided == id)
+  }
+
+  claim if fails { identical(self, old self) }
+
+  match change {
+    :add_source(address, details) => {
+      id = SourceId(@take_id())
+      @sources[id] = Source { address, details }
+    }
+    :revise_source(id, details) => {
+      if not @sources.has(id) { fail Refusal.missing }
+      @sources[id].details = details
+    }
+    :remove_source(id) => @sources.retain((other, _) => other != id)
+    :decide(id, decision) => @decide(id, decision)
+    :reopen(id) => if edit @sources.get(id) is some(found) { found.decision = none }
+    :save_street(id, street) => @save_street(id, street)
+    :remove_street(id) => @remove_street(id)
+    :save_building(id, building) => @save_building(id, building)
+    :remove_building(id) => @remove_building(id)
+    :save_renumbering(id, renumbering) => @save_renumbering(id, renumbering)
+    :remove_renumbering(id) => @town.renumberings.retain((other, _) => other != id)
+  }
+}
+
+fn Archive.take_id(edit self) -> Int {
+  @next_id += 1
+  @next_id - 1
+}
+
+fn Archive.decide(edit self, id: SourceId, decision: Decision) {
+  span = (@sources.get(id) else fail Refusal.missing).details.date.span
+  if not @town.buildings.has(decision.building) { fail Refusal.missing }
+  if not placement.could_be_built(@town, decision.building, span) { fail Refusal.not_yet_built }
+  @sources[id].decision = decision
+}
+
+fn Archive.save_street(edit self, existing: StreetId?, street: Street) {
+  if existing is some(known) and not @town.streets.has(known) { fail Refusal.missing }
+  id = existing else StreetId(@take_id())
+  @town.streets[id] = street
+}
+
+fn Archive.remove_street(edit self, id: StreetId) {
+  if @town.buildings.any((_, building) => building.street == id) { fail Refusal.street_in_use }
+  @town.streets.retain((other, _) => other != id)
+  @town.renumberings.retain((_, renumbering) => renumbering.street != id)
+}
+
+fn Archive.save_building(edit self, existing: BuildingId?, building: Building) {
+  if existing is some(known) and not @town.buildings.has(known) { fail Refusal.missing }
+  if not @town.streets.has(building.street) { fail Refusal.missing }
+  id = existing else BuildingId(@take_id())
+  @town.buildings[id] = building
+}
+
+// A decision for the building is kept, and shows as set aside, so that someone sees to it.
+fn Archive.remove_building(edit self, id: BuildingId) {
+  @town.buildings.retain((other, _) => other != id)
+  forget_building(edit @town.renumberings, id)
+}
+
+fn forget_building(edit renumberings: Map<RenumberingId, Renumbering>, id: BuildingId) {
+  for _, edit renumbering in renumberings { renumbering.numbers.retain((other, _) => other != id) }
+}
+
+fn Archive.save_renumbering(edit self, existing: RenumberingId?, renumbering: Renumbering) {
+  if existing is some(known) and not @town.renumberings.has(known) { fail Refusal.missing }
+  if not @town.streets.has(renumbering.street) { fail Refusal.missing }
+  id = existing else RenumberingId(@take_id())
+  @town.renumberings[id] = renumbering
+}

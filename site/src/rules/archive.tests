@@ -1,0 +1,42 @@
+import ./hamlet { bakery, bell, bunting, cinema, dray, high_street, odds_and_evens }
+
+fn choice(building: BuildingId) -> Decision { Decision { building, reason: "", fitted: true } }
+
+test "any address survives saving and reading back" (written: Text) {
+  var records = hamlet.filed()
+  id = SourceId(records.next_id)
+  records.apply(:add_source(written, hamlet.photo("", "1900").details))
+  read_back = json.decode<Archive>(json.encode(records))
+  expect read_back == records and read_back.sources[id].address == written
+}
+
+test "a source can't be given to a building that wasn't yet built" {
+  var records = hamlet.filed()
+  expect records.apply(:decide(dray, choice(cinema))) fails Refusal.not_yet_built
+  records.apply(:decide(dray, choice(bakery)))
+  expect records.sources[dray].decision == choice(bakery)
+  records.apply(:reopen(dray))
+  expect records == hamlet.filed()
+}
+
+test "a street is kept while it has buildings" {
+  var records = hamlet.filed()
+  expect records.apply(:remove_street(high_street)) fails Refusal.street_in_use
+  for id in [bakery, bell, hamlet.forge, cinema] { records.apply(:remove_building(id)) }
+  records.apply(:remove_street(high_street))
+  expect records.town.streets.size == 2 and records.town.renumberings.is_empty()
+}
+
+test "a removed building leaves its renumberings, and can't be edited back" {
+  var records = hamlet.filed()
+  records.apply(:remove_building(bell))
+  expect records.town.renumberings[odds_and_evens].numbers.keys() == [bakery]
+  stale = hamlet.records().buildings[bell]
+  expect records.apply(:save_building(bell, stale)) fails Refusal.missing
+  expect records.apply(:decide(bunting, choice(bell))) fails Refusal.missing
+}
+
+test "a file whose next id would overwrite a source is refused" {
+  damaged = json.encode(hamlet.filed()).replace(`"next_id":16`, `"next_id":15`)
+  expect json.try_decode<Archive>(damaged) is none
+}

@@ -1,0 +1,71 @@
+// The index proper: where every source is placed. It's worked out afresh from the archive after
+// each change, and is never stored.
+import ./archive { Archive }
+import ./gazetteer { Gazetteer }
+import ./placement { Placement }
+import ./source { SourceId }
+import ./town { BuildingId }
+
+pub data Entry { key source: SourceId, placement: Placement }
+
+// The entries are in order of their sources' dates.
+pub data Index { places: Gazetteer, entries: List<Entry> }
+
+pub fn Index.of(records: Archive) -> Index {
+  // Every source has an entry, and every entry is placed by the rules.
+  claim result.places.town == records.town
+  claim every id, _ in records.sources {
+    any entry in result.entries { entry.source == id }
+  }
+
+  claim every entry in result.entries {
+    records.sources.get(entry.source) is some(found)
+      and entry.placement == placement.place(result.places, found)
+  }
+
+  places = Gazetteer(records.town)
+  ids = records.sources.keys().sorted_by(id => records.sources[id].details.date.span.middle())
+  entries =
+    ids.map(id => Entry { source: id, placement: placement.place(places, records.sources[id]) })
+  Index { places, entries }
+}
+
+pub fn Index.placement_of(self, id: SourceId) -> Placement? {
+  @entries.first_where(entry => entry.source == id)?.placement
+}
+
+// A building's sources. Those that someone has decided count as certain.
+pub data Dossier { certain: List<Entry>, possible: List<Entry> }
+
+pub fn Index.dossier(self, id: BuildingId) -> Dossier {
+  claim every entry: Entry {
+    (result.certain.has(entry) or result.possible.has(entry))
+      == (@entries.has(entry) and entry.placement.buildings.has(id))
+  }
+
+  claim every entry in result.certain { entry.placement.status is :certain | :decided }
+
+  listed = @entries.filter(entry => entry.placement.buildings.has(id))
+  Dossier {
+    certain: listed.filter(entry => entry.placement.is_settled()),
+    possible: listed.filter(entry => not entry.placement.is_settled()),
+  }
+}
+
+pub data Move { key source: SourceId, from: Placement, to: Placement }
+
+// Returns the sources that a correction would place differently.
+pub fn moves(before: Index, after: Index) -> List<Move> {
+  claim every move: Move {
+    result.has(move)
+      == (before.entries.has(Entry { source: move.source, placement: move.from })
+        and after.placement_of(move.source) == move.to
+        and move.from != move.to)
+  }
+
+  before.entries.filter_map(entry => {
+    to = try after.placement_of(entry.source)
+    if to == entry.placement { return none }
+    Move { source: entry.source, from: entry.placement, to }
+  })
+}
