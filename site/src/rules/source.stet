@@ -2,6 +2,7 @@
 import json { Json }
 import ./address { Address }
 import ./dating { Dating }
+import ./facade { Facade }
 import ./town { BuildingId }
 
 pub type SourceId = distinct Int
@@ -15,7 +16,8 @@ pub table Kind | label: Str {
 }
 
 // All that can be revised about a source. If the address is misspelled or garbled, `read_as` has
-// the librarian's reading of it, which is looked up in its place.
+// the librarian's reading of it, which is looked up in its place. `sketch` is what a picture
+// shows.
 pub data Details {
   kind: Kind,
   title: Text,
@@ -23,6 +25,7 @@ pub data Details {
   read_as: Text = "",
   shelf_mark: Text = "",
   note: Text = "",
+  sketch: Facade? = none,
 }
 
 // Someone's choice of building. `fitted` is whether the address led there when they chose it.

@@ -1,6 +1,8 @@
 // The librarian's records of the town itself: its streets, its buildings and its renumberings.
 import json { Json }
 import ./dating { Dating }
+import ./facade { Facade }
+import ./plan { Plot, Way }
 import ./succession { Label }
 import ./years { Span, latest }
 
@@ -10,7 +12,7 @@ pub type RenumberingId = distinct Int
 
 pub data Renaming { name: Text, date: Dating }
 
-pub data Street { first_name: Text, renamings: List<Renaming> = [] }
+pub data Street { first_name: Text, renamings: List<Renaming> = [], way: Way? = none }
 
 // `name` and `first_number` are empty for a building that had none.
 pub data Building {
@@ -20,6 +22,8 @@ pub data Building {
   demolished: Dating? = none,
   name: Text = "",
   note: Text = "",
+  facade: Facade = Facade {},
+  plot: Plot? = none,
 }
 
 // `numbers` has the number that each building was given. One that's left out kept what it had.
