@@ -7,6 +7,7 @@
 //     Each has a number 1: the hotel (1862) and the villa (the 1880s).
 import ./archive { Archive }
 import ./dating { Dating }
+import ./plan { Way }
 import ./source { Details, Source, SourceId }
 import ./town { Building, BuildingId, Renaming, Renumbering, RenumberingId, Street, StreetId, Town }
 
@@ -59,6 +60,14 @@ pub fn records() -> Town {
   made.buildings[cinema] = house(high_street, "4", "1926", "Cinema")
   made.buildings[hotel] = house(old_station_road, "1", "1862", "Hotel")
   made.buildings[villa] = house(station_road, "1", "the 1880s", "Villa")
+  for at, id in [high_street, old_station_road, station_road] {
+    made.streets[id].way = [Way.market, Way.halt, Way.east][at]
+  }
+
+  for at, id in [bakery, bell, forge, cinema, hotel, villa] {
+    made.buildings[id].plot = u8([0, 2, 1, 1, 0, 0][at])
+  }
+
   made.renumberings[odds_and_evens] = renumbered_in("1903")
   made
 }

@@ -1,0 +1,24 @@
+// Helpers for the page tests.
+import json
+import test_tabs { BrowserTab, css }
+import ./rules/archive { Archive }
+import ./rules/hamlet
+
+// Opens the page on the small town of the tests, in place of the sample.
+pub fn hamlet_at(path: Str) -> BrowserTab { archive_at(hamlet.filed(), path) }
+
+pub fn archive_at(records: Archive, path: Str) -> BrowserTab {
+  tab = test_tabs.open_blank_tab()
+  tab.store(:local, "archive", json.encode(records))
+  tab.visit(path)
+  tab
+}
+
+pub fn saved(tab: BrowserTab) -> Archive {
+  json.decode<Archive>(tab.stored(:local, "archive") else panic("nothing is saved"))
+}
+
+// The numbers on the buildings that the map picks out as sure, and as possible.
+pub fn marked(tab: BrowserTab) -> (List<Text>, List<Text>) {
+  (tab.texts(css(".footprint.sure")), tab.texts(css(".footprint.maybe")))
+}
