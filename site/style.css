@@ -20,3 +20,9 @@ h1, h2, h3, .brand { font-family: var(--font-heading); letter-spacing: 0; }
 h1 { font-size: 2rem; line-height: 1.15; overflow-wrap: anywhere; }
 h2 { font-size: 1.3rem; }
 .brand { font-size: 1.2rem; }
+h1, h2, h3, p { margin: 0; }
+small { color: var(--muted-foreground); }
+
+.eyebrow { font-size: 0.75rem; font-weight: 600; letter-spacing: 0.1em; text-transform: uppercase; color: var(--primary-text); }
+.records { display: grid; gap: 0.9rem; margin: 0; padding: 0; list-style: none; }
+.part { display: grid; gap: 0.75rem; grid-template-columns: minmax(0, 1fr); align-content: start; }

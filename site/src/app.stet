@@ -2,6 +2,7 @@ import calls { CallError }
 import icons { Icon }
 import widgets/tooltips
 import ./parts/atlas { Atlas }
+import ./screens/building
 
 pub view Shell(children: view()) {
   <div class="shell">

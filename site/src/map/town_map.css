@@ -7,6 +7,8 @@
 
 .sheet { position: relative; min-height: 0; }
 
+.sheet svg { overflow: visible; }
+
 .road-edge { stroke: var(--map-ink); stroke-width: 33; stroke-linecap: round; }
 .road { stroke: var(--map-road); stroke-width: 30; stroke-linecap: round; }
 .footpath { stroke: var(--map-ink); stroke-width: 1.5; stroke-dasharray: 6 6; opacity: 0.4; }

@@ -4,7 +4,7 @@ import ../records
 import ../rules/naming
 import ../rules/plan { Plot, Way, plot_width }
 import ../rules/town { Building, BuildingId, Street }
-import ../rules/years { Year }
+import ../rules/years { Span, Year }
 import ./scenery
 
 const first_year = 1800
@@ -13,6 +13,8 @@ var year: Year = 1900
 var zoom = Zoom()
 
 pub fn turn_to(wanted: Year) { @year = max(first_year, min(wanted, records.this_year)) }
+
+pub fn keep_within(span: Span) { turn_to(max(span.first, min(@year, span.last))) }
 
 // The buildings in `sure` and `maybe` are picked out, even in a year when they weren't standing.
 pub view TownMap(sure: [BuildingId], maybe: [BuildingId]) {

@@ -54,3 +54,12 @@ pub fn candidates(places: Gazetteer, address: Address, span: Span) -> List<Build
 
   found
 }
+
+// Returns the listings in which another building has one of this building's addresses.
+pub fn namesakes(places: Gazetteer, id: BuildingId) -> List<Listing> {
+  own = places.listings.filter(it => it.building == id and not it.number.is_empty())
+  places.listings.filter(
+    other => other.building != id
+      and own.any(it => it.keys.number == other.keys.number and it.keys.street == other.keys.street)
+  )
+}

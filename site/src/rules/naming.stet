@@ -53,3 +53,17 @@ fn joined_once(texts: [Text], separator: Str) -> Text {
 
   kept.join(separator)
 }
+
+// Names a few buildings, or counts them if there are many.
+pub fn titles(places: Gazetteer, ids: [BuildingId]) -> Text {
+  if ids.is_empty() { return "no building" }
+  if ids.size > 3 { return "any of {ids.size} buildings" }
+  ids.map(id => mention(places, id)).join(" or ")
+}
+
+// A title for use in a sentence, where a bare address could be taken for an old one.
+pub fn mention(places: Gazetteer, id: BuildingId) -> Text {
+  building = places.town.buildings.get(id) else return title(places, id)
+  if not building.name.is_empty() { return building.name }
+  "{if building.demolished is none { "today’s" } else { "the old" }} {last_address(places, id)}"
+}
