@@ -4,6 +4,7 @@ import ../map/town_map
 import ../parts/atlas { Atlas }
 import ../parts/elevation { Elevation }
 import ../parts/rows { BuildingRow, Missing, SourceRow, StatusBadge }
+import ../parts/timeline { Bar, Timeline }
 import ../records
 import ../rules/index { Entry }
 import ../rules/lookup
@@ -20,6 +21,7 @@ view BuildingScreen(number: Int) at "/buildings/{number}" in Shell {
 
 view Pane(id: BuildingId, building: Building) {
   live dossier = records.index.dossier(id)
+  live addresses = naming.history(records.index.places, id)
   live title = naming.title(records.index.places, id)
 
   task show_on_map {
@@ -36,6 +38,10 @@ view Pane(id: BuildingId, building: Building) {
         if not building.note.is_empty() { <p>{building.note}</p> }
       </div>
     </header>
+    <section class="part">
+      <h2>"Its addresses"</h2>
+      <Timeline bars={@addresses.map(it => Bar { label: naming.address(it), span: it.years })}/>
+    </section>
     <section class="part" id="certain">
       <h2>"Certain sources ({@dossier.certain.size})"</h2>
       <Sources
