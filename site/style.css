@@ -26,3 +26,6 @@ small { color: var(--muted-foreground); }
 .eyebrow { font-size: 0.75rem; font-weight: 600; letter-spacing: 0.1em; text-transform: uppercase; color: var(--primary-text); }
 .records { display: grid; gap: 0.9rem; margin: 0; padding: 0; list-style: none; }
 .part { display: grid; gap: 0.75rem; grid-template-columns: minmax(0, 1fr); align-content: start; }
+.records:empty { display: none; }
+.slip { padding: 1rem; background: var(--paper); border: 1px solid var(--border); border-radius: var(--radius); }
+.fields { display: grid; grid-template-columns: repeat(auto-fit, minmax(9rem, 1fr)); gap: 0.75rem; align-items: start; }

@@ -1,21 +1,29 @@
 import calls { CallError }
 import icons { Icon }
+import router
 import widgets/tooltips
-import ./parts/atlas { Atlas }
 import ./screens/building
+import ./screens/find
 
 pub view Shell(children: view()) {
   <div class="shell">
     <header>
       <a class="brand" href="/"><Icon name={icons.map_pin_house}/>"House History Index"</a>
+      <Navigation/>
     </header>
     children()
     <tooltips.Tooltips/>
   </div>
 }
 
-view Home() at "/" in Shell {
-  <Atlas><h1>"Larkholt"</h1></Atlas>
+view Navigation() {
+  live section = router.segments().first() else ""
+
+  <nav>
+    <a href="/" aria-current={if @section == "" { "page" }}>
+      <Icon name={icons.search}/>"Find"
+    </a>
+  </nav>
 }
 
 view NotFound(error: CallError) at else in Shell {

@@ -3,6 +3,7 @@ ul { position: relative; display: grid; gap: 0.5rem; margin: 0; padding: 0; list
 li { margin: 0; }
 p { display: flex; justify-content: space-between; align-items: baseline; gap: 1rem; }
 small { white-space: nowrap; }
+p > span::first-letter { text-transform: uppercase; }
 
 .track { position: relative; height: 0.55rem; margin-top: 0.15rem; background: color-mix(in srgb, var(--map-ink) 8%, transparent); }
 .bar { position: absolute; inset-block: 0; min-width: 2px; background: var(--sure); border-radius: 2px; }

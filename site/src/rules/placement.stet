@@ -1,4 +1,5 @@
 // Decides which buildings a source is listed under, and how surely.
+import ./address { Address }
 import ./gazetteer { Gazetteer }
 import ./lookup
 import ./source { Source }
@@ -51,7 +52,7 @@ pub fn place(places: Gazetteer, source: Source) -> Placement {
     result.status == :decided and result.buildings == [chosen.building]
   }
 
-  found = place_by_address(places, source)
+  found = place_by_address(places, source.reading(), source.details.date.span)
   decision = source.decision else return found
   if not could_be_built(places.town, decision.building, source.details.date.span) {
     return Placement { ..found, doubt: :set_aside }
@@ -62,8 +63,7 @@ pub fn place(places: Gazetteer, source: Source) -> Placement {
   Placement { status: :decided, buildings: [decision.building], doubt }
 }
 
-fn place_by_address(places: Gazetteer, source: Source) -> Placement {
-  (address, span) = (source.reading(), source.details.date.span)
+pub fn place_by_address(places: Gazetteer, address: Address, span: Span) -> Placement {
   buildings = lookup.candidates(places, address, span)
   is_certain = buildings is [only]
     and places.town.buildings.get(only) is some(building)
@@ -75,5 +75,13 @@ fn place_by_address(places: Gazetteer, source: Source) -> Placement {
 }
 
 pub fn Placement.is_settled(self) -> Bool { @status is :certain | :decided }
+
+pub fn Placement.sure(self) -> List<BuildingId> {
+  if @is_settled() { @buildings } else { [] }
+}
+
+pub fn Placement.maybe(self) -> List<BuildingId> {
+  if @is_settled() { [] } else { @buildings }
+}
 
 pub fn Placement.needs_decision(self) -> Bool { not @is_settled() or @doubt is not none }

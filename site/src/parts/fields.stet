@@ -1,0 +1,26 @@
+// Fields that several forms share.
+import ../rules/dating
+
+// Says how the date is read as it's typed, so that a loose one holds no surprises.
+pub view DateField(
+  label: Str,
+  edit value: Text,
+  hint: Str = "Such as 1903, c. 1900 or the 1920s.",
+) {
+  live date = dating.parse(@value)
+  live is_unreadable = @date is none and not @value.is_blank()
+
+  <label>
+    {label}
+    <input aria-label={label} aria-invalid={@is_unreadable} autocomplete="off" value={edit @value}/>
+    <small aria-live="polite">
+      if @date is some(date) {
+        "Read as {date.span.words()}."
+      } else if @is_unreadable {
+        "Try 1903, 1901–05, c. 1900 or the 1920s."
+      } else {
+        {hint}
+      }
+    </small>
+  </label>
+}

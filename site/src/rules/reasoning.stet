@@ -1,0 +1,78 @@
+// Explains why an address leads where it does.
+import text_search
+import ./address { Address }
+import ./gazetteer { Gazetteer, Listing }
+import ./lookup
+import ./naming
+import ./placement
+import ./town { BuildingId }
+import ./years { Span }
+
+pub fn verdict(places: Gazetteer, address: Address, span: Span) -> Text {
+  found = placement.place_by_address(places, address, span)
+  if found.status == :certain { return "Only one building had this address at that date." }
+  if found.status == :unplaced { return why_unplaced(places, address) }
+  if lookup.is_street_only(places, address) {
+    return "Only the street is known, so it could be any building that stood there."
+  }
+
+  if found.buildings.size == 1 {
+    return "One building fits, but it may not have been standing at that date."
+  }
+
+  "{found.buildings.size} buildings could have had this address at that date."
+}
+
+fn why_unplaced(places: Gazetteer, address: Address) -> Text {
+  if not holders(places, address).is_empty() { return "No building had this address at that date." }
+  if places.listings.any(it => address.names.has(it.keys.street)) {
+    return "The street is in the records, but never had that number under that name."
+  }
+
+  "No street or house in the records goes by that name."
+}
+
+// Returns the listings that fit the address at any time, earliest first.
+pub fn holders(places: Gazetteer, address: Address) -> List<Listing> {
+  lookup.matches(places, address, years.all_time).sorted_by(it => (it.years.first, it.years.last))
+}
+
+// Returns the buildings that had the address, but only outside the span.
+pub fn at_other_times(places: Gazetteer, address: Address, span: Span) -> List<BuildingId> {
+  then = lookup.candidates(places, address, span)
+  lookup.candidates(places, address, years.all_time).filter(id => not then.has(id))
+}
+
+// Returns the parts of the span in which the address could have meant this building.
+pub fn years_meaning(
+  places: Gazetteer,
+  address: Address,
+  span: Span,
+  id: BuildingId,
+) -> List<Span> {
+  var runs = List<Span>()
+  for listing in holders(places, address) {
+    if listing.building != id { continue }
+    part = listing.years.shared_with(span) else continue
+    if runs.last() is some(run) and run.overlaps(part) {
+      runs[runs.size - 1] = Span { first: run.first, last: max(run.last, part.last) }
+    } else {
+      runs.push(part)
+    }
+  }
+
+  runs
+}
+
+// Returns the addresses and house names in the records that contain what's been typed.
+pub fn suggestions(places: Gazetteer, typed: Str) -> List<Text> {
+  if typed.is_blank() { return [] }
+  known =
+    places.listings.map(it => naming.address(it)) + places.town.buildings.map((_, it) => it.name)
+  var found = List<Text>()
+  for text in known {
+    if text_search.contains(text, typed.trim()) and not found.has(text) { found.push(text) }
+  }
+
+  found.sorted_by(text => text.size)
+}

@@ -1,0 +1,64 @@
+import test_tabs { BrowserTab, css, open_tab, role }
+import ../visit
+
+with test_tabs
+
+fn ask(tab: BrowserTab, written: Str, when: Str) -> Text {
+  tab.type("Address", written)
+  tab.type("When", when)
+  tab.texts(css("#answer > p")).join("")
+}
+
+test "the first screen shows an address that has changed hands" {
+  tab = open_tab("/")
+  expect tab.texts(css("#answer .title")) == ["The Blue Boar"]
+  expect tab.texts(css("#others .title")) == ["7 High Street"]
+  tab.click("3 Station Rd, the 1920s")
+  expect tab.texts(css("#answer .title")) == ["3 Old Station Road", "3 Station Road"]
+}
+
+test "the date settles which building an address means" {
+  tab = visit.hamlet_at("/")
+  expect ask(tab, "3 high st", "1890") == "Certain Only one building had this address at that date."
+  expect tab.texts(css("#answer .title, #answer .count"))
+    == ["Bell", "1 certain source, 1 possible"]
+  expect tab.texts(css("#others .title, #others .count"))
+    == ["Bakery", "2 certain sources, 1 possible"]
+  expect tab.texts(css(".timeline li.faint")) == ["Bakery from 1903"]
+  expect visit.marked(tab) == (["3"], []) and tab.value("Year on the map") == "1890"
+
+  expect ask(tab, "3 high st", "the 1900s")
+    == "Possible 2 buildings could have had this address at that date."
+  expect tab.texts(css("#answer .title, .condition"))
+    == ["Bakery", "Fits 1903–1909", "Bell", "Fits 1900–1903"]
+  expect visit.marked(tab) == ([], ["3", "5"])
+
+  tab.type("When", "Today")
+  expect tab.texts(css("#answer .title")) == ["Bakery"]
+}
+
+test "each kind of doubt is explained" {
+  tab = visit.hamlet_at("/")
+  expect ask(tab, "4 High St", "1925") == "Unplaced No building had this address at that date."
+  expect ask(tab, "40 High St", "").ends_with("never had that number under that name.")
+  expect ask(tab, "4 Pig Lane", "")
+    .ends_with("No street or house in the records goes by that name.")
+  expect ask(tab, "High Street", "1900").starts_with("Possible Only the street is known")
+  expect ask(tab, "Villa", "1885").starts_with("Possible One building fits, but")
+}
+
+test "a date that can't be read gives a hint, and no answer" {
+  tab = visit.hamlet_at("/")
+  expect ask(tab, "3 High St", "long ago") == ""
+  expect tab.is_visible("Try 1903, 1901–05, c. 1900 or the 1920s.")
+  expect visit.marked(tab) == ([], [])
+}
+
+test "old addresses are suggested, and Back returns to the question" {
+  tab = visit.hamlet_at("/")
+  tab.type("Address", "gallows")
+  tab.click(role(:option, "1 Gallows Lane"))
+  tab.click("Villa")
+  tab.back()
+  expect tab.value("Address") == "1 Gallows Lane"
+}
