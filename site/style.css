@@ -29,3 +29,6 @@ small { color: var(--muted-foreground); }
 .records:empty { display: none; }
 .slip { padding: 1rem; background: var(--paper); border: 1px solid var(--border); border-radius: var(--radius); }
 .fields { display: grid; grid-template-columns: repeat(auto-fit, minmax(9rem, 1fr)); gap: 0.75rem; align-items: start; }
+
+.shell > header { padding-inline: clamp(1rem, 2vw, 1.75rem); }
+.tools { --gap: 0; flex-wrap: nowrap; }

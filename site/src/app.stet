@@ -1,17 +1,22 @@
 import calls { CallError }
 import icons { Icon }
 import router
+import widgets/toasts
 import widgets/tooltips
+import ./parts/tools { Tools }
 import ./screens/building
 import ./screens/find
+import ./screens/source
 
 pub view Shell(children: view()) {
   <div class="shell">
     <header>
       <a class="brand" href="/"><Icon name={icons.map_pin_house}/>"House History Index"</a>
       <Navigation/>
+      <Tools/>
     </header>
     children()
+    <toasts.ToastList/>
     <tooltips.Tooltips/>
   </div>
 }

@@ -1,16 +1,50 @@
 // The archive that this browser keeps, and the index that follows from it.
 import storage
 import time
+import extra/undo
+import widgets/toasts
+import ./rules/archive { Archive, Change }
 import ./rules/index { Index }
 import ./rules/years { Year }
 import ./sample/larkholt
 
 const sample = larkholt.records()
 
-live saved = storage.slot("archive", sample)
+var history = undo.History<Archive>.new(max_steps: 100)
+
+// Undoing past another tab's change would erase that tab's work.
+live saved = storage.slot("archive", sample, on.outside_change: @history.clear())
 
 pub var this_year: Year = Year.of(time.date(Clock.now()).year) else years.latest
 
 pub live archive = @saved.value
 pub live town = @archive.town
 pub live index = Index.of(@archive)
+pub live can_undo = @history.can_undo()
+pub live can_redo = @history.can_redo()
+
+// Makes a change and shows `notice`, or else says why not and returns false.
+pub fn apply(change: Change, notice: Str) -> ignorable Bool {
+  before = @saved.change(it => {
+    untouched = copy it
+    it.apply(change)
+    untouched
+  }) catch refusal {
+    toasts.show(refusal.message, kind: :error)
+    return false
+  }
+
+  if before != @archive { @history.record(before) }
+  if not @saved.has_failed { toasts.show(notice, kind: :success) }
+  true
+}
+
+pub fn step_back() {
+  var restored = copy @archive
+  if @history.undo(edit restored) { @saved.set(restored) }
+}
+
+pub fn step_forward() {
+  var restored = copy @archive
+  if @history.redo(edit restored) { @saved.set(restored) }
+}

@@ -49,6 +49,10 @@ pub fn Street.names(self) -> List<Label> {
   [succession.original(@first_name)] + later
 }
 
+pub fn Town.buildings_on(self, street: StreetId) -> List<BuildingId> {
+  @buildings.keys().filter(id => @buildings[id].street == street)
+}
+
 pub fn Town.numbers_of(self, id: BuildingId, building: Building) -> List<Label> {
   var numbers: List<Label> = [succession.original(building.first_number)]
   for _, renumbering in @renumberings {

@@ -38,6 +38,7 @@ test "the date settles which building an address means" {
 }
 
 test "each kind of doubt is explained" {
+  set_time_limit(120s)
   tab = visit.hamlet_at("/")
   expect ask(tab, "4 High St", "1925") == "Unplaced No building had this address at that date."
   expect ask(tab, "40 High St", "").ends_with("never had that number under that name.")

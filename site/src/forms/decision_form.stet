@@ -1,0 +1,66 @@
+// Asks which building a source is really about, and why.
+import widgets/dialog
+import ../records
+import ../rules/lookup
+import ../rules/naming
+import ../rules/placement
+import ../rules/source { Decision, Source, SourceId }
+import ../rules/town { BuildingId }
+
+pub view DecisionForm(id: SourceId, item: Source, proposed: BuildingId?, on.close) {
+  var chosen: Int? = proposed.map(it => Int(it))
+  var reason: Text = if item.decision is some(made) and made.building == proposed {
+    made.reason
+  } else {
+    ""
+  }
+
+  live span = item.details.date.span
+
+  fn save() {
+    building = BuildingId(@chosen else return)
+    places = copy records.index.places
+    fitted = lookup.candidates(places, item.reading(), @span).has(building)
+    decision = Decision { building, reason: @reason.trim(), fitted }
+    if records.apply(:decide(id, decision), "Filed under {naming.mention(places, building)}.") {
+      on.close()
+    }
+  }
+
+  <dialog.AlertDialog aria-label="Decide" on.close={on.close()}>
+    <form on.submit={save()}>
+      <h2>"Where does “{item.details.title}” belong?"</h2>
+      <label>
+        "Building"
+        <select aria-label="Building" value={edit @chosen}>
+          <option value="">"Choose a building"</option>
+          for street_id, street in records.town.streets key street_id {
+            <optgroup label={naming.street_today(street)}>
+              for building in records.town.buildings_on(street_id) key building {
+                if not placement.could_be_built(records.town, building, @span) { continue }
+                <option value="{Int(building)}">
+                  {naming.title(records.index.places, building)}
+                </option>
+              }
+            </optgroup>
+          }
+        </select>
+        <small>
+          "These are today’s addresses. Buildings that weren’t yet built aren’t offered."
+        </small>
+      </label>
+      <label>
+        "How do you know?"
+        <input
+          autofocus={proposed is not none}
+          placeholder="For whoever looks at this next"
+          value={edit @reason}
+        />
+      </label>
+      <footer>
+        <button type="button" on.click={on.close()}>"Cancel"</button>
+        <button class="primary" disabled={@chosen is none}>"Record the decision"</button>
+      </footer>
+    </form>
+  </dialog.AlertDialog>
+}

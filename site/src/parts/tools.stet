@@ -1,0 +1,26 @@
+// The buttons at the end of the top bar.
+import icons { Icon }
+import ../records
+
+pub view Tools() {
+  <div class="row tools">
+    <button
+      class="ghost icon"
+      aria-label="Undo"
+      data-tip="Undo"
+      disabled={not records.can_undo}
+      on.click={records.step_back()}
+    >
+      <Icon name={icons.undo_2}/>
+    </button>
+    <button
+      class="ghost icon"
+      aria-label="Redo"
+      data-tip="Redo"
+      disabled={not records.can_redo}
+      on.click={records.step_forward()}
+    >
+      <Icon name={icons.redo_2}/>
+    </button>
+  </div>
+}

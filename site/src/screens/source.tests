@@ -1,0 +1,75 @@
+import test_tabs { BrowserTab, css, open_tab }
+import ../rules/hamlet
+import ../visit
+
+with test_tabs
+
+fn decide_for_the_bell(tab: BrowserTab) {
+  tab.click("It’s this one: Bell")
+  tab.type("How do you know?", "The inn sign.")
+  tab.click("Record the decision")
+}
+
+test "a straddling source stays under both buildings until it's decided, and after it's reopened" {
+  tab = visit.hamlet_at("/sources/12")
+  expect tab.texts(css("#whereabouts .title")) == ["Bakery", "Bell"]
+  decide_for_the_bell(tab)
+  expect tab.texts(css(".ruling")) == ["Someone decided on Bell. “The inn sign.”"]
+  expect visit.marked(tab) == (["5"], [])
+
+  tab.visit("/buildings/4")
+  expect tab.texts(css("#possible .title")) == []
+  tab.click("Bell")
+  expect tab.texts(css("#certain .title, #certain .badge")) == ["Dray", "Bunting", "Decided"]
+
+  tab.click("Bunting")
+  tab.click("Withdraw the decision")
+  expect tab.texts(css("#whereabouts .title")) == ["Bakery", "Bell"]
+}
+
+test "an address is shown with its own spelling and spacing" {
+  tab = visit.hamlet_at("/buildings/5")
+  expect tab.texts(css(".written"))[0] == "3 High St."
+
+  // The type is of a fixed width, so the room that an address takes counts its characters.
+  widths = tab.bounding_boxes(css(".written")).map(box => box.width)
+  tab.visit("/buildings/4")
+  one_letter = (tab.bounding_boxes(css(".written"))[0].width - widths[0]) / 3.0
+  expect ((widths[1] - widths[0]) / one_letter).round() == F64("No. 3,  HIGH-street ".size - 10)
+}
+
+test "a building that wasn't yet built isn't offered, and leaving the form decides nothing" {
+  tab = visit.hamlet_at("/sources/15")
+  tab.click("Choose a building by hand")
+  expect tab.texts(css("optgroup option")) == ["Bakery", "Bell", "Forge", "Hotel", "Villa"]
+  expect tab.is_disabled("Record the decision")
+  tab.type("Building", "Forge")
+  tab.press("escape")
+  expect visit.saved(tab) == hamlet.filed()
+
+  tab.click("Choose a building by hand")
+  tab.type("Building", "Forge")
+  tab.click("Record the decision")
+  expect tab.texts(css("#whereabouts .badge, #whereabouts .title")) == ["Decided", "Forge"]
+  expect tab.count(css("#whereabouts .alert")) == 0
+}
+
+test "a decision can be undone and redone" {
+  tab = visit.hamlet_at("/sources/12")
+  decide_for_the_bell(tab)
+  tab.click("Undo")
+  expect visit.saved(tab) == hamlet.filed() and tab.is_disabled("Undo")
+  tab.click("Redo")
+  expect tab.texts(css("#whereabouts .title")) == ["Bell"]
+}
+
+test "two tabs keep each other's decisions, and neither can undo the other's" {
+  first = visit.hamlet_at("/sources/15")
+  second = open_tab("/sources/12")
+  first.click("Choose a building by hand")
+  first.type("Building", "Forge")
+  decide_for_the_bell(second)
+  first.click("Record the decision")
+  expect visit.saved(second).sources.count((_, it) => it.decision is not none) == 2
+  expect second.is_disabled("Undo") and first.is_enabled("Undo")
+}
