@@ -5,8 +5,11 @@ import widgets/toasts
 import widgets/tooltips
 import ./parts/tools { Tools }
 import ./screens/building
+import ./screens/catalogue
 import ./screens/find
 import ./screens/source
+import ./screens/undecided
+import ./records
 
 pub view Shell(children: view()) {
   <div class="shell">
@@ -27,6 +30,12 @@ view Navigation() {
   <nav>
     <a href="/" aria-current={if @section == "" { "page" }}>
       <Icon name={icons.search}/>"Find"
+    </a>
+    <a href="/sources" aria-current={if @section == "sources" { "page" }}>
+      <Icon name={icons.library}/>"Sources"
+    </a>
+    <a href="/undecided" aria-current={if @section == "undecided" { "page" }}>
+      <Icon name={icons.split}/>"To decide ({records.undecided.size})"
     </a>
   </nav>
 }

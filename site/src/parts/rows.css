@@ -5,4 +5,4 @@
 .title { font: 600 1.1rem/1.25 var(--font-heading); color: var(--foreground); text-decoration: underline 1px var(--border); overflow-wrap: anywhere; }
 .title:hover { color: var(--primary-text); text-decoration-color: currentColor; }
 .citation { color: var(--muted-foreground); }
-.document { display: grid; flex: none; place-items: center; width: 3.5rem; height: 3.5rem; font-size: 1.3rem; color: var(--muted-foreground); background: var(--paper); border-radius: var(--radius); }
+.document { display: grid; flex: none; place-items: center; width: var(--picture-size, 3.5rem); aspect-ratio: 1; font-size: 1.3rem; color: var(--muted-foreground); background: var(--paper); border-radius: var(--radius); }

@@ -109,6 +109,11 @@ view Whereabouts(id: SourceId, item: Source, placed: Placement) {
           "Withdraw the decision"
         </button>
       }
+      if not placed.needs_decision()
+          and placed.status == :decided
+          and records.undecided.first() is some(next) {
+        <a class="button primary" href="/sources/{Int(next.source)}">"Next to decide"</a>
+      }
     </div>
   </section>
   if @is_deciding {

@@ -1,0 +1,102 @@
+// Every source, in a table to search and sort.
+import fields
+import extra/data_table { DataTable, FilterOption, Query, column }
+import ../app { Shell }
+import ../parts/rows { StatusBadge, Written }
+import ../records
+import ../rules/index { Entry }
+import ../rules/naming
+import ../rules/placement { Status }
+import ../rules/source { Kind }
+
+// The date's column sorts by `year`, since "the 1920s" doesn't sort as text.
+data Line {
+  id: Int,
+  title: Text,
+  shelf_mark: Text,
+  kind: Kind,
+  address: Text,
+  date: Text,
+  year: Int,
+  buildings: Text,
+  status: Status,
+}
+
+Line is fields.Fields
+
+fn line_for(entry: Entry) -> Line {
+  item = records.archive.sources[entry.source]
+  Line {
+    id: Int(entry.source),
+    title: item.details.title,
+    shelf_mark: item.details.shelf_mark,
+    kind: item.details.kind,
+    address: item.address,
+    date: item.details.date.written,
+    year: item.details.date.span.middle(),
+    buildings: naming.titles(records.index.places, entry.placement.buildings),
+    status: entry.placement.status,
+  }
+}
+
+const kinds = Kind.all.map(it => FilterOption { value: it.name, label: it.label })
+const statuses = Status.all.map(it => FilterOption { value: it.name, label: it.label })
+
+const columns = [
+  column("title", "Source", cell_class: "wrap", also_shows: ["shelf_mark"]),
+  column("kind", "Kind", options: kinds),
+  column("address", "Address, as written", cell_class: "wrap"),
+  column("year", "Date", also_shows: ["date"]),
+  column("buildings", "Listed under", cell_class: "wrap"),
+  column("status", "Status", options: statuses),
+]
+
+view Catalogue(
+  edit search: Text = "",
+  edit filter: Text = "",
+  edit sort: Text = "",
+  edit page: Int = 1,
+  edit page_size: Int = 25,
+) at "/sources" in Shell {
+  live lines = records.index.entries.map(entry => line_for(entry))
+  live query = Query {
+    search: @search,
+    filter: @filter,
+    sort: @sort,
+    page: @page,
+    page_size: @page_size,
+  }
+
+  live table = data_table.table(
+    @lines,
+    line => "{line.id}",
+    columns,
+    @query,
+    default_sort: "year",
+    on.query: (@search, @filter, @sort, @page, @page_size) = value.parts(),
+  )
+
+  <title>"Sources"</title>
+  <main class="flow">
+    <header>
+      <hgroup>
+        <h1>"Sources"</h1>
+        <p>
+          "{@lines.size.with_noun("source", "sources")}, with every address exactly as it was written."
+        </p>
+      </hgroup>
+    </header>
+    <DataTable table={@table} label="Sources" empty="There are no sources yet.">
+      view cell(line, field) {
+        match field {
+          "title" => <a class="row-link" href="/sources/{line.id}">{line.title}</a>
+          "kind" => "{line.kind.label}"
+          "address" => <Written address={line.address}/>
+          "year" => "{line.date}"
+          "status" => <StatusBadge status={line.status}/>
+          else => "{line.buildings}"
+        }
+      }
+    </DataTable>
+  </main>
+}

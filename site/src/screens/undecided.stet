@@ -1,0 +1,34 @@
+// The sources that the records can't settle by themselves.
+import ../app { Shell }
+import ../parts/rows { SourceRow, StatusBadge }
+import ../records
+import ../rules/naming
+
+view Undecided() at "/undecided" in Shell {
+  <title>"To decide"</title>
+  <main class="flow">
+    <hgroup>
+      <h1>"To decide"</h1>
+      <p>
+        "The records can’t settle these. Each stays under every building that it could mean, until someone decides."
+      </p>
+    </hgroup>
+    if records.undecided.is_empty() {
+      <p class="empty">"Nothing is waiting. Every source has its building."</p>
+    }
+    <ul class="tray">
+      for entry in records.undecided {
+        <SourceRow id={entry.source}>
+          <p class="muted">
+            "Listed under {naming.titles(records.index.places, entry.placement.buildings)}."
+          </p>
+          if entry.placement.doubt is none {
+            <StatusBadge status={entry.placement.status}/>
+          } else {
+            <span class="badge warning">"Decision in doubt"</span>
+          }
+        </SourceRow>
+      }
+    </ul>
+  </main>
+}
