@@ -8,6 +8,7 @@ import ./screens/building
 import ./screens/catalogue
 import ./screens/find
 import ./screens/source
+import ./screens/streets
 import ./screens/undecided
 import ./records
 
@@ -34,6 +35,7 @@ view Navigation() {
     <a href="/sources" aria-current={if @section == "sources" { "page" }}>
       <Icon name={icons.library}/>"Sources"
     </a>
+    <a href="/streets" aria-current={if @section == "streets" { "page" }}><Icon name={icons.signpost}/>"Streets"</a>
     <a href="/undecided" aria-current={if @section == "undecided" { "page" }}>
       <Icon name={icons.split}/>"To decide ({records.undecided.size})"
     </a>
