@@ -1,6 +1,7 @@
 import calls { CallError }
 import icons { Icon }
 import router
+import widgets/dialog
 import widgets/toasts
 import widgets/tooltips
 import ./parts/tools { Tools }
@@ -20,6 +21,7 @@ pub view Shell(children: view()) {
       <Tools/>
     </header>
     children()
+    <dialog.ConfirmDialog/>
     <toasts.ToastList/>
     <tooltips.Tooltips/>
   </div>

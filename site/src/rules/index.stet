@@ -1,6 +1,6 @@
 // The index proper: where every source is placed. It's worked out afresh from the archive after
 // each change, and is never stored.
-import ./archive { Archive }
+import ./archive { Archive, Change }
 import ./gazetteer { Gazetteer }
 import ./placement { Placement }
 import ./source { SourceId }
@@ -68,4 +68,11 @@ pub fn moves(before: Index, after: Index) -> List<Move> {
     if to == entry.placement { return none }
     Move { source: entry.source, from: entry.placement, to }
   })
+}
+
+// Returns the sources that a change would move. One that would be refused moves none.
+pub fn moves_after(records: Archive, current: Index, change: Change) -> List<Move> {
+  var changed = copy records
+  changed.apply(change) catch _ { return [] }
+  moves(current, Index.of(changed))
 }

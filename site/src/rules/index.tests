@@ -3,9 +3,7 @@ import ./hamlet { bakery, bell, bunting, dray, loaves, odds_and_evens, snow }
 import ./source { Decision }
 
 fn moved_by(before: Archive, change: Change) -> List<Move> {
-  var after = copy before
-  after.apply(change)
-  moves(Index.of(before), Index.of(after))
+  moves_after(before, Index.of(before), change)
 }
 
 fn redated(when: Str) -> Change {

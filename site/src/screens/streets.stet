@@ -1,5 +1,7 @@
 // The librarian's register of streets, each with its buildings and its changes.
 import ../app { Shell }
+import ../forms/renumbering_draft { RenumberingDraft }
+import ../forms/renumbering_form { RenumberingForm }
 import ../parts/elevation { Elevation }
 import ../records
 import ../rules/dating { Dating }
@@ -36,8 +38,11 @@ view Streets() at "/streets" in Shell {
 }
 
 view Register(id: StreetId, street: Street) {
+  var renumbering: RenumberingDraft? = none
   live name = naming.street_today(street)
   live buildings = records.town.buildings_on(id)
+
+  fn renumber(existing: RenumberingId?) { @renumbering = renumbering_draft.start(records.town, id, existing) }
 
   <section class="part">
     <div class="row">
@@ -46,6 +51,9 @@ view Register(id: StreetId, street: Street) {
         {@buildings.size.with_noun("building", "buildings")}
         if not street.renamings.is_empty() { " · first called {street.first_name}" }
       </p>
+      <div class="row end">
+        <button class="small" aria-label="Add a renumbering of {@name}" disabled={@buildings.is_empty()} on.click={renumber(none)}>"Add a renumbering"</button>
+      </div>
     </div>
     <ul class="frontage" aria-label="Buildings of {@name}">
       for building in @buildings key building { <Front id={building}/> }
@@ -55,10 +63,14 @@ view Register(id: StreetId, street: Street) {
         <li>
           <strong>{happening.date.written}</strong>
           <p><span>{happening.summary}</span> <small>" {happening.note}"</small></p>
+          if happening.renumbering is not none {
+            <button class="small" aria-label="Correct the renumbering of {@name}, {happening.date.written}" on.click={renumber(happening.renumbering)}>"Correct"</button>
+          }
         </li>
       }
     </ol>
   </section>
+  if @renumbering is some(initial) { <RenumberingForm initial={initial} on.close={@renumbering = none}/> }
 }
 
 view Front(id: BuildingId) {

@@ -1,0 +1,86 @@
+// The dialog in which a record is added, corrected or removed. Beside the fields, it shows what
+// saving would do to the index.
+import router
+import widgets/dialog
+import ../parts/moves { Moves }
+import ../records
+import ../rules/archive { Change }
+import ./draft { Outcome }
+import ../rules/index
+
+// `noun` names the kind of record, and `removal` is none for one that's new. `is_changed` says
+// whether closing would lose any typing.
+pub view Editor(
+  heading: Str,
+  noun: Str,
+  outcome: Outcome,
+  is_changed: Bool,
+  removal: Change?,
+  on.close,
+  children: view(),
+) {
+  task guard_typing {
+    run while is_changed
+
+    await router.ask_before_leaving("Discard what you’ve typed?")
+  }
+
+  fn save() {
+    :ready(change) = outcome else return
+    if records.apply(change, "The {noun} is saved.") { on.close() }
+  }
+
+  action leave() {
+    skip if running
+
+    if is_changed
+        and not await dialog.confirm(
+          "Discard what you’ve typed?",
+          accept: "Discard",
+          decline: "Keep editing",
+        ) {
+      return
+    }
+
+    await on.close()
+  }
+
+  action remove(change: Change) {
+    skip if running
+
+    moving = index.moves_after(records.archive, records.index, change).size
+    detail = "{moving.with_noun("source", "sources")} would move. You can undo this."
+    if await dialog.confirm(
+      "Remove this {noun}?",
+      detail: detail,
+      accept: "Yes, remove it",
+      is_destructive: true,
+    ) {
+      if records.apply(change, "The {noun} is removed.") { await on.close() }
+    }
+  }
+
+  <dialog.AlertDialog class="editor" aria-label={heading} on.close={leave()}>
+    <form on.submit={save()}>
+      <h2>{heading}</h2>
+      <div class="halves">
+        <div class="part">children()</div>
+        <aside class="part slip">
+          match outcome {
+            :ready(change) => <Moves change={change}/>
+            :unfinished(problem) => <p class="problem" role="status">{problem.message}</p>
+          }
+        </aside>
+      </div>
+      <footer>
+        if removal is some(change) {
+          <button type="button" class="ghost danger remove" on.click={remove(change)}>
+            "Remove"
+          </button>
+        }
+        <button type="button" on.click={leave()}>"Cancel"</button>
+        <button class="primary" disabled={outcome is not :ready(_)}>"Save"</button>
+      </footer>
+    </form>
+  </dialog.AlertDialog>
+}
