@@ -5,13 +5,13 @@ import widgets/dialog
 import widgets/toasts
 import widgets/tooltips
 import ./parts/tools { Tools }
+import ./records
 import ./screens/building
 import ./screens/catalogue
 import ./screens/find
 import ./screens/source
 import ./screens/streets
 import ./screens/undecided
-import ./records
 
 pub view Shell(children: view()) {
   <div class="shell">
@@ -37,7 +37,9 @@ view Navigation() {
     <a href="/sources" aria-current={if @section == "sources" { "page" }}>
       <Icon name={icons.library}/>"Sources"
     </a>
-    <a href="/streets" aria-current={if @section == "streets" { "page" }}><Icon name={icons.signpost}/>"Streets"</a>
+    <a href="/streets" aria-current={if @section == "streets" { "page" }}>
+      <Icon name={icons.signpost}/>"Streets"
+    </a>
     <a href="/undecided" aria-current={if @section == "undecided" { "page" }}>
       <Icon name={icons.split}/>"To decide ({records.undecided.size})"
     </a>

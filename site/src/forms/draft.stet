@@ -17,7 +17,10 @@ pub fn outcome_of(finish: fn() -> Change fails Problem) -> Outcome {
 pub fn read_date(typed: Str, what: Str, today: Year) -> Dating {
   if typed.is_blank() { fail Problem { message: "Give {what}, or write “unknown”." } }
   date = dating.parse(typed) else fail Problem { message: "“{typed}” can’t be read as {what}." }
-  if date.span.first > today { fail Problem { message: "“{typed}” is still in the future." } }
+  if date.span.first > today {
+    fail Problem { message: "“{typed}” is still in the future." }
+  }
+
   date
 }
 

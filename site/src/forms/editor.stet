@@ -2,11 +2,19 @@
 // saving would do to the index.
 import router
 import widgets/dialog
-import ../parts/moves { Moves }
+import ../parts/moves { Arrival, Moves }
 import ../records
 import ../rules/archive { Change }
-import ./draft { Outcome }
 import ../rules/index
+import ../rules/source { Source }
+import ./draft { Outcome }
+
+// Goes to a source that has been added, or away from the pane of a record that has gone.
+fn follow(change: Change) {
+  if change is :add_source(_, _) { router.push("/sources/{records.archive.next_id - 1}") }
+  if change is :remove_source(_) { router.replace("/sources") }
+  if change is :remove_building(_) { router.replace("/streets") }
+}
 
 // `noun` names the kind of record, and `removal` is none for one that's new. `is_changed` says
 // whether closing would lose any typing.
@@ -27,7 +35,10 @@ pub view Editor(
 
   fn save() {
     :ready(change) = outcome else return
-    if records.apply(change, "The {noun} is saved.") { on.close() }
+    if records.apply(change, "The {noun} is saved.") {
+      follow(change)
+      on.close()
+    }
   }
 
   action leave() {
@@ -49,14 +60,23 @@ pub view Editor(
     skip if running
 
     moving = index.moves_after(records.archive, records.index, change).size
-    detail = "{moving.with_noun("source", "sources")} would move. You can undo this."
+    effect: Text = if moving == 0 {
+      ""
+    } else {
+      "{moving.with_noun("source", "sources")} would move. "
+    }
+
+    detail = "{effect}You can undo this."
     if await dialog.confirm(
       "Remove this {noun}?",
       detail: detail,
       accept: "Yes, remove it",
       is_destructive: true,
     ) {
-      if records.apply(change, "The {noun} is removed.") { await on.close() }
+      if records.apply(change, "The {noun} is removed.") {
+        follow(change)
+        await on.close()
+      }
     }
   }
 
@@ -67,6 +87,7 @@ pub view Editor(
         <div class="part">children()</div>
         <aside class="part slip">
           match outcome {
+            :ready(:add_source(address, details)) => <Arrival item={Source { address, details }}/>
             :ready(change) => <Moves change={change}/>
             :unfinished(problem) => <p class="problem" role="status">{problem.message}</p>
           }

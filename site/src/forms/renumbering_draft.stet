@@ -1,9 +1,9 @@
 // A renumbering as it's being typed.
 import ../rules/address
+import ../rules/dating
 import ../rules/town { BuildingId, Renumbering, RenumberingId, StreetId, Town }
 import ../rules/years { Year }
 import ./draft { Problem }
-import ../rules/dating
 
 // `number` is blank for a building that kept the one it had.
 pub data Door { key building: BuildingId, number: Text }

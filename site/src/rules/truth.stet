@@ -1,5 +1,6 @@
 // The harm that the index must never do is to lose a source from the building that it's really
 // about. This states that from the side of what really happened, and not of how it's looked up.
+import ./address
 import ./gazetteer { Gazetteer }
 import ./lookup
 import ./placement
@@ -7,7 +8,6 @@ import ./source { Source }
 import ./succession { was_in_use }
 import ./town { BuildingId }
 import ./years { Year }
-import ./address
 
 // What really happened, which the records give only loosely. The source was made in `year`, about
 // `building`. The street's names and the building's numbers were given in `named_in` and

@@ -2,6 +2,8 @@
 import fields
 import extra/data_table { DataTable, FilterOption, Query, column }
 import ../app { Shell }
+import ../forms/source_draft { SourceDraft }
+import ../forms/source_form { SourceForm }
 import ../parts/rows { StatusBadge, Written }
 import ../records
 import ../rules/index { Entry }
@@ -58,6 +60,7 @@ view Catalogue(
   edit page: Int = 1,
   edit page_size: Int = 25,
 ) at "/sources" in Shell {
+  var is_adding = false
   live lines = records.index.entries.map(entry => line_for(entry))
   live query = Query {
     search: @search,
@@ -85,6 +88,7 @@ view Catalogue(
           "{@lines.size.with_noun("source", "sources")}, with every address exactly as it was written."
         </p>
       </hgroup>
+      <button class="primary" on.click={@is_adding = true}>"Add a source"</button>
     </header>
     <DataTable table={@table} label="Sources" empty="There are no sources yet.">
       view cell(line, field) {
@@ -99,4 +103,7 @@ view Catalogue(
       }
     </DataTable>
   </main>
+  if @is_adding {
+    <SourceForm initial={SourceDraft {}} on.close={@is_adding = false}/>
+  }
 }

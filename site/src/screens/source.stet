@@ -1,6 +1,8 @@
 // A source's pane: its card, the buildings that it could mean, and the decision between them.
 import ../app { Shell }
 import ../forms/decision_form { DecisionForm }
+import ../forms/source_draft { SourceDraft }
+import ../forms/source_form { SourceForm }
 import ../map/town_map
 import ../parts/atlas { Atlas }
 import ../parts/elevation { Elevation }
@@ -35,13 +37,15 @@ view Pane(id: SourceId, item: Source, placed: Placement) {
 
   <title>{item.details.title}</title>
   <Atlas sure={placed.sure()} maybe={placed.maybe()}>
-    <Card item={item}/>
+    <Card id={id} item={item}/>
     <Whereabouts id={id} item={item} placed={placed}/>
     <Holders reading={item.reading()} span={@span}/>
   </Atlas>
 }
 
-view Card(item: Source) {
+view Card(id: SourceId, item: Source) {
+  var editing: SourceDraft? = none
+
   details = item.details
 
   <header class="part index-card">
@@ -69,7 +73,16 @@ view Card(item: Source) {
       </dl>
     </div>
     if not details.note.is_empty() { <p class="note">{details.note}</p> }
+    <div class="row">
+      <button class="small" on.click={@editing = source_draft.start(id, item)}>"Edit"</button>
+      <button class="small" on.click={@editing = source_draft.start(none, item)}>
+        "Add a similar source"
+      </button>
+    </div>
   </header>
+  if @editing is some(initial) {
+    <SourceForm initial={initial} on.close={@editing = none}/>
+  }
 }
 
 view Whereabouts(id: SourceId, item: Source, placed: Placement) {

@@ -42,7 +42,9 @@ view Register(id: StreetId, street: Street) {
   live name = naming.street_today(street)
   live buildings = records.town.buildings_on(id)
 
-  fn renumber(existing: RenumberingId?) { @renumbering = renumbering_draft.start(records.town, id, existing) }
+  fn renumber(existing: RenumberingId?) {
+    @renumbering = renumbering_draft.start(records.town, id, existing)
+  }
 
   <section class="part">
     <div class="row">
@@ -52,7 +54,14 @@ view Register(id: StreetId, street: Street) {
         if not street.renamings.is_empty() { " · first called {street.first_name}" }
       </p>
       <div class="row end">
-        <button class="small" aria-label="Add a renumbering of {@name}" disabled={@buildings.is_empty()} on.click={renumber(none)}>"Add a renumbering"</button>
+        <button
+          class="small"
+          aria-label="Add a renumbering of {@name}"
+          disabled={@buildings.is_empty()}
+          on.click={renumber(none)}
+        >
+          "Add a renumbering"
+        </button>
       </div>
     </div>
     <ul class="frontage" aria-label="Buildings of {@name}">
@@ -64,13 +73,21 @@ view Register(id: StreetId, street: Street) {
           <strong>{happening.date.written}</strong>
           <p><span>{happening.summary}</span> <small>" {happening.note}"</small></p>
           if happening.renumbering is not none {
-            <button class="small" aria-label="Correct the renumbering of {@name}, {happening.date.written}" on.click={renumber(happening.renumbering)}>"Correct"</button>
+            <button
+              class="small"
+              aria-label="Correct the renumbering of {@name}, {happening.date.written}"
+              on.click={renumber(happening.renumbering)}
+            >
+              "Correct"
+            </button>
           }
         </li>
       }
     </ol>
   </section>
-  if @renumbering is some(initial) { <RenumberingForm initial={initial} on.close={@renumbering = none}/> }
+  if @renumbering is some(initial) {
+    <RenumberingForm initial={initial} on.close={@renumbering = none}/>
+  }
 }
 
 view Front(id: BuildingId) {

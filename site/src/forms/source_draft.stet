@@ -1,0 +1,58 @@
+// A source as it's being typed.
+import ../rules/archive { Change }
+import ../rules/facade { Facade }
+import ../rules/source { Details, Kind, Source, SourceId }
+import ../rules/years { Year }
+import ./draft { Problem }
+
+pub data SourceDraft {
+  id: SourceId? = none,
+  address: Text = "",
+  read_as: Text = "",
+  kind: Kind = :photograph,
+  title: Text = "",
+  date: Text = "",
+  shelf_mark: Text = "",
+  note: Text = "",
+  has_sketch: Bool = false,
+  sketch: Facade = Facade {},
+}
+
+// With no id, this starts a new source that's a copy of the given one.
+pub fn start(id: SourceId?, saved: Source) -> SourceDraft {
+  details = saved.details
+  SourceDraft {
+    id,
+    address: saved.address,
+    read_as: if id is none { "" } else { details.read_as },
+    kind: details.kind,
+    title: details.title,
+    date: details.date.written,
+    shelf_mark: details.shelf_mark,
+    note: details.note,
+    has_sketch: details.sketch is not none,
+    sketch: details.sketch else Facade {},
+  }
+}
+
+pub fn SourceDraft.finish(self, today: Year) -> Change {
+  // The other fields are tidied, but a new source's address is passed on exactly as it was typed.
+  claim if succeeds and @id is none { result is :add_source(written, _) and written == @address }
+
+  if @title.is_blank() { fail Problem { message: "Give the source a title." } }
+  if @address.is_blank() {
+    fail Problem { message: "Copy out the address from the source." }
+  }
+
+  details = Details {
+    kind: @kind,
+    title: @title.trim(),
+    date: draft.read_date(@date, "the source’s date", today),
+    read_as: @read_as.trim(),
+    shelf_mark: @shelf_mark.trim(),
+    note: @note.trim(),
+    sketch: if @has_sketch { @sketch } else { none },
+  }
+
+  if @id is some(id) { :revise_source(id, details) } else { :add_source(@address, details) }
+}

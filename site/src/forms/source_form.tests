@@ -1,0 +1,52 @@
+import test_tabs { css, open_tab, role }
+import ../rules/hamlet
+import ../rules/source { SourceId }
+import ../visit
+
+with test_tabs
+
+test "a garbled address is kept to the letter, even once it has been given a reading" {
+  set_time_limit(120s)
+  garbled = "  No 3,,  Hihg <b>St</b> "
+  tab = visit.hamlet_at("/sources")
+  tab.click("Add a source")
+  expect tab.is_visible("Give the source a title.") and tab.is_disabled("Save")
+  tab.type("Title", "Scrawl")
+  tab.type("Address, as written", garbled)
+  tab.type("When", "c. 1890")
+  expect tab.texts(css("aside .badge")) == ["Unplaced"]
+  tab.click("Save")
+  expect tab.address() == "/sources/16"
+
+  tab.click("Edit")
+  expect tab.attribute(role(:field, "Address, as written"), "readonly") is not none
+  tab.type("Read as", "3 High Street")
+  expect tab.texts(css(".move dd")) == ["no building Unplaced", "Bell Certain"]
+  tab.click("Save")
+  tab.reload()
+  expect tab.texts(css("#whereabouts .title")) == ["Bell"]
+  expect visit.saved(tab).sources[SourceId(16)].address == garbled
+}
+
+test "a similar source is a new one, and a double click adds it once" {
+  tab = visit.hamlet_at("/sources/11")
+  tab.click("Add a similar source")
+  tab.type(role(:field, "Address, as written"), "2 High St.")
+  expect tab.texts(css("aside .title")) == ["Bakery"]
+  tab.double_click("Save")
+  sources = visit.saved(tab).sources
+  expect sources.size == 6 and sources[hamlet.dray].address == "3 High St."
+  expect sources[SourceId(16)].details == sources[hamlet.dray].details
+}
+
+test "a removed source leaves every tab, and Undo brings it back" {
+  tab = visit.hamlet_at("/sources/11")
+  other = open_tab("/sources/11")
+  tab.click("Edit")
+  tab.click("Remove")
+  tab.click("Yes, remove it")
+  expect tab.texts(css(".row-link")) == ["Bunting", "Snow", "Rubble", "Loaves"]
+  expect other.is_visible("This source isn’t in the index")
+  tab.click("Undo")
+  expect visit.saved(tab) == hamlet.filed()
+}

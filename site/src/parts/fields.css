@@ -1,0 +1,1 @@
+.facade { --picture-size: 6rem; align-items: center; }
