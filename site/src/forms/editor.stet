@@ -5,7 +5,7 @@ import widgets/dialog
 import ../parts/moves { Arrival, Moves }
 import ../records
 import ../rules/archive { Change }
-import ../rules/index
+import ../rules/index { Index }
 import ../rules/source { Source }
 import ./draft { Outcome }
 
@@ -59,7 +59,7 @@ pub view Editor(
   action remove(change: Change) {
     skip if running
 
-    moving = index.moves_after(records.archive, records.index, change).size
+    moving = index.moves(records.index, Index.after(records.archive, change)).size
     effect: Text = if moving == 0 {
       ""
     } else {

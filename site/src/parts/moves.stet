@@ -1,7 +1,8 @@
 // Shows which sources a change would move, before it's made.
 import ../records
 import ../rules/archive { Change }
-import ../rules/index
+import ../rules/gazetteer { Gazetteer }
+import ../rules/index { Index }
 import ../rules/naming
 import ../rules/placement { Placement }
 import ../rules/reasoning
@@ -9,7 +10,8 @@ import ../rules/source { Source }
 import ./rows { BuildingRow, SourceRow, StatusBadge }
 
 pub view Moves(change: Change) {
-  live moving = index.moves_after(records.archive, records.index, change)
+  live after = Index.after(records.archive, change)
+  live moving = index.moves(records.index, @after)
 
   <h3 role="status">
     if @moving.is_empty() {
@@ -25,8 +27,8 @@ pub view Moves(change: Change) {
     for move in @moving {
       <SourceRow id={move.source}>
         <dl class="move">
-          <dt>"From"</dt><Place placed={move.from}/>
-          <dt>"To"</dt><Place placed={move.to}/>
+          <dt>"From"</dt><Place placed={move.from} after={@after.places}/>
+          <dt>"To"</dt><Place placed={move.to} after={@after.places}/>
         </dl>
       </SourceRow>
     }
@@ -34,9 +36,11 @@ pub view Moves(change: Change) {
 }
 
 // Both ends of a move name the buildings as they're known now, so that the two can be compared.
-view Place(placed: Placement) {
+// Only one that's being added takes its name from `after`.
+view Place(placed: Placement, after: Gazetteer) {
+  names = placed.buildings.map(id => naming.mention(if records.town.buildings.has(id) { records.index.places } else { after }, id))
   <dd>
-    "{naming.titles(records.index.places, placed.buildings, most: placed.buildings.size)} "
+    if names.is_empty() { "no building " } else { "{names.join(" or ")} " }
     <StatusBadge status={placed.status}/>
     match placed.doubt {
       none => {}

@@ -70,9 +70,9 @@ pub fn moves(before: Index, after: Index) -> List<Move> {
   })
 }
 
-// Returns the sources that a change would move. One that would be refused moves none.
-pub fn moves_after(records: Archive, current: Index, change: Change) -> List<Move> {
+// Returns the index as a change would leave it. One that would be refused leaves it as it is.
+pub fn Index.after(records: Archive, change: Change) -> Index {
   var changed = copy records
-  changed.apply(change) catch _ { return [] }
-  moves(current, Index.of(changed))
+  changed.apply(change) catch _ { return Index.of(records) }
+  Index.of(changed)
 }

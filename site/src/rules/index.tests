@@ -3,7 +3,7 @@ import ./hamlet { bakery, bell, bunting, dray, loaves, odds_and_evens, snow }
 import ./source { Decision }
 
 fn moved_by(before: Archive, change: Change) -> List<Move> {
-  moves_after(before, Index.of(before), change)
+  moves(Index.of(before), Index.after(before, change))
 }
 
 fn redated(when: Str) -> Change {

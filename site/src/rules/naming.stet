@@ -54,10 +54,10 @@ fn joined_once(texts: [Text], separator: Str) -> Text {
   kept.join(separator)
 }
 
-// Names the buildings, or counts them if there are more than `most`.
-pub fn titles(places: Gazetteer, ids: [BuildingId], most: Int = 3) -> Text {
+// Names a few buildings, or counts them if there are many.
+pub fn titles(places: Gazetteer, ids: [BuildingId]) -> Text {
   if ids.is_empty() { return "no building" }
-  if ids.size > most { return "any of {ids.size} buildings" }
+  if ids.size > 3 { return "any of {ids.size} buildings" }
   ids.map(id => mention(places, id)).join(" or ")
 }
 

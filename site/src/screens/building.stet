@@ -1,5 +1,7 @@
 // A building's pane, which gathers its certain and its possible sources.
 import ../app { Shell }
+import ../forms/building_draft { BuildingDraft }
+import ../forms/building_form { BuildingForm }
 import ../map/town_map
 import ../parts/atlas { Atlas }
 import ../parts/elevation { Elevation }
@@ -20,6 +22,7 @@ view BuildingScreen(number: Int) at "/buildings/{number}" in Shell {
 }
 
 view Pane(id: BuildingId, building: Building) {
+  var editing: BuildingDraft? = none
   live dossier = records.index.dossier(id)
   live addresses = naming.history(records.index.places, id)
   live title = naming.title(records.index.places, id)
@@ -36,6 +39,7 @@ view Pane(id: BuildingId, building: Building) {
         <h1>{@title}</h1>
         <p class="muted">{naming.subtitle(records.index.places, id)}</p>
         if not building.note.is_empty() { <p>{building.note}</p> }
+        <p><button class="small" on.click={@editing = building_draft.start(id, building)}>"Correct this record"</button></p>
       </div>
     </header>
     <section class="part">
@@ -60,6 +64,7 @@ view Pane(id: BuildingId, building: Building) {
     </section>
     <Namesakes id={id}/>
   </Atlas>
+  if @editing is some(initial) { <BuildingForm initial={initial} on.close={@editing = none}/> }
 }
 
 view Sources(building: BuildingId, entries: [Entry], if_none: Str) {

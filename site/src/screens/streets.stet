@@ -1,5 +1,7 @@
 // The librarian's register of streets, each with its buildings and its changes.
 import ../app { Shell }
+import ../forms/building_draft { BuildingDraft }
+import ../forms/building_form { BuildingForm }
 import ../forms/renumbering_draft { RenumberingDraft }
 import ../forms/renumbering_form { RenumberingForm }
 import ../parts/elevation { Elevation }
@@ -38,6 +40,7 @@ view Streets() at "/streets" in Shell {
 }
 
 view Register(id: StreetId, street: Street) {
+  var is_adding_building = false
   var renumbering: RenumberingDraft? = none
   live name = naming.street_today(street)
   live buildings = records.town.buildings_on(id)
@@ -54,6 +57,7 @@ view Register(id: StreetId, street: Street) {
         if not street.renamings.is_empty() { " · first called {street.first_name}" }
       </p>
       <div class="row end">
+        <button class="small" aria-label="Add a building in {@name}" on.click={@is_adding_building = true}>"Add a building"</button>
         <button
           class="small"
           aria-label="Add a renumbering of {@name}"
@@ -85,6 +89,7 @@ view Register(id: StreetId, street: Street) {
       }
     </ol>
   </section>
+  if @is_adding_building { <BuildingForm initial={BuildingDraft { street: id }} on.close={@is_adding_building = false}/> }
   if @renumbering is some(initial) {
     <RenumberingForm initial={initial} on.close={@renumbering = none}/>
   }
