@@ -4,6 +4,8 @@ import ../forms/building_draft { BuildingDraft }
 import ../forms/building_form { BuildingForm }
 import ../forms/renumbering_draft { RenumberingDraft }
 import ../forms/renumbering_form { RenumberingForm }
+import ../forms/street_draft { StreetDraft }
+import ../forms/street_form { StreetForm }
 import ../parts/elevation { Elevation }
 import ../records
 import ../rules/dating { Dating }
@@ -26,6 +28,8 @@ fn chronicle(recorded: Town, id: StreetId, street: Street) -> List<Happening> {
 }
 
 view Streets() at "/streets" in Shell {
+  var is_adding = false
+
   <title>"Streets"</title>
   <main class="flow">
     <header>
@@ -33,13 +37,16 @@ view Streets() at "/streets" in Shell {
         <h1>"Streets"</h1>
         <p>"Correct a record here, and you’ll see which sources move before you save it."</p>
       </hgroup>
+      <button class="primary" on.click={@is_adding = true}>"Add a street"</button>
     </header>
     if records.town.streets.is_empty() { <p class="empty">"There are no streets yet."</p> }
     for id, street in records.town.streets key id { <Register id={id} street={street}/> }
   </main>
+  if @is_adding { <StreetForm initial={StreetDraft {}} on.close={@is_adding = false}/> }
 }
 
 view Register(id: StreetId, street: Street) {
+  var editing: StreetDraft? = none
   var is_adding_building = false
   var renumbering: RenumberingDraft? = none
   live name = naming.street_today(street)
@@ -57,6 +64,7 @@ view Register(id: StreetId, street: Street) {
         if not street.renamings.is_empty() { " · first called {street.first_name}" }
       </p>
       <div class="row end">
+        <button class="small" aria-label="Edit names of {@name}" on.click={@editing = street_draft.start(id, street)}>"Edit names"</button>
         <button class="small" aria-label="Add a building in {@name}" on.click={@is_adding_building = true}>"Add a building"</button>
         <button
           class="small"
@@ -89,6 +97,7 @@ view Register(id: StreetId, street: Street) {
       }
     </ol>
   </section>
+  if @editing is some(initial) { <StreetForm initial={initial} on.close={@editing = none}/> }
   if @is_adding_building { <BuildingForm initial={BuildingDraft { street: id }} on.close={@is_adding_building = false}/> }
   if @renumbering is some(initial) {
     <RenumberingForm initial={initial} on.close={@renumbering = none}/>
