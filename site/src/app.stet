@@ -13,6 +13,9 @@ import ./screens/source
 import ./screens/streets
 import ./screens/undecided
 
+// The records are never replaced wholesale unless someone has just agreed to it.
+claim before records.replace_all(_) { dialog.confirm returned true }
+
 pub view Shell(children: view()) {
   <div class="shell">
     <header>
@@ -20,6 +23,9 @@ pub view Shell(children: view()) {
       <Navigation/>
       <Tools/>
     </header>
+    if records.is_unreadable {
+      <p class="alert danger" role="alert">"The saved records can’t be read, so this is the sample. Use Backup to open a copy."</p>
+    }
     children()
     <dialog.ConfirmDialog/>
     <toasts.ToastList/>

@@ -8,7 +8,7 @@ import ./rules/index { Index }
 import ./rules/years { Year }
 import ./sample/larkholt
 
-const sample = larkholt.records()
+pub const sample = larkholt.records()
 
 var history = undo.History<Archive>.new(max_steps: 100)
 
@@ -21,6 +21,7 @@ pub live archive = @saved.value
 pub live town = @archive.town
 pub live index = Index.of(@archive)
 pub live undecided = @index.entries.filter(entry => entry.placement.needs_decision())
+pub live is_unreadable = @saved.is_unreadable
 pub live can_undo = @history.can_undo()
 pub live can_redo = @history.can_redo()
 
@@ -38,6 +39,12 @@ pub fn apply(change: Change, notice: Str) -> ignorable Bool {
   if before != @archive { @history.record(before) }
   if not @saved.has_failed { toasts.show(notice, kind: :success) }
   true
+}
+
+// Puts another archive in this one's place, as one step that can be undone.
+pub fn replace_all(other: Archive) {
+  @history.record(@archive)
+  @saved.set(other)
 }
 
 pub fn step_back() {

@@ -1,8 +1,15 @@
 // The buttons at the end of the top bar.
+import browser
 import icons { Icon }
+import json
+import uploads
+import widgets/dialog
 import ../records
+import ../rules/archive { Archive }
 
 pub view Tools() {
+  var shows_backup = false
+
   <div class="row tools">
     <button
       class="ghost icon"
@@ -22,5 +29,74 @@ pub view Tools() {
     >
       <Icon name={icons.redo_2}/>
     </button>
+    <button
+      class="ghost icon"
+      aria-label="Backup"
+      data-tip="Back up, restore or start over"
+      on.click={@shows_backup = true}
+    >
+      <Icon name={icons.archive}/>
+    </button>
   </div>
+  if @shows_backup { <Backup on.close={@shows_backup = false}/> }
+}
+
+view Backup(on.close) {
+  var problem = ""
+
+  fn download() {
+    Files.download(File([json.encode(records.archive)], "house-history-index.json"))
+  }
+
+  action open(file: File) {
+    skip if running
+
+    text = await Files.read_text(file) else ""
+    if json.try_decode<Archive>(text) is some(opened) {
+      @problem = ""
+      offer(opened, "this copy")
+    } else {
+      @problem = "That file isn’t a copy of the index, or it’s damaged. Nothing has changed."
+    }
+  }
+
+  action offer(other: Archive, what: Text) {
+    skip if running
+
+    detail = "It has {other.sources.size.with_noun("source", "sources")}. You can undo this until you leave or reload the page."
+    if await dialog.confirm(
+      "Replace all the records with {what}?",
+      detail: detail,
+      accept: "Replace",
+      is_destructive: true,
+    ) {
+      records.replace_all(other)
+      await on.close()
+    }
+  }
+
+  <dialog.Dialog aria-label="Keeping the records" on.close={on.close()}>
+    <div class="part">
+      <h2>"Keeping the records"</h2>
+      <p>"They’re saved in this browser and nowhere else, so download a copy now and then."</p>
+      <div class="row">
+        <button class="primary" on.click={download()}>"Download a copy"</button>
+        <uploads.FileButton
+          accept=".json"
+          multiple={false}
+          on.files={for file in value { open(file) }}
+        >
+          "Open a copy"
+        </uploads.FileButton>
+      </div>
+      if not @problem.is_empty() { <p class="alert danger" role="alert">{@problem}</p> }
+      <div class="row">
+        <button class="ghost" on.click={offer(records.sample, "the sample")}>
+          "Restore the sample"
+        </button>
+        <button class="ghost" on.click={offer(Archive(), "an empty index")}>"Start empty"</button>
+        <button class="end" on.click={on.close()}>"Close"</button>
+      </div>
+    </div>
+  </dialog.Dialog>
 }

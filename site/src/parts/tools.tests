@@ -1,0 +1,44 @@
+import test_tabs { css }
+import ../rules/hamlet
+import ../visit
+
+with test_tabs
+
+test "a downloaded copy brings everything back" {
+  tab = visit.hamlet_at("/sources")
+  tab.click("Backup")
+  tab.click("Download a copy")
+  tab.click("Start empty")
+  tab.click("Replace")
+  expect tab.is_visible("There are no sources yet.")
+
+  tab.add_file("copy.json", "application/json", tab.downloads()[0].body)
+  tab.click("Backup")
+  tab.type("Open a copy", "copy.json")
+  tab.click("Replace")
+  expect visit.saved(tab) == hamlet.filed()
+}
+
+test "a damaged file, or a change of mind, changes nothing" {
+  tab = visit.hamlet_at("/sources")
+  tab.add_file("other.json", "application/json", `{"town": 3}`.bytes)
+  tab.click("Backup")
+  tab.type("Open a copy", "other.json")
+  expect tab.has_text(css(".alert"), "Nothing has changed.")
+  tab.click("Restore the sample")
+  tab.click("Cancel")
+  expect visit.saved(tab) == hamlet.filed()
+
+  tab.click("Restore the sample")
+  tab.click("Replace")
+  expect tab.is_visible("To decide (10)")
+  tab.click("Undo")
+  expect visit.saved(tab) == hamlet.filed()
+}
+
+test "records that can't be read aren't passed off as the sample" {
+  tab = visit.hamlet_at("/sources")
+  tab.store(:local, "archive", "smudged")
+  tab.reload()
+  expect tab.has_text(css(".alert"), "The saved records can’t be read")
+}
