@@ -102,6 +102,9 @@ fn numbers_in(word: Str) -> List<Text> {
 fn range_in(word: Str) -> (Int, Int)? {
   (start, some(end)) = word.cut('-') else return none
   from = try u16.of(try start.to_int())
-  to = try u16.of(try end.to_int())
+
+  // The end may leave out the digits that it shares with the start, as in 112-14.
+  shared = start.first_bytes(max(0, start.size - end.size))
+  to = try u16.of(try "{shared}{end}".to_int())
   (Int(min(from, to)), Int(max(from, to)))
 }

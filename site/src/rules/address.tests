@@ -28,6 +28,7 @@ test "several numbers, and unusual ones" {
   expect parse("12 & 14 High St").numbers == ["12", "14"]
   expect parse("Nos. 10, 12 and 14 High St").numbers == ["10", "12", "14"]
   expect parse(each("12–14 High St", "12 - 14 High St")).numbers == ["12", "13", "14"]
+  expect parse("112-14 High St").numbers == ["112", "113", "114"]
   expect parse("12A High St").numbers == ["12a"]
   expect parse("12 1/2 High St").numbers == [key_of("12½")]
 }

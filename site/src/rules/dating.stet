@@ -28,18 +28,21 @@ fn read_span(words: [Text]) -> Span? {
   match words {
     ["undated" | "unknown"] | ["n", "d"] => years.all_time
     ["between", "wars"] => years.between(1918, 1939)
-    ["before" | "pre", ..] => years.between(earliest, (try read_limit(words[1..])).last - 1)
-    ["after" | "post", ..] => years.between((try read_limit(words[1..])).first + 1, latest)
+    ["before" | "pre", ..] => years.between(earliest, (try read_limits(words[1..])).0)
+    ["after" | "post", ..] => years.between((try read_limits(words[1..])).1, latest)
     ["by" | "until", ..] => years.between(earliest, (try read_period(words[1..])).last)
     ["between", ..] => read_range(words[1..])
     else => read_loosely(words)
   }
 }
 
-// Reads what follows "before" or "after", which is one year, give or take.
-fn read_limit(words: [Text]) -> Span? {
-  _ = try read_year(try words.last())
-  read_loosely(words)
+// Returns the last year that's before a date, and the first that's after it. Part of 1903 is on
+// each side of "June 1903", so that gives 1903 for both.
+fn read_limits(words: [Text]) -> (Int, Int)? {
+  year = try read_year(try words.last())
+  span = try read_loosely(words)
+  gap = if span == year and words.size > 1 { 0 } else { 1 }
+  (span.last - gap, span.first + gap)
 }
 
 fn read_loosely(words: [Text]) -> Span? {

@@ -35,6 +35,8 @@ test "ranges" {
 test "open ends" {
   expect reading(each("before 1900", "pre-1900")) == "until 1899"
   expect reading("before c. 1900") == "until 1904"
+  expect reading("before June 1903") == "until 1903"
+  expect reading("after June 1903") == "from 1903"
   expect reading("by 1900") == "until 1900"
   expect reading("after 1918") == "from 1919"
   expect reading(each("undated", "n.d.")) == "any year"
