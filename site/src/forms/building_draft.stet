@@ -61,7 +61,7 @@ pub fn BuildingDraft.finish(self, recorded: Town, today: Year) -> Building {
 
 fn BuildingDraft.read_demolition(self, today: Year) -> Dating? {
   if @demolished.is_blank() { return none }
-  draft.read_date(@demolished, "the date it was pulled down", today)
+  draft.read_change_date(@demolished, "the date it was pulled down", today)
 }
 
 // Whether two buildings surely stood on one plot at once. Loose dates get the benefit of the doubt.

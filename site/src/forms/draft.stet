@@ -2,7 +2,7 @@
 import ../rules/address
 import ../rules/archive { Change }
 import ../rules/dating { Dating }
-import ../rules/years { Year }
+import ../rules/years { Span, Year }
 
 pub data Problem { message: Text }
 
@@ -22,6 +22,13 @@ pub fn read_date(typed: Str, what: Str, today: Year) -> Dating {
   }
 
   date
+}
+
+// Reads the date of a change to the town. However vague that is, the change has happened by now, so
+// the old name or number isn't today's.
+pub fn read_change_date(typed: Str, what: Str, today: Year) -> Dating {
+  date = read_date(typed, what, today)
+  Dating { ..date, span: Span { first: date.span.first, last: min(date.span.last, today) } }
 }
 
 pub fn read_name(typed: Str) -> Text {

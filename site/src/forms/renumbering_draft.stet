@@ -28,7 +28,7 @@ pub fn start(recorded: Town, street: StreetId, id: RenumberingId?) -> Renumberin
 }
 
 pub fn RenumberingDraft.finish(self, today: Year) -> Renumbering {
-  date = draft.read_date(@date, "the date of the renumbering", today)
+  date = draft.read_change_date(@date, "the date of the renumbering", today)
   var numbers = Map<BuildingId, Text>()
   for door in @doors {
     if not door.number.is_blank() { numbers[door.building] = draft.read_number(door.number) }

@@ -19,7 +19,7 @@ pub fn StreetDraft.finish(self, today: Year) -> Street {
   for typed in @renamings {
     if typed.name.is_blank() and typed.date.is_blank() { continue }
     if typed.name.is_blank() { fail Problem { message: "Give each renaming its new name." } }
-    date = draft.read_date(typed.date, "the date of the renaming", today)
+    date = draft.read_change_date(typed.date, "the date of the renaming", today)
     street.renamings.push(Renaming { name: draft.read_name(typed.name), date })
   }
 

@@ -33,3 +33,11 @@ test "a street can be added to an empty index, with its half-filled rows seen to
   tab.click("Yes, remove it")
   expect tab.is_visible("There are no streets yet.")
 }
+
+test "a street that was renamed at an unknown date has only its new name today" {
+  tab = visit.hamlet_at("/streets")
+  tab.click("Edit names of High Street")
+  tab.type("Date of name 1", "unknown")
+  tab.click("Save")
+  expect tab.texts(css("h2"))[0] == "High Street"
+}
