@@ -7,6 +7,7 @@
   --font-heading: "Iowan Old Style", "Palatino Linotype", Palatino, Georgia, "Liberation Serif", serif;
   --font-typed: "Courier Prime", "Courier New", "Liberation Mono", monospace;
   --background: light-dark(#fdfaf3, #1b1815);
+  --secondary: light-dark(#efe7d6, #2e2823);
   --paper: light-dark(#f7efdc, #2b251d);
   --sure: light-dark(#2c6a58, #74c2a8);
   --maybe: #e9b13c;

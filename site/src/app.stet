@@ -24,7 +24,9 @@ pub view Shell(children: view()) {
       <Tools/>
     </header>
     if records.is_unreadable {
-      <p class="alert danger" role="alert">"The saved records can’t be read, so this is the sample. Use Backup to open a copy."</p>
+      <p class="alert danger" role="alert">
+        "The saved records can’t be read, so this is the sample. Use Backup to open a copy."
+      </p>
     }
     children()
     <dialog.ConfirmDialog/>

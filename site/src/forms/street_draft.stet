@@ -6,7 +6,12 @@ import ./draft { Problem }
 
 pub data RenamingDraft { name: Text = "", date: Text = "" }
 
-pub data StreetDraft { id: StreetId? = none, first_name: Text = "", renamings: List<RenamingDraft> = [], way: Way? = none }
+pub data StreetDraft {
+  id: StreetId? = none,
+  first_name: Text = "",
+  renamings: List<RenamingDraft> = [],
+  way: Way? = none,
+}
 
 pub fn start(id: StreetId, saved: Street) -> StreetDraft {
   renamings = saved.renamings.map(it => RenamingDraft { name: it.name, date: it.date.written })
@@ -14,7 +19,10 @@ pub fn start(id: StreetId, saved: Street) -> StreetDraft {
 }
 
 pub fn StreetDraft.finish(self, today: Year) -> Street {
-  if @first_name.is_blank() { fail Problem { message: "Give the street its earliest name." } }
+  if @first_name.is_blank() {
+    fail Problem { message: "Give the street its earliest name." }
+  }
+
   var street = Street { first_name: draft.read_name(@first_name), way: @way }
   for typed in @renamings {
     if typed.name.is_blank() and typed.date.is_blank() { continue }

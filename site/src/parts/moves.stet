@@ -38,7 +38,13 @@ pub view Moves(change: Change) {
 // Both ends of a move name the buildings as they're known now, so that the two can be compared.
 // Only one that's being added takes its name from `after`.
 view Place(placed: Placement, after: Gazetteer) {
-  names = placed.buildings.map(id => naming.mention(if records.town.buildings.has(id) { records.index.places } else { after }, id))
+  names = placed.buildings.map(
+    id => naming.mention(
+      if records.town.buildings.has(id) { records.index.places } else { after },
+      id,
+    )
+  )
+
   <dd>
     if names.is_empty() { "no building " } else { "{names.join(" or ")} " }
     <StatusBadge status={placed.status}/>

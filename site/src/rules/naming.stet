@@ -1,4 +1,5 @@
 // What streets and buildings are called on the page.
+import ./dating { Dating }
 import ./gazetteer { Gazetteer, Listing }
 import ./town { BuildingId, Street }
 import ./years { Year, latest }
@@ -40,9 +41,14 @@ pub fn title(places: Gazetteer, id: BuildingId) -> Text {
 pub fn subtitle(places: Gazetteer, id: BuildingId) -> Text {
   building = places.town.buildings.get(id) else return ""
   last = last_address(places, id)
-  if building.demolished is some(end) { return "Last known as {last} · gone {end.written}" }
+  if building.demolished is some(end) { return "Last known as {last} · gone {in_passing(end)}" }
   today = if building.name.is_empty() { "Today’s address" } else { "Now {last}" }
-  "{today} · built {building.built.written}"
+  "{today} · built {in_passing(building.built)}"
+}
+
+// A date as it reads after a verb: "built 1850", but "built in the 1850s".
+fn in_passing(date: Dating) -> Text {
+  if date.written.starts_with("the ") { "in {date.written}" } else { date.written }
 }
 
 fn joined_once(texts: [Text], separator: Str) -> Text {

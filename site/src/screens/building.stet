@@ -39,7 +39,11 @@ view Pane(id: BuildingId, building: Building) {
         <h1>{@title}</h1>
         <p class="muted">{naming.subtitle(records.index.places, id)}</p>
         if not building.note.is_empty() { <p>{building.note}</p> }
-        <p><button class="small" on.click={@editing = building_draft.start(id, building)}>"Correct this record"</button></p>
+        <p>
+          <button class="small" on.click={@editing = building_draft.start(id, building)}>
+            "Correct this record"
+          </button>
+        </p>
       </div>
     </header>
     <section class="part">
@@ -64,7 +68,9 @@ view Pane(id: BuildingId, building: Building) {
     </section>
     <Namesakes id={id}/>
   </Atlas>
-  if @editing is some(initial) { <BuildingForm initial={initial} on.close={@editing = none}/> }
+  if @editing is some(initial) {
+    <BuildingForm initial={initial} on.close={@editing = none}/>
+  }
 }
 
 view Sources(building: BuildingId, entries: [Entry], if_none: Str) {

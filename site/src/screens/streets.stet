@@ -42,7 +42,9 @@ view Streets() at "/streets" in Shell {
     if records.town.streets.is_empty() { <p class="empty">"There are no streets yet."</p> }
     for id, street in records.town.streets key id { <Register id={id} street={street}/> }
   </main>
-  if @is_adding { <StreetForm initial={StreetDraft {}} on.close={@is_adding = false}/> }
+  if @is_adding {
+    <StreetForm initial={StreetDraft {}} on.close={@is_adding = false}/>
+  }
 }
 
 view Register(id: StreetId, street: Street) {
@@ -64,8 +66,20 @@ view Register(id: StreetId, street: Street) {
         if not street.renamings.is_empty() { " · first called {street.first_name}" }
       </p>
       <div class="row end">
-        <button class="small" aria-label="Edit names of {@name}" on.click={@editing = street_draft.start(id, street)}>"Edit names"</button>
-        <button class="small" aria-label="Add a building in {@name}" on.click={@is_adding_building = true}>"Add a building"</button>
+        <button
+          class="small"
+          aria-label="Edit names of {@name}"
+          on.click={@editing = street_draft.start(id, street)}
+        >
+          "Edit names"
+        </button>
+        <button
+          class="small"
+          aria-label="Add a building in {@name}"
+          on.click={@is_adding_building = true}
+        >
+          "Add a building"
+        </button>
         <button
           class="small"
           aria-label="Add a renumbering of {@name}"
@@ -97,8 +111,12 @@ view Register(id: StreetId, street: Street) {
       }
     </ol>
   </section>
-  if @editing is some(initial) { <StreetForm initial={initial} on.close={@editing = none}/> }
-  if @is_adding_building { <BuildingForm initial={BuildingDraft { street: id }} on.close={@is_adding_building = false}/> }
+  if @editing is some(initial) {
+    <StreetForm initial={initial} on.close={@editing = none}/>
+  }
+  if @is_adding_building {
+    <BuildingForm initial={BuildingDraft { street: id }} on.close={@is_adding_building = false}/>
+  }
   if @renumbering is some(initial) {
     <RenumberingForm initial={initial} on.close={@renumbering = none}/>
   }
