@@ -54,6 +54,14 @@ pub fn Town.buildings_on(self, street: StreetId) -> List<BuildingId> {
 }
 
 pub fn Town.numbers_of(self, id: BuildingId, building: Building) -> List<Label> {
+  // A building's numbers are its first, and just those that a renumbering gave it.
+  claim every label: Label {
+    result.has(label)
+      == (label == succession.original(building.first_number) or any _, change in @renumberings {
+        change.numbers.get(id) == label.text and change.date.span == label.given
+      })
+  }
+
   var numbers: List<Label> = [succession.original(building.first_number)]
   for _, renumbering in @renumberings {
     number = renumbering.numbers.get(id) else continue
