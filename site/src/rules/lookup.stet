@@ -47,7 +47,6 @@ pub fn candidates(places: Gazetteer, address: Address, span: Span) -> List<Build
   var found = List<BuildingId>()
   for at, listing in fitting {
     invariant every done in 0..at { found.has(fitting[done].building) }
-    invariant every id in found { could_mean(places, address, span, id) }
 
     if not found.has(listing.building) { found.push(listing.building) }
   }

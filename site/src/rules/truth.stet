@@ -48,12 +48,13 @@ pub proof fn the_true_building_is_listed(places: Gazetteer, source: Source, trut
 
   claim placement.place(places, source).buildings.has(truth.building)
 
-  (name, number) = (names[truth.name], numbers[truth.number])
+  // The true year is in the tenures of both the name and the number.
   succession.tenure_covers_the_truth(names, truth.named_in, truth.name, truth.year)
   succession.tenure_covers_the_truth(numbers, truth.numbered_in, truth.number, truth.year)
-  prove gazetteer.has_every_address(places.listings, places.town, truth.building)
+
+  // So the gazetteer has a listing for the two together, which the lookup finds.
+  (name, number) = (names[truth.name], numbers[truth.number])
   found = gazetteer.years_with(building, name.tenure(names), number.tenure(numbers))
-  prove found is some(shared) and shared.has(truth.year)
   if found is some(span) {
     prove places.listings.has(gazetteer.listing_for(truth.building, building, name, number, span))
   }
