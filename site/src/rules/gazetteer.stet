@@ -27,10 +27,21 @@ pub spec fn has_every_address(listings: [Listing], records: Town, id: BuildingId
   names = street.names()
   numbers = records.numbers_of(id, building)
   every name in names {
-    every number in numbers {
-      if years_with(building, name.tenure(names), number.tenure(numbers)) is some(span) {
-        listings.has(listing_for(id, building, name, number, span))
-      }
+    has_every_number(listings, id, building, name, name.tenure(names), numbers)
+  }
+}
+
+spec fn has_every_number(
+  listings: [Listing],
+  id: BuildingId,
+  building: Building,
+  name: Label,
+  in_use: Span,
+  numbers: [Label],
+) -> Bool {
+  every number in numbers {
+    if years_with(building, in_use, number.tenure(numbers)) is some(span) {
+      listings.has(listing_for(id, building, name, number, span))
     }
   }
 }
@@ -57,10 +68,37 @@ pub fn listings_of(records: Town, id: BuildingId) -> List<Listing> {
   building = records.buildings.get(id) else return []
   names = (records.streets.get(building.street) else return []).names()
   numbers = records.numbers_of(id, building)
-  names.flat_map(name => numbers.filter_map(number => {
-    span = try years_with(building, name.tenure(names), number.tenure(numbers))
+  var listings = List<Listing>()
+  for at, name in names {
+    invariant every listing in listings {
+      listing.building == id and is_within_life(listing, building)
+    }
+
+    invariant every done in 0..at {
+      has_every_number(listings, id, building, names[done], names[done].tenure(names), numbers)
+    }
+
+    listings.append(listings_under(id, building, name, name.tenure(names), numbers))
+  }
+
+  listings
+}
+
+// Returns a building's listings under one of its street's names.
+fn listings_under(
+  id: BuildingId,
+  building: Building,
+  name: Label,
+  in_use: Span,
+  numbers: [Label],
+) -> List<Listing> {
+  claim every listing in result { listing.building == id and is_within_life(listing, building) }
+  claim has_every_number(result, id, building, name, in_use, numbers)
+
+  numbers.filter_map(number => {
+    span = try years_with(building, in_use, number.tenure(numbers))
     listing_for(id, building, name, number, span)
-  }))
+  })
 }
 
 // The years in which a building could have stood with both a street's name and a number.
