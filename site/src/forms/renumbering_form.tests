@@ -100,3 +100,11 @@ test "a renumbering can be added, and removed again" {
   tab.click("Yes, remove it")
   expect visit.saved(tab).town == hamlet.records() and not tab.is_visible("Save")
 }
+
+test "following a moved source's link asks before it loses the correction" {
+  tab = correcting()
+  tab.set_allowed(:dialogs, false)
+  tab.type("When", "1912")
+  tab.click("Snow")
+  expect tab.browser_messages() == ["Discard what you’ve typed?"] and tab.value("When") == "1912"
+}

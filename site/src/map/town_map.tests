@@ -21,3 +21,11 @@ test "the map has the names, the numbers and the buildings of its year" {
   expect tab.texts(css(".footprint")) == ["3", "5", "4", "1", "1"]
   expect tab.is_visible("Cinema on the map") and not tab.is_visible("Forge on the map")
 }
+
+test "plots are drawn where their names say" {
+  tab = visit.hamlet_at("/")
+  north_first = tab.bounding_box("Bakery on the map")
+  north_second = tab.bounding_box("Bell on the map")
+  south_first = tab.bounding_box("Forge on the map")
+  expect north_first.x < north_second.x and north_first.y + north_first.height < south_first.y
+}

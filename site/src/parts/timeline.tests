@@ -17,3 +17,11 @@ test "a building's addresses are drawn to scale" with test_tabs {
   expect ((second.x - at_1850) / one_year).round() == 22.0
   expect (second.width / one_year).round() == 32.0
 }
+
+test "a source's date is a band across the years that it could mean" with test_tabs {
+  tab = visit.hamlet_at("/sources/12")
+  at_1900 = tab.bounding_box(css(".axis span", text: "1900")).x
+  one_year = (tab.bounding_box(css(".axis span", text: "1950")).x - at_1900) / 50.0
+  band = tab.bounding_box(css(".asked"))
+  expect (band.x - at_1900).abs() < 0.1 and (band.width / one_year).round() == 10.0
+}
