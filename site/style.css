@@ -29,6 +29,7 @@ small { color: var(--muted-foreground); }
 .part { display: grid; gap: 0.75rem; grid-template-columns: minmax(0, 1fr); align-content: start; }
 .records:empty { display: none; }
 .slip { padding: 1rem; background: var(--paper); border: 1px solid var(--border); border-radius: var(--radius); }
+.slip .badge { box-shadow: 0 0 0 1px color-mix(in srgb, currentColor 35%, transparent); }
 .fields { display: grid; grid-template-columns: repeat(auto-fit, minmax(9rem, 1fr)); gap: 0.75rem; align-items: start; }
 
 .shell > header { padding-inline: clamp(1rem, 2vw, 1.75rem); }
