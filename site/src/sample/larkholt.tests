@@ -1,4 +1,6 @@
+import ../rules/gazetteer { Gazetteer }
 import ../rules/index { Index }
+import ../rules/naming
 import ../rules/placement { Status }
 
 fn titles(status: Status) -> List<Text> {
@@ -23,4 +25,46 @@ test "every building is on the map" {
       and building.plot is some(plot)
       and way.has_plot(plot)
   }
+}
+
+// Where a directory's entry would be listed, as in "Possible: Rose Cottage, The Forge".
+fn listed(written: Str, when: Str) -> Text {
+  places = Gazetteer(records().town)
+  placed = placement.place(places, paper(:directory, written, when, "An entry"))
+  names = placed.buildings.map(id => naming.mention(places, id))
+  "{placed.status.label}: {names.sorted().join(", ")}"
+}
+
+test "each of a trader's addresses keeps its own number" {
+  expect listed("Pike Thos. baker, 3 High st. & 4 Mill la", "1900")
+    == "Possible: Rose Cottage, today’s 5 High Street"
+  expect listed("12 High st; res. 2 Hanover st", "1900")
+    == "Possible: today’s 10 High Street, today’s 2 Jellicoe Street"
+  expect listed("7 High st. & 4 Mill la", "the 1900s")
+    == "Possible: Rose Cottage, The Blue Boar, today’s 7 High Street"
+}
+
+test "two addresses are certain if only one of them had a building" {
+  expect listed("3 High st. & 4 Station rd", "1930") == "Certain: today’s 3 High Street"
+}
+
+test "a number in an unrecorded terrace leaves only the street" {
+  houses = [1, 2, 3, 4, 5].map(number => "today’s {number} Old Station Road").join(", ")
+  expect listed("2 Albert Terrace, Station Road", "1900")
+    == "Possible: Railway Hotel, The Maltings, {houses}"
+}
+
+test "a number that belongs to an unrecorded name is never certain" {
+  expect listed("13 (late 7) High Street", "1905") == "Possible: today’s 7 High Street"
+}
+
+test "one address is still certain, whatever is written around it" {
+  written = each(
+    "High Street, No. 12",
+    "High Street 12, Loamshire",
+    "Flat 2, 12 High Street",
+    "12 High Street, Larkholt 4",
+    "12 High Street, corner of Mill Lane",
+  )
+  expect listed(written, "1900") == "Certain: today’s 10 High Street"
 }
