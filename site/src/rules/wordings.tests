@@ -1,0 +1,142 @@
+// Draws what a directory meant to say, writes it out in the usual ways, and checks where the entry
+// is listed. The answer is worked out from what was meant, and never from the words.
+import ./gazetteer { Gazetteer }
+import ./hamlet { bakery, bell, cinema, forge, hotel, villa }
+import ./placement { Placement, Status }
+import ./town { BuildingId, Street, StreetId }
+
+// Pound Lane is recorded, but has no buildings. Albert Terrace isn't recorded at all.
+table Name       | written: Str     | is_street: Bool {
+  corn_street    | "Corn-street"    | true
+  high_street    | "High st."       | true
+  station_road   | "Station rd"     | true
+  gallows_lane   | "Gallows Lane"   | true
+  pound_lane     | "Pound la"       | true
+  the_bell       | "The Bell"       | false
+  albert_terrace | "Albert Terrace" | false
+}
+
+table Numbers | written: Str      | doors: List<Int> {
+  unnumbered  | ""                | []
+  one         | "1"               | [1]
+  three       | "No. 3"           | [3]
+  four        | "4"               | [4]
+  pair        | "1 & 2"           | [1, 2]
+  list        | "Nos. 2, 4 and 5" | [2, 4, 5]
+  range       | "3–5"             | [3, 4, 5]
+}
+
+type Order = number_first | number_and_comma | name_first | name_and_comma
+data Mention { name: Name, numbers: Numbers, order: Order }
+type Mentions = List<Mention> where it.size <= 4
+
+// In each of these years, every building was either surely standing or surely not.
+table When           | year: Int {
+  before_renaming    | 1870
+  before_renumbering | 1895
+  while_renumbering  | 1903
+  after_renumbering  | 1910
+  after_rebuilding   | 1930
+}
+
+// The hamlet's addresses, copied out by hand, with the first and last year of each.
+const doors: List<(Name, Int, BuildingId, Int, Int)> = [
+  (:corn_street, 2, bakery, 1850, 1872),
+  (:high_street, 2, bakery, 1872, 1903),
+  (:high_street, 3, bakery, 1903, 9999),
+  (:corn_street, 3, bell, 1800, 1872),
+  (:high_street, 3, bell, 1872, 1903),
+  (:high_street, 5, bell, 1903, 9999),
+  (:corn_street, 4, forge, 1820, 1872),
+  (:high_street, 4, forge, 1872, 1924),
+  (:high_street, 4, cinema, 1926, 9999),
+  (:station_road, 1, hotel, 1862, 1926),
+  (:gallows_lane, 1, villa, 1880, 1926),
+  (:station_road, 1, villa, 1926, 9999),
+]
+
+fn Mention.is_numbered(self) -> Bool { @numbers != :unnumbered }
+
+fn Mention.ends_in_number(self) -> Bool {
+  @name.is_street and @is_numbered() and @order is :name_first | :name_and_comma
+}
+
+fn Mention.written(self) -> Text {
+  if not @is_numbered() { return @name.written }
+  gap = if @order is :number_and_comma | :name_and_comma { ", " } else { " " }
+  if @ends_in_number() { return "{@name.written}{gap}{@numbers.written}" }
+  "{@numbers.written}{gap}{@name.written}"
+}
+
+// What goes between two mentions, so that there's only one way to read them.
+fn joint(before: Mention, next: Mention) -> Str {
+  if not next.is_numbered() or next.ends_in_number() { return ", " }
+  if before.ends_in_number() {
+    return if next.written().has(',') { "; " } else { ", " }
+  }
+
+  if not before.is_numbered() and next.written().has(',') { "; res. " } else { " & " }
+}
+
+fn entry_for(mentions: [Mention]) -> Text {
+  var entry = "Pike Thos. baker, "
+  for at, mention in mentions {
+    if at > 0 { entry.add(joint(mentions[at - 1], mention)) }
+    entry.add(mention.written())
+  }
+
+  entry
+}
+
+fn meant_by(mentions: [Mention], year: Int) -> Placement {
+  names = mentions.map(it => it.name)
+  is_the_bell = names.last() == :the_bell
+    or (names.has(:the_bell) and (names.has(:high_street) or names.has(:corn_street)))
+  is_vague = not is_the_bell and not mentions.any(it => it.name.is_street and it.is_numbered())
+
+  var buildings = List<BuildingId>()
+  for (street, door, id, first, last) in doors {
+    is_meant = (id == bell and is_the_bell and (names.has(street) or names.last() == :the_bell))
+      or mentions.any(it => it.name == street and (is_vague or it.numbers.doors.has(door)))
+    if is_meant and first <= year <= last and not buildings.has(id) { buildings.push(id) }
+  }
+
+  if buildings.is_empty() { return Placement { status: :unplaced, buildings } }
+  is_doubtful = is_vague or mentions.any(it => it.name == :albert_terrace and it.is_numbered())
+  status: Status = if is_doubtful or buildings.size > 1 { :possible } else { :certain }
+  Placement { status, buildings }
+}
+
+fn hamlet_with_pound_lane() -> Gazetteer {
+  var records = hamlet.records()
+  records.streets[StreetId(99)] = Street { first_name: "Pound Lane" }
+  Gazetteer(records)
+}
+
+fn expect_as_meant(places: Gazetteer, mentions: [Mention], when: When) {
+  entry = entry_for(mentions)
+  placed = placement.place(places, hamlet.photo(entry, "{when.year}"))
+  expect (entry, placed) == (entry, meant_by(mentions, when.year))
+}
+
+test "an entry is listed under just the buildings that were meant" (mentions: Mentions) {
+  places = hamlet_with_pound_lane()
+  for when in When.all { expect_as_meant(places, mentions, when) }
+}
+
+test "whichever two names an entry has, each keeps its own numbers" (
+  one: Mention,
+  other: Mention,
+  when: When,
+) {
+  places = hamlet_with_pound_lane()
+  for first in Name.all {
+    for second in Name.all {
+      expect_as_meant(
+        places,
+        [Mention { ..one, name: first }, Mention { ..other, name: second }],
+        when,
+      )
+    }
+  }
+}
