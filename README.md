@@ -15,6 +15,19 @@ A local history room's index for Larkholt, an invented town. It ties photographs
 
 The records are saved in this browser only. The top bar has Undo, Redo, and a backup to download or open.
 
+## How an address is read
+
+Find and sources follow the same rules.
+
+1. A number, or a list or range of numbers, belongs to one name only: the name that follows it. The exception is a number that follows a recorded street which has none yet, and is itself followed by a comma or the end, as in "High Street 12, Loamshire". That belongs to that street. Any other number left at the end is ignored, and so is a flat's.
+2. An address with several numbered streets, such as "3 High st. & 4 Mill la", means every building that any of them could mean at that date. It can still be Certain, if that's just one.
+3. A street with no number of its own means the whole street, but only if the address gives no numbered recorded street and picks out no house by name.
+4. If a number belongs to a name that no street or house in the records has ever had, as in "2 Albert Terrace, Station Road", the source is never Certain. Where it's Possible, the explanation says that part of the address wasn't recognised.
+
+A street is recorded under every name that it has ever had, even if it has no buildings. Round brackets, colons and semicolons count as commas, but a semicolon also ends the list of numbers after a street.
+
+**No reading will get every wording right.** "13 (late 7) High Street" gives the 7 to High Street, and "High Street 3 & Mill Lane 4" gives the 3 to Mill Lane. Words with no comma or number between them are one name, as in "High st. & Mill la". A house's name counts only if its street is named too, or if it comes last. **"Read as" is the way round.** Edit the source and give it a plain wording, such as "13 High Street", which is looked up in its place. The written address stays as it was.
+
 ## The rules, and what's proved
 
 The rules are in site/src/rules, which has no vars or views.

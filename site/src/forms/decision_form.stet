@@ -20,7 +20,7 @@ pub view DecisionForm(id: SourceId, item: Source, proposed: BuildingId?, on.clos
   fn save() {
     building = BuildingId(@chosen else return)
     places = copy records.index.places
-    fitted = lookup.candidates(places, item.reading(), @span).has(building)
+    fitted = lookup.candidates(places, item.reading(places), @span).has(building)
     decision = Decision { building, reason: @reason.trim(), fitted }
     if records.apply(:decide(id, decision), "Filed under {naming.mention(places, building)}.") {
       on.close()

@@ -15,10 +15,10 @@ pub view Holders(reading: Address, span: Span) {
   if listings.is_empty() or lookup.is_street_only(places, reading) { return }
 
   bars = listings.map(it => Bar {
-    label: if reading.numbers.is_empty() {
-      naming.address(it)
-    } else {
+    label: if lookup.has_numbered_street(places, reading) {
       naming.mention(places, it.building)
+    } else {
+      naming.address(it)
     },
     span: it.years,
     is_faint: not it.years.overlaps(span),

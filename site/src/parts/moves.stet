@@ -64,7 +64,7 @@ pub view Arrival(item: Source) {
   <h3>"Where it would be listed"</h3>
   <p role="status">
     <StatusBadge status={placed.status}/>
-    " {reasoning.verdict(places, item.reading(), item.details.date.span)}"
+    " {reasoning.verdict(places, item.reading(places), item.details.date.span)}"
   </p>
   <ul class="records">
     for id in placed.buildings key id { <BuildingRow id={id}/> }

@@ -2,64 +2,97 @@
 // by-product, and is never stored in place of what was written.
 import text_search
 
-// "J. Pike, baker, No. 12, High St." has the number "12", and the names "j pike", "baker" and
-// "high street". The records say later which of the names are streets or houses.
-pub data Address { numbers: List<Text> = [], names: List<Text> = [] }
+// A name, with the numbers that were written for it.
+pub data Part { name: Text, numbers: List<Text> = [] }
+
+// "J. Pike, 3 High St. & 4 Mill La." has three parts: "j pike", "high street" with the number "3",
+// and "mill lane" with "4".
+pub data Address { parts: List<Part> }
+
+// A run of numbers, or of other words, and the mark that comes after it.
+data Phrase { words: List<Text>, mark: Mark? = none }
+type Mark = comma | semicolon
 
 // The town's own name is dropped, since it may follow a street's without a comma.
 pub const town_name = "Larkholt"
 
-pub fn parse(written: Str) -> Address {
-  var address = Address {}, waiting = List<Text>()
+// A number belongs to the name that follows it. But in "High Street 12, Loamshire" it belongs to
+// the street before it, which takes the keys of the recorded `streets` to tell.
+pub fn parse(written: Str, streets: Set<Text>) -> Address {
+  var parts = List<Part>(), waiting = List<Text>(), follows_bare_street = false
   for phrase in phrases_of(written) {
-    if is_number(phrase[0]) {
-      waiting.append(phrase.flat_map(word => numbers_in(word)))
-      continue
+    if phrase.is_name() {
+      part = Part { name: phrase.text(), numbers: replace(edit waiting, []) }
+      follows_bare_street = streets.has(part.name) and not part.is_numbered()
+      parts.push(part)
+    } else if follows_bare_street and phrase.mark is some(mark) {
+      parts[parts.size - 1].numbers.append(phrase.numbers())
+      follows_bare_street = mark == :comma  // The list may go on, as in "High Street 10, 12".
+    } else {
+      waiting.append(phrase.numbers())
     }
-
-    // Numbers that come before a name count for more than any that are left at the end.
-    if not waiting.is_empty() { address.numbers = replace(edit waiting, []) }
-    address.names.push(phrase.join(" "))
   }
 
-  if address.numbers.is_empty() { address.numbers = waiting }
-  address
+  // Any numbers that are still waiting belong to no name.
+  Address { parts }
 }
 
+pub fn Part.is_numbered(self) -> Bool { not @numbers.is_empty() }
+
+pub fn Address.has_name(self, name: Str) -> Bool { @parts.any(part => part.name == name) }
+
 // Returns the form in which the name of a street or a house, or a number, is compared.
-pub fn key_of(name: Str) -> Text { phrases_of(name).map(phrase => phrase.join(" ")).join(" ") }
+pub fn key_of(name: Str) -> Text { phrases_of(name).map(phrase => phrase.text()).join(" ") }
 
 // Whether this would be read as one name. A street or a house can't be found by any other kind.
-pub fn is_one_name(name: Str) -> Bool { parse(name) == Address { names: [key_of(name)] } }
+pub fn is_one_name(name: Str) -> Bool { phrases_of(name) is [only] and only.is_name() }
 
 // Whether this would be read as one house number, such as 12 or 12a.
-pub fn is_one_number(number: Str) -> Bool { parse(number) == Address { numbers: [key_of(number)] } }
+pub fn is_one_number(number: Str) -> Bool {
+  phrases_of(number) is [only] and not only.is_name() and only.numbers() == [only.text()]
+}
 
-// Splits an address at its commas, and wherever numbers meet words. No phrase is empty.
-fn phrases_of(written: Str) -> List<List<Text>> {
-  var phrases = List<List<Text>>()
-  for part in simplify(written).split(',') {
-    words = words_of(part)
-    for at, word in words {
-      if at == 0 or is_number(word) != is_number(words[at - 1]) { phrases.push([]) }
-      phrases[phrases.size - 1].push(word)
+// Splits an address at its marks, and wherever numbers meet words. No phrase is empty, and the end
+// counts as a semicolon.
+fn phrases_of(written: Str) -> List<Phrase> {
+  var phrases = List<Phrase>()
+  for clause in simplify(written).split(';') {
+    for stretch in clause.split(',') {
+      words = words_of(stretch)
+      for at, word in words {
+        if at == 0 or is_number(word) != is_number(words[at - 1]) {
+          phrases.push(Phrase { words: [] })
+        }
+
+        phrases[phrases.size - 1].words.push(word)
+      }
+
+      if not words.is_empty() { phrases[phrases.size - 1].mark = :comma }
     }
+
+    if not phrases.is_empty() { phrases[phrases.size - 1].mark = :semicolon }
   }
 
   phrases
 }
 
+fn Phrase.is_name(self) -> Bool { not is_number(@words[0]) }
+
+fn Phrase.text(self) -> Text { @words.join(" ") }
+
+fn Phrase.numbers(self) -> List<Text> { @words.flat_map(word => numbers_in(word)) }
+
 fn simplify(written: Str) -> Text {
   var text = text_search.fold(written.replace(" 1/2", "½").replace("½", "half"))
   for mark in ["'", "’", "‘", "\"", "“", "”", "[", "]"] { text = text.replace(mark, "") }
   for mark in [".", "#", "&", "/", "?", "\u{a0}"] { text = text.replace(mark, " ") }
-  for mark in [";", ":", "(", ")", "—", "\n"] { text = text.replace(mark, ",") }
+  for mark in [":", "(", ")", "—", "\n"] { text = text.replace(mark, ",") }
   text.replace("–", "-").replace(" -", "-").replace("- ", "-")
 }
 
-fn words_of(part: Str) -> List<Text> {
+fn words_of(stretch: Str) -> List<Text> {
   var words = List<Text>()
-  for word in part.words() {
+  for word in stretch.words() {
     if range_in(word) is not none {
       words.push(word)
     } else {

@@ -1,3 +1,9 @@
+// Each part of an address, with its numbers first, in a town that has just these two streets.
+fn parts_of(written: Str) -> List<Text> {
+  streets: List<Text> = ["high street", "mill lane"]
+  parse(written, Set.of(streets)).parts.map(part => (part.numbers + [part.name]).join("|"))
+}
+
 test "the usual ways to write one address read alike" {
   written = each(
     "12 High Street",
@@ -10,31 +16,47 @@ test "the usual ways to write one address read alike" {
     "12 High Street Larkholt",
     "#12 High St",
   )
-  expect parse(written) == Address { numbers: ["12"], names: ["high street"] }
+  expect parts_of(written) == ["12|high street"]
 }
 
 test "other parts are kept apart from the street" {
-  expect parse("J. Pike, baker, 12 High St.").names == ["j pike", "baker", "high street"]
-  expect parse("“Rose Cott.”, Mill La.") == Address { names: ["rose cottage", "mill lane"] }
-  expect parse("Flat 2, 14 High Street").numbers == ["14"]
+  expect parts_of("J. Pike, baker, 12 High St.") == ["j pike", "baker", "12|high street"]
+  expect parts_of("“Rose Cott.”, Mill La.") == ["rose cottage", "mill lane"]
+  expect parts_of("Flat 2, 14 High Street") == ["14|high street"]
 }
 
 test "a longer name isn't taken for the name inside it" {
-  expect parse("3 Old Station Road").names == ["old station road"]
-  expect parse("3 Larkholt Road").names == ["larkholt road"]
+  expect parts_of("3 Old Station Road") == ["3|old station road"]
+  expect parts_of("3 Larkholt Road") == ["3|larkholt road"]
 }
 
 test "several numbers, and unusual ones" {
-  expect parse("12 & 14 High St").numbers == ["12", "14"]
-  expect parse("Nos. 10, 12 and 14 High St").numbers == ["10", "12", "14"]
-  expect parse(each("12–14 High St", "12 - 14 High St")).numbers == ["12", "13", "14"]
-  expect parse("112-14 High St").numbers == ["112", "113", "114"]
-  expect parse("12A High St").numbers == ["12a"]
-  expect parse("12 1/2 High St").numbers == [key_of("12½")]
+  expect parts_of("12 & 14 High St") == ["12|14|high street"]
+  expect parts_of("Nos. 10, 12 and 14 High St") == ["10|12|14|high street"]
+  expect parts_of(each("12–14 High St", "12 - 14 High St")) == ["12|13|14|high street"]
+  expect parts_of("112-14 High St") == ["112|113|114|high street"]
+  expect parts_of("12A High St") == ["12a|high street"]
+  expect parts_of("12 1/2 High St") == ["{key_of("12½")}|high street"]
 }
 
 test "a number after the street doesn't replace the house's" {
-  expect parse("12 High Street, Larkholt 4").numbers == ["12"]
+  expect parts_of("12 High Street, Larkholt 4") == ["12|high street", "larkholt"]
+  expect parts_of("12 High Street, 4") == ["12|high street"]
+  expect parts_of("12 High Street, 4, Mill Lane") == ["12|high street", "4|mill lane"]
+}
+
+test "a recorded street with no number takes those after it, up to a comma or the end" {
+  expect parts_of("High St, Nos. 10, 12 & 14, Loamshire") == ["10|12|14|high street", "loamshire"]
+  expect parts_of(each("High St 12, Mill La 4", "High St 12, 4 Mill La", "High St 12; 4, Mill La"))
+    == ["12|high street", "4|mill lane"]
+  expect parts_of("High St, 4, Mill La") == ["4|high street", "mill lane"]
+  expect parts_of(each("High St, 4 Mill La", "High St 4 & Mill La 9"))
+    == ["high street", "4|mill lane"]
+}
+
+test "no other name takes the numbers after it" {
+  expect parts_of("Pike, 12, High St") == ["pike", "12|high street"]
+  expect parts_of("High St, Loamshire 4") == ["high street", "loamshire"]
 }
 
 test "names compare whatever their spelling" {
@@ -50,6 +72,6 @@ test "what the records may use as a name or a number" {
 }
 
 test "no text panics, or reads as a blank name" (written: Text) {
-  address = parse(written)
-  expect not address.names.has("") and not address.numbers.has("")
+  address = parse(written, Set.of([key_of("High St")]))
+  expect address.parts.all(part => part.name != "" and not part.numbers.has(""))
 }

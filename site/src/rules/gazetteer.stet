@@ -13,7 +13,13 @@ pub fn keys_of(house: Str, number: Str, street: Str) -> Keys {
   Keys { house: key_of(house), number: key_of(number), street: key_of(street) }
 }
 
-pub type Gazetteer { pub readonly town: Town, pub readonly listings: List<Listing> }
+// `streets` and `houses` have the key of every name in the records, even one that has no listing.
+pub type Gazetteer {
+  pub readonly town: Town,
+  pub readonly listings: List<Listing>,
+  pub readonly streets: Set<Text>,
+  pub readonly houses: Set<Text>,
+}
   // No building has an address before it was built, or after it was pulled down.
   claim every listing in @listings {
     @town.buildings.get(listing.building) is some(building) and is_within_life(listing, building)
@@ -53,7 +59,10 @@ pub spec fn is_within_life(listing: Listing, building: Building) -> Bool {
 
 pub fn Gazetteer.new(take records: Town) -> Gazetteer {
   listings = records.buildings.keys().flat_map(id => listings_of(records, id))
-  Gazetteer { town: records, listings }
+  street_names = records.streets.values().flat_map(street => street.names())
+  streets = Set.of(street_names.map(name => key_of(name.text)))
+  houses = Set.of(records.buildings.map((_, building) => key_of(building.name)))
+  Gazetteer { town: records, listings, streets, houses }
 }
 
 pub fn listings_of(records: Town, id: BuildingId) -> List<Listing> {

@@ -5,24 +5,37 @@ import ./town { BuildingId }
 import ./years { Span }
 
 pub fn gives_number(address: Address, keys: Keys) -> Bool {
-  address.names.has(keys.street) and address.numbers.has(keys.number)
+  address.parts.any(part => part.name == keys.street and part.numbers.has(keys.number))
 }
 
 // A house's name counts beside its own street's, or at the end, where no street's follows it.
 pub fn gives_house_name(address: Address, keys: Keys) -> Bool {
-  address.names.has(keys.house)
-    and (address.names.has(keys.street) or address.names.last() == keys.house)
+  address.has_name(keys.house)
+    and (address.has_name(keys.street) or address.parts.last()?.name == keys.house)
 }
 
-// Whether the address picks out no house, and so could mean any on its street.
+pub fn has_numbered_street(places: Gazetteer, address: Address) -> Bool {
+  address.parts.any(part => part.is_numbered() and places.streets.has(part.name))
+}
+
+// Whether a number belongs to a name that no street or house in the records has ever had.
+pub fn has_unrecognised_part(places: Gazetteer, address: Address) -> Bool {
+  address.parts.any(
+    part => part.is_numbered()
+      and not (places.streets.has(part.name) or places.houses.has(part.name))
+  )
+}
+
+// Whether the address picks out no house, and so could mean any on its streets.
 pub fn is_street_only(places: Gazetteer, address: Address) -> Bool {
-  address.numbers.is_empty() and not places.listings.any(it => gives_house_name(address, it.keys))
+  not has_numbered_street(places, address)
+    and not places.listings.any(it => gives_house_name(address, it.keys))
 }
 
 pub fn fits(address: Address, keys: Keys, street_only: Bool) -> Bool {
   gives_number(address, keys)
     or gives_house_name(address, keys)
-    or (street_only and address.names.has(keys.street))
+    or (street_only and address.has_name(keys.street))
 }
 
 // Returns the listings that fit the address at some time in the span.

@@ -2,7 +2,8 @@ import ./hamlet { bakery, bell, cinema, date, forge, hotel, villa }
 import ./town { Renumbering, RenumberingId, Street, StreetId, Town }
 
 fn meant(written: Str, when: Str) -> List<BuildingId> {
-  candidates(Gazetteer(hamlet.records()), address.parse(written), date(when).span)
+  places = Gazetteer(hamlet.records())
+  candidates(places, address.parse(written, places.streets), date(when).span)
 }
 
 test "one address means different buildings on each side of a renumbering" {
@@ -65,6 +66,7 @@ test "the real history is always among the candidates" (guesses: List<Guess>, as
     if guess.truth <= asked { true_door = guess.door }
   }
 
-  written = address.parse("{true_door} Mill Lane")
-  expect candidates(Gazetteer(records), written, years.only(1900 + asked)) == [bakery]
+  places = Gazetteer(records)
+  written = address.parse("{true_door} Mill Lane", places.streets)
+  expect candidates(places, written, years.only(1900 + asked)) == [bakery]
 }

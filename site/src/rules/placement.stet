@@ -36,7 +36,7 @@ pub fn place(places: Gazetteer, source: Source) -> Placement {
   // Until someone decides, a source is under every building that it could mean, and no other.
   claim if source.decision is none {
     result.status != :decided and every id: BuildingId {
-      result.buildings.has(id) == lookup.could_mean(places, source.reading(), dated, id)
+      result.buildings.has(id) == lookup.could_mean(places, source.reading(places), dated, id)
     }
   }
 
@@ -52,7 +52,7 @@ pub fn place(places: Gazetteer, source: Source) -> Placement {
     result.status == :decided and result.buildings == [chosen.building]
   }
 
-  found = place_by_address(places, source.reading(), source.details.date.span)
+  found = place_by_address(places, source.reading(places), source.details.date.span)
   decision = source.decision else return found
   if not could_be_built(places.town, decision.building, source.details.date.span) {
     return Placement { ..found, doubt: :set_aside }
@@ -69,6 +69,7 @@ pub fn place_by_address(places: Gazetteer, address: Address, span: Span) -> Plac
     and places.town.buildings.get(only) is some(building)
     and building.stood_throughout(span)
     and not lookup.is_street_only(places, address)
+    and not lookup.has_unrecognised_part(places, address)
 
   if is_certain { return Placement { status: :certain, buildings } }
   Placement { status: if buildings.is_empty() { :unplaced } else { :possible }, buildings }

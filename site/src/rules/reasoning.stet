@@ -12,20 +12,27 @@ pub fn verdict(places: Gazetteer, address: Address, span: Span) -> Text {
   found = placement.place_by_address(places, address, span)
   if found.status == :certain { return "Only one building had this address at that date." }
   if found.status == :unplaced { return why_unplaced(places, address) }
+
+  reason = why_possible(places, address, span, found.buildings)
+  if not lookup.has_unrecognised_part(places, address) { return reason }
+  "{reason} Part of the address wasn’t recognised."
+}
+
+fn why_possible(places: Gazetteer, address: Address, span: Span, buildings: [BuildingId]) -> Text {
   if lookup.is_street_only(places, address) {
     return "Only the street is known, so it could be any building that stood there."
   }
 
-  if found.buildings.size == 1 {
-    return "One building fits, but it may not have been standing at that date."
+  match buildings {
+    [only] if places.town.buildings[only].stood_throughout(span) => "One building fits."
+    [_] => "One building fits, but it may not have been standing at that date."
+    else => "{buildings.size} buildings could have had this address at that date."
   }
-
-  "{found.buildings.size} buildings could have had this address at that date."
 }
 
 fn why_unplaced(places: Gazetteer, address: Address) -> Text {
   if not holders(places, address).is_empty() { return "No building had this address at that date." }
-  if places.listings.any(it => address.names.has(it.keys.street)) {
+  if places.listings.any(it => address.has_name(it.keys.street)) {
     return "The street is in the records, but never had that number under that name."
   }
 

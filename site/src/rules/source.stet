@@ -3,6 +3,7 @@ import json { Json }
 import ./address { Address }
 import ./dating { Dating }
 import ./facade { Facade }
+import ./gazetteer { Gazetteer }
 import ./town { BuildingId }
 
 pub type SourceId = distinct Int
@@ -35,6 +36,9 @@ pub data Decision { building: BuildingId, reason: Text, fitted: Bool }
 pub data Source { address: Text, details: Details, decision: Decision? = none }
 pub Source is Json
 
-pub fn Source.reading(self) -> Address {
-  address.parse(if @details.read_as.is_blank() { @address } else { @details.read_as })
+pub fn Source.reading(self, places: Gazetteer) -> Address {
+  address.parse(
+    if @details.read_as.is_blank() { @address } else { @details.read_as },
+    places.streets,
+  )
 }

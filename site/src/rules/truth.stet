@@ -36,8 +36,10 @@ pub proof fn the_true_building_is_listed(places: Gazetteer, source: Source, trut
   require if building.demolished is some(end) { truth.year <= end.span.last }
   require was_in_use(names, truth.named_in, truth.name, truth.year)
   require was_in_use(numbers, truth.numbered_in, truth.number, truth.year)
-  require source.reading().names.has(address.key_of(names[truth.name].text))
-  require source.reading().numbers.has(address.key_of(numbers[truth.number].text))
+  require any part in source.reading(places).parts {
+    part.name == address.key_of(names[truth.name].text)
+      and part.numbers.has(address.key_of(numbers[truth.number].text))
+  }
 
   // This only rules out running out of memory.
   require gazetteer.keys_of(
@@ -59,5 +61,5 @@ pub proof fn the_true_building_is_listed(places: Gazetteer, source: Source, trut
     prove places.listings.has(gazetteer.listing_for(truth.building, building, name, number, span))
   }
 
-  prove lookup.could_mean(places, source.reading(), source.details.date.span, truth.building)
+  prove lookup.could_mean(places, source.reading(places), source.details.date.span, truth.building)
 }

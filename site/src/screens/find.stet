@@ -30,7 +30,7 @@ fn span_asked(when: Str) -> Span? {
 }
 
 view Find(edit written: Text = "7 High Street", edit when: Text = "1900") at "/" in Shell {
-  live reading = address.parse(@written)
+  live reading = address.parse(@written, records.index.places.streets)
   live span = span_asked(@when)
   live found = @span.map(span => placement.place_by_address(records.index.places, @reading, span))
   live offered = reasoning.suggestions(records.index.places, @written)

@@ -48,6 +48,37 @@ test "each kind of doubt is explained" {
   expect ask(tab, "Villa", "1885").starts_with("Possible One building fits, but")
 }
 
+test "a number for an unrecorded name is pointed out, beside any other doubt" {
+  set_time_limit(120s)
+  tab = visit.hamlet_at("/")
+  doubts = [
+    ("5 (late 3) High St", "1910", "One building fits."),
+    (
+      "2 Albert Ter & 1 Gallows La",
+      "1885",
+      "One building fits, but it may not have been standing at that date.",
+    ),
+    ("5 (late 3) High St", "1903", "2 buildings could have had this address at that date."),
+    (
+      "2 Albert Ter, High St",
+      "1910",
+      "Only the street is known, so it could be any building that stood there.",
+    ),
+  ]
+  for (written, when, reason) in doubts {
+    expect ask(tab, written, when) == "Possible {reason} Part of the address wasn’t recognised."
+  }
+}
+
+test "two addresses find a building each" {
+  tab = visit.hamlet_at("/")
+  expect ask(tab, "High st. 3, Station rd 1", "1895")
+    == "Possible 2 buildings could have had this address at that date."
+  expect tab.texts(css("#answer .title")) == ["Bell", "Hotel"]
+  expect tab.texts(css("#others .title")) == ["Bakery", "Villa"]
+  expect tab.texts(css(".timeline li.faint")) == ["Bakery from 1903", "Villa from 1926"]
+}
+
 test "a date that can't be read gives a hint, and no answer" {
   tab = visit.hamlet_at("/")
   expect ask(tab, "3 High St", "long ago") == ""

@@ -39,7 +39,7 @@ view Pane(id: SourceId, item: Source, placed: Placement) {
   <Atlas sure={placed.sure()} maybe={placed.maybe()}>
     <Card id={id} item={item}/>
     <Whereabouts id={id} item={item} placed={placed}/>
-    <Holders reading={item.reading()} span={@span}/>
+    <Holders reading={item.reading(records.index.places)} span={@span}/>
   </Atlas>
 }
 
@@ -88,7 +88,7 @@ view Card(id: SourceId, item: Source) {
 view Whereabouts(id: SourceId, item: Source, placed: Placement) {
   var is_deciding = false
   var proposed: BuildingId? = none
-  live reading = item.reading()
+  live reading = item.reading(records.index.places)
   live span = item.details.date.span
 
   fn decide(building: BuildingId?) { (@is_deciding, @proposed) = (true, building) }
