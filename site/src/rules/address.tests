@@ -59,6 +59,27 @@ test "no other name takes the numbers after it" {
   expect parts_of("High St, Loamshire 4") == ["high street", "loamshire"]
 }
 
+test "a flat's number is ignored, wherever it's written" {
+  written = each(
+    "Flat No. 2, 12 High Street",
+    "Flats 2 and 3, 12 High Street",
+    "Rooms 1-3, 12 High Street",
+    "Apt. 2, 12 High Street",
+    "Flat 2 12 High Street",
+    "12 High Street Flat 2",
+    "High Street, Flat No. 2, No. 12",
+  )
+  expect parts_of(written) == ["12|high street"]
+  expect parts_of("High Street, Flat No. 2") == ["high street"]
+  expect parts_of("3 High st. & Flat 2, 4 Mill la") == ["3|high street", "4|mill lane"]
+}
+
+test "a house's name or number isn't taken for a flat's" {
+  expect parts_of("Reading Room 6, High St") == ["reading room", "6|high street"]
+  expect parts_of("Market Flats 16, High St") == ["market flats", "16|high street"]
+  expect parts_of("The Flat 12 High St") == ["flat", "12|high street"]
+}
+
 test "names compare whatever their spelling" {
   expect key_of("St. Anne’s Rd") == key_of("Saint Annes Road")
   expect key_of("Mill Lane") != key_of("Mill Road")
