@@ -26,8 +26,15 @@ table Numbers | written: Str      | doors: List<Int> {
   range       | "3–5"             | [3, 4, 5]
 }
 
+table Flat    | written: Str {
+  whole_house | ""
+  plain       | "Flat 2, "
+  with_no     | "Flat No. 4, "
+  several     | "(Flats 1 & 3) "
+}
+
 type Order = number_first | number_and_comma | name_first | name_and_comma
-data Mention { name: Name, numbers: Numbers, order: Order }
+data Mention { name: Name, numbers: Numbers, order: Order, flat: Flat }
 type Mentions = List<Mention> where it.size <= 4
 
 // In each of these years, every building was either surely standing or surely not.
@@ -64,8 +71,11 @@ fn Mention.ends_in_number(self) -> Bool {
 fn Mention.written(self) -> Text {
   if not @is_numbered() { return @name.written }
   gap = if @order is :number_and_comma | :name_and_comma { ", " } else { " " }
-  if @ends_in_number() { return "{@name.written}{gap}{@numbers.written}" }
-  "{@numbers.written}{gap}{@name.written}"
+  if @ends_in_number() {
+    return "{@name.written}{gap}{@flat.written}{@numbers.written}"
+  }
+
+  "{@flat.written}{@numbers.written}{gap}{@name.written}"
 }
 
 // What goes between two mentions, so that there's only one way to read them.
