@@ -100,10 +100,25 @@ fn words_of(stretch: Str) -> List<Text> {
     }
   }
 
-  // A flat's number isn't the house's.
-  if words is ["flat" | "room" | "apartment", _, ..] { words.remove_range(0, 2) }
+  words.retain(word => word is not "" | "and" | "no" | "nos" | "number")
+  drop_flat(edit words)
   if words.last() == town_name.lower_ascii() { _ = words.pop() }
-  words.filter(word => word is not "" | "the" | "and" | "no" | "nos" | "number")
+  words.filter(word => word != "the")
+}
+
+// A flat's number isn't the house's. "Room" and the plurals count only at the start, since they may
+// end a house's name, as in "Market Flats 16".
+fn drop_flat(edit words: List<Text>) {
+  if words is ["flat" | "room" | "apartment" | "apt", _, ..] {
+    words.remove_range(0, 2)
+  } else if words is ["flats" | "rooms" | "apartments", _, ..]
+      and words[1..].all(word => is_number(word)) {
+    words.clear()
+  }
+
+  if words is [.., "flat" | "apartment" | "apt", last] and is_number(last) {
+    words.truncate(words.size - 2)
+  }
 }
 
 // "St" is short for both Street and Saint, so the two have to compare as one word.
