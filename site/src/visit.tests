@@ -3,6 +3,7 @@ import json
 import test_tabs { BrowserTab, css }
 import ./rules/archive { Archive }
 import ./rules/hamlet
+import ./sample/larkholt
 
 // Opens the page on the small town of the tests, in place of the sample.
 pub fn hamlet_at(path: Str) -> BrowserTab { archive_at(hamlet.filed(), path) }
@@ -12,6 +13,13 @@ pub fn archive_at(records: Archive, path: Str) -> BrowserTab {
   tab.store(:local, "archive", json.encode(records))
   tab.visit(path)
   tab
+}
+
+// Opens the sample town, at one more source that's titled "Pike".
+pub fn sample_source(written: Str, when: Str) -> BrowserTab {
+  var records = larkholt.records()
+  records.apply(:add_source(written, hamlet.photo(written, when, title: "Pike").details))
+  archive_at(records, "/sources/{records.next_id - 1}")
 }
 
 pub fn saved(tab: BrowserTab) -> Archive {

@@ -28,6 +28,22 @@ test "a new date shows what would move, and saving moves just that" {
   expect tab.texts(css("#certain .title")) == ["Dray", "Bunting", "Snow"]
 }
 
+test "a source with two addresses moves on just the street that's corrected" {
+  set_time_limit(120s)
+  tab = visit.sample_source("3 High st. & 4 Mill la", "1905")
+  expect tab.texts(css("#whereabouts .badge, #whereabouts .title"))
+    == ["Possible", "3 High Street", "Rose Cottage"]
+
+  tab.visit("/streets")
+  tab.click(correct)
+  tab.type("When", "1908")
+  at = tab.texts(css("aside .title")).find("Pike") else panic("the source isn't shown as moving")
+  expect tab.texts(css(".move dd"))[2 * at..2 * at + 2] == [
+    "today’s 3 High Street or Rose Cottage Possible",
+    "today’s 5 High Street or Rose Cottage Possible",
+  ]
+}
+
 test "swapped numbers move sources too, and a clash is pointed out on the way" {
   tab = correcting()
   tab.type("New number for Bell", "3")

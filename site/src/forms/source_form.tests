@@ -28,6 +28,23 @@ test "a garbled address is kept to the letter, even once it has been given a rea
   expect visit.saved(tab).sources[SourceId(16)].address == garbled
 }
 
+test "an address that's partly unrecognised waits to be decided, until it's given a reading" {
+  set_time_limit(120s)
+  written = "13 (late 7) High Street"
+  tab = visit.sample_source(written, "1905")
+  expect tab.texts(css("#whereabouts .badge, #whereabouts > p, #whereabouts .title"))
+    == ["Possible", "One building fits. Part of the address wasn’t recognised.", "7 High Street"]
+  tab.click("To decide (11)")
+  tab.click("Pike")
+
+  tab.click("Edit")
+  tab.type("Read as", "13 High Street")
+  tab.click("Save")
+  expect tab.texts(css("#whereabouts .badge, #whereabouts .title")) == ["Certain", "The Blue Boar"]
+  expect tab.is_visible("To decide (10)") and tab.texts(css(".written")) == [written]
+  expect visit.saved(tab).sources.values().last()?.address == written
+}
+
 test "a similar source is a new one, and a double click adds it once" {
   tab = visit.hamlet_at("/sources/11")
   tab.click("Add a similar source")

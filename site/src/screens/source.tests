@@ -1,5 +1,6 @@
 import test_tabs { BrowserTab, css, open_tab }
 import ../rules/hamlet
+import ../rules/source { Decision, SourceId }
 import ../visit
 
 with test_tabs
@@ -52,6 +53,21 @@ test "a building that wasn't yet built isn't offered, and leaving the form decid
   tab.click("Record the decision")
   expect tab.texts(css("#whereabouts .badge, #whereabouts .title")) == ["Decided", "Forge"]
   expect tab.count(css("#whereabouts .alert")) == 0
+}
+
+test "a saved decision that rested on another street's number stands, but is to be looked at" {
+  var archive = hamlet.filed()
+  entry = hamlet.photo("3 High st. & 4 Station rd", "1930")
+  archive.apply(:add_source(entry.address, entry.details))
+  archive.apply(:decide(SourceId(16), Decision {
+    building: hamlet.cinema,
+    reason: "",
+    fitted: true,
+  }))
+
+  tab = visit.archive_at(archive, "/sources/16")
+  expect tab.texts(css("#whereabouts .badge, #whereabouts .title")) == ["Decided", "Cinema"]
+  expect tab.is_visible("To decide (3)") and visit.saved(tab) == archive
 }
 
 test "a decision can be undone and redone" {
