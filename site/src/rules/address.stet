@@ -39,7 +39,13 @@ pub fn parse(written: Str, streets: Set<Text>) -> Address {
 
 pub fn Part.is_numbered(self) -> Bool { not @numbers.is_empty() }
 
-pub fn Address.has_name(self, name: Str) -> Bool { @parts.any(part => part.name == name) }
+pub fn Address.has_name(self, name: Str) -> Bool {
+  for part in @parts {
+    if part.name == name { return true }
+  }
+
+  false
+}
 
 // Returns the form in which the name of a street or a house, or a number, is compared.
 pub fn key_of(name: Str) -> Text { phrases_of(name).map(phrase => phrase.text()).join(" ") }

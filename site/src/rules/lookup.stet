@@ -4,8 +4,13 @@ import ./gazetteer { Gazetteer, Keys, Listing }
 import ./town { BuildingId }
 import ./years { Span }
 
+// This and `has_name` run for every source and listing, where a loop is quicker than `any`.
 pub fn gives_number(address: Address, keys: Keys) -> Bool {
-  address.parts.any(part => part.name == keys.street and part.numbers.has(keys.number))
+  for part in address.parts {
+    if part.name == keys.street and part.numbers.has(keys.number) { return true }
+  }
+
+  false
 }
 
 // A house's name counts beside its own street's, or at the end, where no street's follows it.
