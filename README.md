@@ -36,15 +36,17 @@ The rules are in site/src/rules, which has no vars or views.
 
 **A source that straddles a renumbering stays under every possible building until someone decides.** These are proved:
 
-- An undecided source is listed under every building that its address could mean at its date, and under no other (placement.stet).
-- However the loose dates really fell, a standing building that really had the source's street name and number is among them (truth.stet).
+- An undecided source is listed under every building that any of its addresses could mean at its date, and under no other (placement.stet).
+- However the loose dates really fell, a standing building that really had one of the source's street names, with a number that belongs to that name, is among them (truth.stet).
 - No correction makes or erases a decision, and a decision holds for as long as its building could have been built by then (archive.stet, placement.stet).
+
+**A number is used only with the name that it belongs to.** It's proved that if an undecided source numbers a recorded street, it gives each of its buildings by name, or by a street and that street's own number (truth.stet). It's also proved that the index never calls a source certain by itself if it has a number for a name that the records have never had (placement.stet, gazetteer.stet). Which name a number belongs to is only tested, on drawn entries (wordings.tests) and on examples.
 
 **Nothing is attached to a building that wasn't yet built.** It's proved that a source is never listed under a building whose earliest possible date is after the source's latest, even by a decision. It's also proved that the index only calls a source certain by itself if it has one building, which was surely built before the source's earliest year (placement.stet).
 
 It's proved too that the lists for a building's pane hold exactly the sources placed there, that the moves between two indexes are exactly the sources placed differently (index.stet), and that opening a backup or starting over needs a yes first (app.stet).
 
-**Only tested:** reading a date's words as years, reading an address's words as names and numbers, matching by a house's name or by a street alone, when a source does become certain, the forms, undo, backups, and all that's drawn. The proofs take those readings as given.
+**Only tested:** reading a date's words as years, reading an address's words as names with their numbers, matching by a house's name or by a street alone, when a source does become certain, the forms, undo, backups, and all that's drawn. The proofs take those readings as given.
 
 ## Where the brief was silent
 

@@ -26,6 +26,15 @@ pub type Gazetteer {
   }
   // And no address that a building could have had is left out.
   claim every id, _ in @town.buildings { has_every_address(@listings, @town, id) }
+  // The names that it recognises are just those that the records have ever had.
+  claim every key: Text {
+    @streets.has(key) == any _, street in @town.streets {
+      any name in street.names() { key_of(name.text) == key }
+    }
+  }
+  claim every key: Text {
+    @houses.has(key) == any _, building in @town.buildings { key_of(building.name) == key }
+  }
 
 pub spec fn has_every_address(listings: [Listing], records: Town, id: BuildingId) -> Bool {
   building = records.buildings.get(id) else return true
@@ -59,6 +68,10 @@ pub spec fn is_within_life(listing: Listing, building: Building) -> Bool {
 
 pub fn Gazetteer.new(take records: Town) -> Gazetteer {
   listings = records.buildings.keys().flat_map(id => listings_of(records, id))
+
+  // Stated before the names are gathered, which would otherwise swamp the search for its proof.
+  prove every id, _ in records.buildings { has_every_address(listings, records, id) }
+
   street_names = records.streets.values().flat_map(street => street.names())
   streets = Set.of(street_names.map(name => key_of(name.text)))
   houses = Set.of(records.buildings.map((_, building) => key_of(building.name)))

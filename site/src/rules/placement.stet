@@ -47,6 +47,13 @@ pub fn place(places: Gazetteer, source: Source) -> Placement {
       and building.built.span.last < dated.first
   }
 
+  // Nor is it certain if it has a number for a name that no street or house has ever had.
+  claim if result.status == :certain {
+    every part in source.reading(places).parts {
+      part.numbers.is_empty() or places.streets.has(part.name) or places.houses.has(part.name)
+    }
+  }
+
   // A decision holds for as long as its building could have been there.
   claim if source.decision is some(chosen) and could_be_built(places.town, chosen.building, dated) {
     result.status == :decided and result.buildings == [chosen.building]

@@ -1,5 +1,5 @@
 // The harm that the index must never do is to lose a source from the building that it's really
-// about. This states that from the side of what really happened, and not of how it's looked up.
+// about, or to file it under somebody else's. This states those without saying how it's looked up.
 import ./address
 import ./gazetteer { Gazetteer }
 import ./lookup
@@ -62,4 +62,24 @@ pub proof fn the_true_building_is_listed(places: Gazetteer, source: Source, trut
   }
 
   prove lookup.could_mean(places, source.reading(places), source.details.date.span, truth.building)
+}
+
+// A source that numbers a recorded street is never under a building by a number that was written
+// for another name. It gives the building's name, or else its street and its number together.
+pub proof fn no_number_is_borrowed(places: Gazetteer, source: Source, id: BuildingId) {
+  spec parts = source.reading(places).parts
+
+  require source.decision is none and placement.place(places, source).buildings.has(id)
+  require any part in parts {
+    places.streets.has(part.name) and not part.numbers.is_empty()
+  }
+
+  claim any listing in places.listings {
+    listing.building == id
+      and listing.years.overlaps(source.details.date.span)
+      and any part in parts {
+        part.name == listing.keys.house
+          or (part.name == listing.keys.street and part.numbers.has(listing.keys.number))
+      }
+  }
 }
