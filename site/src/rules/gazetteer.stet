@@ -24,6 +24,8 @@ pub type Gazetteer {
   claim every listing in @listings {
     @town.buildings.get(listing.building) is some(building) and is_within_life(listing, building)
   }
+  // Every listing is an address that the records give its building.
+  claim every listing in @listings { is_recorded(listing, @town) }
   // And no address that a building could have had is left out.
   claim every id, _ in @town.buildings { has_every_address(@listings, @town, id) }
   // The names that it recognises are just those that the records have ever had.
@@ -35,6 +37,33 @@ pub type Gazetteer {
   claim every key: Text {
     @houses.has(key) == any _, building in @town.buildings { key_of(building.name) == key }
   }
+
+// Whether a listing pairs one of its street's names with one of its building's own numbers, for
+// just the years in which the two could have gone together.
+pub spec fn is_recorded(listing: Listing, records: Town) -> Bool {
+  opaque
+
+  building = records.buildings.get(listing.building) else return false
+  street = records.streets.get(building.street) else return false
+  names = street.names()
+  numbers = records.numbers_of(listing.building, building)
+  any name in names {
+    has_own_number(listing, building, name, name.tenure(names), numbers)
+  }
+}
+
+pub spec fn has_own_number(
+  listing: Listing,
+  building: Building,
+  name: Label,
+  in_use: Span,
+  numbers: [Label],
+) -> Bool {
+  any number in numbers {
+    years_with(building, in_use, number.tenure(numbers)) == listing.years
+      and listing == listing_for(listing.building, building, name, number, listing.years)
+  }
+}
 
 pub spec fn has_every_address(listings: [Listing], records: Town, id: BuildingId) -> Bool {
   building = records.buildings.get(id) else return true
@@ -85,6 +114,7 @@ pub fn listings_of(records: Town, id: BuildingId) -> List<Listing> {
       and is_within_life(listing, found)
   }
 
+  claim every listing in result { is_recorded(listing, records) }
   claim has_every_address(result, records, id)
 
   building = records.buildings.get(id) else return []
@@ -96,6 +126,7 @@ pub fn listings_of(records: Town, id: BuildingId) -> List<Listing> {
       listing.building == id and is_within_life(listing, building)
     }
 
+    invariant every listing in listings { is_recorded(listing, records) }
     invariant every done in 0..at {
       has_every_number(listings, id, building, names[done], names[done].tenure(names), numbers)
     }
@@ -115,6 +146,7 @@ fn listings_under(
   numbers: [Label],
 ) -> List<Listing> {
   claim every listing in result { listing.building == id and is_within_life(listing, building) }
+  claim every listing in result { has_own_number(listing, building, name, in_use, numbers) }
   claim has_every_number(result, id, building, name, in_use, numbers)
 
   numbers.filter_map(number => {
@@ -125,6 +157,11 @@ fn listings_under(
 
 // The years in which a building could have stood with both a street's name and a number.
 pub fn years_with(building: Building, name_in_use: Span, number_in_use: Span) -> Span? {
+  claim every year: Year {
+    (result is some(span) and span.has(year))
+      == (building.could_stand_in(year) and name_in_use.has(year) and number_in_use.has(year))
+  }
+
   (try name_in_use.shared_with(number_in_use)).shared_with(try building.life())
 }
 
@@ -135,6 +172,11 @@ pub fn listing_for(
   number: Label,
   span: Span,
 ) -> Listing {
+  claim result.building == id and result.years == span
+  claim result.street == name.text and result.keys.street == key_of(name.text)
+  claim result.number == number.text and result.keys.number == key_of(number.text)
+  claim result.keys.house == key_of(building.name)
+
   keys = keys_of(building.name, number.text, name.text)
   Listing { building: id, number: number.text, street: name.text, years: span, keys }
 }

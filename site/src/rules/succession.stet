@@ -6,7 +6,11 @@ import ./years { Span, Year, latest }
 pub data Label { text: Text, given: Span }
 
 // The label that something had before any change.
-pub fn original(text: Str) -> Label { Label { text, given: years.only(0) } }
+pub fn original(text: Str) -> Label {
+  claim result.text == text and result.given.last < years.earliest
+
+  Label { text, given: years.only(0) }
+}
 
 // A label could be in use once it could have been given, and until another has surely replaced it.
 // In the very year of a change both are in use, since a source may be from either side of the day.

@@ -4,7 +4,7 @@ import ./dating { Dating }
 import ./facade { Facade }
 import ./plan { Plot, Way }
 import ./succession { Label }
-import ./years { Span, latest }
+import ./years { Span, Year, latest }
 
 pub type StreetId = distinct Int
 pub type BuildingId = distinct Int
@@ -45,6 +45,14 @@ pub data Town {
 pub Town is Json
 
 pub fn Street.names(self) -> List<Label> {
+  // A street's names are its first, and just those that a renaming gave it.
+  claim every label: Label {
+    result.has(label)
+      == (label == succession.original(@first_name) or any change in @renamings {
+        change.name == label.text and change.date.span == label.given
+      })
+  }
+
   later = @renamings.map(renaming => Label { text: renaming.name, given: renaming.date.span })
   [succession.original(@first_name)] + later
 }
@@ -71,8 +79,16 @@ pub fn Town.numbers_of(self, id: BuildingId, building: Building) -> List<Label> 
   numbers
 }
 
+pub spec fn Building.could_stand_in(self, year: Int) -> Bool {
+  @built.span.first <= year and if @demolished is some(end) { year <= end.span.last }
+}
+
 // The years in which it could have been standing.
 pub fn Building.life(self) -> Span? {
+  claim every year: Year {
+    (result is some(span) and span.has(year)) == @could_stand_in(year)
+  }
+
   (first, last) = (@built.span.first, @demolished?.span.last else latest)
   if first <= last { Span { first, last } } else { none }
 }
