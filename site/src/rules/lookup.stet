@@ -60,6 +60,7 @@ pub spec fn could_mean(places: Gazetteer, address: Address, span: Span, id: Buil
 // Returns each building that the address could have meant, once.
 pub fn candidates(places: Gazetteer, address: Address, span: Span) -> List<BuildingId> {
   claim every id: BuildingId { result.has(id) == could_mean(places, address, span, id) }
+  claim result.all_distinct(id => id)
 
   fitting = matches(places, address, span)
   var found = List<BuildingId>()

@@ -40,19 +40,24 @@ pub fn place(places: Gazetteer, source: Source) -> Placement {
     }
   }
 
-  // It's only called certain under one building, which was surely built before the source's date.
+  // It's under no building twice, and it's called unplaced just if it's under none.
+  claim result.buildings.all_distinct(id => id)
+  claim (result.status == :unplaced) == result.buildings.is_empty()
+
+  // It's only called certain under one building, which was surely built before the source's date,
+  // and surely hadn't gone by the end of it.
   claim if result.status == :certain {
     result.buildings.size == 1
       and places.town.buildings.get(result.buildings[0]) is some(building)
       and building.built.span.last < dated.first
+      and if building.demolished is some(end) { dated.last < end.span.first }
   }
 
+  // A street alone is never certain.
+  claim if result.status == :certain { picks_out_a_house(places, source.reading(places)) }
+
   // Nor is it certain if it has a number for a name that no street or house has ever had.
-  claim if result.status == :certain {
-    every part in source.reading(places).parts {
-      part.numbers.is_empty() or places.streets.has(part.name) or places.houses.has(part.name)
-    }
-  }
+  claim if result.status == :certain { is_recognised(places, source.reading(places)) }
 
   // A decision holds for as long as its building could have been there.
   claim if source.decision is some(chosen) and could_be_built(places.town, chosen.building, dated) {
@@ -70,7 +75,39 @@ pub fn place(places: Gazetteer, source: Source) -> Placement {
   Placement { status: :decided, buildings: [decision.building], doubt }
 }
 
+// Whether the address numbers a recorded street, or gives a house by its name.
+pub spec fn picks_out_a_house(places: Gazetteer, address: Address) -> Bool {
+  (any part in address.parts {
+    places.streets.has(part.name) and not part.numbers.is_empty()
+  }) or any listing in places.listings { lookup.gives_house_name(address, listing.keys) }
+}
+
+// Whether each number belongs to a name that some street or house has had.
+pub spec fn is_recognised(places: Gazetteer, address: Address) -> Bool {
+  every part in address.parts {
+    part.numbers.is_empty() or places.streets.has(part.name) or places.houses.has(part.name)
+  }
+}
+
+// This is Find's answer, and a source's if no decision counts.
 pub fn place_by_address(places: Gazetteer, address: Address, span: Span) -> Placement {
+  claim every id: BuildingId {
+    result.buildings.has(id) == lookup.could_mean(places, address, span, id)
+  }
+
+  claim result.buildings.all_distinct(id => id)
+  claim result.status != :decided and result.doubt is none
+  claim (result.status == :unplaced) == result.buildings.is_empty()
+
+  // It's certain whenever it can be, so that nobody is asked to decide what the records settle.
+  claim (result.status == :certain)
+    == (result.buildings is [only]
+      and places.town.buildings.get(only) is some(building)
+      and building.built.span.last < span.first
+      and (if building.demolished is some(end) { span.last < end.span.first })
+      and picks_out_a_house(places, address)
+      and is_recognised(places, address))
+
   buildings = lookup.candidates(places, address, span)
   is_certain = buildings is [only]
     and places.town.buildings.get(only) is some(building)

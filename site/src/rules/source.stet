@@ -37,6 +37,12 @@ pub data Source { address: Text, details: Details, decision: Decision? = none }
 pub Source is Json
 
 pub fn Source.reading(self, places: Gazetteer) -> Address {
+  // The written address is what's looked up, unless the librarian has given a reading.
+  claim if @details.read_as.is_blank() { result == address.parse(@address, places.streets) }
+  claim if not @details.read_as.is_blank() {
+    result == address.parse(@details.read_as, places.streets)
+  }
+
   address.parse(
     if @details.read_as.is_blank() { @address } else { @details.read_as },
     places.streets,
