@@ -1,10 +1,9 @@
 // Asks which building a source is really about, and why.
 import widgets/dialog
 import ../records
-import ../rules/lookup
 import ../rules/naming
 import ../rules/placement
-import ../rules/source { Decision, Source, SourceId }
+import ../rules/source { Source, SourceId }
 import ../rules/town { BuildingId }
 
 pub view DecisionForm(id: SourceId, item: Source, proposed: BuildingId?, on.close) {
@@ -20,8 +19,7 @@ pub view DecisionForm(id: SourceId, item: Source, proposed: BuildingId?, on.clos
   fn save() {
     building = BuildingId(@chosen else return)
     places = copy records.index.places
-    fitted = lookup.candidates(places, item.reading(places), @span).has(building)
-    decision = Decision { building, reason: @reason.trim(), fitted }
+    decision = placement.choose(places, item, building, @reason.trim())
     if records.apply(:decide(id, decision), "Filed under {naming.mention(places, building)}.") {
       on.close()
     }

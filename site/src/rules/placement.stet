@@ -2,7 +2,7 @@
 import ./address { Address }
 import ./gazetteer { Gazetteer }
 import ./lookup
-import ./source { Source }
+import ./source { Decision, Source }
 import ./town { BuildingId, Town }
 import ./years { Span }
 
@@ -25,8 +25,16 @@ pub fn could_be_built(records: Town, id: BuildingId, span: Span) -> Bool {
   records.buildings.get(id) is some(building) and building.built.span.first <= span.last
 }
 
+// Whether someone has chosen a building, which is recorded and could have been built by then.
+pub spec fn has_standing_decision(records: Town, source: Source) -> Bool {
+  source.decision is some(chosen)
+    and records.buildings.get(chosen.building) is some(building)
+    and building.built.span.first <= source.details.date.span.last
+}
+
 pub fn place(places: Gazetteer, source: Source) -> Placement {
   spec dated = source.details.date.span
+  spec stands = has_standing_decision(places.town, source)
 
   // Nothing is attached to a building that wasn't yet built, even by a decision.
   claim every id in result.buildings {
@@ -34,10 +42,16 @@ pub fn place(places: Gazetteer, source: Source) -> Placement {
   }
 
   // Until someone decides, a source is under every building that it could mean, and no other.
-  claim if source.decision is none {
+  // It goes back under them all if the decision is set aside.
+  claim if not stands {
     result.status != :decided and every id: BuildingId {
       result.buildings.has(id) == lookup.could_mean(places, source.reading(places), dated, id)
     }
+  }
+
+  // It's then as sure as Find would be of the same address and date.
+  claim if not stands {
+    result.status == place_by_address(places, source.reading(places), dated).status
   }
 
   // It's under no building twice, and it's called unplaced just if it's under none.
@@ -60,9 +74,18 @@ pub fn place(places: Gazetteer, source: Source) -> Placement {
   claim if result.status == :certain { is_recognised(places, source.reading(places)) }
 
   // A decision holds for as long as its building could have been there.
-  claim if source.decision is some(chosen) and could_be_built(places.town, chosen.building, dated) {
+  claim if stands and source.decision is some(chosen) {
     result.status == :decided and result.buildings == [chosen.building]
   }
+
+  // It's in doubt just if it has stopped counting, or if it rested on the address and that no
+  // longer leads there.
+  claim (result.doubt == :set_aside) == (source.decision is not none and not stands)
+  claim (result.doubt == :no_longer_fits)
+    == (stands
+      and source.decision is some(chosen)
+      and chosen.fitted
+      and not lookup.could_mean(places, source.reading(places), dated, chosen.building))
 
   found = place_by_address(places, source.reading(places), source.details.date.span)
   decision = source.decision else return found
@@ -73,6 +96,16 @@ pub fn place(places: Gazetteer, source: Source) -> Placement {
   has_drifted = decision.fitted and not found.buildings.has(decision.building)
   doubt: Doubt? = if has_drifted { :no_longer_fits } else { none }
   Placement { status: :decided, buildings: [decision.building], doubt }
+}
+
+// Returns the decision to record when someone chooses a building for a source.
+pub fn choose(places: Gazetteer, source: Source, building: BuildingId, reason: Str) -> Decision {
+  claim result.building == building and result.reason == reason
+  claim result.fitted
+    == lookup.could_mean(places, source.reading(places), source.details.date.span, building)
+
+  meant = lookup.candidates(places, source.reading(places), source.details.date.span)
+  Decision { building, reason, fitted: meant.has(building) }
 }
 
 // Whether the address numbers a recorded street, or gives a house by its name.
@@ -129,4 +162,29 @@ pub fn Placement.maybe(self) -> List<BuildingId> {
   if @is_settled() { [] } else { @buildings }
 }
 
-pub fn Placement.needs_decision(self) -> Bool { not @is_settled() or @doubt is not none }
+pub fn Placement.needs_decision(self) -> Bool {
+  claim result == (@status is :possible | :unplaced or @doubt is not none)
+
+  not @is_settled() or @doubt is not none
+}
+
+// Choosing a building takes a source out of To decide. If the address led there, it returns
+// whenever later records don't bear the choice out, and otherwise only if the choice is set aside.
+pub proof fn a_choice_is_watched(then: Gazetteer, now: Gazetteer, source: Source, made: Decision) {
+  spec dated = source.details.date.span
+  spec decided = Source { ..source, decision: made }
+
+  require could_be_built(then.town, made.building, dated)
+  require made == choose(then, source, made.building, made.reason)
+
+  claim if place(then, decided) returns placed {
+    placed.buildings == [made.building] and not placed.needs_decision()
+  }
+
+  claim if place(now, decided) returns placed {
+    placed.needs_decision()
+      == (not could_be_built(now.town, made.building, dated)
+        or (lookup.could_mean(then, source.reading(then), dated, made.building)
+          and not lookup.could_mean(now, source.reading(now), dated, made.building)))
+  }
+}

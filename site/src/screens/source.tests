@@ -89,3 +89,17 @@ test "two tabs keep each other's decisions, and neither can undo the other's" {
   expect visit.saved(second).sources.count((_, it) => it.decision is not none) == 2
   expect second.is_disabled("Undo") and first.is_enabled("Undo")
 }
+
+test "a decision made on the page is doubted once a correction takes its address away" {
+  tab = visit.hamlet_at("/sources/12")
+  decide_for_the_bell(tab)
+  expect tab.is_visible("To decide (1)")
+
+  tab.visit("/streets")
+  tab.click("Correct the renumbering of High Street, 1903")
+  tab.type("When", "1899")
+  tab.click("Save")
+  tab.click("To decide (2)")
+  expect tab.texts(css(".tray .title, .tray p, .tray .badge"))[..3]
+    == ["Bunting", "Listed under Bell.", "Decision in doubt"]
+}
