@@ -10,6 +10,9 @@ pub data Keys { house: Text, number: Text, street: Text }
 pub data Listing { building: BuildingId, number: Text, street: Text, years: Span, keys: Keys }
 
 pub fn keys_of(house: Str, number: Str, street: Str) -> Keys {
+  claim result.house == key_of(house)
+  claim result.number == key_of(number) and result.street == key_of(street)
+
   Keys { house: key_of(house), number: key_of(number), street: key_of(street) }
 }
 
@@ -26,6 +29,11 @@ pub type Gazetteer {
   }
   // Every listing is an address that the records give its building.
   claim every listing in @listings { is_recorded(listing, @town) }
+  // It's compared by the keys of its own number and street, and of its own building's name.
+  claim every listing in @listings {
+    @town.buildings.get(listing.building) is some(building)
+      and listing.keys == keys_of(building.name, listing.number, listing.street)
+  }
   // And no address that a building could have had is left out.
   claim every id, _ in @town.buildings { has_every_address(@listings, @town, id) }
   // The names that it recognises are just those that the records have ever had.
@@ -48,24 +56,25 @@ pub spec fn is_recorded(listing: Listing, records: Town) -> Bool {
   names = street.names()
   numbers = records.numbers_of(listing.building, building)
   any name in names {
-    has_own_number(listing, building, name, name.tenure(names), numbers)
+    listing.street == name.text and has_own_number(listing, building, name.tenure(names), numbers)
   }
 }
 
 pub spec fn has_own_number(
   listing: Listing,
   building: Building,
-  name: Label,
   in_use: Span,
   numbers: [Label],
 ) -> Bool {
   any number in numbers {
-    years_with(building, in_use, number.tenure(numbers)) == listing.years
-      and listing == listing_for(listing.building, building, name, number, listing.years)
+    listing.number == number.text
+      and years_with(building, in_use, number.tenure(numbers)) == listing.years
   }
 }
 
 pub spec fn has_every_address(listings: [Listing], records: Town, id: BuildingId) -> Bool {
+  opaque
+
   building = records.buildings.get(id) else return true
   street = records.streets.get(building.street) else return true
   names = street.names()
@@ -112,6 +121,7 @@ pub fn listings_of(records: Town, id: BuildingId) -> List<Listing> {
     listing.building == id
       and records.buildings.get(id) is some(found)
       and is_within_life(listing, found)
+      and listing.keys == keys_of(found.name, listing.number, listing.street)
   }
 
   claim every listing in result { is_recorded(listing, records) }
@@ -123,7 +133,9 @@ pub fn listings_of(records: Town, id: BuildingId) -> List<Listing> {
   var listings = List<Listing>()
   for at, name in names {
     invariant every listing in listings {
-      listing.building == id and is_within_life(listing, building)
+      listing.building == id
+        and is_within_life(listing, building)
+        and listing.keys == keys_of(building.name, listing.number, listing.street)
     }
 
     invariant every listing in listings { is_recorded(listing, records) }
@@ -146,7 +158,12 @@ fn listings_under(
   numbers: [Label],
 ) -> List<Listing> {
   claim every listing in result { listing.building == id and is_within_life(listing, building) }
-  claim every listing in result { has_own_number(listing, building, name, in_use, numbers) }
+  claim every listing in result {
+    listing.street == name.text
+      and has_own_number(listing, building, in_use, numbers)
+      and listing.keys == keys_of(building.name, listing.number, listing.street)
+  }
+
   claim has_every_number(result, id, building, name, in_use, numbers)
 
   numbers.filter_map(number => {
@@ -173,9 +190,7 @@ pub fn listing_for(
   span: Span,
 ) -> Listing {
   claim result.building == id and result.years == span
-  claim result.street == name.text and result.keys.street == key_of(name.text)
-  claim result.number == number.text and result.keys.number == key_of(number.text)
-  claim result.keys.house == key_of(building.name)
+  claim result.street == name.text and result.number == number.text
 
   keys = keys_of(building.name, number.text, name.text)
   Listing { building: id, number: number.text, street: name.text, years: span, keys }

@@ -47,3 +47,24 @@ pub proof fn tenure_covers_the_truth(labels: [Label], true_years: [Year], held: 
   require was_in_use(labels, true_years, held, year)
   claim labels[held].tenure(labels).has(year)
 }
+
+// Whether the loose dates could have fallen so that the label at `held` was in use in `year`.
+pub spec fn could_be_in_use(labels: [Label], held: Int, year: Year) -> Bool {
+  any true_years: List<Year> { was_in_use(labels, true_years, held, year) }
+}
+
+// And the tenure has no year that the truth couldn't have.
+pub proof fn tenure_is_no_wider(labels: [Label], held: Int, year: Year) {
+  require 0 <= held < labels.size and labels[held].tenure(labels).has(year)
+  claim could_be_in_use(labels, held, year)
+
+  // Let this label come as late as it can, and each other either before it or as late as it can.
+  cutoff = min(labels[held].given.last, year)
+  true_years = labels.map(label => if label.given.first <= cutoff {
+    min(label.given.last, cutoff)
+  } else {
+    label.given.last
+  })
+
+  prove was_in_use(labels, true_years, held, year)
+}

@@ -1,12 +1,12 @@
 // The harm that the index must never do is to lose a source from the building that it's really
 // about, or to file it under somebody else's. This states those without saying how it's looked up.
-import ./address
-import ./gazetteer { Gazetteer }
+import ./address { Part, key_of }
+import ./gazetteer { Gazetteer, Keys, Listing }
 import ./lookup
 import ./placement
 import ./source { Source }
-import ./succession { was_in_use }
-import ./town { BuildingId }
+import ./succession { could_be_in_use, was_in_use }
+import ./town { BuildingId, Town }
 import ./years { Year }
 
 // What really happened, which the records give only loosely. The source was made in `year`, about
@@ -21,6 +21,25 @@ pub data Truth {
   number: Int,
 }
 
+// These say again how an address gives a building, so that a slip in the lookup can't hide.
+pub spec fn has_name(parts: [Part], name: Str) -> Bool {
+  any part in parts { part.name == name }
+}
+
+pub spec fn gives_number(parts: [Part], keys: Keys) -> Bool {
+  any part in parts { part.name == keys.street and part.numbers.has(keys.number) }
+}
+
+pub spec fn gives_name(parts: [Part], keys: Keys) -> Bool {
+  parts.last()?.name == keys.house or (has_name(parts, keys.house) and has_name(parts, keys.street))
+}
+
+pub spec fn is_vague(places: Gazetteer, parts: [Part]) -> Bool {
+  (every part in parts { part.numbers.is_empty() or not places.streets.has(part.name) })
+    and every listing in places.listings { not gives_name(parts, listing.keys) }
+}
+
+// A source may give the true building by its number, by its name, or by its street alone.
 pub proof fn the_true_building_is_listed(places: Gazetteer, source: Source, truth: Truth) {
   require places.town.buildings.has(truth.building)
 
@@ -30,16 +49,24 @@ pub proof fn the_true_building_is_listed(places: Gazetteer, source: Source, trut
 
   spec names = places.town.streets[building.street].names()
   spec numbers = places.town.numbers_of(truth.building, building)
+  spec parts = source.reading(places).parts
 
-  require source.decision is none and source.details.date.span.has(truth.year)
+  require not placement.has_standing_decision(places.town, source)
+  require source.details.date.span.has(truth.year)
   require building.built.span.first <= truth.year
   require if building.demolished is some(end) { truth.year <= end.span.last }
   require was_in_use(names, truth.named_in, truth.name, truth.year)
   require was_in_use(numbers, truth.numbered_in, truth.number, truth.year)
-  require any part in source.reading(places).parts {
-    part.name == address.key_of(names[truth.name].text)
-      and part.numbers.has(address.key_of(numbers[truth.number].text))
+
+  spec keys = Keys {
+    house: key_of(building.name),
+    number: key_of(numbers[truth.number].text),
+    street: key_of(names[truth.name].text),
   }
+
+  require gives_number(parts, keys)
+    or gives_name(parts, keys)
+    or (has_name(parts, keys.street) and is_vague(places, parts))
 
   // This only rules out running out of memory.
   require gazetteer.keys_of(
@@ -49,6 +76,11 @@ pub proof fn the_true_building_is_listed(places: Gazetteer, source: Source, trut
   ) returns _
 
   claim placement.place(places, source).buildings.has(truth.building)
+
+  // So a certain source is never under somebody else's house.
+  claim if placement.place(places, source).status == :certain {
+    placement.place(places, source).buildings == [truth.building]
+  }
 
   // The true year is in the tenures of both the name and the number.
   succession.tenure_covers_the_truth(names, truth.named_in, truth.name, truth.year)
@@ -64,22 +96,76 @@ pub proof fn the_true_building_is_listed(places: Gazetteer, source: Source, trut
   prove lookup.could_mean(places, source.reading(places), source.details.date.span, truth.building)
 }
 
-// A source that numbers a recorded street is never under a building by a number that was written
-// for another name. It gives the building's name, or else its street and its number together.
-pub proof fn no_number_is_borrowed(places: Gazetteer, source: Source, id: BuildingId) {
-  spec parts = source.reading(places).parts
+pub data Door { number: Text, street: Text }
 
-  require source.decision is none and placement.place(places, source).buildings.has(id)
-  require any part in parts {
-    places.streets.has(part.name) and not part.numbers.is_empty()
+// Whether the loose dates could have fallen so that a building stood in `year`, with this number,
+// in a street of this name. It reads the librarian's records, and not the gazetteer.
+pub spec fn could_have_had(records: Town, id: BuildingId, door: Door, year: Year) -> Bool {
+  opaque
+
+  building = records.buildings.get(id) else return false
+  street = records.streets.get(building.street) else return false
+  names = street.names()
+  numbers = records.numbers_of(id, building)
+  building.could_stand_in(year)
+    and (any at, name in names {
+      name.text == door.street and could_be_in_use(names, at, year)
+    })
+    and any at, number in numbers {
+      number.text == door.number and could_be_in_use(numbers, at, year)
+    }
+}
+
+// Each year of each listing could be true.
+pub proof fn no_address_is_invented(places: Gazetteer, listing: Listing, year: Year) {
+  require places.listings.has(listing) and listing.years.has(year)
+
+  spec door = Door { number: listing.number, street: listing.street }
+
+  claim could_have_had(places.town, listing.building, door, year)
+
+  prove gazetteer.is_recorded(listing, places.town)
+
+  building = places.town.buildings[listing.building]
+  names = places.town.streets[building.street].names()
+  numbers = places.town.numbers_of(listing.building, building)
+  prove every at, name in names {
+    if name.tenure(names).has(year) { could_be_in_use(names, at, year) }
+  } by {
+    succession.tenure_is_no_wider(names, at, year)
   }
 
-  claim any listing in places.listings {
-    listing.building == id
-      and listing.years.overlaps(source.details.date.span)
-      and any part in parts {
-        part.name == listing.keys.house
-          or (part.name == listing.keys.street and part.numbers.has(listing.keys.number))
-      }
+  prove every at, number in numbers {
+    if number.tenure(numbers).has(year) { could_be_in_use(numbers, at, year) }
+  } by {
+    succession.tenure_is_no_wider(numbers, at, year)
+  }
+}
+
+// Unless someone decided so, a source is only under a building that it could really be about, and
+// never by a number that was written for another name. It gives the building's street and number
+// together, or its name. A bare street will do only if the address picks out no house, and then
+// the source is never certain.
+pub proof fn no_number_is_borrowed(places: Gazetteer, source: Source, id: BuildingId) {
+  spec parts = source.reading(places).parts
+  spec placed = placement.place(places, source)
+  spec dated = source.details.date.span
+
+  require placed.status != :decided and placed.buildings.has(id)
+
+  claim any door: Door, keys: Keys, year: Year {
+    dated.has(year)
+      and could_have_had(places.town, id, door, year)
+      and keys == gazetteer.keys_of(places.town.buildings[id].name, door.number, door.street)
+      and (gives_number(parts, keys)
+        or gives_name(parts, keys)
+        or (has_name(parts, keys.street)
+          and is_vague(places, parts)
+          and placed.status == :possible))
+  }
+
+  fitting = lookup.matches(places, source.reading(places), dated)
+  if fitting.first_where(it => it.building == id) is some(listing) {
+    no_address_is_invented(places, listing, max(listing.years.first, dated.first))
   }
 }
