@@ -20,7 +20,7 @@ pub var this_year: Year = Year.of(time.date(Clock.now()).year) else years.latest
 pub live archive = @saved.value
 pub live town = @archive.town
 pub live index = Index.of(@archive)
-pub live undecided = @index.entries.filter(entry => entry.placement.needs_decision())
+pub live undecided = @index.undecided()
 pub live is_unreadable = @saved.is_unreadable
 pub live can_undo = @history.can_undo()
 pub live can_redo = @history.can_redo()

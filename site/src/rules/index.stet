@@ -9,7 +9,9 @@ import ./town { BuildingId }
 pub data Entry { key source: SourceId, placement: Placement }
 
 // The entries are in order of their sources' dates.
-pub data Index { places: Gazetteer, entries: List<Entry> }
+pub type Index { pub readonly places: Gazetteer, pub readonly entries: List<Entry> }
+  // No source has two entries, so none is counted twice or placed in two ways.
+  claim @entries.all_distinct(entry => entry.source)
 
 pub fn Index.of(records: Archive) -> Index {
   // Every source has an entry, and every entry is placed by the rules.
@@ -31,7 +33,22 @@ pub fn Index.of(records: Archive) -> Index {
 }
 
 pub fn Index.placement_of(self, id: SourceId) -> Placement? {
+  claim every placed: Placement {
+    (result == placed) == @entries.has(Entry { source: id, placement: placed })
+  }
+
   @entries.first_where(entry => entry.source == id)?.placement
+}
+
+// The sources that are waiting in To decide.
+pub fn Index.undecided(self) -> List<Entry> {
+  claim every entry: Entry {
+    result.has(entry) == (@entries.has(entry) and entry.placement.needs_decision())
+  }
+
+  claim result.all_distinct(entry => entry.source)
+
+  @entries.filter(entry => entry.placement.needs_decision())
 }
 
 // A building's sources. Those that someone has decided count as certain.
@@ -44,6 +61,9 @@ pub fn Index.dossier(self, id: BuildingId) -> Dossier {
   }
 
   claim every entry in result.certain { entry.placement.status is :certain | :decided }
+  claim every entry in result.possible { entry.placement.status is not :certain | :decided }
+  claim result.certain.all_distinct(entry => entry.source)
+  claim result.possible.all_distinct(entry => entry.source)
 
   listed = @entries.filter(entry => entry.placement.buildings.has(id))
   Dossier {
@@ -62,6 +82,8 @@ pub fn moves(before: Index, after: Index) -> List<Move> {
         and after.placement_of(move.source) == move.to
         and move.from != move.to)
   }
+
+  claim result.all_distinct(move => move.source)
 
   before.entries.filter_map(entry => {
     to = try after.placement_of(entry.source)
