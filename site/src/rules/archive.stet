@@ -36,6 +36,14 @@ pub table Refusal | message: Str {
   missing         | "That record is no longer in the index."
   not_yet_built   | "That building wasn't yet built at the date of this source."
   street_in_use   | "A street can't be removed while it has buildings."
+  other_street    | "A building can't be moved to another street."
+}
+
+// This isn't a claim on Archive, which would make records that were saved without it unreadable.
+pub spec fn numbers_own_buildings(records: Town) -> Bool {
+  every _, renumbering in records.renumberings {
+    every id, _ in renumbering.numbers { records.buildings.get(id)?.street == renumbering.street }
+  }
 }
 
 pub fn Archive.new() -> Archive { Archive { town: Town {}, sources: Map(), next_id: 1 } }
@@ -56,6 +64,13 @@ pub fn Archive.apply(edit self, change: Change) {
       or change == :reopen(id)
       or (change is :decide(decided, _) and decided == id)
   }
+
+  // A building stays on one street, and no renumbering comes to number a building of another.
+  claim every id, before in old @town.buildings {
+    change == :remove_building(id) or @town.is_on(id, before.street)
+  }
+
+  claim if numbers_own_buildings(old @town) { numbers_own_buildings(@town) }
 
   claim if fails { identical(self, old self) }
 
@@ -107,6 +122,10 @@ fn Archive.remove_street(edit self, id: StreetId) {
 fn Archive.save_building(edit self, existing: BuildingId?, building: Building) {
   if existing is some(known) and not @town.buildings.has(known) { fail Refusal.missing }
   if not @town.streets.has(building.street) { fail Refusal.missing }
+  if existing is some(known) and not @town.is_on(known, building.street) {
+    fail Refusal.other_street
+  }
+
   id = existing else BuildingId(@take_id())
   @town.buildings[id] = building
 }
@@ -121,9 +140,12 @@ fn forget_building(edit renumberings: Map<RenumberingId, Renumbering>, id: Build
   for _, edit renumbering in renumberings { renumbering.numbers.retain((other, _) => other != id) }
 }
 
+// Another tab may have removed a building since the form was opened. Its number is dropped, or it
+// could pass to the next record with that id, once Undo had freed it.
 fn Archive.save_renumbering(edit self, existing: RenumberingId?, renumbering: Renumbering) {
   if existing is some(known) and not @town.renumberings.has(known) { fail Refusal.missing }
   if not @town.streets.has(renumbering.street) { fail Refusal.missing }
+  numbers = renumbering.numbers.filter((building, _) => @town.is_on(building, renumbering.street))
   id = existing else RenumberingId(@take_id())
-  @town.renumberings[id] = renumbering
+  @town.renumberings[id] = Renumbering { ..renumbering, numbers }
 }

@@ -40,3 +40,14 @@ test "a file whose next id would overwrite a source is refused" {
   damaged = json.encode(hamlet.filed()).replace(`"next_id":16`, `"next_id":15`)
   expect json.try_decode<Archive>(damaged) is none
 }
+
+test "a building can't be moved to another street, or numbered by one" {
+  var records = hamlet.filed()
+  moved = Building { ..records.town.buildings[bell], street: hamlet.station_road }
+  expect records.apply(:save_building(bell, moved)) fails Refusal.other_street
+
+  var renumbering = hamlet.renumbered_in("1903")
+  renumbering.numbers[each(hamlet.hotel, BuildingId(99))] = "7"
+  records.apply(:save_renumbering(odds_and_evens, renumbering))
+  expect records == hamlet.filed()
+}

@@ -57,6 +57,10 @@ pub fn Street.names(self) -> List<Label> {
   [succession.original(@first_name)] + later
 }
 
+pub fn Town.is_on(self, id: BuildingId, street: StreetId) -> Bool {
+  @buildings.get(id)?.street == street
+}
+
 pub fn Town.buildings_on(self, street: StreetId) -> List<BuildingId> {
   @buildings.keys().filter(id => @buildings[id].street == street)
 }
