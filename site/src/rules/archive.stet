@@ -1,5 +1,6 @@
 // Everything that the history room keeps, and the only ways in which it can change.
 import json { Json }
+import ./effects
 import ./placement
 import ./source { Decision, Details, Source, SourceId }
 import ./town { Building, BuildingId, Renumbering, RenumberingId, Street, StreetId, Town }
@@ -72,7 +73,35 @@ pub fn Archive.apply(edit self, change: Change) {
 
   claim if numbers_own_buildings(old @town) { numbers_own_buildings(@town) }
 
+  // Every fair change is made, just as it was asked for, and touches no other record.
+  claim succeeds == effects.is_allowed(old self, change)
   claim if fails { identical(self, old self) }
+  claim if succeeds {
+    every id: SourceId {
+      @sources.get(id) == effects.source_after(old self, change, id)
+    }
+  }
+
+  claim if succeeds {
+    every id: StreetId {
+      @town.streets.get(id) == effects.street_after(old self, change, id)
+    }
+  }
+
+  claim if succeeds {
+    every id: BuildingId {
+      @town.buildings.get(id) == effects.building_after(old self, change, id)
+    }
+  }
+
+  claim if succeeds {
+    every id: RenumberingId {
+      effects.is_renumbering_after(old self, change, id, @town.renumberings.get(id))
+    }
+  }
+
+  // No id is given out twice, so a decision for a removed building can't pass to a new one.
+  claim @next_id == old @next_id + if succeeds and effects.adds_a_record(change) { 1 } else { 0 }
 
   match change {
     :add_source(address, details) => {

@@ -1,0 +1,97 @@
+// Says when the archive refuses a change, and what each record is after one that it accepts. These
+// are only for claims, and share no code with the archive, so that a slip there can't hide.
+import ./archive { Archive, Change }
+import ./source { Source, SourceId }
+import ./town { Building, BuildingId, Renumbering, RenumberingId, Street, StreetId }
+
+pub spec fn is_allowed(before: Archive, change: Change) -> Bool {
+  town = before.town
+  match change {
+    :revise_source(id, _) => before.sources.has(id)
+    :decide(id, decision) => before.sources.get(id) is some(item)
+      and town.buildings.get(decision.building) is some(building)
+      and building.built.span.first <= item.details.date.span.last
+    :save_street(some(id), _) => town.streets.has(id)
+    :remove_street(id) => every _, building in town.buildings { building.street != id }
+    :save_building(none, building) => town.streets.has(building.street)
+    :save_building(some(id), building) => town.buildings.get(id)?.street == building.street
+    :save_renumbering(existing, renumbering) => town.streets.has(renumbering.street)
+      and if existing is some(id) { town.renumberings.has(id) }
+    else => true
+  }
+}
+
+pub spec fn adds_a_record(change: Change) -> Bool {
+  change is :add_source(_, _)
+    | :save_street(none, _)
+    | :save_building(none, _)
+    | :save_renumbering(none, _)
+}
+
+pub spec fn source_after(before: Archive, change: Change, id: SourceId) -> Source? {
+  if change is :add_source(address, details) and Int(id) == before.next_id {
+    return Source { address, details }
+  }
+
+  was = before.sources.get(id) else return none
+  match change {
+    :revise_source(named, details) if named == id => Source { ..was, details }
+    :decide(named, decision) if named == id => Source { ..was, decision }
+    :reopen(named) if named == id => Source { ..was, decision: none }
+    :remove_source(named) if named == id => none
+    else => was
+  }
+}
+
+pub spec fn street_after(before: Archive, change: Change, id: StreetId) -> Street? {
+  match change {
+    :save_street(named, street) if (named else StreetId(before.next_id)) == id => street
+    :remove_street(named) if named == id => none
+    else => before.town.streets.get(id)
+  }
+}
+
+pub spec fn building_after(before: Archive, change: Change, id: BuildingId) -> Building? {
+  match change {
+    :save_building(named, building) if (named else BuildingId(before.next_id)) == id => building
+    :remove_building(named) if named == id => none
+    else => before.town.buildings.get(id)
+  }
+}
+
+// Whether `now` is what a change should leave of a renumbering.
+pub spec fn is_renumbering_after(
+  before: Archive,
+  change: Change,
+  id: RenumberingId,
+  now: Renumbering?,
+) -> Bool {
+  if change is :save_renumbering(named, saved)
+      and (named else RenumberingId(before.next_id)) == id {
+    return now is some(kept) and has_same_heading(kept, saved) and every building: BuildingId {
+      kept.numbers.get(building)
+        == if before.town.buildings.get(building)?.street == saved.street {
+          saved.numbers.get(building)
+        } else {
+          none
+        }
+    }
+  }
+
+  was = before.town.renumberings.get(id) else return now is none
+  match change {
+    :remove_renumbering(named) if named == id => now is none
+    :remove_street(street) if street == was.street => now is none
+    :remove_building(removed) => now is some(kept)
+      and has_same_heading(kept, was)
+      and every building: BuildingId {
+        kept.numbers.get(building)
+          == if building == removed { none } else { was.numbers.get(building) }
+      }
+    else => now == was
+  }
+}
+
+spec fn has_same_heading(one: Renumbering, other: Renumbering) -> Bool {
+  one.street == other.street and one.date == other.date and one.note == other.note
+}
