@@ -16,6 +16,14 @@ import ./screens/undecided
 // The records are never replaced wholesale unless someone has just agreed to it.
 claim before records.replace_all(_) { dialog.confirm returned true }
 
+// Nor are they saved in any other way than by a change, by that, or by Undo and Redo.
+claim never uses Storage.set except [
+  records.apply,
+  records.replace_all,
+  records.step_back,
+  records.step_forward,
+]
+
 pub view Shell(children: view()) {
   <div class="shell">
     <header>

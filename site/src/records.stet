@@ -27,11 +27,7 @@ pub live can_redo = @history.can_redo()
 
 // Makes a change and shows `notice`, or else says why not and returns false.
 pub fn apply(change: Change, notice: Str) -> ignorable Bool {
-  before = @saved.change(it => {
-    untouched = copy it
-    it.apply(change)
-    untouched
-  }) catch refusal {
+  before = @saved.change(it => it.save(change)) catch refusal {
     toasts.show(refusal.message, kind: :error)
     return false
   }

@@ -124,6 +124,25 @@ pub fn Archive.apply(edit self, change: Change) {
   }
 }
 
+// Returns the archive as a change would leave it. One that would be refused leaves it as it is.
+pub fn Archive.after(self, change: Change) -> Archive {
+  var changed = copy self
+  changed.apply(change) catch _ { return copy self }
+  changed
+}
+
+// This is how the page saves a change. It returns the archive as it was, for Undo.
+pub fn Archive.save(edit self, change: Change) -> Archive {
+  // What's saved is just what the preview was worked out from.
+  claim identical(self, (old self).after(change))
+  claim succeeds == effects.is_allowed(old self, change)
+  claim if succeeds { identical(result, old self) }
+
+  untouched = copy self
+  @apply(change)
+  untouched
+}
+
 fn Archive.take_id(edit self) -> Int {
   @next_id += 1
   @next_id - 1

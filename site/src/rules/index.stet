@@ -93,8 +93,18 @@ pub fn moves(before: Index, after: Index) -> List<Move> {
 }
 
 // Returns the index as a change would leave it. One that would be refused leaves it as it is.
-pub fn Index.after(records: Archive, change: Change) -> Index {
-  var changed = copy records
-  changed.apply(change) catch _ { return Index.of(records) }
-  Index.of(changed)
+pub fn Index.after(records: Archive, change: Change) -> Index { Index.of(records.after(change)) }
+
+// A preview shows a source just if saving would place it differently, and shows both places right.
+pub proof fn the_preview_is_what_saving_gives(records: Archive, change: Change, move: Move) {
+  spec saved = records.after(change)
+
+  claim if Index.of(records) returns before and Index.after(records, change) returns after {
+    moves(before, after).has(move)
+      == (records.sources.get(move.source) is some(was)
+        and saved.sources.get(move.source) is some(now)
+        and move.from == placement.place(Gazetteer(records.town), was)
+        and move.to == placement.place(Gazetteer(saved.town), now)
+        and move.from != move.to)
+  }
 }

@@ -34,3 +34,7 @@ test "a decided source stays, but is reported if the correction undermines it" {
   expect moved_by(records, redated("1912"))[0].to
     == Placement { status: :decided, buildings: [bakery], doubt: :no_longer_fits }
 }
+
+test "a change that would be refused moves nothing" {
+  expect moved_by(hamlet.filed(), :remove_street(hamlet.high_street)).is_empty()
+}
