@@ -33,6 +33,14 @@ pub fn start(id: BuildingId, saved: Building) -> BuildingDraft {
 }
 
 pub fn BuildingDraft.finish(self, recorded: Town, today: Year) -> Building {
+  // It's built when the form says, which is what keeps earlier sources off it.
+  claim if succeeds {
+    dating.parse(@built) == result.built and result.street == @street
+  }
+
+  claim if succeeds { (result.demolished is none) == @demolished.is_blank() }
+  claim if succeeds { result.could_stand_in(result.built.span.first) }
+
   if @name.is_blank() and @first_number.is_blank() {
     fail Problem { message: "Give the building a number or a name." }
   }

@@ -25,3 +25,15 @@ test "a plot takes one building at a time" {
   expect verdict("unknown", "", 0) == taken
   expect verdict("1800", "", 3) == "fine"
 }
+
+test "a building needs a number or a name, which an address could find" {
+  typed = BuildingDraft { street: hamlet.high_street, built: "1900" }
+  finished = BuildingDraft { ..typed, name: " Ivy Cottage " }.finish(hamlet.records(), 2027)
+  expect finished.name == "Ivy Cottage" and finished.first_number == ""
+
+  (first_number, name) = each((" ", ""), ("12-14", ""), ("", "Ivy Cottage 2"))
+  expect BuildingDraft { ..typed, first_number, name }.finish(
+    hamlet.records(),
+    2027,
+  ) fails Problem { .. }
+}

@@ -15,6 +15,12 @@ pub fn outcome_of(finish: fn() -> Change fails Problem) -> Outcome {
 
 // `what` names the date in a message, as in "the date of the renumbering".
 pub fn read_date(typed: Str, what: Str, today: Year) -> Dating {
+  // A date is taken just as it's read, unless it's wholly in the future.
+  claim if succeeds { dating.parse(typed) == result and result.span.first <= today }
+  claim if not typed.is_blank() and dating.parse(typed) is some(read) and read.span.first <= today {
+    succeeds
+  }
+
   if typed.is_blank() { fail Problem { message: "Give {what}, or write “unknown”." } }
   date = dating.parse(typed) else fail Problem { message: "“{typed}” can’t be read as {what}." }
   if date.span.first > today {
@@ -27,6 +33,13 @@ pub fn read_date(typed: Str, what: Str, today: Year) -> Dating {
 // Reads the date of a change to the town. However vague that is, the change has happened by now, so
 // the old name or number isn't today's.
 pub fn read_change_date(typed: Str, what: Str, today: Year) -> Dating {
+  // The only years that are cut off are those after today.
+  claim if succeeds {
+    dating.parse(typed) is some(read) and every year: Year {
+      result.span.has(year) == (read.span.has(year) and year <= today)
+    }
+  }
+
   date = read_date(typed, what, today)
   Dating { ..date, span: Span { first: date.span.first, last: min(date.span.last, today) } }
 }

@@ -28,6 +28,19 @@ pub fn start(recorded: Town, street: StreetId, id: RenumberingId?) -> Renumberin
 }
 
 pub fn RenumberingDraft.finish(self, today: Year) -> Renumbering {
+  // Each number goes to the building that it was typed for, and none is lost.
+  claim if succeeds {
+    every id, number in result.numbers {
+      any door in @doors {
+        door.building == id and not door.number.is_blank() and door.number.trim() == number
+      }
+    }
+  }
+
+  claim if succeeds {
+    every door in @doors { door.number.is_blank() or result.numbers.has(door.building) }
+  }
+
   date = draft.read_change_date(@date, "the date of the renumbering", today)
   var numbers = Map<BuildingId, Text>()
   for door in @doors {

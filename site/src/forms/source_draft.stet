@@ -1,5 +1,6 @@
 // A source as it's being typed.
 import ../rules/archive { Change }
+import ../rules/dating
 import ../rules/facade { Facade }
 import ../rules/source { Details, Kind, Source, SourceId }
 import ../rules/years { Year }
@@ -39,6 +40,22 @@ pub fn SourceDraft.finish(self, today: Year) -> Change {
   // The other fields are tidied, but a new source's address is passed on exactly as it was typed.
   claim if succeeds and @id is none { result is :add_source(written, _) and written == @address }
 
+  // An edit revises that same source, and either way it's looked up by the date and reading given.
+  claim if succeeds {
+    match result {
+      :add_source(_, details) => @id is none and @is_source_of(details)
+      :revise_source(id, details) => @id == id and @is_source_of(details)
+      else => false
+    }
+  }
+
+  // No address is too garbled to keep.
+  claim if not @title.is_blank()
+      and not @address.is_blank()
+      and draft.read_date(@date, "the source’s date", today) succeeds {
+    succeeds
+  }
+
   if @title.is_blank() { fail Problem { message: "Give the source a title." } }
   if @address.is_blank() {
     fail Problem { message: "Copy out the address from the source." }
@@ -55,4 +72,8 @@ pub fn SourceDraft.finish(self, today: Year) -> Change {
   }
 
   if @id is some(id) { :revise_source(id, details) } else { :add_source(@address, details) }
+}
+
+spec fn SourceDraft.is_source_of(self, details: Details) -> Bool {
+  dating.parse(@date) == details.date and details.read_as == @read_as.trim()
 }
