@@ -50,8 +50,11 @@ pub fn Address.has_name(self, name: Str) -> Bool {
 // Returns the form in which the name of a street or a house, or a number, is compared.
 pub fn key_of(name: Str) -> Text { phrases_of(name).map(phrase => phrase.text()).join(" ") }
 
-// Whether this would be read as one name. A street or a house can't be found by any other kind.
-pub fn is_one_name(name: Str) -> Bool { phrases_of(name) is [only] and only.is_name() }
+// Whether this would be read as one name, and as the same one after a number. A street or a house
+// can't be found by any other kind.
+pub fn is_one_name(name: Str) -> Bool {
+  phrases_of(name) is [only] and only.is_name() and key_of("1 {name}") == "1 {only.text()}"
+}
 
 // Whether this would be read as one house number, such as 12 or 12a.
 pub fn is_one_number(number: Str) -> Bool {
@@ -115,7 +118,7 @@ fn words_of(stretch: Str) -> List<Text> {
 // A flat's number isn't the house's. "Room" and the plurals count only at the start, since they may
 // end a house's name, as in "Market Flats 16".
 fn drop_flat(edit words: List<Text>) {
-  if words is ["flat" | "room" | "apartment" | "apt", _, ..] {
+  if words is ["flat" | "room" | "apartment" | "apt", label, ..] and is_flat_label(label) {
     words.remove_range(0, 2)
   } else if words is ["flats" | "rooms" | "apartments", _, ..]
       and words[1..].all(word => is_number(word)) {
@@ -125,6 +128,15 @@ fn drop_flat(edit words: List<Text>) {
   if words is [.., "flat" | "apartment" | "apt", last] and is_number(last) {
     words.truncate(words.size - 2)
   }
+}
+
+const small_numbers: List<Text> = [
+  "one", "two", "three", "four", "five", "six", "seven", "eight", "nine", "ten", "eleven", "twelve",
+]
+
+// "Flat 2", "Flat B" and "Flat Two" are flats, but "Flat Iron Row" is a street.
+fn is_flat_label(word: Str) -> Bool {
+  word.size == 1 or word.bytes.any(byte => byte.is_digit()) or small_numbers.has(word)
 }
 
 // "St" is short for both Street and Saint, so the two have to compare as one word.

@@ -96,3 +96,52 @@ test "no text panics, or reads as a blank name" (written: Text) {
   address = parse(written, Set.of([key_of("High St")]))
   expect address.parts.all(part => part.name != "" and not part.numbers.has(""))
 }
+
+test "a flat may have a letter, or a number in words" {
+  flat = each("Flat B", "Flat B2", "Flat 2a", "Room Two", "Apartment Twelve")
+  expect parts_of("{flat}, 12 High Street") == ["12|high street"]
+  expect parts_of("Rose Cottage, {flat}") == ["rose cottage"]
+}
+
+test "a name that begins like a flat keeps its words" {
+  expect parts_of(each("12 Flat Iron Row", "No. 12, Flat Iron Row")) == ["12|flat iron row"]
+  expect key_of("Flat Iron Lane") != key_of("Flat Holm Lane")
+  expect is_one_name("Flat Lane") and not is_one_name("Flat A Row")
+}
+
+// Words that a name may have. Those that aren't plain mean something else before a number.
+table Word  | written: Str    | is_plain: Bool {
+  iron      | "Iron"          | true
+  letter    | "A"             | true
+  saint     | "St."           | true
+  annes     | "Anne’s"        | true
+  hyphened  | "Stoke-on-Lark" | true
+  the       | "The"           | false
+  ampersand | "&"             | false
+  number    | "No"            | false
+  flat      | "Flat"          | false
+  flats     | "Flats"         | false
+  room      | "Room"          | false
+  town      | "Larkholt"      | false
+}
+
+fn expect_found(name: Str, written: Str) {
+  key = key_of(name)
+  is_found = parse(written, Set.of([key])).parts.has(Part { name: key, numbers: ["12"] })
+  expect (written, is_found) == (written, true)
+}
+
+test "a street is found under any name that the records accept" {
+  for first in Word.all {
+    for second in Word.all {
+      for third in Word.all {
+        name = "{first.written} {second.written} {third.written}"
+        if not is_one_name(name) { continue }
+        expect_found(name, "12 {name}")
+        expect_found(name, "Pike, No. 12, {name}, Larkholt")
+        expect_found(name, "{name}, 12")
+        if third.is_plain { expect_found(name, "{name} 12") }
+      }
+    }
+  }
+}

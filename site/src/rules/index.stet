@@ -29,6 +29,11 @@ pub fn Index.of(records: Archive) -> Index {
   ids = records.sources.keys().sorted_by(id => records.sources[id].details.date.span.middle())
   entries =
     ids.map(id => Entry { source: id, placement: placement.place(places, records.sources[id]) })
+
+  // The ids are a Map's keys, so they differ. Saying so keeps this proof short.
+  prove ids.all_distinct(id => id)
+  prove every at in 0..entries.size { entries[at].source == ids[at] }
+
   Index { places, entries }
 }
 
