@@ -72,3 +72,57 @@ test "any two years in order make a range" (span: Span) {
 test "a date keeps its words, and no text panics" (written: Text) {
   if parse(written) is some(date) { expect date.written == written.trim() }
 }
+
+type Decade = Int where 102 <= it <= 202
+type Digit = Int where 0 <= it <= 9
+
+// Each wording that would be true of something that happened in June of `year`.
+fn true_wordings(year: Int, slack: Int) -> List<Text> {
+  decade = year - year % 10
+  third = if year % 10 <= 3 { "early" } else if year % 10 <= 6 { "mid" } else { "late" }
+  (earlier, later) = (year - slack, year + slack)
+  var wordings: List<Text> = [
+    "{year}", "12 June {year}", "12/6/{year}", "{year}-06-12", "summer {year}", "the {decade}s",
+    "{earlier}–{later}", "between {earlier} and {later}", "{earlier} or {year}",
+    "c. {year + slack % 6}", "{year - slack % 6}?", "by {later}", "before {later + 1}",
+    "after {earlier - 1}", "before July {year}", "after May {year}", "undated",
+  ]
+
+  // "The late 1800s" is a part of the century, and not of its first decade.
+  if decade % 100 != 0 or decade >= 1900 { wordings.push("{third} {decade}s") }
+  if earlier / 100 == later / 100 { wordings.push("{earlier}-{(later % 100).zero_pad(2)}") }
+  wordings
+}
+
+test "a date that's true is never read so as to leave the true year out" (
+  decade: Decade,
+  digit: Digit,
+  slack: Digit,
+) {
+  year = decade * 10 + digit
+  for written in true_wordings(year, slack) {
+    expect (written, parse(written)?.span.has(year)) == (written, some(true))
+  }
+}
+
+test "a date reaches no further than its words do" (decade: Decade, digit: Digit, slack: Digit) {
+  year = decade * 10 + digit
+  expect parse("12 June {year}")?.span == years.only(year)
+  expect parse("c. {year}")?.span == years.between(year - 5, year + 5)
+  expect parse("before {year}")?.span == years.between(earliest, year - 1)
+  expect parse("after {year}")?.span == years.between(year + 1, latest)
+  expect parse("{year} to {year + slack}")?.span == years.between(year, year + slack)
+
+  is_century = decade % 10 == 0 and decade < 190
+  expect parse("the {decade}0s")?.span
+    == years.between(decade * 10, decade * 10 + (if is_century { 99 } else { 9 }))
+}
+
+test "the named periods" {
+  expect reading("Georgian") == "1714–1837" and reading("Victorian") == "1837–1901"
+  expect reading("20th century") == "1900–1999" and reading("21st century") == "2000–2099"
+}
+
+test "three figures that aren't a day are refused" {
+  expect reading(each("1903-04-45", "45/4/1903", "1903-1904-1905", "1903-04-1905")) == "unreadable"
+}

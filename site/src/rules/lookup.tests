@@ -70,3 +70,58 @@ test "the real history is always among the candidates" (guesses: List<Guess>, as
   written = address.parse("{true_door} Mill Lane", places.streets)
   expect candidates(places, written, years.only(1900 + asked)) == [bakery]
 }
+
+type Offset = Int where 0 <= it <= 3
+data Loose { from: Offset, to: Offset, door: Door }
+type FewChanges = List<Loose> where it.size <= 3
+
+// Every number that the house could have had during `year`. This tries each half-year in which each
+// change could have come, and each order of those that came together.
+fn doors_in(year: Int, changes: [Loose]) -> Set<Int> {
+  var histories: List<List<Int>> = [[]]
+  for change in changes {
+    (first, last) = (min(change.from, change.to), max(change.from, change.to))
+    var longer = List<List<Int>>()
+    for history in histories {
+      for half in 2 * first..2 * last + 2 { longer.push(history + [half]) }
+    }
+
+    histories = longer
+  }
+
+  var doors = Set<Int>()
+  for halves in histories {
+    for moment in 2 * year - 1..2 * year + 2 {
+      newest = halves.filter(half => half <= moment).max()
+      if newest is none { doors.add(1) }
+      for at, half in halves {
+        if half == newest { doors.add(changes[at].door) }
+      }
+    }
+  }
+
+  doors
+}
+
+test "a house is meant by just the numbers that some history gives it" (changes: FewChanges) {
+  var records = Town {}
+  records.streets[StreetId(1)] = Street { first_name: "Mill Lane" }
+  records.buildings[bakery] = hamlet.house(StreetId(1), "1", "1800", "")
+  for at, change in changes {
+    records.renumberings[RenumberingId(at)] = Renumbering {
+      street: StreetId(1),
+      date: date("{1900 + min(change.from, change.to)} to {1900 + max(change.from, change.to)}"),
+      numbers: Map.of_pairs<BuildingId, Text>([(bakery, "{change.door}")]),
+    }
+  }
+
+  places = Gazetteer(records)
+  for year in -1..=4 {
+    doors = doors_in(year, changes)
+    for door in 1..=3 {
+      written = address.parse("{door} Mill Lane", places.streets)
+      is_meant = candidates(places, written, years.only(1900 + year)) == [bakery]
+      expect (year, door, is_meant) == (year, door, doors.has(door))
+    }
+  }
+}
