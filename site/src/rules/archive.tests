@@ -51,3 +51,30 @@ test "a building can't be moved to another street, or numbered by one" {
   records.apply(:save_renumbering(odds_and_evens, renumbering))
   expect records == hamlet.filed()
 }
+
+test "a backup keeps every field of a source, and of its decision" (
+  written: Text,
+  details: Details,
+  reason: Text,
+  fitted: Bool,
+) {
+  var records = hamlet.filed()
+  records.apply(:decide(bunting, Decision { building: bell, reason, fitted }))
+  records.apply(:add_source(written, details))
+  expect json.decode<Archive>(json.encode(records)) == records
+}
+
+test "a form for a record that has gone changes nothing" {
+  var records = hamlet.filed()
+  gone = 99
+  change: Change = each(
+    :revise_source(SourceId(gone), records.sources[dray].details),
+    :decide(SourceId(gone), choice(bell)),
+    :save_street(StreetId(gone), records.town.streets[high_street]),
+    :save_building(none, hamlet.house(StreetId(gone), "1", "1900", "")),
+    :save_renumbering(RenumberingId(gone), hamlet.renumbered_in("1903")),
+    :save_renumbering(none, Renumbering { ..hamlet.renumbered_in("1903"), street: StreetId(gone) }),
+  )
+  expect records.apply(change) fails Refusal.missing
+  expect records == hamlet.filed()
+}

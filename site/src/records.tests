@@ -1,0 +1,67 @@
+import test_tabs { BrowserTab, css, open_tab }
+import ./rules/hamlet
+import ./rules/source { Decision }
+import ./visit
+
+with test_tabs
+
+fn redate(tab: BrowserTab, from: Str, to: Str) {
+  tab.click("Correct the renumbering of High Street, {from}")
+  tab.type("When", to)
+  tab.click("Save")
+}
+
+fn redated(when: Str) -> Archive {
+  hamlet.filed().after(:save_renumbering(hamlet.odds_and_evens, hamlet.renumbered_in(when)))
+}
+
+test "Undo goes back a step at a time, and a new change leaves nothing to redo" {
+  set_time_limit(120s)
+  tab = visit.hamlet_at("/streets")
+  redate(tab, "1903", "1912")
+  redate(tab, "1912", "1912")  // This changes nothing, so it isn't a step.
+  redate(tab, "1912", "1899")
+  for expected in [redated("1912"), hamlet.filed()] {
+    tab.click("Undo")
+    expect visit.saved(tab) == expected
+  }
+
+  expect tab.is_disabled("Undo")
+  tab.click("Redo")
+  expect visit.saved(tab) == redated("1912")
+  redate(tab, "1912", "1920")
+  expect tab.is_disabled("Redo") and visit.saved(tab) == redated("1920")
+}
+
+test "a decision is refused if another tab has just found that its building wasn't yet built" {
+  set_time_limit(120s)
+  tab = visit.hamlet_at("/sources/12")
+  tab.click("It’s this one: Bell")
+
+  other = open_tab("/buildings/5")
+  other.click("Correct this record")
+  other.type("Built", "1910")
+  other.click("Save")
+  corrected = visit.saved(other)
+
+  tab.click("Record the decision")
+  expect tab.is_visible("That building wasn't yet built at the date of this source.")
+  expect visit.saved(tab) == corrected and tab.is_disabled("Undo")
+}
+
+test "a source whose building is removed goes back to every building that it could mean" {
+  set_time_limit(120s)
+  decision = Decision { building: hamlet.forge, reason: "", fitted: false }
+  tab = visit.archive_at(hamlet.filed().after(:decide(hamlet.bunting, decision)), "/buildings/6")
+  expect tab.texts(css("#certain .title")) == ["Bunting"] and tab.is_visible("To decide (1)")
+  tab.click("Correct this record")
+  tab.click("Remove")
+  tab.click("Yes, remove it")
+
+  tab.click("To decide (2)")
+  tab.click("Bunting")
+  expect tab.texts(css(".ruling")) == ["Someone decided on a building that has been removed."]
+  expect tab.has_text(css("#whereabouts .alert"), "That decision is set aside")
+  expect tab.texts(css("#whereabouts .badge, #whereabouts .title"))
+    == ["Possible", "Bakery", "Bell"]
+}
