@@ -1,5 +1,6 @@
 import test_tabs { css, open_tab }
 import ./rules/archive { Archive }
+import ./rules/hamlet
 import ./visit
 
 with test_tabs
@@ -34,4 +35,37 @@ test "a full browser isn't told that a change was saved, and the change can stil
 test "wandering about at random breaks nothing" {
   set_time_limit(240s)
   visit.hamlet_at(each("/", "/streets", "/sources/12")).run_random_steps(40)
+}
+
+// A test reads text with its spaces run together. But the type is of a fixed width, so the address
+// has kept them all if it takes as much room as a twin with a mark in place of each.
+test "every screen shows an address as it was written, and not as it's read" {
+  set_time_limit(120s)
+  var archive = Archive()
+  for _, street in hamlet.records().streets { archive.apply(:save_street(none, street)) }
+  archive.apply(:save_building(none, hamlet.house(hamlet.high_street, "3", "1900s", "Bell")))
+  for written in [" 3  hihg ST. ", "_3__hihg_ST._"] {
+    var garbled = hamlet.photo(written, "1905")
+    garbled.details.read_as = "3 High Street"
+    archive.apply(:add_source(written, garbled.details))
+  }
+
+  tab = visit.archive_at(archive, "/")
+  screens: List<List<Text>> = [
+    ["/sources"],
+    ["/undecided"],
+    ["/buildings/4"],
+    ["/sources/5", "/sources/6"],
+  ]
+  for paths in screens {
+    var shown = List<Text>(), widths = List<F64>()
+    for path in paths {
+      tab.visit(path)
+      shown.append(tab.texts(css(".written")))
+      widths.append(tab.bounding_boxes(css(".written")).map(box => box.width))
+    }
+
+    expect shown == ["3 hihg ST.", "_3__hihg_ST._"]
+    expect (widths[0] - widths[1]).abs() < 1.0
+  }
 }

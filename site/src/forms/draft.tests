@@ -58,3 +58,14 @@ test "a street can't be given a name that no address could find" {
   renamings: List<RenamingDraft> = [RenamingDraft { name, date: "1900" }]
   expect StreetDraft { first_name: "Pig Lane", renamings }.finish(today) fails Problem { .. }
 }
+
+test "a renumbering or a demolition has happened by today, however vague its date" {
+  town = hamlet.records()
+  var renumbering = renumbering_draft.start(town, hamlet.high_street, hamlet.odds_and_evens)
+  renumbering.date = "after 1900"
+  expect renumbering.finish(today).date.span.words() == "1901–2027"
+
+  var forge = building_draft.start(hamlet.forge, town.buildings[hamlet.forge])
+  (forge.demolished, forge.plot) = ("after 1900", none)
+  expect forge.finish(town, today).demolished?.span.words() == "1901–2027"
+}

@@ -67,3 +67,17 @@ test "a removed source leaves every tab, and Undo brings it back" {
   tab.click("Undo")
   expect visit.saved(tab) == hamlet.filed()
 }
+
+test "a new source is listed where its form said that it would be" {
+  set_time_limit(120s)
+  tab = visit.hamlet_at("/sources")
+  tab.click("Add a source")
+  tab.type("Title", "Scrawl")
+  tab.type("Address, as written", "4 High St")
+  tab.type("Read as", "3 High St")
+  tab.type("When", "c. 1900")
+  expect tab.texts(css("aside .badge, aside .title")) == ["Possible", "Bakery", "Bell"]
+  tab.click("Save")
+  expect tab.texts(css("#whereabouts .badge, #whereabouts .title"))
+    == ["Possible", "Bakery", "Bell"]
+}

@@ -25,6 +25,11 @@ pub fn Index.of(records: Archive) -> Index {
       and entry.placement == placement.place(result.places, found)
   }
 
+  claim every at in 1..result.entries.size {
+    records.sources[result.entries[at - 1].source].details.date.span.middle()
+      <= records.sources[result.entries[at].source].details.date.span.middle()
+  }
+
   places = Gazetteer(records.town)
   ids = records.sources.keys().sorted_by(id => records.sources[id].details.date.span.middle())
   entries =

@@ -125,3 +125,12 @@ test "a house is meant by just the numbers that some history gives it" (changes:
     }
   }
 }
+
+test "a namesake has had the same number in a street of the same name" {
+  var records = hamlet.records()
+  expect namesakes(Gazetteer(records), hotel).map(it => it.building) == [villa]
+
+  // Having no number isn't sharing one.
+  for id in [forge, cinema] { records.buildings[id].first_number = "" }
+  expect namesakes(Gazetteer(records), forge).is_empty()
+}

@@ -55,3 +55,7 @@ expect between(earliest, 1899)?.words() == "until 1899"
 expect between(1919, latest)?.words() == "from 1919"
 expect only(1903).words() == "1903"
 expect all_time.words() == "any year"
+
+expect between(1920, 1929)?.middle() == 1924
+expect between(earliest, 1899)?.middle() == 1899
+expect between(1919, latest)?.middle() == 1919

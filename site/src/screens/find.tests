@@ -94,3 +94,9 @@ test "old addresses are suggested, and Back returns to the question" {
   tab.back()
   expect tab.value("Address") == "1 Gallows Lane"
 }
+
+test "a blank date means any year" {
+  tab = visit.hamlet_at("/")
+  expect ask(tab, "3 High St", " ").starts_with("Possible 2 buildings")
+  expect tab.texts(css(".condition")) == ["Fits from 1903", "Fits 1872–1903"]
+}

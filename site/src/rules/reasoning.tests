@@ -1,0 +1,32 @@
+import ./hamlet { bakery, bell }
+import ./town { RenumberingId }
+
+// The bakery was 2 until 1903, and then 3. In 1950 it becomes 2 again.
+fn fitting_years(written: Str, id: BuildingId) -> List<Text> {
+  var records = hamlet.records()
+  records.renumberings[RenumberingId(99)] = hamlet.renumbered_in("1950")
+  records.renumberings[RenumberingId(99)].numbers[bakery] = "2"
+  places = Gazetteer(records)
+  asked = hamlet.date("1880-1960").span
+  years_meaning(places, address.parse(written, places.streets), asked, id).map(run => run.words())
+}
+
+test "a number that came back fits on both sides of the gap, and not in it" {
+  expect fitting_years("2 High St", bakery) == ["1880–1903", "1950–1960"]
+}
+
+test "addresses that follow one another fit as one run of years" {
+  expect fitting_years("2 & 3 High St", bakery) == ["1880–1960"]
+  expect fitting_years("2 High St", bell) == []
+}
+
+test "an address that may have come and gone within another's years doesn't cut them short" {
+  var records = hamlet.records()
+  records.renumberings[RenumberingId(99)] = hamlet.renumbered_in("1880-1990")
+  records.renumberings[RenumberingId(98)] = hamlet.renumbered_in("1950")
+  records.renumberings[RenumberingId(98)].numbers[bakery] = "9"
+  places = Gazetteer(records)
+  reading = address.parse("3 High St", places.streets)
+  asked = hamlet.date("1900-1960").span
+  expect years_meaning(places, reading, asked, bakery) == [asked]
+}
