@@ -28,6 +28,13 @@ pub fn start(recorded: Town, street: StreetId, id: RenumberingId?) -> Renumberin
 }
 
 pub fn RenumberingDraft.finish(self, today: Year) -> Renumbering {
+  // It's dated as it was typed, but no later than today.
+  claim if succeeds {
+    dating.parse(@date) is some(read)
+      and result.date.span.first == read.span.first
+      and result.date.span.last == min(read.span.last, today)
+  }
+
   // Each number goes to the building that it was typed for, and none is lost.
   claim if succeeds {
     every id, number in result.numbers {
