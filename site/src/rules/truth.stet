@@ -124,17 +124,21 @@ pub proof fn no_address_is_invented(places: Gazetteer, listing: Listing, year: Y
 
   claim could_have_had(places.town, listing.building, door, year)
 
+  // The listing has one of the street's names and one of the building's numbers, in their tenures.
   prove gazetteer.is_recorded(listing, places.town)
 
   building = places.town.buildings[listing.building]
   names = places.town.streets[building.street].names()
   numbers = places.town.numbers_of(listing.building, building)
+
+  // Any year of a name's tenure could be true.
   prove every at, name in names {
     if name.tenure(names).has(year) { could_be_in_use(names, at, year) }
   } by {
     succession.tenure_is_no_wider(names, at, year)
   }
 
+  // So could any year of a number's.
   prove every at, number in numbers {
     if number.tenure(numbers).has(year) { could_be_in_use(numbers, at, year) }
   } by {
@@ -164,6 +168,7 @@ pub proof fn no_number_is_borrowed(places: Gazetteer, source: Source, id: Buildi
           and placed.status == :possible))
   }
 
+  // Take a listing that fits, in the first year that it shares with the source.
   fitting = lookup.matches(places, source.reading(places), dated)
   if fitting.first_where(it => it.building == id) is some(listing) {
     no_address_is_invented(places, listing, max(listing.years.first, dated.first))
