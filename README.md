@@ -24,29 +24,51 @@ Find and sources follow the same rules.
 3. A street with no number of its own means the whole street, but only if the address gives no numbered recorded street and picks out no house by name.
 4. If a number belongs to a name that no street or house in the records has ever had, as in "2 Albert Terrace, Station Road", the source is never Certain. Where it's Possible, the explanation says that part of the address wasn't recognised.
 
-A street is recorded under every name that it has ever had, even if it has no buildings. Round brackets, colons and semicolons count as commas, but a semicolon also ends the list of numbers after a street. A flat is written as "Flat 2", "Apt. No. 2" or "Apartment 2". "Room 2" and "Flats 2 & 3" count too, at the start or after a comma.
+A street is recorded under every name that it has ever had, even if it has no buildings. Round brackets, colons and semicolons count as commas, but a semicolon also ends the list of numbers after a street. A flat is written as "Flat 2", "Apt. No. 2" or "Apartment 2". "Room 2", "Flat B", "Flat Two" (up to twelve) and "Flats 2 & 3" count too, at the start or after a comma. "Flat Iron Row" is a name.
 
 **No reading will get every wording right.** "13 (late 7) High Street" gives the 7 to High Street, and "High Street 3 & Mill Lane 4" gives the 3 to Mill Lane. Words with no comma or number between them are one name, as in "High st. & Mill la". A house's name counts only if its street is named too, or if it comes last. **"Read as" is the way round.** Edit the source and give it a plain wording, such as "13 High Street", which is looked up in its place. The written address stays as it was.
 
 ## The rules, and what's proved
 
-The rules are in site/src/rules, which has no vars or views.
+The rules are in site/src/rules, which has no vars or views. The proofs there start from an address that has been read as names and numbers, and from a date that has been read as years. They cover every call that returns, and don't rule out a panic.
 
-**An address is preserved exactly as the source wrote it.** It's proved that a new source's draft passes its address on untouched (forms/source_draft.stet), that the archive stores it so, and that no later change alters it (archive.stet). A garbled address gets a separate "Read as". Taking it from the field, saving it in the browser and drawing it are only tested.
+**An address is preserved exactly as the source wrote it.** It's proved that a new source's draft passes its address on untouched, however garbled (forms/source_draft.stet), that the archive stores it so, and that no later change alters it (archive.stet). A garbled address gets a separate "Read as". Taking it from the field, saving it in the browser and drawing it are only tested.
 
-**A source that straddles a renumbering stays under every possible building until someone decides.** These are proved:
+**A source that straddles a renumbering stays under every possible building until someone decides.** These are proved of a source that's undecided, or whose decision is set aside:
 
-- An undecided source is listed under every building that any of its addresses could mean at its date, and under no other (placement.stet).
-- However the loose dates really fell, a standing building that really had one of the source's street names, with a number that belongs to that name, is among them (truth.stet).
-- No correction makes or erases a decision, and a decision holds for as long as its building could have been built by then (archive.stet, placement.stet).
+- It's listed once under every building that any of its addresses could mean at its date, and under no other (placement.stet). The addresses that are searched are exactly those that the records give (gazetteer.stet).
+- However the loose dates really fell, the building that it's really about is among them, if it gives that building's street and number of the time, or its name, or just its street (truth.stet).
+- For each building that it's under, the loose dates could have fallen so that the building stood at that address in one of the source's years (truth.stet).
 
-**A number is used only with the name that it belongs to.** It's proved that if an undecided source numbers a recorded street, it gives each of its buildings by name, or by a street and that street's own number (truth.stet). It's also proved that the index never calls a source certain by itself if it has a number for a name that the records have never had (placement.stet, gazetteer.stet). Which name a number belongs to is only tested, on drawn entries (wordings.tests) and on examples.
+**A number is used only with the name that it belongs to.** It's proved against the records that such a source gives each of its buildings by name, or by a street and that street's own number. A street alone counts only if the address picks out no house (truth.stet). Which name a number belongs to is only tested, on drawn entries (wordings.tests) and on examples.
 
-**Nothing is attached to a building that wasn't yet built.** It's proved that a source is never listed under a building whose earliest possible date is after the source's latest, even by a decision. It's also proved that the index only calls a source certain by itself if it has one building, which was surely built before the source's earliest year (placement.stet).
+**Nothing is attached to a building that wasn't yet built.** It's proved that a source is never listed under a building whose earliest possible date is after the source's latest, even by a decision (placement.stet).
 
-It's proved too that the lists for a building's pane hold exactly the sources placed there, that the moves between two indexes are exactly the sources placed differently (index.stet), and that opening a backup or starting over needs a yes first (app.stet).
+**Certain means certain.** It's proved that Find's answer, or a source with no decision that counts, is Certain exactly when all of these hold (placement.stet):
 
-**Only tested:** reading a date's words as years, reading an address's words as names with their numbers, matching by a house's name or by a street alone, when a source does become certain, the forms, undo, backups, and all that's drawn. The proofs take those readings as given.
+- It has one building, which was surely built before the earliest year and surely still stood after the latest.
+- The address picks out a house, and not just a street.
+- It has no number for a name that the records have never had.
+
+It's Unplaced exactly when it has no building.
+
+**A decision is kept, and is looked at again if the records turn against it.** These are proved (archive.stet, placement.stet, index.stet):
+
+- No correction makes, alters or erases a decision. It holds for as long as its building is recorded and could have been built by then, and is otherwise set aside.
+- Choosing a building takes a source out of To decide. It returns exactly when the decision is set aside, or when the address led to that building at the time and no longer does.
+- To decide has exactly the sources that are Possible or Unplaced, or whose decision is in doubt.
+
+**A building's pane gathers its sources.** It's proved that the index has each source once, in order of date. A building's certain list has exactly the Certain and Decided sources that are placed there, and its possible list has the rest of them, with none twice (index.stet).
+
+**A correction shows what will move.** It's proved that the preview lists a source exactly when the change would place it differently, with the right place at each end (index.stet), and that saving gives the very records that were previewed, if no other tab has changed them since (archive.stet). A source that's being added or removed isn't a move, and a new one's preview is only tested.
+
+**A change does what was asked, and nothing else.** It's proved just when the archive refuses a change, that a refusal changes nothing, and what every record is afterwards (archive.stet, effects.stet). No change reuses an id, moves a building to another street, or gives it a number from another street's renumbering. Undo and opening a backup replace the whole archive, so these proofs don't cover them.
+
+It's also proved that the forms pass on what was typed for a source's date and reading, for when a building was built, and for a renumbering's date and numbers (forms/). The page saves only by a change, by Undo or Redo, or by replacing all the records, which needs a yes first (app.stet). Those last two claims rest on Stet's experimental model of a page.
+
+**Checked at run time:** when saved records or a backup are read, each span of years has to be in order, each building's street has to be recorded, and each id has to be below the next. Otherwise they're refused. Nothing checks that a hand-edited date's words match its years.
+
+**Only tested:** reading a date's words as years, reading an address's words as names with their numbers, which spellings count as one name, the rest of the forms, undo, backups, two tabs at once, and the explanations. So is all that's drawn, and that each screen passes the right records to the rules.
 
 ## Where the brief was silent
 
@@ -54,12 +76,12 @@ It's proved too that the lists for a building's pane hold exactly the sources pl
 - "c. 1900" and "1900?" reach five years either way. "The 1900s" is a decade, and "the 1800s" a century. A date that isn't wholly understood is refused.
 - If a building may or may not have been standing, or only the street is given, a source is only possible.
 - A street's name or a number that had gone out of use matches nothing, and the source waits to be placed by hand.
-- If a correction takes the address away from a decided building, the decision stands but goes back to To decide. If the building turns out not to have been built yet, or is removed, the decision is set aside.
+- If a correction takes the address away from a decided building, the decision stands but goes back to To decide. One that was made without the address's support doesn't rest on it, and so doesn't go back. If the building turns out not to have been built yet, or is removed, the decision is set aside.
 - A miscopied address can't be edited. Add a similar source, and remove the first.
 - A building stays on one street, and has one name for its whole life.
 - The map has nine fixed routes with plots along them. A street or a building that has none is still indexed.
 - Pictures are sketches of a building's front, and a shelf mark points to the original. Scans aren't kept.
-- If two tabs edit the same record at once, the later save wins.
+- If two tabs edit the same record at once, the later save wins. A renumbering drops its number for a building that another tab has removed.
 
 A preview works out the whole index again. With 3,000 sources and 500 buildings, that took about half a second for each edit.
 
