@@ -126,3 +126,8 @@ test "the named periods" {
 test "three figures that aren't a day are refused" {
   expect reading(each("1903-04-45", "45/4/1903", "1903-1904-1905", "1903-04-1905")) == "unreadable"
 }
+
+test "a choice of two periods keeps the years of both" {
+  expect reading(each("Edwardian or late Victorian", "Edwardian/late Victorian")) == "1876–1914"
+  expect reading(each("the 1920s or 1925", "1925 or the 1920s")) == "1920–1929"
+}
