@@ -131,3 +131,33 @@ test "a choice of two periods keeps the years of both" {
   expect reading(each("Edwardian or late Victorian", "Edwardian/late Victorian")) == "1876–1914"
   expect reading(each("the 1920s or 1925", "1925 or the 1920s")) == "1920–1929"
 }
+
+// One of each kind of period that may stand on either side of "or" or "to".
+fn periods_around(year: Int) -> List<Text> {
+  decade = year - year % 10
+  [
+    "{year}", "June {year}", "the {decade}s", "early {decade}s", "mid {decade}s", "late {decade}s",
+    "19th century", "late 19th century", "Victorian", "late Victorian", "Edwardian",
+  ]
+}
+
+type Near = Int where 1885 <= it <= 1915
+
+test "a date made of two periods is never read so as to rule out either" (one: Near, other: Near) {
+  for first in periods_around(one) {
+    for second in periods_around(other) {
+      start = parse(first)?.span else panic("a period is unreadable")
+      end = parse(second)?.span else panic("a period is unreadable")
+      both = years.between(min(start.first, end.first), max(start.last, end.last))
+      for joint in [" or ", "/", " to ", "–"] {
+        written = "{first}{joint}{second}"
+        is_range = joint is " to " | "–" and start.first <= end.first
+        meant = if is_range { years.between(start.first, end.last) } else { both }
+
+        // Two periods that are wholly the wrong way round are refused.
+        expect (written, parse(written)?.span)
+          == (written, if end.last < start.first { none } else { meant })
+      }
+    }
+  }
+}
