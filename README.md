@@ -73,7 +73,7 @@ It's also proved that the forms pass on what was typed for a source's date and r
 ## Where the brief was silent
 
 - The year is the finest unit. A source from the very year of a renumbering or a renaming straddles it.
-- "c. 1900" and "1900?" reach five years either way. "The 1900s" is a decade, and "the 1800s" a century. A date that isn't wholly understood is refused.
+- "c. 1900" and "1900?" reach five years either way. "The 1900s" is a decade, and "the 1800s" a century. "Edwardian or late Victorian" has all the years of both. A date that isn't wholly understood is refused.
 - If a building may or may not have been standing, or only the street is given, a source is only possible.
 - A street's name or a number that had gone out of use matches nothing, and the source waits to be placed by hand.
 - If a correction takes the address away from a decided building, the decision stands but goes back to To decide. One that was made without the address's support doesn't rest on it, and so doesn't go back. If the building turns out not to have been built yet, or is removed, the decision is set aside.

@@ -19,8 +19,8 @@ fn words_of(written: Str) -> List<Text> {
   for apostrophe in ["'", "’"] { text = text.replace(apostrophe, "") }
   for mark in [".", ",", "[", "]", "(", ")"] { text = text.replace(mark, " ") }
   for word in ["early", "mid", "late", "pre", "post"] { text = text.replace("{word}-", "{word} ") }
-  for dash in ["-", "–", "—", "/"] { text = text.replace(dash, " to ") }
-  text = text.replace("?", " ?").replace("c1", "c 1").replace("c2", "c 2")
+  for dash in ["-", "–", "—"] { text = text.replace(dash, " to ") }
+  text = text.replace("/", " / ").replace("?", " ?").replace("c1", "c 1").replace("c2", "c 2")
   text.words().list().filter(word => word is not "the" | "in" | "of").map(word => "{word}")
 }
 
@@ -60,23 +60,31 @@ fn widen(span: Span) -> Span? {
 
 fn read_range(words: [Text]) -> Span? {
   if read_numeric_day(words) is some(year) { return year }
-  at = words.find_where(word => word is "to" | "or" | "and") else return read_period(words)
+  at = words.find_where(word => word is "to" | "and" | "or" | "/") else return read_period(words)
   start = try read_period(words[..at])
-  years.between(start.first, try read_range_end(start.first, words[at + 1..]))
+  end = try read_range_end(start.first, words[at + 1..])
+  if end.last < start.first { return none }
+  if words[at] is "to" | "and" and start.first <= end.first {
+    return years.between(start.first, end.last)
+  }
+
+  // In "Edwardian or late Victorian", neither period sets a limit on the other.
+  years.between(min(start.first, end.first), max(start.last, end.last))
 }
 
 // The end of a range may leave out the digits that it shares with the start, as in 1923–25.
-fn read_range_end(start: Int, words: [Text]) -> Int? {
+fn read_range_end(start: Int, words: [Text]) -> Span? {
   if words is [word] and word.size <= 2 {
-    return start - start % 10.pow(word.size) + try word.to_int()
+    year = start - start % 10.pow(word.size) + try word.to_int()
+    return years.between(year, year)
   }
 
-  (try read_period(words)).last
+  read_period(words)
 }
 
-// Reads a day such as 1903-04-12 or 12/4/1903. Its separators have become "to" by now.
+// Reads a day such as 1903-04-12 or 12/4/1903. Any dashes have become "to" by now.
 fn read_numeric_day(words: [Text]) -> Span? {
-  [first, "to", middle, "to", last] = words else return none
+  [first, "to" | "/", middle, "to" | "/", last] = words else return none
   if not is_day(middle) { return none }
   if is_day(last) { read_year(first) } else if is_day(first) { read_year(last) } else { none }
 }
