@@ -68,3 +68,10 @@ test "one address is still certain, whatever is written around it" {
   )
   expect listed(written, "1900") == "Certain: today’s 10 High Street"
 }
+
+test "a range or a choice of numbers loses none of its houses" {
+  houses = [3, 4, 5, 6, 7].map(number => "today’s {number} High Street")
+  expect listed(each("Nos. 3 to 7 High St", "2a-7 High St"), "1930")
+    == "Possible: {houses.join(", ")}"
+  expect listed("3 or 5 High St", "1930") == "Possible: {houses[0]}, {houses[2]}"
+}
