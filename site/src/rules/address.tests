@@ -145,3 +145,35 @@ test "a street is found under any name that the records accept" {
     }
   }
 }
+
+type Door = Int where 1 <= it <= 9
+
+// The numbers that are read from `numbers`, which have to be the same on either side of the street.
+fn numbers_read(numbers: Str) -> List<Text> {
+  before = parts_of("{numbers} High St")
+  expect (numbers, parts_of("High St {numbers}, Loamshire")) == (numbers, before + ["loamshire"])
+  expect (numbers, before.size) == (numbers, 1)
+  before[0].split('|').list().filter(it => it != "high street").map(it => "{it}")
+}
+
+test "a list has just its numbers, and a range all between, however they're joined" (
+  low: Door,
+  gap: Door,
+) {
+  high = low + gap
+  for (start, end) in [("", ""), ("a", ""), ("", "b"), ("a", "½")] {
+    (first, last) = ("{low}{start}", "{high}{end}")
+    for joint in [" & ", " and ", " or ", " and/or ", ", ", ", or ", "/", " or No. "] {
+      expect numbers_read("{first}{joint}{last}") == [key_of(first), key_of(last)]
+    }
+
+    var between: List<Text> = [key_of(first)]
+    for number in low + 1..=high { between.push("{number}") }
+    if end != "" { between.push(key_of(last)) }
+    for joint in ["-", " – ", "—", " to ", " to No. "] {
+      expect numbers_read("{first}{joint}{last}") == between
+    }
+
+    expect numbers_read("{last} to {first}") == between
+  }
+}
