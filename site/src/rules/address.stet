@@ -92,7 +92,11 @@ fn Phrase.text(self) -> Text { @words.join(" ") }
 fn Phrase.numbers(self) -> List<Text> { @words.flat_map(word => numbers_in(word)) }
 
 fn simplify(written: Str) -> Text {
-  var text = text_search.fold(written.replace(" 1/2", "½").replace("½", "half"))
+  var text: Text = written
+
+  // "12 1/2" is one house, but "Nos. 1/2" are two.
+  for digit in 0..=9 { text = text.replace("{digit} 1/2", "{digit}½") }
+  text = text_search.fold(text.replace("½", "half"))
   for mark in ["'", "’", "‘", "\"", "“", "”", "[", "]"] { text = text.replace(mark, "") }
   for mark in [".", "#", "&", "/", "?", "\u{a0}"] { text = text.replace(mark, " ") }
   for mark in [":", "(", ")", "—", "\n"] { text = text.replace(mark, ",") }
@@ -109,10 +113,29 @@ fn words_of(stretch: Str) -> List<Text> {
     }
   }
 
-  words.retain(word => word is not "" | "and" | "no" | "nos" | "number")
+  words.retain(word => word is not "" | "and" | "or" | "no" | "nos" | "number")
+  join_ranges(edit words)
   drop_flat(edit words)
   if words.last() == town_name.lower_ascii() { _ = words.pop() }
   words.filter(word => word != "the")
+}
+
+// Makes "3 to 7" one word. Its lower end goes first, so that "13 to 7" isn't taken for 13-17.
+fn join_ranges(edit words: List<Text>) {
+  var joined = List<Text>()
+  for word in words {
+    if joined is [.., before, "to"]
+        and house_number_in(before) is some(from)
+        and house_number_in(word) is some(to) {
+      range = if from <= to { "{before}-{word}" } else { "{word}-{before}" }
+      joined.truncate(joined.size - 2)
+      joined.push(range)
+    } else {
+      joined.push(word)
+    }
+  }
+
+  words = joined
 }
 
 // A flat's number isn't the house's. "Room" and the plurals count only at the start, since they may
@@ -159,18 +182,35 @@ fn spelled_out(word: Str) -> Text {
 
 fn is_number(word: Str) -> Bool { word.bytes.first() is some('0'..='9') }
 
-// A range such as 12-16 takes in every number between, as it doesn't say how the street ran.
-fn numbers_in(word: Str) -> List<Text> {
-  (low, high) = range_in(word) else return [word]
-  List.filled_by(high - low + 1, step => "{low + step}")
+// A house's number in its two parts, such as the 12 and the "a" of 12a.
+data HouseNumber { whole: u16, suffix: Text }
+HouseNumber is Ordered
+
+fn house_number_in(word: Str) -> HouseNumber? {
+  suffix_at = word.bytes.find_where(byte => not byte.is_digit()) else word.size
+  digits = word.first_bytes(suffix_at)
+  suffix = try word.strip_prefix(digits)
+  if not (suffix is "" | "half" or suffix.bytes is ['a'..='z']) { return none }
+  HouseNumber { whole: try u16.of(try digits.to_int()), suffix }
 }
 
-fn range_in(word: Str) -> (Int, Int)? {
+// A range such as 12-16 takes in every whole number between, as it doesn't say how the street ran.
+fn numbers_in(word: Str) -> List<Text> {
+  (low, high) = range_in(word) else return [word]
+  var numbers: List<Text> = ["{low.whole}{low.suffix}"]
+  for whole in Int(low.whole) + 1..=Int(high.whole) { numbers.push("{whole}") }
+  if not high.suffix.is_empty() { numbers.push("{high.whole}{high.suffix}") }
+  numbers
+}
+
+// Returns a range's lower end, and then its higher.
+fn range_in(word: Str) -> (HouseNumber, HouseNumber)? {
   (start, some(end)) = word.cut('-') else return none
-  from = try u16.of(try start.to_int())
+  from = try house_number_in(start)
+  short = try house_number_in(end)
 
   // The end may leave out the digits that it shares with the start, as in 112-14.
-  shared = start.first_bytes(max(0, start.size - end.size))
-  to = try u16.of(try "{shared}{end}".to_int())
-  (Int(min(from, to)), Int(max(from, to)))
+  missing = (start.size - from.suffix.size) - (end.size - short.suffix.size)
+  to = try house_number_in("{start.first_bytes(max(0, missing))}{end}")
+  if from <= to { (from, to) } else { (to, from) }
 }
