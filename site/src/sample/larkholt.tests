@@ -75,3 +75,9 @@ test "a range or a choice of numbers loses none of its houses" {
     == "Possible: {houses.join(", ")}"
   expect listed("3 or 5 High St", "1930") == "Possible: {houses[0]}, {houses[2]}"
 }
+
+test "the second of two flats isn't taken for a house" {
+  expect listed("Flat 2 & 3, High St", "1930") == listed("High St", "1930")
+  expect listed(each("Flats 1, 2 & 3, 12 High St", "Flat 2/1, 12 High St"), "1930")
+    == "Certain: today’s 12 High Street"
+}
