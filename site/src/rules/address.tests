@@ -177,3 +177,48 @@ test "a list has just its numbers, and a range all between, however they're join
     expect numbers_read("{last} to {first}") == between
   }
 }
+
+table FlatLabel | written: Str {
+  figure        | "2"
+  lettered      | "3a"
+  letter        | "B"
+  in_words      | "Four"
+}
+
+type FlatLabels = List<FlatLabel> where 2 <= it.size <= 4
+
+// Each way to write these flats, so that they're sure to be flats.
+fn flats_written(labels: [Text]) -> List<Text> {
+  var written = List<Text>()
+  for joint in [" & ", " and ", " or ", "/"] {
+    for word in ["Flat", "Apt. No.", "Room", "Flats", "Apts.", "Apartments", "Rooms"] {
+      written.push("{word} {labels.join(joint)}")
+    }
+  }
+
+  (most, last) = (labels[..labels.size - 1].join(", "), labels[labels.size - 1])
+  written + ["Flats {most} & {last}", "Rooms {most}, and {last}"]
+}
+
+test "an address reads the same with a list of flats as without it" (labels: FlatLabels) {
+  for flats in flats_written(labels.map(it => "{it.written}")) {
+    addresses: List<(Text, Text)> = [
+      ("{flats}, High St", "High St"),
+      ("{flats}, 12, High St", "12 High St"),
+      ("({flats}) 10 & 12 High St", "10 & 12 High St"),
+      ("{flats} 12 High St", "12 High St"),
+      ("High St, {flats}", "High St"),
+      ("12 High St, {flats}, Mill La", "12 High St, Mill La"),
+      ("Rose Cottage, {flats}", "Rose Cottage"),
+    ]
+    for (written, plain) in addresses {
+      expect (written, parts_of(written)) == (written, parts_of(plain))
+    }
+  }
+}
+
+test "a house's number isn't taken for one more flat" {
+  expect parts_of("3 High St, Flat 2 & 4 Mill La") == ["3|high street", "4|mill lane"]
+  expect parts_of(each("Flat 2/12 High St", "Flats 1-3, 12, High St")) == ["12|high street"]
+  expect parts_of("Reading Room 6 & 7, High St") == ["reading room", "6|7|high street"]
+}
