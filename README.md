@@ -24,7 +24,7 @@ Find and sources follow the same rules.
 3. A street with no number of its own means the whole street, but only if the address gives no numbered recorded street and picks out no house by name.
 4. If a number belongs to a name that no street or house in the records has ever had, as in "2 Albert Terrace, Station Road", the source is never Certain. Where it's Possible, the explanation says that part of the address wasn't recognised.
 
-A street is recorded under every name that it has ever had, even if it has no buildings. Round brackets, colons and semicolons count as commas, but a semicolon also ends the list of numbers after a street. A list is joined by commas, "&", "and" or "or". A range, such as "3-7", "3 to 7" or "3a-7", has its ends and every whole number between. A flat is written as "Flat 2", "Apt. No. 2" or "Apartment 2". "Room 2", "Flat B", "Flat Two" (up to twelve) and "Flats 2 & 3" count too, at the start or after a comma. "Flat Iron Row" is a name.
+A street is recorded under every name that it has ever had, even if it has no buildings. Round brackets, colons and semicolons count as commas, but a semicolon also ends the list of numbers after a street. A list is joined by commas, "&", "and" or "or". A range, such as "3-7", "3 to 7" or "3a-7", has its ends and every whole number between. A flat is written as "Flat 2", "Apt. No. 2" or "Apartment 2". "Room 2", "Flat B", "Flat Two" (up to twelve), "Flat 2 & 3" and "Flats 1, 2 & 3" count too, at the start or after a comma. "Flat Iron Row" is a name.
 
 **No reading will get every wording right.** "13 (late 7) High Street" gives the 7 to High Street, and "High Street 3 & Mill Lane 4" gives the 3 to Mill Lane. Words with no comma or number between them are one name, as in "High st. & Mill la". A house's name counts only if its street is named too, or if it comes last. **"Read as" is the way round.** Edit the source and give it a plain wording, such as "13 High Street", which is looked up in its place. The written address stays as it was.
 

@@ -66,8 +66,7 @@ pub fn is_one_number(number: Str) -> Bool {
 fn phrases_of(written: Str) -> List<Phrase> {
   var phrases = List<Phrase>()
   for clause in simplify(written).split(';') {
-    for stretch in clause.split(',') {
-      words = words_of(stretch)
+    for words in stretches_of(clause) {
       for at, word in words {
         if at == 0 or is_number(word) != is_number(words[at - 1]) {
           phrases.push(Phrase { words: [] })
@@ -98,9 +97,37 @@ fn simplify(written: Str) -> Text {
   for digit in 0..=9 { text = text.replace("{digit} 1/2", "{digit}½") }
   text = text_search.fold(text.replace("½", "half"))
   for mark in ["'", "’", "‘", "\"", "“", "”", "[", "]"] { text = text.replace(mark, "") }
-  for mark in [".", "#", "&", "/", "?", "\u{a0}"] { text = text.replace(mark, " ") }
+  for mark in [".", "#", "?", "\u{a0}"] { text = text.replace(mark, " ") }
+  for mark in ["&", "/"] { text = text.replace(mark, " and ") }
   for mark in [":", "(", ")", "—", "\n"] { text = text.replace(mark, ",") }
   text.replace("–", "-").replace(" -", "-").replace("- ", "-")
+}
+
+// Returns the words between each of a clause's commas that could be a name or a house's number.
+fn stretches_of(clause: Str) -> List<List<Text>> {
+  var stretches = List<List<Text>>(), is_listing_flats = false
+  for stretch in clause.split(',') {
+    var words = words_of(stretch)
+
+    // "Flats 1, 2 & 3" goes on past its commas, as far as its "&".
+    if is_listing_flats {
+      if words is [only] and is_flat_label(only) { continue }
+      words.remove_range(0, joined_labels(words))
+    }
+
+    is_listing_flats = words is [word, label]
+      and plural_flats.has(word)
+      and is_flat_label(label)
+      and range_in(label) is none
+
+    drop_joined_flats(edit words)
+    words.retain(word => word != "and")
+    drop_flat(edit words)
+    if words.last() == town_name.lower_ascii() { _ = words.pop() }
+    stretches.push(words.filter(word => word != "the"))
+  }
+
+  stretches
 }
 
 fn words_of(stretch: Str) -> List<Text> {
@@ -113,15 +140,12 @@ fn words_of(stretch: Str) -> List<Text> {
     }
   }
 
-  words.retain(word => word is not "" | "and" | "or" | "no" | "nos" | "number")
-  join_ranges(edit words)
-  drop_flat(edit words)
-  if words.last() == town_name.lower_ascii() { _ = words.pop() }
-  words.filter(word => word != "the")
+  words.retain(word => word is not "" | "no" | "nos" | "number")
+  join_ranges(words)
 }
 
 // Makes "3 to 7" one word. Its lower end goes first, so that "13 to 7" isn't taken for 13-17.
-fn join_ranges(edit words: List<Text>) {
+fn join_ranges(words: [Text]) -> List<Text> {
   var joined = List<Text>()
   for word in words {
     if joined is [.., before, "to"]
@@ -135,22 +159,52 @@ fn join_ranges(edit words: List<Text>) {
     }
   }
 
-  words = joined
+  joined
 }
 
-// A flat's number isn't the house's. "Room" and the plurals count only at the start, since they may
-// end a house's name, as in "Market Flats 16".
+// "Room" and the plurals count only at the start, since they may end a house's name, as in "Market
+// Flats 16".
+const flats_anywhere: List<Text> = ["flat", "apartment", "apt"]
+const single_flats: List<Text> = flats_anywhere + ["room"]
+const plural_flats: List<Text> = ["flats", "apartments", "apts", "rooms"]
+
+// A flat's number isn't the house's.
 fn drop_flat(edit words: List<Text>) {
-  if words is ["flat" | "room" | "apartment" | "apt", label, ..] and is_flat_label(label) {
+  if words is [word, label, ..] and single_flats.has(word) and is_flat_label(label) {
     words.remove_range(0, 2)
-  } else if words is ["flats" | "rooms" | "apartments", _, ..]
-      and words[1..].all(word => is_number(word)) {
+  } else if words is [word, _, ..] and plural_flats.has(word) and words[1..].all(is_flat_label) {
     words.clear()
   }
 
-  if words is [.., "flat" | "apartment" | "apt", last] and is_number(last) {
+  if words is [.., word, last] and flats_anywhere.has(word) and is_number(last) {
     words.truncate(words.size - 2)
   }
+}
+
+// Drops "Flat 2 & 3" or "Flats 2 & 3", wherever one such flat would be dropped.
+fn drop_joined_flats(edit words: List<Text>) {
+  at = words.find_last_where(word => single_flats.has(word) or plural_flats.has(word)) else return
+  count = joined_labels(words[at + 1..])
+  if count == 0 or words[at + 1] == "and" { return }
+
+  end = at + 1 + count
+  if at == 0 or (flats_anywhere.has(words[at]) and end == words.size) {
+    words.remove_range(at, end)
+  }
+}
+
+// Counts the words at the start that join flats, as "2 & 3" does. There are none if a name comes
+// next, since in "Flat 2 & 4 Mill Lane" the 4 is a house.
+fn joined_labels(words: [Text]) -> Int {
+  var count = 0
+  for at, word in words {
+    if word == "and" { continue }
+    if not is_flat_label(word) or (at > 0 and words[at - 1] != "and") { break }
+    count = at + 1
+  }
+
+  is_before_name = words.get(count) is some(next) and not is_number(next)
+  if words[..count].has("and") and not is_before_name { count } else { 0 }
 }
 
 const small_numbers: List<Text> = [
@@ -162,7 +216,8 @@ fn is_flat_label(word: Str) -> Bool {
   word.size == 1 or word.bytes.any(byte => byte.is_digit()) or small_numbers.has(word)
 }
 
-// "St" is short for both Street and Saint, so the two have to compare as one word.
+// "St" is short for both Street and Saint, so the two have to compare as one word. "3 or 5" could
+// mean the same houses as "3 and 5".
 fn spelled_out(word: Str) -> Text {
   match word {
     "st" | "str" | "saint" => "street"
@@ -176,6 +231,7 @@ fn spelled_out(word: Str) -> Text {
     "stn" => "station"
     "cott" => "cottage"
     "ho" => "house"
+    "or" => "and"
     else => word
   }
 }
