@@ -81,3 +81,10 @@ test "the second of two flats isn't taken for a house" {
   expect listed(each("Flats 1, 2 & 3, 12 High St", "Flat 2/1, 12 High St"), "1930")
     == "Certain: today’s 12 High Street"
 }
+
+test "a house isn't certain by its name if the address puts it in another street" {
+  expect listed(each("Jellicoe Street, Post Office", "Jellicoe St (Post Office)"), "1930")
+    == "Possible: Post Office"
+  expect listed(each("Post Office", "High St, Post Office", "Corn St, Post Office"), "1930")
+    == "Certain: Post Office"
+}
