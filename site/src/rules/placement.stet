@@ -73,6 +73,11 @@ pub fn place(places: Gazetteer, source: Source) -> Placement {
   // Nor is it certain if it has a number for a name that no street or house has ever had.
   claim if result.status == :certain { is_recognised(places, source.reading(places)) }
 
+  // Nor under a building in one street, when the address gives only others.
+  claim if result.status == :certain {
+    is_in_a_street_given(places, source.reading(places), result.buildings[0])
+  }
+
   // A decision holds for as long as its building could have been there.
   claim if stands and source.decision is some(chosen) {
     result.status == :decided and result.buildings == [chosen.building]
@@ -120,6 +125,14 @@ pub spec fn is_recognised(places: Gazetteer, address: Address) -> Bool {
   every part in address.parts {
     part.numbers.is_empty() or places.streets.has(part.name) or places.houses.has(part.name)
   }
+}
+
+// Whether the building has had an address in one of the recorded streets that are given, if any are.
+pub spec fn is_in_a_street_given(places: Gazetteer, address: Address, id: BuildingId) -> Bool {
+  (every part in address.parts { not places.streets.has(part.name) })
+    or any listing in places.listings {
+      listing.building == id and any part in address.parts { part.name == listing.keys.street }
+    }
 }
 
 // This is Find's answer, and a source's if no decision counts.

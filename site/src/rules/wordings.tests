@@ -112,7 +112,11 @@ fn meant_by(mentions: [Mention], year: Int) -> Placement {
   }
 
   if buildings.is_empty() { return Placement { status: :unplaced, buildings } }
-  is_doubtful = is_vague or mentions.any(it => it.name == :albert_terrace and it.is_numbered())
+  is_elsewhere = buildings == [bell]
+    and names.any(it => it.is_street)
+    and not (names.has(:high_street) or names.has(:corn_street))
+  is_doubtful =
+    is_vague or is_elsewhere or mentions.any(it => it.name == :albert_terrace and it.is_numbered())
   status: Status = if is_doubtful or buildings.size > 1 { :possible } else { :certain }
   Placement { status, buildings }
 }
