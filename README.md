@@ -26,7 +26,7 @@ Find and sources follow the same rules.
 
 A street is recorded under every name that it has ever had, even if it has no buildings. Round brackets, colons and semicolons count as commas, but a semicolon also ends the list of numbers after a street. A list is joined by commas, "&", "and" or "or". A range, such as "3-7", "3 to 7" or "3a-7", has its ends and every whole number between. A flat is written as "Flat 2", "Apt. No. 2" or "Apartment 2". "Room 2", "Flat B", "Flat Two" (up to twelve), "Flat 2 & 3" and "Flats 1, 2 & 3" count too, at the start or after a comma. "Flat Iron Row" is a name.
 
-**No reading will get every wording right.** "13 (late 7) High Street" gives the 7 to High Street, and "High Street 3 & Mill Lane 4" gives the 3 to Mill Lane. Words with no comma or number between them are one name, as in "High st. & Mill la". A house's name counts only if its street is named too, or if it comes last. **"Read as" is the way round.** Edit the source and give it a plain wording, such as "13 High Street", which is looked up in its place. The written address stays as it was.
+**No reading will get every wording right.** "13 (late 7) High Street" gives the 7 to High Street, and "High Street 3 & Mill Lane 4" gives the 3 to Mill Lane. Words with no comma or number between them are one name, as in "High st. & Mill la". A house's name counts only if its street is named too, or if it comes last, and it's only Possible if it comes after some other street. **"Read as" is the way round.** Edit the source and give it a plain wording, such as "13 High Street", which is looked up in its place. The written address stays as it was.
 
 ## The rules, and what's proved
 
@@ -49,6 +49,7 @@ The rules are in site/src/rules, which has no vars or views. The proofs there st
 - It has one building, which was surely built before the earliest year and surely still stood after the latest.
 - The address picks out a house, and not just a street.
 - It has no number for a name that the records have never had.
+- If it gives any recorded streets, the building has had an address in one of them.
 
 It's Unplaced exactly when it has no building.
 

@@ -31,6 +31,12 @@ pub fn has_unrecognised_part(places: Gazetteer, address: Address) -> Bool {
   )
 }
 
+// Whether the address gives recorded streets, but none in which this building has had an address.
+pub fn gives_only_other_streets(places: Gazetteer, address: Address, id: BuildingId) -> Bool {
+  address.parts.any(part => places.streets.has(part.name))
+    and not places.listings.any(it => it.building == id and address.has_name(it.keys.street))
+}
+
 // Whether the address picks out no house, and so could mean any on its streets.
 pub fn is_street_only(places: Gazetteer, address: Address) -> Bool {
   not has_numbered_street(places, address)

@@ -152,7 +152,8 @@ pub fn place_by_address(places: Gazetteer, address: Address, span: Span) -> Plac
       and building.built.span.last < span.first
       and (if building.demolished is some(end) { span.last < end.span.first })
       and picks_out_a_house(places, address)
-      and is_recognised(places, address))
+      and is_recognised(places, address)
+      and is_in_a_street_given(places, address, only))
 
   buildings = lookup.candidates(places, address, span)
   is_certain = buildings is [only]
@@ -160,6 +161,7 @@ pub fn place_by_address(places: Gazetteer, address: Address, span: Span) -> Plac
     and building.stood_throughout(span)
     and not lookup.is_street_only(places, address)
     and not lookup.has_unrecognised_part(places, address)
+    and not lookup.gives_only_other_streets(places, address, only)
 
   if is_certain { return Placement { status: :certain, buildings } }
   Placement { status: if buildings.is_empty() { :unplaced } else { :possible }, buildings }

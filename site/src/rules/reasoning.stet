@@ -24,6 +24,8 @@ fn why_possible(places: Gazetteer, address: Address, span: Span, buildings: [Bui
   }
 
   match buildings {
+    [only] if lookup.gives_only_other_streets(places, address, only) =>
+      "One building has that name, but not in the street that’s given."
     [only] if places.town.buildings[only].stood_throughout(span) => "One building fits."
     [_] => "One building fits, but it may not have been standing at that date."
     else => "{buildings.size} buildings could have had this address at that date."

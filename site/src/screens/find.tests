@@ -45,6 +45,8 @@ test "each kind of doubt is explained" {
   expect ask(tab, "4 Pig Lane", "")
     .ends_with("No street or house in the records goes by that name.")
   expect ask(tab, "High Street", "1900").starts_with("Possible Only the street is known")
+  expect ask(tab, "Station Road, Bell", "1900")
+    == "Possible One building has that name, but not in the street that’s given."
   expect ask(tab, "Villa", "1885").starts_with("Possible One building fits, but")
 }
 
