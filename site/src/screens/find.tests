@@ -102,3 +102,8 @@ test "a blank date means any year" {
   expect ask(tab, "3 High St", " ").starts_with("Possible 2 buildings")
   expect tab.texts(css(".condition")) == ["Fits from 1903", "Fits 1872–1903"]
 }
+
+test "a visitor isn't told that a recorded house is unknown" {
+  expect ask(visit.hamlet_at("/"), "The Bell, Loamshire", "1900")
+    == "Unplaced A house has that name, but the words after it aren’t its street."
+}
