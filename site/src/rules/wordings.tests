@@ -4,6 +4,8 @@ import ./gazetteer { Gazetteer }
 import ./hamlet { bakery, bell, cinema, forge, hotel, villa }
 import ./placement { Placement, Status }
 import ./town { BuildingId, Street, StreetId }
+import ./address
+import ./reasoning
 
 // Pound Lane is recorded, but has no buildings. Albert Terrace isn't recorded at all.
 table Name       | written: Str     | is_street: Bool {
@@ -151,6 +153,23 @@ test "whichever two names an entry has, each keeps its own numbers" (
         [Mention { ..one, name: first }, Mention { ..other, name: second }],
         when,
       )
+    }
+  }
+}
+
+test "an entry's names are called unknown just if they all are" (
+  one: Mention,
+  other: Mention,
+  when: When,
+) {
+  places = hamlet_with_pound_lane()
+  for first in Name.all {
+    for second in Name.all {
+      entry = entry_for([Mention { ..one, name: first }, Mention { ..other, name: second }])
+      reading = address.parse(entry, places.streets)
+      said = reasoning.verdict(places, reading, hamlet.date("{when.year}").span)
+      expect (entry, said == "No street or house in the records goes by that name.")
+        == (entry, first == :albert_terrace and second == :albert_terrace)
     }
   }
 }
