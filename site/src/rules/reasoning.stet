@@ -38,6 +38,14 @@ fn why_unplaced(places: Gazetteer, address: Address) -> Text {
     return "The street is in the records, but never had that number under that name."
   }
 
+  if address.parts.any(part => places.houses.has(part.name)) {
+    return "A house has that name, but the words after it aren’t its street."
+  }
+
+  if address.parts.any(part => places.streets.has(part.name)) {
+    return "The street is in the records, but has no buildings under that name."
+  }
+
   "No street or house in the records goes by that name."
 }
 
