@@ -65,3 +65,18 @@ test "a source whose building is removed goes back to every building that it cou
   expect tab.texts(css("#whereabouts .badge, #whereabouts .title"))
     == ["Possible", "Bakery", "Bell"]
 }
+
+test "a decision doesn't pass to the building that's added after an Undo" {
+  set_time_limit(120s)
+  other = visit.hamlet_at("/streets")
+  visit.add_building(other, "High Street", "6")
+  tab = open_tab("/sources/15")
+  tab.click("Choose a building by hand")
+  tab.type("Building", "6 High Street")
+  other.click("Undo")
+  visit.add_building(other, "Station Road", "2")
+
+  tab.click("Record the decision")
+  expect visit.saved(tab).sources[hamlet.rubble].decision is none
+  expect tab.is_visible("That record is no longer in the index.")
+}

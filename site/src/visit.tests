@@ -30,3 +30,11 @@ pub fn saved(tab: BrowserTab) -> Archive {
 pub fn marked(tab: BrowserTab) -> (List<Text>, List<Text>) {
   (tab.texts(css(".footprint.sure")), tab.texts(css(".footprint.maybe")))
 }
+
+// This starts from the Streets screen.
+pub fn add_building(tab: BrowserTab, street: Str, number: Str) {
+  tab.click("Add a building in {street}")
+  tab.type("First number", number)
+  tab.type("Built", "1890")
+  tab.click("Save")
+}

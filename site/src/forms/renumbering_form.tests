@@ -129,21 +129,14 @@ test "following a moved source's link asks before it loses the correction" {
 test "a number for a building that another tab has taken back doesn't pass to the next one" {
   set_time_limit(120s)
   other = visit.hamlet_at("/streets")
-  add_building(other, "High Street", "6")
+  visit.add_building(other, "High Street", "6")
   tab = open_tab("/streets")
   tab.click(correct)
   tab.type("New number for today’s 6 High Street", "7")
   other.click("Undo")
   tab.click("Save")
 
-  add_building(other, "Station Road", "2")
+  visit.add_building(other, "Station Road", "2")
   expect other.texts(css(".frontage a")) == ["3", "5", "4 (gone)", "4", "1", "1", "2"]
   expect other.is_visible("2 buildings renumbered.")
-}
-
-fn add_building(tab: BrowserTab, street: Str, number: Str) {
-  tab.click("Add a building in {street}")
-  tab.type("First number", number)
-  tab.type("Built", "1890")
-  tab.click("Save")
 }
