@@ -1,3 +1,4 @@
+import json
 import test_tabs { BrowserTab, css, open_tab }
 import ./rules/hamlet
 import ./rules/source { Decision }
@@ -79,4 +80,41 @@ test "a decision doesn't pass to the building that's added after an Undo" {
   tab.click("Record the decision")
   expect visit.saved(tab).sources[hamlet.rubble].decision is none
   expect tab.is_visible("That record is no longer in the index.")
+}
+
+type Step = add | undo | redo | open_old_copy | start_empty
+type Steps = List<Step> where it.size <= 5
+
+// Adds a street, and returns its id.
+fn add_street(tab: BrowserTab) -> Int {
+  tab.click("Add a street")
+  tab.type("Earliest name", "Pig Lane")
+  tab.click("Save")
+  Int(visit.saved(tab).town.streets.keys().last() else panic("the street wasn't added"))
+}
+
+test "a new record never takes an id that has been used, whatever came between" (steps: Steps) {
+  set_time_limit(240s)
+  tab = visit.archive_at(Archive(), "/streets")
+  tab.add_file("old.json", "application/json", json.encode(Archive()).bytes)
+  var used: List<Int> = [add_street(tab)]
+  for step in steps + [Step.add] {
+    match step {
+      :add => used.push(add_street(tab))
+      :undo => if tab.is_enabled("Undo") { tab.click("Undo") }
+      :redo => if tab.is_enabled("Redo") { tab.click("Redo") }
+      :open_old_copy | :start_empty => {
+        tab.click("Backup")
+        if step == :start_empty {
+          tab.click("Start empty")
+        } else {
+          tab.type("Open a copy", "old.json")
+        }
+
+        tab.click("Replace")
+      }
+    }
+  }
+
+  expect (used, Set.of(used).size) == (used, used.size)
 }
