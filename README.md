@@ -63,7 +63,7 @@ It's Unplaced exactly when it has no building.
 
 **A correction shows what will move.** It's proved that the preview lists a source exactly when the change would place it differently, with the right place at each end (index.stet), and that saving gives the very records that were previewed, if no other tab has changed them since (archive.stet). A source that's being added or removed isn't a move, and a new one's preview is only tested.
 
-**A change does what was asked, and nothing else.** It's proved just when the archive refuses a change, that a refusal changes nothing, and what every record is afterwards (archive.stet, effects.stet). No change reuses an id, moves a building to another street, or gives it a number from another street's renumbering. Undo and opening a backup replace the whole archive, so these proofs don't cover them.
+**A change does what was asked, and nothing else.** It's proved just when the archive refuses a change, that a refusal changes nothing, and what every record is afterwards (archive.stet, effects.stet). No change reuses an id, moves a building to another street, or gives it a number from another street's renumbering. Undo, Redo and opening a backup replace the whole archive, so these proofs don't cover them. It's proved that what they save has just the records asked for, and keeps used ids from being given out again (archive.stet). That the page goes that way is only tested.
 
 It's also proved that the forms pass on what was typed for a source's date and reading, for when a building was built, and for a renumbering's date and numbers (forms/). The page saves only by a change, by Undo or Redo, or by replacing all the records, which needs a yes first (app.stet). Those last two claims rest on Stet's experimental model of a page.
 

@@ -40,15 +40,17 @@ pub fn apply(change: Change, notice: Str) -> ignorable Bool {
 // Puts another archive in this one's place, as one step that can be undone.
 pub fn replace_all(other: Archive) {
   @history.record(@archive)
-  @saved.set(other)
+  restore(other)
 }
 
 pub fn step_back() {
   var restored = copy @archive
-  if @history.undo(edit restored) { @saved.set(restored) }
+  if @history.undo(edit restored) { restore(restored) }
 }
 
 pub fn step_forward() {
   var restored = copy @archive
-  if @history.redo(edit restored) { @saved.set(restored) }
+  if @history.redo(edit restored) { restore(restored) }
 }
+
+fn restore(other: Archive) { @saved.set(@archive.replaced_by(other)) }

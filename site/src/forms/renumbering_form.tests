@@ -125,7 +125,6 @@ test "following a moved source's link asks before it loses the correction" {
   expect tab.browser_messages() == ["Discard what you’ve typed?"] and tab.value("When") == "1912"
 }
 
-// Undo frees the new building's id, and the next record takes it.
 test "a number for a building that another tab has taken back doesn't pass to the next one" {
   set_time_limit(120s)
   other = visit.hamlet_at("/streets")

@@ -7,6 +7,9 @@ import widgets/dialog
 import ../records
 import ../rules/archive { Archive }
 
+// Only a damaged file has a next id as high as this. Opening it would use up the ids for good.
+const absurd_id = 1 << 53
+
 pub view Tools() {
   var shows_backup = false
 
@@ -52,7 +55,7 @@ view Backup(on.close) {
     skip if running
 
     text = await Files.read_text(file) else ""
-    if json.try_decode<Archive>(text) is some(opened) {
+    if json.try_decode<Archive>(text) is some(opened) and opened.next_id < absurd_id {
       @problem = ""
       offer(opened, "this copy")
     } else {

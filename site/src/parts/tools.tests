@@ -33,7 +33,18 @@ test "a damaged file, or a change of mind, changes nothing" {
   tab.click("Replace")
   expect tab.is_visible("To decide (10)")
   tab.click("Undo")
-  expect visit.saved(tab) == hamlet.filed()
+  saved = visit.saved(tab)
+  expect saved.town == hamlet.filed().town and saved.sources == hamlet.filed().sources
+  expect saved.next_id == records.sample.next_id
+}
+
+test "a file that would leave no ids for new records is refused" {
+  tab = visit.hamlet_at("/sources")
+  damaged = json.encode(hamlet.filed()).replace(`"next_id":16`, `"next_id":9223372036854775807`)
+  tab.add_file("damaged.json", "application/json", damaged.bytes)
+  tab.click("Backup")
+  tab.type("Open a copy", "damaged.json")
+  expect tab.has_text(css(".alert"), "Nothing has changed.")
 }
 
 test "records that can't be read aren't passed off as the sample" {

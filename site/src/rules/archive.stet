@@ -143,6 +143,15 @@ pub fn Archive.save(edit self, change: Change) -> Archive {
   untouched
 }
 
+// Returns what to save when Undo, Redo or a backup brings back other records. The ids that have
+// been given out stay used, since a link, or a form in another tab, may still have one.
+pub fn Archive.replaced_by(self, other: Archive) -> Archive {
+  claim identical(result.town, other.town) and identical(result.sources, other.sources)
+  claim result.next_id >= @next_id and result.next_id >= other.next_id
+
+  Archive { ..other, next_id: max(@next_id, other.next_id) }
+}
+
 fn Archive.take_id(edit self) -> Int {
   @next_id += 1
   @next_id - 1
@@ -188,8 +197,7 @@ fn forget_building(edit renumberings: Map<RenumberingId, Renumbering>, id: Build
   for _, edit renumbering in renumberings { renumbering.numbers.retain((other, _) => other != id) }
 }
 
-// Another tab may have removed a building since the form was opened. Its number is dropped, or it
-// could pass to the next record with that id, once Undo had freed it.
+// Another tab may have removed a building since the form was opened, and its number is dropped.
 fn Archive.save_renumbering(edit self, existing: RenumberingId?, renumbering: Renumbering) {
   if existing is some(known) and not @town.renumberings.has(known) { fail Refusal.missing }
   if not @town.streets.has(renumbering.street) { fail Refusal.missing }

@@ -127,7 +127,8 @@ pub spec fn is_recognised(places: Gazetteer, address: Address) -> Bool {
   }
 }
 
-// Whether the building has had an address in one of the recorded streets that are given, if any are.
+// Whether the building has had an address in one of the recorded streets that are given, if any
+// are.
 pub spec fn is_in_a_street_given(places: Gazetteer, address: Address, id: BuildingId) -> Bool {
   (every part in address.parts { not places.streets.has(part.name) })
     or any listing in places.listings {
