@@ -139,3 +139,16 @@ test "a number for a building that another tab has taken back doesn't pass to th
   expect other.texts(css(".frontage a")) == ["3", "5", "4 (gone)", "4", "1", "1", "2"]
   expect other.is_visible("2 buildings renumbered.")
 }
+
+test "a corrected date doesn't silently erase a number that another tab has just given" {
+  set_time_limit(120s)
+  tab = correcting()
+  tab.type("When", "1908")
+  other = open_tab("/streets")
+  other.click(correct)
+  other.type("New number for Forge", "6")
+  other.click("Save")
+
+  tab.click("Save")
+  expect visit.saved(tab).town.renumberings[hamlet.odds_and_evens].numbers.get(hamlet.forge) == "6"
+}
