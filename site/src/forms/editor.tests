@@ -1,0 +1,55 @@
+// What every form owes to the person who types in it.
+import json
+import test_tabs { BrowserTab, open_tab }
+import ../rules/hamlet
+import ../visit
+
+with test_tabs
+
+// Where each form is, the button that opens it, one of its fields, and the button that saves it.
+table Form    | path: Str      | opener: Str                                    | field: Str         | saver: Str {
+  source      | "/sources/11"  | "Edit"                                         | "Note"             | "Save"
+  building    | "/buildings/4" | "Correct this record"                          | "Note"             | "Save"
+  street      | "/streets"     | "Edit names of High Street"                    | "Earliest name"    | "Save"
+  renumbering | "/streets"     | "Correct the renumbering of High Street, 1903" | "Note"             | "Save"
+  decision    | "/sources/12"  | "It’s this one: Bell"                          | "How do you know?" | "Record the decision"
+}
+
+fn Form.fill(self, tab: BrowserTab, text: Str) {
+  tab.click(@opener)
+  tab.type(@field, text)
+}
+
+fn is_saved(tab: BrowserTab, text: Str) -> Bool { json.encode(visit.saved(tab)).contains(text) }
+
+test "a form asks before it saves over another tab's change to its record" {
+  set_time_limit(240s)
+  form = each(Form.all)
+  tab = visit.hamlet_at(form.path)
+  form.fill(tab, "Mine")
+  other = open_tab(form.path)
+  form.fill(other, "Theirs")
+  other.click(form.saver)
+
+  tab.click(form.saver)
+  expect is_saved(tab, "Theirs") and not is_saved(tab, "Mine")
+  tab.click("Keep editing")
+  expect is_saved(tab, "Theirs") and tab.value(form.field) == "Mine"
+  tab.click(form.saver)
+  tab.click("Save over it")
+  expect is_saved(tab, "Mine") and not tab.is_visible(form.saver)
+}
+
+test "a form doesn't ask about another tab's change to a different record" {
+  set_time_limit(240s)
+  at = each(0..Form.all.size)
+  (form, different) = (Form.all[at], Form.all[(at + 1) % Form.all.size])
+  tab = visit.hamlet_at(form.path)
+  form.fill(tab, "Mine")
+  other = open_tab(different.path)
+  different.fill(other, "Theirs")
+  other.click(different.saver)
+
+  tab.click(form.saver)
+  expect is_saved(tab, "Theirs") and is_saved(tab, "Mine")
+}
