@@ -82,7 +82,7 @@ It's also proved that the forms pass on what was typed for a source's date and r
 - A building stays on one street, and has one name for its whole life.
 - The map has nine fixed routes with plots along them. A street or a building that has none is still indexed.
 - Pictures are sketches of a building's front, and a shelf mark points to the original. Scans aren't kept.
-- If two tabs edit the same record at once, the later save wins. A renumbering drops its number for a building that another tab has removed.
+- If another tab has changed a record since its form was opened, Save asks before it replaces that change. A renumbering drops its number for a building that another tab has removed.
 
 A preview works out the whole index again. With 3,000 sources and 500 buildings, that took about half a second for each edit.
 

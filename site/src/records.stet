@@ -2,6 +2,7 @@
 import storage
 import time
 import extra/undo
+import widgets/dialog
 import widgets/toasts
 import ./rules/archive { Archive, Change }
 import ./rules/index { Index }
@@ -35,6 +36,22 @@ pub fn apply(change: Change, notice: Str) -> ignorable Bool {
   if before != @archive { @history.record(before) }
   if not @saved.has_failed { toasts.show(notice, kind: :success) }
   true
+}
+
+// Like `apply`, for a form that was opened on `seen`. It asks before it undoes another tab's work.
+pub fn apply_form(change: Change, seen: Archive, notice: Str) -> Bool {
+  if @archive.would_overwrite(seen, change)
+      and not await dialog.confirm(
+        "Another tab has changed this record since you opened it",
+        detail: "Saving would replace that change with what’s in this form.",
+        accept: "Save over it",
+        decline: "Keep editing",
+        is_destructive: true,
+      ) {
+    return false
+  }
+
+  apply(change, notice)
 }
 
 // Puts another archive in this one's place, as one step that can be undone.

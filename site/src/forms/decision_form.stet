@@ -7,6 +7,7 @@ import ../rules/source { Source, SourceId }
 import ../rules/town { BuildingId }
 
 pub view DecisionForm(id: SourceId, item: Source, proposed: BuildingId?, on.close) {
+  var seen = records.archive
   var chosen: Int? = proposed.map(it => Int(it))
   var reason: Text = if item.decision is some(made) and made.building == proposed {
     made.reason
@@ -16,13 +17,14 @@ pub view DecisionForm(id: SourceId, item: Source, proposed: BuildingId?, on.clos
 
   live span = item.details.date.span
 
-  fn save() {
+  action save() {
+    skip if running
+
     building = BuildingId(@chosen else return)
     places = copy records.index.places
     decision = placement.choose(places, item, building, @reason.trim())
-    if records.apply(:decide(id, decision), "Filed under {naming.mention(places, building)}.") {
-      on.close()
-    }
+    notice = "Filed under {naming.mention(places, building)}."
+    if await records.apply_form(:decide(id, decision), @seen, notice) { await on.close() }
   }
 
   <dialog.AlertDialog aria-label="Decide" on.close={on.close()}>

@@ -27,17 +27,21 @@ pub view Editor(
   on.close,
   children: view(),
 ) {
+  var seen = records.archive
+
   task guard_typing {
     run while is_changed
 
     await router.ask_before_leaving("Discard what you’ve typed?")
   }
 
-  fn save() {
+  action save() {
+    skip if running
+
     :ready(change) = outcome else return
-    if records.apply(change, "The {noun} is saved.") {
+    if await records.apply_form(change, @seen, "The {noun} is saved.") {
       follow(change)
-      on.close()
+      await on.close()
     }
   }
 

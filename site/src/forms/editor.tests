@@ -1,7 +1,6 @@
 // What every form owes to the person who types in it.
 import json
 import test_tabs { BrowserTab, open_tab }
-import ../rules/hamlet
 import ../visit
 
 with test_tabs

@@ -143,6 +143,24 @@ pub fn Archive.save(edit self, change: Change) -> Archive {
   untouched
 }
 
+// Whether a form's change would replace something that's no longer as it was in `seen`, the archive
+// that the form was opened on. A record that has gone has nothing to lose.
+pub fn Archive.would_overwrite(self, seen: Archive, change: Change) -> Bool {
+  match change {
+    :revise_source(id, _) =>
+      @sources.get(id) is some(now) and seen.sources.get(id)?.details != now.details
+    :decide(id, _) =>
+      @sources.get(id)?.decision is some(now) and seen.sources.get(id)?.decision != now
+    :save_street(some(id), _) =>
+      @town.streets.get(id) is some(now) and seen.town.streets.get(id) != now
+    :save_building(some(id), _) =>
+      @town.buildings.get(id) is some(now) and seen.town.buildings.get(id) != now
+    :save_renumbering(some(id), _) =>
+      @town.renumberings.get(id) is some(now) and seen.town.renumberings.get(id) != now
+    else => false
+  }
+}
+
 // Returns what to save when Undo, Redo or a backup brings back other records. The ids that have
 // been given out stay used, since a link, or a form in another tab, may still have one.
 pub fn Archive.replaced_by(self, other: Archive) -> Archive {
