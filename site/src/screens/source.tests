@@ -103,3 +103,12 @@ test "a decision made on the page is doubted once a correction takes its address
   expect tab.texts(css(".tray .title, .tray p, .tray .badge"))[..3]
     == ["Bunting", "Listed under Bell.", "Decision in doubt"]
 }
+
+test "a reason that's being typed isn't lost to Escape" {
+  tab = visit.hamlet_at("/sources/12")
+  tab.click("It’s this one: Bell")
+  tab.type("How do you know?", "The inn sign.")
+  tab.press("escape")
+  tab.click("Keep editing")
+  expect tab.value("How do you know?") == "The inn sign."
+}
