@@ -52,3 +52,30 @@ test "a form doesn't ask about another tab's change to a different record" {
   tab.click(form.saver)
   expect is_saved(tab, "Theirs") and is_saved(tab, "Mine")
 }
+
+test "a form asks before it's left, just if something has been typed" {
+  set_time_limit(240s)
+  form = each(Form.all)
+  tab = visit.hamlet_at("/undecided")
+  tab.set_allowed(:dialogs, false)
+  tab.click(if form.path == "/streets" { "Streets" } else { "Sources" })
+  if form.path != "/streets" {
+    tab.click(if form == :source { "Dray" } else { "Bunting" })
+  }
+
+  if form == :building { tab.click("Bakery") }
+
+  tab.click(form.opener)
+  tab.press("escape")
+  expect not tab.is_visible(form.saver)
+
+  form.fill(tab, "Mine")
+  tab.back()
+  expect tab.browser_messages() == ["Discard what you’ve typed?"] and tab.address() == form.path
+  tab.press("escape")
+  tab.click("Keep editing")
+  expect tab.value(form.field) == "Mine"
+  tab.click("Cancel")
+  tab.click("Discard")
+  expect not tab.is_visible(form.saver) and not is_saved(tab, "Mine")
+}
