@@ -5,6 +5,7 @@ import ../rules/naming
 import ../rules/placement
 import ../rules/source { Source, SourceId }
 import ../rules/town { BuildingId }
+import ./leaving
 
 pub view DecisionForm(id: SourceId, item: Source, proposed: BuildingId?, on.close) {
   var seen = records.archive
@@ -16,6 +17,19 @@ pub view DecisionForm(id: SourceId, item: Source, proposed: BuildingId?, on.clos
   }
 
   live span = item.details.date.span
+  live is_changed = not @reason.is_blank() and @reason != item.decision?.reason
+
+  task guard_typing {
+    run while @is_changed
+
+    await leaving.guard()
+  }
+
+  action leave() {
+    skip if running
+
+    if await leaving.may_close(@is_changed) { await on.close() }
+  }
 
   action save() {
     skip if running
@@ -27,7 +41,7 @@ pub view DecisionForm(id: SourceId, item: Source, proposed: BuildingId?, on.clos
     if await records.apply_form(:decide(id, decision), @seen, notice) { await on.close() }
   }
 
-  <dialog.AlertDialog aria-label="Decide" on.close={on.close()}>
+  <dialog.AlertDialog aria-label="Decide" on.close={leave()}>
     <form on.submit={save()}>
       <h2>"Where does “{item.details.title}” belong?"</h2>
       <label>
@@ -58,7 +72,7 @@ pub view DecisionForm(id: SourceId, item: Source, proposed: BuildingId?, on.clos
         />
       </label>
       <footer>
-        <button type="button" on.click={on.close()}>"Cancel"</button>
+        <button type="button" on.click={leave()}>"Cancel"</button>
         <button class="primary" disabled={@chosen is none}>"Record the decision"</button>
       </footer>
     </form>

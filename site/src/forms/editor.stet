@@ -8,6 +8,7 @@ import ../rules/archive { Change }
 import ../rules/index { Index }
 import ../rules/source { Source }
 import ./draft { Outcome }
+import ./leaving
 
 // Goes to a source that has been added, or away from the pane of a record that has gone.
 fn follow(change: Change) {
@@ -32,7 +33,7 @@ pub view Editor(
   task guard_typing {
     run while is_changed
 
-    await router.ask_before_leaving("Discard what you’ve typed?")
+    await leaving.guard()
   }
 
   action save() {
@@ -48,16 +49,7 @@ pub view Editor(
   action leave() {
     skip if running
 
-    if is_changed
-        and not await dialog.confirm(
-          "Discard what you’ve typed?",
-          accept: "Discard",
-          decline: "Keep editing",
-        ) {
-      return
-    }
-
-    await on.close()
+    if await leaving.may_close(is_changed) { await on.close() }
   }
 
   action remove(change: Change) {
