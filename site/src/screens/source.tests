@@ -112,3 +112,12 @@ test "a reason that's being typed isn't lost to Escape" {
   tab.click("Keep editing")
   expect tab.value("How do you know?") == "The inn sign."
 }
+
+test "choosing the same building by hand keeps the reason that was given" {
+  tab = visit.hamlet_at("/sources/12")
+  decide_for_the_bell(tab)
+  tab.click("Choose a building by hand")
+  tab.type("Building", "Bell")
+  tab.click("Record the decision")
+  expect tab.texts(css(".ruling")) == ["Someone decided on Bell. “The inn sign.”"]
+}
