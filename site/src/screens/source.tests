@@ -121,3 +121,20 @@ test "choosing the same building by hand keeps the reason that was given" {
   tab.click("Record the decision")
   expect tab.texts(css(".ruling")) == ["Someone decided on Bell. “The inn sign.”"]
 }
+
+test "a recorded reason stays with its own building, until someone types another" {
+  set_time_limit(240s)
+  doubted = Decision { building: hamlet.bakery, reason: "Loaves.", fitted: true }
+  tab = visit.archive_at(hamlet.filed().after(:decide(hamlet.dray, doubted)), "/sources/11")
+  tab.click(each("It’s this one: Bakery", "Choose a building by hand"))
+  for building in ["Bell", "Bakery", "Forge", "Bakery"] {
+    tab.type("Building", building)
+    expect tab.value("How do you know?") == if building == "Bakery" { "Loaves." } else { "" }
+  }
+
+  typed = each("", "The sign.")
+  tab.type("How do you know?", typed)
+  for building in ["Bell", "Bakery"] { tab.type("Building", building) }
+  tab.click("Record the decision")
+  expect visit.saved(tab).sources[hamlet.dray].decision?.reason == typed
+}
