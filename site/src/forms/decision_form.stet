@@ -10,14 +10,14 @@ import ./leaving
 pub view DecisionForm(id: SourceId, item: Source, proposed: BuildingId?, on.close) {
   var seen = records.archive
   var chosen: Int? = proposed.map(it => Int(it))
-  var reason: Text = if item.decision is some(made) and made.building == proposed {
-    made.reason
-  } else {
-    ""
-  }
-
+  var typed: Text? = none
   live span = item.details.date.span
-  live is_changed = not @reason.is_blank() and @reason != item.decision?.reason
+
+  // Until someone types, the field has the reason that's recorded for the chosen building.
+  live recorded: Text =
+    if item.decision is some(made) and Int(made.building) == @chosen { made.reason } else { "" }
+  live reason = @typed else @recorded
+  live is_changed = @reason != @recorded and not @reason.is_blank()
 
   task guard_typing {
     run while @is_changed
@@ -68,7 +68,8 @@ pub view DecisionForm(id: SourceId, item: Source, proposed: BuildingId?, on.clos
         <input
           autofocus={proposed is not none}
           placeholder="For whoever looks at this next"
-          value={edit @reason}
+          value={@reason}
+          on.input={@typed = value}
         />
       </label>
       <footer>
