@@ -1,4 +1,4 @@
-import test_tabs { BrowserTab, css, open_tab }
+import test_tabs { BrowserTab, css, open_tab, role, wait }
 import ../rules/hamlet
 import ../rules/source { Decision }
 import ../visit
@@ -151,4 +151,12 @@ test "a corrected date doesn't silently erase a number that another tab has just
 
   tab.click("Save")
   expect visit.saved(tab).town.renumberings[hamlet.odds_and_evens].numbers.get(hamlet.forge) == "6"
+}
+
+test "the keyboard shows which building a field is for" {
+  tab = correcting()
+  tab.focus("New number for Bakery")
+  tab.press("tab")
+  wait(1s)
+  expect tab.is_focused("New number for Bell") and tab.texts(role(:tooltip)) == ["Bell"]
 }
