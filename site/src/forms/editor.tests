@@ -1,6 +1,6 @@
 // What every form owes to the person who types in it.
 import json
-import test_tabs { BrowserTab, open_tab }
+import test_tabs { BrowserTab, css, open_tab }
 import ../visit
 
 with test_tabs
@@ -78,4 +78,13 @@ test "a form asks before it's left, just if something has been typed" {
   tab.click("Cancel")
   tab.click("Discard")
   expect not tab.is_visible(form.saver) and not is_saved(tab, "Mine")
+}
+
+test "no form, or screen behind it, has a tip that only the mouse can reach" {
+  set_time_limit(240s)
+  form = each(Form.all)
+  tab = visit.hamlet_at(form.path)
+  tab.click(form.opener)
+  expect tab.count(css("[data-tip]")) > 0
+  expect tab.count(css("[data-tip]:not(a, button, input, :has(a, button, input))")) == 0
 }
