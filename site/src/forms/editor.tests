@@ -86,5 +86,5 @@ test "no form, or screen behind it, has a tip that only the mouse can reach" {
   tab = visit.hamlet_at(form.path)
   tab.click(form.opener)
   expect tab.count(css("[data-tip]")) > 0
-  expect tab.count(css("[data-tip]:not(a, button, input, :has(a, button, input))")) == 0
+  expect tab.count(css("[data-tip]:not(a, button, input, :has(~ input[data-tip]))")) == 0
 }

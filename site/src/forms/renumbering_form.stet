@@ -58,6 +58,11 @@ view DoorField(id: BuildingId, before: Text?, edit number: Text) {
         some(number) => "was {number}"
       }
     </small>
-    <input aria-label="New number for {name}" autocomplete="off" value={edit @number}/>
+    <input
+      aria-label="New number for {name}"
+      data-tip={name}
+      autocomplete="off"
+      value={edit @number}
+    />
   </li>
 }
