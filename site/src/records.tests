@@ -118,3 +118,23 @@ test "a new record never takes an id that has been used, whatever came between" 
 
   expect (used, Set.of(used).size) == (used, used.size)
 }
+
+test "a reload asks before it loses a change that a full browser couldn't save" {
+  set_time_limit(120s)
+  tab = visit.hamlet_at("/streets")
+  tab.set_storage_full(true)
+  redate(tab, "1903", "1912")
+  tab.click("Sources")
+  tab.back()
+  expect tab.is_visible("1912") and tab.browser_messages() == []
+
+  // There's nothing to lose once a later save has got through.
+  is_saved_later = each(false, true)
+  if is_saved_later {
+    tab.set_storage_full(false)
+    redate(tab, "1912", "1920")
+  }
+
+  tab.reload()
+  expect tab.browser_messages().has("Leave site?") == not is_saved_later
+}
