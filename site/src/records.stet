@@ -1,4 +1,5 @@
 // The archive that this browser keeps, and the index that follows from it.
+import router
 import storage
 import time
 import extra/undo
@@ -25,6 +26,16 @@ pub live undecided = @index.undecided()
 pub live is_unreadable = @saved.is_unreadable
 pub live can_undo = @history.can_undo()
 pub live can_redo = @history.can_redo()
+
+// Changes that the browser couldn't save last only as long as this page, so it asks before it goes.
+live leaving = router.hold_before_leaving(@saved.has_failed, "Lose the changes that aren’t saved?")
+
+// Going to another screen loses nothing.
+task allow_other_screens {
+  run while @leaving.is_held
+
+  @leaving.go_on()
+}
 
 // Makes a change and shows `notice`, or else says why not and returns false.
 pub fn apply(change: Change, notice: Str) -> ignorable Bool {
