@@ -53,3 +53,24 @@ test "records that can't be read aren't passed off as the sample" {
   tab.reload()
   expect tab.has_text(css(".alert"), "The saved records can’t be read")
 }
+
+test "records that can't be read can be downloaded to be mended, even once they're saved over" {
+  set_time_limit(120s)
+  tab = visit.hamlet_at("/streets")
+  rescue = "Download the unreadable records"
+  tab.click("Backup")
+  expect not tab.is_visible(rescue)
+
+  damaged = json.encode(hamlet.filed()).replace(`"next_id":16`, `"next_id":15`)
+  tab.store(:local, "archive", damaged)
+  tab.reload()
+  match each("nothing", "a change", "a fresh start") {
+    "a change" => visit.add_building(tab, "High Street", "20")
+    "a fresh start" => for button in ["Backup", "Start empty", "Replace"] { tab.click(button) }
+    else => {}
+  }
+
+  tab.click("Backup")
+  tab.click(rescue)
+  expect tab.downloads()[0].text() == damaged
+}
