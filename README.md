@@ -13,7 +13,7 @@ A local history room's index for Larkholt, an invented town. It ties photographs
 - **Sources** lists them all and adds new ones. **To decide** has those that the records can't settle. Compare the picture with the candidates, choose one, and say why.
 - **Streets** is where names, buildings and renumberings are kept. Each form shows which sources would move before you save. Try correcting High Street's renumbering from 1903 to 1908.
 
-The records are saved in this browser only. The top bar has Undo, Redo, and a backup to download or open.
+The records are saved in this browser only. The top bar has Undo, Redo, and a backup to download or open. If the browser can't save, it asks before the page is closed. If the saved records can't be read, the page shows the sample, and Backup offers the unreadable ones as a file.
 
 ## How an address is read
 

@@ -33,7 +33,7 @@ pub view Shell(children: view()) {
     </header>
     if records.is_unreadable {
       <p class="alert danger" role="alert">
-        "The saved records can’t be read, so this is the sample. Use Backup to open a copy."
+        "The saved records can’t be read, so this is the sample. Use Backup to download them, or to open a copy."
       </p>
     }
     children()

@@ -37,6 +37,11 @@ task allow_other_screens {
   @leaving.go_on()
 }
 
+// The text of any saved records that couldn't be read. The slot keeps it when it saves over them.
+pub fn unreadable_text() -> Text? {
+  Storage.get(:local, if @is_unreadable { "archive" } else { "archive.unread" })
+}
+
 // Makes a change and shows `notice`, or else says why not and returns false.
 pub fn apply(change: Change, notice: Str) -> ignorable Bool {
   before = @saved.change(it => it.save(change)) catch refusal {

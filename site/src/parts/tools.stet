@@ -46,6 +46,7 @@ pub view Tools() {
 
 view Backup(on.close) {
   var problem = ""
+  var unreadable = records.unreadable_text()
 
   fn download() {
     Files.download(File([json.encode(records.archive)], "house-history-index.json"))
@@ -92,6 +93,16 @@ view Backup(on.close) {
           "Open a copy"
         </uploads.FileButton>
       </div>
+      if @unreadable is some(text) {
+        <p>
+          "This browser also has records that couldn’t be read. Someone may be able to mend them."
+        </p>
+        <p>
+          <button on.click={Files.download(File([text], "house-history-unreadable.json"))}>
+            "Download the unreadable records"
+          </button>
+        </p>
+      }
       if not @problem.is_empty() { <p class="alert danger" role="alert">{@problem}</p> }
       <div class="row">
         <button class="ghost" on.click={offer(records.sample, "the sample")}>
