@@ -6,12 +6,23 @@ A local history room's index for Larkholt, an invented town. It ties photographs
     stet test           # many of the page tests need Chromium
     stet release        # writes site/dist, for a host that answers unknown paths with index.html
 
+## Open questions
+
+The brief doesn't settle these. Each says what happens today.
+
+1. **Should a decision that the address didn't support be looked at again?** Place "2 Chruch Wlak" by hand, give it a reading, and then correct that street's numbers. The decision stands, and doesn't return to To decide, even if the address now leads to another house. It could return whenever the address comes to lead only elsewhere.
+2. **Should words around a number stop it being Certain?** "Opposite 7 High St", "7? High St" and "7 High St, Othertown" are Certain under number 7, and "Shop 2, High St" and "Pike, tel. 2, High St" under number 2. A list of such words could send them to To decide.
+3. **Is a house's name before another street's address a second address?** "The Vicarage & 3 High St" is Certain under number 3 alone. It could be Possible under both.
+4. **What does a range take in?** "12-14" leaves out 12a, and "10-9" is read as 10 to 19, as "12-4" is 12 to 14. Both could be widened, at the cost of more to decide.
+5. **Are a street's renamings in the order that they're typed?** Only their dates order them. Renamed in "c. 1900" and again in 1904, a street has both names to this day. Going by the form's order would end the first.
+6. **Should an open-ended change keep the year that it was entered?** "Pulled down: unknown" means by this year. Saving that building in a later year moves the limit up, and the form shows any source that this moves.
+
 ## Using it
 
 - **Find** takes an address and a rough date, and shows the buildings that it could have meant. The map's slider shows the names, the numbers and the buildings of each year since 1800.
 - **A building's pane** has its addresses over time, its certain and possible sources, and the other buildings that have had one of its addresses.
 - **Sources** lists them all and adds new ones. **To decide** has those that the records can't settle. Compare the picture with the candidates, choose one, and say why.
-- **Streets** is where names, buildings and renumberings are kept. Each form shows which sources would move before you save. Try correcting High Street's renumbering from 1903 to 1908.
+- **Streets** is where names, buildings and renumberings are kept. Each form shows which sources would move before you save, and Remove says how many. Try correcting High Street's renumbering from 1903 to 1908.
 
 The records are saved in this browser only. The top bar has Undo, Redo, and a backup to download or open. If the browser can't save, it asks before the page is closed. If the saved records can't be read, the page shows the sample, and Backup offers the unreadable ones as a file.
 
@@ -69,7 +80,7 @@ It's also proved that the forms pass on what was typed for a source's date and r
 
 **Checked at run time:** when saved records or a backup are read, each span of years has to be in order, each building's street has to be recorded, and each id has to be below the next. Otherwise they're refused. Nothing checks that a hand-edited date's words match its years.
 
-**Only tested:** reading a date's words as years, reading an address's words as names with their numbers, which spellings count as one name, the rest of the forms, undo, backups, two tabs at once, and the explanations. So is all that's drawn, and that each screen passes the right records to the rules.
+**Only tested:** reading a date's words as years, reading an address's words as names with their numbers, which spellings count as one name, the rest of the forms, undo, backups, two tabs at once, asking before work is lost, and the explanations. So is all that's drawn, and that each screen passes the right records to the rules.
 
 ## Where the brief was silent
 
