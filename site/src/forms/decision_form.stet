@@ -14,8 +14,12 @@ pub view DecisionForm(id: SourceId, item: Source, proposed: BuildingId?, on.clos
   live span = item.details.date.span
 
   // Until someone types, the field has the reason that's recorded for the chosen building.
-  live recorded: Text =
-    if item.decision is some(made) and Int(made.building) == @chosen { made.reason } else { "" }
+  live recorded: Text = if item.decision is some(made) and Int(made.building) == @chosen {
+    made.reason
+  } else {
+    ""
+  }
+
   live reason = @typed else @recorded
   live is_changed = @reason != @recorded and not @reason.is_blank()
 
