@@ -1,4 +1,5 @@
-import test_tabs { css }
+import test_tabs { BrowserTab, css }
+import ../sample/larkholt
 import ../visit
 
 test "the sources in doubt can be worked through, until none is left" with test_tabs {
@@ -16,4 +17,104 @@ test "the sources in doubt can be worked through, until none is left" with test_
   tab.click("Record the decision")
   tab.click("To decide (0)")
   expect tab.is_visible("Nothing is waiting. Every source has its building.")
+}
+
+const postcard = "A field postcard"
+
+fn open_source(tab: BrowserTab, title: Str) {
+  sources = larkholt.records().sources
+  id = sources.keys().first_where(id => sources[id].details.title == title) else panic("no source")
+  tab.visit("/sources/{Int(id)}")
+}
+
+// Opens the sample town, and places one of its sources.
+fn placed_by_hand(title: Str, building: Str) -> BrowserTab {
+  tab = visit.archive_at(larkholt.records(), "/undecided")
+  open_source(tab, title)
+  tab.click("Choose a building by hand")
+  tab.type("Building", building)
+  tab.click("Record the decision")
+  tab
+}
+
+fn read_as(tab: BrowserTab, reading: Str) {
+  tab.reload()  // This clears the notices, which would pile up over Save.
+  tab.click("Edit")
+  tab.type("Read as", reading)
+  tab.click("Save")
+}
+
+fn whereabouts(tab: BrowserTab) -> List<Text> {
+  tab.texts(css("#whereabouts .badge, #whereabouts .title, #whereabouts .alert"))
+}
+
+// What To decide says of a source, which is nothing if it isn't there.
+fn waiting(tab: BrowserTab, title: Str) -> List<Text> {
+  tab.click(css("nav a", showing: "To decide"))
+  at = tab.texts(css(".tray .title")).find(title) else return []
+  tab.texts(css(".tray p, .tray .badge"))[2 * at..2 * at + 2]
+}
+
+test "a source placed by hand returns while it's read as another house" with test_tabs {
+  set_time_limit(120s)
+  tab = placed_by_hand(postcard, "2 Church Walk")
+  decision = visit.saved(tab).sources.values().filter_map(it => it.decision)
+  expect tab.is_visible("To decide (9)") and whereabouts(tab) == ["Decided", "2 Church Walk"]
+  read_as(tab, "2 Church Walk")
+  expect tab.is_visible("To decide (9)")
+
+  read_as(tab, "3 Church Walk")
+  expect waiting(tab, postcard) == ["Listed under today’s 2 Church Walk.", "Decision in doubt"]
+  tab.click(postcard)
+  expect whereabouts(tab) == [
+    "Decided",
+    "The address now leads to a building that it didn’t lead to when this was decided. Confirm the decision, or withdraw it.",
+    "2 Church Walk",
+  ]
+
+  read_as(tab, "")
+  expect waiting(tab, postcard) == []
+  expect visit.saved(tab).sources.values().filter_map(it => it.decision) == decision
+}
+
+test "a source placed by hand returns after a renumbering, until it's chosen again" with test_tabs {
+  set_time_limit(120s)
+  tab = placed_by_hand(postcard, "2 Church Walk")
+  read_as(tab, "2 Church Walk")
+  tab.visit("/streets")
+  tab.click("Add a renumbering of Church Walk")
+  tab.type("When", "1910")
+  tab.type("New number for today’s 2 Church Walk", "3")
+  tab.type("New number for today’s 3 Church Walk", "2")
+  expect tab.texts(css("aside .title, .move dd")) == [
+    postcard,
+    "today’s 2 Church Walk Decided",
+    "today’s 2 Church Walk Decided The address now leads to another building.",
+  ]
+
+  // The same cottage is number 3 from here on.
+  tab.click("Save")
+  doubted: List<Text> = ["Listed under today’s 3 Church Walk.", "Decision in doubt"]
+  expect waiting(tab, postcard) == doubted
+  tab.reload()
+  expect waiting(tab, postcard) == doubted
+
+  tab.click(postcard)
+  tab.click("It’s this one: 3 Church Walk")
+  tab.click("Record the decision")
+  expect whereabouts(tab) == ["Decided", "3 Church Walk"] and waiting(tab, postcard) == []
+}
+
+test "an address that was overruled on purpose isn't asked about again" with test_tabs {
+  set_time_limit(120s)
+  hunt = "The hunt meets on Boxing Day"
+  tab = placed_by_hand(hunt, "The Blue Boar")
+  expect whereabouts(tab) == ["Decided", "The Blue Boar"] and waiting(tab, hunt) == []
+  for (from, to) in [("1903", "1908"), ("1908", "1903")] {
+    tab.visit("/streets")
+    tab.click("Correct the renumbering of High Street, {from}")
+    tab.type("When", to)
+    tab.click("Save")
+    expect waiting(tab, hunt) == []
+  }
 }
