@@ -2,7 +2,7 @@
 import ./address { Address }
 import ./gazetteer { Gazetteer }
 import ./lookup
-import ./source { Decision, Source }
+import ./source { Decision, Details, Source }
 import ./town { BuildingId, Town }
 import ./years { Span }
 
@@ -184,23 +184,35 @@ pub fn Placement.needs_decision(self) -> Bool {
   not @is_settled() or @doubt is not none
 }
 
-// Choosing a building takes a source out of To decide. If the address led there, it returns
-// whenever later records don't bear the choice out, and otherwise only if the choice is set aside.
-pub proof fn a_choice_is_watched(then: Gazetteer, now: Gazetteer, source: Source, made: Decision) {
-  spec dated = source.details.date.span
+// Choosing a building takes a source out of To decide. Then the records may be corrected, and its
+// reading or date `revised`. It returns if the choice is set aside. Otherwise it returns just while
+// the address doesn't lead to the choice, and either did then or leads somewhere that it didn't.
+pub proof fn a_choice_is_watched(
+  then: Gazetteer,
+  now: Gazetteer,
+  source: Source,
+  made: Decision,
+  revised: Details,
+) {
   spec decided = Source { ..source, decision: made }
+  spec later = Source { ..decided, details: revised }
 
-  require could_be_built(then.town, made.building, dated)
+  require could_be_built(then.town, made.building, source.details.date.span)
   require made == choose(then, source, made.building, made.reason)
 
   claim if place(then, decided) returns placed {
     placed.buildings == [made.building] and not placed.needs_decision()
   }
 
-  claim if place(now, decided) returns placed {
+  claim if place(now, later) returns placed {
     placed.needs_decision()
-      == (not could_be_built(now.town, made.building, dated)
-        or (lookup.could_mean(then, source.reading(then), dated, made.building)
-          and not lookup.could_mean(now, source.reading(now), dated, made.building)))
+      == (not could_be_built(now.town, made.building, revised.date.span)
+        or (not leads_to(now, later, made.building)
+          and (leads_to(then, source, made.building)
+            or any id: BuildingId { leads_to(now, later, id) and not leads_to(then, source, id) })))
   }
+}
+
+pub spec fn leads_to(places: Gazetteer, source: Source, id: BuildingId) -> Bool {
+  lookup.could_mean(places, source.reading(places), source.details.date.span, id)
 }

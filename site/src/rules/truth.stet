@@ -4,7 +4,7 @@ import ./address { Part, key_of }
 import ./gazetteer { Gazetteer, Keys, Listing }
 import ./lookup
 import ./placement
-import ./source { Source }
+import ./source { Decision, Details, Source }
 import ./succession { could_be_in_use, was_in_use }
 import ./town { BuildingId, Town }
 import ./years { Year }
@@ -172,5 +172,27 @@ pub proof fn no_number_is_borrowed(places: Gazetteer, source: Source, id: Buildi
   fitting = lookup.matches(places, source.reading(places), dated)
   if fitting.first_where(it => it.building == id) is some(listing) {
     no_address_is_invented(places, listing, max(listing.years.first, dated.first))
+  }
+}
+
+// If the records would now be certain of some other house, then either someone is asked, or that
+// house was on offer when they chose, and they turned it down.
+pub proof fn no_house_is_overruled_unseen(
+  then: Gazetteer,
+  now: Gazetteer,
+  source: Source,
+  made: Decision,
+  revised: Details,
+) {
+  require source.decision is none
+  require made == placement.choose(then, source, made.building, made.reason)
+
+  claim if placement.place(then, source) returns offered
+      and placement.place(now, Source { ..source, details: revised }) returns unaided
+      and placement.place(now, Source { ..source, details: revised, decision: made }) returns placed
+      and unaided.status == :certain {
+    placed.needs_decision()
+      or placed.buildings == unaided.buildings
+      or offered.buildings.has(unaided.buildings[0])
   }
 }
