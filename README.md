@@ -10,12 +10,11 @@ A local history room's index for Larkholt, an invented town. It ties photographs
 
 The brief doesn't settle these. Each says what happens today.
 
-1. **Should a decision that the address didn't support be looked at again?** Place "2 Chruch Wlak" by hand, give it a reading, and then correct that street's numbers. The decision stands, and doesn't return to To decide, even if the address now leads to another house. It could return whenever the address comes to lead only elsewhere.
-2. **Should words around a number stop it being Certain?** "Opposite 7 High St", "7? High St" and "7 High St, Othertown" are Certain under number 7, and "Shop 2, High St" and "Pike, tel. 2, High St" under number 2. A list of such words could send them to To decide.
-3. **Is a house's name before another street's address a second address?** "The Vicarage & 3 High St" is Certain under number 3 alone. It could be Possible under both.
-4. **What does a range take in?** "12-14" leaves out 12a, and "10-9" is read as 10 to 19, as "12-4" is 12 to 14. Both could be widened, at the cost of more to decide.
-5. **Are a street's renamings in the order that they're typed?** Only their dates order them. Renamed in "c. 1900" and again in 1904, a street has both names to this day. Going by the form's order would end the first.
-6. **Should an open-ended change keep the year that it was entered?** "Pulled down: unknown" means by this year. Saving that building in a later year moves the limit up, and the form shows any source that this moves.
+1. **Should words around a number stop it being Certain?** "Opposite 7 High St", "7? High St" and "7 High St, Othertown" are Certain under number 7, and "Shop 2, High St" and "Pike, tel. 2, High St" under number 2. A list of such words could send them to To decide.
+2. **Is a house's name before another street's address a second address?** "The Vicarage & 3 High St" is Certain under number 3 alone. It could be Possible under both.
+3. **What does a range take in?** "12-14" leaves out 12a, and "10-9" is read as 10 to 19, as "12-4" is 12 to 14. Both could be widened, at the cost of more to decide.
+4. **Are a street's renamings in the order that they're typed?** Only their dates order them. Renamed in "c. 1900" and again in 1904, a street has both names to this day. Going by the form's order would end the first.
+5. **Should an open-ended change keep the year that it was entered?** "Pulled down: unknown" means by this year. Saving that building in a later year moves the limit up, and the form shows any source that this moves.
 
 ## Using it
 
@@ -64,10 +63,11 @@ The rules are in site/src/rules, which has no vars or views. The proofs there st
 
 It's Unplaced exactly when it has no building.
 
-**A decision is kept, and is looked at again if the records turn against it.** These are proved (archive.stet, placement.stet, index.stet):
+**A decision is kept, and is looked at again if the records turn against it.** These are proved (archive.stet, placement.stet, truth.stet, index.stet):
 
 - No correction makes, alters or erases a decision. It holds for as long as its building is recorded and could have been built by then, and is otherwise set aside.
-- Choosing a building takes a source out of To decide. It returns exactly when the decision is set aside, or when the address led to that building at the time and no longer does.
+- Choosing a building takes a source out of To decide. Whatever then happens to the records, or to its reading or date, it's back exactly while the decision is set aside, or while the address doesn't lead to that building and either did at the time or leads to one that it didn't then.
+- So if the records alone would be certain of another house, either the source is in To decide, or the address already led to that house when the choice was made.
 - To decide has exactly the sources that are Possible or Unplaced, or whose decision is in doubt.
 
 **A building's pane gathers its sources.** It's proved that the index has each source once, in order of date. A building's certain list has exactly the Certain and Decided sources that are placed there, and its possible list has the rest of them, with none twice (index.stet).
@@ -88,7 +88,8 @@ It's also proved that the forms pass on what was typed for a source's date and r
 - "c. 1900" and "1900?" reach five years either way. "The 1900s" is a decade, and "the 1800s" a century. "Edwardian or late Victorian" has all the years of both. A date that isn't wholly understood is refused.
 - If a building may or may not have been standing, or only the street is given, a source is only possible.
 - A street's name or a number that had gone out of use matches nothing, and the source waits to be placed by hand.
-- If a correction takes the address away from a decided building, the decision stands but goes back to To decide. One that was made without the address's support doesn't rest on it, and so doesn't go back. If the building turns out not to have been built yet, or is removed, the decision is set aside.
+- If a correction takes the address away from a decided building, the decision stands but goes back to To decide. A librarian can overrule an address on purpose. That decision goes back only while the address doesn't lead to the chosen building, and leads to one that it didn't lead to at the time. Either is marked as in doubt, and choosing again clears that. If the building turns out not to have been built yet, or is removed, the decision is set aside.
+- An older version of the page didn't record where the address led. A decision that it saved without the address's support goes back only if it's set aside, until it's made again.
 - A miscopied address can't be edited. Add a similar source, and remove the first.
 - A building stays on one street, and has one name for its whole life.
 - The map has nine fixed routes with plots along them. A street or a building that has none is still indexed.

@@ -52,6 +52,7 @@ view Place(placed: Placement, after: Gazetteer) {
       none => {}
       some(:set_aside) => <small>" Its decision is set aside."</small>
       some(:no_longer_fits) => <small>" The address no longer fits."</small>
+      some(:leads_elsewhere) => <small>" The address now leads to another building."</small>
     }
   </dd>
 }

@@ -57,9 +57,10 @@ test "a backup keeps every field of a source, and of its decision" (
   details: Details,
   reason: Text,
   fitted: Bool,
+  led_to: List<BuildingId>?,
 ) {
   var records = hamlet.filed()
-  records.apply(:decide(bunting, Decision { building: bell, reason, fitted }))
+  records.apply(:decide(bunting, Decision { building: bell, reason, fitted, led_to }))
   records.apply(:add_source(written, details))
   expect json.decode<Archive>(json.encode(records)) == records
 }
@@ -77,4 +78,11 @@ test "a form for a record that has gone changes nothing" {
   )
   expect records.apply(change) fails Refusal.missing
   expect records == hamlet.filed()
+}
+
+test "a decision from an older page isn't taken for one whose address led nowhere" {
+  saved = `{"building":5,"reason":"","fitted":false}`
+  decided = hamlet.filed().after(:decide(bunting, Decision { ..choice(bell), fitted: false }))
+  expect json.encode(decided).contains(saved)
+  expect json.decode<Archive>(json.encode(decided)).sources[bunting].decision?.led_to is none
 }

@@ -13,10 +13,11 @@ pub table Status | label: Str {
   unplaced       | "Unplaced"
 }
 
-// Why a decision needs another look, after the records have changed under it.
+// Why a decision needs another look, after the records or its source have changed under it.
 pub type Doubt =
-  | set_aside       // Its building wasn't yet built, or has left the records, so it doesn't count.
-  | no_longer_fits  // It still counts, but the address has stopped leading to its building.
+  | set_aside        // Its building wasn't yet built, or has left the records, so it doesn't count.
+  | no_longer_fits   // It still counts, but the address has stopped leading to its building.
+  | leads_elsewhere  // It overruled the address, which has since come to lead to another building.
 
 pub data Placement { status: Status, buildings: List<BuildingId>, doubt: Doubt? = none }
 
@@ -30,6 +31,11 @@ pub spec fn has_standing_decision(records: Town, source: Source) -> Bool {
   source.decision is some(chosen)
     and records.buildings.get(chosen.building) is some(building)
     and building.built.span.first <= source.details.date.span.last
+}
+
+// Whether the source's address could mean this building at its date, whatever has been decided.
+pub spec fn leads_to(places: Gazetteer, source: Source, id: BuildingId) -> Bool {
+  lookup.could_mean(places, source.reading(places), source.details.date.span, id)
 }
 
 pub fn place(places: Gazetteer, source: Source) -> Placement {
@@ -83,8 +89,8 @@ pub fn place(places: Gazetteer, source: Source) -> Placement {
     result.status == :decided and result.buildings == [chosen.building]
   }
 
-  // It's in doubt just if it has stopped counting, or if it rested on the address and that no
-  // longer leads there.
+  // It's in doubt if it has stopped counting, or if it rested on the address and that no longer
+  // leads there.
   claim (result.doubt == :set_aside) == (source.decision is not none and not stands)
   claim (result.doubt == :no_longer_fits)
     == (stands
@@ -92,15 +98,32 @@ pub fn place(places: Gazetteer, source: Source) -> Placement {
       and chosen.fitted
       and not lookup.could_mean(places, source.reading(places), dated, chosen.building))
 
+  // One that didn't rest on the address is in doubt just while that doesn't lead to its building,
+  // and leads to one that it's known not to have led to before.
+  claim (result.doubt == :leads_elsewhere)
+    == (stands
+      and source.decision is some(chosen)
+      and not chosen.fitted
+      and not leads_to(places, source, chosen.building)
+      and chosen.led_to is some(before)
+      and any id: BuildingId { leads_to(places, source, id) and not before.has(id) })
+
   found = place_by_address(places, source.reading(places), source.details.date.span)
   decision = source.decision else return found
   if not could_be_built(places.town, decision.building, source.details.date.span) {
     return Placement { ..found, doubt: :set_aside }
   }
 
-  has_drifted = decision.fitted and not found.buildings.has(decision.building)
-  doubt: Doubt? = if has_drifted { :no_longer_fits } else { none }
+  doubt = doubt_about(decision, found.buildings)
   Placement { status: :decided, buildings: [decision.building], doubt }
+}
+
+// `meant` has the buildings that the address leads to now.
+fn doubt_about(decision: Decision, meant: [BuildingId]) -> Doubt? {
+  if meant.has(decision.building) { return none }
+  if decision.fitted { return :no_longer_fits }
+  overruled = try decision.led_to
+  if meant.all(id => overruled.has(id)) { none } else { :leads_elsewhere }
 }
 
 // Returns the decision to record when someone chooses a building for a source.
@@ -108,9 +131,11 @@ pub fn choose(places: Gazetteer, source: Source, building: BuildingId, reason: S
   claim result.building == building and result.reason == reason
   claim result.fitted
     == lookup.could_mean(places, source.reading(places), source.details.date.span, building)
+  claim result.led_to is some(ids)
+    and every id: BuildingId { ids.has(id) == leads_to(places, source, id) }
 
   meant = lookup.candidates(places, source.reading(places), source.details.date.span)
-  Decision { building, reason, fitted: meant.has(building) }
+  Decision { building, reason, fitted: meant.has(building), led_to: meant }
 }
 
 // Whether the address numbers a recorded street, or gives a house by its name.
@@ -211,8 +236,4 @@ pub proof fn a_choice_is_watched(
           and (leads_to(then, source, made.building)
             or any id: BuildingId { leads_to(now, later, id) and not leads_to(then, source, id) })))
   }
-}
-
-pub spec fn leads_to(places: Gazetteer, source: Source, id: BuildingId) -> Bool {
-  lookup.could_mean(places, source.reading(places), source.details.date.span, id)
 }

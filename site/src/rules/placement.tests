@@ -47,9 +47,22 @@ test "a decision for a building that wasn't yet built, or isn't recorded, is set
     == Placement { status: :possible, buildings: [bakery, bell], doubt: :set_aside }
 }
 
-test "a decision is doubted only if the address used to support it" {
+test "a decision from an older page is doubted only if the address used to support it" {
   source = photo("3 High St", "1890")
   expect placed(decided(source, bakery, true)).doubt == :no_longer_fits
   expect placed(decided(source, bakery, true)).needs_decision()
   expect not placed(decided(source, bakery, false)).needs_decision()
+}
+
+test "a choice that overruled the address is doubted only by a building that's new to it" {
+  var source = photo("3 High St", "1900s")
+  source.decision = choose(Gazetteer(hamlet.records()), source, villa, "")
+  for reading in ["", "2 High St", "Hihg St", "3 High St & 1 Gallows Lane", "4 High St, Villa"] {
+    source.details.read_as = reading
+    expect (reading, placed(source).doubt) == (reading, none)
+  }
+
+  source.details.read_as = each("4 High St", "3 & 4 High St", "High St")
+  expect placed(source)
+    == Placement { status: :decided, buildings: [villa], doubt: :leads_elsewhere }
 }

@@ -29,8 +29,14 @@ pub data Details {
   sketch: Facade? = none,
 }
 
-// Someone's choice of building. `fitted` is whether the address led there when they chose it.
-pub data Decision { building: BuildingId, reason: Text, fitted: Bool }
+// Someone's choice of building. `fitted` is whether the address led there when they chose it, and
+// `led_to` has every building that it led to then. That's none if it was saved by an older page.
+pub data Decision {
+  building: BuildingId,
+  reason: Text,
+  fitted: Bool,
+  led_to: List<BuildingId>? = none,
+}
 
 // `address` is exactly as the source wrote it, down to its spaces.
 pub data Source { address: Text, details: Details, decision: Decision? = none }

@@ -148,5 +148,8 @@ view Ruling(decision: Decision, doubt: Doubt?) {
     some(:no_longer_fits) => <p class="alert warning">
       "The records have changed since, and the address no longer leads there. Confirm the decision, or withdraw it."
     </p>
+    some(:leads_elsewhere) => <p class="alert warning">
+      "The address now leads to a building that it didn’t lead to when this was decided. Confirm the decision, or withdraw it."
+    </p>
   }
 }
