@@ -2,6 +2,7 @@ import ../rules/gazetteer { Gazetteer }
 import ../rules/index { Index }
 import ../rules/naming
 import ../rules/placement { Status }
+import ../rules/town { Town }
 
 fn titles(status: Status) -> List<Text> {
   sample = records()
@@ -28,8 +29,10 @@ test "every building is on the map" {
 }
 
 // Where a directory's entry would be listed, as in "Possible: Rose Cottage, The Forge".
-fn listed(written: Str, when: Str) -> Text {
-  places = Gazetteer(records().town)
+fn listed(written: Str, when: Str) -> Text { listed_in(records().town, written, when) }
+
+fn listed_in(recorded: Town, written: Str, when: Str) -> Text {
+  places = Gazetteer(recorded)
   placed = placement.place(places, paper(:directory, written, when, "An entry"))
   names = placed.buildings.map(id => naming.mention(places, id))
   "{placed.status.label}: {names.sorted().join(", ")}"
@@ -87,4 +90,42 @@ test "a house isn't certain by its name if the address puts it in another street
     == "Possible: Post Office"
   expect listed(each("Post Office", "High St, Post Office", "Corn St, Post Office"), "1930")
     == "Certain: Post Office"
+}
+
+test "a house that's named before another street's address is listed too, if it was standing" {
+  expect listed("The Vicarage & 3 High St", "1900")
+    == "Possible: The Vicarage, today’s 5 High Street"
+  expect listed("The Blue Boar & 4 Mill la", "1900") == "Possible: Rose Cottage, The Blue Boar"
+  expect listed("Jubilee Villa & 3 High St", "1890") == "Possible: today’s 5 High Street"
+}
+
+test "a house is possible by its name, whatever comes after it" {
+  expect listed(each("Rose Cottage, flat above", "Rose Cottage, Loamshire"), "1900")
+    == "Possible: Rose Cottage"
+
+  street = listed("High Street", "1900")
+  expect street.split(',').list().size == 16
+  expect listed("Rose Cottage, High Street", "1900")
+    == street.replace("Post Office", "Post Office, Rose Cottage")
+}
+
+test "a house's own street tells it from another of the same name" {
+  var recorded = records().town
+  expect listed_in(recorded, "Rose Cottage, Mill Lane", "1900") == "Certain: Rose Cottage"
+
+  places = Gazetteer(recorded)
+  for id, edit building in recorded.buildings {
+    if naming.title(places, id) == "2 Church Walk" { building.name = "Rose Cottage" }
+  }
+
+  expect listed_in(recorded, "Rose Cottage, Mill Lane", "1900") == "Certain: Rose Cottage"
+  expect listed_in(recorded, "Rose Cottage, Loamshire", "1900")
+    == "Possible: Rose Cottage, Rose Cottage"
+}
+
+test "a source that names one house isn't certain under another at the same number" {
+  expect listed("Regal Cinema, 8 High Street", "1910") == "Possible: The Forge"
+  expect listed("Regal Cinema, 8 High Street", "1936") == "Certain: Regal Cinema"
+  expect listed("The Forge, 8 High Street", "1910") == "Certain: The Forge"
+  expect listed("The Forge, Regal Cinema, High Street", "1936") == "Possible: Regal Cinema"
 }

@@ -107,3 +107,24 @@ test "a visitor isn't told that a recorded house is unknown" {
   expect ask(visit.hamlet_at("/"), "The Bell, Loamshire", "1900")
     == "Unplaced A house has that name, but the words after it aren’t its street."
 }
+
+test "a house's name that leaves the answer open is pointed out" {
+  set_time_limit(120s)
+  tab = visit.hamlet_at("/")
+  stray = "The address names Villa, but not its street."
+  expect ask(tab, "The Villa & 3 High St", "1895")
+    == "Possible 2 buildings could have had this address at that date. {stray}"
+  expect tab.texts(css("#answer .title")) == ["Bell", "Villa"]
+  expect ask(tab, "The Villa & 3 High St", "1875") == "Possible One building fits. {stray}"
+  expect tab.texts(css("#answer .title, #others .title")) == ["Bell", "Bakery", "Villa"]
+
+  expect ask(tab, "The Villa, High St", "1895")
+    == "Possible 4 buildings could have had this address at that date. {stray}"
+  expect tab.count(css(".timeline")) == 0
+  expect ask(tab, "The Villa, flat above", "1895") == "Possible One building fits. {stray}"
+  expect tab.texts(css(".timeline li.faint")) == ["1 Station Road from 1926"]
+
+  expect ask(tab, "Cinema, 4 High St", "1910")
+    == "Possible One building fits. The address names Cinema, which is a different building."
+  expect tab.texts(css("#answer .title")) == ["Forge"]
+}
