@@ -34,6 +34,13 @@ pub spec fn gives_name(parts: [Part], keys: Keys) -> Bool {
   parts.last()?.name == keys.house or (has_name(parts, keys.house) and has_name(parts, keys.street))
 }
 
+// The name isn't last, and no house that has it has ever had an address in a street that's given.
+pub spec fn gives_stray_name(places: Gazetteer, parts: [Part], keys: Keys) -> Bool {
+  has_name(parts, keys.house) and parts.last()?.name != keys.house and every it in places.listings {
+    it.keys.house != keys.house or not has_name(parts, it.keys.street)
+  }
+}
+
 pub spec fn is_vague(places: Gazetteer, parts: [Part]) -> Bool {
   (every part in parts { part.numbers.is_empty() or not places.streets.has(part.name) })
     and every listing in places.listings { not gives_name(parts, listing.keys) }
@@ -66,6 +73,7 @@ pub proof fn the_true_building_is_listed(places: Gazetteer, source: Source, trut
 
   require gives_number(parts, keys)
     or gives_name(parts, keys)
+    or gives_stray_name(places, parts, keys)
     or (has_name(parts, keys.street) and is_vague(places, parts))
 
   // This only rules out running out of memory.
@@ -94,6 +102,20 @@ pub proof fn the_true_building_is_listed(places: Gazetteer, source: Source, trut
   }
 
   prove lookup.could_mean(places, source.reading(places), source.details.date.span, truth.building)
+}
+
+// A source that names a recorded house is never certain under a building of another name, or none.
+pub proof fn no_name_is_overruled(places: Gazetteer, source: Source, named: BuildingId) {
+  require places.town.buildings.has(named)
+
+  spec name = key_of(places.town.buildings[named].name)
+  spec placed = placement.place(places, source)
+
+  require has_name(source.reading(places).parts, name)
+
+  claim if placed.status == :certain {
+    every id in placed.buildings { key_of(places.town.buildings[id].name) == name }
+  }
 }
 
 pub data Door { number: Text, street: Text }

@@ -15,6 +15,8 @@ table Name       | written: Str     | is_street: Bool {
   gallows_lane   | "Gallows Lane"   | true
   pound_lane     | "Pound la"       | true
   the_bell       | "The Bell"       | false
+  the_forge      | "Forge"          | false
+  the_villa      | "The Villa"      | false
   albert_terrace | "Albert Terrace" | false
 }
 
@@ -100,25 +102,39 @@ fn entry_for(mentions: [Mention]) -> Text {
   entry
 }
 
+// The houses that an entry may name.
+const houses: List<(Name, BuildingId)> = [
+  (:the_bell, bell),
+  (:the_forge, forge),
+  (:the_villa, villa),
+]
+
+fn gives_street_of(names: [Name], house: BuildingId) -> Bool {
+  doors.any(((street, _, id, _, _)) => id == house and names.has(street))
+}
+
 fn meant_by(mentions: [Mention], year: Int) -> Placement {
   names = mentions.map(it => it.name)
-  is_the_bell = names.last() == :the_bell
-    or (names.has(:the_bell) and (names.has(:high_street) or names.has(:corn_street)))
-  is_vague = not is_the_bell and not mentions.any(it => it.name.is_street and it.is_numbered())
+  named = houses.filter(((name, _)) => names.has(name)).map(((_, id)) => id)
+  at_the_end = houses.first_where(((name, _)) => names.last() == name).map(((_, id)) => id)
+  strays = named.filter(id => id != at_the_end and not gives_street_of(names, id))
+  is_vague = named == strays and not mentions.any(it => it.name.is_street and it.is_numbered())
 
   var buildings = List<BuildingId>()
   for (street, door, id, first, last) in doors {
-    is_meant = (id == bell and is_the_bell and (names.has(street) or names.last() == :the_bell))
+    is_meant = id == at_the_end
+      or strays.has(id)
+      or (named.has(id) and names.has(street))
       or mentions.any(it => it.name == street and (is_vague or it.numbers.doors.has(door)))
     if is_meant and first <= year <= last and not buildings.has(id) { buildings.push(id) }
   }
 
   if buildings.is_empty() { return Placement { status: :unplaced, buildings } }
-  is_elsewhere = buildings == [bell]
-    and names.any(it => it.is_street)
-    and not (names.has(:high_street) or names.has(:corn_street))
-  is_doubtful =
-    is_vague or is_elsewhere or mentions.any(it => it.name == :albert_terrace and it.is_numbered())
+  is_doubtful = is_vague
+    or not strays.is_empty()
+    or named.any(id => id != buildings[0])
+    or (names.any(it => it.is_street) and not gives_street_of(names, buildings[0]))
+    or mentions.any(it => it.name == :albert_terrace and it.is_numbered())
   status: Status = if is_doubtful or buildings.size > 1 { :possible } else { :certain }
   Placement { status, buildings }
 }
