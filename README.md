@@ -11,10 +11,9 @@ A local history room's index for Larkholt, an invented town. It ties photographs
 The brief doesn't settle these. Each says what happens today.
 
 1. **Should words around a number stop it being Certain?** "Opposite 7 High St", "7? High St" and "7 High St, Othertown" are Certain under number 7, and "Shop 2, High St" and "Pike, tel. 2, High St" under number 2. A list of such words could send them to To decide.
-2. **Is a house's name before another street's address a second address?** "The Vicarage & 3 High St" is Certain under number 3 alone. It could be Possible under both.
-3. **What does a range take in?** "12-14" leaves out 12a, and "10-9" is read as 10 to 19, as "12-4" is 12 to 14. Both could be widened, at the cost of more to decide.
-4. **Are a street's renamings in the order that they're typed?** Only their dates order them. Renamed in "c. 1900" and again in 1904, a street has both names to this day. Going by the form's order would end the first.
-5. **Should an open-ended change keep the year that it was entered?** "Pulled down: unknown" means by this year. Saving that building in a later year moves the limit up, and the form shows any source that this moves.
+2. **What does a range take in?** "12-14" leaves out 12a, and "10-9" is read as 10 to 19, as "12-4" is 12 to 14. Both could be widened, at the cost of more to decide.
+3. **Are a street's renamings in the order that they're typed?** Only their dates order them. Renamed in "c. 1900" and again in 1904, a street has both names to this day. Going by the form's order would end the first.
+4. **Should an open-ended change keep the year that it was entered?** "Pulled down: unknown" means by this year. Saving that building in a later year moves the limit up, and the form shows any source that this moves.
 
 ## Using it
 
@@ -31,12 +30,14 @@ Find and sources follow the same rules.
 
 1. A number, or a list or range of numbers, belongs to one name only: the name that follows it. The exception is a number that follows a recorded street which has none yet, and is itself followed by a comma or the end, as in "High Street 12, Loamshire". That belongs to that street. Any other number left at the end is ignored, and so is a flat's.
 2. An address with several numbered streets, such as "3 High st. & 4 Mill la", means every building that any of them could mean at that date. It can still be Certain, if that's just one.
-3. A street with no number of its own means the whole street, but only if the address gives no numbered recorded street and picks out no house by name.
+3. A street with no number of its own means the whole street, but only if the address gives no numbered recorded street and picks out no house by name. A stray name (rule 5) doesn't pick one out.
 4. If a number belongs to a name that no street or house in the records has ever had, as in "2 Albert Terrace, Station Road", the source is never Certain. Where it's Possible, the explanation says that part of the address wasn't recognised.
+5. A recorded house's name picks out that house if it comes last, or if its street is given too. It's *stray* if it doesn't come last, and no house of that name has ever had an address in a street that's given, as in "The Vicarage & 3 High St" or "Rose Cottage, flat above". A stray name adds every house of that name that could have been standing to whatever else the address means, and the address is never Certain.
+6. An address that gives a recorded house's name is never Certain under a building that doesn't have that name, as with "Regal Cinema, 8 High Street" in 1910. Nor is a house Certain if its name comes after some other street, as in "Jellicoe Street, Post Office".
 
 A street is recorded under every name that it has ever had, even if it has no buildings. Round brackets, colons and semicolons count as commas, but a semicolon also ends the list of numbers after a street. A list is joined by commas, "&", "and" or "or". A range, such as "3-7", "3 to 7" or "3a-7", has its ends and every whole number between. A flat is written as "Flat 2", "Apt. No. 2" or "Apartment 2". "Room 2", "Flat B", "Flat Two" (up to twelve), "Flat 2 & 3" and "Flats 1, 2 & 3" count too, at the start or after a comma. "Flat Iron Row" is a name.
 
-**No reading will get every wording right.** "13 (late 7) High Street" gives the 7 to High Street, and "High Street 3 & Mill Lane 4" gives the 3 to Mill Lane. Words with no comma or number between them are one name, as in "High st. & Mill la". A house's name counts only if its street is named too, or if it comes last, and it's only Possible if it comes after some other street. **"Read as" is the way round.** Edit the source and give it a plain wording, such as "13 High Street", which is looked up in its place. The written address stays as it was.
+**No reading will get every wording right.** "13 (late 7) High Street" gives the 7 to High Street, and "High Street 3 & Mill Lane 4" gives the 3 to Mill Lane. Words with no comma or number between them are one name, as in "High st. & Mill la". So a house's name is seen only when it stands by itself, and not in "3 High St, late of The Vicarage". **"Read as" is the way round.** Edit the source and give it a plain wording, such as "13 High Street", which is looked up in its place. The written address stays as it was.
 
 ## The rules, and what's proved
 
@@ -47,7 +48,7 @@ The rules are in site/src/rules, which has no vars or views. The proofs there st
 **A source that straddles a renumbering stays under every possible building until someone decides.** These are proved of a source that's undecided, or whose decision is set aside:
 
 - It's listed once under every building that any of its addresses could mean at its date, and under no other (placement.stet). The addresses that are searched are exactly those that the records give (gazetteer.stet).
-- However the loose dates really fell, the building that it's really about is among them, if it gives that building's street and number of the time, or its name, or just its street (truth.stet).
+- However the loose dates really fell, the building that it's really about is among them, if it gives that building's street and number of the time, or its name as rule 5 says, or just its street (truth.stet).
 - For each building that it's under, the loose dates could have fallen so that the building stood at that address in one of the source's years (truth.stet).
 
 **A number is used only with the name that it belongs to.** It's proved against the records that such a source gives each of its buildings by name, or by a street and that street's own number. A street alone counts only if the address picks out no house (truth.stet). Which name a number belongs to is only tested, on drawn entries (wordings.tests) and on examples.
@@ -60,8 +61,9 @@ The rules are in site/src/rules, which has no vars or views. The proofs there st
 - The address picks out a house, and not just a street.
 - It has no number for a name that the records have never had.
 - If it gives any recorded streets, the building has had an address in one of them.
+- Every recorded house's name that it gives is the building's own, and isn't stray.
 
-It's Unplaced exactly when it has no building.
+It's Unplaced exactly when it has no building. It's also proved, against the buildings' own records, that a source which names a recorded house is never Certain under a building of another name, or of none (truth.stet).
 
 **A decision is kept, and is looked at again if the records turn against it.** These are proved (archive.stet, placement.stet, truth.stet, index.stet):
 

@@ -11,8 +11,9 @@ import ./timeline { Bar, Timeline }
 pub view Holders(reading: Address, span: Span) {
   places = records.index.places
   listings = reasoning.holders(places, reading)
+  is_whole_street = lookup.has_street(places, reading) and lookup.is_street_only(places, reading)
 
-  if listings.is_empty() or lookup.is_street_only(places, reading) { return }
+  if listings.is_empty() or is_whole_street { return }
 
   bars = listings.map(it => Bar {
     label: if lookup.has_numbered_street(places, reading) {

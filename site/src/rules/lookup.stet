@@ -19,6 +19,34 @@ pub fn gives_house_name(address: Address, keys: Keys) -> Bool {
     and (address.has_name(keys.street) or address.parts.last()?.name == keys.house)
 }
 
+// Whether the address gives a recorded house's name where it counts for no house: not at the end,
+// and beside no street in which a house of that name has ever had an address.
+pub fn is_stray(places: Gazetteer, address: Address, name: Str) -> Bool {
+  places.houses.has(name)
+    and address.has_name(name)
+    and not places.listings.any(it => it.keys.house == name and address.has_name(it.keys.street))
+    and address.parts.last()?.name != name
+}
+
+pub fn stray_names(places: Gazetteer, address: Address) -> List<Text> {
+  claim every name: Text { result.has(name) == is_stray(places, address, name) }
+
+  address.parts.filter(part => is_stray(places, address, part.name)).map(part => part.name)
+}
+
+// Whether the address gives a recorded house's name that isn't this building's.
+pub fn names_another_house(places: Gazetteer, address: Address, id: BuildingId) -> Bool {
+  address.parts.any(part => places.houses.has(part.name) and not is_called(places, id, part.name))
+}
+
+pub fn is_called(places: Gazetteer, id: BuildingId, name: Str) -> Bool {
+  places.listings.any(it => it.building == id and it.keys.house == name)
+}
+
+pub fn has_street(places: Gazetteer, address: Address) -> Bool {
+  address.parts.any(part => places.streets.has(part.name))
+}
+
 pub fn has_numbered_street(places: Gazetteer, address: Address) -> Bool {
   address.parts.any(part => part.is_numbered() and places.streets.has(part.name))
 }
@@ -33,11 +61,12 @@ pub fn has_unrecognised_part(places: Gazetteer, address: Address) -> Bool {
 
 // Whether the address gives recorded streets, but none in which this building has had an address.
 pub fn gives_only_other_streets(places: Gazetteer, address: Address, id: BuildingId) -> Bool {
-  address.parts.any(part => places.streets.has(part.name))
+  has_street(places, address)
     and not places.listings.any(it => it.building == id and address.has_name(it.keys.street))
 }
 
-// Whether the address picks out no house, and so could mean any on its streets.
+// Whether the address picks out no house, and so could mean any on its streets. A stray name
+// picks out none.
 pub fn is_street_only(places: Gazetteer, address: Address) -> Bool {
   not has_numbered_street(places, address)
     and not places.listings.any(it => gives_house_name(address, it.keys))
@@ -49,17 +78,23 @@ pub fn fits(address: Address, keys: Keys, street_only: Bool) -> Bool {
     or (street_only and address.has_name(keys.street))
 }
 
-// Returns the listings that fit the address at some time in the span.
+// Returns the listings that fit the address at some time in the span. A stray name adds every house
+// that has it.
 pub fn matches(places: Gazetteer, address: Address, span: Span) -> List<Listing> {
   street_only = is_street_only(places, address)
-  places.listings.filter(it => it.years.overlaps(span) and fits(address, it.keys, street_only))
+  strays = stray_names(places, address)
+  places.listings.filter(
+    it => it.years.overlaps(span)
+      and (fits(address, it.keys, street_only) or strays.has(it.keys.house))
+  )
 }
 
 pub spec fn could_mean(places: Gazetteer, address: Address, span: Span, id: BuildingId) -> Bool {
   any listing in places.listings {
     listing.building == id
       and listing.years.overlaps(span)
-      and fits(address, listing.keys, is_street_only(places, address))
+      and (fits(address, listing.keys, is_street_only(places, address))
+        or is_stray(places, address, listing.keys.house))
   }
 }
 

@@ -34,9 +34,17 @@ test "a building isn't meant before it's built, or after it's gone" {
   expect meant("The Cinema", "1925") == []
 }
 
-test "a house is found by its name, but not on another street" {
+test "a house is found by its name, even on another street" {
   expect meant(each("The Bell", "Mr Pike, The Bell, High St"), "1900") == [bell]
-  expect meant("The Bell, Pig Lane", "1900") == []
+  expect meant("The Bell, Pig Lane", "1900") == [bell]
+}
+
+test "a name isn't stray beside a street that its house was in at any time" {
+  expect meant("The Villa, Station Road", "1900") == []
+  expect meant("The Villa, Station Road", "1930") == [villa]
+
+  // The street had stopped being Corn Street before the cinema was built.
+  expect meant("Cinema, Corn Street", "1930") == [cinema]
 }
 
 test "a street alone means whatever stood on it, and each building only once" {

@@ -161,6 +161,15 @@ pub spec fn is_in_a_street_given(places: Gazetteer, address: Address, id: Buildi
     }
 }
 
+// Whether every recorded house's name that's given is this building's, and isn't stray.
+pub spec fn names_no_house_but(places: Gazetteer, address: Address, id: BuildingId) -> Bool {
+  every part in address.parts {
+    if places.houses.has(part.name) {
+      lookup.is_called(places, id, part.name) and not lookup.is_stray(places, address, part.name)
+    }
+  }
+}
+
 // This is Find's answer, and a source's if no decision counts.
 pub fn place_by_address(places: Gazetteer, address: Address, span: Span) -> Placement {
   claim every id: BuildingId {
@@ -179,7 +188,8 @@ pub fn place_by_address(places: Gazetteer, address: Address, span: Span) -> Plac
       and (if building.demolished is some(end) { span.last < end.span.first })
       and picks_out_a_house(places, address)
       and is_recognised(places, address)
-      and is_in_a_street_given(places, address, only))
+      and is_in_a_street_given(places, address, only)
+      and names_no_house_but(places, address, only))
 
   buildings = lookup.candidates(places, address, span)
   is_certain = buildings is [only]
@@ -188,6 +198,8 @@ pub fn place_by_address(places: Gazetteer, address: Address, span: Span) -> Plac
     and not lookup.is_street_only(places, address)
     and not lookup.has_unrecognised_part(places, address)
     and not lookup.gives_only_other_streets(places, address, only)
+    and not lookup.names_another_house(places, address, only)
+    and lookup.stray_names(places, address).is_empty()
 
   if is_certain { return Placement { status: :certain, buildings } }
   Placement { status: if buildings.is_empty() { :unplaced } else { :possible }, buildings }

@@ -13,13 +13,22 @@ pub fn verdict(places: Gazetteer, address: Address, span: Span) -> Text {
   if found.status == :certain { return "Only one building had this address at that date." }
   if found.status == :unplaced { return why_unplaced(places, address) }
 
-  reason = why_possible(places, address, span, found.buildings)
-  if not lookup.has_unrecognised_part(places, address) { return reason }
-  "{reason} Part of the address wasn’t recognised."
+  var reasons: List<Text> = [why_possible(places, address, span, found.buildings)]
+  for name in Set.of(address.parts.map(part => part.name)) {
+    if about_house_name(places, address, name, found.buildings) is some(reason) {
+      reasons.push(reason)
+    }
+  }
+
+  if lookup.has_unrecognised_part(places, address) {
+    reasons.push("Part of the address wasn’t recognised.")
+  }
+
+  reasons.join(" ")
 }
 
 fn why_possible(places: Gazetteer, address: Address, span: Span, buildings: [BuildingId]) -> Text {
-  if lookup.is_street_only(places, address) {
+  if lookup.is_street_only(places, address) and lookup.stray_names(places, address).is_empty() {
     return "Only the street is known, so it could be any building that stood there."
   }
 
@@ -32,6 +41,24 @@ fn why_possible(places: Gazetteer, address: Address, span: Span, buildings: [Bui
   }
 }
 
+// Says why one of the address's names leaves the answer open, if it's a house's and it does.
+fn about_house_name(
+  places: Gazetteer,
+  address: Address,
+  name: Str,
+  buildings: [BuildingId],
+) -> Text? {
+  listing = try places.listings.first_where(it => it.keys.house == name)
+  house = naming.title(places, listing.building)
+  if lookup.is_stray(places, address, name) {
+    return "The address names {house}, but not its street."
+  }
+
+  [only] = buildings else return none
+  if lookup.is_called(places, only, name) { return none }
+  "The address names {house}, which is a different building."
+}
+
 fn why_unplaced(places: Gazetteer, address: Address) -> Text {
   if not holders(places, address).is_empty() { return "No building had this address at that date." }
   if places.listings.any(it => address.has_name(it.keys.street)) {
@@ -39,7 +66,7 @@ fn why_unplaced(places: Gazetteer, address: Address) -> Text {
   }
 
   if address.parts.any(part => places.houses.has(part.name)) {
-    return "A house has that name, but the words after it aren’t its street."
+    return "A house has that name, but its dates leave it no address."
   }
 
   if address.parts.any(part => places.streets.has(part.name)) {

@@ -1,5 +1,5 @@
 import ./hamlet { bakery, bell }
-import ./town { RenumberingId }
+import ./town { RenumberingId, Town }
 
 // The bakery was 2 until 1903, and then 3. In 1950 it becomes 2 again.
 fn fitting_years(written: Str, id: BuildingId) -> List<Text> {
@@ -29,4 +29,22 @@ test "an address that may have come and gone within another's years doesn't cut 
   reading = address.parse("3 High St", places.streets)
   asked = hamlet.date("1900-1960").span
   expect years_meaning(places, reading, asked, bakery) == [asked]
+}
+
+fn said_of(records: Town, written: Str, when: Str) -> Text {
+  places = Gazetteer(records)
+  verdict(places, address.parse(written, places.streets), hamlet.date(when).span)
+}
+
+test "each house's name that leaves the answer open is explained, once" {
+  expect said_of(hamlet.records(), "Villa, Cinema, Villa, Forge, 4 High St", "1875")
+    == "One building fits. The address names Villa, but not its street. "
+      + "The address names Cinema, which is a different building."
+}
+
+test "a house that a hand-edited file pulls down before it's built isn't called unknown" {
+  var records = hamlet.records()
+  records.buildings[bell].demolished = hamlet.date("1700")
+  expect said_of(records, "The Bell", "1900")
+    == "A house has that name, but its dates leave it no address."
 }

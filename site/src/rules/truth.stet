@@ -113,9 +113,18 @@ pub proof fn no_name_is_overruled(places: Gazetteer, source: Source, named: Buil
 
   require has_name(source.reading(places).parts, name)
 
+  // This only rules out running out of memory.
+  require every it in places.listings {
+    gazetteer.keys_of(places.town.buildings[it.building].name, it.number, it.street) returns _
+  }
+
   claim if placed.status == :certain {
     every id in placed.buildings { key_of(places.town.buildings[id].name) == name }
   }
+
+  // The name is a recorded one, so a certain building has a listing under it.
+  prove places.houses.has(name)
+  if placed.status == :certain { prove lookup.is_called(places, placed.buildings[0], name) }
 }
 
 pub data Door { number: Text, street: Text }
@@ -170,8 +179,8 @@ pub proof fn no_address_is_invented(places: Gazetteer, listing: Listing, year: Y
 
 // Unless someone decided so, a source is only under a building that it could really be about, and
 // never by a number that was written for another name. It gives the building's street and number
-// together, or its name. A bare street will do only if the address picks out no house, and then
-// the source is never certain.
+// together, or its name. A stray name will do, and so will a bare street if the address picks out
+// no house, but then the source is never certain.
 pub proof fn no_number_is_borrowed(places: Gazetteer, source: Source, id: BuildingId) {
   spec parts = source.reading(places).parts
   spec placed = placement.place(places, source)
@@ -185,6 +194,7 @@ pub proof fn no_number_is_borrowed(places: Gazetteer, source: Source, id: Buildi
       and keys == gazetteer.keys_of(places.town.buildings[id].name, door.number, door.street)
       and (gives_number(parts, keys)
         or gives_name(parts, keys)
+        or (gives_stray_name(places, parts, keys) and placed.status == :possible)
         or (has_name(parts, keys.street)
           and is_vague(places, parts)
           and placed.status == :possible))

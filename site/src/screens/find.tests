@@ -105,7 +105,7 @@ test "a blank date means any year" {
 
 test "a visitor isn't told that a recorded house is unknown" {
   expect ask(visit.hamlet_at("/"), "The Bell, Loamshire", "1900")
-    == "Unplaced A house has that name, but the words after it aren’t its street."
+    == "Possible One building fits. The address names Bell, but not its street."
 }
 
 test "a house's name that leaves the answer open is pointed out" {
