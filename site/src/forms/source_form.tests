@@ -81,3 +81,20 @@ test "a new source is listed where its form said that it would be" {
   expect tab.texts(css("#whereabouts .badge, #whereabouts .title"))
     == ["Possible", "Bakery", "Bell"]
 }
+
+test "an address with a question mark waits to be decided, until it's given a reading" {
+  set_time_limit(120s)
+  written = "7? High St"
+  tab = visit.sample_source(written, "1900")
+  expect tab.texts(css("#whereabouts .badge, #whereabouts > p, #whereabouts .title"))
+    == ["Possible", "One building fits. The address has a question mark.", "The Blue Boar"]
+  tab.click("To decide (11)")
+  tab.click("Pike")
+
+  tab.click("Edit")
+  tab.type("Read as", "7 High St")
+  tab.click("Save")
+  expect tab.texts(css("#whereabouts .badge, #whereabouts .title")) == ["Certain", "The Blue Boar"]
+  expect tab.is_visible("To decide (10)") and tab.texts(css(".written")) == [written]
+  expect visit.saved(tab).sources.values().last()?.address == written
+}

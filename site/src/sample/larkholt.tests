@@ -129,3 +129,15 @@ test "a source that names one house isn't certain under another at the same numb
   expect listed("The Forge, 8 High Street", "1910") == "Certain: The Forge"
   expect listed("The Forge, Regal Cinema, High Street", "1936") == "Possible: Regal Cinema"
 }
+
+test "an address that says it's unsure keeps its building, but isn't certain" {
+  written =
+    each("Opposite 7 High St", "OPP. No. 7, High St", "Next door to 7 High St", "7? High St")
+  expect listed(written, "1900") == "Possible: The Blue Boar"
+}
+
+test "other words around a number leave it certain" {
+  written = each("7 High St, near Mill Lane", "Rear of 7 High St", "7 High St, Othertown")
+  expect listed(written, "1900") == "Certain: The Blue Boar"
+  expect listed("Shop 2, High St", "1930") == "Certain: today’s 2 High Street"
+}

@@ -128,3 +128,14 @@ test "a house's name that leaves the answer open is pointed out" {
     == "Possible One building fits. The address names Cinema, which is a different building."
   expect tab.texts(css("#answer .title")) == ["Forge"]
 }
+
+test "an address that says it's unsure is pointed out, beside any other doubt" {
+  set_time_limit(120s)
+  tab = visit.hamlet_at("/")
+  nearby = "A word such as “opposite” or “near” comes before a number, so it may mean a neighbour."
+  expect ask(tab, "Behind 3 High St", "1895") == "Possible One building fits. {nearby}"
+  expect tab.texts(css("#answer .title")) == ["Bell"] and visit.marked(tab) == ([], ["3"])
+  expect ask(tab, "Nr. 3? High St", "1903")
+    == "Possible 2 buildings could have had this address at that date. "
+      + "The address has a question mark. {nearby}"
+}
