@@ -127,6 +127,17 @@ pub proof fn no_name_is_overruled(places: Gazetteer, source: Source, named: Buil
   if placed.status == :certain { prove lookup.is_called(places, placed.buildings[0], name) }
 }
 
+// The index is never surer than the words that it looks up.
+pub proof fn no_question_is_dropped(places: Gazetteer, source: Source) {
+  require if source.details.read_as.is_blank() {
+    source.address.has('?')
+  } else {
+    source.details.read_as.has('?')
+  }
+
+  claim placement.place(places, source).status != :certain
+}
+
 pub data Door { number: Text, street: Text }
 
 // Whether the loose dates could have fallen so that a building stood in `year`, with this number,

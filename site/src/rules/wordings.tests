@@ -189,3 +189,66 @@ test "an entry's names are called unknown just if they all are" (
     }
   }
 }
+
+// What a writer may put among the addresses. Those that aren't `is_nearby` only look like it.
+table Aside | written: Str         | is_nearby: Bool {
+  opposite  | "Opposite"           | true
+  opp       | "opp."               | true
+  near      | "very near the pump" | true
+  nr        | "(Nr)"               | true
+  next      | "next-door"          | true
+  beside    | "[beside]"           | true
+  behind    | "“Behind!”"          | true
+  adjoining | "yard adjoining"     | true
+  nearly    | "nearly"             | false
+  besides   | "besides"            | false
+  kopp      | "Kopp"               | false
+  rear      | "rear"               | false
+}
+
+fn unsure(placed: Placement) -> Placement {
+  if placed.status == :certain { Placement { ..placed, status: :possible } } else { placed }
+}
+
+type FewMentions = List<Mention> where it.size <= 2
+
+test "a word for nearby unsettles an entry just if a number comes after it" (
+  before: FewMentions,
+  after: FewMentions,
+  when: When,
+) {
+  places = hamlet_with_pound_lane()
+  for aside in Aside.all {
+    entry = "{entry_for(before)}; {aside.written}; {entry_for(after)}"
+
+    // The second entry starts with a trader, so nothing in the first one comes last.
+    trader = Mention {
+      name: :albert_terrace,
+      numbers: :unnumbered,
+      order: :name_first,
+      flat: :whole_house,
+    }
+
+    meant = meant_by(before + [trader] + after, when.year)
+    expected = if aside.is_nearby and after.any(it => it.is_numbered()) {
+      unsure(meant)
+    } else {
+      meant
+    }
+
+    for written in [entry, entry.upper_ascii()] {
+      placed = placement.place(places, hamlet.photo(written, "{when.year}"))
+      expect (written, placed) == (written, expected)
+    }
+  }
+}
+
+test "a question mark after any word unsettles an entry" (mentions: FewMentions, when: When) {
+  places = hamlet_with_pound_lane()
+  words = entry_for(mentions).words().list()
+  for at in 1..=words.size {
+    entry = "{words[..at].join(" ")}? {words[at..].join(" ")}"
+    placed = placement.place(places, hamlet.photo(entry, "{when.year}"))
+    expect (entry, placed) == (entry, unsure(meant_by(mentions, when.year)))
+  }
+}
