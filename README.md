@@ -10,10 +10,9 @@ A local history room's index for Larkholt, an invented town. It ties photographs
 
 The brief doesn't settle these. Each says what happens today.
 
-1. **Should words around a number stop it being Certain?** "Opposite 7 High St", "7? High St" and "7 High St, Othertown" are Certain under number 7, and "Shop 2, High St" and "Pike, tel. 2, High St" under number 2. A list of such words could send them to To decide.
-2. **What does a range take in?** "12-14" leaves out 12a, and "10-9" is read as 10 to 19, as "12-4" is 12 to 14. Both could be widened, at the cost of more to decide.
-3. **Are a street's renamings in the order that they're typed?** Only their dates order them. Renamed in "c. 1900" and again in 1904, a street has both names to this day. Going by the form's order would end the first.
-4. **Should an open-ended change keep the year that it was entered?** "Pulled down: unknown" means by this year. Saving that building in a later year moves the limit up, and the form shows any source that this moves.
+1. **What does a range take in?** "12-14" leaves out 12a, and "10-9" is read as 10 to 19, as "12-4" is 12 to 14. Both could be widened, at the cost of more to decide.
+2. **Are a street's renamings in the order that they're typed?** Only their dates order them. Renamed in "c. 1900" and again in 1904, a street has both names to this day. Going by the form's order would end the first.
+3. **Should an open-ended change keep the year that it was entered?** "Pulled down: unknown" means by this year. Saving that building in a later year moves the limit up, and the form shows any source that this moves.
 
 ## Using it
 
@@ -34,6 +33,9 @@ Find and sources follow the same rules.
 4. If a number belongs to a name that no street or house in the records has ever had, as in "2 Albert Terrace, Station Road", the source is never Certain. Where it's Possible, the explanation says that part of the address wasn't recognised.
 5. A recorded house's name picks out that house if it comes last, or if its street is given too. It's *stray* if it doesn't come last, and no house of that name has ever had an address in a street that's given, as in "The Vicarage & 3 High St" or "Rose Cottage, flat above". A stray name adds every house of that name that could have been standing to whatever else the address means, and the address is never Certain.
 6. An address that gives a recorded house's name is never Certain under a building that doesn't have that name, as with "Regal Cinema, 8 High Street" in 1910. Nor is a house Certain if its name comes after some other street, as in "Jellicoe Street, Post Office".
+7. An address is never Certain if it has a question mark, or if one of these words comes anywhere before a number: opposite, opp, near, nr, next, beside, behind, adjoining. They count as whole words, in any case, but not as part of a recorded name. Any number in figures counts, even a flat's. The address means the same buildings as it would otherwise.
+
+Where rule 5, 6 or 7 makes an answer Possible, the explanation says why.
 
 A street is recorded under every name that it has ever had, even if it has no buildings. Round brackets, colons and semicolons count as commas, but a semicolon also ends the list of numbers after a street. A list is joined by commas, "&", "and" or "or". A range, such as "3-7", "3 to 7" or "3a-7", has its ends and every whole number between. A flat is written as "Flat 2", "Apt. No. 2" or "Apartment 2". "Room 2", "Flat B", "Flat Two" (up to twelve), "Flat 2 & 3" and "Flats 1, 2 & 3" count too, at the start or after a comma. "Flat Iron Row" is a name.
 
@@ -62,6 +64,7 @@ The rules are in site/src/rules, which has no vars or views. The proofs there st
 - It has no number for a name that the records have never had.
 - If it gives any recorded streets, the building has had an address in one of them.
 - Every recorded house's name that it gives is the building's own, and isn't stray.
+- It has no question mark, and any word such as "opposite" before a number is in a recorded name. That a "?" is noticed is proved from the text itself (truth.stet). Finding those words is only tested.
 
 It's Unplaced exactly when it has no building. It's also proved, against the buildings' own records, that a source which names a recorded house is never Certain under a building of another name, or of none (truth.stet).
 

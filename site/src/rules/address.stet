@@ -6,8 +6,9 @@ import text_search
 pub data Part { name: Text, numbers: List<Text> = [] }
 
 // "J. Pike, 3 High St. & 4 Mill La." has three parts: "j pike", "high street" with the number "3",
-// and "mill lane" with "4".
-pub data Address { parts: List<Part> }
+// and "mill lane" with "4". `hedges` has the names, such as "next door to", that come before a
+// number and have a word for nearby.
+pub data Address { parts: List<Part>, has_question_mark: Bool, hedges: List<Text> }
 
 // A run of numbers, or of other words, and the mark that comes after it.
 data Phrase { words: List<Text>, mark: Mark? = none }
@@ -19,6 +20,8 @@ pub const town_name = "Larkholt"
 // A number belongs to the name that follows it. But in "High Street 12, Loamshire" it belongs to
 // the street before it, which takes the keys of the recorded `streets` to tell.
 pub fn parse(written: Str, streets: Set<Text>) -> Address {
+  claim if written.has('?') { result.has_question_mark }
+
   var parts = List<Part>(), waiting = List<Text>(), follows_bare_street = false
   for phrase in phrases_of(written) {
     if phrase.is_name() {
@@ -34,7 +37,37 @@ pub fn parse(written: Str, streets: Set<Text>) -> Address {
   }
 
   // Any numbers that are still waiting belong to no name.
-  Address { parts }
+  Address {
+    parts,
+    has_question_mark: written.has('?') or written.contains("？"),
+    // Few addresses have such a word, so the rest are spared a second reading.
+    hedges: if parts.any(part => says_nearby(part.name)) { hedges_in(written) } else { [] },
+  }
+}
+
+const nearby_words: List<Text> = [
+  "opposite", "opp", "near", "nr", "next", "beside", "behind", "adjoining",
+]
+
+fn is_in_a_word(byte: u8) -> Bool { byte is 'a'..='z' | '0'..='9' }
+
+// Any mark ends a word here, even one that a name keeps, as in "behind!".
+fn says_nearby(name: Str) -> Bool {
+  spaced = name.bytes.map(byte => if is_in_a_word(byte) { byte } else { ' ' })
+  spaced.utf8_lossy().words().list().any(word => nearby_words.has(word))
+}
+
+// This looks for the last number in the text, since the parts leave out some, such as a flat's.
+fn hedges_in(written: Str) -> List<Text> {
+  text = simplify(written)
+  for at in reverse 1..text.size {
+    if text[at].is_digit() and not is_in_a_word(text[at - 1]) {
+      names = phrases_of(text.first_bytes(at + 1)).map(phrase => phrase.text())
+      return names.filter(name => says_nearby(name))
+    }
+  }
+
+  []
 }
 
 pub fn Part.is_numbered(self) -> Bool { not @numbers.is_empty() }

@@ -59,6 +59,11 @@ pub fn has_unrecognised_part(places: Gazetteer, address: Address) -> Bool {
   )
 }
 
+// Whether a word such as "opposite" comes before a number, and isn't part of a recorded name.
+pub fn is_hedged(places: Gazetteer, address: Address) -> Bool {
+  address.hedges.any(name => not (places.streets.has(name) or places.houses.has(name)))
+}
+
 // Whether the address gives recorded streets, but none in which this building has had an address.
 pub fn gives_only_other_streets(places: Gazetteer, address: Address, id: BuildingId) -> Bool {
   has_street(places, address)

@@ -170,6 +170,12 @@ pub spec fn names_no_house_but(places: Gazetteer, address: Address, id: Building
   }
 }
 
+// Whether it has no question mark, and only recorded names have a word for nearby before a number.
+pub spec fn is_sure_of_itself(places: Gazetteer, address: Address) -> Bool {
+  not address.has_question_mark
+    and every name in address.hedges { places.streets.has(name) or places.houses.has(name) }
+}
+
 // This is Find's answer, and a source's if no decision counts.
 pub fn place_by_address(places: Gazetteer, address: Address, span: Span) -> Placement {
   claim every id: BuildingId {
@@ -189,7 +195,8 @@ pub fn place_by_address(places: Gazetteer, address: Address, span: Span) -> Plac
       and picks_out_a_house(places, address)
       and is_recognised(places, address)
       and is_in_a_street_given(places, address, only)
-      and names_no_house_but(places, address, only))
+      and names_no_house_but(places, address, only)
+      and is_sure_of_itself(places, address))
 
   buildings = lookup.candidates(places, address, span)
   is_certain = buildings is [only]
@@ -200,6 +207,8 @@ pub fn place_by_address(places: Gazetteer, address: Address, span: Span) -> Plac
     and not lookup.gives_only_other_streets(places, address, only)
     and not lookup.names_another_house(places, address, only)
     and lookup.stray_names(places, address).is_empty()
+    and not address.has_question_mark
+    and not lookup.is_hedged(places, address)
 
   if is_certain { return Placement { status: :certain, buildings } }
   Placement { status: if buildings.is_empty() { :unplaced } else { :possible }, buildings }

@@ -66,3 +66,34 @@ test "a choice that overruled the address is doubted only by a building that's n
   expect placed(source)
     == Placement { status: :decided, buildings: [villa], doubt: :leads_elsewhere }
 }
+
+test "a word for nearby counts before any number, even one that's otherwise ignored" {
+  written = each(
+    "Opp.3 High St",
+    "Near—3 High St",
+    "Opposite… 3 High St",
+    "3？ High St",
+    "Opposite Flat 2, The Bell",
+    "3 High St, near Mill Lane 4",
+  )
+  expect placed(photo(written, "1890")) == Placement { status: :possible, buildings: [bell] }
+  expect placed(photo("3 High St, near the A10", "1890")).status == :certain
+}
+
+test "a word for nearby doesn't count as part of a recorded name" {
+  var records = hamlet.records()
+  records.streets[hamlet.high_street].first_name = "Near Street"
+  records.buildings[bell].name = "The Next Bell"
+  places = Gazetteer(records)
+  for written in ["Near St 3", "3 Near St, Flat 2", "Next Bell, 3 Near St", "Next Bell Flat 2"] {
+    expect (written, place(places, photo(written, "1860")).status) == (written, :certain)
+    expect place(places, photo("Near, {written}", "1860"))
+      == Placement { status: :possible, buildings: [bell] }
+  }
+}
+
+test "it's the librarian's reading that has to be sure" {
+  var source = photo("3 High St", "1890")
+  source.details.read_as = each("3? High St", "Beside 3 High St")
+  expect placed(source) == Placement { status: :possible, buildings: [bell] }
+}

@@ -20,6 +20,13 @@ pub fn verdict(places: Gazetteer, address: Address, span: Span) -> Text {
     }
   }
 
+  if address.has_question_mark { reasons.push("The address has a question mark.") }
+  if lookup.is_hedged(places, address) {
+    reasons.push(
+      "A word such as “opposite” or “near” comes before a number, so it may mean a neighbour."
+    )
+  }
+
   if lookup.has_unrecognised_part(places, address) {
     reasons.push("Part of the address wasn’t recognised.")
   }

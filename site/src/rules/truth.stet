@@ -135,7 +135,7 @@ pub proof fn no_question_is_dropped(places: Gazetteer, source: Source) {
     source.details.read_as.has('?')
   }
 
-  claim placement.place(places, source).status != :certain
+  claim if placement.place(places, source) returns placed { placed.status != :certain }
 }
 
 pub data Door { number: Text, street: Text }
