@@ -4,6 +4,7 @@ import ./gazetteer { Gazetteer }
 import ./lookup
 import ./source { Decision, Details, Source }
 import ./town { BuildingId, Town }
+import ./truth
 import ./years { Span }
 
 pub table Status | label: Str {
@@ -165,7 +166,9 @@ pub spec fn is_in_a_street_given(places: Gazetteer, address: Address, id: Buildi
 pub spec fn names_no_house_but(places: Gazetteer, address: Address, id: BuildingId) -> Bool {
   every part in address.parts {
     if places.houses.has(part.name) {
-      lookup.is_called(places, id, part.name) and not lookup.is_stray(places, address, part.name)
+      (any listing in places.listings {
+        listing.building == id and listing.keys.house == part.name
+      }) and not truth.gives_stray_name(places, address.parts, part.name)
     }
   }
 }

@@ -35,10 +35,10 @@ pub spec fn gives_name(parts: [Part], keys: Keys) -> Bool {
 }
 
 // The name isn't last, and no house that has it has ever had an address in a street that's given.
-pub spec fn gives_stray_name(places: Gazetteer, parts: [Part], keys: Keys) -> Bool {
-  has_name(parts, keys.house) and parts.last()?.name != keys.house and every it in places.listings {
-    it.keys.house != keys.house or not has_name(parts, it.keys.street)
-  }
+pub spec fn gives_stray_name(places: Gazetteer, parts: [Part], name: Str) -> Bool {
+  has_name(parts, name)
+    and parts.last()?.name != name
+    and every it in places.listings { it.keys.house != name or not has_name(parts, it.keys.street) }
 }
 
 pub spec fn is_vague(places: Gazetteer, parts: [Part]) -> Bool {
@@ -73,7 +73,7 @@ pub proof fn the_true_building_is_listed(places: Gazetteer, source: Source, trut
 
   require gives_number(parts, keys)
     or gives_name(parts, keys)
-    or gives_stray_name(places, parts, keys)
+    or gives_stray_name(places, parts, keys.house)
     or (has_name(parts, keys.street) and is_vague(places, parts))
 
   // This only rules out running out of memory.
@@ -205,7 +205,7 @@ pub proof fn no_number_is_borrowed(places: Gazetteer, source: Source, id: Buildi
       and keys == gazetteer.keys_of(places.town.buildings[id].name, door.number, door.street)
       and (gives_number(parts, keys)
         or gives_name(parts, keys)
-        or (gives_stray_name(places, parts, keys) and placed.status == :possible)
+        or (gives_stray_name(places, parts, keys.house) and placed.status == :possible)
         or (has_name(parts, keys.street)
           and is_vague(places, parts)
           and placed.status == :possible))
@@ -215,6 +215,12 @@ pub proof fn no_number_is_borrowed(places: Gazetteer, source: Source, id: Buildi
   fitting = lookup.matches(places, source.reading(places), dated)
   if fitting.first_where(it => it.building == id) is some(listing) {
     no_address_is_invented(places, listing, max(listing.years.first, dated.first))
+
+    // If it fits by a stray name, that keeps the source from being certain.
+    if lookup.is_stray(places, source.reading(places), listing.keys.house) {
+      prove gives_stray_name(places, parts, listing.keys.house)
+      prove placed.status == :possible
+    }
   }
 }
 
