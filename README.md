@@ -6,14 +6,6 @@ A local history room's index for Larkholt, an invented town. It ties photographs
     stet test           # many of the page tests need Chromium
     stet release        # writes site/dist, for a host that answers unknown paths with index.html
 
-## Open questions
-
-The brief doesn't settle these. Each says what happens today.
-
-1. **What does a range take in?** "12-14" leaves out 12a, and "10-9" is read as 10 to 19, as "12-4" is 12 to 14. Both could be widened, at the cost of more to decide.
-2. **Are a street's renamings in the order that they're typed?** Only their dates order them. Renamed in "c. 1900" and again in 1904, a street has both names to this day. Going by the form's order would end the first.
-3. **Should an open-ended change keep the year that it was entered?** "Pulled down: unknown" means by this year. Saving that building in a later year moves the limit up, and the form shows any source that this moves.
-
 ## Using it
 
 - **Find** takes an address and a rough date, and shows the buildings that it could have meant. The map's slider shows the names, the numbers and the buildings of each year since 1800.
@@ -50,7 +42,7 @@ The rules are in site/src/rules, which has no vars or views. The proofs there st
 **A source that straddles a renumbering stays under every possible building until someone decides.** These are proved of a source that's undecided, or whose decision is set aside:
 
 - It's listed once under every building that any of its addresses could mean at its date, and under no other (placement.stet). The addresses that are searched are exactly those that the records give (gazetteer.stet).
-- However the loose dates really fell, the building that it's really about is among them, if it gives that building's street and number of the time, or its name as rule 5 says, or just its street (truth.stet).
+- However the loose dates really fell, the building that it's really about is among them, if it gives that building's street and number of the time, or its name (last, stray, or with its street's name of the time), or just its street (truth.stet).
 - For each building that it's under, the loose dates could have fallen so that the building stood at that address in one of the source's years (truth.stet).
 
 **A number is used only with the name that it belongs to.** It's proved against the records that such a source gives each of its buildings by name, or by a street and that street's own number. A street alone counts only if the address picks out no house (truth.stet). Which name a number belongs to is only tested, on drawn entries (wordings.tests) and on examples.
@@ -71,7 +63,7 @@ It's Unplaced exactly when it has no building. It's also proved, against the bui
 **A decision is kept, and is looked at again if the records turn against it.** These are proved (archive.stet, placement.stet, truth.stet, index.stet):
 
 - No correction makes, alters or erases a decision. It holds for as long as its building is recorded and could have been built by then, and is otherwise set aside.
-- Choosing a building takes a source out of To decide. Whatever then happens to the records, or to its reading or date, it's back exactly while the decision is set aside, or while the address doesn't lead to that building and either did at the time or leads to one that it didn't then.
+- Choosing a building, on this version of the page, takes a source out of To decide. Whatever then happens to the records, or to its reading or date, it's back exactly while the decision is set aside, or while the address doesn't lead to that building and either did at the time or leads to one that it didn't then.
 - So if the records alone would be certain of another house, either the source is in To decide, or the address already led to that house when the choice was made.
 - To decide has exactly the sources that are Possible or Unplaced, or whose decision is in doubt.
 
@@ -83,9 +75,9 @@ It's Unplaced exactly when it has no building. It's also proved, against the bui
 
 It's also proved that the forms pass on what was typed for a source's date and reading, for when a building was built, and for a renumbering's date and numbers (forms/). The page saves only by a change, by Undo or Redo, or by replacing all the records, which needs a yes first (app.stet). Those last two claims rest on Stet's experimental model of a page.
 
-**Checked at run time:** when saved records or a backup are read, each span of years has to be in order, each building's street has to be recorded, and each id has to be below the next. Otherwise they're refused. Nothing checks that a hand-edited date's words match its years.
+**Checked at run time:** when saved records or a backup are read, each span of years has to be in order, each building's street has to be recorded, and each id has to be below the next. Otherwise they're refused.
 
-**Only tested:** reading a date's words as years, reading an address's words as names with their numbers, which spellings count as one name, the rest of the forms, undo, backups, two tabs at once, asking before work is lost, and the explanations. So is all that's drawn, and that each screen passes the right records to the rules.
+**Only tested:** reading a date's words as years, reading an address's words as names with their numbers, finding words such as "opposite", which spellings count as one name, the rest of the forms, undo, backups, two tabs at once, asking before work is lost, and the explanations. So is all that's drawn, and that each screen passes the right records to the rules.
 
 ## Where the brief was silent
 
@@ -94,14 +86,23 @@ It's also proved that the forms pass on what was typed for a source's date and r
 - If a building may or may not have been standing, or only the street is given, a source is only possible.
 - A street's name or a number that had gone out of use matches nothing, and the source waits to be placed by hand.
 - If a correction takes the address away from a decided building, the decision stands but goes back to To decide. A librarian can overrule an address on purpose. That decision goes back only while the address doesn't lead to the chosen building, and leads to one that it didn't lead to at the time. Either is marked as in doubt, and choosing again clears that. If the building turns out not to have been built yet, or is removed, the decision is set aside.
-- An older version of the page didn't record where the address led. A decision that it saved without the address's support goes back only if it's set aside, until it's made again.
+- An older version of the page didn't record where the address led. A decision that it saved without the address's support goes back only if it's set aside, until it's made again. One for a building that only an older way of reading the address offered goes back to To decide.
 - A miscopied address can't be edited. Add a similar source, and remove the first.
 - A building stays on one street, and has one name for its whole life.
 - The map has nine fixed routes with plots along them. A street or a building that has none is still indexed.
 - Pictures are sketches of a building's front, and a shelf mark points to the original. Scans aren't kept.
 - If another tab has changed a record since its form was opened, Save asks before it replaces that change. A renumbering drops its number for a building that another tab has removed.
 
-A preview works out the whole index again. With 3,000 sources and 500 buildings, that took about half a second for each edit.
+## Limits
+
+- Only the words in rule 7 make a number unsure. "Rear of 7 High St" and "7 High St, Othertown" are Certain under number 7, and "Shop 2, High St" under number 2.
+- A house's name beside its own street finds it only in the years when the street had that name. So "Jubilee Villa, Station Road" is Unplaced in 1900, when that was Gallows Lane.
+- "12-14" leaves out 12a, and "10-9" is read as 10 to 19, as "12-4" is 12 to 14.
+- Only their dates order a street's renamings. Renamed in "c. 1900" and again in 1904, a street has both names to this day.
+- "Pulled down: unknown" means by this year. Saving that building in a later year moves the limit up, and the form shows any source that this moves.
+- A hand-edited date whose words and years disagree is accepted. Its years are used, and a source's card shows both.
+- The choice in a decision's form goes blank if another tab removes the building, or makes it too new. Saving is then refused, with the reason.
+- A preview works out the whole index again. In Chromium, with 3,000 sources and 500 buildings, each edit took about a tenth of a second. One that had some 900 moves to draw took 0.4 seconds.
 
 ## Stet's parts
 
