@@ -11,6 +11,7 @@ A local history room's index for Larkholt, an invented town. It ties photographs
 - **Find** takes an address and a rough date, and shows the buildings that it could have meant. The map's slider shows the names, the numbers and the buildings of each year since 1800.
 - **A building's pane** has its addresses over time, its certain and possible sources, and the other buildings that have had one of its addresses.
 - **Sources** lists them all and adds new ones. **To decide** has those that the records can't settle. Compare the picture with the candidates, choose one, and say why.
+- **Directories** are added and listed in Sources. A directory's screen has its entries in the order entered, and **Paste a page** adds many at once.
 - **Streets** is where names, buildings and renumberings are kept. Each form shows which sources would move before you save, and Remove says how many. Try correcting High Street's renumbering from 1903 to 1908.
 
 The records are saved in this browser only. The top bar has Undo, Redo, and a backup to download or open. If the browser can't save, it asks before the page is closed. If the saved records can't be read, the page shows the sample, and Backup offers the unreadable ones as a file.
@@ -32,6 +33,45 @@ Where rule 5, 6 or 7 makes an answer Possible, the explanation says why.
 A street is recorded under every name that it has ever had, even if it has no buildings. Round brackets, colons and semicolons count as commas, but a semicolon also ends the list of numbers after a street. A list is joined by commas, "&", "and" or "or". A range, such as "3-7", "3 to 7" or "3a-7", has its ends and every whole number between. A flat is written as "Flat 2", "Apt. No. 2" or "Apartment 2". "Room 2", "Flat B", "Flat Two" (up to twelve), "Flat 2 & 3" and "Flats 1, 2 & 3" count too, at the start or after a comma. "Flat Iron Row" is a name.
 
 **No reading will get every wording right.** "13 (late 7) High Street" gives the 7 to High Street, and "High Street 3 & Mill Lane 4" gives the 3 to Mill Lane. Words with no comma or number between them are one name, as in "High st. & Mill la". So a house's name is seen only when it stands by itself, and not in "3 High St, late of The Vicarage". **"Read as" is the way round.** Edit the source and give it a plain wording, such as "13 High Street", which is looked up in its place. The written address stays as it was.
+
+## Entering a directory
+
+A directory has a name, a date and an optional shelf mark. Its pages are pasted like this:
+
+    HIGH STREET:
+    Oddie, Mrs Ann | 7
+    Oddie, Wm., ostler | do.
+    :
+    Crake, Alf. | 2 Station rd
+    Crake, Geo. | 3 do.
+
+**Lines.** Blank lines are skipped, but they count in the lines' numbers.
+
+- A line with a tab or "|" is an *entry*. The first of those divides its title from its address, and the spaces at the ends of each are dropped.
+- Any other line that ends in a colon is a *heading*. It lasts until the next heading or the end of the paste. A colon alone just ends it.
+- Any other line is a *problem*, and so is an entry with no title or no address.
+
+**Borrowed words.** An entry is looked up by its *full wording*, so the ostler's is "7, HIGH STREET".
+
+1. A last word "do" or "ditto", in any case, with or without a full stop, repeats from the entry above. Alone, it stands for that whole address. Otherwise it stands for the words after that address's last number. Dittos can follow dittos.
+2. A ditto never repeats a heading, or reaches back past one, even a colon alone. With nothing to repeat, it's looked up as it stands.
+3. Then, under a heading, a comma and the heading are added.
+
+The written address stays "do.". The borrowed words are kept with it, can't be edited, and are shown wherever it is. Searching Sources finds them. "Read as" replaces the whole of the full wording.
+
+**Saving.** An entry is *already entered*, and is skipped, if this directory or an earlier line has the same title, address and borrowed words, letter for letter. It still counts as the entry above. Saving needs a new entry and no problems, and is one step for Undo.
+
+**Afterwards,** an entry is a source like any other, but its date and shelf mark are the directory's. Correcting the directory's date previews the moves, and treats decisions as editing a source's date does. Removing a directory removes its entries, after saying how many, and how many have decisions. "Add a similar source" makes an ordinary source, from the written address alone.
+
+**The limits of these rules:**
+
+- Nothing carries over from one paste to the next. Repeat the heading, and start from an entry that isn't a ditto.
+- Only a last word is a ditto, and a space or a comma has to come before it. "do. (rear)", "4do." and ditto marks such as 〃 are looked up as they stand. A ditto in a title isn't filled in.
+- "9 do." has nothing to repeat after "The Vicarage", "High Street 7" or a bare "7". Under a heading it's then "9 do., HIGH STREET", which could be any house in the street.
+- The last number is the last word that starts with a figure, even a flat's or the "2nd" of "2nd floor". A letter or a mark that touches it goes with it, so "4 do." after "2? High st" is "4 High st". After "3 High st. & 4 Mill la", only "Mill la" is repeated.
+- A heading is added even to an address that has its own street, and is never judged. "BAKERS:" is added just as "HIGH STREET:" is. End a street's heading with a colon alone before entries that are elsewhere.
+- A heading with a tab after it, as a spreadsheet may copy it, is an entry with no address. A third column becomes part of the address.
+- Two people with the same title, address and borrowed words count as one. An entry that has since been retitled or removed is new again if its page is pasted again, and so is one under a heading that's spelled differently.
 
 ## The rules, and what's proved
 
