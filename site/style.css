@@ -34,3 +34,7 @@ small { color: var(--muted-foreground); }
 
 .shell > header { padding-inline: clamp(1rem, 2vw, 1.75rem); }
 .tools { --gap: 0; flex-wrap: nowrap; }
+
+/* A form's buttons are at its foot, so while one is open only the newest notice shows, at the top. */
+:root:has(:modal) .toasts { --toasts-inset: 0.5rem 1rem auto auto; }
+:root:has(:modal) .toast ~ .toast { display: none; }

@@ -69,3 +69,26 @@ test "every screen shows an address as it was written, and not as it's read" {
     expect (widths[0] - widths[1]).abs() < 1.0
   }
 }
+
+test "notices keep clear of a form's buttons, however many saves came just before" {
+  set_time_limit(120s)
+  (width, height) = each((1280, 800), (360, 760))
+  tab = visit.hamlet_at("/sources/11")
+  tab.resize(width, height)
+  for note in ["One", "Two", "Three"] {
+    tab.click("Edit")
+    tab.type("Note", note)
+    tab.click("Save")
+  }
+
+  tab.click("Choose a building by hand")
+  tab.type("Building", "Bakery")
+  tab.click("Record the decision")
+  tab.click("Edit")
+  tab.focus("Save")
+  expect tab.is_visible("Filed under Bakery.") and not tab.is_visible("The source is saved.")
+  notices = tab.bounding_boxes(css(".toast"))
+  for button in tab.bounding_boxes(css("dialog footer button")) {
+    expect not notices.any(notice => notice.overlaps(button))
+  }
+}
