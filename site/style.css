@@ -30,6 +30,7 @@ small { color: var(--muted-foreground); }
 .records:empty { display: none; }
 .slip { padding: 1rem; background: var(--paper); border: 1px solid var(--border); border-radius: var(--radius); }
 .slip .badge { box-shadow: 0 0 0 1px color-mix(in srgb, currentColor 35%, transparent); }
+.slip :is(p, dd) > span:not(:last-child) { margin-inline-end: 0.4em; }
 .fields { display: grid; grid-template-columns: repeat(auto-fit, minmax(9rem, 1fr)); gap: 0.75rem; align-items: start; }
 
 .shell > header { padding-inline: clamp(1rem, 2vw, 1.75rem); }

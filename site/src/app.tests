@@ -1,4 +1,4 @@
-import test_tabs { css, open_tab }
+import test_tabs { BrowserTab, css, open_tab }
 import ./rules/archive { Archive }
 import ./rules/hamlet
 import ./visit
@@ -91,4 +91,21 @@ test "notices keep clear of a form's buttons, however many saves came just befor
   for button in tab.bounding_boxes(css("dialog footer button")) {
     expect not notices.any(notice => notice.overlaps(button))
   }
+}
+
+// The room between two things that are on one line.
+fn gap_between(tab: BrowserTab, first: Str, second: Str) -> F64 {
+  (left, right) = (tab.bounding_box(css(first)), tab.bounding_box(css(second)))
+  right.x - (left.x + left.width)
+}
+
+test "a status badge stands apart from the words beside it" {
+  set_time_limit(120s)
+  tab = visit.hamlet_at("/?written=3+High+Street")
+  expect gap_between(tab, "#answer .badge", "#answer .badge + span") >= 8.0
+
+  tab.visit("/sources/11")
+  tab.click("Edit")
+  tab.type("When", "1930")
+  expect gap_between(tab, "dd:last-child > span:first-child", "dd:last-child > .badge") >= 8.0
 }

@@ -46,7 +46,7 @@ view Place(placed: Placement, after: Gazetteer) {
   )
 
   <dd>
-    if names.is_empty() { "no building " } else { "{names.join(" or ")} " }
+    <span>if names.is_empty() { "no building" } else { {names.join(" or ")} }</span> " "
     <StatusBadge status={placed.status}/>
     match placed.doubt {
       none => {}
@@ -65,7 +65,7 @@ pub view Arrival(item: Source) {
   <h3>"Where it would be listed"</h3>
   <p role="status">
     <StatusBadge status={placed.status}/>
-    " {reasoning.verdict(places, item.reading(places), item.details.date.span)}"
+    " " <span>{reasoning.verdict(places, item.reading(places), item.details.date.span)}</span>
   </p>
   <ul class="records">
     for id in placed.buildings key id { <BuildingRow id={id}/> }

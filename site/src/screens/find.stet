@@ -88,7 +88,7 @@ view Answer(reading: Address, span: Span, found: Placement) {
   <section class="part slip" id="answer">
     <p role="status">
       <StatusBadge status={found.status}/>
-      " {reasoning.verdict(records.index.places, reading, span)}"
+      " " <span>{reasoning.verdict(records.index.places, reading, span)}</span>
     </p>
     <ul class="records">
       for id in found.buildings key id {
