@@ -8,6 +8,7 @@ import ./parts/tools { Tools }
 import ./records
 import ./screens/building
 import ./screens/catalogue
+import ./screens/directory
 import ./screens/find
 import ./screens/source
 import ./screens/streets
@@ -50,7 +51,7 @@ view Navigation() {
     <a href="/" aria-current={if @section == "" { "page" }}>
       <Icon name={icons.search}/>"Find"
     </a>
-    <a href="/sources" aria-current={if @section == "sources" { "page" }}>
+    <a href="/sources" aria-current={if @section is "sources" | "directories" { "page" }}>
       <Icon name={icons.library}/>"Sources"
     </a>
     <a href="/streets" aria-current={if @section == "streets" { "page" }}>

@@ -10,10 +10,14 @@ import ../rules/source { Source }
 import ./draft { Outcome }
 import ./leaving
 
-// Goes to a source that has been added, or away from the pane of a record that has gone.
+// Goes to a source or a directory that has been added, or away from the pane of a record that has gone.
 fn follow(change: Change) {
   if change is :add_source(_, _) { router.push("/sources/{records.archive.next_id - 1}") }
-  if change is :remove_source(_) { router.replace("/sources") }
+  if change is :save_directory(none, _) {
+    router.push("/directories/{records.archive.next_id - 1}")
+  }
+
+  if change is :remove_source(_) | :remove_directory(_) { router.replace("/sources") }
   if change is :remove_building(_) { router.replace("/streets") }
 }
 

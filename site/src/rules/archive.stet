@@ -1,5 +1,6 @@
 // Everything that the history room keeps, and the only ways in which it can change.
 import json { Json }
+import ./directory { Directory, DirectoryId }
 import ./effects
 import ./placement
 import ./source { Decision, Details, Source, SourceId }
@@ -9,8 +10,10 @@ import ./town { Building, BuildingId, Renumbering, RenumberingId, Street, Street
 pub type Archive {
   pub readonly town: Town,
   pub readonly sources: Map<SourceId, Source>,
+  pub readonly directories: Map<DirectoryId, Directory> = Map(),
   pub readonly next_id: Int,
 }
+  claim every id, _ in @directories { Int(id) < @next_id }
   claim every id, _ in @sources { Int(id) < @next_id }
   claim every id, _ in @town.streets { Int(id) < @next_id }
   claim every id, _ in @town.buildings { Int(id) < @next_id }
@@ -26,6 +29,8 @@ pub type Change =
   | remove_source(SourceId)
   | decide(SourceId, Decision)
   | reopen(SourceId)
+  | save_directory(DirectoryId?, Directory)
+  | remove_directory(DirectoryId)
   | save_street(StreetId?, Street)
   | remove_street(StreetId)
   | save_building(BuildingId?, Building)
@@ -83,6 +88,12 @@ pub fn Archive.apply(edit self, change: Change) {
   }
 
   claim if succeeds {
+    every id: DirectoryId {
+      @directories.get(id) == effects.directory_after(old self, change, id)
+    }
+  }
+
+  claim if succeeds {
     every id: StreetId {
       @town.streets.get(id) == effects.street_after(old self, change, id)
     }
@@ -115,6 +126,8 @@ pub fn Archive.apply(edit self, change: Change) {
     :remove_source(id) => @sources.retain((other, _) => other != id)
     :decide(id, decision) => @decide(id, decision)
     :reopen(id) => if edit @sources.get(id) is some(found) { found.decision = none }
+    :save_directory(id, book) => @save_directory(id, book)
+    :remove_directory(id) => @directories.retain((other, _) => other != id)
     :save_street(id, street) => @save_street(id, street)
     :remove_street(id) => @remove_street(id)
     :save_building(id, building) => @save_building(id, building)
@@ -151,6 +164,8 @@ pub fn Archive.would_overwrite(self, seen: Archive, change: Change) -> Bool {
       @sources.get(id) is some(now) and seen.sources.get(id)?.details != now.details
     :decide(id, _) =>
       @sources.get(id)?.decision is some(now) and seen.sources.get(id)?.decision != now
+    :save_directory(some(id), _) =>
+      @directories.get(id) is some(now) and seen.directories.get(id) != now
     :save_street(some(id), _) =>
       @town.streets.get(id) is some(now) and seen.town.streets.get(id) != now
     :save_building(some(id), _) =>
@@ -165,6 +180,7 @@ pub fn Archive.would_overwrite(self, seen: Archive, change: Change) -> Bool {
 // been given out stay used, since a link, or a form in another tab, may still have one.
 pub fn Archive.replaced_by(self, other: Archive) -> Archive {
   claim identical(result.town, other.town) and identical(result.sources, other.sources)
+  claim identical(result.directories, other.directories)
   claim result.next_id >= @next_id and result.next_id >= other.next_id
 
   Archive { ..other, next_id: max(@next_id, other.next_id) }
@@ -180,6 +196,12 @@ fn Archive.decide(edit self, id: SourceId, decision: Decision) {
   if not @town.buildings.has(decision.building) { fail Refusal.missing }
   if not placement.could_be_built(@town, decision.building, span) { fail Refusal.not_yet_built }
   @sources[id].decision = decision
+}
+
+fn Archive.save_directory(edit self, existing: DirectoryId?, book: Directory) {
+  if existing is some(known) and not @directories.has(known) { fail Refusal.missing }
+  id = existing else DirectoryId(@take_id())
+  @directories[id] = book
 }
 
 fn Archive.save_street(edit self, existing: StreetId?, street: Street) {

@@ -1,6 +1,7 @@
 // Says when the archive refuses a change, and what each record is after one that it accepts. These
 // are only for claims, and share no code with the archive, so that a slip there can't hide.
 import ./archive { Archive, Change }
+import ./directory { Directory, DirectoryId }
 import ./source { Source, SourceId }
 import ./town { Building, BuildingId, Renumbering, RenumberingId, Street, StreetId }
 
@@ -11,6 +12,7 @@ pub spec fn is_allowed(before: Archive, change: Change) -> Bool {
     :decide(id, decision) => before.sources.get(id) is some(item)
       and town.buildings.get(decision.building) is some(building)
       and building.built.span.first <= item.details.date.span.last
+    :save_directory(some(id), _) => before.directories.has(id)
     :save_street(some(id), _) => town.streets.has(id)
     :remove_street(id) => every _, building in town.buildings { building.street != id }
     :save_building(none, building) => town.streets.has(building.street)
@@ -23,6 +25,7 @@ pub spec fn is_allowed(before: Archive, change: Change) -> Bool {
 
 pub spec fn adds_a_record(change: Change) -> Bool {
   change is :add_source(_, _)
+    | :save_directory(none, _)
     | :save_street(none, _)
     | :save_building(none, _)
     | :save_renumbering(none, _)
@@ -40,6 +43,14 @@ pub spec fn source_after(before: Archive, change: Change, id: SourceId) -> Sourc
     :reopen(named) if named == id => Source { ..was, decision: none }
     :remove_source(named) if named == id => none
     else => was
+  }
+}
+
+pub spec fn directory_after(before: Archive, change: Change, id: DirectoryId) -> Directory? {
+  match change {
+    :save_directory(named, book) if (named else DirectoryId(before.next_id)) == id => book
+    :remove_directory(named) if named == id => none
+    else => before.directories.get(id)
   }
 }
 

@@ -1,7 +1,9 @@
-// Every source, in a table to search and sort.
+// The directories, and every source in a table to search and sort.
 import fields
 import extra/data_table { DataTable, FilterOption, Query, column }
 import ../app { Shell }
+import ../forms/directory_draft { DirectoryDraft }
+import ../forms/directory_form { DirectoryForm }
 import ../forms/source_draft { SourceDraft }
 import ../forms/source_form { SourceForm }
 import ../parts/rows { StatusBadge, Written }
@@ -61,6 +63,7 @@ view Catalogue(
   edit page_size: Int = 25,
 ) at "/sources" in Shell {
   var is_adding = false
+  var is_adding_directory = false
   live lines = records.index.entries.map(entry => line_for(entry))
   live query = Query {
     search: @search,
@@ -88,8 +91,12 @@ view Catalogue(
           "{@lines.size.with_noun("source", "sources")}, with every address exactly as it was written."
         </p>
       </hgroup>
-      <button class="primary" on.click={@is_adding = true}>"Add a source"</button>
+      <div class="row">
+        <button on.click={@is_adding_directory = true}>"Add a directory"</button>
+        <button class="primary" on.click={@is_adding = true}>"Add a source"</button>
+      </div>
     </header>
+    <Directories/>
     <DataTable table={@table} label="Sources" empty="There are no sources yet.">
       view cell(line, field) {
         match field {
@@ -106,4 +113,23 @@ view Catalogue(
   if @is_adding {
     <SourceForm initial={SourceDraft {}} on.close={@is_adding = false}/>
   }
+  if @is_adding_directory {
+    <DirectoryForm initial={DirectoryDraft {}} on.close={@is_adding_directory = false}/>
+  }
+}
+
+view Directories() {
+  if records.archive.directories.is_empty() { return }
+
+  <div class="part" id="directories">
+    <h2>"Directories"</h2>
+    <ul class="shelf">
+      for id, book in records.archive.directories key id {
+        <li class="slip">
+          <a href="/directories/{Int(id)}">{book.name}</a>
+          <small>{book.citation()}</small>
+        </li>
+      }
+    </ul>
+  </div>
 }

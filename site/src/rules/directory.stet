@@ -1,0 +1,11 @@
+// A book of names and addresses, which is entered a page at a time.
+import ./dating { Dating }
+
+pub type DirectoryId = distinct Int
+
+pub data Directory { name: Text, date: Dating, shelf_mark: Text = "" }
+
+// Tells one edition from another.
+pub fn Directory.citation(self) -> Text {
+  if @shelf_mark.is_empty() { @date.written } else { "{@date.written} · {@shelf_mark}" }
+}
