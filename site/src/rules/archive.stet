@@ -1,6 +1,6 @@
 // Everything that the history room keeps, and the only ways in which it can change.
 import json { Json }
-import ./directory { Directory, DirectoryId }
+import ./directory { Directory, DirectoryId, PageEntry }
 import ./effects
 import ./placement
 import ./source { Decision, Details, Source, SourceId }
@@ -19,12 +19,22 @@ pub type Archive {
   claim every id, _ in @town.buildings { Int(id) < @next_id }
   claim every id, _ in @town.renumberings { Int(id) < @next_id }
   claim every _, building in @town.buildings { @town.streets.has(building.street) }
+  // An entry always has its directory's date and shelf mark.
+  claim every _, item in @sources {
+    if item.origin is some(origin) {
+      @directories.get(origin.directory) is some(book)
+        and item.details.date == book.date
+        and item.details.shelf_mark == book.shelf_mark
+    }
+  }
 
 pub Archive is Json
 
-// A `save` with no id adds a record. Only `add_source` has an address, so none can be rewritten.
+// A `save` with no id adds a record. Only the two that add sources have an address or borrowed
+// words, so neither can be rewritten.
 pub type Change =
   | add_source(address: Text, details: Details)
+  | add_entries(DirectoryId, List<PageEntry>)
   | revise_source(SourceId, Details)
   | remove_source(SourceId)
   | decide(SourceId, Decision)
@@ -40,6 +50,7 @@ pub type Change =
 
 pub table Refusal | message: Str {
   missing         | "That record is no longer in the index."
+  already_entered | "One of those entries is already in the directory, so none was added."
   not_yet_built   | "That building wasn't yet built at the date of this source."
   street_in_use   | "A street can't be removed while it has buildings."
   other_street    | "A building can't be moved to another street."
@@ -55,13 +66,18 @@ pub spec fn numbers_own_buildings(records: Town) -> Bool {
 pub fn Archive.new() -> Archive { Archive { town: Town {}, sources: Map(), next_id: 1 } }
 
 pub fn Archive.apply(edit self, change: Change) {
-  // An address is stored exactly as it's given, and stays so until its source is removed.
+  // An address is stored exactly as it's given. It stays so, and so do an entry's directory and
+  // borrowed words, until the source or its directory is removed.
   claim if change is :add_source(address, _) {
     succeeds and @sources.get(SourceId(old @next_id))?.address == address
   }
 
   claim every id, before in old @sources {
-    change == :remove_source(id) or @sources.get(id)?.address == before.address
+    change == :remove_source(id)
+      or (before.origin is some(origin) and change == :remove_directory(origin.directory))
+      or (@sources.get(id) is some(after)
+        and after.address == before.address
+        and after.origin == before.origin)
   }
 
   // A decision is made or withdrawn only by someone who means to, and never by a correction.
@@ -112,22 +128,26 @@ pub fn Archive.apply(edit self, change: Change) {
   }
 
   // No id is given out twice, so a decision for a removed building can't pass to a new one.
-  claim @next_id == old @next_id + if succeeds and effects.adds_a_record(change) { 1 } else { 0 }
+  claim @next_id == old @next_id + if succeeds { effects.records_added(change) } else { 0 }
 
   match change {
     :add_source(address, details) => {
       id = SourceId(@take_id())
       @sources[id] = Source { address, details }
     }
+    :add_entries(id, entries) => @add_entries(id, entries)
     :revise_source(id, details) => {
-      if not @sources.has(id) { fail Refusal.missing }
-      @sources[id].details = details
+      item = @sources.get(id) else fail Refusal.missing
+      @sources[id].details = @as_kept(item, details)
     }
     :remove_source(id) => @sources.retain((other, _) => other != id)
     :decide(id, decision) => @decide(id, decision)
     :reopen(id) => if edit @sources.get(id) is some(found) { found.decision = none }
     :save_directory(id, book) => @save_directory(id, book)
-    :remove_directory(id) => @directories.retain((other, _) => other != id)
+    :remove_directory(id) => {
+      @sources.retain((_, item) => not item.is_in(id))
+      @directories.retain((other, _) => other != id)
+    }
     :save_street(id, street) => @save_street(id, street)
     :remove_street(id) => @remove_street(id)
     :save_building(id, building) => @save_building(id, building)
@@ -160,8 +180,8 @@ pub fn Archive.save(edit self, change: Change) -> Archive {
 // that the form was opened on. A record that has gone has nothing to lose.
 pub fn Archive.would_overwrite(self, seen: Archive, change: Change) -> Bool {
   match change {
-    :revise_source(id, _) =>
-      @sources.get(id) is some(now) and seen.sources.get(id)?.details != now.details
+    :revise_source(id, _) => @sources.get(id) is some(now)
+      and not (seen.sources.get(id) is some(was) and @as_kept(now, was.details) == now.details)
     :decide(id, _) =>
       @sources.get(id)?.decision is some(now) and seen.sources.get(id)?.decision != now
     :save_directory(some(id), _) =>
@@ -186,9 +206,50 @@ pub fn Archive.replaced_by(self, other: Archive) -> Archive {
   Archive { ..other, next_id: max(@next_id, other.next_id) }
 }
 
+// A directory's entries, in the order entered.
+pub fn Archive.entries_in(self, id: DirectoryId) -> List<SourceId> {
+  claim every other: SourceId {
+    result.has(other) == (@sources.get(other)?.origin?.directory == id)
+  }
+
+  @sources.keys().filter(other => @sources[other].is_in(id))
+}
+
+// What a directory has already, for a page to be compared with.
+pub fn Archive.entered(self, id: DirectoryId) -> Set<PageEntry> {
+  claim every entry: PageEntry { result.has(entry) == effects.is_entered(self, id, entry) }
+
+  var found = Set<PageEntry>()
+  for _, item in @sources {
+    if item.is_in(id) { found.add(item.as_entry()) }
+  }
+
+  found
+}
+
+// Whatever a form sends for an entry's date and shelf mark, they stay its directory's.
+fn Archive.as_kept(self, item: Source, details: Details) -> Details {
+  if item.origin is some(origin) { details.within(@directories[origin.directory]) } else { details }
+}
+
 fn Archive.take_id(edit self) -> Int {
   @next_id += 1
   @next_id - 1
+}
+
+// Another tab may have added some of them since they were previewed, and then none is added.
+fn Archive.add_entries(edit self, id: DirectoryId, entries: [PageEntry]) {
+  book = copy (@directories.get(id) else fail Refusal.missing)
+  var seen = @entered(id)
+  for entry in entries {
+    if seen.has(entry) { fail Refusal.already_entered }
+    seen.add(entry)
+  }
+
+  for entry in entries {
+    added = SourceId(@take_id())
+    @sources[added] = source.from_entry(id, book, entry)
+  }
 }
 
 fn Archive.decide(edit self, id: SourceId, decision: Decision) {
@@ -202,6 +263,9 @@ fn Archive.save_directory(edit self, existing: DirectoryId?, book: Directory) {
   if existing is some(known) and not @directories.has(known) { fail Refusal.missing }
   id = existing else DirectoryId(@take_id())
   @directories[id] = book
+  for _, edit item in @sources {
+    if item.is_in(id) { item.details = item.details.within(book) }
+  }
 }
 
 fn Archive.save_street(edit self, existing: StreetId?, street: Street) {

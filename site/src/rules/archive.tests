@@ -1,4 +1,4 @@
-import ./hamlet { bakery, bell, bunting, cinema, dray, high_street, odds_and_evens }
+import ./hamlet { bakery, bell, bunting, cinema, dray, high_street, kemps, odds_and_evens, pike }
 
 fn choice(building: BuildingId) -> Decision { Decision { building, reason: "", fitted: true } }
 
@@ -71,6 +71,8 @@ test "a form for a record that has gone changes nothing" {
   change: Change = each(
     :revise_source(SourceId(gone), records.sources[dray].details),
     :decide(SourceId(gone), choice(bell)),
+    :save_directory(DirectoryId(gone), hamlet.with_directory().directories[kemps]),
+    :add_entries(DirectoryId(gone), [PageEntry { title: "Pike", address: "2" }]),
     :save_street(StreetId(gone), records.town.streets[high_street]),
     :save_building(none, hamlet.house(StreetId(gone), "1", "1900", "")),
     :save_renumbering(RenumberingId(gone), hamlet.renumbered_in("1903")),
@@ -85,4 +87,59 @@ test "a decision from an older page isn't taken for one whose address led nowher
   decided = hamlet.filed().after(:decide(bunting, Decision { ..choice(bell), fitted: false }))
   expect json.encode(decided).contains(saved)
   expect json.decode<Archive>(json.encode(decided)).sources[bunting].decision?.led_to is none
+}
+
+test "a backup keeps a directory, and its entries in order" (
+  book: Directory,
+  entries: List<PageEntry>,
+) {
+  var records = hamlet.with_directory()
+  id = DirectoryId(records.next_id)
+  records.apply(:save_directory(none, book))
+  distinct_entries = Set.of(entries).keys()
+  records.apply(:add_entries(id, distinct_entries))
+  read_back = json.decode<Archive>(json.encode(records))
+  expect read_back == records
+  expect read_back.entries_in(id).map(it => read_back.sources[it].as_entry()) == distinct_entries
+}
+
+test "records from before there were directories still open" {
+  saved = `{"town":{"streets":[],"buildings":[],"renumberings":[]},"sources":[[1,{"address":"4 do.","details":{"kind":"directory","title":"Pike","date":{"written":"1900","span":{"first":1900,"last":1900}},"read_as":"","shelf_mark":"","note":""}}]],"next_id":2}`
+  opened = json.decode<Archive>(saved)
+  expect opened.directories.is_empty()
+  expect opened.sources.values().map(it => (it.full_wording(), it.origin is none))
+    == [("4 do.", true)]
+}
+
+test "a file whose entry has lost its directory, or that directory's date, is refused" {
+  saved = json.encode(hamlet.with_directory())
+  damaged = each(
+    saved.replace(`"directory":16`, `"directory":15`),
+    saved.replace(`"Kemp's","date":{"written":"1900"`, `"Kemp's","date":{"written":"1901"`),
+  )
+  expect json.try_decode<Archive>(damaged) is none
+}
+
+test "entries are all refused if one is there already, or is given twice" {
+  var records = hamlet.with_directory()
+  fresh = PageEntry { title: "Oddie", address: "3 High st" }
+  repeat = each(fresh, records.sources[pike].as_entry())
+  expect records.apply(:add_entries(kemps, [fresh, repeat])) fails Refusal.already_entered
+  expect records == hamlet.with_directory()
+}
+
+test "an entry's date and shelf mark change with its directory's, and in no other way" {
+  var records = hamlet.with_directory()
+  records.apply(:revise_source(pike, hamlet.photo("", "1930", title: "Pike, Thos.").details))
+  expect records.sources[pike].details is Details { title: "Pike, Thos.", shelf_mark: "K/1", .. }
+  expect records.sources[pike].details.date == hamlet.date("1900")
+
+  records.apply(:save_directory(kemps, Directory { name: "Kemp's", date: hamlet.date("1905") }))
+  for id in [pike, hamlet.pike_junior] {
+    expect records.sources[id].details.date == hamlet.date("1905")
+    expect records.sources[id].details.shelf_mark == ""
+  }
+
+  records.apply(:remove_directory(kemps))
+  expect records.sources == hamlet.filed().sources and records.directories.is_empty()
 }

@@ -1,13 +1,16 @@
 // Says when the archive refuses a change, and what each record is after one that it accepts. These
 // are only for claims, and share no code with the archive, so that a slip there can't hide.
 import ./archive { Archive, Change }
-import ./directory { Directory, DirectoryId }
-import ./source { Source, SourceId }
+import ./directory { Directory, DirectoryId, PageEntry }
+import ./source { Details, Origin, Source, SourceId }
 import ./town { Building, BuildingId, Renumbering, RenumberingId, Street, StreetId }
 
 pub spec fn is_allowed(before: Archive, change: Change) -> Bool {
   town = before.town
   match change {
+    :add_entries(id, entries) => before.directories.has(id)
+      and entries.all_distinct(entry => entry)
+      and every entry in entries { not is_entered(before, id, entry) }
     :revise_source(id, _) => before.sources.has(id)
     :decide(id, decision) => before.sources.get(id) is some(item)
       and town.buildings.get(decision.building) is some(building)
@@ -23,12 +26,25 @@ pub spec fn is_allowed(before: Archive, change: Change) -> Bool {
   }
 }
 
-pub spec fn adds_a_record(change: Change) -> Bool {
-  change is :add_source(_, _)
-    | :save_directory(none, _)
-    | :save_street(none, _)
-    | :save_building(none, _)
-    | :save_renumbering(none, _)
+// Whether the directory has a source with the same title, address and borrowed words.
+pub spec fn is_entered(records: Archive, id: DirectoryId, entry: PageEntry) -> Bool {
+  any _, item in records.sources {
+    item.origin == Origin { directory: id, borrowed: entry.borrowed }
+      and item.details.title == entry.title
+      and item.address == entry.address
+  }
+}
+
+pub spec fn records_added(change: Change) -> Int {
+  match change {
+    :add_entries(_, entries) => entries.size
+    :add_source(_, _)
+      | :save_directory(none, _)
+      | :save_street(none, _)
+      | :save_building(none, _)
+      | :save_renumbering(none, _) => 1
+    else => 0
+  }
 }
 
 pub spec fn source_after(before: Archive, change: Change, id: SourceId) -> Source? {
@@ -36,12 +52,33 @@ pub spec fn source_after(before: Archive, change: Change, id: SourceId) -> Sourc
     return Source { address, details }
   }
 
+  // The entries take the next ids, in their order.
+  if change is :add_entries(named, entries)
+      and before.directories.get(named) is some(book)
+      and 0 <= Int(id) - before.next_id < entries.size {
+    entry = entries[Int(id) - before.next_id]
+    return Source {
+      address: entry.address,
+      details: Details { kind: :directory, title: entry.title, date: book.date, shelf_mark: book.shelf_mark },
+      origin: Origin { directory: named, borrowed: entry.borrowed },
+    }
+  }
+
   was = before.sources.get(id) else return none
   match change {
-    :revise_source(named, details) if named == id => Source { ..was, details }
+    :revise_source(named, details) if named == id and was.origin is none => Source { ..was, details }
+    :revise_source(named, details) if named == id => Source {
+      ..was,
+      details: Details { ..details, date: was.details.date, shelf_mark: was.details.shelf_mark },
+    }
     :decide(named, decision) if named == id => Source { ..was, decision }
     :reopen(named) if named == id => Source { ..was, decision: none }
     :remove_source(named) if named == id => none
+    :save_directory(some(named), book) if was.origin?.directory == named => Source {
+      ..was,
+      details: Details { ..was.details, date: book.date, shelf_mark: book.shelf_mark },
+    }
+    :remove_directory(named) if was.origin?.directory == named => none
     else => was
   }
 }

@@ -7,6 +7,8 @@
 //     Each has a number 1: the hotel (1862) and the villa (the 1880s).
 import ./archive { Archive }
 import ./dating { Dating }
+import ./directory { Directory, DirectoryId }
+import ./paste
 import ./plan { Way }
 import ./source { Details, Source, SourceId }
 import ./town { Building, BuildingId, Renaming, Renumbering, RenumberingId, Street, StreetId, Town }
@@ -26,6 +28,9 @@ pub const bunting = SourceId(12)
 pub const snow = SourceId(13)
 pub const loaves = SourceId(14)
 pub const rubble = SourceId(15)
+pub const kemps = DirectoryId(16)
+pub const pike = SourceId(17)
+pub const pike_junior = SourceId(18)
 
 pub fn date(written: Str) -> Dating {
   dating.parse(written) else panic("a test's date is unreadable")
@@ -89,5 +94,15 @@ pub fn filed() -> Archive {
     made.apply(:add_source(each_photo.address, each_photo.details))
   }
 
+  made
+}
+
+pub const kemps_page = "High st:\nPike | 2\nPike, jun. | do."
+
+// The same again, with a directory of two entries.
+pub fn with_directory() -> Archive {
+  var made = filed()
+  made.apply(:save_directory(none, Directory { name: "Kemp's", date: date("1900"), shelf_mark: "K/1" }))
+  made.apply(:add_entries(kemps, paste.new_entries(paste.read(kemps_page, Set()))))
   made
 }

@@ -1,7 +1,9 @@
 // A photograph, a directory entry or another document that gives an address.
 import json { Json }
 import ./address { Address }
+import ./borrowing { Borrowed }
 import ./dating { Dating }
+import ./directory { Directory, DirectoryId, PageEntry }
 import ./facade { Facade }
 import ./gazetteer { Gazetteer }
 import ./town { BuildingId }
@@ -38,19 +40,64 @@ pub data Decision {
   led_to: List<BuildingId>? = none,
 }
 
+// The directory that an entry was pasted into, and the words that it borrowed on its page.
+pub data Origin { directory: DirectoryId, borrowed: Borrowed }
+
 // `address` is exactly as the source wrote it, down to its spaces.
-pub data Source { address: Text, details: Details, decision: Decision? = none }
+pub data Source {
+  address: Text,
+  details: Details,
+  decision: Decision? = none,
+  origin: Origin? = none,
+}
+
 pub Source is Json
 
+// Returns the source that an entry becomes in a directory.
+pub fn from_entry(id: DirectoryId, book: Directory, entry: PageEntry) -> Source {
+  Source {
+    address: entry.address,
+    details: Details { kind: :directory, title: entry.title, date: book.date, shelf_mark: book.shelf_mark },
+    origin: Origin { directory: id, borrowed: entry.borrowed },
+  }
+}
+
+pub fn Details.within(self, book: Directory) -> Details {
+  Details { ..self, date: book.date, shelf_mark: book.shelf_mark }
+}
+
+pub fn Source.is_in(self, id: DirectoryId) -> Bool { @origin?.directory == id }
+
+pub fn Source.borrowed(self) -> Borrowed { @origin?.borrowed else Borrowed {} }
+
+pub fn Source.as_entry(self) -> PageEntry {
+  PageEntry { title: @details.title, address: @address, borrowed: @borrowed() }
+}
+
+pub fn Source.full_wording(self) -> Text {
+  claim if @origin is none { result == @address }
+
+  borrowing.full_wording(@address, @borrowed())
+}
+
 pub fn Source.reading(self, places: Gazetteer) -> Address {
-  // The written address is what's looked up, unless the librarian has given a reading.
-  claim if @details.read_as.is_blank() { result == address.parse(@address, places.streets) }
+  // The written address is what's looked up, with any words that it borrows, unless the librarian
+  // has given a reading.
+  claim if @details.read_as.is_blank() and @origin is none {
+    result == address.parse(@address, places.streets)
+  }
+
+  claim if @details.read_as.is_blank() and @origin is some(origin) {
+    result == address.parse(borrowing.full_wording(@address, origin.borrowed), places.streets)
+  }
+
   claim if not @details.read_as.is_blank() {
     result == address.parse(@details.read_as, places.streets)
   }
 
-  address.parse(
-    if @details.read_as.is_blank() { @address } else { @details.read_as },
-    places.streets,
-  )
+  if @details.read_as.is_blank() {
+    address.parse(@full_wording(), places.streets)
+  } else {
+    address.parse(@details.read_as, places.streets)
+  }
 }
