@@ -1,14 +1,23 @@
 import ../parts/fields { DateField, FacadeFields }
+import ../parts/rows { BorrowedWords }
 import ../records
 import ../rules/archive { Change }
-import ../rules/source { Kind }
+import ../rules/borrowing { Borrowed }
+import ../rules/source { Kind, Source, SourceId }
 import ./draft
 import ./editor { Editor }
 import ./source_draft { SourceDraft }
 
+// Returns the source that's being edited, if it's a directory's entry.
+fn entry_for(id: SourceId?) -> Source? {
+  item = try records.archive.sources.get(try id)
+  if item.origin is none { none } else { item }
+}
+
 pub view SourceForm(initial: SourceDraft, on.close) {
   var typed = initial
   live is_new = initial.id is none
+  live entry = entry_for(initial.id)
 
   <Editor
     heading={if @is_new { "Add a source" } else { "Edit the source" }}
@@ -40,9 +49,14 @@ pub view SourceForm(initial: SourceDraft, on.close) {
           readonly={not @is_new}
           value={edit @typed.address}
         />
+        if @entry is some(item) and item.borrowed() != Borrowed {} {
+          <BorrowedWords borrowed={item.borrowed()}/>
+        }
         <small>
           if @is_new {
             "Copy it exactly, mistakes and all. It can’t be changed later."
+          } else if @entry is not none {
+            "This is never changed. If it was miscopied, remove this entry and paste it again."
           } else {
             "This is never changed. If it was miscopied, add a similar source and remove this one."
           }
@@ -55,8 +69,13 @@ pub view SourceForm(initial: SourceDraft, on.close) {
       </label>
     </div>
     <div class="fields">
-      <DateField label="When" value={edit @typed.date}/>
-      <label>"Shelf mark" <input autocomplete="off" value={edit @typed.shelf_mark}/></label>
+      if @entry is some(item) {
+        <DirectoryField label="When" value={item.details.date.written}/>
+        <DirectoryField label="Shelf mark" value={item.details.shelf_mark}/>
+      } else {
+        <DateField label="When" value={edit @typed.date}/>
+        <label>"Shelf mark" <input autocomplete="off" value={edit @typed.shelf_mark}/></label>
+      }
     </div>
     <label>"Note" <textarea value={edit @typed.note}></textarea></label>
     <label>
@@ -66,4 +85,12 @@ pub view SourceForm(initial: SourceDraft, on.close) {
       <FacadeFields value={edit @typed.sketch} is_print={true}/>
     }
   </Editor>
+}
+
+view DirectoryField(label: Str, value: Str) {
+  <label>
+    {label}
+    <input aria-label={label} readonly value={value}/>
+    <small>"This is the directory’s, and is corrected there."</small>
+  </label>
 }

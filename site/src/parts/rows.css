@@ -1,4 +1,6 @@
 .written { font-family: var(--font-typed); white-space: pre-wrap; overflow-wrap: anywhere; quotes: none; color: var(--foreground); background: var(--paper); padding: 0.05em 0.25em; }
+.borrowed { font-size: 0.8rem; font-style: italic; color: var(--muted-foreground); }
+.borrowed q { font: 0.875rem var(--font-typed); white-space: pre-wrap; overflow-wrap: anywhere; quotes: none; text-decoration: underline dotted; text-underline-offset: 0.25em; }
 
 .record { display: flex; align-items: flex-start; gap: 0.9rem; margin: 0; }
 .record > div { display: grid; flex: 1; gap: 0.15rem; justify-items: start; min-width: 0; }

@@ -1,6 +1,8 @@
 // How a source or a building is shown in a list.
 import icons { Icon }
+import extra/data_table { FilterOption }
 import ../records
+import ../rules/borrowing { Borrowed }
 import ../rules/naming
 import ../rules/placement { Status }
 import ../rules/source { Details, Kind, SourceId }
@@ -8,7 +10,16 @@ import ../rules/town { BuildingId }
 import ./elevation { Elevation }
 
 // Every written address is drawn by this, whose style keeps even its spacing.
-pub view Written(address: Str) { <q class="written">{address}</q> }
+pub view Written(address: Str, borrowed: Borrowed) {
+  <q class="written">{address}</q>
+  if borrowed != Borrowed {} { " " <BorrowedWords borrowed={borrowed}/> }
+}
+
+pub view BorrowedWords(borrowed: Borrowed) {
+  <span class="borrowed">"borrowed: " <q>{borrowed.words()}</q></span>
+}
+
+pub const status_options = Status.all.map(it => FilterOption { value: it.name, label: it.label })
 
 pub view StatusBadge(status: Status) {
   <span
@@ -46,7 +57,8 @@ pub view SourceRow(id: SourceId, children: view()) {
     <div>
       <a class="title" href="/sources/{Int(id)}">{found.details.title}</a>
       <span class="citation">
-        <Written address={found.address}/> " · {found.details.date.written}"
+        <Written address={found.address} borrowed={found.borrowed()}/>
+        " · {found.details.date.written}"
       </span>
       children()
     </div>

@@ -4,6 +4,10 @@ import unicode
 // `repeated` is what the entry's ditto stands for. Either is empty if there's none.
 pub data Borrowed { repeated: Text = "", heading: Text = "" }
 
+pub fn Borrowed.words(self) -> Text {
+  [@repeated, @heading].filter(words => not words.is_empty()).join(", ")
+}
+
 pub fn full_wording(address: Str, borrowed: Borrowed) -> Text {
   claim if borrowed == Borrowed {} { result == address }
 

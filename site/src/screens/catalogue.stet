@@ -8,6 +8,7 @@ import ../forms/source_draft { SourceDraft }
 import ../forms/source_form { SourceForm }
 import ../parts/rows { StatusBadge, Written }
 import ../records
+import ../rules/borrowing { Borrowed }
 import ../rules/index { Entry }
 import ../rules/naming
 import ../rules/placement { Status }
@@ -20,6 +21,7 @@ data Line {
   shelf_mark: Text,
   kind: Kind,
   address: Text,
+  borrowed: Borrowed,
   date: Text,
   year: Int,
   buildings: Text,
@@ -36,6 +38,7 @@ fn line_for(entry: Entry) -> Line {
     shelf_mark: item.details.shelf_mark,
     kind: item.details.kind,
     address: item.address,
+    borrowed: item.borrowed(),
     date: item.details.date.written,
     year: item.details.date.span.middle(),
     buildings: naming.titles(records.index.places, entry.placement.buildings),
@@ -44,15 +47,16 @@ fn line_for(entry: Entry) -> Line {
 }
 
 const kinds = Kind.all.map(it => FilterOption { value: it.name, label: it.label })
-const statuses = Status.all.map(it => FilterOption { value: it.name, label: it.label })
 
 const columns = [
   column("title", "Source", cell_class: "wrap", also_shows: ["shelf_mark"]),
   column("kind", "Kind", options: kinds),
-  column("address", "Address, as written", cell_class: "wrap"),
+  column("address", "Address, as written", cell_class: "wrap", also_shows: [
+    "borrowed.repeated", "borrowed.heading",
+  ]),
   column("year", "Date", also_shows: ["date"]),
   column("buildings", "Listed under", cell_class: "wrap"),
-  column("status", "Status", options: statuses),
+  column("status", "Status", options: rows.status_options),
 ]
 
 view Catalogue(
@@ -102,7 +106,7 @@ view Catalogue(
         match field {
           "title" => <a class="row-link" href="/sources/{line.id}">{line.title}</a>
           "kind" => "{line.kind.label}"
-          "address" => <Written address={line.address}/>
+          "address" => <Written address={line.address} borrowed={line.borrowed}/>
           "year" => "{line.date}"
           "status" => <StatusBadge status={line.status}/>
           else => "{line.buildings}"
@@ -125,9 +129,10 @@ view Directories() {
     <h2>"Directories"</h2>
     <ul class="shelf">
       for id, book in records.archive.directories key id {
+        count = records.archive.entries_in(id).size
         <li class="slip">
           <a href="/directories/{Int(id)}">{book.name}</a>
-          <small>{book.citation()}</small>
+          <small>"{book.citation()} · {count.with_noun("entry", "entries")}"</small>
         </li>
       }
     </ul>

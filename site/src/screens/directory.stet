@@ -1,16 +1,63 @@
-// A directory's screen.
+// A directory's screen, which has its entries in the order entered.
+import fields
+import extra/data_table { DataTable, column }
 import ../app { Shell }
 import ../forms/directory_draft { DirectoryDraft }
 import ../forms/directory_form { DirectoryForm }
-import ../parts/rows { Missing }
+import ../parts/rows { Missing, StatusBadge, Written }
 import ../records
+import ../rules/borrowing { Borrowed }
 import ../rules/directory { Directory, DirectoryId }
+import ../rules/naming
+import ../rules/placement { Status }
+
+data Line {
+  id: Int,
+  position: Int,
+  title: Text,
+  address: Text,
+  borrowed: Borrowed,
+  buildings: Text,
+  status: Status,
+}
+
+Line is fields.Fields
+
+// The entries all have one date, so the index has them in the order entered.
+fn lines_of(id: DirectoryId) -> List<Line> {
+  var lines = List<Line>()
+  for entry in records.index.entries {
+    item = records.archive.sources[entry.source]
+    if not item.is_in(id) { continue }
+    lines.push(Line {
+      id: Int(entry.source),
+      position: lines.size + 1,
+      title: item.details.title,
+      address: item.address,
+      borrowed: item.borrowed(),
+      buildings: naming.titles(records.index.places, entry.placement.buildings),
+      status: entry.placement.status,
+    })
+  }
+
+  lines
+}
+
+const columns = [
+  column("position", "No.", cell_class: "wide-only", searchable: false),
+  column("title", "Entry", cell_class: "wrap"),
+  column("address", "Address, as written", cell_class: "wrap", also_shows: [
+    "borrowed.repeated", "borrowed.heading",
+  ]),
+  column("buildings", "Listed under", cell_class: "wrap"),
+  column("status", "Status", options: rows.status_options),
+]
 
 view DirectoryScreen(number: Int) at "/directories/{number}" in Shell {
   id = DirectoryId(number)
 
   if records.archive.directories.get(id) is some(book) {
-    <Book id={id} book={book}/>
+    <Book key={id} id={id} book={book}/>
   } else {
     <Missing what="directory"/>
   }
@@ -18,16 +65,29 @@ view DirectoryScreen(number: Int) at "/directories/{number}" in Shell {
 
 view Book(id: DirectoryId, book: Directory) {
   var editing: DirectoryDraft? = none
+  live lines = lines_of(id)
+  live table = data_table.table(@lines, line => "{line.id}", columns, default_sort: "position")
 
   <title>{book.name}</title>
   <main class="flow">
     <header>
       <hgroup>
         <h1>{book.name}</h1>
-        <p>{book.citation()}</p>
+        <p>"{book.citation()} · {@lines.size.with_noun("entry", "entries")}"</p>
       </hgroup>
       <button on.click={@editing = directory_draft.start(id, book)}>"Correct this record"</button>
     </header>
+    <DataTable table={@table} label="Entries" empty="There are no entries yet.">
+      view cell(line, field) {
+        match field {
+          "position" => "{line.position}"
+          "title" => <a class="row-link" href="/sources/{line.id}">{line.title}</a>
+          "address" => <Written address={line.address} borrowed={line.borrowed}/>
+          "status" => <StatusBadge status={line.status}/>
+          else => "{line.buildings}"
+        }
+      }
+    </DataTable>
   </main>
   if @editing is some(initial) {
     <DirectoryForm initial={initial} on.close={@editing = none}/>

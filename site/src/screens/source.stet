@@ -58,7 +58,7 @@ view Card(id: SourceId, item: Source) {
       if details.sketch is some(facade) { <Elevation facade={facade} is_print={true}/> }
       <dl>
         <dt>"Address, as written"</dt>
-        <dd><Written address={item.address}/></dd>
+        <dd><Written address={item.address} borrowed={item.borrowed()}/></dd>
         if not details.read_as.is_empty() {
           <dt>"Read as"</dt>
           <dd>{details.read_as}</dd>
@@ -70,6 +70,11 @@ view Card(id: SourceId, item: Source) {
             <small>" ({details.date.span.words()})"</small>
           }
         </dd>
+        if item.origin is some(origin)
+            and records.archive.directories.get(origin.directory) is some(book) {
+          <dt>"Directory"</dt>
+          <dd><a href="/directories/{Int(origin.directory)}">{book.name}</a></dd>
+        }
       </dl>
     </div>
     if not details.note.is_empty() { <p class="note">{details.note}</p> }
