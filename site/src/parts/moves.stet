@@ -46,7 +46,9 @@ view Place(placed: Placement, after: Gazetteer) {
   )
 
   <dd>
-    <span>if names.is_empty() { "no building" } else { {names.join(" or ")} }</span> " "
+    <span>
+      if names.is_empty() { "no building" } else { {names.join(" or ")} }
+    </span> " "
     <StatusBadge status={placed.status}/>
     match placed.doubt {
       none => {}

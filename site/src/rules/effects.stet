@@ -59,14 +59,22 @@ pub spec fn source_after(before: Archive, change: Change, id: SourceId) -> Sourc
     entry = entries[Int(id) - before.next_id]
     return Source {
       address: entry.address,
-      details: Details { kind: :directory, title: entry.title, date: book.date, shelf_mark: book.shelf_mark },
+      details: Details {
+        kind: :directory,
+        title: entry.title,
+        date: book.date,
+        shelf_mark: book.shelf_mark,
+      },
       origin: Origin { directory: named, borrowed: entry.borrowed },
     }
   }
 
   was = before.sources.get(id) else return none
   match change {
-    :revise_source(named, details) if named == id and was.origin is none => Source { ..was, details }
+    :revise_source(named, details) if named == id and was.origin is none => Source {
+      ..was,
+      details,
+    }
     :revise_source(named, details) if named == id => Source {
       ..was,
       details: Details { ..details, date: was.details.date, shelf_mark: was.details.shelf_mark },

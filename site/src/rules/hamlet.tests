@@ -102,7 +102,12 @@ pub const kemps_page = "High st:\nPike | 2\nPike, jun. | do."
 // The same again, with a directory of two entries.
 pub fn with_directory() -> Archive {
   var made = filed()
-  made.apply(:save_directory(none, Directory { name: "Kemp's", date: date("1900"), shelf_mark: "K/1" }))
+  made.apply(:save_directory(none, Directory {
+    name: "Kemp's",
+    date: date("1900"),
+    shelf_mark: "K/1",
+  }))
+
   made.apply(:add_entries(kemps, paste.new_entries(paste.read(kemps_page, Set()))))
   made
 }

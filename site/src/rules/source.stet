@@ -57,7 +57,12 @@ pub Source is Json
 pub fn from_entry(id: DirectoryId, book: Directory, entry: PageEntry) -> Source {
   Source {
     address: entry.address,
-    details: Details { kind: :directory, title: entry.title, date: book.date, shelf_mark: book.shelf_mark },
+    details: Details {
+      kind: :directory,
+      title: entry.title,
+      date: book.date,
+      shelf_mark: book.shelf_mark,
+    },
     origin: Origin { directory: id, borrowed: entry.borrowed },
   }
 }
