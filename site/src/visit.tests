@@ -38,3 +38,49 @@ pub fn add_building(tab: BrowserTab, street: Str, number: Str) {
   tab.type("Built", "1890")
   tab.click("Save")
 }
+
+// This starts from any screen, and ends on the directory's.
+pub fn add_directory(tab: BrowserTab, name: Str, when: Str) {
+  tab.click("Sources")
+  tab.click("Add a directory")
+  tab.type("Name", name)
+  tab.type("When", when)
+  tab.click("Save")
+}
+
+// Leaves the form open, with its preview.
+pub fn paste_page(tab: BrowserTab, lines: [Str]) {
+  tab.click("Paste a page")
+  tab.paste("Lines of the page", lines.join("\n"))
+}
+
+pub const page_a: List<Str> = [
+  "HIGH STREET:",
+  "Pike & Son, bakers | 3",
+  "Oddie, Mrs Ann | 7",
+  "Oddie, Wm., ostler | do.",
+  "Tapley Bros. | 11 & 12",
+  "",
+  "Mill la.:",
+  "Loam, Mrs | Rose Cottage",
+  "Marl, Jas. | 40",
+]
+
+// Opens the sample town, and adds an empty Kemp's Directory of 1902.
+pub fn kemps() -> BrowserTab {
+  tab = test_tabs.open_tab("/sources")
+  add_directory(tab, "Kemp's Directory", "1902")
+  tab
+}
+
+pub fn kemps_with_page_a() -> BrowserTab {
+  tab = kemps()
+  paste_page(tab, page_a)
+  tab.click("Save")
+  tab
+}
+
+// Each row of the table in `within`, with bars between its cells.
+pub fn rows(tab: BrowserTab, within: Str) -> List<Text> {
+  tab.texts(css("{within} tbody td:not(:only-child)")).chunks(5).map(cells => cells.join(" | "))
+}

@@ -10,7 +10,8 @@ import ../rules/source { Source }
 import ./draft { Outcome }
 import ./leaving
 
-// Goes to a source or a directory that has been added, or away from the pane of a record that has gone.
+// Goes to a source or a directory that has been added, or away from the pane of a record that has
+// gone.
 fn follow(change: Change) {
   if change is :add_source(_, _) { router.push("/sources/{records.archive.next_id - 1}") }
   if change is :save_directory(none, _) {
@@ -22,15 +23,17 @@ fn follow(change: Change) {
 }
 
 // `noun` names the kind of record, and `removal` is none for one that's new. `is_changed` says
-// whether closing would lose any typing.
+// whether closing would lose any typing. `preview` is for a form that draws its own.
 pub view Editor(
   heading: Str,
   noun: Str,
   outcome: Outcome,
   is_changed: Bool,
   removal: Change?,
+  has_wide_preview: Bool = false,
   on.close,
   children: view(),
+  preview: view(),
 ) {
   var seen = records.archive
 
@@ -83,10 +86,12 @@ pub view Editor(
   <dialog.AlertDialog class="editor" aria-label={heading} on.close={leave()}>
     <form on.submit={save()}>
       <h2>{heading}</h2>
-      <div class="halves">
+      <div class="halves" class.wide-preview={has_wide_preview}>
         <div class="part">children()</div>
         <aside class="part slip">
+          preview()
           match outcome {
+            :ready(:add_entries(_, _)) => {}
             :ready(:add_source(address, details)) => <Arrival item={Source { address, details }}/>
             :ready(change) => <Moves change={change}/>
             :unfinished(problem) => <p class="problem" role="status">{problem.message}</p>

@@ -4,7 +4,7 @@ import ./borrowing { Borrowed }
 import ./directory { PageEntry }
 
 pub table Fault | message: Str {
-  undivided     | "Put a tab or “|” between the title and the address, or end a heading with a colon."
+  undivided     | "This needs a tab or “|” before its address, or a colon at its end."
   no_title      | "This entry has no title."
   no_address    | "This entry has no address."
 }

@@ -1,9 +1,10 @@
 // A directory's screen, which has its entries in the order entered.
 import fields
-import extra/data_table { DataTable, column }
+import extra/data_table { DataTable, Query, column }
 import ../app { Shell }
 import ../forms/directory_draft { DirectoryDraft }
 import ../forms/directory_form { DirectoryForm }
+import ../forms/page_form { PageForm }
 import ../parts/rows { Missing, StatusBadge, Written }
 import ../records
 import ../rules/borrowing { Borrowed }
@@ -53,20 +54,52 @@ const columns = [
   column("status", "Status", options: rows.status_options),
 ]
 
-view DirectoryScreen(number: Int) at "/directories/{number}" in Shell {
+view DirectoryScreen(
+  number: Int,
+  edit search: Text = "",
+  edit filter: Text = "",
+  edit sort: Text = "",
+  edit page: Int = 1,
+  edit page_size: Int = 25,
+) at "/directories/{number}" in Shell {
+  var pasting: DirectoryId? = none
+
   id = DirectoryId(number)
 
   if records.archive.directories.get(id) is some(book) {
-    <Book key={id} id={id} book={book}/>
+    <Book
+      key={id}
+      id={id}
+      book={book}
+      query={Query {
+        search: @search,
+        filter: @filter,
+        sort: @sort,
+        page: @page,
+        page_size: @page_size,
+      }}
+      on.query={(@search, @filter, @sort, @page, @page_size) = value.parts()}
+      on.paste_page={@pasting = id}
+    />
   } else {
     <Missing what="directory"/>
   }
+
+  // This stays open if another tab removes the directory, so that the paste isn't lost.
+  if @pasting is some(into) { <PageForm id={into} on.close={@pasting = none}/> }
 }
 
-view Book(id: DirectoryId, book: Directory) {
+view Book(id: DirectoryId, book: Directory, query: Query, on.query: Query, on.paste_page) {
   var editing: DirectoryDraft? = none
   live lines = lines_of(id)
-  live table = data_table.table(@lines, line => "{line.id}", columns, default_sort: "position")
+  live table = data_table.table(
+    @lines,
+    line => "{line.id}",
+    columns,
+    query,
+    default_sort: "position",
+    on.query: on.query(value),
+  )
 
   <title>{book.name}</title>
   <main class="flow">
@@ -75,7 +108,10 @@ view Book(id: DirectoryId, book: Directory) {
         <h1>{book.name}</h1>
         <p>"{book.citation()} · {@lines.size.with_noun("entry", "entries")}"</p>
       </hgroup>
-      <button on.click={@editing = directory_draft.start(id, book)}>"Correct this record"</button>
+      <div class="row">
+        <button on.click={@editing = directory_draft.start(id, book)}>"Correct this record"</button>
+        <button class="primary" on.click={on.paste_page()}>"Paste a page"</button>
+      </div>
     </header>
     <DataTable table={@table} label="Entries" empty="There are no entries yet.">
       view cell(line, field) {
