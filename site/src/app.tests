@@ -15,6 +15,17 @@ test "every screen fits a phone" {
   }
 }
 
+test "a directory and its pasted page fit a phone" {
+  set_time_limit(120s)
+  tab = visit.archive_at(hamlet.with_directory(), "/sources")
+  tab.resize(360, 760)
+  expect not tab.overflows_horizontally(css("html"))
+  tab.click("Kemp's")
+  expect not tab.overflows_horizontally(css("html"))
+  visit.paste_page(tab, ["{"Long ".repeat(40)}| 7 High st", "A problem"])
+  expect not tab.overflows_horizontally(css("dialog"))
+}
+
 test "an empty index still answers" {
   tab = visit.archive_at(Archive(), "/")
   expect tab.has_text(css("#answer"), "No street or house in the records goes by that name.")
@@ -35,6 +46,11 @@ test "a full browser isn't told that a change was saved, and the change can stil
 test "wandering about at random breaks nothing" {
   set_time_limit(240s)
   visit.hamlet_at(each("/", "/streets", "/sources/12")).run_random_steps(40)
+}
+
+test "nor does wandering about a directory" {
+  set_time_limit(240s)
+  visit.archive_at(hamlet.with_directory(), "/directories/16").run_random_steps(40)
 }
 
 // A test reads text with its spaces run together. But the type is of a fixed width, so the address

@@ -4,6 +4,7 @@ import ../rules/archive { Archive }
 import ../rules/hamlet
 import ../sample/larkholt
 import ./building_draft
+import ./directory_draft
 import ./renumbering_draft
 import ./source_draft
 import ./street_draft { RenamingDraft, StreetDraft }
@@ -31,6 +32,10 @@ test "every record comes back from its form as it was" {
 
   for id, renumbering in town.renumberings {
     expect renumbering_draft.start(town, renumbering.street, id).finish(today) == renumbering
+  }
+
+  for id, book in hamlet.with_directory().directories {
+    expect directory_draft.start(id, book).finish(today) == book
   }
 
   for id, source in records.sources {

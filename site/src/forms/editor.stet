@@ -22,6 +22,19 @@ fn follow(change: Change) {
   if change is :remove_building(_) { router.replace("/streets") }
 }
 
+// Says what else a removal would do, if anything.
+fn effect_of(removal: Change) -> Text {
+  if removal is :remove_directory(id) {
+    going = records.archive.entries_in(id)
+    if going.is_empty() { return "It has no entries. " }
+    decided = going.count(entry => records.archive.sources[entry].decision is not none)
+    return "{going.size.with_noun("entry", "entries")} would go, and {decided.with_noun("has a decision", "have decisions")}. "
+  }
+
+  moving = index.moves(records.index, Index.after(records.archive, removal)).size
+  if moving == 0 { "" } else { "{moving.with_noun("source", "sources")} would move. " }
+}
+
 // `noun` names the kind of record, and `removal` is none for one that's new. `is_changed` says
 // whether closing would lose any typing. `preview` is for a form that draws its own.
 pub view Editor(
@@ -62,14 +75,7 @@ pub view Editor(
   action remove(change: Change) {
     skip if running
 
-    moving = index.moves(records.index, Index.after(records.archive, change)).size
-    effect: Text = if moving == 0 {
-      ""
-    } else {
-      "{moving.with_noun("source", "sources")} would move. "
-    }
-
-    detail = "{effect}You can undo this."
+    detail = "{effect_of(change)}You can undo this."
     if await dialog.confirm(
       "Remove this {noun}?",
       detail: detail,

@@ -1,18 +1,22 @@
 // What every form owes to the person who types in it.
 import json
 import test_tabs { BrowserTab, css, open_tab }
+import ../rules/hamlet
 import ../visit
 
 with test_tabs
 
 // Where each form is, the button that opens it, one of its fields, and the button that saves it.
-table Form    | path: Str      | opener: Str                                    | field: Str         | saver: Str {
-  source      | "/sources/11"  | "Edit"                                         | "Note"             | "Save"
-  building    | "/buildings/4" | "Correct this record"                          | "Note"             | "Save"
-  street      | "/streets"     | "Edit names of High Street"                    | "Earliest name"    | "Save"
-  renumbering | "/streets"     | "Correct the renumbering of High Street, 1903" | "Note"             | "Save"
-  decision    | "/sources/12"  | "It’s this one: Bell"                          | "How do you know?" | "Record the decision"
+table Form    | path: Str         | opener: Str                                    | field: Str         | saver: Str {
+  source      | "/sources/11"     | "Edit"                                         | "Note"             | "Save"
+  building    | "/buildings/4"    | "Correct this record"                          | "Note"             | "Save"
+  street      | "/streets"        | "Edit names of High Street"                    | "Earliest name"    | "Save"
+  renumbering | "/streets"        | "Correct the renumbering of High Street, 1903" | "Note"             | "Save"
+  decision    | "/sources/12"     | "It’s this one: Bell"                          | "How do you know?" | "Record the decision"
+  directory   | "/directories/16" | "Correct this record"                          | "Name"             | "Save"
 }
+
+fn opened_at(path: Str) -> BrowserTab { visit.archive_at(hamlet.with_directory(), path) }
 
 fn Form.fill(self, tab: BrowserTab, text: Str) {
   tab.click(@opener)
@@ -24,7 +28,7 @@ fn is_saved(tab: BrowserTab, text: Str) -> Bool { json.encode(visit.saved(tab)).
 test "a form asks before it saves over another tab's change to its record" {
   set_time_limit(240s)
   form = each(Form.all)
-  tab = visit.hamlet_at(form.path)
+  tab = opened_at(form.path)
   form.fill(tab, "Mine")
   other = open_tab(form.path)
   form.fill(other, "Theirs")
@@ -43,7 +47,7 @@ test "a form doesn't ask about another tab's change to a different record" {
   set_time_limit(240s)
   at = each(0..Form.all.size)
   (form, different) = (Form.all[at], Form.all[(at + 1) % Form.all.size])
-  tab = visit.hamlet_at(form.path)
+  tab = opened_at(form.path)
   form.fill(tab, "Mine")
   other = open_tab(different.path)
   different.fill(other, "Theirs")
@@ -56,10 +60,12 @@ test "a form doesn't ask about another tab's change to a different record" {
 test "a form asks before it's left, just if something has been typed" {
   set_time_limit(240s)
   form = each(Form.all)
-  tab = visit.hamlet_at("/undecided")
+  tab = opened_at("/undecided")
   tab.set_allowed(:dialogs, false)
   tab.click(if form.path == "/streets" { "Streets" } else { "Sources" })
-  if form.path != "/streets" {
+  if form == :directory {
+    tab.click("Kemp's")
+  } else if form.path != "/streets" {
     tab.click(if form == :source { "Dray" } else { "Bunting" })
   }
 
@@ -83,7 +89,7 @@ test "a form asks before it's left, just if something has been typed" {
 test "no form, or screen behind it, has a tip that only the mouse can reach" {
   set_time_limit(240s)
   form = each(Form.all)
-  tab = visit.hamlet_at(form.path)
+  tab = opened_at(form.path)
   tab.click(form.opener)
   expect tab.count(css("[data-tip]")) > 0
   expect tab.count(css("[data-tip]:not(a, button, input, :has(~ input[data-tip]))")) == 0

@@ -1,0 +1,149 @@
+// What becomes of a directory's entries once they're saved.
+import test_tabs { BrowserTab, css, open_tab }
+import ../visit
+
+with test_tabs
+
+// These leave the form open.
+fn redate(tab: BrowserTab, when: Str) {
+  tab.click("Correct this record")
+  tab.type("When", when)
+}
+
+fn read_as(tab: BrowserTab, wording: Str) {
+  tab.click("Edit")
+  tab.type("Read as", wording)
+}
+
+fn decide(tab: BrowserTab, building: Str) {
+  tab.click("Choose a building by hand")
+  tab.type("Building", building)
+  tab.click("Record the decision")
+}
+
+fn whereabouts(tab: BrowserTab) -> List<Text> {
+  tab.texts(css("#whereabouts .badge, #whereabouts .title"))
+}
+
+test "correcting a directory's date previews the moves, and puts a decision in doubt" {
+  set_time_limit(120s)
+  tab = visit.kemps_with_page_a()
+  redate(tab, "1903")
+  expect tab.texts(css("aside .title"))
+    == ["Pike & Son, bakers", "Oddie, Mrs Ann", "Oddie, Wm., ostler", "Tapley Bros."]
+  tab.click("Save")
+  expect visit.rows(tab, "main")[0]
+    .ends_with("today’s 3 High Street or today’s 5 High Street | Possible")
+
+  tab.click("Oddie, Mrs Ann")
+  decide(tab, "The Blue Boar")
+  tab.click("Kemp's Directory")
+  redate(tab, "1905")
+  tab.click("Save")
+  expect visit.rows(tab, "main")[1..3] == [
+    "2 | Oddie, Mrs Ann | 7 borrowed: HIGH STREET | The Blue Boar | Decided",
+    "3 | Oddie, Wm., ostler | do. borrowed: 7, HIGH STREET | today’s 7 High Street | Certain",
+  ]
+  tab.visit("/undecided")
+  expect tab.has_text(css(".record", showing: "Oddie, Mrs Ann"), "Decision in doubt")
+}
+
+test "a decision is set aside by an earlier date, and is counted before its directory goes" {
+  set_time_limit(120s)
+  tab = open_tab("/")
+  visit.add_directory(tab, "Kemp's Directory", "1936")
+  visit.paste_page(tab, ["Regal Picture Co. | 8 High st"])
+  tab.click("Save")
+  book = tab.address()
+  tab.click("Regal Picture Co.")
+  entry = css(`a[href="` + tab.address() + `"]`)
+  decide(tab, "Regal Cinema")
+  tab.click("Regal Cinema")
+  cinema = tab.address()
+  expect tab.count(entry) == 1
+
+  tab.visit(book)
+  redate(tab, "1910")
+  expect tab.has_text(css("aside"), "Its decision is set aside.")
+  tab.click("Save")
+  expect visit.rows(tab, "main") == ["1 | Regal Picture Co. | 8 High st | The Forge | Certain"]
+  tab.click("To decide (11)")
+  expect tab.count(entry) == 1
+  tab.visit(cinema)
+  expect tab.count(entry) == 0
+
+  tab.visit(book)
+  kept = visit.saved(tab)
+  tab.click("Correct this record")
+  tab.click("Remove")
+  expect tab.is_visible("1 entry would go, and 1 has a decision. You can undo this.")
+  tab.click("Yes, remove it")
+  expect tab.is_visible("51 sources, with every address exactly as it was written.")
+  tab.click("Undo")
+  expect visit.saved(tab) == kept
+}
+
+test "removing a directory counts only its own entries and their decisions" {
+  set_time_limit(120s)
+  tab = visit.kemps_with_page_a()
+  for title in ["Tapley Bros.", "Marl, Jas."] {
+    tab.click(title)
+    decide(tab, "Mill House")
+    tab.click("Kemp's Directory")
+  }
+
+  visit.add_directory(tab, "Pell's Directory", "1902")
+  visit.paste_page(tab, visit.page_a[..3])
+  tab.click("Save")
+  for (name, counts, left) in [
+    ("Pell's Directory", "2 entries would go, and 0 have decisions.", 57),
+    ("Kemp's Directory", "6 entries would go, and 2 have decisions.", 51),
+  ] {
+    tab.click("Sources")
+    tab.click(name)
+    tab.click("Correct this record")
+    tab.click("Remove")
+    expect tab.is_visible("{counts} You can undo this.")
+    tab.click("Yes, remove it")
+    expect visit.saved(tab).sources.size == left
+  }
+}
+
+test "an entry keeps its words whatever becomes of the one above, or of its own reading" {
+  set_time_limit(180s)
+  ostler = "Oddie, Wm., ostler | do. borrowed: 7, HIGH STREET | The Blue Boar | Certain"
+  tab = visit.kemps_with_page_a()
+  book = tab.address()
+  tab.click("Oddie, Mrs Ann")
+  read_as(tab, "8 High Street")
+  tab.click("Save")
+  tab.click("Kemp's Directory")
+  expect visit.rows(tab, "main")[2] == "3 | {ostler}"
+  tab.click("Oddie, Mrs Ann")
+  for button in ["Edit", "Remove", "Yes, remove it", "Kemp's Directory"] { tab.click(button) }
+  expect visit.rows(tab, "main")[1] == "2 | {ostler}"
+
+  tab.click("Marl, Jas.")
+  read_as(tab, "2 Mill Lane")
+  tab.click("Save")
+  expect whereabouts(tab) == ["Certain", "Mill House"]
+  read_as(tab, "")
+  tab.click("Save")
+  expect whereabouts(tab) == ["Unplaced"]
+  expect tab.texts(css(".written, .borrowed")) == ["40", "borrowed: Mill la."]
+
+  tab.click("Kemp's Directory")
+  shown = visit.rows(tab, "main")
+  tab.reload()
+  expect visit.rows(tab, "main") == shown
+
+  tab.click("Backup")
+  tab.click("Download a copy")
+  elsewhere = open_tab(book, browser: "another")
+  expect elsewhere.is_visible("This directory isn’t in the index")
+  elsewhere.add_file("copy.json", "application/json", tab.downloads()[0].body)
+  elsewhere.click("Backup")
+  elsewhere.type("Open a copy", "copy.json")
+  elsewhere.click("Replace")
+  expect visit.rows(elsewhere, "main") == shown and visit.saved(elsewhere) == visit.saved(tab)
+}
