@@ -37,5 +37,5 @@ small { color: var(--muted-foreground); }
 .tools { --gap: 0; flex-wrap: nowrap; }
 
 /* A form's buttons are at its foot, so while one is open only the newest notice shows, at the top. */
-:root:has(:modal) .toasts { --toasts-inset: 0.5rem 1rem auto auto; }
-:root:has(:modal) .toast ~ .toast { display: none; }
+dialog .toasts { --toasts-inset: 0.5rem 1rem auto auto; }
+dialog .toast ~ .toast { display: none; }
