@@ -1,5 +1,7 @@
 // What becomes of a directory's entries once they're saved.
-import test_tabs { BrowserTab, css, open_tab }
+import test_tabs { BrowserTab, becomes_true, css, open_tab }
+import ../rules/directory { PageEntry }
+import ../rules/hamlet
 import ../visit
 
 with test_tabs
@@ -146,4 +148,21 @@ test "an entry keeps its words whatever becomes of the one above, or of its own 
   elsewhere.type("Open a copy", "copy.json")
   elsewhere.click("Replace")
   expect visit.rows(elsewhere, "main") == shown and visit.saved(elsewhere) == visit.saved(tab)
+}
+
+test "a thousand moves are counted, and drawn as they're scrolled to" {
+  set_time_limit(120s)
+  var entries = List<PageEntry>()
+  for number in 1..=1000 {
+    entries.push(PageEntry { title: "Lodger {number}", address: "3 High st" })
+  }
+
+  tab = visit.archive_at(
+    hamlet.with_directory().after(:add_entries(hamlet.kemps, entries)),
+    "/directories/16",
+  )
+  redate(tab, "1905")
+  expect tab.is_visible("1,002 sources would move") and tab.count(css("aside .record")) < 100
+  tab.scroll_by(css("aside"), 0.0, 1000000.0)
+  expect becomes_true(5s, () => tab.texts(css("aside .title")).last() == "Lodger 1000")
 }

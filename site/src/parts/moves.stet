@@ -24,7 +24,7 @@ pub view Moves(change: Change) {
     <p class="muted">"Any that your changes affect will be listed here as you type."</p>
   }
   <ul class="records">
-    for move in @moving {
+    for move in @moving row_height 110 {
       <SourceRow id={move.source}>
         <dl class="move">
           <dt>"From"</dt><Place placed={move.from} after={@after.places}/>
