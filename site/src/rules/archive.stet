@@ -239,16 +239,56 @@ fn Archive.take_id(edit self) -> Int {
 
 // Another tab may have added some of them since they were previewed, and then none is added.
 fn Archive.add_entries(edit self, id: DirectoryId, entries: [PageEntry]) {
-  book = copy (@directories.get(id) else fail Refusal.missing)
-  var seen = @entered(id)
-  for entry in entries {
-    if seen.has(entry) { fail Refusal.already_entered }
+  book = @directories.get(id) else fail Refusal.missing
+  if not are_all_new(entries, @entered(id)) { fail Refusal.already_entered }
+  file_entries(edit @sources, @next_id, id, book, entries)
+  @next_id += entries.size
+}
+
+fn are_all_new(entries: [PageEntry], entered: Set<PageEntry>) -> Bool {
+  claim result
+    == (entries.all_distinct(entry => entry) and every entry in entries { not entered.has(entry) })
+
+  var seen = Set<PageEntry>()
+  for at, entry in entries {
+    invariant every other: PageEntry { seen.has(other) == entries[..at].has(other) }
+    invariant entries[..at].all_distinct(other => other)
+    invariant every done in 0..at { not entered.has(entries[done]) }
+
+    if entered.has(entry) or seen.has(entry) { return false }
     seen.add(entry)
   }
 
-  for entry in entries {
-    added = SourceId(@take_id())
-    @sources[added] = source.from_entry(id, book, entry)
+  true
+}
+
+fn file_entries(
+  edit sources: Map<SourceId, Source>,
+  first_id: Int,
+  id: DirectoryId,
+  book: Directory,
+  entries: [PageEntry],
+) {
+  claim every filed: SourceId {
+    sources.get(filed)
+      == if 0 <= Int(filed) - first_id < entries.size {
+        some(source.from_entry(id, book, entries[Int(filed) - first_id]))
+      } else {
+        (old sources).get(filed)
+      }
+  }
+
+  for at, entry in entries {
+    invariant every filed: SourceId {
+      sources.get(filed)
+        == if 0 <= Int(filed) - first_id < at {
+          some(source.from_entry(id, book, entries[Int(filed) - first_id]))
+        } else {
+          (old sources).get(filed)
+        }
+    }
+
+    sources[SourceId(first_id + at)] = source.from_entry(id, book, entry)
   }
 }
 
@@ -263,7 +303,20 @@ fn Archive.save_directory(edit self, existing: DirectoryId?, book: Directory) {
   if existing is some(known) and not @directories.has(known) { fail Refusal.missing }
   id = existing else DirectoryId(@take_id())
   @directories[id] = book
-  for _, edit item in @sources {
+  redate_entries(edit @sources, id, book)
+}
+
+fn redate_entries(edit sources: Map<SourceId, Source>, id: DirectoryId, book: Directory) {
+  claim every other: SourceId {
+    sources.get(other)
+      == if (old sources).get(other) is some(was) and was.is_in(id) {
+        some(Source { ..was, details: was.details.within(book) })
+      } else {
+        (old sources).get(other)
+      }
+  }
+
+  for _, edit item in sources {
     if item.is_in(id) { item.details = item.details.within(book) }
   }
 }
@@ -295,9 +348,24 @@ fn Archive.save_building(edit self, existing: BuildingId?, building: Building) {
 fn Archive.remove_building(edit self, id: BuildingId) {
   @town.buildings.retain((other, _) => other != id)
   forget_building(edit @town.renumberings, id)
+
+  // The numbers that are left are all for buildings that are left.
+  prove every _, renumbering in @town.renumberings { not renumbering.numbers.has(id) }
+  prove if numbers_own_buildings(old @town) { numbers_own_buildings(@town) }
 }
 
 fn forget_building(edit renumberings: Map<RenumberingId, Renumbering>, id: BuildingId) {
+  claim every other: RenumberingId { renumberings.has(other) == (old renumberings).has(other) }
+  claim every other, now in renumberings {
+    (old renumberings).get(other) is some(was)
+      and now.street == was.street
+      and now.date == was.date
+      and now.note == was.note
+      and every building: BuildingId {
+        now.numbers.get(building) == if building == id { none } else { was.numbers.get(building) }
+      }
+  }
+
   for _, edit renumbering in renumberings { renumbering.numbers.retain((other, _) => other != id) }
 }
 

@@ -131,6 +131,8 @@ pub proof fn no_name_is_overruled(places: Gazetteer, source: Source, named: Buil
 pub proof fn no_question_is_dropped(places: Gazetteer, source: Source) {
   require if source.details.read_as.is_blank() {
     source.address.has('?')
+      or source.borrowed().repeated.has('?')
+      or source.borrowed().heading.has('?')
   } else {
     source.details.read_as.has('?')
   }
