@@ -59,7 +59,7 @@ A directory has a name, a date and an optional shelf mark. Its pages are pasted 
 
 The written address stays "do.". The borrowed words are kept with it, can't be edited, and are shown wherever it is. Searching Sources finds them. "Read as" replaces the whole of the full wording.
 
-**Saving.** An entry is *already entered*, and is skipped, if this directory or an earlier line has the same title, address and borrowed words, letter for letter. It still counts as the entry above. Saving needs a new entry and no problems, and is one step for Undo.
+**Saving.** An entry is *already entered*, and is skipped, if this directory or an earlier line has the same title, address and borrowed words, letter for letter. An entry whose title has been corrected counts under its pasted title too, so that its page can't double it. A skipped entry still counts as the entry above. Saving needs a new entry and no problems, and is one step for Undo.
 
 **Afterwards,** an entry is a source like any other, but its date and shelf mark are the directory's. Correcting the directory's date previews the moves, and treats decisions as editing a source's date does. Removing a directory removes its entries, after saying how many, and how many have decisions. "Add a similar source" makes an ordinary source, from the written address alone.
 
@@ -71,7 +71,7 @@ The written address stays "do.". The borrowed words are kept with it, can't be e
 - The last number is the last word that starts with a figure, even a flat's or the "2nd" of "2nd floor". A letter or a mark that touches it goes with it, so "4 do." after "2? High st" is "4 High st". After "3 High st. & 4 Mill la", only "Mill la" is repeated.
 - A heading is added even to an address that has its own street, and is never judged. "BAKERS:" is added just as "HIGH STREET:" is. End a street's heading with a colon alone before entries that are elsewhere.
 - A heading with a tab after it, as a spreadsheet may copy it, is an entry with no address. A third column becomes part of the address.
-- Two people with the same title, address and borrowed words count as one. An entry that has since been retitled or removed is new again if its page is pasted again, and so is one under a heading that's spelled differently.
+- Two people with the same title, address and borrowed words count as one. An entry that has since been removed is new again if its page is pasted again, and so is one under a heading that's spelled differently.
 
 ## The rules, and what's proved
 

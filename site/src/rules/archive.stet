@@ -221,7 +221,10 @@ pub fn Archive.entered(self, id: DirectoryId) -> Set<PageEntry> {
 
   var found = Set<PageEntry>()
   for _, item in @sources {
-    if item.is_in(id) { found.add(item.as_entry()) }
+    if item.origin is some(origin) and origin.directory == id {
+      found.add(item.as_entry())
+      found.add(PageEntry { ..item.as_entry(), title: origin.pasted_title })
+    }
   }
 
   found

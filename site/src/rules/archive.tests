@@ -1,4 +1,5 @@
 import ./hamlet { bakery, bell, bunting, cinema, dray, high_street, kemps, odds_and_evens, pike }
+import ./paste
 
 fn choice(building: BuildingId) -> Decision { Decision { building, reason: "", fitted: true } }
 
@@ -142,4 +143,11 @@ test "an entry's date and shelf mark change with its directory's, and in no othe
 
   records.apply(:remove_directory(kemps))
   expect records.sources == hamlet.filed().sources and records.directories.is_empty()
+}
+
+test "an entry whose title has been corrected is already entered under either title" {
+  var records = hamlet.with_directory()
+  records.apply(:revise_source(pike, Details { ..records.sources[pike].details, title: "Pyke" }))
+  page = each(hamlet.kemps_page, hamlet.kemps_page.replace("Pike |", "Pyke |"))
+  expect paste.new_entries(paste.read(page, records.entered(kemps))) == []
 }

@@ -26,11 +26,14 @@ pub spec fn is_allowed(before: Archive, change: Change) -> Bool {
   }
 }
 
-// Whether the directory has a source with the same title, address and borrowed words.
+// Whether the directory has a source with the same title, address and borrowed words. The title may
+// be the one that it was pasted with.
 pub spec fn is_entered(records: Archive, id: DirectoryId, entry: PageEntry) -> Bool {
   any _, item in records.sources {
-    item.origin == Origin { directory: id, borrowed: entry.borrowed }
-      and item.details.title == entry.title
+    item.origin is some(origin)
+      and origin.directory == id
+      and origin.borrowed == entry.borrowed
+      and (item.details.title == entry.title or origin.pasted_title == entry.title)
       and item.address == entry.address
   }
 }
@@ -65,7 +68,7 @@ pub spec fn source_after(before: Archive, change: Change, id: SourceId) -> Sourc
         date: book.date,
         shelf_mark: book.shelf_mark,
       },
-      origin: Origin { directory: named, borrowed: entry.borrowed },
+      origin: Origin { directory: named, borrowed: entry.borrowed, pasted_title: entry.title },
     }
   }
 

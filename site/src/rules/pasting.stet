@@ -43,6 +43,23 @@ pub proof fn no_entry_is_lost_or_doubled(before: Archive, id: DirectoryId, page:
   }
 }
 
+// However an entry is corrected, its line counts as already entered until it's removed.
+pub proof fn a_pasted_line_stays_entered(before: Archive, change: Change, id: SourceId) {
+  require before.sources.has(id)
+
+  spec item = before.sources[id]
+
+  claim if item.origin is some(origin)
+      and change != :remove_source(id)
+      and change != :remove_directory(origin.directory) {
+    effects.is_entered(before.after(change), origin.directory, PageEntry {
+      title: origin.pasted_title,
+      address: item.address,
+      borrowed: origin.borrowed,
+    })
+  }
+}
+
 // An entry is placed as an ordinary source is that has the directory's date, and the entry's full
 // wording for its address. They need only have the same reading and decision, if they have any.
 pub proof fn an_entry_is_placed_as_a_single_source(

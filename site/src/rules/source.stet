@@ -40,8 +40,10 @@ pub data Decision {
   led_to: List<BuildingId>? = none,
 }
 
-// The directory that an entry was pasted into, and the words that it borrowed on its page.
-pub data Origin { directory: DirectoryId, borrowed: Borrowed }
+// The directory that an entry was pasted into, and the words that it borrowed on its page. The
+// title that it had there is kept, so that it's still known by its line once that has been
+// corrected.
+pub data Origin { directory: DirectoryId, borrowed: Borrowed, pasted_title: Text }
 
 // `address` is exactly as the source wrote it, down to its spaces.
 pub data Source {
@@ -63,7 +65,7 @@ pub fn from_entry(id: DirectoryId, book: Directory, entry: PageEntry) -> Source 
       date: book.date,
       shelf_mark: book.shelf_mark,
     },
-    origin: Origin { directory: id, borrowed: entry.borrowed },
+    origin: Origin { directory: id, borrowed: entry.borrowed, pasted_title: entry.title },
   }
 }
 
