@@ -221,6 +221,12 @@ pub fn Archive.entered(self, id: DirectoryId) -> Set<PageEntry> {
 
   var found = Set<PageEntry>()
   for _, item in @sources {
+    invariant every entry: PageEntry {
+      found.has(entry) == any other, done in @sources {
+        not _rest.has(other) and effects.stands_for(done, id, entry)
+      }
+    }
+
     if item.origin is some(origin) and origin.directory == id {
       found.add(item.as_entry())
       found.add(PageEntry { ..item.as_entry(), title: origin.pasted_title })

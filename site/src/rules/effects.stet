@@ -26,16 +26,18 @@ pub spec fn is_allowed(before: Archive, change: Change) -> Bool {
   }
 }
 
-// Whether the directory has a source with the same title, address and borrowed words. The title may
-// be the one that it was pasted with.
 pub spec fn is_entered(records: Archive, id: DirectoryId, entry: PageEntry) -> Bool {
-  any _, item in records.sources {
-    item.origin is some(origin)
-      and origin.directory == id
-      and origin.borrowed == entry.borrowed
-      and (item.details.title == entry.title or origin.pasted_title == entry.title)
-      and item.address == entry.address
-  }
+  any _, item in records.sources { stands_for(item, id, entry) }
+}
+
+// Whether a source is in the directory, with the same title, address and borrowed words. The title
+// may be the one that it was pasted with.
+pub spec fn stands_for(item: Source, id: DirectoryId, entry: PageEntry) -> Bool {
+  item.origin is some(origin)
+    and origin.directory == id
+    and origin.borrowed == entry.borrowed
+    and (item.details.title == entry.title or origin.pasted_title == entry.title)
+    and item.address == entry.address
 }
 
 pub spec fn records_added(change: Change) -> Int {
