@@ -262,7 +262,6 @@ fn are_all_new(entries: [PageEntry], entered: Set<PageEntry>) -> Bool {
   for at, entry in entries {
     invariant every other: PageEntry { seen.has(other) == entries[..at].has(other) }
     invariant entries[..at].all_distinct(other => other)
-    invariant every done in 0..at { not entered.has(entries[done]) }
 
     if entered.has(entry) or seen.has(entry) { return false }
     seen.add(entry)

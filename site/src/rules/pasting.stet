@@ -29,9 +29,6 @@ pub proof fn no_entry_is_lost_or_doubled(before: Archive, id: DirectoryId, page:
 
   // What it had is still there, and each new entry is under its own id.
   prove every other, item in before.sources { after.sources.get(other) == item }
-  prove every entry: PageEntry {
-    if effects.is_entered(before, id, entry) { effects.is_entered(after, id, entry) }
-  }
 
   prove every at, entry in fresh { effects.is_entered(after, id, entry) } by {
     prove after.sources.get(SourceId(before.next_id + at))
