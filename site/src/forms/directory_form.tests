@@ -166,3 +166,19 @@ test "a thousand moves are counted, and drawn as they're scrolled to" {
   tab.scroll_by(css("aside"), 0.0, 1000000.0)
   expect becomes_true(5s, () => tab.texts(css("aside .title")).last() == "Lodger 1000")
 }
+
+test "Remove asks again if another tab has added entries since it counted them" {
+  set_time_limit(120s)
+  tab = visit.archive_at(hamlet.with_directory(), "/directories/16")
+  tab.click("Correct this record")
+  tab.click("Remove")
+  other = open_tab("/directories/16")
+  visit.paste_page(other, ["Oddie | 3 High st"])
+  other.click("Save")
+
+  tab.click("Yes, remove it")
+  expect tab.is_visible("3 entries would go, and 0 have decisions. You can undo this.")
+  expect visit.saved(tab).sources.size == 8
+  tab.click("Yes, remove it")
+  expect visit.saved(tab).sources == hamlet.filed().sources
+}

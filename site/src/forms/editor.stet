@@ -75,17 +75,24 @@ pub view Editor(
   action remove(change: Change) {
     skip if running
 
-    detail = "{effect_of(change)}You can undo this."
-    if await dialog.confirm(
-      "Remove this {noun}?",
-      detail: detail,
-      accept: "Yes, remove it",
-      is_destructive: true,
-    ) {
-      if records.apply(change, "The {noun} is removed.") {
-        follow(change)
-        await on.close()
+    loop {
+      effect = effect_of(change)
+      if not await dialog.confirm(
+        "Remove this {noun}?",
+        detail: "{effect}You can undo this.",
+        accept: "Yes, remove it",
+        is_destructive: true,
+      ) {
+        return
       }
+
+      // Another tab may have added entries or decisions since they were counted.
+      if change is not :remove_directory(_) or effect == effect_of(change) { break }
+    }
+
+    if records.apply(change, "The {noun} is removed.") {
+      follow(change)
+      await on.close()
     }
   }
 
