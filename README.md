@@ -71,6 +71,7 @@ The written address stays "do.". The borrowed words are kept with it, can't be e
 - The last number is the last word that starts with a figure, even a flat's or the "2nd" of "2nd floor". A letter or a mark that touches it goes with it, so "4 do." after "2? High st" is "4 High st". After "3 High st. & 4 Mill la", only "Mill la" is repeated.
 - A heading is added even to an address that has its own street, and is never judged. "BAKERS:" is added just as "HIGH STREET:" is. End a street's heading with a colon alone before entries that are elsewhere.
 - A heading with a tab after it, as a spreadsheet may copy it, is an entry with no address. A third column becomes part of the address.
+- Until it's mended, a problem is passed over, so the preview's next ditto repeats the entry before it.
 - Two people with the same title, address and borrowed words count as one. An entry that has since been removed is new again if its page is pasted again, and so is one under a heading that's spelled differently.
 
 ## The rules, and what's proved
@@ -78,6 +79,19 @@ The written address stays "do.". The borrowed words are kept with it, can't be e
 The rules are in site/src/rules, which has no vars or views. The proofs there start from an address that has been read as names and numbers, and from a date that has been read as years. They cover every call that returns, and don't rule out a panic.
 
 **An address is preserved exactly as the source wrote it.** It's proved that a new source's draft passes its address on untouched, however garbled (forms/source_draft.stet), that the archive stores it so, and that no later change alters it (archive.stet). A garbled address gets a separate "Read as". Taking it from the field, saving it in the browser and drawing it are only tested.
+
+**An entry's address and borrowed words stay as they were written.** It's proved that its title and address are the two sides of its own line's first divider, less the spaces at their ends (paste.stet). It's also proved that the archive stores the entry as it was read, and that no change alters its address, its borrowed words or its directory, until it or the directory is removed (archive.stet). Which words it borrows is only tested, against a slow model and on examples.
+
+**No pasted entry is lost or doubled.** These are proved (paste.stet, forms/page_draft.stet, archive.stet, pasting.stet):
+
+- Only a blank line is passed over. Any other with a tab or "|" is an entry or a problem. Which of those it is, and what counts as a heading, are only tested.
+- Each of a page's entries that the directory lacks is new just once, and no other is.
+- A page can be saved exactly when it has a new entry and no problem. The archive then adds just the new ones. If another tab has meanwhile added one of them, or removed the directory, it adds nothing.
+- Pasting the same page again then finds nothing new. A pasted line goes on counting as entered, through any correction, until its entry is removed.
+
+The entries' order, the totals, and that the preview draws those same entries are only tested.
+
+**An entry always has its directory's date and shelf mark.** That's proved of every archive, including one that Undo or a backup brings back (archive.stet). It's proved that an entry is placed just as a single source with that date and its full wording would be, given the same "Read as" and decision (pasting.stet). Putting the full wording together is only tested, except that it's proved to lose no question mark.
 
 **A source that straddles a renumbering stays under every possible building until someone decides.** These are proved of a source that's undecided, or whose decision is set aside:
 
@@ -113,11 +127,11 @@ It's Unplaced exactly when it has no building. It's also proved, against the bui
 
 **A change does what was asked, and nothing else.** It's proved just when the archive refuses a change, that a refusal changes nothing, and what every record is afterwards (archive.stet, effects.stet). No change reuses an id, moves a building to another street, or gives it a number from another street's renumbering. Undo, Redo and opening a backup replace the whole archive, so these proofs don't cover them. It's proved that what they save has just the records asked for, and keeps used ids from being given out again (archive.stet). That the page goes that way is only tested.
 
-It's also proved that the forms pass on what was typed for a source's date and reading, for when a building was built, and for a renumbering's date and numbers (forms/). The page saves only by a change, by Undo or Redo, or by replacing all the records, which needs a yes first (app.stet). Those last two claims rest on Stet's experimental model of a page.
+It's also proved that the forms pass on what was typed for a source's date and reading, for a directory's date, for when a building was built, and for a renumbering's date and numbers (forms/). The page saves only by a change, by Undo or Redo, or by replacing all the records, which needs a yes first (app.stet). Those last two claims rest on Stet's experimental model of a page.
 
-**Checked at run time:** when saved records or a backup are read, each span of years has to be in order, each building's street has to be recorded, and each id has to be below the next. Otherwise they're refused.
+**Checked at run time:** when saved records or a backup are read, each span of years has to be in order, each building's street has to be recorded, each entry has to have a recorded directory's date and shelf mark, and each id has to be below the next. Otherwise they're refused.
 
-**Only tested:** reading a date's words as years, reading an address's words as names with their numbers, finding words such as "opposite", which spellings count as one name, the rest of the forms, undo, backups, two tabs at once, asking before work is lost, and the explanations. So is all that's drawn, and that each screen passes the right records to the rules.
+**Only tested:** reading a date's words as years, reading an address's words as names with their numbers, finding words such as "opposite", which spellings count as one name, the rest of the forms, the counts that Remove gives, undo, backups, two tabs at once, asking before work is lost, and the explanations. So is all that's drawn, and that each screen passes the right records to the rules.
 
 ## Where the brief was silent
 
@@ -127,7 +141,7 @@ It's also proved that the forms pass on what was typed for a source's date and r
 - A street's name or a number that had gone out of use matches nothing, and the source waits to be placed by hand.
 - If a correction takes the address away from a decided building, the decision stands but goes back to To decide. A librarian can overrule an address on purpose. That decision goes back only while the address doesn't lead to the chosen building, and leads to one that it didn't lead to at the time. Either is marked as in doubt, and choosing again clears that. If the building turns out not to have been built yet, or is removed, the decision is set aside.
 - An older version of the page didn't record where the address led. A decision that it saved without the address's support goes back only if it's set aside, until it's made again. One for a building that only an older way of reading the address offered goes back to To decide.
-- A miscopied address can't be edited. Add a similar source, and remove the first.
+- A miscopied address can't be edited. Add a similar source, and remove the first. For a directory's entry, remove it and paste its line again, with its heading.
 - A building stays on one street, and has one name for its whole life.
 - The map has nine fixed routes with plots along them. A street or a building that has none is still indexed.
 - Pictures are sketches of a building's front, and a shelf mark points to the original. Scans aren't kept.
@@ -142,7 +156,10 @@ It's also proved that the forms pass on what was typed for a source's date and r
 - "Pulled down: unknown" means by this year. Saving that building in a later year moves the limit up, and the form shows any source that this moves.
 - A hand-edited date whose words and years disagree is accepted. Its years are used, and a source's card shows both.
 - The choice in a decision's form goes blank if another tab removes the building, or makes it too new. Saving is then refused, with the reason.
-- A preview works out the whole index again. In Chromium, with 3,000 sources and 500 buildings, each edit took about a tenth of a second. One that had some 900 moves to draw took 0.4 seconds.
+- A "?" counts even in a recorded name. A name that's both a street's and a house's counts as the house's too, so other houses in that street can only be Possible.
+- A preview works out the whole index again. In Chromium, with 3,000 sources and 500 buildings, each edit took about a tenth of a second. In the sample town, a page of 1,000 lines took under a tenth of a second to preview, and the same to save. With 10,000 entries, saving 7,000 of them or previewing a new date for them all took up to 0.3 seconds.
+- A browser keeps about 5 MB, which is some 15,000 short entries.
+- An older version of the page doesn't know directories. If it saves, their entries become ordinary sources and lose their borrowed words, so download a copy before going back to one.
 
 ## Stet's parts
 
@@ -152,3 +169,4 @@ It uses the starter's look, data_table, zoomable, undo, uploads' file button, ic
 - tabs, since a building's certain and possible sources are meant to be seen together.
 - menus, since the backup choices need a sentence of explanation and a file button, which suit a dialog.
 - shortcuts, since nothing here is done often enough to need a key.
+- code_view's CodeField for a pasted page, though it numbers the lines. It keeps the Tab key until Escape is pressed, and in a form Escape means close.
