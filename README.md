@@ -10,7 +10,7 @@ A local history room's index for Larkholt, an invented town. It ties photographs
 
 - **Find** takes an address and a rough date, and shows the buildings that it could have meant. The map's slider shows the names, the numbers and the buildings of each year since 1800.
 - **A building's pane** has its addresses over time, its certain and possible sources, and the other buildings that have had one of its addresses.
-- **Sources** lists them all and adds new ones. **To decide** has those that the records can't settle. Compare the picture with the candidates, choose one, and say why.
+- **Sources** lists them all and adds new ones. **To decide** has those that the records can't settle. Compare the picture with the candidates, choose one, and say why. Others with the same address can be ticked and decided along with it.
 - **Directories** are added and listed in Sources. A directory's screen has its entries in the order entered, and **Paste a page** adds many at once.
 - **Streets** is where names, buildings and renumberings are kept. Each form shows which sources would move before you save, and Remove says how many. Try correcting High Street's renumbering from 1903 to 1908.
 
@@ -73,6 +73,28 @@ The written address stays "do.". The borrowed words are kept with it, can't be e
 - A heading with a tab after it, as a spreadsheet may copy it, is an entry with no address. A third column becomes part of the address.
 - Until it's mended, a problem is passed over, so the preview's next ditto repeats the entry before it.
 - Two people with the same title, address and borrowed words count as one. An entry that has since been removed is new again if its page is pasted again, and so is one under a heading that's spelled differently.
+
+## Deciding the same address in one go
+
+A decision's form offers the other sources in To decide that have the same address, whatever their kind, date or directory, in To decide's order. One that has a decision isn't offered, even if that's in doubt or set aside. None is ticked at first.
+
+"Record the decision" files the opened source and the ticked ones under the chosen building, with the same reason, as one step for Undo. Each then has its own decision, which is watched, changed or withdrawn alone. Sources that are added later aren't affected.
+
+It files all of them or none. So nothing can be recorded while a ticked source is from before the building was built. If another tab decides a ticked source, removes it or changes its address, it leaves the list and isn't filed, and the form says so. If the form hasn't yet heard of that decision or removal, nothing is filed.
+
+**Addresses are the same** if they're read as the same names, each with the same numbers, going by "Read as" or else the full wording. Order and repeats don't count. So "No. 7, High St." is the same as "7" or "7 High st" under "HIGH STREET:", and "11-12" as "12 & 11". These are the same as no other, even one that's written alike:
+
+- An address with no name in it, such as "7". A ditto that had nothing to repeat isn't a name.
+- One that's unsure by rule 7, with a "?", or a word such as "opposite" before a number.
+- One that has such a word and no house number, as in "Opposite the Vicarage". Here too, a word in a recorded name doesn't count.
+
+**The limits of this:**
+
+- The same address needn't be the same house. "7 High St" in 1895 and in 1930 are both offered if they're in To decide, and so are two that give only "Church Walk". Look at the dates before "Tick all".
+- Every name counts, recorded or not. "J. Pike, 7 High St", "The Blue Boar, 7 High St" and "7 High St, Loamshire" each differ from "7 High St". So do a misspelling, and the street's old name. "Read as" is the way round.
+- Any other words are a name, so two addresses that say "illegible" are the same.
+- A number that the reading ignores is ignored here. Flats 1 and 2 at "7 High St" are the same. So are "Albert Terrace 7" and "Albert Terrace 9", unless that street is recorded.
+- Only the words in rule 7 make an address unsure, and not after its last number. Two of "Rear of 7 High St" are the same, and so are two of "7 High St, near the church".
 
 ## The rules, and what's proved
 
