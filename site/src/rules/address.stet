@@ -52,7 +52,7 @@ const nearby_words: List<Text> = [
 fn is_in_a_word(byte: u8) -> Bool { byte is 'a'..='z' | '0'..='9' }
 
 // Any mark ends a word here, even one that a name keeps, as in "behind!".
-fn says_nearby(name: Str) -> Bool {
+pub fn says_nearby(name: Str) -> Bool {
   spaced = name.bytes.map(byte => if is_in_a_word(byte) { byte } else { ' ' })
   spaced.utf8_lossy().words().list().any(word => nearby_words.has(word))
 }
