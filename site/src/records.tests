@@ -53,7 +53,10 @@ test "a decision is refused if another tab has just found that its building wasn
 test "a source whose building is removed goes back to every building that it could mean" {
   set_time_limit(120s)
   decision = Decision { building: hamlet.forge, reason: "", fitted: false }
-  tab = visit.archive_at(hamlet.filed().after(:decide(hamlet.bunting, decision)), "/buildings/6")
+  tab = visit.archive_at(
+    hamlet.filed().after(:decide(hamlet.bunting, decision, Map())),
+    "/buildings/6",
+  )
   expect tab.texts(css("#certain .title")) == ["Bunting"] and tab.is_visible("To decide (1)")
   tab.click("Correct this record")
   tab.click("Remove")

@@ -25,11 +25,9 @@ test "a new building takes in a source that had nowhere to go, and appears on th
 test "a building that's found to be newer loses its earlier sources, even a decided one" {
   set_time_limit(120s)
   var archive = hamlet.filed()
-  archive.apply(:decide(hamlet.bunting, Decision {
-    building: hamlet.bell,
-    reason: "",
-    fitted: true,
-  }))
+  archive.apply(
+    :decide(hamlet.bunting, Decision { building: hamlet.bell, reason: "", fitted: true }, Map())
+  )
 
   tab = visit.archive_at(archive, "/buildings/5")
   tab.click("Correct this record")

@@ -42,7 +42,7 @@ pub view DecisionForm(id: SourceId, item: Source, proposed: BuildingId?, on.clos
     places = copy records.index.places
     decision = placement.choose(places, item, building, @reason.trim())
     notice = "Filed under {naming.mention(places, building)}."
-    if await records.apply_form(:decide(id, decision), @seen, notice) { await on.close() }
+    if await records.apply_form(:decide(id, decision, Map()), @seen, notice) { await on.close() }
   }
 
   <dialog.AlertDialog aria-label="Decide" on.close={leave()}>

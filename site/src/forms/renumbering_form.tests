@@ -55,11 +55,9 @@ test "swapped numbers move sources too, and a clash is pointed out on the way" {
 
 test "a correction that undermines a decision sends it back to be looked at" {
   var archive = hamlet.filed()
-  archive.apply(:decide(hamlet.bunting, Decision {
-    building: hamlet.bakery,
-    reason: "",
-    fitted: true,
-  }))
+  archive.apply(
+    :decide(hamlet.bunting, Decision { building: hamlet.bakery, reason: "", fitted: true }, Map())
+  )
 
   tab = visit.archive_at(archive, "/streets")
   tab.click(correct)

@@ -101,7 +101,7 @@ test "the others in To decide are offered in its order, and those that are Certa
 test "a source that has a decision isn't offered, even if that's in doubt or set aside" {
   var records = with_photos([("3 High St", "1903")])
   expect offers(records, 16) == [Int(bunting)]
-  records.apply(:decide(bunting, Decision { building: bell, reason: "", fitted: true }))
+  records.apply(:decide(bunting, Decision { building: bell, reason: "", fitted: true }, Map()))
 
   // Without the Bell, the dray is waiting too.
   (correction, waiting): (Change, List<Int>) = each(

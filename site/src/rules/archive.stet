@@ -31,13 +31,14 @@ pub type Archive {
 pub Archive is Json
 
 // A `save` with no id adds a record. Only the two that add sources have an address or borrowed
-// words, so neither can be rewritten.
+// words, so neither can be rewritten. `ticked` has the sources that are decided along with the
+// first.
 pub type Change =
   | add_source(address: Text, details: Details)
   | add_entries(DirectoryId, List<PageEntry>)
   | revise_source(SourceId, Details)
   | remove_source(SourceId)
-  | decide(SourceId, Decision)
+  | decide(SourceId, Decision, ticked: Map<SourceId, Decision>)
   | reopen(SourceId)
   | save_directory(DirectoryId?, Directory)
   | remove_directory(DirectoryId)
@@ -51,6 +52,7 @@ pub type Change =
 pub table Refusal | message: Str {
   missing         | "That record is no longer in the index."
   already_entered | "One of those entries is already in the directory, so none was added."
+  already_decided | "A source that you ticked has since been decided, so nothing was filed."
   not_yet_built   | "That building wasn't yet built at the date of this source."
   street_in_use   | "A street can't be removed while it has buildings."
   other_street    | "A building can't be moved to another street."
@@ -84,7 +86,14 @@ pub fn Archive.apply(edit self, change: Change) {
   claim every id, after in @sources {
     after.decision == (old @sources).get(id)?.decision
       or change == :reopen(id)
-      or (change is :decide(decided, _) and decided == id)
+      or (change is :decide(decided, _, ticked) and (decided == id or ticked.has(id)))
+  }
+
+  // Deciding one source never costs another its decision, even if that one is ticked.
+  claim if change is :decide(decided, _, _) {
+    every id, before in old @sources {
+      id == decided or before.decision is none or @sources.get(id) == before
+    }
   }
 
   // A building stays on one street, and no renumbering comes to number a building of another.
@@ -141,7 +150,7 @@ pub fn Archive.apply(edit self, change: Change) {
       @sources[id].details = @as_kept(item, details)
     }
     :remove_source(id) => @sources.retain((other, _) => other != id)
-    :decide(id, decision) => @decide(id, decision)
+    :decide(id, decision, ticked) => @decide(id, decision, ticked)
     :reopen(id) => if edit @sources.get(id) is some(found) { found.decision = none }
     :save_directory(id, book) => @save_directory(id, book)
     :remove_directory(id) => {
@@ -182,7 +191,7 @@ pub fn Archive.would_overwrite(self, seen: Archive, change: Change) -> Bool {
   match change {
     :revise_source(id, _) => @sources.get(id) is some(now)
       and not (seen.sources.get(id) is some(was) and @as_kept(now, was.details) == now.details)
-    :decide(id, _) =>
+    :decide(id, _, _) =>
       @sources.get(id)?.decision is some(now) and seen.sources.get(id)?.decision != now
     :save_directory(some(id), _) =>
       @directories.get(id) is some(now) and seen.directories.get(id) != now
@@ -300,11 +309,22 @@ fn file_entries(
   }
 }
 
-fn Archive.decide(edit self, id: SourceId, decision: Decision) {
+// Another tab may have decided or removed a ticked source meanwhile, and then none is filed.
+fn Archive.decide(edit self, id: SourceId, decision: Decision, ticked: Map<SourceId, Decision>) {
+  @check_decision(id, decision)
+  for other, its_own in ticked {
+    @check_decision(other, its_own)
+    if @sources[other].decision is not none { fail Refusal.already_decided }
+  }
+
+  for other, its_own in ticked { @sources[other].decision = its_own }
+  @sources[id].decision = decision
+}
+
+fn Archive.check_decision(self, id: SourceId, decision: Decision) {
   span = (@sources.get(id) else fail Refusal.missing).details.date.span
   if not @town.buildings.has(decision.building) { fail Refusal.missing }
   if not placement.could_be_built(@town, decision.building, span) { fail Refusal.not_yet_built }
-  @sources[id].decision = decision
 }
 
 fn Archive.save_directory(edit self, existing: DirectoryId?, book: Directory) {

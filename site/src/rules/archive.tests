@@ -13,8 +13,8 @@ test "any address survives saving and reading back" (written: Text) {
 
 test "a source can't be given to a building that wasn't yet built" {
   var records = hamlet.filed()
-  expect records.apply(:decide(dray, choice(cinema))) fails Refusal.not_yet_built
-  records.apply(:decide(dray, choice(bakery)))
+  expect records.apply(:decide(dray, choice(cinema), Map())) fails Refusal.not_yet_built
+  records.apply(:decide(dray, choice(bakery), Map()))
   expect records.sources[dray].decision == choice(bakery)
   records.apply(:reopen(dray))
   expect records == hamlet.filed()
@@ -34,7 +34,7 @@ test "a removed building leaves its renumberings, and can't be edited back" {
   expect records.town.renumberings[odds_and_evens].numbers.keys() == [bakery]
   stale = hamlet.records().buildings[bell]
   expect records.apply(:save_building(bell, stale)) fails Refusal.missing
-  expect records.apply(:decide(bunting, choice(bell))) fails Refusal.missing
+  expect records.apply(:decide(bunting, choice(bell), Map())) fails Refusal.missing
 }
 
 test "a file whose next id would overwrite a source is refused" {
@@ -61,7 +61,7 @@ test "a backup keeps every field of a source, and of its decision" (
   led_to: List<BuildingId>?,
 ) {
   var records = hamlet.filed()
-  records.apply(:decide(bunting, Decision { building: bell, reason, fitted, led_to }))
+  records.apply(:decide(bunting, Decision { building: bell, reason, fitted, led_to }, Map()))
   records.apply(:add_source(written, details))
   expect json.decode<Archive>(json.encode(records)) == records
 }
@@ -71,7 +71,7 @@ test "a form for a record that has gone changes nothing" {
   gone = 99
   change: Change = each(
     :revise_source(SourceId(gone), records.sources[dray].details),
-    :decide(SourceId(gone), choice(bell)),
+    :decide(SourceId(gone), choice(bell), Map()),
     :save_directory(DirectoryId(gone), hamlet.with_directory().directories[kemps]),
     :add_entries(DirectoryId(gone), [PageEntry { title: "Pike", address: "2" }]),
     :save_street(StreetId(gone), records.town.streets[high_street]),
@@ -85,7 +85,8 @@ test "a form for a record that has gone changes nothing" {
 
 test "a decision from an older page isn't taken for one whose address led nowhere" {
   saved = `{"building":5,"reason":"","fitted":false}`
-  decided = hamlet.filed().after(:decide(bunting, Decision { ..choice(bell), fitted: false }))
+  decided =
+    hamlet.filed().after(:decide(bunting, Decision { ..choice(bell), fitted: false }, Map()))
   expect json.encode(decided).contains(saved)
   expect json.decode<Archive>(json.encode(decided)).sources[bunting].decision?.led_to is none
 }
@@ -150,4 +151,34 @@ test "an entry whose title has been corrected is already entered under either ti
   records.apply(:revise_source(pike, Details { ..records.sources[pike].details, title: "Pyke" }))
   page = each(hamlet.kemps_page, hamlet.kemps_page.replace("Pike |", "Pyke |"))
   expect paste.new_entries(paste.read(page, records.entered(kemps))) == []
+}
+
+fn all_for(building: BuildingId, ids: [SourceId]) -> Map<SourceId, Decision> {
+  Map.of(ids, id => (id, Decision { ..choice(building), reason: "Source {Int(id)}" }))
+}
+
+test "ticked sources each get their own decision, and the first may replace one that it had" {
+  var records = hamlet.filed().after(:decide(dray, choice(bakery), Map()))
+  records.apply(:decide(dray, choice(bell), all_for(bell, [hamlet.rubble, bunting])))
+  expect records.sources.values().map(it => it.decision?.reason)
+    == [some(""), some("Source 12"), none, none, some("Source 15")]
+  expect records.sources.values().filter_map(it => it.decision?.building) == [bell, bell, bell]
+
+  for id in [dray, bunting, hamlet.rubble] { records.apply(:reopen(id)) }
+  expect records == hamlet.filed()
+}
+
+test "nothing is filed if one ticked source has gone, has a decision or is too early" {
+  (last, refusal) = each(
+    (SourceId(99), Refusal.missing),
+    (hamlet.snow, Refusal.already_decided),
+    (dray, Refusal.not_yet_built),
+  )
+  var records = hamlet.filed().after(:decide(hamlet.snow, choice(bakery), Map()))
+  records.apply(:save_building(bell, hamlet.house(high_street, "3", "1900", "Bell")))
+  before = copy records
+  ticked = all_for(bell, [hamlet.rubble, last])
+  var refused: Refusal? = none
+  records.apply(:decide(bunting, choice(bell), ticked)) catch why { refused = why }
+  expect refused == refusal and records == before
 }

@@ -2,7 +2,7 @@
 // are only for claims, and share no code with the archive, so that a slip there can't hide.
 import ./archive { Archive, Change }
 import ./directory { Directory, DirectoryId, PageEntry }
-import ./source { Details, Origin, Source, SourceId }
+import ./source { Decision, Details, Origin, Source, SourceId }
 import ./town { Building, BuildingId, Renumbering, RenumberingId, Street, StreetId }
 
 pub spec fn is_allowed(before: Archive, change: Change) -> Bool {
@@ -12,9 +12,10 @@ pub spec fn is_allowed(before: Archive, change: Change) -> Bool {
       and entries.all_distinct(entry => entry)
       and every entry in entries { not is_entered(before, id, entry) }
     :revise_source(id, _) => before.sources.has(id)
-    :decide(id, decision) => before.sources.get(id) is some(item)
-      and town.buildings.get(decision.building) is some(building)
-      and building.built.span.first <= item.details.date.span.last
+    :decide(id, decision, ticked) => can_take(before, id, decision)
+      and every other, its_own in ticked {
+        can_take(before, other, its_own) and before.sources.get(other)?.decision is none
+      }
     :save_directory(some(id), _) => before.directories.has(id)
     :save_street(some(id), _) => town.streets.has(id)
     :remove_street(id) => every _, building in town.buildings { building.street != id }
@@ -24,6 +25,13 @@ pub spec fn is_allowed(before: Archive, change: Change) -> Bool {
       and if existing is some(id) { town.renumberings.has(id) }
     else => true
   }
+}
+
+// Whether the source and the building are both recorded, and it could have been built by then.
+pub spec fn can_take(before: Archive, id: SourceId, decision: Decision) -> Bool {
+  before.sources.get(id) is some(item)
+    and before.town.buildings.get(decision.building) is some(building)
+    and building.built.span.first <= item.details.date.span.last
 }
 
 pub spec fn is_entered(records: Archive, id: DirectoryId, entry: PageEntry) -> Bool {
@@ -84,7 +92,8 @@ pub spec fn source_after(before: Archive, change: Change, id: SourceId) -> Sourc
       ..was,
       details: Details { ..details, date: was.details.date, shelf_mark: was.details.shelf_mark },
     }
-    :decide(named, decision) if named == id => Source { ..was, decision }
+    :decide(named, decision, _) if named == id => Source { ..was, decision }
+    :decide(_, _, ticked) if ticked.has(id) => Source { ..was, decision: ticked[id] }
     :reopen(named) if named == id => Source { ..was, decision: none }
     :remove_source(named) if named == id => none
     :save_directory(some(named), book) if was.origin?.directory == named => Source {

@@ -59,11 +59,9 @@ test "a saved decision that rested on another street's number stands, but is to 
   var archive = hamlet.filed()
   entry = hamlet.photo("3 High st. & 4 Station rd", "1930")
   archive.apply(:add_source(entry.address, entry.details))
-  archive.apply(:decide(SourceId(16), Decision {
-    building: hamlet.cinema,
-    reason: "",
-    fitted: true,
-  }))
+  archive.apply(
+    :decide(SourceId(16), Decision { building: hamlet.cinema, reason: "", fitted: true }, Map())
+  )
 
   tab = visit.archive_at(archive, "/sources/16")
   expect tab.texts(css("#whereabouts .badge, #whereabouts .title")) == ["Decided", "Cinema"]
@@ -125,7 +123,7 @@ test "choosing the same building by hand keeps the reason that was given" {
 test "a recorded reason stays with its own building, until someone types another" {
   set_time_limit(240s)
   doubted = Decision { building: hamlet.bakery, reason: "Loaves.", fitted: true }
-  tab = visit.archive_at(hamlet.filed().after(:decide(hamlet.dray, doubted)), "/sources/11")
+  tab = visit.archive_at(hamlet.filed().after(:decide(hamlet.dray, doubted, Map())), "/sources/11")
   tab.click(each("It’s this one: Bakery", "Choose a building by hand"))
   for building in ["Bell", "Bakery", "Forge", "Bakery"] {
     tab.type("Building", building)
