@@ -1,10 +1,13 @@
-// Asks which building a source is really about, and why.
+// Asks which building a source is really about, and why, and which others go with it.
+import extra/data_table
 import widgets/dialog
+import ../parts/offers { Offers }
 import ../records
 import ../rules/naming
 import ../rules/placement
 import ../rules/source { Source, SourceId }
 import ../rules/town { BuildingId }
+import ./decision_draft { DecisionDraft }
 import ./leaving
 
 pub view DecisionForm(id: SourceId, item: Source, proposed: BuildingId?, on.close) {
@@ -12,6 +15,15 @@ pub view DecisionForm(id: SourceId, item: Source, proposed: BuildingId?, on.clos
   var chosen: Int? = proposed.map(it => Int(it))
   var typed: Text? = none
   live span = item.details.date.span
+  live offered = offers.along_with(id)
+  live table = data_table.table(
+    @offered,
+    offer => "{offer.id}",
+    offers.columns,
+    is_paged: false,
+    selectable: true,
+  )
+  live ticked = @table.selected_rows().map(offer => SourceId(offer.id))
 
   // Until someone types, the field has the reason that's recorded for the chosen building.
   live recorded: Text = if item.decision is some(made) and Int(made.building) == @chosen {
@@ -21,7 +33,7 @@ pub view DecisionForm(id: SourceId, item: Source, proposed: BuildingId?, on.clos
   }
 
   live reason = @typed else @recorded
-  live is_changed = @reason != @recorded and not @reason.is_blank()
+  live is_changed = (@reason != @recorded and not @reason.is_blank()) or not @ticked.is_empty()
 
   task guard_typing {
     run while @is_changed
@@ -40,12 +52,19 @@ pub view DecisionForm(id: SourceId, item: Source, proposed: BuildingId?, on.clos
 
     building = BuildingId(@chosen else return)
     places = copy records.index.places
-    decision = placement.choose(places, item, building, @reason.trim())
-    notice = "Filed under {naming.mention(places, building)}."
-    if await records.apply_form(:decide(id, decision, Map()), @seen, notice) { await on.close() }
+    draft = DecisionDraft { opened: id, ticked: @ticked, building, reason: @reason.trim() }
+    change = draft.finish(records.archive, places)
+    count = if @offered.is_empty() {
+      ""
+    } else {
+      " {(1 + @ticked.size).with_noun("source", "sources")}"
+    }
+
+    notice = "Filed{count} under {naming.mention(places, building)}."
+    if await records.apply_form(change, @seen, notice) { await on.close() }
   }
 
-  <dialog.AlertDialog aria-label="Decide" on.close={leave()}>
+  <dialog.AlertDialog class="deciding" aria-label="Decide" on.close={leave()}>
     <form on.submit={save()}>
       <h2>"Where does “{item.details.title}” belong?"</h2>
       <label>
@@ -76,6 +95,7 @@ pub view DecisionForm(id: SourceId, item: Source, proposed: BuildingId?, on.clos
           on.input={@typed = value}
         />
       </label>
+      if not @offered.is_empty() { <Offers table={@table}/> }
       <footer>
         <button type="button" on.click={leave()}>"Cancel"</button>
         <button class="primary" disabled={@chosen is none}>"Record the decision"</button>

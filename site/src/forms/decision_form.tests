@@ -1,0 +1,245 @@
+import test_tabs { BrowserTab, css }
+import ../rules/archive { Archive }
+import ../rules/directory { Directory, DirectoryId }
+import ../rules/gazetteer { Gazetteer }
+import ../rules/hamlet
+import ../rules/naming
+import ../rules/paste
+import ../sample/larkholt
+import ../visit
+
+with test_tabs
+
+const mrs_oddie = "Oddie, Mrs Ann"
+const ostler = "Oddie, Wm., ostler"
+const jane = "Oddie, Jane"
+const bunting = "Bunting for the fair"
+
+// The sample town, with a directory of 1903 that has these lines.
+fn with_lines(lines: [Text]) -> Archive {
+  var made = larkholt.records()
+  kemps = DirectoryId(made.next_id)
+  made.apply(:save_directory(none, Directory {
+    name: "Kemp's Directory",
+    date: hamlet.date("1903"),
+  }))
+
+  made.apply(:add_entries(kemps, paste.new_entries(paste.read(lines.join("\n"), Set()))))
+  made
+}
+
+fn with_page() -> Archive {
+  with_lines([
+    "HIGH STREET:",
+    "Oddie, Mrs Ann | 7",
+    "Oddie, Wm., ostler | do.",
+    "Oddie, Jane | do.",
+    "Birtle, Geo. | 7?",
+    "Pike & Son, bakers | 3",
+    "Albert Terrace:",
+    "Garth, Eli | 7",
+    "Garth, Mrs | do.",
+  ])
+}
+
+fn with_lodgers() -> Archive {
+  var lines: List<Text> = ["Lodger 1 | 7 High st"]
+  for number in 2..=1000 { lines.push("Lodger {number} | do.") }
+  with_lines(lines)
+}
+
+// This goes by To decide, since a reload would leave nothing to undo.
+fn open_source(tab: BrowserTab, title: Str) {
+  tab.click(css("nav a", showing: "To decide"))
+  tab.click(title)
+}
+
+fn open_form(tab: BrowserTab, title: Str) {
+  open_source(tab, title)
+  tab.click("Choose a building by hand")
+}
+
+// Opens Mrs Oddie's form, with The Blue Boar chosen.
+fn deciding(records: Archive) -> BrowserTab {
+  tab = visit.archive_at(records, "/undecided")
+  tab.click(mrs_oddie)
+  tab.click("It’s this one: The Blue Boar")
+  tab
+}
+
+fn offered(tab: BrowserTab) -> List<Text> { tab.texts(css("#offers tbody td:nth-child(2)")) }
+
+fn ticks(tab: BrowserTab) -> List<Text> { tab.texts(css("#offers [role=status]")) }
+
+fn tick(tab: BrowserTab, title: Str) { tab.click("Select {title}") }
+
+// Each saved decision, as its source's title, its building's name and its reason.
+fn decisions(tab: BrowserTab) -> List<Text> {
+  saved = visit.saved(tab)
+  saved.sources.values().filter_map(item => {
+    made = try item.decision
+    "{item.details.title} | {naming.title(Gazetteer(saved.town), made.building)} | {made.reason}"
+  })
+}
+
+fn whereabouts(tab: BrowserTab) -> List<Text> {
+  tab.texts(css("#whereabouts .badge, #whereabouts .title"))
+}
+
+const under_both: List<Text> = ["Possible", "7 High Street", "The Blue Boar"]
+
+fn edit_source(tab: BrowserTab, field: Str, text: Str) {
+  tab.click("Edit")
+  tab.type(field, text)
+  tab.click("Save")
+}
+
+fn all_four_decided() -> BrowserTab {
+  tab = deciding(with_page())
+  tab.click("Tick all")
+  tab.type("How do you know?", "The licence register")
+  tab.click("Record the decision")
+  tab
+}
+
+test "the others with the same address are offered, and none is filed unless it's ticked" {
+  set_time_limit(120s)
+  tab = deciding(with_page())
+  expect tab.is_visible("To decide (17)") and ticks(tab) == ["0 of 3 ticked"]
+  expect tab.texts(css("#offers tbody td:not(:first-child)")).chunks(3).map(it => it.join(" | "))
+    == [
+      "Oddie, Wm., ostler | do. borrowed: 7, HIGH STREET | 1903",
+      "Oddie, Jane | do. borrowed: 7, HIGH STREET | 1903",
+      "Bunting for the fair | No. 7, High St. | the 1900s",
+    ]
+  expect [ostler, jane, bunting].all(title => not tab.is_checked("Select {title}"))
+
+  tab.click("Record the decision")
+  expect tab.is_visible("Filed 1 source under The Blue Boar.") and tab.is_visible("To decide (16)")
+  expect decisions(tab) == ["{mrs_oddie} | The Blue Boar | "]
+  for title in ["Birtle, Geo.", "Pike & Son, bakers"] {
+    open_form(tab, title)
+    expect tab.count(css("#offers")) == 0 and not tab.is_visible("Tick all")
+    tab.click("Cancel")
+  }
+}
+
+test "Tick all files them all with one reason, as one step" {
+  set_time_limit(120s)
+  tab = all_four_decided()
+  expect tab.is_visible("Filed 4 sources under The Blue Boar.") and tab.is_visible("To decide (13)")
+  four: List<Text> = [bunting, mrs_oddie, ostler, jane]
+  expect decisions(tab) == four.map(title => "{title} | The Blue Boar | The licence register")
+
+  tab.click("Undo")
+  expect tab.is_visible("To decide (17)") and visit.saved(tab) == with_page()
+  tab.click("Redo")
+  tab.reload()
+  expect tab.is_visible("To decide (13)")
+  tab.click("The Blue Boar")
+  expect tab.count(css("#certain .badge", text: "Decided")) == 4
+  tab.click("7 High Street on the map")
+  expect tab.texts(css("h1")) == ["7 High Street"]
+  expect not tab.texts(css("#certain .title, #possible .title")).any(title => four.has(title))
+}
+
+test "those that are unticked again stay under both buildings" {
+  set_time_limit(120s)
+  tab = deciding(with_page())
+  tab.click("Tick all")
+  for title in [jane, bunting] { tick(tab, title) }
+  expect ticks(tab) == ["1 of 3 ticked"]
+  tab.click("Record the decision")
+  expect tab.is_visible("Filed 2 sources under The Blue Boar.") and tab.is_visible("To decide (15)")
+  for title in [jane, bunting] {
+    open_source(tab, title)
+    expect whereabouts(tab) == under_both
+  }
+}
+
+test "each decision can be withdrawn alone, and a later source isn't affected" {
+  set_time_limit(120s)
+  tab = all_four_decided()
+  tab.click("Withdraw the decision")
+  expect whereabouts(tab) == under_both
+  expect decisions(tab)
+    == [bunting, ostler, jane].map(title => "{title} | The Blue Boar | The licence register")
+  tab.click("Choose a building by hand")
+  expect tab.count(css("#offers")) == 0
+  tab.click("Cancel")
+
+  tab.click("Kemp's Directory")
+  visit.paste_page(tab, ["Oddie, Tom | 7 High st"])
+  tab.click("Save")
+  tab.click("Oddie, Tom")
+  expect whereabouts(tab) == under_both and tab.is_visible("To decide (15)")
+}
+
+test "what's offered goes by “Read as”" {
+  set_time_limit(120s)
+  tab = visit.archive_at(with_page(), "/")
+  for (title, reading) in [("Garth, Eli", "7 High St"), (jane, "3 High Street")] {
+    open_source(tab, title)
+    edit_source(tab, "Read as", reading)
+  }
+
+  open_form(tab, mrs_oddie)
+  expect offered(tab) == [ostler, "Garth, Eli", bunting]
+  expect tab.texts(css("#offers td:nth-child(3)"))[1]
+    == "7 borrowed: Albert Terrace Read as 7 High St"
+  tab.click("Cancel")
+  open_form(tab, "Pike & Son, bakers")
+  expect offered(tab) == [jane]
+}
+
+test "an address that the records don't have can be placed by hand in one go" {
+  set_time_limit(120s)
+  tab = visit.archive_at(with_page(), "/")
+  open_form(tab, "Garth, Eli")
+  expect offered(tab) == ["Garth, Mrs"]
+  tick(tab, "Garth, Mrs")
+  tab.type("Building", "Toll Cottage")
+  tab.click("Record the decision")
+  expect decisions(tab) == ["Garth, Eli | Toll Cottage | ", "Garth, Mrs | Toll Cottage | "]
+  expect visit.saved(tab).sources
+      .values()
+      .filter(it => it.decision is not none)
+      .map(it => it.address)
+    == ["7", "do."]
+  expect tab.is_visible("To decide (15)")
+}
+
+test "ticks aren't lost to Escape, and a form that's opened again has none" {
+  set_time_limit(120s)
+  tab = deciding(with_page())
+  tick(tab, jane)
+  tab.press("escape")
+  tab.click("Keep editing")
+  expect tab.is_checked("Select {jane}")
+  tab.click("Cancel")
+  tab.click("Discard")
+  tab.click("It’s this one: The Blue Boar")
+  expect ticks(tab) == ["0 of 3 ticked"]
+
+  tab.click("Tick all")
+  tab.click("Clear ticks")
+  tab.press("escape")
+  expect not tab.is_visible("Record the decision") and visit.saved(tab) == with_page()
+}
+
+test "a thousand are ticked and filed, with the buttons in view on any screen" {
+  set_time_limit(240s)
+  (width, height) = each((1280, 800), (360, 640))
+  tab = visit.archive_at(with_lodgers(), "/sources/113")
+  tab.resize(width, height)
+  tab.click("It’s this one: The Blue Boar")
+  expect ticks(tab) == ["0 of 1,000 ticked"] and offered(tab).first() == "Lodger 2"
+  (form, button) = (tab.bounding_box(css("dialog")), tab.bounding_box("Record the decision"))
+  expect button.y + button.height <= form.y + form.height <= F64(height)
+  expect not tab.overflows_horizontally(css("dialog"))
+
+  tab.click("Tick all")
+  tab.click("Record the decision")
+  expect tab.is_visible("Filed 1,001 sources under The Blue Boar.")
+    and tab.is_visible("To decide (9)")
+}
