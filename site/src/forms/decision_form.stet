@@ -14,6 +14,7 @@ pub view DecisionForm(id: SourceId, item: Source, proposed: BuildingId?, on.clos
   var seen = records.archive
   var chosen: Int? = proposed.map(it => Int(it))
   var typed: Text? = none
+  var ever_offered = Set<Int>()
   live span = item.details.date.span
   live offered = offers.along_with(id)
   live table = data_table.table(
@@ -24,6 +25,7 @@ pub view DecisionForm(id: SourceId, item: Source, proposed: BuildingId?, on.clos
     selectable: true,
   )
   live ticked = @table.selected_rows().map(offer => SourceId(offer.id))
+  live gone = @ever_offered.size - @offered.count(offer => @ever_offered.has(offer.id))
 
   // Until someone types, the field has the reason that's recorded for the chosen building.
   live recorded: Text = if item.decision is some(made) and Int(made.building) == @chosen {
@@ -41,6 +43,13 @@ pub view DecisionForm(id: SourceId, item: Source, proposed: BuildingId?, on.clos
     await leaving.guard()
   }
 
+  // A source that stops being offered loses its tick, which shouldn't go unnoticed.
+  task remember_offers {
+    restart on @offered
+
+    for offer in @offered { @ever_offered.add(offer.id) }
+  }
+
   action leave() {
     skip if running
 
@@ -54,7 +63,7 @@ pub view DecisionForm(id: SourceId, item: Source, proposed: BuildingId?, on.clos
     places = copy records.index.places
     draft = DecisionDraft { opened: id, ticked: @ticked, building, reason: @reason.trim() }
     change = draft.finish(records.archive, places)
-    count = if @offered.is_empty() {
+    count = if @ever_offered.is_empty() {
       ""
     } else {
       " {(1 + @ticked.size).with_noun("source", "sources")}"
@@ -96,6 +105,11 @@ pub view DecisionForm(id: SourceId, item: Source, proposed: BuildingId?, on.clos
         />
       </label>
       if not @offered.is_empty() { <Offers table={@table}/> }
+      if @gone > 0 {
+        <p class="alert" role="status">
+          "After a change in another tab, {@gone.with_noun("source is", "sources are")} no longer offered here, and won’t be filed."
+        </p>
+      }
       <footer>
         <button type="button" on.click={leave()}>"Cancel"</button>
         <button class="primary" disabled={@chosen is none}>"Record the decision"</button>

@@ -1,10 +1,13 @@
-import test_tabs { BrowserTab, css }
-import ../rules/archive { Archive }
+import json
+import test_tabs { BrowserTab, css, open_tab }
+import ../rules/archive { Archive, Change }
 import ../rules/directory { Directory, DirectoryId }
 import ../rules/gazetteer { Gazetteer }
 import ../rules/hamlet
 import ../rules/naming
 import ../rules/paste
+import ../rules/source { Decision, SourceId }
+import ../rules/town { BuildingId }
 import ../sample/larkholt
 import ../visit
 
@@ -242,4 +245,114 @@ test "a thousand are ticked and filed, with the buttons in view on any screen" {
   tab.click("Record the decision")
   expect tab.is_visible("Filed 1,001 sources under The Blue Boar.")
     and tab.is_visible("To decide (9)")
+}
+
+const jane_id = SourceId(115)
+const jane_elsewhere = "{jane} | 7 High Street | "
+
+fn decide_elsewhere(other: BrowserTab) {
+  other.click("It’s this one: 7 High Street")
+  other.click("Record the decision")
+}
+
+test "a decision in doubt isn't offered, and one that another tab makes is kept" {
+  set_time_limit(120s)
+  tab = visit.archive_at(with_page(), "/")
+  open_source(tab, bunting)
+  tab.click("It’s this one: The Blue Boar")
+  tab.click("Record the decision")
+  edit_source(tab, "When", "1905")
+  open_source(tab, mrs_oddie)
+  tab.click("It’s this one: The Blue Boar")
+  expect tab.is_visible("To decide (17)") and offered(tab) == [ostler, jane]
+  for title in [ostler, jane] { tick(tab, title) }
+  expect tab.count(css("dialog .alert")) == 0
+
+  decide_elsewhere(open_tab("/sources/{Int(jane_id)}"))
+  expect offered(tab) == [ostler] and ticks(tab) == ["1 of 1 ticked"]
+  expect tab.texts(css("dialog .alert"))
+    == ["After a change in another tab, 1 source is no longer offered here, and won’t be filed."]
+  tab.click("Tick all")
+  tab.click("Record the decision")
+  expect tab.is_visible("Filed 2 sources under The Blue Boar.")
+  expect decisions(tab)
+    == [bunting, mrs_oddie, ostler].map(title => "{title} | The Blue Boar | ") + [jane_elsewhere]
+
+  tab.click("Undo")
+  expect decisions(tab) == ["{bunting} | The Blue Boar | ", jane_elsewhere]
+  expect tab.is_disabled("Undo")
+}
+
+test "nothing is filed if the form hasn't yet heard that a ticked source is decided or removed" {
+  set_time_limit(120s)
+  tab = deciding(with_page())
+  tab.click("Tick all")
+  chemist = Decision { building: BuildingId(5), reason: "", fitted: true }
+  (change, refusal): (Change, Text) = each(
+    (
+      :decide(jane_id, chemist, Map()),
+      "A source that you ticked has since been decided, so nothing was filed.",
+    ),
+    (:remove_source(jane_id), "That record is no longer in the index."),
+  )
+  theirs = with_page().after(change)
+  tab.store(:local, "archive", json.encode(theirs), is_heard: false)
+  tab.click("Record the decision")
+  expect tab.is_visible(refusal) and visit.saved(tab) == theirs
+  expect offered(tab) == [ostler, bunting]
+
+  tab.click("Record the decision")
+  expect tab.is_visible("Filed 3 sources under The Blue Boar.")
+  expect visit.saved(tab).sources.get(jane_id) == theirs.sources.get(jane_id)
+}
+
+test "saving over another tab's decision for the opened source spares a ticked one's" {
+  set_time_limit(120s)
+  tab = deciding(with_page())
+  tab.click("Tick all")
+  other = open_tab(tab.address())
+  decide_elsewhere(other)
+  tab.click("Record the decision")
+
+  // Jane is decided while the question is being asked.
+  open_source(other, jane)
+  decide_elsewhere(other)
+  tab.click("Save over it")
+  expect decisions(tab) == ["{mrs_oddie} | 7 High Street | ", jane_elsewhere]
+
+  tab.click("Record the decision")
+  tab.click("Save over it")
+  expect decisions(tab)
+    == [bunting, mrs_oddie, ostler].map(title => "{title} | The Blue Boar | ") + [jane_elsewhere]
+}
+
+test "a source that another tab adds or brings back after Tick all isn't ticked" {
+  set_time_limit(120s)
+  tab = deciding(with_page())
+  tab.click("Tick all")
+  other = open_tab("/sources/{Int(jane_id)}")
+  edit_source(other, "Read as", "3 High Street")
+  expect offered(tab) == [ostler, bunting]
+  other.click("Undo")
+  other.click("Kemp's Directory")
+  visit.paste_page(other, ["Oddie, Tom | 7 High st"])
+  other.click("Save")
+  expect ticks(tab) == ["2 of 4 ticked"] and tab.count(css("dialog .alert")) == 0
+
+  tab.click("Record the decision")
+  expect decisions(tab) == [bunting, mrs_oddie, ostler].map(title => "{title} | The Blue Boar | ")
+}
+
+test "ticks don't follow Back to another source's form" {
+  set_time_limit(120s)
+  tab = deciding(with_page())
+  tab.click("Record the decision")
+  tab.click("Next to decide")
+  tab.back()
+  tab.click("Choose a building by hand")
+  tab.click("Tick all")
+  tab.set_allowed(:dialogs, true)
+  tab.forward()
+  expect tab.browser_messages() == ["Discard what you’ve typed?"]
+  expect not tab.is_visible("Record the decision")
 }
