@@ -25,6 +25,8 @@ pub view DecisionForm(id: SourceId, item: Source, proposed: BuildingId?, on.clos
     selectable: true,
   )
   live ticked = @table.selected_rows().map(offer => SourceId(offer.id))
+  live choice = @chosen.map(it => BuildingId(it))
+  live too_early = @ticked.filter(other => offers.is_too_early(other, @choice))
   live gone = @ever_offered.size - @offered.count(offer => @ever_offered.has(offer.id))
 
   // Until someone types, the field has the reason that's recorded for the chosen building.
@@ -50,6 +52,10 @@ pub view DecisionForm(id: SourceId, item: Source, proposed: BuildingId?, on.clos
     for offer in @offered { @ever_offered.add(offer.id) }
   }
 
+  fn untick(ids: List<SourceId>) {
+    for other in ids { @table.toggle_row("{Int(other)}", false) }
+  }
+
   action leave() {
     skip if running
 
@@ -59,7 +65,7 @@ pub view DecisionForm(id: SourceId, item: Source, proposed: BuildingId?, on.clos
   action save() {
     skip if running
 
-    building = BuildingId(@chosen else return)
+    building = @choice else return
     places = copy records.index.places
     draft = DecisionDraft { opened: id, ticked: @ticked, building, reason: @reason.trim() }
     change = draft.finish(records.archive, places)
@@ -104,7 +110,17 @@ pub view DecisionForm(id: SourceId, item: Source, proposed: BuildingId?, on.clos
           on.input={@typed = value}
         />
       </label>
-      if not @offered.is_empty() { <Offers table={@table}/> }
+      if not @offered.is_empty() { <Offers table={@table} building={@choice}/> }
+      if not @too_early.is_empty() {
+        <p class="alert warning" role="status">
+          <span>
+            "{@too_early.size.with_noun("ticked source is", "ticked sources are")} from before this building was built. "
+            <button type="button" class="link" on.click={untick(@too_early)}>
+              "Leave out what’s too early"
+            </button>
+          </span>
+        </p>
+      }
       if @gone > 0 {
         <p class="alert" role="status">
           "After a change in another tab, {@gone.with_noun("source is", "sources are")} no longer offered here, and won’t be filed."
@@ -112,7 +128,9 @@ pub view DecisionForm(id: SourceId, item: Source, proposed: BuildingId?, on.clos
       }
       <footer>
         <button type="button" on.click={leave()}>"Cancel"</button>
-        <button class="primary" disabled={@chosen is none}>"Record the decision"</button>
+        <button class="primary" disabled={@chosen is none or not @too_early.is_empty()}>
+          "Record the decision"
+        </button>
       </footer>
     </form>
   </dialog.AlertDialog>

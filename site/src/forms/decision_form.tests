@@ -63,8 +63,8 @@ fn open_form(tab: BrowserTab, title: Str) {
 }
 
 // Opens Mrs Oddie's form, with The Blue Boar chosen.
-fn deciding(records: Archive) -> BrowserTab {
-  tab = visit.archive_at(records, "/undecided")
+fn deciding(start: Archive) -> BrowserTab {
+  tab = visit.archive_at(start, "/undecided")
   tab.click(mrs_oddie)
   tab.click("It’s this one: The Blue Boar")
   tab
@@ -355,4 +355,31 @@ test "ticks don't follow Back to another source's form" {
   tab.forward()
   expect tab.browser_messages() == ["Discard what you’ve typed?"]
   expect not tab.is_visible("Record the decision")
+}
+
+test "a ticked source from before the building was built holds up the rest, until it's left out" {
+  set_time_limit(120s)
+  var start = with_page()
+  start.apply(:add_source("7 High St", hamlet.photo("", "1926", title: "Hoardings").details))
+  start.apply(:add_source("7 High St", hamlet.photo("", "1900-30", title: "Queue").details))
+  tab = visit.archive_at(start, "/sources/{start.next_id - 2}")
+  tab.click("Choose a building by hand")
+  tab.click("Tick all")
+  tab.type("Building", "Regal Cinema")
+  expect tab.texts(css("#offers td:last-child"))
+    == ["1903 Too early", "1903 Too early", "1903 Too early", "the 1900s Too early", "1900-30"]
+  expect tab.has_text(
+    css("dialog .alert"),
+    "4 ticked sources are from before this building was built.",
+  )
+  expect tab.is_disabled("Record the decision")
+  tab.press_in("How do you know?", "enter")
+  expect visit.saved(tab) == start
+
+  tab.type("Building", "The Blue Boar")
+  expect tab.count(css("dialog .warning")) == 0 and tab.is_enabled("Record the decision")
+  tab.type("Building", "Regal Cinema")
+  tab.click("Leave out what’s too early")
+  tab.click("Record the decision")
+  expect decisions(tab) == ["Hoardings | Regal Cinema | ", "Queue | Regal Cinema | "]
 }

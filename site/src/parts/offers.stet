@@ -4,7 +4,9 @@ import extra/data_table { column }
 import ../records
 import ../rules/alike
 import ../rules/borrowing { Borrowed }
+import ../rules/placement
 import ../rules/source { SourceId }
+import ../rules/town { BuildingId }
 import ./rows { Written }
 
 pub data Offer { id: Int, title: Text, address: Text, borrowed: Borrowed, read_as: Text, date: Text }
@@ -25,13 +27,21 @@ pub fn along_with(opened: SourceId) -> List<Offer> {
   })
 }
 
+// Whether a source is from before the chosen building was built, so that it can't be filed there.
+pub fn is_too_early(id: SourceId, chosen: BuildingId?) -> Bool {
+  chosen is some(building)
+    and records.town.buildings.has(building)
+    and records.archive.sources.get(id) is some(item)
+    and not placement.could_be_built(records.town, building, item.details.date.span)
+}
+
 pub const columns = [
   column("title", "Title", sortable: false, cell_class: "wrap"),
   column("address", "Address, as written", sortable: false, cell_class: "wrap"),
   column("date", "Date", sortable: false, width: 120, cell_class: "wrap"),
 ]
 
-pub view Offers(table: data_table.table<Offer>) {
+pub view Offers(table: data_table.table<Offer>, building: BuildingId?) {
   <div id="offers">
     <h3>"Others with the same address"</h3>
     <div class="row">
@@ -49,7 +59,10 @@ pub view Offers(table: data_table.table<Offer>) {
             <Written address={offer.address} borrowed={offer.borrowed}/>
             if not offer.read_as.is_empty() { " " <small>"Read as {offer.read_as}"</small> }
           </span>
-          else => "{offer.date}"
+          else => <span>
+            "{offer.date}"
+            if is_too_early(SourceId(offer.id), building) { " " <span class="badge warning">"Too early"</span> }
+          </span>
         }
       }
     </data_table.Table>
