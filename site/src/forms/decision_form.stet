@@ -26,7 +26,7 @@ pub view DecisionForm(id: SourceId, item: Source, proposed: BuildingId?, on.clos
   )
   live ticked = @table.selected_rows().map(offer => SourceId(offer.id))
   live choice = @chosen.map(it => BuildingId(it))
-  live too_early = @ticked.filter(other => offers.is_too_early(other, @choice))
+  live too_early = @ticked.count(other => offers.is_too_early(other, @choice))
   live gone = @ever_offered.size - @offered.count(offer => @ever_offered.has(offer.id))
 
   // Until someone types, the field has the reason that's recorded for the chosen building.
@@ -52,8 +52,16 @@ pub view DecisionForm(id: SourceId, item: Source, proposed: BuildingId?, on.clos
     for offer in @offered { @ever_offered.add(offer.id) }
   }
 
-  fn untick(ids: List<SourceId>) {
-    for other in ids { @table.toggle_row("{Int(other)}", false) }
+  // The table unticks many rows at once only if they're all that it shows. One at a time is slow.
+  fn untick_too_early() {
+    var positions = List<Size>()
+    for at, offer in @offered {
+      if offers.is_too_early(SourceId(offer.id), @choice) { positions.push(at) }
+    }
+
+    @table.set_shown(positions)
+    @table.select_page(false)
+    @table.set_shown(none)
   }
 
   action leave() {
@@ -111,11 +119,11 @@ pub view DecisionForm(id: SourceId, item: Source, proposed: BuildingId?, on.clos
         />
       </label>
       if not @offered.is_empty() { <Offers table={@table} building={@choice}/> }
-      if not @too_early.is_empty() {
+      if @too_early > 0 {
         <p class="alert warning" role="status">
           <span>
-            "{@too_early.size.with_noun("ticked source is", "ticked sources are")} from before this building was built. "
-            <button type="button" class="link" on.click={untick(@too_early)}>
+            "{@too_early.with_noun("ticked source is", "ticked sources are")} from before this building was built. "
+            <button type="button" class="link" on.click={untick_too_early()}>
               "Leave out what’s too early"
             </button>
           </span>
@@ -128,7 +136,7 @@ pub view DecisionForm(id: SourceId, item: Source, proposed: BuildingId?, on.clos
       }
       <footer>
         <button type="button" on.click={leave()}>"Cancel"</button>
-        <button class="primary" disabled={@chosen is none or not @too_early.is_empty()}>
+        <button class="primary" disabled={@chosen is none or @too_early > 0}>
           "Record the decision"
         </button>
       </footer>

@@ -380,6 +380,7 @@ test "a ticked source from before the building was built holds up the rest, unti
   expect tab.count(css("dialog .warning")) == 0 and tab.is_enabled("Record the decision")
   tab.type("Building", "Regal Cinema")
   tab.click("Leave out what’s too early")
+  expect ticks(tab) == ["1 of 5 ticked"] and offered(tab).size == 5
   tab.click("Record the decision")
   expect decisions(tab) == ["Hoardings | Regal Cinema | ", "Queue | Regal Cinema | "]
 }
