@@ -2,7 +2,7 @@
 import ../rules/archive { Archive, Change }
 import ../rules/gazetteer { Gazetteer }
 import ../rules/placement
-import ../rules/source { SourceId }
+import ../rules/source { Decision, Source, SourceId }
 import ../rules/town { BuildingId }
 
 pub data DecisionDraft {
@@ -13,6 +13,11 @@ pub data DecisionDraft {
 }
 
 pub fn DecisionDraft.finish(self, records: Archive, places: Gazetteer) -> Change {
+  claim result is :decide(_, decision, others)
+    and decision.building == @building
+    and decision.reason == @reason
+    and every _, its_own in others { its_own.building == @building and its_own.reason == @reason }
+
   // Each source gets the decision that it would have got alone, since where its address leads
   // depends on its own date.
   claim result is :decide(id, decision, others)
@@ -20,11 +25,48 @@ pub fn DecisionDraft.finish(self, records: Archive, places: Gazetteer) -> Change
     and decision == placement.choose(places, records.sources[id], @building, @reason)
     and (every other: SourceId { others.has(other) == @ticked.has(other) })
     and every other, its_own in others {
-      its_own == placement.choose(places, records.sources[other], @building, @reason)
+      records.sources.get(other) is some(item)
+        and its_own == placement.choose(places, item, @building, @reason)
     }
 
+  var others = Map<SourceId, Decision>()
+  for id in @ticked {
+    others[id] = placement.choose(places, records.sources[id], @building, @reason)
+  }
+
   decision = placement.choose(places, records.sources[@opened], @building, @reason)
-  others =
-    Map.of(@ticked, id => (id, placement.choose(places, records.sources[id], @building, @reason)))
   :decide(@opened, decision, others)
+}
+
+// `shown` is the archive that the form last heard of, and `newest` is what's saved by now, after
+// whatever other tabs have done.
+pub proof fn recording_files_just_what_was_ticked(
+  draft: DecisionDraft,
+  shown: Archive,
+  places: Gazetteer,
+  newest: Archive,
+) {
+  // No other source changes, and a ticked one never loses a decision.
+  claim if draft.finish(shown, places) returns change and newest.after(change) returns saved {
+    every id: SourceId {
+      if id != draft.opened
+          and (not draft.ticked.has(id) or newest.sources.get(id)?.decision is not none) {
+        saved.sources.get(id) == newest.sources.get(id)
+      }
+    }
+  }
+
+  // Either nothing changes, or they're all filed as was asked, and only their decisions change.
+  claim if draft.finish(shown, places) returns change and newest.after(change) returns saved {
+    identical(saved, newest) or every id: SourceId {
+      if id == draft.opened or draft.ticked.has(id) {
+        newest.sources.get(id) is some(was)
+          and saved.sources.get(id) is some(now)
+          and now == Source { ..was, decision: now.decision }
+          and now.decision is some(made)
+          and made.building == draft.building
+          and made.reason == draft.reason
+      }
+    }
+  }
 }

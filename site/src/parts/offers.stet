@@ -9,7 +9,14 @@ import ../rules/source { SourceId }
 import ../rules/town { BuildingId }
 import ./rows { Written }
 
-pub data Offer { id: Int, title: Text, address: Text, borrowed: Borrowed, read_as: Text, date: Text }
+pub data Offer {
+  id: Int,
+  title: Text,
+  address: Text,
+  borrowed: Borrowed,
+  read_as: Text,
+  date: Text,
+}
 
 pub Offer is fields.Fields
 
@@ -46,7 +53,14 @@ pub view Offers(table: data_table.table<Offer>, building: BuildingId?) {
     <h3>"Others with the same address"</h3>
     <div class="row">
       <button type="button" class="small" on.click={table.select_all()}>"Tick all"</button>
-      <button type="button" class="small" disabled={table.selected.is_empty()} on.click={table.clear_selection()}>"Clear ticks"</button>
+      <button
+        type="button"
+        class="small"
+        disabled={table.selected.is_empty()}
+        on.click={table.clear_selection()}
+      >
+        "Clear ticks"
+      </button>
       <small role="status">
         "{table.selected.size.with_commas()} of {table.records.size.with_commas()} ticked"
       </small>
@@ -61,7 +75,9 @@ pub view Offers(table: data_table.table<Offer>, building: BuildingId?) {
           </span>
           else => <span>
             "{offer.date}"
-            if is_too_early(SourceId(offer.id), building) { " " <span class="badge warning">"Too early"</span> }
+            if is_too_early(SourceId(offer.id), building) {
+              " " <span class="badge warning">"Too early"</span>
+            }
           </span>
         }
       }

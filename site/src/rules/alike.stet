@@ -5,7 +5,7 @@ import ./gazetteer { Gazetteer }
 import ./index { Index }
 import ./lookup
 import ./placement
-import ./source { Source, SourceId }
+import ./source { SourceId }
 
 // Whether an address can be the same as another. It needs a name, which a ditto that had nothing to
 // repeat isn't, and it mustn't be unsure. With no number to come before, a word such as "opposite"
@@ -31,6 +31,8 @@ pub spec fn is_within(one: Address, other: Address) -> Bool {
 }
 
 pub spec fn is_same(places: Gazetteer, one: Address, other: Address) -> Bool {
+  opaque
+
   is_definite(places, one)
     and is_definite(places, other)
     and is_within(one, other)
@@ -40,9 +42,35 @@ pub spec fn is_same(places: Gazetteer, one: Address, other: Address) -> Bool {
 // An address's names, and each of its numbers beside the name that it belongs to.
 data Key { names: Set<Text>, numbers: Set<(Text, Text)> }
 
+spec fn is_key_of(key: Key, reading: Address) -> Bool {
+  (every name: Text {
+    key.names.has(name) == any part in reading.parts { part.name == name }
+  })
+    and every pair: (Text, Text) {
+      key.numbers.has(pair)
+        == any part in reading.parts { part.name == pair.0 and part.numbers.has(pair.1) }
+    }
+}
+
+proof fn keys_tell_addresses_apart(first: Key, one: Address, second: Key, other: Address) {
+  require is_key_of(first, one) and is_key_of(second, other)
+  claim (first == second) == (is_within(one, other) and is_within(other, one))
+
+  prove every part in one.parts {
+    first.names.has(part.name)
+      and every number in part.numbers { first.numbers.has((part.name, number)) }
+  }
+
+  prove every part in other.parts {
+    second.names.has(part.name)
+      and every number in part.numbers { second.numbers.has((part.name, number)) }
+  }
+}
+
 // Returns none for an address that's the same as no other.
 fn key_of(places: Gazetteer, reading: Address) -> Key? {
   claim (result is not none) == is_definite(places, reading)
+  claim if result is some(key) { is_key_of(key, reading) }
 
   if reading.parts.all(part => part.name is "do" | "ditto") { return none }
   if reading.has_question_mark or lookup.is_hedged(places, reading) { return none }
@@ -51,6 +79,25 @@ fn key_of(places: Gazetteer, reading: Address) -> Key? {
     names: Set.of(reading.parts.map(part => part.name)),
     numbers: Set.of(reading.parts.flat_map(part => part.numbers.map(it => (part.name, it)))),
   }
+}
+
+fn has_key(places: Gazetteer, reading: Address, key: Key) -> Bool {
+  claim every other: Address {
+    if is_definite(places, other) and is_key_of(key, other) {
+      result == is_same(places, other, reading)
+    }
+  }
+
+  own = key_of(places, reading) else return false
+  prove every other: Address {
+    if is_key_of(key, other) {
+      (key == own) == (is_within(other, reading) and is_within(reading, other))
+    }
+  } by {
+    if is_key_of(key, other) { keys_tell_addresses_apart(key, other, own, reading) }
+  }
+
+  key == own
 }
 
 // Whether it's like "Opposite the Vicarage", which has no number to be unsure of.
@@ -62,9 +109,13 @@ fn is_only_nearby(places: Gazetteer, reading: Address) -> Bool {
     )
 }
 
-// Whether a source has no decision at all, and the same address as the one that's opened.
-pub spec fn could_join(places: Gazetteer, opened: Source, other: Source) -> Bool {
-  other.decision is none and is_same(places, opened.reading(places), other.reading(places))
+// Whether it's another source, with no decision at all, and the same address as the opened one.
+spec fn is_offered(records: Archive, places: Gazetteer, id: SourceId, other: SourceId) -> Bool {
+  other != id
+    and records.sources.get(id) is some(opened)
+    and records.sources.get(other) is some(item)
+    and item.decision is none
+    and is_same(places, opened.reading(places), item.reading(places))
 }
 
 // Returns the sources that a decision's form offers. `indexed` is the index of `records`.
@@ -72,18 +123,27 @@ pub fn offered(records: Archive, indexed: Index, id: SourceId) -> List<SourceId>
   // They're just the others in To decide that could join it, in that order.
   claim result == indexed.undecided()
     .map(entry => entry.source)
-    .filter(
-      other => other != id
-        and records.sources.get(id) is some(opened)
-        and records.sources.get(other) is some(item)
-        and could_join(indexed.places, opened, item)
-    )
+    .filter(other => is_offered(records, indexed.places, id, other))
 
   places = indexed.places
   opened = records.sources.get(id) else return []
-  key = key_of(places, opened.reading(places)) else return []
-  indexed.undecided().map(entry => entry.source).filter(other => {
+  reading = opened.reading(places)
+  waiting = indexed.undecided().map(entry => entry.source)
+  key = key_of(places, reading) else {
+    prove every other in waiting { not is_offered(records, places, id, other) }
+    proof filter_none(waiting, other => is_offered(records, places, id, other))
+    return []
+  }
+
+  var found = List<SourceId>()
+  for at, other in waiting {
+    invariant found == waiting[..at].filter(it => is_offered(records, places, id, it))
+
     item = records.sources[other]
-    other != id and item.decision is none and key_of(places, item.reading(places)) == key
-  })
+    joins = other != id and item.decision is none and has_key(places, item.reading(places), key)
+    prove joins == is_offered(records, places, id, other)
+    if joins { found.push(other) }
+  }
+
+  found
 }

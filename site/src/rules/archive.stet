@@ -311,14 +311,38 @@ fn file_entries(
 
 // Another tab may have decided or removed a ticked source meanwhile, and then none is filed.
 fn Archive.decide(edit self, id: SourceId, decision: Decision, ticked: Map<SourceId, Decision>) {
+  claim succeeds == effects.is_allowed(old self, :decide(id, decision, ticked))
+  claim identical(self, Archive { ..old self, sources: @sources })
+  claim if fails { identical(self, old self) }
+  claim if succeeds {
+    every other: SourceId {
+      @sources.get(other) == effects.source_after(old self, :decide(id, decision, ticked), other)
+    }
+  }
+
   @check_decision(id, decision)
   for other, its_own in ticked {
     @check_decision(other, its_own)
     if @sources[other].decision is not none { fail Refusal.already_decided }
   }
 
-  for other, its_own in ticked { @sources[other].decision = its_own }
+  file_decisions(edit @sources, ticked)
   @sources[id].decision = decision
+}
+
+fn file_decisions(edit sources: Map<SourceId, Source>, decisions: Map<SourceId, Decision>) {
+  claim every id: SourceId {
+    sources.get(id)
+      == if (old sources).get(id) is some(was) and decisions.get(id) is some(made) {
+        some(Source { ..was, decision: made })
+      } else {
+        (old sources).get(id)
+      }
+  }
+
+  for id, edit item in sources {
+    if decisions.get(id) is some(made) { item.decision = made }
+  }
 }
 
 fn Archive.check_decision(self, id: SourceId, decision: Decision) {
