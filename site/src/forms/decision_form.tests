@@ -241,7 +241,10 @@ test "a thousand are ticked and filed, with the buttons in view on any screen" {
   expect button.y + button.height <= form.y + form.height <= F64(height)
   expect not tab.overflows_horizontally(css("dialog"))
 
+  // Only the rows in view are drawn, but Tick all reaches the last one too.
   tab.click("Tick all")
+  tab.scroll_by(css("#offers .offers"), 0.0, 1000000.0)
+  expect offered(tab).last() == bunting and tab.is_checked("Select {bunting}")
   tab.click("Record the decision")
   expect tab.is_visible("Filed 1,001 sources under The Blue Boar.")
     and tab.is_visible("To decide (9)")
