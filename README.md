@@ -76,11 +76,11 @@ The written address stays "do.". The borrowed words are kept with it, can't be e
 
 ## Deciding the same address in one go
 
-A decision's form offers the other sources in To decide that have the same address, whatever their kind, date or directory, in To decide's order. One that has a decision isn't offered, even if that's in doubt or set aside. None is ticked at first.
+A decision's form offers the other sources in To decide that have the same address, whatever their kind, date or directory, in To decide's order. One that has a decision isn't offered, even if that's in doubt or set aside. None is ticked at first, and leaving the form asks before it loses any ticks.
 
 "Record the decision" files the opened source and the ticked ones under the chosen building, with the same reason, as one step for Undo. Each then has its own decision, which is watched, changed or withdrawn alone. Sources that are added later aren't affected.
 
-It files all of them or none. So nothing can be recorded while a ticked source is from before the building was built. If another tab decides a ticked source, removes it or changes its address, it leaves the list and isn't filed, and the form says so. If the form hasn't yet heard of that decision or removal, nothing is filed.
+It files all of them or none. So a source from before the chosen building was built is marked "Too early", and nothing can be recorded while one is ticked. One click leaves those out. If another tab decides a source, removes it or changes how it's read, so that it's no longer offered, it loses its tick, and the form says so. If that decision or removal comes too late for the form to show, nothing is filed.
 
 **Addresses are the same** if they're read as the same names, each with the same numbers, going by "Read as" or else the full wording. Order and repeats don't count. So "No. 7, High St." is the same as "7" or "7 High st" under "HIGH STREET:", and "11-12" as "12 & 11". These are the same as no other, even one that's written alike:
 
@@ -143,6 +143,14 @@ It's Unplaced exactly when it has no building. It's also proved, against the bui
 - So if the records alone would be certain of another house, either the source is in To decide, or the address already led to that house when the choice was made.
 - To decide has exactly the sources that are Possible or Unplaced, or whose decision is in doubt.
 
+**Recording a decision changes only the opened source and the ticked ones, and all of them or none.** These are proved, whatever other tabs have saved since the form was drawn (forms/decision_draft.stet, archive.stet):
+
+- They're all filed under the chosen building with the same reason, and nothing else about any source changes. Or else the records stay just as they were.
+- **A ticked source never loses a decision that another tab has made.** Recording is refused exactly when a ticked source has a decision, or a source or the building has gone, or the building wasn't yet built at one source's date.
+- Each gets the decision that it would have got alone, by its own date, going by the records that the form had.
+
+It's also proved that the sources offered are just the others in To decide that have no decision and the same address, in that order (alike.stet). That starts from each address's reading, so reading it and finding words such as "opposite" are only tested. So are drawing the list, that the boxes which are ticked are the ones passed on, the notice's count, "Too early" and the one step for Undo.
+
 **A building's pane gathers its sources.** It's proved that the index has each source once, in order of date. A building's certain list has exactly the Certain and Decided sources that are placed there, and its possible list has the rest of them, with none twice (index.stet).
 
 **A correction shows what will move.** It's proved that the preview lists a source exactly when the change would place it differently, with the right place at each end (index.stet), and that saving gives the very records that were previewed, if no other tab has changed them since (archive.stet). A source that's being added or removed isn't a move, and a new one's preview is only tested.
@@ -180,7 +188,10 @@ It's also proved that the forms pass on what was typed for a source's date and r
 - The choice in a decision's form goes blank if another tab removes the building, or makes it too new. Saving is then refused, with the reason.
 - A "?" counts even in a recorded name. A name that's both a street's and a house's counts as the house's too, so other houses in that street can only be Possible.
 - A preview works out the whole index again. In Chromium, with 3,000 sources and 500 buildings, each edit took about a tenth of a second. In the sample town, a page of 1,000 lines took under a tenth of a second to preview, and the same to save. With 10,000 entries, saving 7,000 of them or previewing a new date for them all took up to 0.3 seconds.
-- A browser keeps about 5 MB, which is some 15,000 short entries.
+- With 1,000 sources offered, opening a decision's form, "Tick all" and recording each took under 0.2 seconds. With 12,000, each took under a second.
+- To decide draws all its rows. That took a second for 1,000 sources, and 46 seconds for 10,000.
+- A browser keeps about 5 MB, which is some 15,000 short entries, or 12,000 that all have decisions.
+- A browser has no lock on what's saved. If two tabs save within a few milliseconds of each other, one's change can be lost, and no proof here covers that.
 - An older version of the page doesn't know directories. If it saves, their entries become ordinary sources and lose their borrowed words, so download a copy before going back to one.
 
 ## Stet's parts
