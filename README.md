@@ -78,7 +78,7 @@ The written address stays "do.". The borrowed words are kept with it, can't be e
 
 A decision's form offers the other sources in To decide that have the same address, whatever their kind, date or directory, in To decide's order. One that has a decision isn't offered, even if that's in doubt or set aside. None is ticked at first, and leaving the form asks before it loses any ticks.
 
-"Record the decision" files the opened source and the ticked ones under the chosen building, with the same reason, as one step for Undo. Each then has its own decision, which is watched, changed or withdrawn alone. Sources that are added later aren't affected.
+"Record the decision" files the opened source and the ticked ones under the chosen building, with the same reason, as one step for Undo. If any were ticked, the notice counts them all. Each then has its own decision, which is watched, changed or withdrawn alone. Sources that are added later aren't affected.
 
 It files all of them or none. So a source from before the chosen building was built is marked "Too early", and nothing can be recorded while one is ticked. One click leaves those out. If another tab decides a source, removes it or changes how it's read, so that it's no longer offered, it loses its tick, and the form says so. If that decision or removal comes too late for the form to show, nothing is filed.
 

@@ -77,7 +77,7 @@ pub view DecisionForm(id: SourceId, item: Source, proposed: BuildingId?, on.clos
     places = copy records.index.places
     draft = DecisionDraft { opened: id, ticked: @ticked, building, reason: @reason.trim() }
     change = draft.finish(records.archive, places)
-    count = if @ever_offered.is_empty() {
+    count = if @ticked.is_empty() {
       ""
     } else {
       " {(1 + @ticked.size).with_noun("source", "sources")}"

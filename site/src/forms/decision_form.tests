@@ -118,7 +118,7 @@ test "the others with the same address are offered, and none is filed unless it'
   expect [ostler, jane, bunting].all(title => not tab.is_checked("Select {title}"))
 
   tab.click("Record the decision")
-  expect tab.is_visible("Filed 1 source under The Blue Boar.") and tab.is_visible("To decide (16)")
+  expect tab.is_visible("Filed under The Blue Boar.") and tab.is_visible("To decide (16)")
   expect decisions(tab) == ["{mrs_oddie} | The Blue Boar | "]
   for title in ["Birtle, Geo.", "Pike & Son, bakers"] {
     open_form(tab, title)
