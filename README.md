@@ -98,9 +98,15 @@ It files all of them or none. So a source from before the chosen building was bu
 
 ## The rules, and what's proved
 
-The rules are in site/src/rules, which has no vars or views. The proofs there start from an address that has been read as names and numbers, and from a date that has been read as years. They cover every call that returns, and don't rule out a panic.
+The rules are in site/src/rules, which has no vars or views. "The archive" below means all the records. These gaps apply to every rule:
 
-**An address is preserved exactly as the source wrote it.** It's proved that a new source's draft passes its address on untouched, however garbled (forms/source_draft.stet), that the archive stores it so, and that no later change alters it (archive.stet). A garbled address gets a separate "Read as". Taking it from the field, saving it in the browser and drawing it are only tested.
+- **Reading is only tested.** The proofs start from an address that has been read as names and numbers, and a date that has been read as years. Which name a number belongs to, which spellings count as one name and finding words such as "opposite" are all part of that. So a misread address can be missing from its house, or Certain under another.
+- **Keeping the records in the browser is only tested, and so is sharing them between tabs.** The proofs say what a change does to the records that it's given, and not that those are the newest. Another tab's work can be lost in two ways, which are under Limits.
+- **Undo, Redo and opening a backup replace all the records,** so what's proved of a change doesn't cover them. They can take away a source or a decision.
+- **All that's drawn is only tested,** and so is that each screen and field passes the right things to the rules.
+- The proofs don't rule out a panic.
+
+**An address is preserved exactly as the source wrote it.** It's proved that a new source's draft passes its address on untouched, however garbled (forms/source_draft.stet), that the archive stores it so, and that no later change alters it (archive.stet). A garbled address gets a separate "Read as".
 
 **An entry's address and borrowed words stay as they were written.** It's proved that its title and address are the two sides of its own line's first divider, less the spaces at their ends (paste.stet). It's also proved that the archive stores the entry as it was read, and that no change alters its address, its borrowed words or its directory, until it or the directory is removed (archive.stet). Which words it borrows is only tested, against a slow model and on examples.
 
@@ -113,15 +119,15 @@ The rules are in site/src/rules, which has no vars or views. The proofs there st
 
 The entries' order, the totals, and that the preview draws those same entries are only tested.
 
-**An entry always has its directory's date and shelf mark.** That's proved of every archive, including one that Undo or a backup brings back (archive.stet). It's proved that an entry is placed just as a single source with that date and its full wording would be, given the same "Read as" and decision (pasting.stet). Putting the full wording together is only tested, except that it's proved to lose no question mark.
+**An entry always has its directory's date and shelf mark.** It's proved that every change keeps this so (archive.stet), and a backup that breaks it is refused. It's proved that an entry is placed just as a single source with that date and its full wording would be, given the same "Read as" and decision (pasting.stet). Putting the full wording together is only tested, except that it's proved to lose no question mark.
 
 **A source that straddles a renumbering stays under every possible building until someone decides.** These are proved of a source that's undecided, or whose decision is set aside:
 
 - It's listed once under every building that any of its addresses could mean at its date, and under no other (placement.stet). The addresses that are searched are exactly those that the records give (gazetteer.stet).
-- However the loose dates really fell, the building that it's really about is among them, if it gives that building's street and number of the time, or its name (last, stray, or with its street's name of the time), or just its street (truth.stet).
+- The building that it's really about is among them, however the loose dates really fell (truth.stet). That needs the records to be right, and the source to give the building's street and number, its name (by rule 5), or just its street. A street's name and a number have to be those of the time.
 - For each building that it's under, the loose dates could have fallen so that the building stood at that address in one of the source's years (truth.stet).
 
-**A number is used only with the name that it belongs to.** It's proved against the records that such a source gives each of its buildings by name, or by a street and that street's own number. A street alone counts only if the address picks out no house (truth.stet). Which name a number belongs to is only tested, on drawn entries (wordings.tests) and on examples.
+**A number is used only with the name that it belongs to.** It's proved that an undecided source is under a building only if it gives that building's name, or its street with the number that was read for that street. A street alone counts only if the address picks out no house (truth.stet).
 
 **Nothing is attached to a building that wasn't yet built.** It's proved that a source is never listed under a building whose earliest possible date is after the source's latest, even by a decision (placement.stet).
 
@@ -132,36 +138,40 @@ The entries' order, the totals, and that the preview draws those same entries ar
 - It has no number for a name that the records have never had.
 - If it gives any recorded streets, the building has had an address in one of them.
 - Every recorded house's name that it gives is the building's own, and isn't stray.
-- It has no question mark, and any word such as "opposite" before a number is in a recorded name. That a "?" is noticed is proved from the text itself (truth.stet). Finding those words is only tested.
+- It has no question mark, and any word such as "opposite" before a number is in a recorded name. That a "?" is noticed is proved from the text itself (truth.stet).
 
 It's Unplaced exactly when it has no building. It's also proved, against the buildings' own records, that a source which names a recorded house is never Certain under a building of another name, or of none (truth.stet).
 
 **A decision is kept, and is looked at again if the records turn against it.** These are proved (archive.stet, placement.stet, truth.stet, index.stet):
 
 - No correction makes, alters or erases a decision. It holds for as long as its building is recorded and could have been built by then, and is otherwise set aside.
-- Choosing a building, on this version of the page, takes a source out of To decide. Whatever then happens to the records, or to its reading or date, it's back exactly while the decision is set aside, or while the address doesn't lead to that building and either did at the time or leads to one that it didn't then.
+- Choosing a building, on this version of the page, takes a source out of To decide. After any correction to the records, or to its reading or date, it's back just while one of these holds:
+  - The decision is set aside.
+  - The address led to the chosen building when it was chosen, and no longer does.
+  - The address doesn't lead to the chosen building, and leads to one that it didn't lead to then.
 - So if the records alone would be certain of another house, either the source is in To decide, or the address already led to that house when the choice was made.
 - To decide has exactly the sources that are Possible or Unplaced, or whose decision is in doubt.
 
-**Recording a decision changes only the opened source and the ticked ones, and all of them or none.** These are proved, whatever other tabs have saved since the form was drawn (forms/decision_draft.stet, archive.stet):
+**Recording a decision changes only the opened source and the ticked ones, and all of them or none.** These are proved, even if the records have changed since the form was drawn (forms/decision_draft.stet, archive.stet):
 
 - They're all filed under the chosen building with the same reason, and nothing else about any source changes. Or else the records stay just as they were.
-- **A ticked source never loses a decision that another tab has made.** Recording is refused exactly when a ticked source has a decision, or a source or the building has gone, or the building wasn't yet built at one source's date.
+- **A ticked source never loses a decision that another tab has made.** The proved part is that recording never replaces a ticked source's decision in the records that it's given. The two ways of losing another tab's work can still break this rule.
+- Recording is refused just when a ticked source has a decision, or a source or the building is no longer in the index, or the building wasn't yet built at one source's date. So a ticked source is filed even if its address couldn't mean that building at its date, or the building had been pulled down by then.
 - Each gets the decision that it would have got alone, by its own date, going by the records that the form had.
 
-It's also proved that the sources offered are just the others in To decide that have no decision and the same address, in that order (alike.stet). That starts from each address's reading, so reading it and finding words such as "opposite" are only tested. So are drawing the list, that the boxes which are ticked are the ones passed on, the notice's count, "Too early" and the one step for Undo.
+It's also proved that the sources offered are just the others in To decide that have no decision and the same address, in that order (alike.stet). That the ticked boxes are the ones passed on is only tested. So are the notice's count, "Too early" and the one step for Undo.
 
 **A building's pane gathers its sources.** It's proved that the index has each source once, in order of date. A building's certain list has exactly the Certain and Decided sources that are placed there, and its possible list has the rest of them, with none twice (index.stet).
 
 **A correction shows what will move.** It's proved that the preview lists a source exactly when the change would place it differently, with the right place at each end (index.stet), and that saving gives the very records that were previewed, if no other tab has changed them since (archive.stet). A source that's being added or removed isn't a move, and a new one's preview is only tested.
 
-**A change does what was asked, and nothing else.** It's proved just when the archive refuses a change, that a refusal changes nothing, and what every record is afterwards (archive.stet, effects.stet). No change reuses an id, moves a building to another street, or gives it a number from another street's renumbering. Undo, Redo and opening a backup replace the whole archive, so these proofs don't cover them. It's proved that what they save has just the records asked for, and keeps used ids from being given out again (archive.stet). That the page goes that way is only tested.
+**A change does what was asked, and nothing else.** It's proved just when the archive refuses a change, that a refusal changes nothing, and what every record is afterwards (archive.stet, effects.stet). No change reuses an id, moves a building to another street, or gives it a number from another street's renumbering. Of Undo, Redo and opening a backup, it's proved only that the records which they're handed come back unaltered, and that used ids stay used (archive.stet). That they're handed the right ones is only tested.
 
 It's also proved that the forms pass on what was typed for a source's date and reading, for a directory's date, for when a building was built, and for a renumbering's date and numbers (forms/). The page saves only by a change, by Undo or Redo, or by replacing all the records, which needs a yes first (app.stet). Those last two claims rest on Stet's experimental model of a page.
 
 **Checked at run time:** when saved records or a backup are read, each span of years has to be in order, each building's street has to be recorded, each entry has to have a recorded directory's date and shelf mark, and each id has to be below the next. Otherwise they're refused.
 
-**Only tested:** reading a date's words as years, reading an address's words as names with their numbers, finding words such as "opposite", which spellings count as one name, the rest of the forms, the counts that Remove gives, undo, backups, two tabs at once, asking before work is lost, and the explanations. So is all that's drawn, and that each screen passes the right records to the rules.
+**Also only tested:** the rest of the forms, the counts that Remove gives, downloading and opening a backup, asking before work is lost, and the explanations.
 
 ## Where the brief was silent
 
@@ -191,7 +201,8 @@ It's also proved that the forms pass on what was typed for a source's date and r
 - With 1,000 sources offered, opening a decision's form, "Tick all" and recording each took under 0.2 seconds. With 12,000, each took under a second.
 - To decide draws all its rows. That took a second for 1,000 sources, and 46 seconds for 10,000.
 - A browser keeps about 5 MB, which is some 15,000 short entries, or 12,000 that all have decisions.
-- A browser has no lock on what's saved. If two tabs save within a few milliseconds of each other, one's change can be lost, and no proof here covers that.
+- A browser has no lock on what's saved. If two tabs save at nearly the same time, one's change can be lost without warning. That was seen 0.02 seconds apart with 1,000 entries, and half a second apart with 14,000.
+- A tab that couldn't save, because the browser was full, stops hearing of other tabs' changes. Undo there then erases them without warning. This is bug 1 in REVIEWS.md.
 - An older version of the page doesn't know directories. If it saves, their entries become ordinary sources and lose their borrowed words, so download a copy before going back to one.
 
 ## Stet's parts
