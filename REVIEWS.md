@@ -41,3 +41,46 @@ README.md names each of these gaps. I tried them, and each could hurt.
 5. **Two people with the same line count as one.** A second "Smith, J. | 7" on a page is marked "Already entered", and skipped.
 6. **"12-14 High St" leaves out 12a,** and "10-9" is read as 10 to 19.
 7. **Changes with overlapping dates never settle.** A street renamed in "c. 1900" and 1904 has both names today. Renumberings do it too, which README.md doesn't say. Redate Mill Lane's of 1958 to 1925, and "6 Mill Lane" in 2000 is Possible under two houses.
+
+## 2027-01-08, of 65a020f
+
+The code is the same as in the review above, whose bugs are still open. I looked where it didn't, driving the released page in Chromium:
+
+- Some 50 more dates, 65 more addresses, and odd links to Find and Sources.
+- The forms for streets, buildings and renumberings, a list of 1,002 moves, and an empty index.
+- Towns of up to 3,000 buildings, large records that can't be read, and the version from before directories (de5828f).
+- The proved rules of placing, on 750 sources in 30 drawn towns, against a model that tries every way that the loose dates could fall. They all agreed.
+
+Saving a form untouched changed nothing. An address with odd spaces and marks survived an edit and a backup. An old version that was left open couldn't save over the new one's records.
+
+### Bugs, worst first
+
+**1. "Mid-late 1920s" is read as two years, so a source that straddles a change is Certain.**
+
+- Input: in the sample town, add a source at "3 Station Rd", dated "mid-late 1920s".
+- Right: "mid 1920s" is 1923–26 and "late 1920s" is 1926–29, so this is 1923–29. That straddles the renaming of 1926, so by SPEC.md the source is Possible under 3 Old Station Road and 3 Station Road, as it is with either half alone. Or else the date is refused, as "mid to late 1920s" is, since README.md says that one that isn't wholly understood is refused.
+- Seen: "Read as 1927–1928". It's Certain under 3 Station Road, isn't under the other house, and never reaches To decide. The years are shown, but nothing warns of them.
+- Also seen, in Find: "early-mid 1920s" is 1923–24, and makes the same address Certain under 3 Old Station Road. "6 Mill Lane" in the "mid-late 1920s" is Certain, where "1923-29" gives two buildings. "Early-mid 20th century" is 1930–45, and "mid-late Victorian" is 1883–94.
+- Rarer: "1924/25/26" and "1924-25-26" are read as 1924 alone, though there's no 25th month. "3 Station Rd" is then Certain, where "1924-26" gives both houses.
+
+**2. Once a large index can't be read, nothing can be saved again, not even its backup.**
+
+- Input: in a directory of 1936, paste 10,000 lines like "Resident 1 | 3 High st", and keep a copy. That's 2,851,303 characters saved. To stand for damage, cut the last 50 off `archive` in the browser's local storage, and reload. The page says to use Backup to open a copy. Open the good copy, choose Replace, and reload.
+- Right: the 10,051 sources are back. They fitted before, and README.md says that a browser keeps some 15,000 entries.
+- Seen: "Your changes couldn't be saved on this device", and after the reload it's the sample again. "Start empty", "Restore the sample" and adding one street all fail in the same way. Nothing on the page discards the unreadable records, or says that they're in the way. With 9,000 lines, the copy is restored.
+
+**3. A range with two hyphens loses the houses between.** This is like bug 2 above, with other marks.
+
+- Input: "3--7 High St" or "3 -- 7 High St" in 1965, and "7--9 Mill Lane" in 1990, in Find.
+- Right: as with one hyphen or a dash, 3 to 7, and Possible under Mill House and Lark Mill.
+- Seen: 3 and 7 alone, and Certain under Mill House. "3  -  7", with two spaces on each side, is also 3 and 7 alone.
+
+### For the owner to decide
+
+1. **Typing in a form lags in a town of real size.** README.md times 500 buildings, where it keeps up. I typed 34 letters in a Note over 7 s. With 1,000 buildings and 10,000 sources they took 16 to 19 s to appear, with 2,000 buildings 29 to 36 s, and with 3,000 buildings and 15,000 sources over a minute. A note can't move any source.
+2. **"You can undo this until you leave or reload the page" doesn't hold if another tab saves.** Choose "Start empty" in one tab, and add a street in another. Undo is then off in the first, and without a backup the whole index has gone. That protects the other tab's work, but neither the question nor README.md mentions it.
+3. **Unreadable records keep their room for good.** After the 9,000 lines of bug 2 are restored, the damaged ones still take half of the browser's 5 MB, even after "Start empty". Should Backup offer to discard them?
+4. **A number with a figure missing is Certain.** In 1965, "1[...] High St" and "1- High St" are Certain under number 1, and "[...]3 High St" under number 3, though each could be 13. Should a gap count as "?" does?
+5. **Going back to an older version loses directories,** as README.md warns. One save there left the ostler's "do." Unplaced, and Kemp's gone, with no notice.
+6. **A building's form closes without asking if another tab removes the building.** What was typed is lost, even if that tab then presses Undo.
+7. **Giving a street a shorter route takes buildings off the map without saying so.** Moving High Street to "West out of town" leaves room for 4 of its 16 plots. The buildings stay in the index.
