@@ -1,6 +1,9 @@
+import json
 import test_tabs { css, open_tab, role }
+import ../rules/dating { Dating }
 import ../rules/hamlet
-import ../rules/source { SourceId }
+import ../rules/source { Details, SourceId }
+import ../rules/years { Span, Year }
 import ../visit
 
 with test_tabs
@@ -97,4 +100,54 @@ test "an address with a question mark waits to be decided, until it's given a re
   expect tab.texts(css("#whereabouts .badge, #whereabouts .title")) == ["Certain", "The Blue Boar"]
   expect tab.is_visible("To decide (10)") and tab.texts(css(".written")) == [written]
   expect visit.saved(tab).sources.values().last()?.address == written
+}
+
+test "a source from the mid-late 1920s waits under both houses of the renaming" {
+  set_time_limit(120s)
+  tab = open_tab("/sources")
+  tab.click("Add a source")
+  tab.type("Title", "Pike")
+  tab.type("Address, as written", "3 Station Rd")
+  tab.type("When", "mid-late 1920s")
+  expect tab.is_visible("Read as 1923–1929.")
+  tab.click("Save")
+  expect tab.texts(css("#whereabouts .badge, #whereabouts .title"))
+    == ["Possible", "3 Old Station Road", "3 Station Road"]
+  expect tab.is_visible("To decide (11)")
+
+  tab.click("Find")
+  tab.type("Address", "3 Station Rd")
+  for when in ["mid to late 1920s", "mid/late 1920s", "mid late 1920s", "Early-mid 1920s"] {
+    tab.type("When", when)
+    expect tab.texts(css("#answer .badge, #answer .title"))
+      == ["Possible", "3 Old Station Road", "3 Station Road"]
+  }
+}
+
+// A date as an older version of the page read it.
+fn once_read(written: Str, first: Year, last: Year) -> Dating {
+  Dating { written, span: Span { first, last } }
+}
+
+test "a saved date keeps its years until its source is next saved" {
+  set_time_limit(120s)
+  var backup = hamlet.filed()
+  for date in [once_read("mid-late 1920s", 1927, 1928), once_read("1924/25/26", 1924, 1924)] {
+    details = Details { kind: :photograph, title: date.written, date }
+    backup.apply(:add_source("1 Station Rd", details))
+  }
+
+  tab = open_tab("/sources")
+  tab.add_file("copy.json", "application/json", json.encode(backup).bytes)
+  tab.click("Backup")
+  tab.type("Open a copy", "copy.json")
+  tab.click("Replace")
+  expect visit.saved(tab).sources == backup.sources
+
+  tab.visit("/sources/16")
+  expect tab.is_visible("(1927–1928)")
+  tab.click("Edit")
+  tab.click("Save")
+  expect visit.saved(tab).sources.values()[5..].map(it => it.details.date.span.words())
+    == ["1923–1929", "1924"]
 }

@@ -161,3 +161,23 @@ test "a date made of two periods is never read so as to rule out either" (one: N
     }
   }
 }
+
+test "two parts of a period span both" {
+  written = each("mid-late 1920s", "mid to late 1920s", "mid/late 1920s", "mid late 1920s")
+  expect reading(written) == "1923–1929"
+  expect reading("Early-mid 1920s") == "1920–1926"
+  expect reading("Early-mid 20th century") == "1900–1969"
+  expect reading("mid-late Victorian") == "1856–1901"
+  expect reading("c. mid-late 1920s") == "1918–1934"
+  expect reading("late 1920s-early 1930s") == "1926–1933"
+}
+
+test "any other run of parts is refused" {
+  written = each("Late-early 1920s", "late late 1920s", "early-mid-late 1920s", "mid-late")
+  expect reading(written) == "unreadable"
+}
+
+test "three years in a row aren't taken for a day" {
+  expect reading(each("1924/25/26", "1924-25-26")) == "unreadable"
+  expect reading("1924-05-26") == "1924" and reading("4/25/1903") == "1903"
+}
