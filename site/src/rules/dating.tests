@@ -181,3 +181,60 @@ test "three years in a row aren't taken for a day" {
   expect reading(each("1924/25/26", "1924-25-26")) == "unreadable"
   expect reading("1924-05-26") == "1924" and reading("4/25/1903") == "1903"
 }
+
+// These are in the order of time.
+type Third = early | mid | late
+type Thirds = List<Third> where 2 <= it.size <= 4
+
+const joints_of_thirds: List<Text> = [
+  "-", "- ", " - ", "--", "‑", "–", " – ", "—", "/", " / ", " ", " to ", "-to-", "- to ",
+  " to the ", " and ", " or ", " and/or ",
+]
+
+fn span_of(written: Str) -> Span { parse(written)?.span else panic("{written} is unreadable") }
+
+test "a run of parts has the years of each if it's two in order, and is otherwise refused" (
+  thirds: Thirds,
+  decade: Decade,
+) {
+  for period in ["{decade}0s", "{decade}5", "19th century", "Victorian", "Edwardian"] {
+    spans = thirds.map(third => span_of("{third.name} {period}"))
+    is_in_order = thirds is [one, other] and Int(one) < Int(other)
+    meant = if is_in_order { years.between(spans[0].first, spans[1].last) } else { none }
+    for joint in joints_of_thirds {
+      written = "{thirds.map(third => third.name).join(joint)} {period}"
+      expect (written, parse(written)?.span) == (written, meant)
+
+      // It's the same period within a longer date.
+      for (longer, plain) in [
+        ("c. {written}", meant.map(it => "c. {it.first} to {it.last}")),
+        ("by the {written}", meant.map(it => "by {it.last}")),
+        ("1001 to {written}", meant.map(it => "1001 to {it.last}")),
+        ("{written}–2999", meant.map(it => "{it.first} to 2999")),
+      ] {
+        expect (longer, parse(longer)?.span) == (longer, plain.map(it => span_of(it)))
+      }
+    }
+  }
+}
+
+type TwoFigures = Int where 1 <= it <= 40
+
+test "three numbers that start with the year are refused, unless the second could be a month" (
+  year: Near,
+  third: TwoFigures,
+) {
+  for second in 1..=40 {
+    for one in ["/", "-", "–", " or "] {
+      for other in ["/", "-", ", "] {
+        start = "{year}{one}{second.zero_pad(2)}{other}"
+        is_day_in_figures = second <= 12 and third <= 31 and one != " or " and other != ", "
+        expect ("{start}{third}", reading("{start}{third}"))
+          == ("{start}{third}", if is_day_in_figures { "{year}" } else { "unreadable" })
+        if second > 12 {
+          expect (start, reading("{start}1930")) == (start, "unreadable")
+        }
+      }
+    }
+  }
+}
