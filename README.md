@@ -34,6 +34,19 @@ A street is recorded under every name that it has ever had, even if it has no bu
 
 **No reading will get every wording right.** "13 (late 7) High Street" gives the 7 to High Street, and "High Street 3 & Mill Lane 4" gives the 3 to Mill Lane. Words with no comma or number between them are one name, as in "High st. & Mill la". So a house's name is seen only when it stands by itself, and not in "3 High St, late of The Vicarage". **"Read as" is the way round.** Edit the source and give it a plain wording, such as "13 High Street", which is looked up in its place. The written address stays as it was.
 
+## How a date is read
+
+- "c. 1900" and "1900?" reach five years either way. "The 1900s" is a decade, and "the 1800s" a century. "Edwardian or late Victorian" has all the years of both.
+- "Early", "mid" and "late" are the first, middle and last four tenths of a period. Two of them, in that order, span both, so "mid-late 1920s" is 1923–1929. They may be joined by a hyphen, a dash, a slash, a space, "to", "and" or "or". Any other run of them is refused.
+- Three numbers that start with the year, such as "1924/25/26", are refused unless the second could be a month.
+- A date that isn't wholly understood is refused.
+
+**The limits of these rules:**
+
+- A date is one run of years, so "early or late 1920s" has the middle years too.
+- "1910/11/12" is taken for a day in 1910. Write "1910-12" for the three years.
+- **A saved date keeps its years until its record is next saved,** even if its words would now be read differently, and nothing lists such dates. Saving the record's form reads the words again, and shows what would move. If they're refused, they have to be reworded first. Deciding a source doesn't read its date again.
+
 ## Entering a directory
 
 A directory has a name, a date and an optional shelf mark. Its pages are pasted like this:
@@ -176,7 +189,6 @@ It's also proved that the forms pass on what was typed for a source's date and r
 ## Where the brief was silent
 
 - The year is the finest unit. A source from the very year of a renumbering or a renaming straddles it.
-- "c. 1900" and "1900?" reach five years either way. "The 1900s" is a decade, and "the 1800s" a century. "Edwardian or late Victorian" has all the years of both. A date that isn't wholly understood is refused.
 - If a building may or may not have been standing, or only the street is given, a source is only possible.
 - A street's name or a number that had gone out of use matches nothing, and the source waits to be placed by hand.
 - If a correction takes the address away from a decided building, the decision stands but goes back to To decide. A librarian can overrule an address on purpose. That decision goes back only while the address doesn't lead to the chosen building, and leads to one that it didn't lead to at the time. Either is marked as in doubt, and choosing again clears that. If the building turns out not to have been built yet, or is removed, the decision is set aside.

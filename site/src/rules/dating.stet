@@ -5,6 +5,13 @@ import ./years { Span, earliest, latest }
 // How many years either way "about 1900" reaches.
 const circa_margin = 5
 
+// The parts of a period, in order, each between two of its tenths. They overlap, as the words do.
+table Part | from_tenth: Int | to_tenth: Int {
+  early    | 0               | 4
+  mid      | 3               | 7
+  late     | 6               | 10
+}
+
 // A date in the words that it was given in, and the years that those were taken to mean.
 pub data Dating { written: Text, span: Span }
 pub Dating is Json
@@ -19,9 +26,28 @@ fn words_of(written: Str) -> List<Text> {
   for apostrophe in ["'", "’"] { text = text.replace(apostrophe, "") }
   for mark in [".", ",", "[", "]", "(", ")"] { text = text.replace(mark, " ") }
   for word in ["early", "mid", "late", "pre", "post"] { text = text.replace("{word}-", "{word} ") }
-  for dash in ["-", "–", "—"] { text = text.replace(dash, " to ") }
+  for dash in ["-", "‐", "‑", "‒", "–", "—", "―", "−"] { text = text.replace(dash, " to ") }
   text = text.replace("/", " / ").replace("?", " ?").replace("c1", "c 1").replace("c2", "c 2")
-  text.words().list().filter(word => word is not "the" | "in" | "of").map(word => "{word}")
+  words = text.words().list().filter(word => word is not "the" | "in" | "of")
+  with_parts_together(words.map(word => "{word}"))
+}
+
+fn is_joint(word: Str) -> Bool { word is "to" | "and" | "or" | "/" }
+
+// Drops what joins the parts in "mid to late 1920s", since that's one period and not a range.
+fn with_parts_together(words: [Text]) -> List<Text> {
+  var kept = List<Text>()
+  for word in words {
+    if Part.from_name(word) is not none
+        and kept.find_last_where(it => not is_joint(it)) is some(at)
+        and Part.from_name(kept[at]) is not none {
+      kept.truncate(at + 1)
+    }
+
+    kept.push(word)
+  }
+
+  kept
 }
 
 fn read_span(words: [Text]) -> Span? {
@@ -59,8 +85,9 @@ fn widen(span: Span) -> Span? {
 }
 
 fn read_range(words: [Text]) -> Span? {
+  if is_run_of_years(words) { return none }
   if read_numeric_day(words) is some(year) { return year }
-  at = words.find_where(word => word is "to" | "and" | "or" | "/") else return read_period(words)
+  at = words.find_where(word => is_joint(word)) else return read_period(words)
   start = try read_period(words[..at])
   end = try read_range_end(start.first, words[at + 1..])
   if end.last < start.first { return none }
@@ -82,6 +109,14 @@ fn read_range_end(start: Int, words: [Text]) -> Span? {
   read_period(words)
 }
 
+// Whether it's three numbers like 1924/25/26, where what follows the year can't be a month.
+fn is_run_of_years(words: [Text]) -> Bool {
+  words.filter(word => not is_joint(word)) is [first, second, third]
+    and read_year(first) is not none
+    and [second, third].all(word => word.bytes.first() is some('0'..='9'))
+    and read_ordinal(second) is not some(1..=12)
+}
+
 // Reads a day such as 1903-04-12 or 12/4/1903. Any dashes have become "to" by now.
 fn read_numeric_day(words: [Text]) -> Span? {
   [first, "to" | "/", middle, "to" | "/", last] = words else return none
@@ -90,10 +125,18 @@ fn read_numeric_day(words: [Text]) -> Span? {
 }
 
 fn read_period(words: [Text]) -> Span? {
+  at = try words.find_where(word => Part.from_name(word) is none)
+  whole = try read_whole_period(words[at..])
+  match words[..at].filter_map(word => Part.from_name(word)) {
+    [] => whole
+    [part] => parts_of(whole, part, part)
+    [from, to] if Int(from) < Int(to) => parts_of(whole, from, to)
+    else => none
+  }
+}
+
+fn read_whole_period(words: [Text]) -> Span? {
   match words {
-    ["early", ..] => part_of(try read_period(words[1..]), 0, 4)
-    ["mid", ..] => part_of(try read_period(words[1..]), 3, 7)
-    ["late", ..] => part_of(try read_period(words[1..]), 6, 10)
     ["georgian"] => years.between(1714, 1837)
     ["victorian"] => years.between(1837, 1901)
     ["edwardian"] => years.between(1901, 1914)
@@ -103,11 +146,11 @@ fn read_period(words: [Text]) -> Span? {
   }
 }
 
-// Returns the part of a span between two of its tenths. The parts overlap, as the words do.
-fn part_of(span: Span, from_tenth: Int, to_tenth: Int) -> Span? {
+// Returns a span's years from the start of one part to the end of another.
+fn parts_of(span: Span, from: Part, to: Part) -> Span? {
   length = span.last - span.first + 1
-  last = span.first + (length * to_tenth).ceil_div(10) - 1
-  years.between(span.first + length * from_tenth / 10, last)
+  last = span.first + (length * to.to_tenth).ceil_div(10) - 1
+  years.between(span.first + length * from.from_tenth / 10, last)
 }
 
 fn read_century(ordinal: Str) -> Span? {
