@@ -45,7 +45,7 @@ A street is recorded under every name that it has ever had, even if it has no bu
 
 - A date is one run of years, so "early or late 1920s" has the middle years too.
 - "1910/11/12" is taken for a day in 1910. Write "1910-12" for the three years.
-- **A saved date keeps its years until its record is next saved,** even if its words would now be read differently, and nothing lists such dates. Saving the record's form reads the words again, and shows what would move. If they're refused, they have to be reworded first. Deciding a source doesn't read its date again.
+- **A saved date keeps its years until its record is next saved,** even if its words would now be read differently, and nothing lists such dates. Saving the record's form reads the words again, and shows what would move. If they're refused, they have to be reworded first. Deciding a source doesn't read its date again. Nor does editing a directory's entry, whose date changes when the directory is saved.
 
 ## Entering a directory
 

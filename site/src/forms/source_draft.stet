@@ -1,11 +1,12 @@
 // A source as it's being typed.
 import ../rules/archive { Change }
-import ../rules/dating
+import ../rules/dating { Dating }
 import ../rules/facade { Facade }
 import ../rules/source { Details, Kind, Source, SourceId }
 import ../rules/years { Year }
 import ./draft { Problem }
 
+// An entry has its `directory_date`, which isn't read again, since its form can't reword that.
 pub data SourceDraft {
   id: SourceId? = none,
   address: Text = "",
@@ -13,6 +14,7 @@ pub data SourceDraft {
   kind: Kind = :photograph,
   title: Text = "",
   date: Text = "",
+  directory_date: Dating? = none,
   shelf_mark: Text = "",
   note: Text = "",
   has_sketch: Bool = false,
@@ -29,6 +31,7 @@ pub fn start(id: SourceId?, saved: Source) -> SourceDraft {
     kind: details.kind,
     title: details.title,
     date: details.date.written,
+    directory_date: if id is none or saved.origin is none { none } else { details.date },
     shelf_mark: details.shelf_mark,
     note: details.note,
     has_sketch: details.sketch is not none,
@@ -52,7 +55,8 @@ pub fn SourceDraft.finish(self, today: Year) -> Change {
   // No address is too garbled to keep.
   claim if not @title.is_blank()
       and not @address.is_blank()
-      and draft.read_date(@date, "the source’s date", today) succeeds {
+      and (@directory_date is not none
+        or draft.read_date(@date, "the source’s date", today) succeeds) {
     succeeds
   }
 
@@ -64,7 +68,7 @@ pub fn SourceDraft.finish(self, today: Year) -> Change {
   details = Details {
     kind: @kind,
     title: @title.trim(),
-    date: draft.read_date(@date, "the source’s date", today),
+    date: @directory_date else draft.read_date(@date, "the source’s date", today),
     read_as: @read_as.trim(),
     shelf_mark: @shelf_mark.trim(),
     note: @note.trim(),
@@ -75,5 +79,6 @@ pub fn SourceDraft.finish(self, today: Year) -> Change {
 }
 
 spec fn SourceDraft.is_source_of(self, details: Details) -> Bool {
-  dating.parse(@date) == details.date and details.read_as == @read_as.trim()
+  (if @directory_date is none { dating.parse(@date) } else { @directory_date }) == details.date
+    and details.read_as == @read_as.trim()
 }

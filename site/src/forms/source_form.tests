@@ -1,6 +1,7 @@
 import json
 import test_tabs { css, open_tab, role }
 import ../rules/dating { Dating }
+import ../rules/directory { Directory }
 import ../rules/hamlet
 import ../rules/source { Details, SourceId }
 import ../rules/years { Span, Year }
@@ -150,4 +151,20 @@ test "a saved date keeps its years until its source is next saved" {
   tab.click("Save")
   expect visit.saved(tab).sources.values()[5..].map(it => it.details.date.span.words())
     == ["1923–1929", "1924"]
+}
+
+test "an entry can be edited though its directory's date would now be read differently, or refused" {
+  set_time_limit(120s)
+  date = each(once_read("mid-late 1920s", 1927, 1928), once_read("1924/25/26", 1924, 1924))
+  book = Directory { name: "Kemp's", date }
+  tab = visit.archive_at(
+    hamlet.with_directory().after(:save_directory(hamlet.kemps, book)),
+    "/sources/{Int(hamlet.pike)}",
+  )
+  tab.click("Edit")
+  tab.type("Read as", "3 High Street")
+  expect tab.is_enabled("Save")
+  tab.click("Save")
+  details = visit.saved(tab).sources[hamlet.pike].details
+  expect details.read_as == "3 High Street" and details.date == date
 }
