@@ -79,6 +79,24 @@ test "a range or a choice of numbers loses none of its houses" {
   expect listed("3 or 5 High St", "1930") == "Possible: {houses[0]}, {houses[2]}"
 }
 
+test "a range keeps the houses between, with “No.” at its ends or with several hyphens" {
+  for written in ["No. 7-No. 9 Mill Lane", "7--9 Mill Lane", "7 -- 9 Mill Lane"] {
+    expect (written, listed(written, "1990")) == (written, "Possible: Lark Mill, Mill House")
+  }
+
+  houses = [3, 4, 5, 6, 7].map(number => "today’s {number} High Street").join(", ")
+  for written in ["No. 3–No. 7 High St", "3-No. 7 High St", "High St 3--7", "3  -  7 High St"] {
+    expect (written, listed(written, "1950")) == (written, "Possible: {houses}")
+  }
+}
+
+test "a comma makes no range, and nor does a dash beside a flat or a name" {
+  expect listed("No. 3, No. 7 High St", "1950")
+    == "Possible: today’s 3 High Street, today’s 7 High Street"
+  expect listed(each("Flat 2 - No. 7 High St", "7 -- High St"), "1950")
+    == "Certain: today’s 7 High Street"
+}
+
 test "the second of two flats isn't taken for a house" {
   expect listed("Flat 2 & 3, High St", "1930") == listed("High St", "1930")
   expect listed(each("Flats 1, 2 & 3, 12 High St", "Flat 2/1, 12 High St"), "1930")
