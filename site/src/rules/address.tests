@@ -222,3 +222,100 @@ test "a house's number isn't taken for one more flat" {
   expect parts_of(each("Flat 2/12 High St", "Flats 1-3, 12, High St")) == ["12|high street"]
   expect parts_of("Reading Room 6 & 7, High St") == ["reading room", "6|7|high street"]
 }
+
+table Dash       | written: Str {
+  hyphen         | "-"
+  true_hyphen    | "‐"
+  non_breaking   | "‑"
+  figure         | "‒"
+  en             | "–"
+  em             | "—"
+  horizontal_bar | "―"
+  two_em         | "⸺"
+  minus          | "−"
+}
+
+table Gap   | written: Str {
+  touching  | ""
+  one_space | " "
+  two       | "  "
+  tab       | "\t"
+  unbroken  | "\u{a0}"
+}
+
+table Prefix | written: Str {
+  bare       | ""
+  no         | "No. "
+  tight      | "no."
+  nos        | "Nos "
+  in_full    | "Number "
+  hash       | "#"
+}
+
+type Dashes = List<(Dash, Gap)> where 1 <= it.size <= 3
+
+// All that stands between the two ends of a range.
+data Link { gap: Gap, dashes: Dashes, prefix: Prefix }
+
+fn Link.written(self) -> Text {
+  dashes = @dashes.map(((dash, gap)) => "{dash.written}{gap.written}").join("")
+  "{@gap.written}{dashes}{@prefix.written}"
+}
+
+// The numbers that an address gives to High Street, which has to be its only name.
+fn doors_in(written: Str) -> Set<Text> {
+  parts = parse(written, Set.of([key_of("High St")])).parts
+  expect (written, parts.map(part => part.name).join("|")) == (written, "high street")
+  Set.of(parts[0].numbers)
+}
+
+fn doors_from(low: Int, high: Int) -> List<Text> {
+  List.filled_by(high - low + 1, at => "{low + at}")
+}
+
+test "dashes make a range of every house between, however they're written and wherever they are" (
+  low: Door,
+  gap: Door,
+  prefix: Prefix,
+  link: Link,
+  other: Link,
+) {
+  (middle, high, to, on_to) = (low + gap, low + 2 * gap, link.written(), other.written())
+  ranges: List<(Text, List<Text>)> = [
+    ("{low}{to}{high}", doors_from(low, high)),
+    ("{low}a{to}{high}b", ["{low}a", "{high}b"] + doors_from(low + 1, high)),
+    ("{low + 100}{to}{high + 100}", doors_from(low + 100, high + 100)),
+    ("{high + 20}{to}{low + 20}", doors_from(low + 20, high + 20)),
+    ("{low}{to}{middle}{on_to}{high}", doors_from(low, high)),
+    ("{low} to {middle}{to}{high}", doors_from(low, high)),
+    ("{low}{to}{middle} to {high}", doors_from(low, high)),
+    ("{low}{to}{high} & 40{on_to}42", doors_from(low, high) + doors_from(40, 42)),
+  ]
+  for (numbers, doors) in ranges {
+    range = "{prefix.written}{numbers}"
+    for written in [
+      "{range} High St",
+      "High St {range}",
+      "{range}{on_to}High St",
+      "High St{on_to}{range}",
+      "Flat 2, {range}, High St",
+    ] {
+      expect (written, doors_in(written)) == (written, Set.of(doors))
+    }
+  }
+}
+
+test "a range's end may leave out its first figures, unless it has its own “No.”" (link: Link) {
+  written = "112{link.written()}14 High St"
+  meant = if link.prefix is :bare | :hash { doors_from(112, 114) } else { doors_from(14, 112) }
+  expect (written, doors_in(written)) == (written, Set.of(meant))
+}
+
+test "no range runs from a flat to a house that has its own “No.”" (link: Link, door: Door) {
+  to = Link { ..link, prefix: :no }.written()
+  for flats in ["Flat 2", "Apt. No. 2", "Room 2a", "Flat 1 & 2", "Flats 1, 2 & 3"] {
+    expect (flats, to, doors_in("{flats}{to}{door} High St")) == (flats, to, Set.of(["{door}"]))
+    expect (flats, to, doors_in("{flats}{to}{door}{to}12 High St"))
+      == (flats, to, Set.of(doors_from(door, 12)))
+  }
+}
