@@ -30,7 +30,9 @@ Find and sources follow the same rules.
 
 Where rule 5, 6 or 7 makes an answer Possible, the explanation says why.
 
-A street is recorded under every name that it has ever had, even if it has no buildings. Round brackets, colons and semicolons count as commas, but a semicolon also ends the list of numbers after a street. A list is joined by commas, "&", "and" or "or". A range, such as "3-7", "3 to 7" or "3a-7", has its ends and every whole number between. A flat is written as "Flat 2", "Apt. No. 2" or "Apartment 2". "Room 2", "Flat B", "Flat Two" (up to twelve), "Flat 2 & 3" and "Flats 1, 2 & 3" count too, at the start or after a comma. "Flat Iron Row" is a name.
+A street is recorded under every name that it has ever had, even if it has no buildings. Round brackets, colons and semicolons count as commas, but a semicolon also ends the list of numbers after a street. A list is joined by commas, "&", "and" or "or". A flat is written as "Flat 2", "Apt. No. 2" or "Apartment 2". "Room 2", "Flat B", "Flat Two" (up to twelve), "Flat 2 & 3" and "Flats 1, 2 & 3" count too, at the start or after a comma. "Flat Iron Row" is a name.
+
+A range, such as "3-7", "3 to 7" or "3a-7", has its ends and every whole number between. Any number of hyphens or dashes between two house numbers make one, whatever the spaces, and with or without "No." before either. So "3 -- 7", "No. 3–No. 7" and "3-5-7" are all 3 to 7. A flat's number isn't a house's, so "Flat 2 - No. 7 High St" is just number 7.
 
 **No reading will get every wording right.** "13 (late 7) High Street" gives the 7 to High Street, and "High Street 3 & Mill Lane 4" gives the 3 to Mill Lane. Words with no comma or number between them are one name, as in "High st. & Mill la". So a house's name is seen only when it stands by itself, and not in "3 High St, late of The Vicarage". **"Read as" is the way round.** Edit the source and give it a plain wording, such as "13 High Street", which is looked up in its place. The written address stays as it was.
 
@@ -203,7 +205,9 @@ It's also proved that the forms pass on what was typed for a source's date and r
 
 - Only the words in rule 7 make a number unsure. "Rear of 7 High St" and "7 High St, Othertown" are Certain under number 7, and "Shop 2, High St" under number 2.
 - A house's name beside its own street finds it only in the years when the street had that name. So "Jubilee Villa, Station Road" is Unplaced in 1900, when that was Gallows Lane.
-- "12-14" leaves out 12a, and "10-9" is read as 10 to 19, as "12-4" is 12 to 14.
+- "12-14" leaves out 12a, and "10-9" or "10--9" is read as 10 to 19, as "12-4" is 12 to 14. An end that has its own "No." is taken whole, so "No. 10-No. 9" is 9 and 10, and "No. 112-No. 14" is 14 to 112.
+- Dashes make a range even where a list was meant, so "3-5-7" has 4 and 6 too. A comma or a bracket beside the dash stops it, and so does a number such as "2nd" or "3bis".
+- "Flat 2 - 7 High St" is taken for flats 2 to 7, and so could be any house in the street. With two hyphens or a "No.", the second number is a house's, even in "Flat 1--3, 12 High St".
 - Only their dates order a street's renamings. Renamed in "c. 1900" and again in 1904, a street has both names to this day.
 - "Pulled down: unknown" means by this year. Saving that building in a later year moves the limit up, and the form shows any source that this moves.
 - A hand-edited date whose words and years disagree is accepted. Its years are used, and a source's card shows both.

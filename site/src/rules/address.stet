@@ -132,8 +132,11 @@ fn simplify(written: Str) -> Text {
   for mark in ["'", "’", "‘", "\"", "“", "”", "[", "]"] { text = text.replace(mark, "") }
   for mark in [".", "#", "?", "\u{a0}"] { text = text.replace(mark, " ") }
   for mark in ["&", "/"] { text = text.replace(mark, " and ") }
-  for mark in [":", "(", ")", "—", "\n"] { text = text.replace(mark, ",") }
-  text.replace("–", "-").replace(" -", "-").replace("- ", "-")
+  for mark in [":", "(", ")", "\n"] { text = text.replace(mark, ",") }
+
+  // Folding has made hyphens of the usual dashes.
+  for mark in ["―", "⸺", "⸻"] { text = text.replace(mark, "-") }
+  text.replace(" -", "-").replace("- ", "-")
 }
 
 // Returns the words between each of a clause's commas that could be a name or a house's number.
@@ -157,24 +160,64 @@ fn stretches_of(clause: Str) -> List<List<Text>> {
     words.retain(word => word != "and")
     drop_flat(edit words)
     if words.last() == town_name.lower_ascii() { _ = words.pop() }
-    stretches.push(words.filter(word => word != "the"))
+    stretches.push(join_dashed(words).filter(word => word != "the"))
   }
 
   stretches
 }
 
+// One of these words stands for the dashes between two numbers, with any "No." that follows them.
+// It's kept until the flats have been dropped, since "Flat 2 - No. 7" isn't a range.
+const dash_alone = "-"
+const dash_and_no = "#"
+
+fn is_dash(word: Str) -> Bool { word == dash_alone or word == dash_and_no }
+
 fn words_of(stretch: Str) -> List<Text> {
-  var words = List<Text>()
+  var words = List<Text>(), link: Text? = none
   for word in stretch.words() {
-    if range_in(word) is not none {
-      words.push(word)
-    } else {
-      for piece in word.split('-') { words.push(spelled_out(piece)) }
+    pieces: List<Str> = if range_in(word) is none { word.split('-').list() } else { [word] }
+    for at, piece in pieces {
+      if at > 0 { link = dash_alone }
+      if piece is "no" | "nos" | "number" {
+        if link is not none { link = dash_and_no }
+      } else if piece != "" {
+        if link.take() is some(between)
+            and words.last() is some(before)
+            and is_number(before)
+            and is_number(piece) {
+          words.push(between)
+        }
+
+        words.push(spelled_out(piece))
+      }
     }
   }
 
-  words.retain(word => word is not "" | "no" | "nos" | "number")
   join_ranges(words)
+}
+
+// Makes a range of "3--7" or "3-No. 7". Either side may be a range already, as in "3-5-7".
+fn join_dashed(words: [Text]) -> List<Text> {
+  var joined = List<Text>()
+  for word in words {
+    if joined is [.., before, link]
+        and is_dash(link)
+        and (range_in(before)?.1 else house_number_in(before)) is some(from)
+        and house_number_in(word.cut('-').0) is some(to) {
+      // A number that has its own "No." isn't short for another, as the 14 of 112-14 is.
+      is_reversed = link == dash_and_no and to < from
+      range = if is_reversed { "{to.text()}-{from.text()}" } else { "{from.text()}-{to.text()}" }
+      joined.truncate(joined.size - (if before.has('-') { 1 } else { 2 }))
+      joined.push(range)
+      if word.has('-') { joined.push(word) }
+    } else {
+      joined.push(word)
+    }
+  }
+
+  joined.retain(word => not is_dash(word))
+  joined
 }
 
 // Makes "3 to 7" one word. Its lower end goes first, so that "13 to 7" isn't taken for 13-17.
@@ -187,6 +230,13 @@ fn join_ranges(words: [Text]) -> List<Text> {
       range = if from <= to { "{before}-{word}" } else { "{word}-{before}" }
       joined.truncate(joined.size - 2)
       joined.push(range)
+    } else if joined is [.., before, "to"]
+        and is_number(before)
+        and is_number(word)
+        and (before.has('-') or word.has('-')) {
+      // Beside another range, as in "3-5 to 7", it's left for `join_dashed`.
+      joined[joined.size - 1] = dash_and_no
+      joined.push(word)
     } else {
       joined.push(word)
     }
@@ -236,7 +286,7 @@ fn joined_labels(words: [Text]) -> Int {
     count = at + 1
   }
 
-  is_before_name = words.get(count) is some(next) and not is_number(next)
+  is_before_name = words.get(count) is some(next) and not (is_number(next) or is_dash(next))
   if words[..count].has("and") and not is_before_name { count } else { 0 }
 }
 
@@ -275,6 +325,8 @@ fn is_number(word: Str) -> Bool { word.bytes.first() is some('0'..='9') }
 data HouseNumber { whole: u16, suffix: Text }
 HouseNumber is Ordered
 
+fn HouseNumber.text(self) -> Text { "{@whole}{@suffix}" }
+
 fn house_number_in(word: Str) -> HouseNumber? {
   suffix_at = word.bytes.find_where(byte => not byte.is_digit()) else word.size
   digits = word.first_bytes(suffix_at)
@@ -286,9 +338,9 @@ fn house_number_in(word: Str) -> HouseNumber? {
 // A range such as 12-16 takes in every whole number between, as it doesn't say how the street ran.
 fn numbers_in(word: Str) -> List<Text> {
   (low, high) = range_in(word) else return [word]
-  var numbers: List<Text> = ["{low.whole}{low.suffix}"]
+  var numbers: List<Text> = [low.text()]
   for whole in Int(low.whole) + 1..=Int(high.whole) { numbers.push("{whole}") }
-  if not high.suffix.is_empty() { numbers.push("{high.whole}{high.suffix}") }
+  if not high.suffix.is_empty() { numbers.push(high.text()) }
   numbers
 }
 

@@ -319,3 +319,8 @@ test "no range runs from a flat to a house that has its own “No.”" (link: Li
       == (flats, to, Set.of(doors_from(door, 12)))
   }
 }
+
+test "a range may go on from another" {
+  written = each("3-5 to 7 High St", "3 to 5-7 High St", "3-5-7 High St", "3 to 5 to 7 High St")
+  expect doors_in(written) == Set.of(doors_from(3, 7))
+}
