@@ -387,3 +387,33 @@ test "a ticked source from before the building was built holds up the rest, unti
   tab.click("Record the decision")
   expect decisions(tab) == ["Hoardings | Regal Cinema | ", "Queue | Regal Cinema | "]
 }
+
+fn with_albert_terrace() -> Archive {
+  with_lines([
+    "Ann | Albert Terrace 7",
+    "Bob | Albert Terrace 9",
+    "Cy | Albert Terrace, No. 11",
+    "Di | Albert Terrace",
+    "Ed | 7 Albert Terrace",
+    "Fay | Flat 2, 7 Albert Terrace",
+    "Gus | High Street 7",
+  ])
+}
+
+test "an address whose number is ignored offers nobody, and is offered by nobody" {
+  set_time_limit(120s)
+  tab = visit.archive_at(with_albert_terrace(), "/")
+  cases: List<(Text, List<Text>)> = [
+    ("Ann", []),
+    ("Bob", []),
+    ("Cy", []),
+    ("Di", []),
+    ("Ed", ["Fay"]),
+    ("Gus", [bunting]),
+  ]
+  for (title, others) in cases {
+    open_form(tab, title)
+    expect (title, offered(tab)) == (title, others)
+    tab.click("Cancel")
+  }
+}

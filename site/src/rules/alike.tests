@@ -33,7 +33,6 @@ test "addresses are the same however their names and numbers are written" {
     ("The Bell", "bell"),
     ("High St", "High Street"),
     ("Flat 1, 7 High St", "Flat 2, 7 High St"),
-    ("Albert Terrace 7", "Albert Terrace 9"),
     ("7 High St, near the church", "7 High St (near church)"),
     ("Rear of 7 High St", "rear of 7 High Street"),
     ("illegible", "[Illegible]"),
@@ -54,6 +53,7 @@ test "addresses differ by any name, or by any number of a name" {
     ("7 High St", "7 High St, Loamshire"),
     ("3 High St", "The Bell, 3 High St"),
     ("7 High St", "7? High St"),
+    ("Albert Terrace 7", "Albert Terrace 9"),
     ("3 High St & 4 Mill La", "4 High St & 3 Mill La"),
     ("7 Albert Terrace, High St", "Albert Terrace, 7 High St"),
   )
