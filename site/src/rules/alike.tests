@@ -122,3 +122,49 @@ test "“Read as” replaces the written address, with its doubts" {
 
   expect offers(records, Int(bunting)) == [16]
 }
+
+table Name | written: Str {
+  recorded | "High St"
+  unknown  | "Albert Terrace"
+  house    | "The Bell"
+  town     | "Larkholt"
+}
+
+table Joint | written: Str {
+  space     | " "
+  comma     | ", "
+  with_no   | ", No. "
+  semicolon | "; "
+  ampersand | " & "
+}
+
+type Piece = name(Name) | number
+type Pieces = List<(Piece, Joint)> where 1 <= it.size <= 5
+
+// Each number is its own position plus 10, so no two are alike. The one at `changed` is 99.
+fn address_of(pieces: Pieces, changed: Int?) -> Text {
+  var written = ""
+  for at, (piece, joint) in pieces {
+    if at > 0 { written.add(joint.written) }
+    match piece {
+      :name(name) => written.add(name.written)
+      :number => written.add(if changed == at { "99" } else { "{at + 10}" })
+    }
+  }
+
+  written
+}
+
+test "changing a house's number makes another address, wherever the number stands" (
+  pieces: Pieces,
+) {
+  one = address_of(pieces, none)
+  for at, (piece, _) in pieces {
+    if piece != :number { continue }
+    other = address_of(pieces, at)
+    expect (one, other, are_same(one, other)) == (one, other, false)
+  }
+
+  // A flat's number makes no difference.
+  expect (one, are_same("Flat 1, {one}", "Flat 2, {one}")) == (one, are_same(one, one))
+}
