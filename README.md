@@ -100,6 +100,7 @@ It files all of them or none. So a source from before the chosen building was bu
 **Addresses are the same** if they're read as the same names, each with the same numbers, going by "Read as" or else the full wording. Order and repeats don't count. So "No. 7, High St." is the same as "7" or "7 High st" under "HIGH STREET:", and "11-12" as "12 & 11". These are the same as no other, even one that's written alike:
 
 - An address with no name in it, such as "7". A ditto that had nothing to repeat isn't a name.
+- One with a number that the reading ignores, other than a flat's, such as "Albert Terrace 7" if that street isn't recorded.
 - One that's unsure by rule 7, with a "?", or a word such as "opposite" before a number.
 - One that has such a word and no house number, as in "Opposite the Vicarage". Here too, a word in a recorded name doesn't count.
 
@@ -108,7 +109,8 @@ It files all of them or none. So a source from before the chosen building was bu
 - The same address needn't be the same house. "7 High St" in 1895 and in 1930 are both offered if they're in To decide, and so are two that give only "Church Walk". Look at the dates before "Tick all".
 - Every name counts, recorded or not. "J. Pike, 7 High St", "The Blue Boar, 7 High St" and "7 High St, Loamshire" each differ from "7 High St". So do a misspelling, and the street's old name. "Read as" is the way round.
 - Any other words are a name, so two addresses that say "illegible" are the same.
-- A number that the reading ignores is ignored here. Flats 1 and 2 at "7 High St" are the same. So are "Albert Terrace 7" and "Albert Terrace 9", unless that street is recorded.
+- A flat's number is ignored here too, so flats 1 and 2 at "7 High St" are the same. "Flat 2 - 7 High St" and "Flat 2 - 9 High St" are the same as well, since both are taken for ranges of flats.
+- Two of "Albert Terrace 7" aren't offered together, and nor are two of "7 High St, Larkholt 4". "Read as" is the way round.
 - Only the words in rule 7 make an address unsure, and not after its last number. Two of "Rear of 7 High St" are the same, and so are two of "7 High St, near the church".
 
 ## The rules, and what's proved

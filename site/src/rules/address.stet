@@ -7,8 +7,9 @@ pub data Part { name: Text, numbers: List<Text> = [] }
 
 // "J. Pike, 3 High St. & 4 Mill La." has three parts: "j pike", "high street" with the number "3",
 // and "mill lane" with "4". `hedges` has the names, such as "next door to", that come before a
-// number and have a word for nearby.
-pub data Address { parts: List<Part>, has_question_mark: Bool, hedges: List<Text> }
+// number and have a word for nearby. `has_ignored_number` is for a number that belongs to no name,
+// as in "Albert Terrace 7" if that street isn't recorded. A flat's doesn't count.
+pub data Address { parts: List<Part>, has_question_mark: Bool, hedges: List<Text>, has_ignored_number: Bool }
 
 // A run of numbers, or of other words, and the mark that comes after it.
 data Phrase { words: List<Text>, mark: Mark? = none }
@@ -42,6 +43,7 @@ pub fn parse(written: Str, streets: Set<Text>) -> Address {
     has_question_mark: written.has('?') or written.contains("？"),
     // Few addresses have such a word, so the rest are spared a second reading.
     hedges: if parts.any(part => says_nearby(part.name)) { hedges_in(written) } else { [] },
+    has_ignored_number: not waiting.is_empty(),
   }
 }
 

@@ -8,10 +8,11 @@ import ./placement
 import ./source { SourceId }
 
 // Whether an address can be the same as another. It needs a name, which a ditto that had nothing to
-// repeat isn't, and it mustn't be unsure. With no number to come before, a word such as "opposite"
-// makes it unsure wherever that stands.
+// repeat isn't. It mustn't have a number that's ignored, or be unsure. With no number to come
+// before, a word such as "opposite" makes it unsure wherever that stands.
 pub spec fn is_definite(places: Gazetteer, reading: Address) -> Bool {
   (any part in reading.parts { part.name != "do" and part.name != "ditto" })
+    and not reading.has_ignored_number
     and placement.is_sure_of_itself(places, reading)
     and ((any part in reading.parts { not part.numbers.is_empty() })
       or every part in reading.parts {
@@ -73,6 +74,7 @@ fn key_of(places: Gazetteer, reading: Address) -> Key? {
   claim if result is some(key) { is_key_of(key, reading) }
 
   if reading.parts.all(part => part.name is "do" | "ditto") { return none }
+  if reading.has_ignored_number { return none }
   if reading.has_question_mark or lookup.is_hedged(places, reading) { return none }
   if is_only_nearby(places, reading) { return none }
   Key {
