@@ -417,3 +417,73 @@ test "an address whose number is ignored offers nobody, and is offered by nobody
     tab.click("Cancel")
   }
 }
+
+const crowd = "A crowd in the rain"
+
+// The sample town, with three more sources at the number that passed to The Forge in 1903.
+fn with_number_eight() -> Archive {
+  var made = larkholt.records()
+  for (title, when) in [("Early", "1903"), ("Gap", "1925"), ("Late", "1926-30")] {
+    made.apply(:add_source("8 High St", hamlet.photo("", when, title: title).details))
+  }
+
+  made
+}
+
+fn choosing(start: Archive, title: Str, building: Str) -> BrowserTab {
+  tab = visit.archive_at(start, "/")
+  open_form(tab, title)
+  tab.type("Building", building)
+  tab
+}
+
+// Each offered source's title and date, with any mark.
+fn marks(tab: BrowserTab) -> List<Text> {
+  tab.texts(css("#offers tbody :is(td:nth-child(2), td:last-child)"))
+    .chunks(2)
+    .map(it => it.join(", "))
+}
+
+fn warnings(tab: BrowserTab) -> List<Text> { tab.texts(css("dialog .alert.warning")) }
+
+const leave_out_misfits = "Leave out what doesn’t fit"
+
+test "sources from after the building had gone are marked, and one click leaves them out" {
+  set_time_limit(120s)
+  tab = choosing(with_number_eight(), "Early", "The Forge")
+  expect tab.is_visible("To decide (13)") and warnings(tab) == []
+  expect marks(tab) == ["{crowd}, the 1920s", "Gap, 1925 Doesn't fit", "Late, 1926-30 Doesn't fit"]
+
+  tab.click("Tick all")
+  expect warnings(tab) == ["2 ticked sources don’t fit this building. {leave_out_misfits}"]
+  tab.click(leave_out_misfits)
+  expect warnings(tab) == [] and ticks(tab) == ["1 of 3 ticked"]
+  tab.click("Record the decision")
+  expect decisions(tab) == ["{crowd} | The Forge | ", "Early | The Forge | "]
+  expect tab.is_visible("To decide (11)")
+}
+
+test "sources that are listed elsewhere are marked, and can still be filed on purpose" {
+  set_time_limit(120s)
+  tab = choosing(with_number_eight(), "Early", "15 High Street")
+  expect marks(tab) == ["{crowd}, the 1920s Doesn't fit", "Gap, 1925", "Late, 1926-30 Doesn't fit"]
+  tick(tab, "Late")
+  expect warnings(tab) == ["1 ticked source doesn’t fit this building. {leave_out_misfits}"]
+  tab.click("Tick all")
+  tab.click("Record the decision")
+  expect decisions(tab) == [crowd, "Early", "Gap", "Late"].map(it => "{it} | 15 High Street | ")
+  expect tab.is_visible("To decide (9)")
+}
+
+test "a source that's too early has that mark alone" {
+  set_time_limit(120s)
+  tab = choosing(with_number_eight(), "Late", "Regal Cinema")
+  expect marks(tab) == ["Early, 1903 Too early", "{crowd}, the 1920s", "Gap, 1925 Too early"]
+  tab.click("Tick all")
+  expect tab.is_visible("Leave out what’s too early") and not tab.is_visible(leave_out_misfits)
+}
+
+test "a source that's listed nowhere fits any building that was standing" {
+  set_time_limit(120s)
+  expect marks(choosing(with_albert_terrace(), "Ed", "Toll Cottage")) == ["Fay, 1903"]
+}
