@@ -1,15 +1,18 @@
 // Turns what's chosen in a decision's form into a change.
 import ../rules/archive { Archive, Change }
+import ../rules/fitting
 import ../rules/gazetteer { Gazetteer }
 import ../rules/placement
 import ../rules/source { Decision, Source, SourceId }
 import ../rules/town { BuildingId }
 
+// `marked` has the sources that the form has marked as not fitting the building.
 pub data DecisionDraft {
   opened: SourceId,
   ticked: List<SourceId>,
   building: BuildingId,
   reason: Text,
+  marked: Set<SourceId> = Set(),
 }
 
 pub fn DecisionDraft.finish(self, records: Archive, places: Gazetteer) -> Change {
@@ -67,6 +70,15 @@ pub proof fn recording_files_just_what_was_ticked(
           and made.building == draft.building
           and made.reason == draft.reason
       }
+    }
+  }
+
+  // A ticked source is never filed where it doesn't fit, unless the form has marked it.
+  claim if draft.finish(shown, places) returns change
+      and newest.after(change) returns saved
+      and Gazetteer(newest.town) returns newest_places {
+    identical(saved, newest) or every id in draft.ticked {
+      draft.marked.has(id) or fitting.fits(newest_places, newest.sources[id], draft.building)
     }
   }
 }

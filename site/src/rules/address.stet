@@ -9,7 +9,12 @@ pub data Part { name: Text, numbers: List<Text> = [] }
 // and "mill lane" with "4". `hedges` has the names, such as "next door to", that come before a
 // number and have a word for nearby. `has_ignored_number` is for a number that belongs to no name,
 // as in "Albert Terrace 7" if that street isn't recorded. A flat's doesn't count.
-pub data Address { parts: List<Part>, has_question_mark: Bool, hedges: List<Text>, has_ignored_number: Bool }
+pub data Address {
+  parts: List<Part>,
+  has_question_mark: Bool,
+  hedges: List<Text>,
+  has_ignored_number: Bool,
+}
 
 // A run of numbers, or of other words, and the mark that comes after it.
 data Phrase { words: List<Text>, mark: Mark? = none }
