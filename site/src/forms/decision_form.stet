@@ -3,6 +3,7 @@ import extra/data_table
 import widgets/dialog
 import ../parts/offers { Offers }
 import ../records
+import ../rules/fitting { Mark }
 import ../rules/naming
 import ../rules/placement
 import ../rules/source { Source, SourceId }
@@ -26,7 +27,9 @@ pub view DecisionForm(id: SourceId, item: Source, proposed: BuildingId?, on.clos
   )
   live ticked = @table.selected_rows().map(offer => SourceId(offer.id))
   live choice = @chosen.map(it => BuildingId(it))
-  live too_early = @ticked.count(other => offers.is_too_early(other, @choice))
+  live marks = offers.marks_under(@choice)
+  live too_early = @ticked.count(other => @marks.get(other) == :too_early)
+  live misfits = @ticked.filter(other => @marks.get(other) == :misfit)
   live gone = @ever_offered.size - @offered.count(offer => @ever_offered.has(offer.id))
 
   // Until someone types, the field has the reason that's recorded for the chosen building.
@@ -53,10 +56,10 @@ pub view DecisionForm(id: SourceId, item: Source, proposed: BuildingId?, on.clos
   }
 
   // The table unticks many rows at once only if they're all that it shows. One at a time is slow.
-  fn untick_too_early() {
+  fn untick(mark: Mark) {
     var positions = List<Size>()
     for at, offer in @offered {
-      if offers.is_too_early(SourceId(offer.id), @choice) { positions.push(at) }
+      if @marks.get(SourceId(offer.id)) == mark { positions.push(at) }
     }
 
     @table.set_shown(positions)
@@ -75,7 +78,14 @@ pub view DecisionForm(id: SourceId, item: Source, proposed: BuildingId?, on.clos
 
     building = @choice else return
     places = copy records.index.places
-    draft = DecisionDraft { opened: id, ticked: @ticked, building, reason: @reason.trim() }
+    draft = DecisionDraft {
+      opened: id,
+      ticked: @ticked,
+      building,
+      reason: @reason.trim(),
+      marked: Set.of(@misfits),
+    }
+
     change = draft.finish(records.archive, places)
     count = if @ticked.is_empty() {
       ""
@@ -118,13 +128,23 @@ pub view DecisionForm(id: SourceId, item: Source, proposed: BuildingId?, on.clos
           on.input={@typed = value}
         />
       </label>
-      if not @offered.is_empty() { <Offers table={@table} building={@choice}/> }
+      if not @offered.is_empty() { <Offers table={@table} marks={@marks}/> }
       if @too_early > 0 {
         <p class="alert warning" role="status">
           <span>
             "{@too_early.with_noun("ticked source is", "ticked sources are")} from before this building was built. "
-            <button type="button" class="link" on.click={untick_too_early()}>
+            <button type="button" class="link" on.click={untick(:too_early)}>
               "Leave out what’s too early"
+            </button>
+          </span>
+        </p>
+      }
+      if not @misfits.is_empty() {
+        <p class="alert warning" role="status">
+          <span>
+            "{@misfits.size.with_noun("ticked source doesn’t", "ticked sources don’t")} fit this building. "
+            <button type="button" class="link" on.click={untick(:misfit)}>
+              "Leave out what doesn’t fit"
             </button>
           </span>
         </p>

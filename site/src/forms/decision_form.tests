@@ -369,8 +369,13 @@ test "a ticked source from before the building was built holds up the rest, unti
   tab.click("Choose a building by hand")
   tab.click("Tick all")
   tab.type("Building", "Regal Cinema")
-  expect tab.texts(css("#offers td:last-child"))
-    == ["1903 Too early", "1903 Too early", "1903 Too early", "the 1900s Too early", "1900-30"]
+  expect tab.texts(css("#offers td:last-child")) == [
+    "1903 Too early",
+    "1903 Too early",
+    "1903 Too early",
+    "the 1900s Too early",
+    "1900-30 Doesn't fit",
+  ]
   expect tab.has_text(
     css("dialog .alert"),
     "4 ticked sources are from before this building was built.",

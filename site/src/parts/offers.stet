@@ -4,7 +4,7 @@ import extra/data_table { column }
 import ../records
 import ../rules/alike
 import ../rules/borrowing { Borrowed }
-import ../rules/placement
+import ../rules/fitting { Mark }
 import ../rules/source { SourceId }
 import ../rules/town { BuildingId }
 import ./rows { Written }
@@ -34,12 +34,9 @@ pub fn along_with(opened: SourceId) -> List<Offer> {
   })
 }
 
-// Whether a source is from before the chosen building was built, so that it can't be filed there.
-pub fn is_too_early(id: SourceId, chosen: BuildingId?) -> Bool {
-  chosen is some(building)
-    and records.town.buildings.has(building)
-    and records.archive.sources.get(id) is some(item)
-    and not placement.could_be_built(records.town, building, item.details.date.span)
+pub fn marks_under(chosen: BuildingId?) -> Map<SourceId, Mark> {
+  building = chosen else return Map()
+  fitting.marks(records.archive, records.index, building)
 }
 
 pub const columns = [
@@ -48,7 +45,7 @@ pub const columns = [
   column("date", "Date", sortable: false, width: 120, cell_class: "wrap"),
 ]
 
-pub view Offers(table: data_table.table<Offer>, building: BuildingId?) {
+pub view Offers(table: data_table.table<Offer>, marks: Map<SourceId, Mark>) {
   <div id="offers">
     <h3>"Others with the same address"</h3>
     <div class="row">
@@ -75,8 +72,8 @@ pub view Offers(table: data_table.table<Offer>, building: BuildingId?) {
           </span>
           else => <span>
             "{offer.date}"
-            if is_too_early(SourceId(offer.id), building) {
-              " " <span class="badge warning">"Too early"</span>
+            if marks.get(SourceId(offer.id)) is some(mark) {
+              " " <span class="badge warning">{mark.label}</span>
             }
           </span>
         }
