@@ -97,6 +97,8 @@ A decision's form offers the other sources in To decide that have the same addre
 
 It files all of them or none. So a source from before the chosen building was built is marked "Too early", and nothing can be recorded while one is ticked. One click leaves those out. If another tab decides a source, removes it or changes how it's read, so that it's no longer offered, it loses its tick, and the form says so. If that decision or removal comes too late for the form to show, nothing is filed.
 
+Any other source is marked **"Doesn't fit"** if it's listed under other buildings but not the chosen one, or if the chosen one had surely gone before its earliest year. While any of those is ticked, the form says how many, and one click leaves them out. They can still be filed, to overrule an address on purpose. If another tab makes a ticked source stop fitting too late for the form to mark it, nothing is filed.
+
 **Addresses are the same** if they're read as the same names, each with the same numbers, going by "Read as" or else the full wording. Order and repeats don't count. So "No. 7, High St." is the same as "7" or "7 High st" under "HIGH STREET:", and "11-12" as "12 & 11". These are the same as no other, even one that's written alike:
 
 - An address with no name in it, such as "7". A ditto that had nothing to repeat isn't a name.
@@ -106,7 +108,9 @@ It files all of them or none. So a source from before the chosen building was bu
 
 **The limits of this:**
 
-- The same address needn't be the same house. "7 High St" in 1895 and in 1930 are both offered if they're in To decide, and so are two that give only "Church Walk". Look at the dates before "Tick all".
+- The same address needn't be the same house. "7 High St" in 1895 and in 1930 are both offered if they're in To decide, and so are two that give only "Church Walk".
+- No mark doesn't mean that a source belongs. One that's Possible under the chosen building has none, though it may be about another. Nor has one that's Unplaced, if the building could have been standing. Look at the dates before "Tick all".
+- Only the offered sources are marked, and not the one whose form it is.
 - Every name counts, recorded or not. "J. Pike, 7 High St", "The Blue Boar, 7 High St" and "7 High St, Loamshire" each differ from "7 High St". So do a misspelling, and the street's old name. "Read as" is the way round.
 - Any other words are a name, so two addresses that say "illegible" are the same.
 - A flat's number is ignored here too, so flats 1 and 2 at "7 High St" are the same. "Flat 2 - 7 High St" and "Flat 2 - 9 High St" are the same as well, since both are taken for ranges of flats.
@@ -117,7 +121,7 @@ It files all of them or none. So a source from before the chosen building was bu
 
 The rules are in site/src/rules, which has no vars or views. "The archive" below means all the records. These gaps apply to every rule:
 
-- **Reading is only tested.** The proofs start from an address that has been read as names and numbers, and a date that has been read as years. Which name a number belongs to, which spellings count as one name and finding words such as "opposite" are all part of that. So a misread address can be missing from its house, or Certain under another.
+- **Reading is only tested.** The proofs start from an address that has been read as names and numbers, and a date that has been read as years. Which name a number belongs to, which numbers are ignored or make a range, which spellings count as one name and finding words such as "opposite" are all part of that. So a misread address can be missing from its house, or Certain under another.
 - **Keeping the records in the browser is only tested, and so is sharing them between tabs.** The proofs say what a change does to the records that it's given, and not that those are the newest. Another tab's work can be lost in two ways, which are under Limits.
 - **Undo, Redo and opening a backup replace all the records,** so what's proved of a change doesn't cover them. They can take away a source or a decision.
 - **All that's drawn is only tested,** and so is that each screen and field passes the right things to the rules.
@@ -173,10 +177,11 @@ It's Unplaced exactly when it has no building. It's also proved, against the bui
 
 - They're all filed under the chosen building with the same reason, and nothing else about any source changes. Or else the records stay just as they were.
 - **A ticked source never loses a decision that another tab has made.** The proved part is that recording never replaces a ticked source's decision in the records that it's given. The two ways of losing another tab's work can still break this rule.
-- Recording is refused just when a ticked source has a decision, or a source or the building is no longer in the index, or the building wasn't yet built at one source's date. So a ticked source is filed even if its address couldn't mean that building at its date, or the building had been pulled down by then.
+- Recording is refused just when a ticked source has a decision, or a source or the building is no longer in the index, or the building wasn't yet built at one source's date, or a ticked source doesn't fit and wasn't marked.
+- **No ticked source is filed under a building that it doesn't fit, unless it was marked.** Whether it fits goes by the records that it's filed in.
 - Each gets the decision that it would have got alone, by its own date, going by the records that the form had.
 
-It's also proved that the sources offered are just the others in To decide that have no decision and the same address, in that order (alike.stet). That the ticked boxes are the ones passed on is only tested. So are the notice's count, "Too early" and the one step for Undo.
+It's also proved that the sources offered are just the others in To decide that have no decision and the same address, in that order (alike.stet), and that "Too early" and "Doesn't fit" go to just the sources described above (fitting.stet). That the form draws those marks, and passes on its own marks and ticks, is only tested. So are its counts, leaving sources out and the one step for Undo.
 
 **A building's pane gathers its sources.** It's proved that the index has each source once, in order of date. A building's certain list has exactly the Certain and Decided sources that are placed there, and its possible list has the rest of them, with none twice (index.stet).
 

@@ -1,5 +1,5 @@
 // Turns what's chosen in a decision's form into a change.
-import ../rules/archive { Archive, Change }
+import ../rules/archive { Archive, Change, Ticked }
 import ../rules/fitting
 import ../rules/gazetteer { Gazetteer }
 import ../rules/placement
@@ -12,14 +12,16 @@ pub data DecisionDraft {
   ticked: List<SourceId>,
   building: BuildingId,
   reason: Text,
-  marked: Set<SourceId> = Set(),
+  marked: Set<SourceId>,
 }
 
 pub fn DecisionDraft.finish(self, records: Archive, places: Gazetteer) -> Change {
   claim result is :decide(_, decision, others)
     and decision.building == @building
     and decision.reason == @reason
-    and every _, its_own in others { its_own.building == @building and its_own.reason == @reason }
+    and every _, its_own in others {
+      its_own.decision.building == @building and its_own.decision.reason == @reason
+    }
 
   // Each source gets the decision that it would have got alone, since where its address leads
   // depends on its own date.
@@ -29,12 +31,14 @@ pub fn DecisionDraft.finish(self, records: Archive, places: Gazetteer) -> Change
     and (every other: SourceId { others.has(other) == @ticked.has(other) })
     and every other, its_own in others {
       records.sources.get(other) is some(item)
-        and its_own == placement.choose(places, item, @building, @reason)
+        and its_own.decision == placement.choose(places, item, @building, @reason)
+        and its_own.is_marked == @marked.has(other)
     }
 
-  var others = Map<SourceId, Decision>()
+  var others = Map<SourceId, Ticked>()
   for id in @ticked {
-    others[id] = placement.choose(places, records.sources[id], @building, @reason)
+    its_own = placement.choose(places, records.sources[id], @building, @reason)
+    others[id] = Ticked { decision: its_own, is_marked: @marked.has(id) }
   }
 
   decision = placement.choose(places, records.sources[@opened], @building, @reason)

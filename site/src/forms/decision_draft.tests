@@ -3,7 +3,14 @@ import ../rules/index { Index }
 
 test "each ticked source's decision is watched by its own date" {
   before = hamlet.filed()
-  draft = DecisionDraft { opened: bunting, ticked: [dray, loaves], building: bell, reason: "Sign" }
+  draft = DecisionDraft {
+    opened: bunting,
+    ticked: [dray, loaves],
+    building: bell,
+    reason: "Sign",
+    marked: Set.of([loaves]),
+  }
+
   var after = before.after(draft.finish(before, Gazetteer(before.town)))
   made = after.sources.values().filter_map(it => it.decision)
   expect made.map(it => (it.fitted, it.led_to else []))

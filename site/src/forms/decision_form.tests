@@ -7,7 +7,7 @@ import ../rules/hamlet
 import ../rules/naming
 import ../rules/paste
 import ../rules/source { Decision, SourceId }
-import ../rules/town { BuildingId }
+import ../rules/town { Building, BuildingId }
 import ../sample/larkholt
 import ../visit
 
@@ -491,4 +491,26 @@ test "a source that's too early has that mark alone" {
 test "a source that's listed nowhere fits any building that was standing" {
   set_time_limit(120s)
   expect marks(choosing(with_albert_terrace(), "Ed", "Toll Cottage")) == ["Fay, 1903"]
+}
+
+test "nothing is filed if a ticked source has stopped fitting, until the form has marked it" {
+  set_time_limit(120s)
+  start = with_number_eight()
+  tab = choosing(start, "Early", "The Forge")
+  tick(tab, crowd)
+
+  forge = start.town.buildings.keys()
+      .first_where(id => start.town.buildings[id].name == "The Forge")
+    else panic("the sample has no forge")
+  sooner = Building { ..start.town.buildings[forge], demolished: hamlet.date("1910") }
+  theirs = start.after(:save_building(forge, sooner))
+  tab.store(:local, "archive", json.encode(theirs), is_heard: false)
+  tab.click("Record the decision")
+  expect tab.is_visible(
+    "A source that you ticked no longer fits that building, so nothing was filed."
+  )
+  expect visit.saved(tab) == theirs and marks(tab)[0] == "{crowd}, the 1920s Doesn't fit"
+
+  tab.click("Record the decision")
+  expect decisions(tab) == ["{crowd} | The Forge | ", "Early | The Forge | "]
 }

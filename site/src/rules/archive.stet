@@ -2,6 +2,9 @@
 import json { Json }
 import ./directory { Directory, DirectoryId, PageEntry }
 import ./effects
+import ./fitting
+import ./gazetteer { Gazetteer }
+import ./lookup
 import ./placement
 import ./source { Decision, Details, Source, SourceId }
 import ./town { Building, BuildingId, Renumbering, RenumberingId, Street, StreetId, Town }
@@ -30,6 +33,9 @@ pub type Archive {
 
 pub Archive is Json
 
+// A ticked source's own decision. `is_marked` is whether the form said that it doesn't fit.
+pub data Ticked { decision: Decision, is_marked: Bool }
+
 // A `save` with no id adds a record. Only the two that add sources have an address or borrowed
 // words, so neither can be rewritten. `ticked` has the sources that are decided along with the
 // first.
@@ -38,7 +44,7 @@ pub type Change =
   | add_entries(DirectoryId, List<PageEntry>)
   | revise_source(SourceId, Details)
   | remove_source(SourceId)
-  | decide(SourceId, Decision, ticked: Map<SourceId, Decision>)
+  | decide(SourceId, Decision, ticked: Map<SourceId, Ticked>)
   | reopen(SourceId)
   | save_directory(DirectoryId?, Directory)
   | remove_directory(DirectoryId)
@@ -53,6 +59,7 @@ pub table Refusal | message: Str {
   missing         | "That record is no longer in the index."
   already_entered | "One of those entries is already in the directory, so none was added."
   already_decided | "A source that you ticked has since been decided, so nothing was filed."
+  no_longer_fits  | "A source that you ticked no longer fits that building, so nothing was filed."
   not_yet_built   | "That building wasn't yet built at the date of this source."
   street_in_use   | "A street can't be removed while it has buildings."
   other_street    | "A building can't be moved to another street."
@@ -309,8 +316,9 @@ fn file_entries(
   }
 }
 
-// Another tab may have decided or removed a ticked source meanwhile, and then none is filed.
-fn Archive.decide(edit self, id: SourceId, decision: Decision, ticked: Map<SourceId, Decision>) {
+// Another tab may have decided or removed a ticked source meanwhile, or made it stop fitting, and
+// then none is filed.
+fn Archive.decide(edit self, id: SourceId, decision: Decision, ticked: Map<SourceId, Ticked>) {
   claim succeeds == effects.is_allowed(old self, :decide(id, decision, ticked))
   claim identical(self, Archive { ..old self, sources: @sources })
   claim if fails { identical(self, old self) }
@@ -322,26 +330,42 @@ fn Archive.decide(edit self, id: SourceId, decision: Decision, ticked: Map<Sourc
 
   @check_decision(id, decision)
   for other, its_own in ticked {
-    @check_decision(other, its_own)
+    @check_decision(other, its_own.decision)
     if @sources[other].decision is not none { fail Refusal.already_decided }
   }
 
+  if @has_unmarked_misfit(ticked) { fail Refusal.no_longer_fits }
   file_decisions(edit @sources, ticked)
   @sources[id].decision = decision
 }
 
-fn file_decisions(edit sources: Map<SourceId, Source>, decisions: Map<SourceId, Decision>) {
+fn Archive.has_unmarked_misfit(self, ticked: Map<SourceId, Ticked>) -> Bool {
+  claim result == any id, its_own in ticked { not effects.fits_or_is_marked(self, id, its_own) }
+
+  if ticked.is_empty() { return false }
+  places = Gazetteer(@town)
+  for id, its_own in ticked {
+    if its_own.is_marked { continue }
+    item = @sources[id]
+    listed = lookup.candidates(places, item.reading(places), item.details.date.span)
+    if fitting.is_misfit(places, item, listed, its_own.decision.building) { return true }
+  }
+
+  false
+}
+
+fn file_decisions(edit sources: Map<SourceId, Source>, ticked: Map<SourceId, Ticked>) {
   claim every id: SourceId {
     sources.get(id)
-      == if (old sources).get(id) is some(was) and decisions.get(id) is some(made) {
-        some(Source { ..was, decision: made })
+      == if (old sources).get(id) is some(was) and ticked.get(id) is some(its_own) {
+        some(Source { ..was, decision: its_own.decision })
       } else {
         (old sources).get(id)
       }
   }
 
   for id, edit item in sources {
-    if decisions.get(id) is some(made) { item.decision = made }
+    if ticked.get(id) is some(its_own) { item.decision = its_own.decision }
   }
 }
 

@@ -153,8 +153,17 @@ test "an entry whose title has been corrected is already entered under either ti
   expect paste.new_entries(paste.read(page, records.entered(kemps))) == []
 }
 
-fn all_for(building: BuildingId, ids: [SourceId]) -> Map<SourceId, Decision> {
-  Map.of(ids, id => (id, Decision { ..choice(building), reason: "Source {Int(id)}" }))
+fn all_for(
+  building: BuildingId,
+  ids: [SourceId],
+  is_marked: Bool = false,
+) -> Map<SourceId, Ticked> {
+  Map.of(ids, id => {
+    (
+      id,
+      Ticked { decision: Decision { ..choice(building), reason: "Source {Int(id)}" }, is_marked },
+    )
+  })
 }
 
 test "ticked sources each get their own decision, and the first may replace one that it had" {
@@ -181,4 +190,16 @@ test "nothing is filed if one ticked source has gone, has a decision or is too e
   var refused: Refusal? = none
   records.apply(:decide(bunting, choice(bell), ticked)) catch why { refused = why }
   expect refused == refusal and records == before
+}
+
+test "a ticked source that doesn't fit is filed only if it was marked" {
+  (building, misfit) = each((bell, hamlet.loaves), (hamlet.forge, hamlet.rubble))
+  var records = hamlet.filed()
+  expect records.apply(
+    :decide(bunting, choice(building), all_for(building, [misfit]))
+  ) fails Refusal.no_longer_fits
+  expect records == hamlet.filed()
+
+  records.apply(:decide(bunting, choice(building), all_for(building, [misfit], is_marked: true)))
+  expect records.sources[misfit].decision?.building == building
 }

@@ -1,7 +1,9 @@
 // Says when the archive refuses a change, and what each record is after one that it accepts. These
 // are only for claims, and share no code with the archive, so that a slip there can't hide.
-import ./archive { Archive, Change }
+import ./archive { Archive, Change, Ticked }
 import ./directory { Directory, DirectoryId, PageEntry }
+import ./fitting
+import ./gazetteer { Gazetteer }
 import ./source { Decision, Details, Origin, Source, SourceId }
 import ./town { Building, BuildingId, Renumbering, RenumberingId, Street, StreetId }
 
@@ -14,7 +16,9 @@ pub spec fn is_allowed(before: Archive, change: Change) -> Bool {
     :revise_source(id, _) => before.sources.has(id)
     :decide(id, decision, ticked) => can_take(before, id, decision)
       and every other, its_own in ticked {
-        can_take(before, other, its_own) and before.sources.get(other)?.decision is none
+        can_take(before, other, its_own.decision)
+          and before.sources.get(other)?.decision is none
+          and fits_or_is_marked(before, other, its_own)
       }
     :save_directory(some(id), _) => before.directories.has(id)
     :save_street(some(id), _) => town.streets.has(id)
@@ -32,6 +36,14 @@ pub spec fn can_take(before: Archive, id: SourceId, decision: Decision) -> Bool 
   before.sources.get(id) is some(item)
     and before.town.buildings.get(decision.building) is some(building)
     and building.built.span.first <= item.details.date.span.last
+}
+
+pub spec fn fits_or_is_marked(before: Archive, id: SourceId, ticked: Ticked) -> Bool {
+  opaque
+
+  ticked.is_marked
+    or (before.sources.get(id) is some(item)
+      and fitting.fits(Gazetteer(before.town), item, ticked.decision.building))
 }
 
 pub spec fn is_entered(records: Archive, id: DirectoryId, entry: PageEntry) -> Bool {
@@ -93,7 +105,7 @@ pub spec fn source_after(before: Archive, change: Change, id: SourceId) -> Sourc
       details: Details { ..details, date: was.details.date, shelf_mark: was.details.shelf_mark },
     }
     :decide(named, decision, _) if named == id => Source { ..was, decision }
-    :decide(_, _, ticked) if ticked.has(id) => Source { ..was, decision: ticked[id] }
+    :decide(_, _, ticked) if ticked.has(id) => Source { ..was, decision: ticked[id].decision }
     :reopen(named) if named == id => Source { ..was, decision: none }
     :remove_source(named) if named == id => none
     :save_directory(some(named), book) if was.origin?.directory == named => Source {
