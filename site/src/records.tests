@@ -141,3 +141,114 @@ test "a reload asks before it loses a change that a full browser couldn't save" 
   tab.reload()
   expect tab.browser_messages().has("Leave site?") == not is_saved_later
 }
+
+const overtaken = "Another tab has saved since"
+
+fn says(tab: BrowserTab, words: Str) -> Bool {
+  tab.texts(css(".alert.danger")).any(text => text.contains(words))
+}
+
+fn try_adding(tab: BrowserTab, street: Str) {
+  tab.click("Add a street")
+  tab.type("Earliest name", street)
+  tab.click("Save")
+  if tab.is_visible("Cancel") {
+    tab.click("Cancel")
+    tab.click("Discard")
+  }
+}
+
+fn try_starting_empty(tab: BrowserTab) {
+  tab.click("Backup")
+  tab.click("Start empty")
+  if tab.is_visible("Replace") { tab.click("Replace") }
+  if tab.is_visible("Close") { tab.click("Close") }
+}
+
+fn downloaded(tab: BrowserTab) -> Archive {
+  tab.click("Backup")
+  tab.click("Download a copy")
+  tab.click("Close")
+  json.decode<Archive>((tab.downloads().last() else panic("nothing was downloaded")).text())
+}
+
+fn decided_titles(records: Archive) -> List<Text> {
+  records.sources.values().filter(it => it.decision is not none).map(it => it.details.title)
+}
+
+const bunting = "Bunting for the fair"
+
+// The browser has room again by the end.
+fn with_unsaved_decision() -> BrowserTab {
+  tab = open_tab("/undecided")
+  tab.set_storage_full(true)
+  tab.click(bunting)
+  tab.click("It’s this one: The Blue Boar")
+  tab.click("Record the decision")
+  tab.click("Streets")
+  tab.set_storage_full(false)
+  tab
+}
+
+test "after a failed save, nothing that's done in that tab erases what another has saved" {
+  set_time_limit(120s)
+  tab = with_unsaved_decision()
+  expect not says(tab, overtaken)
+  other = open_tab("/streets")
+  try_adding(other, "Pig Lane")
+  theirs = visit.saved(other)
+
+  for button in ["Undo", "Redo"] {
+    if tab.is_enabled(button) { tab.click(button) }
+    expect visit.saved(tab) == theirs
+  }
+
+  try_adding(tab, "Sow Lane")
+  try_starting_empty(tab)
+  expect visit.saved(tab) == theirs and says(tab, overtaken) and not says(other, overtaken)
+  expect decided_titles(downloaded(tab)) == [bunting]
+
+  // This is the way on that the notice gives.
+  tab.reload()
+  expect tab.browser_messages() == ["Leave site?"] and not says(tab, overtaken)
+  try_adding(tab, "Sow Lane")
+  expect visit.saved(tab).town.streets.values()[6..].map(it => it.first_name)
+    == ["Pig Lane", "Sow Lane"]
+}
+
+test "if no other tab has saved, the next change saves what couldn't be saved before" {
+  set_time_limit(120s)
+  tab = with_unsaved_decision()
+  try_adding(tab, "Sow Lane")
+  expect decided_titles(visit.saved(tab)) == [bunting] and visit.saved(tab).town.streets.size == 7
+  expect tab.count(css(".alert.danger")) == 0
+
+  tab.click("Undo")
+  tab.click("Undo")
+  expect decided_titles(visit.saved(tab)) == []
+}
+
+test "nor does Undo erase a save that its tab hasn't heard of, whether or not its own failed" {
+  set_time_limit(120s)
+  tab = visit.hamlet_at("/streets")
+  has_failed = each(false, true)
+  tab.set_storage_full(has_failed)
+  redate(tab, "1903", "1912")
+  tab.set_storage_full(false)
+  tab.store(:local, "archive", json.encode(redated("1920")), is_heard: false)
+  tab.click("Undo")
+  expect visit.saved(tab) == redated("1920") and tab.is_disabled("Undo")
+  expect says(tab, overtaken) == has_failed
+  expect tab.is_visible(if has_failed { "1912" } else { "1920" })
+}
+
+test "nor does a yes to replacing the records, if the other tab saves while that's being asked" {
+  set_time_limit(120s)
+  tab = with_unsaved_decision()
+  tab.click("Backup")
+  tab.click("Start empty")
+  try_adding(open_tab("/streets"), "Pig Lane")
+  theirs = visit.saved(tab)
+  tab.click("Replace")
+  expect visit.saved(tab) == theirs and says(tab, overtaken) and tab.is_visible("To decide (9)")
+}
