@@ -252,3 +252,56 @@ test "nor does a yes to replacing the records, if the other tab saves while that
   tab.click("Replace")
   expect visit.saved(tab) == theirs and says(tab, overtaken) and tab.is_visible("To decide (9)")
 }
+
+type Desk = front | back
+type Deed = add | undo | redo | start_empty
+data Turn { desk: Desk, deed: Deed, is_full: Bool }
+type Turns = List<Turn> where it.size <= 4
+
+fn shown_streets(tab: BrowserTab) -> List<Text> { tab.texts(css("main h2")) }
+
+fn saved_streets(tab: BrowserTab) -> List<Text> {
+  visit.saved(tab).town.streets.values().map(street => street.first_name)
+}
+
+fn has_unsaved_changes(tab: BrowserTab) -> Bool {
+  tab.is_visible("Your changes couldn't be saved on this device.")
+}
+
+test "whatever two tabs do in a browser that fills up, neither erases the other's work" (
+  turns: Turns,
+) {
+  set_time_limit(240s)
+  tabs = [visit.archive_at(Archive(), "/streets"), open_tab("/streets")]
+  for at, turn in [Turn { desk: :front, deed: :add, is_full: true }] + turns {
+    (tab, other) = (tabs[Int(turn.desk)], tabs[1 - Int(turn.desk)])
+    (kept, seen, seen_by_other) = (saved_streets(tab), shown_streets(tab), shown_streets(other))
+    other_had_unsaved = has_unsaved_changes(other)
+    was_warned = says(tab, overtaken)
+
+    street = "{"Ash Elm Fir Oak Yew".words().list()[at]} Lane"
+    tab.set_storage_full(turn.is_full)
+    match turn.deed {
+      :add => try_adding(tab, street)
+      :undo => if tab.is_enabled("Undo") { tab.click("Undo") }
+      :redo => if tab.is_enabled("Redo") { tab.click("Redo") }
+      :start_empty => try_starting_empty(tab)
+    }
+
+    // A tab takes nothing out of the saved records that it wasn't showing.
+    expect kept.filter(name => not seen.has(name) and not saved_streets(tab).has(name)) == []
+
+    // The other keeps what it couldn't save, and says so if it's missing a street that was saved.
+    if other_had_unsaved {
+      expect shown_streets(other) == seen_by_other
+      if saved_streets(tab).has(street) { expect says(other, overtaken) }
+    } else {
+      expect shown_streets(other) == saved_streets(tab) and not says(other, overtaken)
+    }
+
+    // With room, and no such warning, a change saves all that the tab shows.
+    if turn.deed == :add and not turn.is_full and not was_warned {
+      expect saved_streets(tab) == seen + [street]
+    }
+  }
+}
