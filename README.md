@@ -14,7 +14,21 @@ A local history room's index for Larkholt, an invented town. It ties photographs
 - **Directories** are added and listed in Sources. A directory's screen has its entries in the order entered, and **Paste a page** adds many at once.
 - **Streets** is where names, buildings and renumberings are kept. Each form shows which sources would move before you save, and Remove says how many. Try correcting High Street's renumbering from 1903 to 1908.
 
-The records are saved in this browser only. The top bar has Undo, Redo, and a backup to download or open. If the browser can't save, it asks before the page is closed. If the saved records can't be read, the page shows the sample, and Backup offers the unreadable ones as a file.
+## Keeping the records
+
+The records are saved in this browser only. The top bar has Undo, Redo, and a backup to download or open.
+
+**If the browser can't save,** the tab keeps its changes, and asks before it's closed or reloaded. Its next change saves them all, if there's room by then.
+
+**If another tab saves meanwhile,** each has work that the other lacks. The tab that couldn't save says so, and refuses every change, including Undo, Redo and replacing the records. Backup can still download its records. Reloading it then goes on from the other tab's.
+
+**If the saved records can't be read,** the page shows the sample, and Backup offers the unreadable ones as a file.
+
+**The limits of these rules:**
+
+- Two tabs' work is never merged. Enter the unsaved changes again after reloading, or open the downloaded copy, which replaces the other tab's work.
+- The question before a reload is the browser's own, and says only that changes may not be saved.
+- Any save in another tab counts, even if that tab then undoes it, unless the saved text ends up just as it was.
 
 ## How an address is read
 
@@ -122,7 +136,7 @@ Any other source is marked **"Doesn't fit"** if it's listed under other building
 The rules are in site/src/rules, which has no vars or views. "The archive" below means all the records. These gaps apply to every rule:
 
 - **Reading is only tested.** The proofs start from an address that has been read as names and numbers, and a date that has been read as years. Which name a number belongs to, which numbers are ignored or make a range, which spellings count as one name and finding words such as "opposite" are all part of that. So a misread address can be missing from its house, or Certain under another.
-- **Keeping the records in the browser is only tested, and so is sharing them between tabs.** The proofs say what a change does to the records that it's given, and not that those are the newest. Another tab's work can be lost in two ways, which are under Limits.
+- **Keeping the records in the browser is only tested, and so is sharing them between tabs.** The proofs say what a change does to the records that it's given, and not that those are the newest. Another tab's work can be lost if two save at nearly the same time, as Limits says.
 - **Undo, Redo and opening a backup replace all the records,** so what's proved of a change doesn't cover them. They can take away a source or a decision.
 - **All that's drawn is only tested,** and so is that each screen and field passes the right things to the rules.
 - The proofs don't rule out a panic.
@@ -176,7 +190,7 @@ It's Unplaced exactly when it has no building. It's also proved, against the bui
 **Recording a decision changes only the opened source and the ticked ones, and all of them or none.** These are proved, even if the records have changed since the form was drawn (forms/decision_draft.stet, archive.stet):
 
 - They're all filed under the chosen building with the same reason, and nothing else about any source changes. Or else the records stay just as they were.
-- **A ticked source never loses a decision that another tab has made.** The proved part is that recording never replaces a ticked source's decision in the records that it's given. The two ways of losing another tab's work can still break this rule.
+- **A ticked source never loses a decision that another tab has made.** The proved part is that recording never replaces a ticked source's decision in the records that it's given. Two saves at nearly the same time can still break this rule.
 - Recording is refused just when a ticked source has a decision, or a source or the building is no longer in the index, or the building wasn't yet built at one source's date, or a ticked source doesn't fit and wasn't marked.
 - **No ticked source is filed under a building that it doesn't fit, unless it was marked.** Whether it fits goes by the records that it's filed in.
 - Each gets the decision that it would have got alone, by its own date, going by the records that the form had.
@@ -189,7 +203,7 @@ It's also proved that the sources offered are just the others in To decide that 
 
 **A change does what was asked, and nothing else.** It's proved just when the archive refuses a change, that a refusal changes nothing, and what every record is afterwards (archive.stet, effects.stet). No change reuses an id, moves a building to another street, or gives it a number from another street's renumbering. Of Undo, Redo and opening a backup, it's proved only that the records which they're handed come back unaltered, and that used ids stay used (archive.stet). That they're handed the right ones is only tested.
 
-It's also proved that the forms pass on what was typed for a source's date and reading, for a directory's date, for when a building was built, and for a renumbering's date and numbers (forms/). The page saves only by a change, by Undo or Redo, or by replacing all the records, which needs a yes first (app.stet). Those last two claims rest on Stet's experimental model of a page.
+It's also proved that the forms pass on what was typed for a source's date and reading, for a directory's date, for when a building was built, and for a renumbering's date and numbers (forms/). The page saves only by a change, by Undo or Redo, or by replacing all the records, which needs a yes first (app.stet). Each save comes after a check for other tabs' saves has passed, though that check is only tested. Those claims about saving rest on Stet's experimental model of a page.
 
 **Checked at run time:** when saved records or a backup are read, each span of years has to be in order, each building's street has to be recorded, each entry has to have a recorded directory's date and shelf mark, and each id has to be below the next. Otherwise they're refused.
 
@@ -225,7 +239,6 @@ It's also proved that the forms pass on what was typed for a source's date and r
 - To decide draws all its rows. That took a second for 1,000 sources, and 46 seconds for 10,000.
 - A browser keeps about 5 MB, which is some 15,000 short entries, or 12,000 that all have decisions.
 - A browser has no lock on what's saved. If two tabs save at nearly the same time, one's change can be lost without warning. That was seen 0.02 seconds apart with 1,000 entries, and half a second apart with 14,000.
-- A tab that couldn't save, because the browser was full, stops hearing of other tabs' changes. Undo there then erases them without warning. This is bug 1 in REVIEWS.md.
 - An older version of the page doesn't know directories. If it saves, their entries become ordinary sources and lose their borrowed words, so download a copy before going back to one.
 
 ## Stet's parts

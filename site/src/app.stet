@@ -25,6 +25,9 @@ claim never uses Storage.set except [
   records.step_forward,
 ]
 
+// Each of those first makes sure that this tab has heard of all that's saved.
+claim before Storage.set(_, _, _) { records.may_change returned true }
+
 pub view Shell(children: view()) {
   <div class="shell">
     <header>
@@ -32,7 +35,11 @@ pub view Shell(children: view()) {
       <Navigation/>
       <Tools/>
     </header>
-    if records.is_unreadable {
+    if records.is_overtaken {
+      <p class="alert danger" role="alert">
+        "Another tab has saved since this one failed to, so nothing more can be changed here. To keep this tab’s unsaved changes, use Backup to download a copy. Then reload the page, to go on from the other tab’s records without them."
+      </p>
+    } else if records.is_unreadable {
       <p class="alert danger" role="alert">
         "The saved records can’t be read, so this is the sample. Use Backup to download them, or to open a copy."
       </p>

@@ -17,6 +17,14 @@ var history = undo.History<Archive>.new(max_steps: 100)
 // Undoing past another tab's change would erase that tab's work.
 live saved = storage.slot("archive", sample, on.outside_change: @history.clear())
 
+// Once a save has failed, the slot stops taking other tabs' saves. They show only in that the saved
+// text is no longer the `last_heard`.
+live other_tabs = storage.watch("archive", on.outside_change: if @saved.has_failed { catch_up() })
+var last_heard: Text? = none
+
+// Whether another tab has saved since this one failed to. Each then has work that the other lacks.
+pub var is_overtaken = false
+
 pub var this_year: Year = Year.of(time.date(Clock.now()).year) else years.latest
 
 pub live archive = @saved.value
@@ -24,8 +32,8 @@ pub live town = @archive.town
 pub live index = Index.of(@archive)
 pub live undecided = @index.undecided()
 pub live is_unreadable = @saved.is_unreadable
-pub live can_undo = @history.can_undo()
-pub live can_redo = @history.can_redo()
+pub live can_undo = @history.can_undo() and not @is_overtaken
+pub live can_redo = @history.can_redo() and not @is_overtaken
 
 // Changes that the browser couldn't save last only as long as this page, so it asks before it goes.
 live leaving = router.hold_before_leaving(@saved.has_failed, "Lose the changes that aren’t saved?")
@@ -42,8 +50,26 @@ pub fn unreadable_text() -> Text? {
   Storage.get(:local, if @is_unreadable { "archive" } else { "archive.unread" })
 }
 
+fn catch_up() {
+  @saved.read_again()
+  text = Storage.get(:local, "archive")
+  @is_overtaken = @saved.has_failed and text != @last_heard
+  if not @saved.has_failed { @last_heard = text }
+}
+
+// Takes in any save that this tab has missed. If it can't, it says why and returns false.
+pub fn may_change() -> Bool {
+  catch_up()
+  if @is_overtaken {
+    toasts.show("Nothing can be changed in this tab until it’s reloaded.", kind: :error)
+  }
+
+  not @is_overtaken
+}
+
 // Makes a change and shows `notice`, or else says why not and returns false.
 pub fn apply(change: Change, notice: Str) -> ignorable Bool {
+  if not may_change() { return false }
   before = @saved.change(it => it.save(change)) catch refusal {
     toasts.show(refusal.message, kind: :error)
     return false
@@ -72,16 +98,19 @@ pub fn apply_form(change: Change, seen: Archive, notice: Str) -> Bool {
 
 // Puts another archive in this one's place, as one step that can be undone.
 pub fn replace_all(other: Archive) {
+  if not may_change() { return }
   @history.record(@archive)
   restore(other)
 }
 
 pub fn step_back() {
+  if not may_change() { return }
   var restored = copy @archive
   if @history.undo(edit restored) { restore(restored) }
 }
 
 pub fn step_forward() {
+  if not may_change() { return }
   var restored = copy @archive
   if @history.redo(edit restored) { restore(restored) }
 }

@@ -273,6 +273,7 @@ test "whatever two tabs do in a browser that fills up, neither erases the other'
 ) {
   set_time_limit(240s)
   tabs = [visit.archive_at(Archive(), "/streets"), open_tab("/streets")]
+  var ever_shown = Set<(Desk, Text)>()
   for at, turn in [Turn { desk: :front, deed: :add, is_full: true }] + turns {
     (tab, other) = (tabs[Int(turn.desk)], tabs[1 - Int(turn.desk)])
     (kept, seen, seen_by_other) = (saved_streets(tab), shown_streets(tab), shown_streets(other))
@@ -288,20 +289,23 @@ test "whatever two tabs do in a browser that fills up, neither erases the other'
       :start_empty => try_starting_empty(tab)
     }
 
-    // A tab takes nothing out of the saved records that it wasn't showing.
-    expect kept.filter(name => not seen.has(name) and not saved_streets(tab).has(name)) == []
+    // A tab takes nothing out of the saved records that it has never shown.
+    for name in seen { ever_shown.add((turn.desk, name)) }
+    now_kept = saved_streets(tab)
+    expect kept.filter(name => not ever_shown.has((turn.desk, name)) and not now_kept.has(name))
+      == []
 
     // The other keeps what it couldn't save, and says so if it's missing a street that was saved.
     if other_had_unsaved {
       expect shown_streets(other) == seen_by_other
-      if saved_streets(tab).has(street) { expect says(other, overtaken) }
+      if now_kept.has(street) { expect says(other, overtaken) }
     } else {
-      expect shown_streets(other) == saved_streets(tab) and not says(other, overtaken)
+      expect shown_streets(other) == now_kept and not says(other, overtaken)
     }
 
     // With room, and no such warning, a change saves all that the tab shows.
     if turn.deed == :add and not turn.is_full and not was_warned {
-      expect saved_streets(tab) == seen + [street]
+      expect now_kept == seen + [street]
     }
   }
 }

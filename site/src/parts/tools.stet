@@ -67,6 +67,7 @@ view Backup(on.close) {
   action offer(other: Archive, what: Text) {
     skip if running
 
+    if not records.may_change() { return }
     detail = "It has {other.sources.size.with_noun("source", "sources")}. You can undo this until you leave or reload the page."
     if await dialog.confirm(
       "Replace all the records with {what}?",
