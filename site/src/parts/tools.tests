@@ -1,5 +1,7 @@
-import test_tabs { css }
+import test_tabs { BrowserTab, css }
+import ../rules/directory { Directory, DirectoryId, PageEntry }
 import ../rules/hamlet
+import ../sample/larkholt
 import ../visit
 
 with test_tabs
@@ -57,7 +59,6 @@ test "records that can't be read aren't passed off as the sample" {
 test "records that can't be read can be downloaded to be mended, even once they're saved over" {
   set_time_limit(120s)
   tab = visit.hamlet_at("/streets")
-  rescue = "Download the unreadable records"
   tab.click("Backup")
   expect not tab.is_visible(rescue)
 
@@ -73,4 +74,76 @@ test "records that can't be read can be downloaded to be mended, even once they'
   tab.click("Backup")
   tab.click(rescue)
   expect tab.downloads()[0].text() == damaged
+}
+
+const rescue = "Download the unreadable records"
+const discard = "Discard the unreadable records"
+
+fn alerts(tab: BrowserTab) -> Text { tab.texts(css(".alert.danger")).join(" ") }
+
+// The sample town, with a directory of 1936 that has this many entries.
+fn with_residents(count: Int) -> Archive {
+  var made = larkholt.records()
+  id = DirectoryId(made.next_id)
+  made.apply(:save_directory(none, Directory { name: "Kelly's", date: hamlet.date("1936") }))
+  entries =
+    List.filled_by(count, at => PageEntry { title: "Resident {at + 1}", address: "3 High st" })
+  made.apply(:add_entries(id, entries))
+  made
+}
+
+fn cut_short(text: Str) -> Text { text.first_bytes(text.size - 50) }
+
+// Opens the page on a damaged form of `good`, which is on the device as "copy.json".
+fn with_damaged(good: Str) -> BrowserTab {
+  tab = test_tabs.open_blank_tab()
+  tab.store(:local, "archive", cut_short(good))
+  tab.visit("/streets")
+  tab.add_file("copy.json", "application/json", good.bytes)
+  tab
+}
+
+fn open_copy(tab: BrowserTab) {
+  tab.click("Backup")
+  tab.type("Open a copy", "copy.json")
+  tab.click("Replace")
+}
+
+test "unreadable records that leave no room for a good copy can be discarded, after a yes" {
+  set_time_limit(240s)
+  good = json.encode(with_residents(10000))
+  tab = with_damaged(good)
+  open_copy(tab)
+  expect alerts(tab).contains("taking up room") and alerts(tab).contains("Backup")
+
+  tab.click("Backup")
+  tab.click(discard)
+  tab.click("Cancel")
+  tab.click(rescue)
+  expect tab.downloads()[0].text() == cut_short(good)
+
+  // The copy that couldn't be saved is saved as soon as there's room.
+  tab.click(discard)
+  tab.click("Discard")
+  expect tab.stored(:local, "archive") == good and not tab.is_visible(rescue)
+  tab.click("Close")
+  open_copy(tab)
+  tab.reload()
+  tab.click("Sources")
+  expect tab.has_text(css("main"), "10,051 sources") and alerts(tab) == ""
+  expect tab.stored_keys(:local) == ["archive"] and tab.browser_messages() == []
+}
+
+test "unreadable records that have been saved over can be discarded without changing the index" {
+  set_time_limit(240s)
+  good = json.encode(with_residents(9000))
+  tab = with_damaged(good)
+  open_copy(tab)
+  expect tab.stored(:local, "archive") == good and alerts(tab) == ""
+
+  tab.click("Backup")
+  tab.click(discard)
+  tab.click("Discard")
+  expect tab.stored(:local, "archive") == good and tab.stored_keys(:local) == ["archive"]
+  expect not tab.is_visible(rescue) and not tab.is_visible(discard)
 }
