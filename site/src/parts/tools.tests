@@ -147,3 +147,72 @@ test "unreadable records that have been saved over can be discarded without chan
   expect tab.stored(:local, "archive") == good and tab.stored_keys(:local) == ["archive"]
   expect not tab.is_visible(rescue) and not tab.is_visible(discard)
 }
+
+// Downloads all the unreadable records that Backup offers, which has to be open.
+fn rescued(tab: BrowserTab) -> List<Text> {
+  before = tab.downloads().size
+  for label in tab.texts(css("dialog button")) {
+    if label.starts_with(rescue) { tab.click(label) }
+  }
+
+  tab.downloads()[before..].map(file => file.text()).sorted()
+}
+
+test "however unreadable records came to be kept, they can all be downloaded until they're discarded" {
+  set_time_limit(120s)
+  (saved_over, is_newest_damaged, has_failed) = (each(0..=2), each(false, true), each(false, true))
+  tab = visit.hamlet_at("/streets")
+  var damaged = List<Text>()
+  for round in 0..saved_over + (if is_newest_damaged { 1 } else { 0 }) {
+    damaged.push("smudge {round}")
+    tab.store(:local, "archive", damaged[round])
+    tab.reload()
+    if round < saved_over { visit.add_building(tab, "High Street", "20") }
+  }
+
+  if has_failed {
+    tab.set_storage_full(true)
+    visit.add_building(tab, "High Street", "21")
+    tab.set_storage_full(false)
+  }
+
+  expect alerts(tab).contains("taking up room") == (has_failed and not damaged.is_empty())
+  tab.click("Backup")
+  expect rescued(tab) == damaged and tab.is_visible(discard) == not damaged.is_empty()
+  if damaged.is_empty() { return }
+
+  tab.click(discard)
+  tab.press("escape")
+  expect rescued(tab) == damaged
+
+  // All that's left is the index that the page was showing.
+  tab.click("Download a copy")
+  tab.click(discard)
+  tab.click("Discard")
+  expect tab.stored_keys(:local) == ["archive"] and rescued(tab) == [] and alerts(tab) == ""
+  expect tab.stored(:local, "archive") == tab.downloads().last()?.text()
+}
+
+test "a yes discards only what it was asked about, whatever another tab saves meanwhile" {
+  set_time_limit(120s)
+  good = json.encode(hamlet.filed())
+  tab = with_damaged(good)
+  has_failed = each(false, true)
+  if has_failed {
+    tab.set_storage_full(true)
+    visit.add_building(tab, "High Street", "21")
+    tab.set_storage_full(false)
+  }
+
+  tab.click("Backup")
+  tab.click(discard)
+  theirs = each(good, "another smudge")
+  tab.store(:local, "archive.unread", cut_short(good))
+  tab.store(:local, "archive", theirs, is_heard: each(true, false))
+  tab.click("Discard")
+  kept = tab.stored_keys(:local).filter_map(key => tab.stored(:local, key))
+
+  // A tab that has been overtaken changes nothing at all.
+  expect kept.has(theirs) and kept.has(cut_short(good)) == has_failed
+  if theirs == good { expect tab.stored(:local, "archive") == good }
+}
