@@ -22,13 +22,16 @@ The records are saved in this browser only. The top bar has Undo, Redo, and a ba
 
 **If another tab saves meanwhile,** each has work that the other lacks. The tab that couldn't save says so, and refuses every change, including Undo, Redo and replacing the records. Backup can still download its records. Reloading it then goes on from the other tab's.
 
-**If the saved records can't be read,** the page shows the sample, and Backup offers the unreadable ones as a file.
+**If the saved records can't be read,** the page shows the sample. The unreadable ones are kept, even once they're saved over, and Backup offers them as a file until they're discarded there, which needs a yes. If a save fails while they're kept, the page says that they're taking up room. Discarding them keeps the index that's showing, and saves it if it wasn't saved.
 
 **The limits of these rules:**
 
 - Two tabs' work is never merged. Enter the unsaved changes again after reloading, or open the downloaded copy, which replaces the other tab's work.
 - The question before a reload is the browser's own, and says only that changes may not be saved.
 - Any save in another tab counts, even if that tab then undoes it, unless the saved text ends up just as it was.
+- Unreadable records are copied before they're saved over. So if they take more than half of the browser's room, which is some 9,000 entries, nothing can be saved until they're discarded.
+- Discarding can't be undone, and doesn't check that they were downloaded. If records have become unreadable more than once, each lot is downloaded by itself, but they're all discarded together.
+- The page can't tell what has filled the browser. It points to any unreadable records, however small.
 
 ## How an address is read
 
@@ -203,11 +206,11 @@ It's also proved that the sources offered are just the others in To decide that 
 
 **A change does what was asked, and nothing else.** It's proved just when the archive refuses a change, that a refusal changes nothing, and what every record is afterwards (archive.stet, effects.stet). No change reuses an id, moves a building to another street, or gives it a number from another street's renumbering. Of Undo, Redo and opening a backup, it's proved only that the records which they're handed come back unaltered, and that used ids stay used (archive.stet). That they're handed the right ones is only tested.
 
-It's also proved that the forms pass on what was typed for a source's date and reading, for a directory's date, for when a building was built, and for a renumbering's date and numbers (forms/). The page saves only by a change, by Undo or Redo, or by replacing all the records, which needs a yes first (app.stet). Each save comes after a check for other tabs' saves has passed, though that check is only tested. Those claims about saving rest on Stet's experimental model of a page.
+It's also proved that the forms pass on what was typed for a source's date and reading, for a directory's date, for when a building was built, and for a renumbering's date and numbers (forms/). The page saves only by a change, by Undo or Redo, by replacing all the records or by discarding unreadable ones, and those last two need a yes first (app.stet). Each save comes after a check for other tabs' saves has passed, though that check is only tested. Those claims about saving rest on Stet's experimental model of a page.
 
 **Checked at run time:** when saved records or a backup are read, each span of years has to be in order, each building's street has to be recorded, each entry has to have a recorded directory's date and shelf mark, and each id has to be below the next. Otherwise they're refused.
 
-**Also only tested:** the rest of the forms, the counts that Remove gives, downloading and opening a backup, asking before work is lost, and the explanations.
+**Also only tested:** the rest of the forms, the counts that Remove gives, downloading and opening a backup, which records count as unreadable and that only those are discarded, asking before work is lost, and the explanations.
 
 ## Where the brief was silent
 

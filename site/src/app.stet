@@ -17,9 +17,13 @@ import ./screens/undecided
 // The records are never replaced wholesale unless someone has just agreed to it.
 claim before records.replace_all(_) { dialog.confirm returned true }
 
-// Nor are they saved in any other way than by a change, by that, or by Undo and Redo.
+// Nor are unreadable ones discarded.
+claim before records.discard_unreadable(_) { dialog.confirm returned true }
+
+// Nothing is saved in any other way than by a change, by those two, or by Undo and Redo.
 claim never uses Storage.set except [
   records.apply,
+  records.discard_unreadable,
   records.replace_all,
   records.step_back,
   records.step_forward,
@@ -38,6 +42,10 @@ pub view Shell(children: view()) {
     if records.is_overtaken {
       <p class="alert danger" role="alert">
         "Another tab has saved since this one failed to, so nothing more can be changed here. To keep this tab’s unsaved changes, use Backup to download a copy. Then reload the page, to go on from the other tab’s records without them."
+      </p>
+    } else if records.is_crowded_out {
+      <p class="alert danger" role="alert">
+        "Your changes aren’t saved, and records that can’t be read are taking up room. Use Backup to download those, and to discard them."
       </p>
     } else if records.is_unreadable {
       <p class="alert danger" role="alert">

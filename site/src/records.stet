@@ -25,6 +25,8 @@ var last_heard: Text? = none
 // Whether another tab has saved since this one failed to. Each then has work that the other lacks.
 pub var is_overtaken = false
 
+var keeps_unreadable = false
+
 pub var this_year: Year = Year.of(time.date(Clock.now()).year) else years.latest
 
 pub live archive = @saved.value
@@ -32,6 +34,7 @@ pub live town = @archive.town
 pub live index = Index.of(@archive)
 pub live undecided = @index.undecided()
 pub live is_unreadable = @saved.is_unreadable
+pub live is_crowded_out = @saved.has_failed and @keeps_unreadable
 pub live can_undo = @history.can_undo() and not @is_overtaken
 pub live can_redo = @history.can_redo() and not @is_overtaken
 
@@ -45,9 +48,33 @@ task allow_other_screens {
   @leaving.go_on()
 }
 
-// The text of any saved records that couldn't be read. The slot keeps it when it saves over them.
-pub fn unreadable_text() -> Text? {
-  Storage.get(:local, if @is_unreadable { "archive" } else { "archive.unread" })
+// Where there are saved records that couldn't be read. The slot copies them aside before it saves
+// over them, to "archive.unread", then "archive.unread.2" and so on.
+fn unreadable_keys() -> List<Text> {
+  Storage.keys(:local).filter(
+    key => key.starts_with("archive.unread") or (key == "archive" and @is_unreadable and not @is_overtaken)
+  )
+}
+
+// A save that failed part of the way may have left the same text under two keys.
+pub fn unreadable_texts() -> List<Text> {
+  Set.of(unreadable_keys().filter_map(key => Storage.get(:local, key))).keys()
+}
+
+// Discards just these, since another tab may have saved something else since they were offered.
+pub fn discard_unreadable(texts: [Text]) {
+  if not may_change() { return }
+  needs_saving = @is_unreadable or @saved.has_failed
+  for key in unreadable_keys() {
+    if Storage.get(:local, key) is some(text) and texts.has(text) {
+      _ = Storage.set(:local, key, none)
+    }
+  }
+
+  // This is no other tab's doing, so it doesn't overtake this one.
+  @last_heard = Storage.get(:local, "archive")
+  if needs_saving { @saved.set(@archive) }
+  catch_up()
 }
 
 fn catch_up() {
@@ -55,6 +82,7 @@ fn catch_up() {
   text = Storage.get(:local, "archive")
   @is_overtaken = @saved.has_failed and text != @last_heard
   if not @saved.has_failed { @last_heard = text }
+  @keeps_unreadable = not unreadable_keys().is_empty()
 }
 
 // Takes in any save that this tab has missed. If it can't, it says why and returns false.

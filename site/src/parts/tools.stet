@@ -46,7 +46,7 @@ pub view Tools() {
 
 view Backup(on.close) {
   var problem = ""
-  var unreadable = records.unreadable_text()
+  var unreadable = records.unreadable_texts()
 
   fn download() {
     Files.download(File([json.encode(records.archive)], "house-history-index.json"))
@@ -80,6 +80,21 @@ view Backup(on.close) {
     }
   }
 
+  action discard() {
+    skip if running
+
+    if not records.may_change() { return }
+    if await dialog.confirm(
+      "Discard the unreadable records?",
+      detail: "This can’t be undone, so download them first if they may be wanted. The index that’s showing is kept.",
+      accept: "Discard",
+      is_destructive: true,
+    ) {
+      records.discard_unreadable(@unreadable)
+      @unreadable = records.unreadable_texts()
+    }
+  }
+
   <dialog.Dialog aria-label="Keeping the records" on.close={on.close()}>
     <div class="part">
       <h2>"Keeping the records"</h2>
@@ -94,15 +109,19 @@ view Backup(on.close) {
           "Open a copy"
         </uploads.FileButton>
       </div>
-      if @unreadable is some(text) {
+      if not @unreadable.is_empty() {
         <p>
-          "This browser also has records that couldn’t be read. Someone may be able to mend them."
+          "This browser also has records that couldn’t be read. Someone may be able to mend them, but they take up room."
         </p>
-        <p>
-          <button on.click={Files.download(File([text], "house-history-unreadable.json"))}>
-            "Download the unreadable records"
-          </button>
-        </p>
+        <div class="row">
+          for at, text in @unreadable key at {
+            <button on.click={Files.download(File([text], "house-history-unreadable.json"))}>
+              "Download the unreadable records"
+              if @unreadable.size > 1 { " ({at + 1} of {@unreadable.size})" }
+            </button>
+          }
+          <button class="danger" on.click={discard()}>"Discard the unreadable records"</button>
+        </div>
       }
       if not @problem.is_empty() { <p class="alert danger" role="alert">{@problem}</p> }
       <div class="row">
