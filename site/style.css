@@ -34,6 +34,7 @@ small { color: var(--muted-foreground); }
 .fields { display: grid; grid-template-columns: repeat(auto-fit, minmax(9rem, 1fr)); gap: 0.75rem; align-items: start; }
 
 .shell > header { padding-inline: clamp(1rem, 2vw, 1.75rem); }
+.pinned { position: sticky; top: 3.25rem; z-index: 5; } /* That's the height of the top bar. */
 .tools { --gap: 0; flex-wrap: nowrap; }
 
 /* A form's buttons are at its foot, so while one is open only the newest notice shows, at the top. */

@@ -40,11 +40,11 @@ pub view Shell(children: view()) {
       <Tools/>
     </header>
     if records.is_overtaken {
-      <p class="alert danger" role="alert">
-        "Another tab has saved since this one failed to, so nothing more can be changed here. To keep this tab’s unsaved changes, use Backup to download a copy. Then reload the page, to go on from the other tab’s records without them."
+      <p class="alert danger pinned" role="alert">
+        "Another tab has saved since this one failed to, so nothing more can be changed here. Use Backup to download this tab’s unsaved records, then reload to go on from the other tab’s. Opening that copy later would replace the other tab’s work."
       </p>
     } else if records.is_crowded_out {
-      <p class="alert danger" role="alert">
+      <p class="alert danger pinned" role="alert">
         "Your changes aren’t saved, and records that can’t be read are taking up room. Use Backup to download those, and to discard them."
       </p>
     } else if records.is_unreadable {

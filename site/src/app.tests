@@ -1,3 +1,4 @@
+import json
 import test_tabs { BrowserTab, css, open_tab }
 import ./rules/archive { Archive }
 import ./rules/hamlet
@@ -124,4 +125,25 @@ test "a status badge stands apart from the words beside it" {
   tab.click("Edit")
   tab.type("When", "1930")
   expect gap_between(tab, "dd:last-child > span:first-child", "dd:last-child > .badge") >= 8.0
+}
+
+test "a notice about unsaved work stays in view, however far the page is scrolled" {
+  set_time_limit(120s)
+  (width, height) = each((1280, 500), (360, 640))
+  tab = visit.hamlet_at("/streets")
+  tab.resize(width, height)
+  tab.store(:local, "archive.unread", "smudged")
+  tab.set_storage_full(true)
+  visit.add_building(tab, "High Street", "20")
+  tab.set_storage_full(false)
+  is_overtaken = each(false, true)
+  if is_overtaken {
+    tab.store(:local, "archive", json.encode(hamlet.with_directory()))
+  }
+
+  tab.scroll_by(css("html"), 0.0, 10000.0)
+  expect tab.bounding_box(css("h1")).y < 0.0
+  expect tab.has_text(css(".alert"), if is_overtaken { "Another tab" } else { "taking up room" })
+  (bar, notice) = (tab.bounding_box(css(".shell > header")), tab.bounding_box(css(".alert")))
+  expect (notice.y - (bar.y + bar.height)).abs() <= 1.0
 }

@@ -89,7 +89,7 @@ fn catch_up() {
 pub fn may_change() -> Bool {
   catch_up()
   if @is_overtaken {
-    toasts.show("Nothing can be changed in this tab until it’s reloaded.", kind: :error)
+    toasts.show("Another tab has saved, so nothing was changed. Download a copy from Backup, then reload.", kind: :error)
   }
 
   not @is_overtaken
