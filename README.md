@@ -227,22 +227,28 @@ It's also proved that the forms pass on what was typed for a source's date and r
 
 ## Limits
 
-- Only the words in rule 7 make a number unsure. "Rear of 7 High St" and "7 High St, Othertown" are Certain under number 7, and "Shop 2, High St" under number 2.
+- Only the words in rule 7 make a number unsure. "Rear of 7 High St", "7 High St (opposite)" and "7 High St, Othertown" are Certain under number 7, "Shop 2, High St" under number 2, and "Court 3, High Street" under number 3.
+- A number that's given to the wrong name can be Certain too. "Albert Terrace 7" under "HIGH STREET:" is 7 High Street, and "High Street 3 & Mill Lane 4" of 1990 is 3 Mill Lane.
+- A missing figure isn't noticed. "1[...] High St" and "1- High St" are Certain under number 1, and "[...]3 High St" under number 3, though each could be 13.
 - A house's name beside its own street finds it only in the years when the street had that name. So "Jubilee Villa, Station Road" is Unplaced in 1900, when that was Gallows Lane.
 - "12-14" leaves out 12a, and "10-9" or "10--9" is read as 10 to 19, as "12-4" is 12 to 14. An end that has its own "No." is taken whole, so "No. 10-No. 9" is 9 and 10, and "No. 112-No. 14" is 14 to 112.
-- Dashes make a range even where a list was meant, so "3-5-7" has 4 and 6 too. A comma or a bracket beside the dash stops it, and so does a number such as "2nd" or "3bis".
+- Dashes make a range even where a list was meant, so "3-5-7" has 4 and 6 too. A comma or a round bracket beside the dash stops it, and so does a number such as "2nd" or "3bis".
 - "Flat 2 - 7 High St" is taken for flats 2 to 7, and so could be any house in the street. With two hyphens or a "No.", the second number is a house's, even in "Flat 1--3, 12 High St".
-- Only their dates order a street's renamings. Renamed in "c. 1900" and again in 1904, a street has both names to this day.
+- Only their dates order a street's renamings. Renamed in "c. 1900" and again in 1904, a street has both names to this day. Renumberings whose dates overlap never settle either. If Mill Lane's of 1958 is redated to 1925, "6 Mill Lane" in 2000 is Possible under two houses.
 - "Pulled down: unknown" means by this year. Saving that building in a later year moves the limit up, and the form shows any source that this moves.
 - A hand-edited date whose words and years disagree is accepted. Its years are used, and a source's card shows both.
 - The choice in a decision's form goes blank if another tab removes the building, or makes it too new. Saving is then refused, with the reason.
+- A building's form closes without asking if another tab removes the building. What was typed is lost, even if that tab then presses Undo.
+- Giving a street a shorter route takes the buildings that no longer fit off the map, without saying so. They stay in the index.
 - A "?" counts even in a recorded name. A name that's both a street's and a house's counts as the house's too, so other houses in that street can only be Possible.
 - A preview works out the whole index again. In Chromium, with 3,000 sources and 500 buildings, each edit took about a tenth of a second. In the sample town, a page of 1,000 lines took under a tenth of a second to preview, and the same to save. With 10,000 entries, saving 7,000 of them or previewing a new date for them all took up to 0.3 seconds.
-- With 1,000 sources offered, opening a decision's form, "Tick all" and recording each took under 0.2 seconds. With 12,000, each took under a second.
+- A form's preview is redone at each letter, even in a note, so typing lags in a large town. With 10,000 sources, 34 letters took up to 19 seconds to appear among 1,000 buildings, and about half a minute among 2,000.
+- With 1,000 sources offered, opening a decision's form, "Tick all" and recording each took under 0.2 seconds. With 12,000, each took under a second, and so did marking 6,000 of them and leaving those out.
 - To decide draws all its rows. That took a second for 1,000 sources, and 46 seconds for 10,000.
 - A browser keeps about 5 MB, which is some 15,000 short entries, or 12,000 that all have decisions.
 - A browser has no lock on what's saved. If two tabs save at nearly the same time, one's change can be lost without warning. That was seen 0.02 seconds apart with 1,000 entries, and half a second apart with 14,000.
-- An older version of the page doesn't know directories. If it saves, their entries become ordinary sources and lose their borrowed words, so download a copy before going back to one.
+- Replacing all the records says that it can be undone until the page is left, but any save in another tab turns Undo off. Download a copy first.
+- An older version of the page doesn't know directories. If it saves, their entries become ordinary sources and lose their borrowed words, with no notice, so download a copy before going back to one.
 
 ## Stet's parts
 
