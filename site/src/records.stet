@@ -52,7 +52,8 @@ task allow_other_screens {
 // over them, to "archive.unread", then "archive.unread.2" and so on.
 fn unreadable_keys() -> List<Text> {
   Storage.keys(:local).filter(
-    key => key.starts_with("archive.unread") or (key == "archive" and @is_unreadable and not @is_overtaken)
+    key => key.starts_with("archive.unread")
+      or (key == "archive" and @is_unreadable and not @is_overtaken)
   )
 }
 
@@ -77,6 +78,7 @@ pub fn discard_unreadable(texts: [Text]) {
   catch_up()
 }
 
+// Looks at what the browser has now, since a tab that was frozen may have missed a save.
 fn catch_up() {
   @saved.read_again()
   text = Storage.get(:local, "archive")
@@ -89,7 +91,10 @@ fn catch_up() {
 pub fn may_change() -> Bool {
   catch_up()
   if @is_overtaken {
-    toasts.show("Another tab has saved, so nothing was changed. Download a copy from Backup, then reload.", kind: :error)
+    toasts.show(
+      "Another tab has saved, so nothing was changed. Download a copy from Backup, then reload.",
+      kind: :error,
+    )
   }
 
   not @is_overtaken

@@ -23,6 +23,9 @@ pub data SourceDraft {
 
 // With no id, this starts a new source that's a copy of the given one.
 pub fn start(id: SourceId?, saved: Source) -> SourceDraft {
+  // Any source but an entry that's being edited goes by the date that's typed.
+  claim if id is none or saved.origin is none { result.directory_date is none }
+
   details = saved.details
   SourceDraft {
     id,
