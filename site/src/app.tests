@@ -35,9 +35,7 @@ test "an empty index still answers" {
 test "a full browser isn't told that a change was saved, and the change can still be downloaded" {
   tab = visit.hamlet_at("/streets")
   tab.set_storage_full(true)
-  tab.click("Correct the renumbering of High Street, 1903")
-  tab.type("When", "1912")
-  tab.click("Save")
+  visit.redate_renumbering(tab, "1903", "1912")
   expect not tab.is_visible("The renumbering is saved.")
   tab.click("Backup")
   tab.click("Download a copy")
@@ -49,7 +47,7 @@ test "wandering about at random breaks nothing" {
   visit.hamlet_at(each("/", "/streets", "/sources/12")).run_random_steps(40)
 }
 
-test "nor does wandering about a directory" {
+test "wandering about a directory at random breaks nothing" {
   set_time_limit(240s)
   visit.archive_at(hamlet.with_directory(), "/directories/16").run_random_steps(40)
 }
@@ -92,15 +90,8 @@ test "notices keep clear of a form's buttons, however many saves came just befor
   (width, height) = each((1280, 800), (360, 760))
   tab = visit.hamlet_at("/sources/11")
   tab.resize(width, height)
-  for note in ["One", "Two", "Three"] {
-    tab.click("Edit")
-    tab.type("Note", note)
-    tab.click("Save")
-  }
-
-  tab.click("Choose a building by hand")
-  tab.type("Building", "Bakery")
-  tab.click("Record the decision")
+  for note in ["One", "Two", "Three"] { visit.edit_source(tab, "Note", note) }
+  visit.decide_by_hand(tab, "Bakery")
   tab.click("Edit")
   tab.focus("Save")
   expect tab.is_visible("Filed under Bakery.") and not tab.is_visible("The source is saved.")

@@ -2,36 +2,30 @@ import json
 import test_tabs { BrowserTab, css, open_tab }
 import ./rules/hamlet
 import ./rules/source { Decision }
-import ./visit
+import ./visit { alerts, bunting, redate_renumbering, try_adding_street }
 
 with test_tabs
 
-fn redate(tab: BrowserTab, from: Str, to: Str) {
-  tab.click("Correct the renumbering of High Street, {from}")
-  tab.type("When", to)
-  tab.click("Save")
-}
-
-fn redated(when: Str) -> Archive {
+fn hamlet_renumbered_in(when: Str) -> Archive {
   hamlet.filed().after(:save_renumbering(hamlet.odds_and_evens, hamlet.renumbered_in(when)))
 }
 
 test "Undo goes back a step at a time, and a new change leaves nothing to redo" {
   set_time_limit(120s)
   tab = visit.hamlet_at("/streets")
-  redate(tab, "1903", "1912")
-  redate(tab, "1912", "1912")  // This changes nothing, so it isn't a step.
-  redate(tab, "1912", "1899")
-  for expected in [redated("1912"), hamlet.filed()] {
+  redate_renumbering(tab, "1903", "1912")
+  redate_renumbering(tab, "1912", "1912")  // This changes nothing, so it isn't a step.
+  redate_renumbering(tab, "1912", "1899")
+  for expected in [hamlet_renumbered_in("1912"), hamlet.filed()] {
     tab.click("Undo")
     expect visit.saved(tab) == expected
   }
 
   expect tab.is_disabled("Undo")
   tab.click("Redo")
-  expect visit.saved(tab) == redated("1912")
-  redate(tab, "1912", "1920")
-  expect tab.is_disabled("Redo") and visit.saved(tab) == redated("1920")
+  expect visit.saved(tab) == hamlet_renumbered_in("1912")
+  redate_renumbering(tab, "1912", "1920")
+  expect tab.is_disabled("Redo") and visit.saved(tab) == hamlet_renumbered_in("1920")
 }
 
 test "a decision is refused if another tab has just found that its building wasn't yet built" {
@@ -65,9 +59,12 @@ test "a source whose building is removed goes back to every building that it cou
   tab.click("To decide (2)")
   tab.click("Bunting")
   expect tab.texts(css(".ruling")) == ["Someone decided on a building that has been removed."]
-  expect tab.has_text(css("#whereabouts .alert"), "That decision is set aside")
-  expect tab.texts(css("#whereabouts .badge, #whereabouts .title"))
-    == ["Possible", "Bakery", "Bell"]
+  expect visit.whereabouts(tab) == [
+    "Possible",
+    "That decision is set aside, since the records no longer have the building there by this date.",
+    "Bakery",
+    "Bell",
+  ]
 }
 
 test "a decision doesn't pass to the building that's added after an Undo" {
@@ -88,11 +85,8 @@ test "a decision doesn't pass to the building that's added after an Undo" {
 type Step = add | undo | redo | open_old_copy | start_empty
 type Steps = List<Step> where it.size <= 5
 
-// Adds a street, and returns its id.
-fn add_street(tab: BrowserTab) -> Int {
-  tab.click("Add a street")
-  tab.type("Earliest name", "Pig Lane")
-  tab.click("Save")
+fn id_of_new_street(tab: BrowserTab) -> Int {
+  try_adding_street(tab, "Pig Lane")
   Int(visit.saved(tab).town.streets.keys().last() else panic("the street wasn't added"))
 }
 
@@ -100,10 +94,10 @@ test "a new record never takes an id that has been used, whatever came between" 
   set_time_limit(240s)
   tab = visit.archive_at(Archive(), "/streets")
   tab.add_file("old.json", "application/json", json.encode(Archive()).bytes)
-  var used: List<Int> = [add_street(tab)]
+  var used: List<Int> = [id_of_new_street(tab)]
   for step in steps + [Step.add] {
     match step {
-      :add => used.push(add_street(tab))
+      :add => used.push(id_of_new_street(tab))
       :undo => if tab.is_enabled("Undo") { tab.click("Undo") }
       :redo => if tab.is_enabled("Redo") { tab.click("Redo") }
       :open_old_copy | :start_empty => {
@@ -126,7 +120,7 @@ test "a reload asks before it loses a change that a full browser couldn't save" 
   set_time_limit(120s)
   tab = visit.hamlet_at("/streets")
   tab.set_storage_full(true)
-  redate(tab, "1903", "1912")
+  redate_renumbering(tab, "1903", "1912")
   tab.click("Sources")
   tab.back()
   expect tab.is_visible("1912") and tab.browser_messages() == []
@@ -135,28 +129,14 @@ test "a reload asks before it loses a change that a full browser couldn't save" 
   is_saved_later = each(false, true)
   if is_saved_later {
     tab.set_storage_full(false)
-    redate(tab, "1912", "1920")
+    redate_renumbering(tab, "1912", "1920")
   }
 
   tab.reload()
   expect tab.browser_messages().has("Leave site?") == not is_saved_later
 }
 
-const overtaken = "Another tab has saved since"
-
-fn says(tab: BrowserTab, words: Str) -> Bool {
-  tab.texts(css(".alert.danger")).any(text => text.contains(words))
-}
-
-fn try_adding(tab: BrowserTab, street: Str) {
-  tab.click("Add a street")
-  tab.type("Earliest name", street)
-  tab.click("Save")
-  if tab.is_visible("Cancel") {
-    tab.click("Cancel")
-    tab.click("Discard")
-  }
-}
+fn says_overtaken(tab: BrowserTab) -> Bool { alerts(tab).contains("Another tab has saved since") }
 
 fn try_starting_empty(tab: BrowserTab) {
   tab.click("Backup")
@@ -176,8 +156,6 @@ fn decided_titles(records: Archive) -> List<Text> {
   records.sources.values().filter(it => it.decision is not none).map(it => it.details.title)
 }
 
-const bunting = "Bunting for the fair"
-
 // The browser has room again by the end.
 fn with_unsaved_decision() -> BrowserTab {
   tab = open_tab("/undecided")
@@ -193,9 +171,9 @@ fn with_unsaved_decision() -> BrowserTab {
 test "after a failed save, nothing that's done in that tab erases what another has saved" {
   set_time_limit(120s)
   tab = with_unsaved_decision()
-  expect not says(tab, overtaken)
+  expect not says_overtaken(tab)
   other = open_tab("/streets")
-  try_adding(other, "Pig Lane")
+  try_adding_street(other, "Pig Lane")
   theirs = visit.saved(other)
 
   for button in ["Undo", "Redo"] {
@@ -203,15 +181,15 @@ test "after a failed save, nothing that's done in that tab erases what another h
     expect visit.saved(tab) == theirs
   }
 
-  try_adding(tab, "Sow Lane")
+  try_adding_street(tab, "Sow Lane")
   try_starting_empty(tab)
-  expect visit.saved(tab) == theirs and says(tab, overtaken) and not says(other, overtaken)
+  expect visit.saved(tab) == theirs and says_overtaken(tab) and not says_overtaken(other)
   expect decided_titles(downloaded(tab)) == [bunting]
 
   // This is the way on that the notice gives.
   tab.reload()
-  expect tab.browser_messages() == ["Leave site?"] and not says(tab, overtaken)
-  try_adding(tab, "Sow Lane")
+  expect tab.browser_messages() == ["Leave site?"] and not says_overtaken(tab)
+  try_adding_street(tab, "Sow Lane")
   expect visit.saved(tab).town.streets.values()[6..].map(it => it.first_name)
     == ["Pig Lane", "Sow Lane"]
 }
@@ -219,7 +197,7 @@ test "after a failed save, nothing that's done in that tab erases what another h
 test "if no other tab has saved, the next change saves what couldn't be saved before" {
   set_time_limit(120s)
   tab = with_unsaved_decision()
-  try_adding(tab, "Sow Lane")
+  try_adding_street(tab, "Sow Lane")
   expect decided_titles(visit.saved(tab)) == [bunting] and visit.saved(tab).town.streets.size == 7
   expect tab.count(css(".alert.danger")) == 0
 
@@ -228,29 +206,29 @@ test "if no other tab has saved, the next change saves what couldn't be saved be
   expect decided_titles(visit.saved(tab)) == []
 }
 
-test "nor does Undo erase a save that its tab hasn't heard of, whether or not its own failed" {
+test "Undo never erases a save that its tab hasn't heard of, whether or not its own failed" {
   set_time_limit(120s)
   tab = visit.hamlet_at("/streets")
   has_failed = each(false, true)
   tab.set_storage_full(has_failed)
-  redate(tab, "1903", "1912")
+  redate_renumbering(tab, "1903", "1912")
   tab.set_storage_full(false)
-  tab.store(:local, "archive", json.encode(redated("1920")), is_heard: false)
+  tab.store(:local, "archive", json.encode(hamlet_renumbered_in("1920")), is_heard: false)
   tab.click("Undo")
-  expect visit.saved(tab) == redated("1920") and tab.is_disabled("Undo")
-  expect says(tab, overtaken) == has_failed
+  expect visit.saved(tab) == hamlet_renumbered_in("1920") and tab.is_disabled("Undo")
+  expect says_overtaken(tab) == has_failed
   expect tab.is_visible(if has_failed { "1912" } else { "1920" })
 }
 
-test "nor does a yes to replacing the records, if the other tab saves while that's being asked" {
+test "a yes to replacing the records spares what another tab saved while that was being asked" {
   set_time_limit(120s)
   tab = with_unsaved_decision()
   tab.click("Backup")
   tab.click("Start empty")
-  try_adding(open_tab("/streets"), "Pig Lane")
+  try_adding_street(open_tab("/streets"), "Pig Lane")
   theirs = visit.saved(tab)
   tab.click("Replace")
-  expect visit.saved(tab) == theirs and says(tab, overtaken) and tab.is_visible("To decide (9)")
+  expect visit.saved(tab) == theirs and says_overtaken(tab) and tab.is_visible("To decide (9)")
 }
 
 type Desk = front | back
@@ -278,12 +256,12 @@ test "whatever two tabs do in a browser that fills up, neither erases the other'
     (tab, other) = (tabs[Int(turn.desk)], tabs[1 - Int(turn.desk)])
     (kept, seen, seen_by_other) = (saved_streets(tab), shown_streets(tab), shown_streets(other))
     other_had_unsaved = has_unsaved_changes(other)
-    was_warned = says(tab, overtaken)
+    was_warned = says_overtaken(tab)
 
     street = "{"Ash Elm Fir Oak Yew".words().list()[at]} Lane"
     tab.set_storage_full(turn.is_full)
     match turn.deed {
-      :add => try_adding(tab, street)
+      :add => try_adding_street(tab, street)
       :undo => if tab.is_enabled("Undo") { tab.click("Undo") }
       :redo => if tab.is_enabled("Redo") { tab.click("Redo") }
       :start_empty => try_starting_empty(tab)
@@ -298,9 +276,9 @@ test "whatever two tabs do in a browser that fills up, neither erases the other'
     // The other keeps what it couldn't save, and says so if it's missing a street that was saved.
     if other_had_unsaved {
       expect shown_streets(other) == seen_by_other
-      if now_kept.has(street) { expect says(other, overtaken) }
+      if now_kept.has(street) { expect says_overtaken(other) }
     } else {
-      expect shown_streets(other) == now_kept and not says(other, overtaken)
+      expect shown_streets(other) == now_kept and not says_overtaken(other)
     }
 
     // With room, and no such warning, a change saves all that the tab shows.

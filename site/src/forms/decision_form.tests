@@ -1,38 +1,22 @@
 import json
 import test_tabs { BrowserTab, css, open_tab }
 import ../rules/archive { Archive, Change }
-import ../rules/directory { Directory, DirectoryId }
 import ../rules/gazetteer { Gazetteer }
 import ../rules/hamlet
 import ../rules/naming
-import ../rules/paste
 import ../rules/source { Decision, SourceId }
 import ../rules/town { Building, BuildingId }
 import ../sample/larkholt
-import ../visit
+import ../visit { bunting, edit_source, open_undecided, whereabouts }
 
 with test_tabs
 
 const mrs_oddie = "Oddie, Mrs Ann"
 const ostler = "Oddie, Wm., ostler"
 const jane = "Oddie, Jane"
-const bunting = "Bunting for the fair"
-
-// The sample town, with a directory of 1903 that has these lines.
-fn with_lines(lines: [Text]) -> Archive {
-  var made = larkholt.records()
-  kemps = DirectoryId(made.next_id)
-  made.apply(:save_directory(none, Directory {
-    name: "Kemp's Directory",
-    date: hamlet.date("1903"),
-  }))
-
-  made.apply(:add_entries(kemps, paste.new_entries(paste.read(lines.join("\n"), Set()))))
-  made
-}
 
 fn with_page() -> Archive {
-  with_lines([
+  visit.sample_with_directory("1903", [
     "HIGH STREET:",
     "Oddie, Mrs Ann | 7",
     "Oddie, Wm., ostler | do.",
@@ -45,20 +29,8 @@ fn with_page() -> Archive {
   ])
 }
 
-fn with_lodgers() -> Archive {
-  var lines: List<Text> = ["Lodger 1 | 7 High st"]
-  for number in 2..=1000 { lines.push("Lodger {number} | do.") }
-  with_lines(lines)
-}
-
-// This goes by To decide, since a reload would leave nothing to undo.
-fn open_source(tab: BrowserTab, title: Str) {
-  tab.click(css("nav a", showing: "To decide"))
-  tab.click(title)
-}
-
 fn open_form(tab: BrowserTab, title: Str) {
-  open_source(tab, title)
+  open_undecided(tab, title)
   tab.click("Choose a building by hand")
 }
 
@@ -85,17 +57,7 @@ fn decisions(tab: BrowserTab) -> List<Text> {
   })
 }
 
-fn whereabouts(tab: BrowserTab) -> List<Text> {
-  tab.texts(css("#whereabouts .badge, #whereabouts .title"))
-}
-
 const under_both: List<Text> = ["Possible", "7 High Street", "The Blue Boar"]
-
-fn edit_source(tab: BrowserTab, field: Str, text: Str) {
-  tab.click("Edit")
-  tab.type(field, text)
-  tab.click("Save")
-}
 
 fn all_four_decided() -> BrowserTab {
   tab = deciding(with_page())
@@ -155,7 +117,7 @@ test "those that are unticked again stay under both buildings" {
   tab.click("Record the decision")
   expect tab.is_visible("Filed 2 sources under The Blue Boar.") and tab.is_visible("To decide (15)")
   for title in [jane, bunting] {
-    open_source(tab, title)
+    open_undecided(tab, title)
     expect whereabouts(tab) == under_both
   }
 }
@@ -182,7 +144,7 @@ test "what's offered goes by “Read as”" {
   set_time_limit(120s)
   tab = visit.archive_at(with_page(), "/")
   for (title, reading) in [("Garth, Eli", "7 High St"), (jane, "3 High Street")] {
-    open_source(tab, title)
+    open_undecided(tab, title)
     edit_source(tab, "Read as", reading)
   }
 
@@ -233,7 +195,10 @@ test "ticks aren't lost to Escape, and a form that's opened again has none" {
 test "a thousand are ticked and filed, with the buttons in view on any screen" {
   set_time_limit(240s)
   (width, height) = each((1280, 800), (360, 640))
-  tab = visit.archive_at(with_lodgers(), "/sources/113")
+  tab = visit.archive_at(
+    visit.sample_with_directory("1903", visit.thousand_lodgers()),
+    "/sources/113",
+  )
   tab.resize(width, height)
   tab.click("It’s this one: The Blue Boar")
   expect ticks(tab) == ["0 of 1,000 ticked"] and offered(tab).first() == "Lodger 2"
@@ -261,11 +226,11 @@ fn decide_elsewhere(other: BrowserTab) {
 test "a decision in doubt isn't offered, and one that another tab makes is kept" {
   set_time_limit(120s)
   tab = visit.archive_at(with_page(), "/")
-  open_source(tab, bunting)
+  open_undecided(tab, bunting)
   tab.click("It’s this one: The Blue Boar")
   tab.click("Record the decision")
   edit_source(tab, "When", "1905")
-  open_source(tab, mrs_oddie)
+  open_undecided(tab, mrs_oddie)
   tab.click("It’s this one: The Blue Boar")
   expect tab.is_visible("To decide (17)") and offered(tab) == [ostler, jane]
   for title in [ostler, jane] { tick(tab, title) }
@@ -318,7 +283,7 @@ test "saving over another tab's decision for the opened source spares a ticked o
   tab.click("Record the decision")
 
   // Jane is decided while the question is being asked.
-  open_source(other, jane)
+  open_undecided(other, jane)
   decide_elsewhere(other)
   tab.click("Save over it")
   expect decisions(tab) == ["{mrs_oddie} | 7 High Street | ", jane_elsewhere]
@@ -394,7 +359,7 @@ test "a ticked source from before the building was built holds up the rest, unti
 }
 
 fn with_albert_terrace() -> Archive {
-  with_lines([
+  visit.sample_with_directory("1903", [
     "Ann | Albert Terrace 7",
     "Bob | Albert Terrace 9",
     "Cy | Albert Terrace, No. 11",

@@ -2,35 +2,20 @@
 import test_tabs { BrowserTab, becomes_true, css, open_tab }
 import ../rules/directory { PageEntry }
 import ../rules/hamlet
-import ../visit
+import ../visit { decide_by_hand, edit_source, whereabouts }
 
 with test_tabs
 
-// These leave the form open.
-fn redate(tab: BrowserTab, when: Str) {
+// This leaves the form open, with its preview.
+fn type_directory_date(tab: BrowserTab, when: Str) {
   tab.click("Correct this record")
   tab.type("When", when)
-}
-
-fn read_as(tab: BrowserTab, wording: Str) {
-  tab.click("Edit")
-  tab.type("Read as", wording)
-}
-
-fn decide(tab: BrowserTab, building: Str) {
-  tab.click("Choose a building by hand")
-  tab.type("Building", building)
-  tab.click("Record the decision")
-}
-
-fn whereabouts(tab: BrowserTab) -> List<Text> {
-  tab.texts(css("#whereabouts .badge, #whereabouts .title"))
 }
 
 test "correcting a directory's date previews the moves, and puts a decision in doubt" {
   set_time_limit(120s)
   tab = visit.kemps_with_page_a()
-  redate(tab, "1903")
+  type_directory_date(tab, "1903")
   expect tab.texts(css("aside .title"))
     == ["Pike & Son, bakers", "Oddie, Mrs Ann", "Oddie, Wm., ostler", "Tapley Bros."]
   tab.click("Save")
@@ -38,9 +23,9 @@ test "correcting a directory's date previews the moves, and puts a decision in d
     .ends_with("today’s 3 High Street or today’s 5 High Street | Possible")
 
   tab.click("Oddie, Mrs Ann")
-  decide(tab, "The Blue Boar")
+  decide_by_hand(tab, "The Blue Boar")
   tab.click("Kemp's Directory")
-  redate(tab, "1905")
+  type_directory_date(tab, "1905")
   tab.click("Save")
   expect visit.rows(tab, "main")[1..3] == [
     "2 | Oddie, Mrs Ann | 7 borrowed: HIGH STREET | The Blue Boar | Decided",
@@ -59,13 +44,13 @@ test "a decision is set aside by an earlier date, and is counted before its dire
   book = tab.address()
   tab.click("Regal Picture Co.")
   entry = css(`a[href="` + tab.address() + `"]`)
-  decide(tab, "Regal Cinema")
+  decide_by_hand(tab, "Regal Cinema")
   tab.click("Regal Cinema")
   cinema = tab.address()
   expect tab.count(entry) == 1
 
   tab.visit(book)
-  redate(tab, "1910")
+  type_directory_date(tab, "1910")
   expect tab.has_text(css("aside"), "Its decision is set aside.")
   tab.click("Save")
   expect visit.rows(tab, "main") == ["1 | Regal Picture Co. | 8 High st | The Forge | Certain"]
@@ -90,7 +75,7 @@ test "removing a directory counts only its own entries and their decisions" {
   tab = visit.kemps_with_page_a()
   for title in ["Tapley Bros.", "Marl, Jas."] {
     tab.click(title)
-    decide(tab, "Mill House")
+    decide_by_hand(tab, "Mill House")
     tab.click("Kemp's Directory")
   }
 
@@ -117,8 +102,7 @@ test "an entry keeps its words whatever becomes of the one above, or of its own 
   tab = visit.kemps_with_page_a()
   book = tab.address()
   tab.click("Oddie, Mrs Ann")
-  read_as(tab, "8 High Street")
-  tab.click("Save")
+  edit_source(tab, "Read as", "8 High Street")
   tab.click("Kemp's Directory")
   expect visit.rows(tab, "main")[2] == "3 | {ostler}"
   tab.click("Oddie, Mrs Ann")
@@ -126,11 +110,9 @@ test "an entry keeps its words whatever becomes of the one above, or of its own 
   expect visit.rows(tab, "main")[1] == "2 | {ostler}"
 
   tab.click("Marl, Jas.")
-  read_as(tab, "2 Mill Lane")
-  tab.click("Save")
+  edit_source(tab, "Read as", "2 Mill Lane")
   expect whereabouts(tab) == ["Certain", "Mill House"]
-  read_as(tab, "")
-  tab.click("Save")
+  edit_source(tab, "Read as", "")
   expect whereabouts(tab) == ["Unplaced"]
   expect tab.texts(css(".written, .borrowed")) == ["40", "borrowed: Mill la."]
 
@@ -161,7 +143,7 @@ test "a thousand moves are counted, and drawn as they're scrolled to" {
     hamlet.with_directory().after(:add_entries(hamlet.kemps, entries)),
     "/directories/16",
   )
-  redate(tab, "1905")
+  type_directory_date(tab, "1905")
   expect tab.is_visible("1,002 sources would move") and tab.count(css("aside .record")) < 100
   tab.scroll_by(css("aside"), 0.0, 1000000.0)
   expect becomes_true(5s, () => tab.texts(css("aside .title")).last() == "Lodger 1000")

@@ -164,11 +164,9 @@ test "a paste isn't lost by closing the form, or when another tab removes its di
 
 test "a thousand lines are previewed and saved" {
   set_time_limit(120s)
-  var lines: List<Text> = ["Lodger 1 | 7 High st"]
-  for number in 2..=1000 { lines.push("Lodger {number} | do.") }
   tab = visit.kemps()
   tab.click("Paste a page")
-  tab.paste("Lines of the page", lines.join("\n"))
+  tab.paste("Lines of the page", visit.thousand_lodgers().join("\n"))
   expect totals(tab) == ["1,000 new entries: 1,000 Certain"]
   tab.click("Save")
   tab.visit("{tab.address()}?search=blue+boar&filter=status:certain&page=40")

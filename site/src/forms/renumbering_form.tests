@@ -31,8 +31,7 @@ test "a new date shows what would move, and saving moves just that" {
 test "a source with two addresses moves on just the street that's corrected" {
   set_time_limit(120s)
   tab = visit.sample_source("3 High st. & 4 Mill la", "1905")
-  expect tab.texts(css("#whereabouts .badge, #whereabouts .title"))
-    == ["Possible", "3 High Street", "Rose Cottage"]
+  expect visit.whereabouts(tab) == ["Possible", "3 High Street", "Rose Cottage"]
 
   tab.visit("/streets")
   tab.click(correct)

@@ -41,10 +41,8 @@ test "an address that's partly unrecognised waits to be decided, until it's give
   tab.click("To decide (11)")
   tab.click("Pike")
 
-  tab.click("Edit")
-  tab.type("Read as", "13 High Street")
-  tab.click("Save")
-  expect tab.texts(css("#whereabouts .badge, #whereabouts .title")) == ["Certain", "The Blue Boar"]
+  visit.edit_source(tab, "Read as", "13 High Street")
+  expect visit.whereabouts(tab) == ["Certain", "The Blue Boar"]
   expect tab.is_visible("To decide (10)") and tab.texts(css(".written")) == [written]
   expect visit.saved(tab).sources.values().last()?.address == written
 }
@@ -82,8 +80,7 @@ test "a new source is listed where its form said that it would be" {
   tab.type("When", "c. 1900")
   expect tab.texts(css("aside .badge, aside .title")) == ["Possible", "Bakery", "Bell"]
   tab.click("Save")
-  expect tab.texts(css("#whereabouts .badge, #whereabouts .title"))
-    == ["Possible", "Bakery", "Bell"]
+  expect visit.whereabouts(tab) == ["Possible", "Bakery", "Bell"]
 }
 
 test "an address with a question mark waits to be decided, until it's given a reading" {
@@ -95,10 +92,8 @@ test "an address with a question mark waits to be decided, until it's given a re
   tab.click("To decide (11)")
   tab.click("Pike")
 
-  tab.click("Edit")
-  tab.type("Read as", "7 High St")
-  tab.click("Save")
-  expect tab.texts(css("#whereabouts .badge, #whereabouts .title")) == ["Certain", "The Blue Boar"]
+  visit.edit_source(tab, "Read as", "7 High St")
+  expect visit.whereabouts(tab) == ["Certain", "The Blue Boar"]
   expect tab.is_visible("To decide (10)") and tab.texts(css(".written")) == [written]
   expect visit.saved(tab).sources.values().last()?.address == written
 }
@@ -112,8 +107,7 @@ test "a source from the mid-late 1920s waits under both houses of the renaming" 
   tab.type("When", "mid-late 1920s")
   expect tab.is_visible("Read as 1923–1929.")
   tab.click("Save")
-  expect tab.texts(css("#whereabouts .badge, #whereabouts .title"))
-    == ["Possible", "3 Old Station Road", "3 Station Road"]
+  expect visit.whereabouts(tab) == ["Possible", "3 Old Station Road", "3 Station Road"]
   expect tab.is_visible("To decide (11)")
 
   tab.click("Find")

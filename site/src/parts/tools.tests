@@ -1,8 +1,6 @@
 import test_tabs { BrowserTab, css }
-import ../rules/directory { Directory, DirectoryId, PageEntry }
 import ../rules/hamlet
-import ../sample/larkholt
-import ../visit
+import ../visit { alerts }
 
 with test_tabs
 
@@ -79,17 +77,10 @@ test "records that can't be read can be downloaded to be mended, even once they'
 const rescue = "Download the unreadable records"
 const discard = "Discard the unreadable records"
 
-fn alerts(tab: BrowserTab) -> Text { tab.texts(css(".alert.danger")).join(" ") }
-
-// The sample town, with a directory of 1936 that has this many entries.
-fn with_residents(count: Int) -> Archive {
-  var made = larkholt.records()
-  id = DirectoryId(made.next_id)
-  made.apply(:save_directory(none, Directory { name: "Kelly's", date: hamlet.date("1936") }))
-  entries =
-    List.filled_by(count, at => PageEntry { title: "Resident {at + 1}", address: "3 High st" })
-  made.apply(:add_entries(id, entries))
-  made
+// The sample town as it's saved, with a directory of this many entries.
+fn large_index(entries: Int) -> Text {
+  lines: List<Text> = List.filled_by(entries, at => "Resident {at + 1} | 3 High st")
+  json.encode(visit.sample_with_directory("1936", lines))
 }
 
 fn cut_short(text: Str) -> Text { text.first_bytes(text.size - 50) }
@@ -111,7 +102,7 @@ fn open_copy(tab: BrowserTab) {
 
 test "unreadable records that leave no room for a good copy can be discarded, after a yes" {
   set_time_limit(240s)
-  good = json.encode(with_residents(10000))
+  good = large_index(10000)
   tab = with_damaged(good)
   open_copy(tab)
   expect alerts(tab).contains("taking up room") and alerts(tab).contains("Backup")
@@ -136,7 +127,7 @@ test "unreadable records that leave no room for a good copy can be discarded, af
 
 test "unreadable records that have been saved over can be discarded without changing the index" {
   set_time_limit(240s)
-  good = json.encode(with_residents(9000))
+  good = large_index(9000)
   tab = with_damaged(good)
   open_copy(tab)
   expect tab.stored(:local, "archive") == good and alerts(tab) == ""

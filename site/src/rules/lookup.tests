@@ -85,7 +85,7 @@ type FewChanges = List<Loose> where it.size <= 3
 
 // Every number that the house could have had during `year`. This tries each half-year in which each
 // change could have come, and each order of those that came together.
-fn doors_in(year: Int, changes: [Loose]) -> Set<Int> {
+fn doors_during(year: Int, changes: [Loose]) -> Set<Int> {
   var histories: List<List<Int>> = [[]]
   for change in changes {
     (first, last) = (min(change.from, change.to), max(change.from, change.to))
@@ -125,7 +125,7 @@ test "a house is meant by just the numbers that some history gives it" (changes:
 
   places = Gazetteer(records)
   for year in -1..=4 {
-    doors = doors_in(year, changes)
+    doors = doors_during(year, changes)
     for door in 1..=3 {
       written = address.parse("{door} Mill Lane", places.streets)
       is_meant = candidates(places, written, years.only(1900 + year)) == [bakery]

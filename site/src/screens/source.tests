@@ -48,11 +48,8 @@ test "a building that wasn't yet built isn't offered, and leaving the form decid
   tab.press("escape")
   expect visit.saved(tab) == hamlet.filed()
 
-  tab.click("Choose a building by hand")
-  tab.type("Building", "Forge")
-  tab.click("Record the decision")
-  expect tab.texts(css("#whereabouts .badge, #whereabouts .title")) == ["Decided", "Forge"]
-  expect tab.count(css("#whereabouts .alert")) == 0
+  visit.decide_by_hand(tab, "Forge")
+  expect visit.whereabouts(tab) == ["Decided", "Forge"]
 }
 
 test "a saved decision that rested on another street's number stands, but is to be looked at" {
@@ -64,7 +61,11 @@ test "a saved decision that rested on another street's number stands, but is to 
   )
 
   tab = visit.archive_at(archive, "/sources/16")
-  expect tab.texts(css("#whereabouts .badge, #whereabouts .title")) == ["Decided", "Cinema"]
+  expect visit.whereabouts(tab) == [
+    "Decided",
+    "The records have changed since, and the address no longer leads there. Confirm the decision, or withdraw it.",
+    "Cinema",
+  ]
   expect tab.is_visible("To decide (3)") and visit.saved(tab) == archive
 }
 
@@ -94,9 +95,7 @@ test "a decision made on the page is doubted once a correction takes its address
   expect tab.is_visible("To decide (1)")
 
   tab.visit("/streets")
-  tab.click("Correct the renumbering of High Street, 1903")
-  tab.type("When", "1899")
-  tab.click("Save")
+  visit.redate_renumbering(tab, "1903", "1899")
   tab.click("To decide (2)")
   expect tab.texts(css(".tray .title, .tray p, .tray .badge"))[..3]
     == ["Bunting", "Listed under Bell.", "Decision in doubt"]
@@ -114,9 +113,7 @@ test "a reason that's being typed isn't lost to Escape" {
 test "choosing the same building by hand keeps the reason that was given" {
   tab = visit.hamlet_at("/sources/12")
   decide_for_the_bell(tab)
-  tab.click("Choose a building by hand")
-  tab.type("Building", "Bell")
-  tab.click("Record the decision")
+  visit.decide_by_hand(tab, "Bell")
   expect tab.texts(css(".ruling")) == ["Someone decided on Bell. “The inn sign.”"]
 }
 

@@ -1,6 +1,5 @@
 import test_tabs { BrowserTab, css }
-import ../sample/larkholt
-import ../visit
+import ../visit { edit_source, whereabouts }
 
 test "the sources in doubt can be worked through, until none is left" with test_tabs {
   tab = visit.hamlet_at("/sources")
@@ -12,40 +11,18 @@ test "the sources in doubt can be worked through, until none is left" with test_
   tab.click("It’s this one: Bell")
   tab.click("Record the decision")
   tab.click("Next to decide")
-  tab.click("Choose a building by hand")
-  tab.type("Building", "Forge")
-  tab.click("Record the decision")
+  visit.decide_by_hand(tab, "Forge")
   tab.click("To decide (0)")
   expect tab.is_visible("Nothing is waiting. Every source has its building.")
 }
 
 const postcard = "A field postcard"
 
-fn open_source(tab: BrowserTab, title: Str) {
-  sources = larkholt.records().sources
-  id = sources.keys().first_where(id => sources[id].details.title == title) else panic("no source")
-  tab.visit("/sources/{Int(id)}")
-}
-
 // Opens the sample town, and places one of its sources.
 fn placed_by_hand(title: Str, building: Str) -> BrowserTab {
-  tab = visit.archive_at(larkholt.records(), "/undecided")
-  open_source(tab, title)
-  tab.click("Choose a building by hand")
-  tab.type("Building", building)
-  tab.click("Record the decision")
+  tab = visit.sample_at(title)
+  visit.decide_by_hand(tab, building)
   tab
-}
-
-fn read_as(tab: BrowserTab, reading: Str) {
-  tab.reload()  // This clears the notices, which would pile up over Save.
-  tab.click("Edit")
-  tab.type("Read as", reading)
-  tab.click("Save")
-}
-
-fn whereabouts(tab: BrowserTab) -> List<Text> {
-  tab.texts(css("#whereabouts .badge, #whereabouts .title, #whereabouts .alert"))
 }
 
 // What To decide says of a source, which is nothing if it isn't there.
@@ -60,10 +37,10 @@ test "a source placed by hand returns while it's read as another house" with tes
   tab = placed_by_hand(postcard, "2 Church Walk")
   decision = visit.saved(tab).sources.values().filter_map(it => it.decision)
   expect tab.is_visible("To decide (9)") and whereabouts(tab) == ["Decided", "2 Church Walk"]
-  read_as(tab, "2 Church Walk")
+  edit_source(tab, "Read as", "2 Church Walk")
   expect tab.is_visible("To decide (9)")
 
-  read_as(tab, "3 Church Walk")
+  edit_source(tab, "Read as", "3 Church Walk")
   expect waiting(tab, postcard) == ["Listed under today’s 2 Church Walk.", "Decision in doubt"]
   tab.click(postcard)
   expect whereabouts(tab) == [
@@ -72,7 +49,7 @@ test "a source placed by hand returns while it's read as another house" with tes
     "2 Church Walk",
   ]
 
-  read_as(tab, "")
+  edit_source(tab, "Read as", "")
   expect waiting(tab, postcard) == []
   expect visit.saved(tab).sources.values().filter_map(it => it.decision) == decision
 }
@@ -80,7 +57,7 @@ test "a source placed by hand returns while it's read as another house" with tes
 test "a source placed by hand returns after a renumbering, until it's chosen again" with test_tabs {
   set_time_limit(120s)
   tab = placed_by_hand(postcard, "2 Church Walk")
-  read_as(tab, "2 Church Walk")
+  edit_source(tab, "Read as", "2 Church Walk")
   tab.visit("/streets")
   tab.click("Add a renumbering of Church Walk")
   tab.type("When", "1910")
@@ -112,9 +89,7 @@ test "an address that was overruled on purpose isn't asked about again" with tes
   expect whereabouts(tab) == ["Decided", "The Blue Boar"] and waiting(tab, hunt) == []
   for (from, to) in [("1903", "1908"), ("1908", "1903")] {
     tab.visit("/streets")
-    tab.click("Correct the renumbering of High Street, {from}")
-    tab.type("When", to)
-    tab.click("Save")
+    visit.redate_renumbering(tab, from, to)
     expect waiting(tab, hunt) == []
   }
 }
