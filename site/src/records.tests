@@ -231,6 +231,31 @@ test "a yes to replacing the records spares what another tab saved while that wa
   expect visit.saved(tab) == theirs and says_overtaken(tab) and tab.is_visible("To decide (9)")
 }
 
+test "a tab that another has overtaken says why it refuses a change, and keeps the form open" {
+  set_time_limit(120s)
+  tab = visit.kemps()
+  tab.set_storage_full(true)
+  visit.open_undecided(tab, bunting)
+  visit.decide_by_hand(tab, "The Blue Boar")
+  tab.set_storage_full(false)
+  try_adding_street(open_tab("/streets"), "Pig Lane")
+  theirs = tab.stored(:local, "archive")
+
+  tab.click("Withdraw the decision")
+  expect visit.whereabouts(tab) == ["Decided", "The Blue Boar"]
+  expect tab.is_visible(
+    "Another tab has saved, so nothing was changed. Download a copy from Backup, then reload."
+  )
+
+  for button in ["Edit", "Remove", "Yes, remove it"] { tab.click(button) }
+  expect tab.value("Title") == bunting
+  for button in ["Cancel", "Sources", "Kemp's Directory"] { tab.click(button) }
+  visit.paste_page(tab, ["Pike | 3 High st"])
+  tab.click("Save")
+  expect tab.value("Lines of the page") == "Pike | 3 High st"
+  expect tab.stored(:local, "archive") == theirs
+}
+
 type Desk = front | back
 type Deed = add | undo | redo | start_empty
 data Turn { desk: Desk, deed: Deed, is_full: Bool }

@@ -479,3 +479,27 @@ test "nothing is filed if a ticked source has stopped fitting, until the form ha
   tab.click("Record the decision")
   expect decisions(tab) == ["{crowd} | The Forge | ", "Early | The Forge | "]
 }
+
+test "each mark has its own warning, which leaves out only its own sources" {
+  set_time_limit(120s)
+  var start = larkholt.records()
+  for (title, when) in [("Queue", "1900-30"), ("Hoardings", "1926")] {
+    start.apply(:add_source("7 High St", hamlet.photo("", when, title: title).details))
+  }
+
+  tab = visit.archive_at(start, "/sources/{start.next_id - 1}")
+  tab.click("Choose a building by hand")
+  tab.type("Building", "Regal Cinema")
+  tab.click("Tick all")
+  expect warnings(tab) == [
+    "1 ticked source is from before this building was built. Leave out what’s too early",
+    "1 ticked source doesn’t fit this building. {leave_out_misfits}",
+  ]
+  tab.click(leave_out_misfits)
+  expect tab.is_checked("Select {bunting}") and not tab.is_checked("Select Queue")
+  expect tab.is_disabled("Record the decision")
+  tab.click("Leave out what’s too early")
+  expect ticks(tab) == ["0 of 2 ticked"]
+  tab.click("Record the decision")
+  expect tab.is_visible("Filed under Regal Cinema.") and tab.is_visible("To decide (11)")
+}

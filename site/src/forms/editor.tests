@@ -94,3 +94,41 @@ test "no form, or screen behind it, has a tip that only the mouse can reach" {
   expect tab.count(css("[data-tip]")) > 0
   expect tab.count(css("[data-tip]:not(a, button, input, :has(~ input[data-tip]))")) == 0
 }
+
+test "removing an empty directory says that it has no entries, and ends on Sources" {
+  set_time_limit(120s)
+  tab = visit.kemps()
+  tab.click("Correct this record")
+  tab.click("Remove")
+  expect tab.is_visible("It has no entries. You can undo this.")
+  tab.click("Yes, remove it")
+  expect tab.address() == "/sources" and tab.is_visible("The directory is removed.")
+}
+
+test "removing a source says only that it can be undone, and ends on Sources" {
+  set_time_limit(120s)
+  tab = visit.sample_at(visit.bunting)
+  tab.click("Edit")
+  tab.click("Remove")
+  expect tab.is_visible("You can undo this.")
+  tab.click("Yes, remove it")
+  expect tab.address() == "/sources" and tab.is_visible("The source is removed.")
+}
+
+test "removing a building takes one yes, even if another tab has since given it a source" {
+  set_time_limit(120s)
+  tab = open_tab("/")
+  for button in ["The Blue Boar", "Correct this record", "Remove"] { tab.click(button) }
+  expect tab.is_visible("5 sources would move. You can undo this.")
+
+  other = open_tab("/sources")
+  other.click("Add a source")
+  other.type("Title", "Pike")
+  other.type("Address, as written", "13 High St")
+  other.type("When", "1950")
+  other.click("Save")
+  expect visit.whereabouts(other) == ["Certain", "The Blue Boar"]
+
+  tab.click("Yes, remove it")
+  expect tab.address() == "/streets" and visit.whereabouts(other) == ["Unplaced"]
+}

@@ -162,3 +162,25 @@ test "an entry can be edited though its directory's date would now be read diffe
   details = visit.saved(tab).sources[hamlet.pike].details
   expect details.read_as == "3 High Street" and details.date == date
 }
+
+test "a directory's date that would now be refused holds up its own form, and a similar source's" {
+  set_time_limit(120s)
+  var saved =
+    visit.sample_with_directory("1902", ["HIGH STREET:", "Pike | 3", "Oddie | 7", "Marl | 40"])
+  kemps = saved.directories.keys()[0]
+  book = Directory { name: "Kemp's", date: once_read("1924/25/26", 1924, 1924) }
+  saved.apply(:save_directory(kemps, book))
+  tab = visit.archive_at(saved, "/directories/{Int(kemps)}")
+  tab.click("Correct this record")
+  expect tab.is_visible("“1924/25/26” can’t be read as the directory’s date.")
+  expect tab.is_disabled("Save")
+
+  for button in ["Cancel", "Pike", "Add a similar source"] { tab.click(button) }
+  expect tab.value(role(:field, "Address, as written")) == "3"
+  expect tab.value("When") == "1924/25/26" and tab.is_disabled("Save")
+  tab.type("When", "1924-26")
+  tab.click("Save")
+  added = visit.saved(tab).sources[SourceId(saved.next_id)]
+  expect added.origin is none and added.details.date.span.words() == "1924–1926"
+  expect visit.whereabouts(tab) == ["Unplaced"]
+}

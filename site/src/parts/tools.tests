@@ -207,3 +207,16 @@ test "a yes discards only what it was asked about, whatever another tab saves me
   expect kept.has(theirs) and kept.has(cut_short(good)) == has_failed
   if theirs == good { expect tab.stored(:local, "archive") == good }
 }
+
+test "each lot of unreadable records has its own download, and one button discards them all" {
+  set_time_limit(120s)
+  tab = test_tabs.open_tab("/streets")
+  tab.store(:local, "archive", "smudged")
+  tab.reload()
+  visit.try_adding_street(tab, "Pig Lane")
+  tab.store(:local, "archive", "torn")
+  tab.reload()
+  tab.click("Backup")
+  expect tab.texts(css("dialog button", showing: "unreadable"))
+    == ["{rescue} (1 of 2)", "{rescue} (2 of 2)", discard]
+}

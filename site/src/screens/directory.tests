@@ -107,3 +107,26 @@ test "a source that's similar to an entry is an ordinary one" {
   added = visit.saved(tab).sources[SourceId(19)]
   expect added.origin is none and added.address == "2" and added.details.date.written == "1930"
 }
+
+test "an entry keeps its number in any order, and that number isn't searched" {
+  set_time_limit(120s)
+  tab = visit.kemps()
+  visit.paste_page(tab, ["HIGH STREET:", "Pike | 3", "Oddie | 7", "Marl | 40"])
+  tab.click("Save")
+  searches: List<(Text, Text)> = [("2", ""), ("3", "Pike"), ("", "Pike Oddie Marl")]
+  for (words, found) in searches {
+    tab.type(css("input[type=search]"), words)
+    test_tabs.wait(1s)
+    expect (words, tab.texts(css(".row-link")).join(" ")) == (words, found)
+  }
+
+  tab.click(css("th button", showing: "Entry"))
+  numbers_and_titles = css("tbody td:first-child, .row-link")
+  sorted: List<Text> = ["3", "Marl", "2", "Oddie", "1", "Pike"]
+  expect tab.texts(numbers_and_titles) == sorted
+  tab.click("Oddie")
+  tab.back()
+  expect tab.texts(numbers_and_titles) == sorted
+  tab.reload()
+  expect tab.texts(numbers_and_titles) == sorted
+}

@@ -139,3 +139,39 @@ test "an address that says it's unsure is pointed out, beside any other doubt" {
     == "Possible 2 buildings could have had this address at that date. "
       + "The address has a question mark. {nearby}"
 }
+
+// The status that Find gives an address in 1950, and its buildings, with the odd side first.
+fn found_in_1950(tab: BrowserTab, written: Str) -> Text {
+  _ = ask(tab, written, "1950")
+  tab.texts(css("#answer .badge, #answer .title")).join(", ").replace(" High Street", "")
+}
+
+test "Find reads a range however it's written, unless something stands beside its dash" {
+  set_time_limit(120s)
+  tab = open_tab("/")
+  six = "Possible, Bank House, The Blue Boar, 15, 10, 12, Post Office"
+  for (written, found) in [
+    ("No. 10-No. 9 High St", "Possible, Corn Exchange, 10"),
+    ("10--9 High St", six),
+    ("10-9 High St", six),
+    ("7-5-3 High St", "Possible, 3, 5, 7, 4, 6"),
+    ("3-5 to No. 7 High St", "Possible, 3, 5, 7, 4, 6"),
+    ("3-, 7 High St", "Possible, 3, 7"),
+    ("3-(7) High St", "Possible, 3, 7"),
+    ("3bis-7 High St", "Certain, 7"),
+    ("1- High St", "Certain, 1"),
+  ] {
+    expect (written, found_in_1950(tab, written)) == (written, found)
+  }
+}
+
+test "Find takes a range after a flat for more flats, unless it has two dashes or a “No.”" {
+  set_time_limit(120s)
+  tab = open_tab("/")
+  whole_street = found_in_1950(tab, "High St")
+  expect whole_street.starts_with("Possible") and tab.count(css("#answer .title")) == 15
+  expect found_in_1950(tab, "Flat 2 - 7 High St") == whole_street
+  expect found_in_1950(tab, "Flat 1--3, 12 High St") == "Possible, 3, 12"
+  expect found_in_1950(tab, "Flats 1 to 3, 12 High St") == "Certain, 12"
+  expect found_in_1950(tab, "Flat 2 & 3 - No. 7 High St") == "Certain, 7"
+}
