@@ -31,6 +31,10 @@ pub fn sample_at(title: Str) -> BrowserTab {
   archive_at(sample, "/sources/{Int(id else panic("the sample has no such source"))}")
 }
 
+pub fn hamlet_renumbered_in(when: Str) -> Archive {
+  hamlet.filed().after(:save_renumbering(hamlet.odds_and_evens, hamlet.renumbered_in(when)))
+}
+
 pub const bunting = "Bunting for the fair"
 
 // The sample town, with Kemp's Directory of that date, which has these lines.

@@ -5,13 +5,15 @@ import uploads
 import widgets/dialog
 import ../records
 import ../rules/archive { Archive }
+import ../saving
+import ../unreadable
 
 // Only a damaged file has a next id as high as this. Opening it would use up the ids for good.
 const absurd_id = 1 << 53
 
 pub view Backup(on.close) {
   var problem = ""
-  var unreadable = records.unreadable_texts()
+  var lots = unreadable.texts()
 
   fn download() {
     Files.download(File([json.encode(records.archive)], "house-history-index.json"))
@@ -32,7 +34,7 @@ pub view Backup(on.close) {
   action offer(other: Archive, what: Text) {
     skip if running
 
-    if not records.may_change() { return }
+    if not saving.catch_up_or_refuse() { return }
     detail = "It has {other.sources.size.with_noun("source", "sources")}. You can undo this until you leave or reload the page."
     if await dialog.confirm(
       "Replace all the records with {what}?",
@@ -48,15 +50,15 @@ pub view Backup(on.close) {
   action discard() {
     skip if running
 
-    if not records.may_change() { return }
+    if not saving.catch_up_or_refuse() { return }
     if await dialog.confirm(
       "Discard the unreadable records?",
       detail: "This can’t be undone, so download them first if they may be wanted. The index that’s showing is kept.",
       accept: "Discard",
       is_destructive: true,
     ) {
-      records.discard_unreadable(@unreadable)
-      @unreadable = records.unreadable_texts()
+      unreadable.discard(@lots)
+      @lots = unreadable.texts()
     }
   }
 
@@ -74,15 +76,15 @@ pub view Backup(on.close) {
           "Open a copy"
         </uploads.FileButton>
       </div>
-      if not @unreadable.is_empty() {
+      if not @lots.is_empty() {
         <p>
           "This browser also has records that couldn’t be read. Someone may be able to mend them, but they take up room."
         </p>
         <div class="row">
-          for at, text in @unreadable key at {
+          for at, text in @lots key at {
             <button on.click={Files.download(File([text], "house-history-unreadable.json"))}>
               "Download the unreadable records"
-              if @unreadable.size > 1 { " ({at + 1} of {@unreadable.size})" }
+              if @lots.size > 1 { " ({at + 1} of {@lots.size})" }
             </button>
           }
           <button class="danger" on.click={discard()}>"Discard the unreadable records"</button>
