@@ -22,6 +22,9 @@ pub live undecided = @index.undecided()
 pub live can_undo = @history.can_undo() and saving.standing != :overtaken
 pub live can_redo = @history.can_redo() and saving.standing != :overtaken
 
+// The id of the record that has just been added.
+pub fn newest_id() -> Int { @archive.next_id - 1 }
+
 // Makes a change and shows `notice`, or else says why not and returns false.
 pub fn apply(change: Change, notice: Str) -> ignorable Bool {
   if not saving.catch_up_or_refuse() { return false }

@@ -1,11 +1,10 @@
 import ../parts/fields { DateField, FacadeFields }
 import ../records
-import ../rules/archive { Change }
 import ../rules/naming
 import ../rules/plan { Plot, Way }
 import ./building_draft { BuildingDraft }
 import ./draft
-import ./editor { Editor }
+import ./editor { Editor, Removal }
 
 pub view BuildingForm(initial: BuildingDraft, on.close) {
   var typed = initial
@@ -20,7 +19,7 @@ pub view BuildingForm(initial: BuildingDraft, on.close) {
     noun="building"
     outcome={@outcome}
     is_changed={@typed != initial}
-    removal={initial.id.map(id => Change.remove_building(id))}
+    removal={initial.id.map(id => Removal { change: :remove_building(id), exit: "/streets" })}
     on.close={on.close()}
   >
     <div class="fields">

@@ -2,51 +2,39 @@
 // saving would do to the index.
 import router
 import widgets/dialog
-import ../parts/moves { Arrival, Moves }
+import ../parts/moves { Moves }
 import ../records
-import ../rules/archive { Change }
+import ../rules/archive { Archive, Change }
 import ../rules/index { Index }
-import ../rules/source { Source }
 import ./draft { Outcome }
 import ./leaving
 
-// Goes to a source or a directory that has been added, or away from the pane of a record that has
-// gone.
-fn follow(change: Change) {
-  if change is :add_source(_, _) { router.push("/sources/{records.archive.next_id - 1}") }
-  if change is :save_directory(none, _) {
-    router.push("/directories/{records.archive.next_id - 1}")
-  }
+// How a form's record is removed. `exit` is where to go afterwards, if this screen was its own.
+// `losses` says what would go with it, if that's more than the record itself.
+pub data Removal { change: Change, exit: Href? = none, losses: (fn(Archive) -> Text)? = none }
 
-  if change is :remove_source(_) | :remove_directory(_) { router.replace("/sources") }
-  if change is :remove_building(_) { router.replace("/streets") }
-}
+fn Removal.what_goes(self) -> Text? { (try @losses)(records.archive) }
 
-// Says what else a removal would do, if anything.
-fn effect_of(removal: Change) -> Text {
-  if removal is :remove_directory(id) {
-    going = records.archive.entries_in(id)
-    if going.is_empty() { return "It has no entries. " }
-    decided = going.count(entry => records.archive.sources[entry].decision is not none)
-    return "{going.size.with_noun("entry", "entries")} would go, and {decided.with_noun("has a decision", "have decisions")}. "
-  }
-
-  moving = index.moves(records.index, Index.after(records.archive, removal)).size
-  if moving == 0 { "" } else { "{moving.with_noun("source", "sources")} would move. " }
+fn Removal.what_moves(self) -> Text? {
+  moving = index.moves(records.index, Index.after(records.archive, @change)).size
+  if moving == 0 { none } else { "{moving.with_noun("source", "sources")} would move." }
 }
 
 // `noun` names the kind of record, and `removal` is none for one that's new. `is_changed` says
-// whether closing would lose any typing. `preview` is for a form that draws its own.
+// whether closing would lose any typing. `on.saved` comes just before the form closes.
 pub view Editor(
   heading: Str,
   noun: Str,
   outcome: Outcome,
   is_changed: Bool,
-  removal: Change?,
+  removal: Removal?,
   has_wide_preview: Bool = false,
+  on.saved,
   on.close,
   children: view(),
-  preview: view(),
+  preview: view() = view() {
+    if outcome is :ready(change) { <Moves change={change}/> }
+  },
 ) {
   var seen = records.archive
 
@@ -61,7 +49,7 @@ pub view Editor(
 
     :ready(change) = outcome else return
     if await records.apply_form(change, @seen, "The {noun} is saved.") {
-      follow(change)
+      await on.saved()
       await on.close()
     }
   }
@@ -72,26 +60,27 @@ pub view Editor(
     if await leaving.may_close(is_changed) { await on.close() }
   }
 
-  action remove(change: Change) {
+  action remove(asked: Removal) {
     skip if running
 
     loop {
-      effect = effect_of(change)
+      going = asked.what_goes()
+      effect = going else asked.what_moves()
       if not await dialog.confirm(
         "Remove this {noun}?",
-        detail: "{effect}You can undo this.",
+        detail: "{effect.map(it => "{it} ") else ""}You can undo this.",
         accept: "Yes, remove it",
         is_destructive: true,
       ) {
         return
       }
 
-      // Another tab may have added entries or decisions since they were counted.
-      if change is not :remove_directory(_) or effect == effect_of(change) { break }
+      // A yes covers only the losses that it was told of, and another tab may have added to them.
+      if going == asked.what_goes() { break }
     }
 
-    if records.apply(change, "The {noun} is removed.") {
-      follow(change)
+    if records.apply(asked.change, "The {noun} is removed.") {
+      if asked.exit is some(exit) { router.replace(exit) }
       await on.close()
     }
   }
@@ -103,17 +92,14 @@ pub view Editor(
         <div class="part">children()</div>
         <aside class="part slip">
           preview()
-          match outcome {
-            :ready(:add_entries(_, _)) => {}
-            :ready(:add_source(address, details)) => <Arrival item={Source { address, details }}/>
-            :ready(change) => <Moves change={change}/>
-            :unfinished(problem) => <p class="problem" role="status">{problem.message}</p>
+          if outcome is :unfinished(problem) {
+            <p class="problem" role="status">{problem.message}</p>
           }
         </aside>
       </div>
       <footer>
-        if removal is some(change) {
-          <button type="button" class="ghost danger remove" on.click={remove(change)}>
+        if removal is some(asked) {
+          <button type="button" class="ghost danger remove" on.click={remove(asked)}>
             "Remove"
           </button>
         }

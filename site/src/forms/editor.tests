@@ -132,3 +132,16 @@ test "removing a building takes one yes, even if another tab has since given it 
   tab.click("Yes, remove it")
   expect tab.address() == "/streets" and visit.whereabouts(other) == ["Unplaced"]
 }
+
+test "saving a new record goes to its screen, without asking about what was typed" {
+  set_time_limit(120s)
+  tab = visit.hamlet_at("/sources/11")
+  tab.set_allowed(:dialogs, false)
+  tab.click("Add a similar source")
+  tab.type("Title", "Another dray")
+  tab.click("Save")
+  expect tab.address() == "/sources/16" and tab.count(css("dialog")) == 0
+  visit.add_directory(tab, "Kemp's", "1902")
+  expect tab.address() == "/directories/17" and tab.count(css("dialog")) == 0
+  expect tab.browser_messages() == []
+}

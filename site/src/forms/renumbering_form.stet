@@ -1,11 +1,10 @@
 import ../parts/elevation { Elevation }
 import ../parts/fields { DateField }
 import ../records
-import ../rules/archive { Change }
 import ../rules/naming
 import ../rules/town { BuildingId }
 import ./draft
-import ./editor { Editor }
+import ./editor { Editor, Removal }
 import ./renumbering_draft { RenumberingDraft }
 
 pub view RenumberingForm(initial: RenumberingDraft, on.close) {
@@ -20,7 +19,7 @@ pub view RenumberingForm(initial: RenumberingDraft, on.close) {
     noun="renumbering"
     outcome={@outcome}
     is_changed={@typed != initial}
-    removal={initial.id.map(id => Change.remove_renumbering(id))}
+    removal={initial.id.map(id => Removal { change: :remove_renumbering(id) })}
     on.close={on.close()}
   >
     <div class="particulars">

@@ -6,7 +6,9 @@ import ../rules/source { Details, Kind, Source, SourceId }
 import ../rules/years { Year }
 import ./draft { Problem }
 
-// An entry has its `directory_date`, which isn't read again, since its form can't reword that.
+// An entry has its `directory_date` so that `finish`, which can't see the records, needn't read the
+// date's words. They may now be refused, and an entry's form can't reword them. It doesn't matter
+// if this goes out of date, since the archive gives an entry its directory's date as it's saved.
 pub data SourceDraft {
   id: SourceId? = none,
   address: Text = "",

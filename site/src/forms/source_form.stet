@@ -1,14 +1,16 @@
+import router
 import ../parts/fields { DateField, FacadeFields }
+import ../parts/moves { Arrival, Moves }
 import ../parts/rows { BorrowedWords }
 import ../records
-import ../rules/archive { Change }
 import ../rules/borrowing { Borrowed }
 import ../rules/source { Kind, Source, SourceId }
 import ./draft
-import ./editor { Editor }
+import ./editor { Editor, Removal }
 import ./source_draft { SourceDraft }
 
-// Returns the source that's being edited, if it's a directory's entry.
+// Returns the source that's being edited, if it's a directory's entry. The form shows this, and not
+// the draft's `directory_date`, since another tab may correct the directory while it's open.
 fn entry_for(id: SourceId?) -> Source? {
   item = try records.archive.sources.get(try id)
   if item.origin is none { none } else { item }
@@ -18,13 +20,15 @@ pub view SourceForm(initial: SourceDraft, on.close) {
   var typed = initial
   live is_new = initial.id is none
   live entry = entry_for(initial.id)
+  live outcome = draft.outcome_of(() => @typed.finish(records.this_year))
 
   <Editor
     heading={if @is_new { "Add a source" } else { "Edit the source" }}
     noun="source"
-    outcome={draft.outcome_of(() => @typed.finish(records.this_year))}
+    outcome={@outcome}
     is_changed={@typed != initial}
-    removal={initial.id.map(id => Change.remove_source(id))}
+    removal={initial.id.map(id => Removal { change: :remove_source(id), exit: "/sources" })}
+    on.saved={if @is_new { router.push("/sources/{records.newest_id()}") }}
     on.close={on.close()}
   >
     <div class="fields">
@@ -83,6 +87,13 @@ pub view SourceForm(initial: SourceDraft, on.close) {
     </label>
     if @typed.has_sketch {
       <FacadeFields value={edit @typed.sketch} is_print={true}/>
+    }
+    view preview() {
+      match @outcome {
+        :ready(:add_source(address, details)) => <Arrival item={Source { address, details }}/>
+        :ready(change) => <Moves change={change}/>
+        :unfinished(_) => {}
+      }
     }
   </Editor>
 }

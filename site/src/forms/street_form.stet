@@ -1,17 +1,20 @@
 import icons { Icon }
 import ../parts/fields { DateField }
 import ../records
-import ../rules/archive { Change }
 import ../rules/plan { Way }
 import ../rules/town { StreetId }
 import ./draft
-import ./editor { Editor }
+import ./editor { Editor, Removal }
 import ./street_draft { RenamingDraft, StreetDraft }
 
 // Only a street with no buildings can be removed.
-fn removal_of(street: StreetId?) -> Change? {
+fn removal_of(street: StreetId?) -> Removal? {
   id = try street
-  if records.town.buildings_on(id).is_empty() { :remove_street(id) } else { none }
+  if records.town.buildings_on(id).is_empty() {
+    Removal { change: :remove_street(id) }
+  } else {
+    none
+  }
 }
 
 pub view StreetForm(initial: StreetDraft, on.close) {
