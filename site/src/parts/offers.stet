@@ -3,35 +3,18 @@ import fields
 import extra/data_table { column }
 import ../records
 import ../rules/alike
-import ../rules/borrowing { Borrowed }
 import ../rules/fitting { Mark }
 import ../rules/source { SourceId }
 import ../rules/town { BuildingId }
 import ./rows { Written }
 
-pub data Offer {
-  id: Int,
-  title: Text,
-  address: Text,
-  borrowed: Borrowed,
-  read_as: Text,
-  date: Text,
-}
-
+// These aren't searched or sorted, so the table needs only the title that labels each tick box.
+pub data Offer { id: Int, title: Text }
 pub Offer is fields.Fields
 
 pub fn along_with(opened: SourceId) -> List<Offer> {
-  alike.offered(records.archive, records.index, opened).map(id => {
-    item = records.archive.sources[id]
-    Offer {
-      id: Int(id),
-      title: item.details.title,
-      address: item.address,
-      borrowed: item.borrowed(),
-      read_as: item.details.read_as,
-      date: item.details.date.written,
-    }
-  })
+  ids = alike.offered(records.archive, records.index, opened)
+  ids.map(id => Offer { id: Int(id), title: records.archive.sources[id].details.title })
 }
 
 pub fn marks_under(chosen: BuildingId?) -> Map<SourceId, Mark> {
@@ -41,8 +24,8 @@ pub fn marks_under(chosen: BuildingId?) -> Map<SourceId, Mark> {
 
 pub const columns = [
   column("title", "Title", sortable: false, cell_class: "wrap"),
-  column("address", "Address, as written", sortable: false, cell_class: "wrap"),
-  column("date", "Date", sortable: false, width: 120, cell_class: "wrap"),
+  column("address", "Address, as written", sortable: false, cell_class: "wrap", has_data: false),
+  column("date", "Date", sortable: false, width: 120, cell_class: "wrap", has_data: false),
 ]
 
 pub view Offers(table: data_table.table<Offer>, marks: Map<SourceId, Mark>) {
@@ -64,14 +47,17 @@ pub view Offers(table: data_table.table<Offer>, marks: Map<SourceId, Mark>) {
     </div>
     <data_table.Table table={table} label="Others with the same address" class="offers">
       view cell(offer, field) {
+        item = records.archive.sources.get(SourceId(offer.id)) else return
         match field {
           "title" => "{offer.title}"
           "address" => <span>
-            <Written address={offer.address} borrowed={offer.borrowed}/>
-            if not offer.read_as.is_empty() { " " <small>"Read as {offer.read_as}"</small> }
+            <Written address={item.address} borrowed={item.borrowed()}/>
+            if not item.details.read_as.is_empty() {
+              " " <small>"Read as {item.details.read_as}"</small>
+            }
           </span>
           else => <span>
-            "{offer.date}"
+            "{item.details.date.written}"
             if marks.get(SourceId(offer.id)) is some(mark) {
               " " <span class="badge warning">{mark.label}</span>
             }

@@ -1,6 +1,5 @@
 // How a source or a building is shown in a list.
 import icons { Icon }
-import extra/data_table { FilterOption }
 import ../records
 import ../rules/borrowing { Borrowed }
 import ../rules/naming
@@ -18,8 +17,6 @@ pub view Written(address: Str, borrowed: Borrowed) {
 pub view BorrowedWords(borrowed: Borrowed) {
   <span class="borrowed">"borrowed: " <q>{borrowed.words()}</q></span>
 }
-
-pub const status_options = Status.all.map(it => FilterOption { value: it.name, label: it.label })
 
 pub view StatusBadge(status: Status) {
   <span
