@@ -28,8 +28,9 @@ pub view DecisionForm(id: SourceId, item: Source, proposed: BuildingId?, on.clos
   live ticked = @table.selected_rows().map(offer => SourceId(offer.id))
   live choice = @chosen.map(it => BuildingId(it))
   live marks = offers.marks_under(@choice)
-  live too_early = @ticked.count(other => @marks.get(other) == :too_early)
-  live misfits = @ticked.filter(other => @marks.get(other) == :misfit)
+
+  // The ticked sources that have each mark.
+  live marked = Map.of(Mark.all, mark => (mark, @ticked.filter(other => @marks.get(other) == mark)))
   live gone = @ever_offered.size - @offered.count(offer => @ever_offered.has(offer.id))
 
   // Until someone types, the field has the reason that's recorded for the chosen building.
@@ -83,7 +84,7 @@ pub view DecisionForm(id: SourceId, item: Source, proposed: BuildingId?, on.clos
       ticked: @ticked,
       building,
       reason: @reason.trim(),
-      marked: Set.of(@misfits),
+      marked: Set.of(@marked[:misfit]),
     }
 
     change = draft.finish(records.archive, places)
@@ -129,25 +130,8 @@ pub view DecisionForm(id: SourceId, item: Source, proposed: BuildingId?, on.clos
         />
       </label>
       if not @offered.is_empty() { <Offers table={@table} marks={@marks}/> }
-      if @too_early > 0 {
-        <p class="alert warning" role="status">
-          <span>
-            "{@too_early.with_noun("ticked source is", "ticked sources are")} from before this building was built. "
-            <button type="button" class="link" on.click={untick(:too_early)}>
-              "Leave out what’s too early"
-            </button>
-          </span>
-        </p>
-      }
-      if not @misfits.is_empty() {
-        <p class="alert warning" role="status">
-          <span>
-            "{@misfits.size.with_noun("ticked source doesn’t", "ticked sources don’t")} fit this building. "
-            <button type="button" class="link" on.click={untick(:misfit)}>
-              "Leave out what doesn’t fit"
-            </button>
-          </span>
-        </p>
+      for mark in Mark.all {
+        <Warning mark={mark} count={@marked[mark].size} on.leave_out={untick(mark)}/>
       }
       if @gone > 0 {
         <p class="alert" role="status">
@@ -156,10 +140,32 @@ pub view DecisionForm(id: SourceId, item: Source, proposed: BuildingId?, on.clos
       }
       <footer>
         <button type="button" on.click={leave()}>"Cancel"</button>
-        <button class="primary" disabled={@chosen is none or @too_early > 0}>
+        <button class="primary" disabled={@chosen is none or not @marked[:too_early].is_empty()}>
           "Record the decision"
         </button>
       </footer>
     </form>
   </dialog.AlertDialog>
+}
+
+// Says how many of the ticked sources have a mark, if any do.
+view Warning(mark: Mark, count: Int, on.leave_out) {
+  if count == 0 { return }
+
+  (sentence, button) = match mark {
+    :too_early => (
+      "{count.with_noun("ticked source is", "ticked sources are")} from before this building was built.",
+      "Leave out what’s too early",
+    )
+    :misfit => (
+      "{count.with_noun("ticked source doesn’t", "ticked sources don’t")} fit this building.",
+      "Leave out what doesn’t fit",
+    )
+  }
+
+  <p class="alert warning" role="status">
+    <span>
+      "{sentence} " <button type="button" class="link" on.click={on.leave_out()}>{button}</button>
+    </span>
+  </p>
 }
