@@ -53,7 +53,7 @@ view Place(placed: Placement, after: Gazetteer) {
     match placed.doubt {
       none => {}
       some(:set_aside) => <small>" Its decision is set aside."</small>
-      some(:no_longer_fits) => <small>" The address no longer fits."</small>
+      some(:stopped_leading) => <small>" The address no longer fits."</small>
       some(:leads_elsewhere) => <small>" The address now leads to another building."</small>
     }
   </dd>

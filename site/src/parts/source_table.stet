@@ -3,7 +3,7 @@ import fields
 import extra/data_table { Column, DataTable, FilterOption, Query, column }
 import ../records
 import ../rules/borrowing { Borrowed }
-import ../rules/index { Entry }
+import ../rules/index { PlacedSource }
 import ../rules/naming
 import ../rules/placement { Status }
 import ../rules/source { Kind }
@@ -27,12 +27,12 @@ data Line {
 
 Line is fields.Fields
 
-fn lines_of(entries: [Entry]) -> List<Line> {
+fn lines_of(sources: [PlacedSource]) -> List<Line> {
   var lines = List<Line>()
-  for at, entry in entries {
-    item = records.archive.sources[entry.source]
+  for at, placed in sources {
+    item = records.archive.sources[placed.source]
     lines.push(Line {
-      id: Int(entry.source),
+      id: Int(placed.source),
       position: at + 1,
       title: item.details.title,
       shelf_mark: item.details.shelf_mark,
@@ -41,8 +41,8 @@ fn lines_of(entries: [Entry]) -> List<Line> {
       borrowed: item.borrowed(),
       date: item.details.date.written,
       year: item.details.date.span.middle(),
-      buildings: naming.titles(records.index.places, entry.placement.buildings),
-      status: entry.placement.status,
+      buildings: naming.titles(records.index.places, placed.placement.buildings),
+      status: placed.placement.status,
     })
   }
 
@@ -53,12 +53,16 @@ const statuses = Status.all.map(it => FilterOption { value: it.name, label: it.l
 
 pub const buildings_column = column("buildings", "Listed under", cell_class: "wrap")
 pub const status_column = column("status", "Status", options: statuses)
-pub const address_column = column("address", "Address, as written", cell_class: "wrap", also_shows: [
-  "borrowed.repeated", "borrowed.heading",
-])
+
+pub const address_column = column(
+  "address",
+  "Address, as written",
+  cell_class: "wrap",
+  also_shows: ["borrowed.repeated", "borrowed.heading"],
+)
 
 pub view SourceTable(
-  sources: [Entry],
+  sources: [PlacedSource],
   columns: [Column],
   default_sort: Str,
   label: Str,

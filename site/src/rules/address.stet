@@ -19,9 +19,9 @@ pub data Address {
   has_ignored_number: Bool,
 }
 
-// A run of numbers, or of other words, and the mark that comes after it.
-data Phrase { words: List<Text>, mark: Mark? = none }
-type Mark = comma | semicolon
+// A run of numbers, or of other words, and any punctuation that comes after it.
+data Phrase { words: List<Text>, ending: Punctuation? = none }
+type Punctuation = comma | semicolon
 
 // The town's own name is dropped, since it may follow a street's without a comma.
 pub const town_name = "Larkholt"
@@ -37,9 +37,9 @@ pub fn parse(written: Str, streets: Set<Text>) -> Address {
       part = Part { name: phrase.text(), numbers: replace(edit waiting, []) }
       follows_bare_street = streets.has(part.name) and not part.is_numbered()
       parts.push(part)
-    } else if follows_bare_street and phrase.mark is some(mark) {
+    } else if follows_bare_street and phrase.ending is some(ending) {
       parts[parts.size - 1].numbers.append(phrase.numbers())
-      follows_bare_street = mark == :comma  // The list may go on, as in "High Street 10, 12".
+      follows_bare_street = ending == :comma  // The list may go on, as in "High Street 10, 12".
     } else {
       waiting.append(phrase.numbers())
     }
@@ -61,7 +61,7 @@ const nearby_words: List<Text> = [
 
 fn is_in_a_word(byte: u8) -> Bool { byte is 'a'..='z' | '0'..='9' }
 
-// Any mark ends a word here, even one that a name keeps, as in "behind!".
+// Any punctuation ends a word here, even one that a name keeps, as in "behind!".
 pub fn says_nearby(name: Str) -> Bool {
   spaced = name.bytes.map(byte => if is_in_a_word(byte) { byte } else { ' ' })
   spaced.utf8_lossy().words().list().any(word => nearby_words.has(word))
@@ -104,8 +104,8 @@ pub fn is_one_number(number: Str) -> Bool {
   phrases_of(number) is [only] and not only.is_name() and only.numbers() == [only.text()]
 }
 
-// Splits an address at its marks, and wherever numbers meet words. No phrase is empty, and the end
-// counts as a semicolon.
+// Splits an address at its punctuation, and wherever numbers meet words. No phrase is empty, and
+// the end counts as a semicolon.
 fn phrases_of(written: Str) -> List<Phrase> {
   var phrases = List<Phrase>()
   for clause in simplify(written).split(';') {
@@ -118,10 +118,10 @@ fn phrases_of(written: Str) -> List<Phrase> {
         phrases[phrases.size - 1].words.push(word)
       }
 
-      if not words.is_empty() { phrases[phrases.size - 1].mark = :comma }
+      if not words.is_empty() { phrases[phrases.size - 1].ending = :comma }
     }
 
-    if not phrases.is_empty() { phrases[phrases.size - 1].mark = :semicolon }
+    if not phrases.is_empty() { phrases[phrases.size - 1].ending = :semicolon }
   }
 
   phrases
@@ -139,13 +139,13 @@ fn simplify(written: Str) -> Text {
   // "12 1/2" is one house, but "Nos. 1/2" are two.
   for digit in 0..=9 { text = text.replace("{digit} 1/2", "{digit}½") }
   text = text_search.fold(text.replace("½", "half"))
-  for mark in ["'", "’", "‘", "\"", "“", "”", "[", "]"] { text = text.replace(mark, "") }
-  for mark in [".", "#", "?", "\u{a0}"] { text = text.replace(mark, " ") }
-  for mark in ["&", "/"] { text = text.replace(mark, " and ") }
-  for mark in [":", "(", ")", "\n"] { text = text.replace(mark, ",") }
+  for sign in ["'", "’", "‘", "\"", "“", "”", "[", "]"] { text = text.replace(sign, "") }
+  for sign in [".", "#", "?", "\u{a0}"] { text = text.replace(sign, " ") }
+  for sign in ["&", "/"] { text = text.replace(sign, " and ") }
+  for sign in [":", "(", ")", "\n"] { text = text.replace(sign, ",") }
 
   // Folding has made hyphens of the usual dashes.
-  for mark in ["―", "⸺", "⸻"] { text = text.replace(mark, "-") }
+  for sign in ["―", "⸺", "⸻"] { text = text.replace(sign, "-") }
   text.replace(" -", "-").replace("- ", "-")
 }
 

@@ -124,13 +124,13 @@ spec fn is_offered(records: Archive, places: Gazetteer, id: SourceId, other: Sou
 pub fn offered(records: Archive, indexed: Index, id: SourceId) -> List<SourceId> {
   // They're just the others in To decide that could join it, in that order.
   claim result == indexed.undecided()
-    .map(entry => entry.source)
+    .map(placed => placed.source)
     .filter(other => is_offered(records, indexed.places, id, other))
 
   places = indexed.places
   opened = records.sources.get(id) else return []
   reading = opened.reading(places)
-  waiting = indexed.undecided().map(entry => entry.source)
+  waiting = indexed.undecided().map(placed => placed.source)
   key = key_of(places, reading) else {
     prove every other in waiting { not is_offered(records, places, id, other) }
     proof filter_none(waiting, other => is_offered(records, places, id, other))

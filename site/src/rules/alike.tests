@@ -109,7 +109,7 @@ test "a source that has a decision isn't offered, even if that's in doubt or set
     (:remove_building(bell), [Int(hamlet.dray)]),
   )
   records.apply(correction)
-  expect Index.of(records).undecided().any(entry => entry.source == bunting)
+  expect Index.of(records).undecided().any(placed => placed.source == bunting)
   expect offers(records, 16) == waiting
 }
 

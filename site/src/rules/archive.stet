@@ -59,7 +59,7 @@ pub table Refusal | message: Str {
   missing         | "That record is no longer in the index."
   already_entered | "One of those entries is already in the directory, so none was added."
   already_decided | "A source that you ticked has since been decided, so nothing was filed."
-  no_longer_fits  | "A source that you ticked no longer fits that building, so nothing was filed."
+  unmarked_misfit | "A source that you ticked no longer fits that building, so nothing was filed."
   not_yet_built   | "That building wasn't yet built at the date of this source."
   street_in_use   | "A street can't be removed while it has buildings."
   other_street    | "A building can't be moved to another street."
@@ -334,7 +334,7 @@ fn Archive.decide(edit self, id: SourceId, decision: Decision, ticked: Map<Sourc
     if @sources[other].decision is not none { fail Refusal.already_decided }
   }
 
-  if @has_unmarked_misfit(ticked) { fail Refusal.no_longer_fits }
+  if @has_unmarked_misfit(ticked) { fail Refusal.unmarked_misfit }
   file_decisions(edit @sources, ticked)
   @sources[id].decision = decision
 }

@@ -197,7 +197,7 @@ test "a ticked source that doesn't fit is filed only if it was marked" {
   var records = hamlet.filed()
   expect records.apply(
     :decide(bunting, choice(building), all_for(building, [misfit]))
-  ) fails Refusal.no_longer_fits
+  ) fails Refusal.unmarked_misfit
   expect records == hamlet.filed()
 
   records.apply(:decide(bunting, choice(building), all_for(building, [misfit], is_marked: true)))

@@ -41,9 +41,9 @@ fn before_ditto(address: Str) -> Str? {
 }
 
 const figures_and_letters = ascii_set_where(byte => byte is '0'..='9' | 'a'..='z' | 'A'..='Z')
-const closing_marks = ascii_set(`?.,;:-)]'"`)
+const closing_signs = ascii_set(`?.,;:-)]'"`)
 
-// A number takes with it the letters and marks that touch it, as in "12a," or "2?".
+// A number takes with it the letters and punctuation that touch it, as in "12a," or "2?".
 fn after_last_number(address: Str) -> Str {
   for at in reverse 0..address.size {
     if not address[at].is_digit() or (at > 0 and figures_and_letters.has(address[at - 1])) {
@@ -52,7 +52,7 @@ fn after_last_number(address: Str) -> Str {
 
     rest = address[address.bytes.skip(at, figures_and_letters)..]
     after_half = rest.strip_prefix("½") else rest
-    return unicode.trim(after_half[after_half.bytes.skip(0, closing_marks)..])
+    return unicode.trim(after_half[after_half.bytes.skip(0, closing_signs)..])
   }
 
   ""

@@ -5,11 +5,11 @@ import ./years { Span, earliest, latest }
 // How many years either way "about 1900" reaches.
 const circa_margin = 5
 
-// The parts of a period, in order, each between two of its tenths. They overlap, as the words do.
-table Part | from_tenth: Int | to_tenth: Int {
-  early    | 0               | 4
-  mid      | 3               | 7
-  late     | 6               | 10
+// The stages of a period, in order, each between two of its tenths. They overlap, as the words do.
+table Stage | from_tenth: Int | to_tenth: Int {
+  early     | 0               | 4
+  mid       | 3               | 7
+  late      | 6               | 10
 }
 
 // A date in the words that it was given in, and the years that those were taken to mean.
@@ -24,23 +24,23 @@ pub fn parse(written: Str) -> Dating? {
 fn words_of(written: Str) -> List<Text> {
   var text: Text = written.lower_ascii()
   for apostrophe in ["'", "’"] { text = text.replace(apostrophe, "") }
-  for mark in [".", ",", "[", "]", "(", ")"] { text = text.replace(mark, " ") }
+  for sign in [".", ",", "[", "]", "(", ")"] { text = text.replace(sign, " ") }
   for word in ["early", "mid", "late", "pre", "post"] { text = text.replace("{word}-", "{word} ") }
   for dash in ["-", "‐", "‑", "‒", "–", "—", "―", "−"] { text = text.replace(dash, " to ") }
   text = text.replace("/", " / ").replace("?", " ?").replace("c1", "c 1").replace("c2", "c 2")
   words = text.words().list().filter(word => word is not "the" | "in" | "of")
-  with_parts_together(words.map(word => "{word}"))
+  with_stages_together(words.map(word => "{word}"))
 }
 
 fn is_joint(word: Str) -> Bool { word is "to" | "and" | "or" | "/" }
 
-// Drops what joins the parts in "mid to late 1920s", since that's one period and not a range.
-fn with_parts_together(words: [Text]) -> List<Text> {
+// Drops what joins the stages in "mid to late 1920s", since that's one period and not a range.
+fn with_stages_together(words: [Text]) -> List<Text> {
   var kept = List<Text>()
   for word in words {
-    if Part.from_name(word) is not none
+    if Stage.from_name(word) is not none
         and kept.find_last_where(it => not is_joint(it)) is some(at)
-        and Part.from_name(kept[at]) is not none {
+        and Stage.from_name(kept[at]) is not none {
       kept.truncate(at + 1)
     }
 
@@ -62,7 +62,7 @@ fn read_span(words: [Text]) -> Span? {
   }
 }
 
-// Returns the last year that's before a date, and the first that's after it. Part of 1903 is on
+// Returns the last year that's before a date, and the first that's after it. Stage of 1903 is on
 // each side of "June 1903", so that gives 1903 for both.
 fn read_limits(words: [Text]) -> (Int, Int)? {
   year = try read_year(try words.last())
@@ -125,12 +125,12 @@ fn read_numeric_day(words: [Text]) -> Span? {
 }
 
 fn read_period(words: [Text]) -> Span? {
-  at = try words.find_where(word => Part.from_name(word) is none)
+  at = try words.find_where(word => Stage.from_name(word) is none)
   whole = try read_whole_period(words[at..])
-  match words[..at].filter_map(word => Part.from_name(word)) {
+  match words[..at].filter_map(word => Stage.from_name(word)) {
     [] => whole
-    [part] => parts_of(whole, part, part)
-    [from, to] if Int(from) < Int(to) => parts_of(whole, from, to)
+    [stage] => stages_of(whole, stage, stage)
+    [from, to] if Int(from) < Int(to) => stages_of(whole, from, to)
     else => none
   }
 }
@@ -146,8 +146,8 @@ fn read_whole_period(words: [Text]) -> Span? {
   }
 }
 
-// Returns a span's years from the start of one part to the end of another.
-fn parts_of(span: Span, from: Part, to: Part) -> Span? {
+// Returns a span's years from the start of one stage to the end of another.
+fn stages_of(span: Span, from: Stage, to: Stage) -> Span? {
   length = span.last - span.first + 1
   last = span.first + (length * to.to_tenth).ceil_div(10) - 1
   years.between(span.first + length * from.from_tenth / 10, last)

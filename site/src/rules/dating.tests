@@ -162,7 +162,7 @@ test "a date made of two periods is never read so as to rule out either" (one: N
   }
 }
 
-test "two parts of a period span both" {
+test "two stages of a period span both" {
   written = each("mid-late 1920s", "mid to late 1920s", "mid/late 1920s", "mid late 1920s")
   expect reading(written) == "1923–1929"
   expect reading("Early-mid 1920s") == "1920–1926"
@@ -172,7 +172,7 @@ test "two parts of a period span both" {
   expect reading("late 1920s-early 1930s") == "1926–1933"
 }
 
-test "any other run of parts is refused" {
+test "any other run of stages is refused" {
   written = each("Late-early 1920s", "late late 1920s", "early-mid-late 1920s", "mid-late")
   expect reading(written) == "unreadable"
 }
@@ -193,7 +193,7 @@ const joints_of_thirds: List<Text> = [
 
 fn span_of(written: Str) -> Span { parse(written)?.span else panic("{written} is unreadable") }
 
-test "a run of parts has the years of each if it's two in order, and is otherwise refused" (
+test "a run of stages has the years of each if it's two in order, and is otherwise refused" (
   thirds: Thirds,
   decade: Decade,
 ) {

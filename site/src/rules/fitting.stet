@@ -44,23 +44,23 @@ fn mark_of(places: Gazetteer, item: Source, listed: [BuildingId], id: BuildingId
 
 // Returns what a decision's form marks the sources with. `indexed` is the index of `records`.
 pub fn marks(records: Archive, indexed: Index, chosen: BuildingId) -> Map<SourceId, Mark> {
-  claim every entry in indexed.entries {
-    result.get(entry.source)
-      == mark_of(indexed.places, records.sources[entry.source], entry.placement.buildings, chosen)
+  claim every placed in indexed.sources {
+    result.get(placed.source)
+      == mark_of(indexed.places, records.sources[placed.source], placed.placement.buildings, chosen)
   }
 
   var found = Map<SourceId, Mark>()
-  for at, entry in indexed.entries {
-    invariant every done in indexed.entries[..at] {
+  for at, placed in indexed.sources {
+    invariant every done in indexed.sources[..at] {
       found.get(done.source)
         == mark_of(indexed.places, records.sources[done.source], done.placement.buildings, chosen)
     }
 
-    invariant every later in indexed.entries[at..] { not found.has(later.source) }
+    invariant every later in indexed.sources[at..] { not found.has(later.source) }
 
-    item = records.sources[entry.source]
-    if mark_of(indexed.places, item, entry.placement.buildings, chosen) is some(mark) {
-      found[entry.source] = mark
+    item = records.sources[placed.source]
+    if mark_of(indexed.places, item, placed.placement.buildings, chosen) is some(mark) {
+      found[placed.source] = mark
     }
   }
 

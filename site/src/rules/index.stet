@@ -6,79 +6,81 @@ import ./placement { Placement }
 import ./source { SourceId }
 import ./town { BuildingId }
 
-pub data Entry { key source: SourceId, placement: Placement }
+pub data PlacedSource { key source: SourceId, placement: Placement }
 
-// The entries are in order of their sources' dates.
-pub type Index { pub readonly places: Gazetteer, pub readonly entries: List<Entry> }
-  // No source has two entries, so none is counted twice or placed in two ways.
-  claim @entries.all_distinct(entry => entry.source)
+// The sources are in order of date.
+pub type Index { pub readonly places: Gazetteer, pub readonly sources: List<PlacedSource> }
+  // No source is here twice, so none is counted twice or placed in two ways.
+  claim @sources.all_distinct(placed => placed.source)
 
 pub fn Index.of(records: Archive) -> Index {
-  // Every source has an entry, and every entry is placed by the rules.
+  // Every source is in the index, and each is placed by the rules.
   claim result.places.town == records.town
   claim every id, _ in records.sources {
-    any entry in result.entries { entry.source == id }
+    any placed in result.sources { placed.source == id }
   }
 
-  claim every entry in result.entries {
-    records.sources.get(entry.source) is some(found)
-      and entry.placement == placement.place(result.places, found)
+  claim every placed in result.sources {
+    records.sources.get(placed.source) is some(found)
+      and placed.placement == placement.place(result.places, found)
   }
 
-  claim every at in 1..result.entries.size {
-    records.sources[result.entries[at - 1].source].details.date.span.middle()
-      <= records.sources[result.entries[at].source].details.date.span.middle()
+  claim every at in 1..result.sources.size {
+    records.sources[result.sources[at - 1].source].details.date.span.middle()
+      <= records.sources[result.sources[at].source].details.date.span.middle()
   }
 
   places = Gazetteer(records.town)
   ids = records.sources.keys().sorted_by(id => records.sources[id].details.date.span.middle())
-  entries =
-    ids.map(id => Entry { source: id, placement: placement.place(places, records.sources[id]) })
+  sources = ids.map(id => PlacedSource {
+    source: id,
+    placement: placement.place(places, records.sources[id]),
+  })
 
   // The ids are a Map's keys, so they differ. Saying so keeps this proof short.
   prove ids.all_distinct(id => id)
-  prove every at in 0..entries.size { entries[at].source == ids[at] }
+  prove every at in 0..sources.size { sources[at].source == ids[at] }
 
-  Index { places, entries }
+  Index { places, sources }
 }
 
 pub fn Index.placement_of(self, id: SourceId) -> Placement? {
-  claim every placed: Placement {
-    (result == placed) == @entries.has(Entry { source: id, placement: placed })
+  claim every found: Placement {
+    (result == found) == @sources.has(PlacedSource { source: id, placement: found })
   }
 
-  @entries.first_where(entry => entry.source == id)?.placement
+  @sources.first_where(placed => placed.source == id)?.placement
 }
 
 // The sources that are waiting in To decide.
-pub fn Index.undecided(self) -> List<Entry> {
-  claim every entry: Entry {
-    result.has(entry) == (@entries.has(entry) and entry.placement.needs_decision())
+pub fn Index.undecided(self) -> List<PlacedSource> {
+  claim every placed: PlacedSource {
+    result.has(placed) == (@sources.has(placed) and placed.placement.needs_decision())
   }
 
-  claim result.all_distinct(entry => entry.source)
+  claim result.all_distinct(placed => placed.source)
 
-  @entries.filter(entry => entry.placement.needs_decision())
+  @sources.filter(placed => placed.placement.needs_decision())
 }
 
 // A building's sources. Those that someone has decided count as certain.
-pub data Dossier { certain: List<Entry>, possible: List<Entry> }
+pub data Dossier { certain: List<PlacedSource>, possible: List<PlacedSource> }
 
 pub fn Index.dossier(self, id: BuildingId) -> Dossier {
-  claim every entry: Entry {
-    (result.certain.has(entry) or result.possible.has(entry))
-      == (@entries.has(entry) and entry.placement.buildings.has(id))
+  claim every placed: PlacedSource {
+    (result.certain.has(placed) or result.possible.has(placed))
+      == (@sources.has(placed) and placed.placement.buildings.has(id))
   }
 
-  claim every entry in result.certain { entry.placement.status is :certain | :decided }
-  claim every entry in result.possible { entry.placement.status is not :certain | :decided }
-  claim result.certain.all_distinct(entry => entry.source)
-  claim result.possible.all_distinct(entry => entry.source)
+  claim every placed in result.certain { placed.placement.status is :certain | :decided }
+  claim every placed in result.possible { placed.placement.status is not :certain | :decided }
+  claim result.certain.all_distinct(placed => placed.source)
+  claim result.possible.all_distinct(placed => placed.source)
 
-  listed = @entries.filter(entry => entry.placement.buildings.has(id))
+  listed = @sources.filter(placed => placed.placement.buildings.has(id))
   Dossier {
-    certain: listed.filter(entry => entry.placement.is_settled()),
-    possible: listed.filter(entry => not entry.placement.is_settled()),
+    certain: listed.filter(placed => placed.placement.is_settled()),
+    possible: listed.filter(placed => not placed.placement.is_settled()),
   }
 }
 
@@ -88,17 +90,17 @@ pub data Move { key source: SourceId, from: Placement, to: Placement }
 pub fn moves(before: Index, after: Index) -> List<Move> {
   claim every move: Move {
     result.has(move)
-      == (before.entries.has(Entry { source: move.source, placement: move.from })
+      == (before.sources.has(PlacedSource { source: move.source, placement: move.from })
         and after.placement_of(move.source) == move.to
         and move.from != move.to)
   }
 
   claim result.all_distinct(move => move.source)
 
-  before.entries.filter_map(entry => {
-    to = try after.placement_of(entry.source)
-    if to == entry.placement { return none }
-    Move { source: entry.source, from: entry.placement, to }
+  before.sources.filter_map(placed => {
+    to = try after.placement_of(placed.source)
+    if to == placed.placement { return none }
+    Move { source: placed.source, from: placed.placement, to }
   })
 }
 

@@ -32,7 +32,7 @@ test "a decided source stays, but is reported if the correction undermines it" {
   var records = hamlet.filed()
   records.apply(:decide(bunting, Decision { building: bakery, reason: "", fitted: true }, Map()))
   expect moved_by(records, redated("1912"))[0].to
-    == Placement { status: :decided, buildings: [bakery], doubt: :no_longer_fits }
+    == Placement { status: :decided, buildings: [bakery], doubt: :stopped_leading }
 }
 
 test "a change that would be refused moves nothing" {

@@ -77,20 +77,21 @@ pub fn is_street_only(places: Gazetteer, address: Address) -> Bool {
     and not places.listings.any(it => gives_house_name(address, it.keys))
 }
 
-pub fn fits(address: Address, keys: Keys, street_only: Bool) -> Bool {
+// Whether the address gives these keys, by number, by name, or by a street that stands alone.
+pub fn gives_keys(address: Address, keys: Keys, street_only: Bool) -> Bool {
   gives_number(address, keys)
     or gives_house_name(address, keys)
     or (street_only and address.has_name(keys.street))
 }
 
-// Returns the listings that fit the address at some time in the span. A stray name adds every house
-// that has it.
+// Returns the listings that match the address at some time in the span. A stray name adds every
+// house that has it.
 pub fn matches(places: Gazetteer, address: Address, span: Span) -> List<Listing> {
   street_only = is_street_only(places, address)
   strays = stray_names(places, address)
   places.listings.filter(
     it => it.years.overlaps(span)
-      and (fits(address, it.keys, street_only) or strays.has(it.keys.house))
+      and (gives_keys(address, it.keys, street_only) or strays.has(it.keys.house))
   )
 }
 
@@ -98,7 +99,7 @@ pub spec fn could_mean(places: Gazetteer, address: Address, span: Span, id: Buil
   any listing in places.listings {
     listing.building == id
       and listing.years.overlaps(span)
-      and (fits(address, listing.keys, is_street_only(places, address))
+      and (gives_keys(address, listing.keys, is_street_only(places, address))
         or is_stray(places, address, listing.keys.house))
   }
 }
@@ -108,10 +109,10 @@ pub fn candidates(places: Gazetteer, address: Address, span: Span) -> List<Build
   claim every id: BuildingId { result.has(id) == could_mean(places, address, span, id) }
   claim result.all_distinct(id => id)
 
-  fitting = matches(places, address, span)
+  matching = matches(places, address, span)
   var found = List<BuildingId>()
-  for at, listing in fitting {
-    invariant every done in 0..at { found.has(fitting[done].building) }
+  for at, listing in matching {
+    invariant every done in 0..at { found.has(matching[done].building) }
 
     if not found.has(listing.building) { found.push(listing.building) }
   }

@@ -17,7 +17,7 @@ pub table Status | label: Str {
 // Why a decision needs another look, after the records or its source have changed under it.
 pub type Doubt =
   | set_aside        // Its building wasn't yet built, or has left the records, so it doesn't count.
-  | no_longer_fits   // It still counts, but the address has stopped leading to its building.
+  | stopped_leading  // It still counts, but the address has stopped leading to its building.
   | leads_elsewhere  // It overruled the address, which has since come to lead to another building.
 
 pub data Placement { status: Status, buildings: List<BuildingId>, doubt: Doubt? = none }
@@ -93,7 +93,7 @@ pub fn place(places: Gazetteer, source: Source) -> Placement {
   // It's in doubt if it has stopped counting, or if it rested on the address and that no longer
   // leads there.
   claim (result.doubt == :set_aside) == (source.decision is not none and not stands)
-  claim (result.doubt == :no_longer_fits)
+  claim (result.doubt == :stopped_leading)
     == (stands
       and source.decision is some(chosen)
       and chosen.fitted
@@ -122,7 +122,7 @@ pub fn place(places: Gazetteer, source: Source) -> Placement {
 // `meant` has the buildings that the address leads to now.
 fn doubt_about(decision: Decision, meant: [BuildingId]) -> Doubt? {
   if meant.has(decision.building) { return none }
-  if decision.fitted { return :no_longer_fits }
+  if decision.fitted { return :stopped_leading }
   overruled = try decision.led_to
   if meant.all(id => overruled.has(id)) { none } else { :leads_elsewhere }
 }

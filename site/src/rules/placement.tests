@@ -49,7 +49,7 @@ test "a decision for a building that wasn't yet built, or isn't recorded, is set
 
 test "a decision from an older page is doubted only if the address used to support it" {
   source = photo("3 High St", "1890")
-  expect placed(decided(source, bakery, true)).doubt == :no_longer_fits
+  expect placed(decided(source, bakery, true)).doubt == :stopped_leading
   expect placed(decided(source, bakery, true)).needs_decision()
   expect not placed(decided(source, bakery, false)).needs_decision()
 }

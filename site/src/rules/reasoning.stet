@@ -83,7 +83,7 @@ fn why_unplaced(places: Gazetteer, address: Address) -> Text {
   "No street or house in the records goes by that name."
 }
 
-// Returns the listings that fit the address at any time, earliest first.
+// Returns the listings that match the address at any time, earliest first.
 pub fn holders(places: Gazetteer, address: Address) -> List<Listing> {
   lookup.matches(places, address, years.all_time).sorted_by(it => (it.years.first, it.years.last))
 }

@@ -213,12 +213,12 @@ pub proof fn no_number_is_borrowed(places: Gazetteer, source: Source, id: Buildi
           and placed.status == :possible))
   }
 
-  // Take a listing that fits, in the first year that it shares with the source.
-  fitting = lookup.matches(places, source.reading(places), dated)
-  if fitting.first_where(it => it.building == id) is some(listing) {
+  // Take a listing that matches, in the first year that it shares with the source.
+  matching = lookup.matches(places, source.reading(places), dated)
+  if matching.first_where(it => it.building == id) is some(listing) {
     no_address_is_invented(places, listing, max(listing.years.first, dated.first))
 
-    // If it fits by a stray name, that keeps the source from being certain.
+    // If it matches by a stray name, that keeps the source from being certain.
     if lookup.is_stray(places, source.reading(places), listing.keys.house) {
       prove gives_stray_name(places, parts, listing.keys.house)
       prove placed.status == :possible

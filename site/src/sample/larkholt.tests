@@ -6,8 +6,8 @@ import ../rules/town { Town }
 
 fn titles(status: Status) -> List<Text> {
   sample = records()
-  entries = Index.of(sample).entries.filter(entry => entry.placement.status == status)
-  entries.map(entry => sample.sources[entry.source].details.title).sorted()
+  found = Index.of(sample).sources.filter(placed => placed.placement.status == status)
+  found.map(placed => sample.sources[placed.source].details.title).sorted()
 }
 
 test "only the sources that are meant to be puzzles are in doubt" {

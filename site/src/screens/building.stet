@@ -8,7 +8,7 @@ import ../parts/elevation { Elevation }
 import ../parts/rows { BuildingRow, Missing, SourceRow, StatusBadge }
 import ../parts/timeline { Bar, Timeline }
 import ../records
-import ../rules/index { Entry }
+import ../rules/index { PlacedSource }
 import ../rules/lookup
 import ../rules/naming
 import ../rules/town { Building, BuildingId }
@@ -54,7 +54,7 @@ view Pane(id: BuildingId, building: Building) {
       <h2>"Certain sources ({@dossier.certain.size})"</h2>
       <Sources
         building={id}
-        entries={@dossier.certain}
+        sources={@dossier.certain}
         if_none="Nothing is surely about this building yet."
       />
     </section>
@@ -62,7 +62,7 @@ view Pane(id: BuildingId, building: Building) {
       <h2>"Possible sources ({@dossier.possible.size})"</h2>
       <Sources
         building={id}
-        entries={@dossier.possible}
+        sources={@dossier.possible}
         if_none="No other source could be about it."
       />
     </section>
@@ -73,17 +73,17 @@ view Pane(id: BuildingId, building: Building) {
   }
 }
 
-view Sources(building: BuildingId, entries: [Entry], if_none: Str) {
-  if entries.is_empty() {
+view Sources(building: BuildingId, sources: [PlacedSource], if_none: Str) {
+  if sources.is_empty() {
     <p class="muted">{if_none}</p>
     return
   }
 
   <ul class="records">
-    for entry in entries {
-      rivals = entry.placement.buildings.filter(other => other != building)
-      <SourceRow id={entry.source}>
-        if entry.placement.status == :decided { <StatusBadge status={:decided}/> }
+    for placed in sources {
+      rivals = placed.placement.buildings.filter(other => other != building)
+      <SourceRow id={placed.source}>
+        if placed.placement.status == :decided { <StatusBadge status={:decided}/> }
         if not rivals.is_empty() {
           <small>"It could instead be {naming.titles(records.index.places, rivals)}."</small>
         }

@@ -53,7 +53,7 @@ view Catalogue(
     </header>
     <Directories/>
     <SourceTable
-      sources={records.index.entries}
+      sources={records.index.sources}
       columns={columns}
       default_sort="year"
       label="Sources"

@@ -56,7 +56,7 @@ view Book(id: DirectoryId, book: Directory, query: Query, on.query: Query, on.pa
   var editing: DirectoryDraft? = none
 
   // The entries all have one date, so the index has them in the order entered.
-  live entries = records.index.entries.filter(it => records.archive.sources[it.source].is_in(id))
+  live entries = records.index.sources.filter(it => records.archive.sources[it.source].is_in(id))
 
   <title>{book.name}</title>
   <main class="flow">

@@ -150,7 +150,7 @@ view Ruling(decision: Decision, doubt: Doubt?) {
     some(:set_aside) => <p class="alert warning">
       "That decision is set aside, since the records no longer have the building there by this date."
     </p>
-    some(:no_longer_fits) => <p class="alert warning">
+    some(:stopped_leading) => <p class="alert warning">
       "The records have changed since, and the address no longer leads there. Confirm the decision, or withdraw it."
     </p>
     some(:leads_elsewhere) => <p class="alert warning">

@@ -17,13 +17,13 @@ view Undecided() at "/undecided" in Shell {
       <p class="empty">"Nothing is waiting. Every source has its building."</p>
     }
     <ul class="tray">
-      for entry in records.undecided {
-        <SourceRow id={entry.source}>
+      for placed in records.undecided {
+        <SourceRow id={placed.source}>
           <p class="muted">
-            "Listed under {naming.titles(records.index.places, entry.placement.buildings)}."
+            "Listed under {naming.titles(records.index.places, placed.placement.buildings)}."
           </p>
-          if entry.placement.doubt is none {
-            <StatusBadge status={entry.placement.status}/>
+          if placed.placement.doubt is none {
+            <StatusBadge status={placed.placement.status}/>
           } else {
             <span class="badge warning">"Decision in doubt"</span>
           }
