@@ -57,7 +57,7 @@ test "wandering about a directory at random breaks nothing" {
 test "every screen shows an address as it was written, and not as it's read" {
   set_time_limit(120s)
   var archive = Archive()
-  for _, street in hamlet.records().streets { archive.apply(:save_street(none, street)) }
+  for _, street in hamlet.town().streets { archive.apply(:save_street(none, street)) }
   archive.apply(:save_building(none, hamlet.house(hamlet.high_street, "3", "1900s", "Bell")))
   for written in [" 3  hihg ST. ", "_3__hihg_ST._"] {
     var garbled = hamlet.photo(written, "1905")

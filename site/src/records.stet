@@ -9,7 +9,7 @@ import ./rules/years { Year }
 import ./sample/larkholt
 import ./saving
 
-pub const sample = larkholt.records()
+pub const sample = larkholt.archive()
 
 var history = undo.History<Archive>.new(max_steps: 100)
 

@@ -40,8 +40,8 @@ fn downloaded(tab: BrowserTab) -> Archive {
   json.decode<Archive>((tab.downloads().last() else panic("nothing was downloaded")).text())
 }
 
-fn decided_titles(records: Archive) -> List<Text> {
-  records.sources.values().filter(it => it.decision is not none).map(it => it.details.title)
+fn decided_titles(kept: Archive) -> List<Text> {
+  kept.sources.values().filter(it => it.decision is not none).map(it => it.details.title)
 }
 
 // The browser has room again by the end.

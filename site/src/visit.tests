@@ -10,23 +10,23 @@ import ./sample/larkholt
 // Opens the page on the small town of the tests, in place of the sample.
 pub fn hamlet_at(path: Str) -> BrowserTab { archive_at(hamlet.filed(), path) }
 
-pub fn archive_at(records: Archive, path: Str) -> BrowserTab {
+pub fn archive_at(archive: Archive, path: Str) -> BrowserTab {
   tab = test_tabs.open_blank_tab()
-  tab.store(:local, "archive", json.encode(records))
+  tab.store(:local, "archive", json.encode(archive))
   tab.visit(path)
   tab
 }
 
 // Opens the sample town, at one more source that's titled "Pike".
 pub fn sample_source(written: Str, when: Str) -> BrowserTab {
-  var records = larkholt.records()
-  records.apply(:add_source(written, hamlet.photo(written, when, title: "Pike").details))
-  archive_at(records, "/sources/{records.next_id - 1}")
+  var archive = larkholt.archive()
+  archive.apply(:add_source(written, hamlet.photo(written, when, title: "Pike").details))
+  archive_at(archive, "/sources/{archive.next_id - 1}")
 }
 
 // Opens the sample town, at its source that has this title.
 pub fn sample_at(title: Str) -> BrowserTab {
-  sample = larkholt.records()
+  sample = larkholt.archive()
   id = sample.sources.keys().first_where(id => sample.sources[id].details.title == title)
   archive_at(sample, "/sources/{Int(id else panic("the sample has no such source"))}")
 }
@@ -39,7 +39,7 @@ pub const bunting = "Bunting for the fair"
 
 // The sample town, with Kemp's Directory of that date, which has these lines.
 pub fn sample_with_directory(when: Str, lines: [Text]) -> Archive {
-  var made = larkholt.records()
+  var made = larkholt.archive()
   id = DirectoryId(made.next_id)
   made.apply(:save_directory(none, Directory { name: "Kemp's Directory", date: hamlet.date(when) }))
   made.apply(:add_entries(id, paste.new_entries(paste.read(lines.join("\n"), Set()))))

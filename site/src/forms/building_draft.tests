@@ -2,12 +2,12 @@ import ../rules/hamlet
 
 fn verdict(built: Str, demolished: Str, plot: Plot?) -> Text {
   typed = BuildingDraft { street: hamlet.high_street, first_number: "9", built, demolished, plot }
-  _ = typed.finish(hamlet.records(), 2027) catch problem { return problem.message }
+  _ = typed.finish(hamlet.town(), 2027) catch problem { return problem.message }
   "fine"
 }
 
 test "a draft that's left alone gives the same building back" {
-  recorded = hamlet.records()
+  recorded = hamlet.town()
   for id, building in recorded.buildings {
     expect start(id, building).finish(recorded, 2027) == building
   }
@@ -28,12 +28,11 @@ test "a plot takes one building at a time" {
 
 test "a building needs a number or a name, which an address could find" {
   typed = BuildingDraft { street: hamlet.high_street, built: "1900" }
-  finished = BuildingDraft { ..typed, name: " Ivy Cottage " }.finish(hamlet.records(), 2027)
+  finished = BuildingDraft { ..typed, name: " Ivy Cottage " }.finish(hamlet.town(), 2027)
   expect finished.name == "Ivy Cottage" and finished.first_number == ""
 
   (first_number, name) = each((" ", ""), ("12-14", ""), ("", "Ivy Cottage 2"))
-  expect BuildingDraft { ..typed, first_number, name }.finish(
-    hamlet.records(),
-    2027,
-  ) fails Problem { .. }
+  expect BuildingDraft { ..typed, first_number, name }.finish(hamlet.town(), 2027) fails Problem {
+    ..,
+  }
 }

@@ -15,7 +15,7 @@ pub data DecisionDraft {
   marked: Set<SourceId>,
 }
 
-pub fn DecisionDraft.finish(self, records: Archive, places: Gazetteer) -> Change {
+pub fn DecisionDraft.finish(self, archive: Archive, places: Gazetteer) -> Change {
   claim result is :decide(_, decision, others)
     and decision.building == @building
     and decision.reason == @reason
@@ -27,21 +27,21 @@ pub fn DecisionDraft.finish(self, records: Archive, places: Gazetteer) -> Change
   // depends on its own date.
   claim result is :decide(id, decision, others)
     and id == @opened
-    and decision == placement.choose(places, records.sources[id], @building, @reason)
+    and decision == placement.choose(places, archive.sources[id], @building, @reason)
     and (every other: SourceId { others.has(other) == @ticked.has(other) })
     and every other, its_own in others {
-      records.sources.get(other) is some(item)
+      archive.sources.get(other) is some(item)
         and its_own.decision == placement.choose(places, item, @building, @reason)
         and its_own.is_marked == @marked.has(other)
     }
 
   var others = Map<SourceId, Ticked>()
   for id in @ticked {
-    its_own = placement.choose(places, records.sources[id], @building, @reason)
+    its_own = placement.choose(places, archive.sources[id], @building, @reason)
     others[id] = Ticked { decision: its_own, is_marked: @marked.has(id) }
   }
 
-  decision = placement.choose(places, records.sources[@opened], @building, @reason)
+  decision = placement.choose(places, archive.sources[@opened], @building, @reason)
   :decide(@opened, decision, others)
 }
 

@@ -392,7 +392,7 @@ const crowd = "A crowd in the rain"
 
 // The sample town, with three more sources at the number that passed to The Forge in 1903.
 fn with_number_eight() -> Archive {
-  var made = larkholt.records()
+  var made = larkholt.archive()
   for (title, when) in [("Early", "1903"), ("Gap", "1925"), ("Late", "1926-30")] {
     made.apply(:add_source("8 High St", hamlet.photo("", when, title: title).details))
   }
@@ -482,7 +482,7 @@ test "nothing is filed if a ticked source has stopped fitting, until the form ha
 
 test "each mark has its own warning, which leaves out only its own sources" {
   set_time_limit(120s)
-  var start = larkholt.records()
+  var start = larkholt.archive()
   for (title, when) in [("Queue", "1900-30"), ("Hoardings", "1926")] {
     start.apply(:add_source("7 High St", hamlet.photo("", when, title: title).details))
   }

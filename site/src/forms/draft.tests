@@ -12,16 +12,16 @@ import ./street_draft { RenamingDraft, StreetDraft }
 const today: Year = 2027
 
 fn sample_with_readings() -> Archive {
-  var records = larkholt.records()
+  var archive = larkholt.archive()
   var garbled = hamlet.photo(" 7 Hihg St", "c. 1900")
   garbled.details.read_as = "7 High Street"
-  records.apply(:add_source(garbled.address, garbled.details))
-  records
+  archive.apply(:add_source(garbled.address, garbled.details))
+  archive
 }
 
 test "every record comes back from its form as it was" {
-  records = sample_with_readings()
-  town = records.town
+  archive = sample_with_readings()
+  town = archive.town
   for id, street in town.streets {
     expect street_draft.start(id, street).finish(today) == street
   }
@@ -38,7 +38,7 @@ test "every record comes back from its form as it was" {
     expect directory_draft.start(id, book).finish(today) == book
   }
 
-  for id, source in records.sources {
+  for id, source in archive.sources {
     expect source_draft.start(id, source).finish(today) == :revise_source(id, source.details)
   }
 }
@@ -65,7 +65,7 @@ test "a street can't be given a name that no address could find" {
 }
 
 test "a renumbering or a demolition has happened by today, however vague its date" {
-  town = hamlet.records()
+  town = hamlet.town()
   var renumbering = renumbering_draft.start(town, hamlet.high_street, hamlet.odds_and_evens)
   renumbering.date = "after 1900"
   expect renumbering.finish(today).date.span.words() == "1901–2027"

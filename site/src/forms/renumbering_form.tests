@@ -111,7 +111,7 @@ test "a renumbering can be added, and removed again" {
   tab.click("Remove")
   expect tab.is_visible("1 source would move. You can undo this.")
   tab.click("Yes, remove it")
-  expect visit.saved(tab).town == hamlet.records() and not tab.is_visible("Save")
+  expect visit.saved(tab).town == hamlet.town() and not tab.is_visible("Save")
 }
 
 test "following a moved source's link asks before it loses the correction" {

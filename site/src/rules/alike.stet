@@ -112,38 +112,38 @@ fn is_only_nearby(places: Gazetteer, reading: Address) -> Bool {
 }
 
 // Whether it's another source, with no decision at all, and the same address as the opened one.
-spec fn is_offered(records: Archive, places: Gazetteer, id: SourceId, other: SourceId) -> Bool {
+spec fn is_offered(archive: Archive, places: Gazetteer, id: SourceId, other: SourceId) -> Bool {
   other != id
-    and records.sources.get(id) is some(opened)
-    and records.sources.get(other) is some(item)
+    and archive.sources.get(id) is some(opened)
+    and archive.sources.get(other) is some(item)
     and item.decision is none
     and is_same(places, opened.reading(places), item.reading(places))
 }
 
-// Returns the sources that a decision's form offers. `indexed` is the index of `records`.
-pub fn offered(records: Archive, indexed: Index, id: SourceId) -> List<SourceId> {
+// Returns the sources that a decision's form offers. `indexed` is the index of `archive`.
+pub fn offered(archive: Archive, indexed: Index, id: SourceId) -> List<SourceId> {
   // They're just the others in To decide that could join it, in that order.
   claim result == indexed.undecided()
     .map(placed => placed.source)
-    .filter(other => is_offered(records, indexed.places, id, other))
+    .filter(other => is_offered(archive, indexed.places, id, other))
 
   places = indexed.places
-  opened = records.sources.get(id) else return []
+  opened = archive.sources.get(id) else return []
   reading = opened.reading(places)
   waiting = indexed.undecided().map(placed => placed.source)
   key = key_of(places, reading) else {
-    prove every other in waiting { not is_offered(records, places, id, other) }
-    proof filter_none(waiting, other => is_offered(records, places, id, other))
+    prove every other in waiting { not is_offered(archive, places, id, other) }
+    proof filter_none(waiting, other => is_offered(archive, places, id, other))
     return []
   }
 
   var found = List<SourceId>()
   for at, other in waiting {
-    invariant found == waiting[..at].filter(it => is_offered(records, places, id, it))
+    invariant found == waiting[..at].filter(it => is_offered(archive, places, id, it))
 
-    item = records.sources[other]
+    item = archive.sources[other]
     joins = other != id and item.decision is none and has_key(places, item.reading(places), key)
-    prove joins == is_offered(records, places, id, other)
+    prove joins == is_offered(archive, places, id, other)
     if joins { found.push(other) }
   }
 

@@ -3,23 +3,23 @@ import ./hamlet { bell, bunting }
 import ./source { Decision, Details }
 
 fn with_photos(photos: [(Str, Str)]) -> Archive {
-  var records = hamlet.filed()
+  var archive = hamlet.filed()
   for (written, when) in photos {
-    records.apply(:add_source(written, hamlet.photo(written, when).details))
+    archive.apply(:add_source(written, hamlet.photo(written, when).details))
   }
 
-  records
+  archive
 }
 
-fn offers(records: Archive, id: Int) -> List<Int> {
-  offered(records, Index.of(records), SourceId(id)).map(other => Int(other))
+fn offers(archive: Archive, id: Int) -> List<Int> {
+  offered(archive, Index.of(archive), SourceId(id)).map(other => Int(other))
 }
 
 // Nothing stood in 1700, so both are in To decide. Each is offered with the other, or neither is.
 fn are_same(one: Str, other: Str) -> Bool {
-  records = with_photos([(one, "1700"), (other, "1700")])
-  expect offers(records, 16).has(17) == offers(records, 17).has(16)
-  offers(records, 16).has(17)
+  archive = with_photos([(one, "1700"), (other, "1700")])
+  expect offers(archive, 16).has(17) == offers(archive, 17).has(16)
+  offers(archive, 16).has(17)
 }
 
 test "addresses are the same however their names and numbers are written" {
@@ -80,47 +80,47 @@ test "an address that has no name, or is unsure, isn't even the same as its twin
 
 test "a word such as “near” in a recorded name leaves an address sure" {
   written = each("Near Cottage", "Near Cottage, 9 High St")
-  var records = with_photos([(written, "1700"), (written, "1700")])
-  expect offers(records, 16) == []
-  records.apply(:save_building(none, hamlet.house(hamlet.high_street, "9", "1850", "Near Cottage")))
-  expect offers(records, 16) == [17]
+  var archive = with_photos([(written, "1700"), (written, "1700")])
+  expect offers(archive, 16) == []
+  archive.apply(:save_building(none, hamlet.house(hamlet.high_street, "9", "1850", "Near Cottage")))
+  expect offers(archive, 16) == [17]
 }
 
 test "the others in To decide are offered in its order, and those that are Certain aren't" {
-  records = with_photos([
+  archive = with_photos([
     ("3 High St", "c. 1908"),
     ("3 High St", "1903"),
     ("3 High St", "1700"),
     ("3 High St", "1903"),
   ])
-  expect offers(records, 17) == [18, 19, Int(bunting), 16]
-  expect offers(records, Int(hamlet.dray)) == [18, 17, 19, Int(bunting), 16]
-  expect offers(records, 99) == []
+  expect offers(archive, 17) == [18, 19, Int(bunting), 16]
+  expect offers(archive, Int(hamlet.dray)) == [18, 17, 19, Int(bunting), 16]
+  expect offers(archive, 99) == []
 }
 
 test "a source that has a decision isn't offered, even if that's in doubt or set aside" {
-  var records = with_photos([("3 High St", "1903")])
-  expect offers(records, 16) == [Int(bunting)]
-  records.apply(:decide(bunting, Decision { building: bell, reason: "", fitted: true }, Map()))
+  var archive = with_photos([("3 High St", "1903")])
+  expect offers(archive, 16) == [Int(bunting)]
+  archive.apply(:decide(bunting, Decision { building: bell, reason: "", fitted: true }, Map()))
 
   // Without the Bell, the dray is waiting too.
   (correction, waiting): (Change, List<Int>) = each(
     (:save_renumbering(hamlet.odds_and_evens, hamlet.renumbered_in("1899")), []),
     (:remove_building(bell), [Int(hamlet.dray)]),
   )
-  records.apply(correction)
-  expect Index.of(records).undecided().any(placed => placed.source == bunting)
-  expect offers(records, 16) == waiting
+  archive.apply(correction)
+  expect Index.of(archive).undecided().any(placed => placed.source == bunting)
+  expect offers(archive, 16) == waiting
 }
 
 test "“Read as” replaces the written address, with its doubts" {
-  var records = with_photos([("3? Hihg", "1903"), ("3 High St", "1903")])
+  var archive = with_photos([("3? Hihg", "1903"), ("3 High St", "1903")])
   for (id, read_as) in [(16, "3 High Street"), (17, "2 High Street")] {
-    details = Details { ..records.sources[SourceId(id)].details, read_as }
-    records.apply(:revise_source(SourceId(id), details))
+    details = Details { ..archive.sources[SourceId(id)].details, read_as }
+    archive.apply(:revise_source(SourceId(id), details))
   }
 
-  expect offers(records, Int(bunting)) == [16]
+  expect offers(archive, Int(bunting)) == [16]
 }
 
 table Name | written: Str {

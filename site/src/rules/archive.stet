@@ -66,9 +66,9 @@ pub table Refusal | message: Str {
 }
 
 // This isn't a claim on Archive, which would make records that were saved without it unreadable.
-pub spec fn numbers_own_buildings(records: Town) -> Bool {
-  every _, renumbering in records.renumberings {
-    every id, _ in renumbering.numbers { records.buildings.get(id)?.street == renumbering.street }
+pub spec fn numbers_own_buildings(town: Town) -> Bool {
+  every _, renumbering in town.renumberings {
+    every id, _ in renumbering.numbers { town.buildings.get(id)?.street == renumbering.street }
   }
 }
 

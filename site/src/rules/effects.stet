@@ -46,8 +46,8 @@ pub spec fn fits_or_is_marked(before: Archive, id: SourceId, ticked: Ticked) -> 
       and fitting.fits(Gazetteer(before.town), item, ticked.decision.building))
 }
 
-pub spec fn is_entered(records: Archive, id: DirectoryId, entry: PageEntry) -> Bool {
-  any _, item in records.sources { stands_for(item, id, entry) }
+pub spec fn is_entered(archive: Archive, id: DirectoryId, entry: PageEntry) -> Bool {
+  any _, item in archive.sources { stands_for(item, id, entry) }
 }
 
 // Whether a source is in the directory, with the same title, address and borrowed words. The title

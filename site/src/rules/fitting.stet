@@ -42,23 +42,23 @@ fn mark_of(places: Gazetteer, item: Source, listed: [BuildingId], id: BuildingId
   if is_misfit(places, item, listed, id) { :misfit } else { none }
 }
 
-// Returns what a decision's form marks the sources with. `indexed` is the index of `records`.
-pub fn marks(records: Archive, indexed: Index, chosen: BuildingId) -> Map<SourceId, Mark> {
+// Returns what a decision's form marks the sources with. `indexed` is the index of `archive`.
+pub fn marks(archive: Archive, indexed: Index, chosen: BuildingId) -> Map<SourceId, Mark> {
   claim every placed in indexed.sources {
     result.get(placed.source)
-      == mark_of(indexed.places, records.sources[placed.source], placed.placement.buildings, chosen)
+      == mark_of(indexed.places, archive.sources[placed.source], placed.placement.buildings, chosen)
   }
 
   var found = Map<SourceId, Mark>()
   for at, placed in indexed.sources {
     invariant every done in indexed.sources[..at] {
       found.get(done.source)
-        == mark_of(indexed.places, records.sources[done.source], done.placement.buildings, chosen)
+        == mark_of(indexed.places, archive.sources[done.source], done.placement.buildings, chosen)
     }
 
     invariant every later in indexed.sources[at..] { not found.has(later.source) }
 
-    item = records.sources[placed.source]
+    item = archive.sources[placed.source]
     if mark_of(indexed.places, item, placed.placement.buildings, chosen) is some(mark) {
       found[placed.source] = mark
     }
@@ -68,12 +68,12 @@ pub fn marks(records: Archive, indexed: Index, chosen: BuildingId) -> Map<Source
 }
 
 // Only a source with no decision is offered, so only those matter here.
-pub proof fn what_does_not_belong_is_marked(records: Archive, id: SourceId, chosen: BuildingId) {
-  claim if Index.of(records) returns indexed
-      and marks(records, indexed, chosen) returns marked
-      and records.sources.get(id) is some(item)
+pub proof fn what_does_not_belong_is_marked(archive: Archive, id: SourceId, chosen: BuildingId) {
+  claim if Index.of(archive) returns indexed
+      and marks(archive, indexed, chosen) returns marked
+      and archive.sources.get(id) is some(item)
       and item.decision is none
-      and records.town.buildings.get(chosen) is some(building) {
+      and archive.town.buildings.get(chosen) is some(building) {
     marked.get(id)
       == if item.details.date.span.last < building.built.span.first {
         some(Mark.too_early)

@@ -1,13 +1,13 @@
 import ./hamlet { bakery, forge }
 
 fn mark_on(written: Str, when: Str, gone: Str, chosen: BuildingId) -> Mark? {
-  var records = hamlet.filed()
-  var building = copy records.town.buildings[forge]
+  var archive = hamlet.filed()
+  var building = copy archive.town.buildings[forge]
   building.demolished = hamlet.date(gone)
-  records.apply(:save_building(forge, building))
-  id = SourceId(records.next_id)
-  records.apply(:add_source(written, hamlet.photo(written, when).details))
-  marks(records, Index.of(records), chosen).get(id)
+  archive.apply(:save_building(forge, building))
+  id = SourceId(archive.next_id)
+  archive.apply(:add_source(written, hamlet.photo(written, when).details))
+  marks(archive, Index.of(archive), chosen).get(id)
 }
 
 test "a building has surely gone only after the last year in which it could have" {

@@ -48,13 +48,13 @@ pub type Gazetteer {
 
 // Whether a listing pairs one of its street's names with one of its building's own numbers, for
 // just the years in which the two could have gone together.
-pub spec fn is_recorded(listing: Listing, records: Town) -> Bool {
+pub spec fn is_recorded(listing: Listing, town: Town) -> Bool {
   opaque
 
-  building = records.buildings.get(listing.building) else return false
-  street = records.streets.get(building.street) else return false
+  building = town.buildings.get(listing.building) else return false
+  street = town.streets.get(building.street) else return false
   names = street.names()
-  numbers = records.numbers_of(listing.building, building)
+  numbers = town.numbers_of(listing.building, building)
   any name in names {
     listing.street == name.text and has_own_number(listing, building, name.tenure(names), numbers)
   }
@@ -72,13 +72,13 @@ pub spec fn has_own_number(
   }
 }
 
-pub spec fn has_every_address(listings: [Listing], records: Town, id: BuildingId) -> Bool {
+pub spec fn has_every_address(listings: [Listing], town: Town, id: BuildingId) -> Bool {
   opaque
 
-  building = records.buildings.get(id) else return true
-  street = records.streets.get(building.street) else return true
+  building = town.buildings.get(id) else return true
+  street = town.streets.get(building.street) else return true
   names = street.names()
-  numbers = records.numbers_of(id, building)
+  numbers = town.numbers_of(id, building)
   every name in names {
     has_every_number(listings, id, building, name, name.tenure(names), numbers)
   }
@@ -104,32 +104,32 @@ pub spec fn is_within_life(listing: Listing, building: Building) -> Bool {
     and (if building.demolished is some(end) { listing.years.last <= end.span.last } else { true })
 }
 
-pub fn Gazetteer.new(take records: Town) -> Gazetteer {
-  listings = records.buildings.keys().flat_map(id => listings_of(records, id))
+pub fn Gazetteer.new(take town: Town) -> Gazetteer {
+  listings = town.buildings.keys().flat_map(id => listings_of(town, id))
 
   // Stated before the names are gathered, which would otherwise swamp the search for its proof.
-  prove every id, _ in records.buildings { has_every_address(listings, records, id) }
+  prove every id, _ in town.buildings { has_every_address(listings, town, id) }
 
-  street_names = records.streets.values().flat_map(street => street.names())
+  street_names = town.streets.values().flat_map(street => street.names())
   streets = Set.of(street_names.map(name => key_of(name.text)))
-  houses = Set.of(records.buildings.map((_, building) => key_of(building.name)))
-  Gazetteer { town: records, listings, streets, houses }
+  houses = Set.of(town.buildings.map((_, building) => key_of(building.name)))
+  Gazetteer { town, listings, streets, houses }
 }
 
-pub fn listings_of(records: Town, id: BuildingId) -> List<Listing> {
+pub fn listings_of(town: Town, id: BuildingId) -> List<Listing> {
   claim every listing in result {
     listing.building == id
-      and records.buildings.get(id) is some(found)
+      and town.buildings.get(id) is some(found)
       and is_within_life(listing, found)
       and listing.keys == keys_of(found.name, listing.number, listing.street)
   }
 
-  claim every listing in result { is_recorded(listing, records) }
-  claim has_every_address(result, records, id)
+  claim every listing in result { is_recorded(listing, town) }
+  claim has_every_address(result, town, id)
 
-  building = records.buildings.get(id) else return []
-  names = (records.streets.get(building.street) else return []).names()
-  numbers = records.numbers_of(id, building)
+  building = town.buildings.get(id) else return []
+  names = (town.streets.get(building.street) else return []).names()
+  numbers = town.numbers_of(id, building)
   var listings = List<Listing>()
   for at, name in names {
     invariant every listing in listings {
@@ -138,7 +138,7 @@ pub fn listings_of(records: Town, id: BuildingId) -> List<Listing> {
         and listing.keys == keys_of(building.name, listing.number, listing.street)
     }
 
-    invariant every listing in listings { is_recorded(listing, records) }
+    invariant every listing in listings { is_recorded(listing, town) }
     invariant every done in 0..at {
       has_every_number(listings, id, building, names[done], names[done].tenure(names), numbers)
     }

@@ -53,7 +53,7 @@ pub fn renumbered_in(written: Str) -> Renumbering {
   Renumbering { street: high_street, date: date(written), numbers }
 }
 
-pub fn records() -> Town {
+pub fn town() -> Town {
   var made = Town {}
   made.streets[high_street] = renamed("Corn Street", "High Street", "1872")
   made.streets[old_station_road] = renamed("Station Road", "Old Station Road", "1926")
@@ -80,8 +80,8 @@ pub fn records() -> Town {
 // The same town, with five photographs.
 pub fn filed() -> Archive {
   var made = Archive()
-  for _, street in records().streets { made.apply(:save_street(none, street)) }
-  for _, building in records().buildings { made.apply(:save_building(none, building)) }
+  for _, street in town().streets { made.apply(:save_street(none, street)) }
+  for _, building in town().buildings { made.apply(:save_building(none, building)) }
   made.apply(:save_renumbering(none, renumbered_in("1903")))
   photos = [
     photo("3 High St.", "1895", title: "Dray"),

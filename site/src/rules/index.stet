@@ -13,28 +13,28 @@ pub type Index { pub readonly places: Gazetteer, pub readonly sources: List<Plac
   // No source is here twice, so none is counted twice or placed in two ways.
   claim @sources.all_distinct(placed => placed.source)
 
-pub fn Index.of(records: Archive) -> Index {
+pub fn Index.of(archive: Archive) -> Index {
   // Every source is in the index, and each is placed by the rules.
-  claim result.places.town == records.town
-  claim every id, _ in records.sources {
+  claim result.places.town == archive.town
+  claim every id, _ in archive.sources {
     any placed in result.sources { placed.source == id }
   }
 
   claim every placed in result.sources {
-    records.sources.get(placed.source) is some(found)
+    archive.sources.get(placed.source) is some(found)
       and placed.placement == placement.place(result.places, found)
   }
 
   claim every at in 1..result.sources.size {
-    records.sources[result.sources[at - 1].source].details.date.span.middle()
-      <= records.sources[result.sources[at].source].details.date.span.middle()
+    archive.sources[result.sources[at - 1].source].details.date.span.middle()
+      <= archive.sources[result.sources[at].source].details.date.span.middle()
   }
 
-  places = Gazetteer(records.town)
-  ids = records.sources.keys().sorted_by(id => records.sources[id].details.date.span.middle())
+  places = Gazetteer(archive.town)
+  ids = archive.sources.keys().sorted_by(id => archive.sources[id].details.date.span.middle())
   sources = ids.map(id => PlacedSource {
     source: id,
-    placement: placement.place(places, records.sources[id]),
+    placement: placement.place(places, archive.sources[id]),
   })
 
   // The ids are a Map's keys, so they differ. Saying so keeps this proof short.
@@ -105,17 +105,17 @@ pub fn moves(before: Index, after: Index) -> List<Move> {
 }
 
 // Returns the index as a change would leave it. One that would be refused leaves it as it is.
-pub fn Index.after(records: Archive, change: Change) -> Index { Index.of(records.after(change)) }
+pub fn Index.after(archive: Archive, change: Change) -> Index { Index.of(archive.after(change)) }
 
 // A preview shows a source just if saving would place it differently, and shows both places right.
-pub proof fn the_preview_is_what_saving_gives(records: Archive, change: Change, move: Move) {
-  spec saved = records.after(change)
+pub proof fn the_preview_is_what_saving_gives(archive: Archive, change: Change, move: Move) {
+  spec saved = archive.after(change)
 
-  claim if Index.of(records) returns before and Index.after(records, change) returns after {
+  claim if Index.of(archive) returns before and Index.after(archive, change) returns after {
     moves(before, after).has(move)
-      == (records.sources.get(move.source) is some(was)
+      == (archive.sources.get(move.source) is some(was)
         and saved.sources.get(move.source) is some(now)
-        and move.from == placement.place(Gazetteer(records.town), was)
+        and move.from == placement.place(Gazetteer(archive.town), was)
         and move.to == placement.place(Gazetteer(saved.town), now)
         and move.from != move.to)
   }

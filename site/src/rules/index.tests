@@ -29,9 +29,9 @@ test "a correction that crosses no source moves nothing" {
 }
 
 test "a decided source stays, but is reported if the correction undermines it" {
-  var records = hamlet.filed()
-  records.apply(:decide(bunting, Decision { building: bakery, reason: "", fitted: true }, Map()))
-  expect moved_by(records, redated("1912"))[0].to
+  var archive = hamlet.filed()
+  archive.apply(:decide(bunting, Decision { building: bakery, reason: "", fitted: true }, Map()))
+  expect moved_by(archive, redated("1912"))[0].to
     == Placement { status: :decided, buildings: [bakery], doubt: :stopped_leading }
 }
 

@@ -2,7 +2,7 @@ import ./hamlet { bakery, bell, cinema, date, forge, hotel, villa }
 import ./town { Renumbering, RenumberingId, Street, StreetId, Town }
 
 fn meant(written: Str, when: Str) -> List<BuildingId> {
-  places = Gazetteer(hamlet.records())
+  places = Gazetteer(hamlet.town())
   candidates(places, address.parse(written, places.streets), date(when).span)
 }
 
@@ -58,12 +58,12 @@ data Guess { truth: Decade, too_early: Decade, too_late: Decade, door: Door }
 
 // The model picks the year in which each change really came, and replays them in order.
 test "the real history is always among the candidates" (guesses: List<Guess>, asked: Decade) {
-  var records = Town {}, true_door = 1
-  records.streets[StreetId(1)] = Street { first_name: "Mill Lane" }
-  records.buildings[bakery] = hamlet.house(StreetId(1), "1", "1800", "")
+  var town = Town {}, true_door = 1
+  town.streets[StreetId(1)] = Street { first_name: "Mill Lane" }
+  town.buildings[bakery] = hamlet.house(StreetId(1), "1", "1800", "")
   for at, guess in guesses {
     year = 1900 + guess.truth
-    records.renumberings[RenumberingId(at)] = Renumbering {
+    town.renumberings[RenumberingId(at)] = Renumbering {
       street: StreetId(1),
       date: date("{year - guess.too_early} to {year + guess.too_late}"),
       numbers: Map.of_pairs<BuildingId, Text>([(bakery, "{guess.door}")]),
@@ -74,7 +74,7 @@ test "the real history is always among the candidates" (guesses: List<Guess>, as
     if guess.truth <= asked { true_door = guess.door }
   }
 
-  places = Gazetteer(records)
+  places = Gazetteer(town)
   written = address.parse("{true_door} Mill Lane", places.streets)
   expect candidates(places, written, years.only(1900 + asked)) == [bakery]
 }
@@ -112,18 +112,18 @@ fn doors_during(year: Int, changes: [Loose]) -> Set<Int> {
 }
 
 test "a house is meant by just the numbers that some history gives it" (changes: FewChanges) {
-  var records = Town {}
-  records.streets[StreetId(1)] = Street { first_name: "Mill Lane" }
-  records.buildings[bakery] = hamlet.house(StreetId(1), "1", "1800", "")
+  var town = Town {}
+  town.streets[StreetId(1)] = Street { first_name: "Mill Lane" }
+  town.buildings[bakery] = hamlet.house(StreetId(1), "1", "1800", "")
   for at, change in changes {
-    records.renumberings[RenumberingId(at)] = Renumbering {
+    town.renumberings[RenumberingId(at)] = Renumbering {
       street: StreetId(1),
       date: date("{1900 + min(change.from, change.to)} to {1900 + max(change.from, change.to)}"),
       numbers: Map.of_pairs<BuildingId, Text>([(bakery, "{change.door}")]),
     }
   }
 
-  places = Gazetteer(records)
+  places = Gazetteer(town)
   for year in -1..=4 {
     doors = doors_during(year, changes)
     for door in 1..=3 {
@@ -135,10 +135,10 @@ test "a house is meant by just the numbers that some history gives it" (changes:
 }
 
 test "a namesake has had the same number in a street of the same name" {
-  var records = hamlet.records()
-  expect namesakes(Gazetteer(records), hotel).map(it => it.building) == [villa]
+  var town = hamlet.town()
+  expect namesakes(Gazetteer(town), hotel).map(it => it.building) == [villa]
 
   // Having no number isn't sharing one.
-  for id in [forge, cinema] { records.buildings[id].first_number = "" }
-  expect namesakes(Gazetteer(records), forge).is_empty()
+  for id in [forge, cinema] { town.buildings[id].first_number = "" }
+  expect namesakes(Gazetteer(town), forge).is_empty()
 }

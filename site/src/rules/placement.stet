@@ -16,21 +16,21 @@ pub table Status | label: Str {
 
 // Why a decision needs another look, after the records or its source have changed under it.
 pub type Doubt =
-  | set_aside        // Its building wasn't yet built, or has left the records, so it doesn't count.
+  | set_aside        // Its building wasn't yet built, or has left the archive, so it doesn't count.
   | stopped_leading  // It still counts, but the address has stopped leading to its building.
   | leads_elsewhere  // It overruled the address, which has since come to lead to another building.
 
 pub data Placement { status: Status, buildings: List<BuildingId>, doubt: Doubt? = none }
 
 // Whether the building could have been built by the end of the span.
-pub fn could_be_built(records: Town, id: BuildingId, span: Span) -> Bool {
-  records.buildings.get(id) is some(building) and building.built.span.first <= span.last
+pub fn could_be_built(town: Town, id: BuildingId, span: Span) -> Bool {
+  town.buildings.get(id) is some(building) and building.built.span.first <= span.last
 }
 
 // Whether someone has chosen a building, which is recorded and could have been built by then.
-pub spec fn has_standing_decision(records: Town, source: Source) -> Bool {
+pub spec fn has_standing_decision(town: Town, source: Source) -> Bool {
   source.decision is some(chosen)
-    and records.buildings.get(chosen.building) is some(building)
+    and town.buildings.get(chosen.building) is some(building)
     and building.built.span.first <= source.details.date.span.last
 }
 

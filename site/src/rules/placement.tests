@@ -1,7 +1,7 @@
 import ./hamlet { bakery, bell, cinema, photo, villa }
 import ./source { Decision }
 
-fn placed(source: Source) -> Placement { place(Gazetteer(hamlet.records()), source) }
+fn placed(source: Source) -> Placement { place(Gazetteer(hamlet.town()), source) }
 
 fn decided(take source: Source, building: BuildingId, fitted: Bool) -> Source {
   Source { ..source, decision: Decision { building, reason: "", fitted } }
@@ -56,7 +56,7 @@ test "a decision from an older page is doubted only if the address used to suppo
 
 test "a choice that overruled the address is doubted only by a building that's new to it" {
   var source = photo("3 High St", "1900s")
-  source.decision = choose(Gazetteer(hamlet.records()), source, villa, "")
+  source.decision = choose(Gazetteer(hamlet.town()), source, villa, "")
   for reading in ["", "2 High St", "Hihg St", "3 High St & 1 Gallows Lane", "4 High St, Villa"] {
     source.details.read_as = reading
     expect (reading, placed(source).doubt) == (reading, none)
@@ -81,10 +81,10 @@ test "a word for nearby counts before any number, even one that's otherwise igno
 }
 
 test "a word for nearby doesn't count as part of a recorded name" {
-  var records = hamlet.records()
-  records.streets[hamlet.high_street].first_name = "Near Street"
-  records.buildings[bell].name = "The Next Bell"
-  places = Gazetteer(records)
+  var town = hamlet.town()
+  town.streets[hamlet.high_street].first_name = "Near Street"
+  town.buildings[bell].name = "The Next Bell"
+  places = Gazetteer(town)
   for written in ["Near St 3", "3 Near St, Flat 2", "Next Bell, 3 Near St", "Next Bell Flat 2"] {
     expect (written, place(places, photo(written, "1860")).status) == (written, :certain)
     expect place(places, photo("Near, {written}", "1860"))

@@ -144,13 +144,13 @@ pub data Door { number: Text, street: Text }
 
 // Whether the loose dates could have fallen so that a building stood in `year`, with this number,
 // in a street of this name. It reads the librarian's records, and not the gazetteer.
-pub spec fn could_have_had(records: Town, id: BuildingId, door: Door, year: Year) -> Bool {
+pub spec fn could_have_had(town: Town, id: BuildingId, door: Door, year: Year) -> Bool {
   opaque
 
-  building = records.buildings.get(id) else return false
-  street = records.streets.get(building.street) else return false
+  building = town.buildings.get(id) else return false
+  street = town.streets.get(building.street) else return false
   names = street.names()
-  numbers = records.numbers_of(id, building)
+  numbers = town.numbers_of(id, building)
   building.could_stand_in(year)
     and (any at, name in names {
       name.text == door.street and could_be_in_use(names, at, year)

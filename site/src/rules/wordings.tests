@@ -140,9 +140,9 @@ fn meant_by(mentions: [Mention], year: Int) -> Placement {
 }
 
 fn hamlet_with_pound_lane() -> Gazetteer {
-  var records = hamlet.records()
-  records.streets[StreetId(99)] = Street { first_name: "Pound Lane" }
-  Gazetteer(records)
+  var town = hamlet.town()
+  town.streets[StreetId(99)] = Street { first_name: "Pound Lane" }
+  Gazetteer(town)
 }
 
 fn expect_as_meant(places: Gazetteer, mentions: [Mention], when: When) {

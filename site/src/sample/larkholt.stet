@@ -4,7 +4,7 @@ import ../rules/facade { Facade }
 import ../rules/source { Details, Kind, Source }
 import ./streets { date, front }
 
-pub fn records() -> Archive {
+pub fn archive() -> Archive {
   var made = Archive()
   streets.lay_out(edit made)
   for at, it in photographs() + papers() + directories() {

@@ -5,7 +5,7 @@ import ../rules/placement { Status }
 import ../rules/town { Town }
 
 fn titles(status: Status) -> List<Text> {
-  sample = records()
+  sample = archive()
   found = Index.of(sample).sources.filter(placed => placed.placement.status == status)
   found.map(placed => sample.sources[placed.source].details.title).sorted()
 }
@@ -20,7 +20,7 @@ test "only the sources that are meant to be puzzles are in doubt" {
 }
 
 test "every building is on the map" {
-  town = records().town
+  town = archive().town
   for _, building in town.buildings {
     expect town.streets[building.street].way is some(way)
       and building.plot is some(plot)
@@ -29,7 +29,7 @@ test "every building is on the map" {
 }
 
 // Where a directory's entry would be listed, as in "Possible: Rose Cottage, The Forge".
-fn listed(written: Str, when: Str) -> Text { listed_in(records().town, written, when) }
+fn listed(written: Str, when: Str) -> Text { listed_in(archive().town, written, when) }
 
 fn listed_in(recorded: Town, written: Str, when: Str) -> Text {
   places = Gazetteer(recorded)
@@ -128,7 +128,7 @@ test "a house is possible by its name, whatever comes after it" {
 }
 
 test "a house's own street tells it from another of the same name" {
-  var recorded = records().town
+  var recorded = archive().town
   expect listed_in(recorded, "Rose Cottage, Mill Lane", "1900") == "Certain: Rose Cottage"
 
   places = Gazetteer(recorded)

@@ -45,10 +45,10 @@ fn street(way: Way, first_name: Str, renamed: [(Str, Str)]) -> Street {
   }
 }
 
-fn add(edit records: Archive, road: Street, houses: [House], renumberings: [(Str, Str)] = []) {
-  id = StreetId(records.next_id)
-  records.apply(:save_street(none, road))
-  first_building = records.next_id
+fn add(edit archive: Archive, road: Street, houses: [House], renumberings: [(Str, Str)] = []) {
+  id = StreetId(archive.next_id)
+  archive.apply(:save_street(none, road))
+  first_building = archive.next_id
   for it in houses {
     building = Building {
       street: id,
@@ -61,7 +61,7 @@ fn add(edit records: Archive, road: Street, houses: [House], renumberings: [(Str
       plot: it.plot,
     }
 
-    records.apply(:save_building(none, building))
+    archive.apply(:save_building(none, building))
   }
 
   for round, (when, note) in renumberings {
@@ -72,7 +72,7 @@ fn add(edit records: Archive, road: Street, houses: [House], renumberings: [(Str
       if number != "-" { numbers[BuildingId(first_building + at)] = number }
     }
 
-    records.apply(:save_renumbering(none, Renumbering {
+    archive.apply(:save_renumbering(none, Renumbering {
       street: id,
       date: date(when),
       numbers,
@@ -81,16 +81,16 @@ fn add(edit records: Archive, road: Street, houses: [House], renumberings: [(Str
   }
 }
 
-pub fn lay_out(edit records: Archive) {
-  add_high_street(edit records)
-  add_mill_lane(edit records)
-  add_old_station_road(edit records)
-  add_station_road(edit records)
-  add_jellicoe_street(edit records)
-  add_church_walk(edit records)
+pub fn lay_out(edit archive: Archive) {
+  add_high_street(edit archive)
+  add_mill_lane(edit archive)
+  add_old_station_road(edit archive)
+  add_station_road(edit archive)
+  add_jellicoe_street(edit archive)
+  add_church_walk(edit archive)
 }
 
-fn add_high_street(edit records: Archive) {
+fn add_high_street(edit archive: Archive) {
   houses = [
     house(0, "1", "c. 1790", front(:cottage, :limewash, 1)),
     house(2, "2 3", "1840", front(:shop, :stone, 2), note: "A saddler's, and later a cycle shop."),
@@ -120,10 +120,10 @@ fn add_high_street(edit records: Archive) {
   note = "From up one side and down the other, to odds and evens. The date is from Alderman Fry's "
     + "memoirs, but the council minutes, just back from the binder, say 1908."
   road = street(:market, "Corn Street", [("High Street", "1872")])
-  add(edit records, road, houses, renumberings: [("1903", note)])
+  add(edit archive, road, houses, renumberings: [("1903", note)])
 }
 
-fn add_mill_lane(edit records: Archive) {
+fn add_mill_lane(edit archive: Archive) {
   houses = [
     house(0, "1 - 8", "1788", front(:works, :brick, 3), name: "Lark Mill"),
     house(1, "2 - 7", "c. 1800", front(:house, :stone, 2), name: "Mill House"),
@@ -138,10 +138,10 @@ fn add_mill_lane(edit records: Archive) {
     ("1923–25", "Moved up by one, to make room for a new house. Known only from the rate books."),
     ("1958", "Turned about at the Post Office's request, to run from the town to the river."),
   ]
-  add(edit records, street(:mill, "Mill Lane", []), houses, renumberings: renumberings)
+  add(edit archive, street(:mill, "Mill Lane", []), houses, renumberings: renumberings)
 }
 
-fn add_old_station_road(edit records: Archive) {
+fn add_old_station_road(edit archive: Archive) {
   houses = [
     house(0, "1", "c. 1830", front(:cottage, :stone, 2)),
     house(1, "2", "1864", front(:shop, :brick, 2)),
@@ -152,10 +152,10 @@ fn add_old_station_road(edit records: Archive) {
     house(7, "8", "1865", front(:works, :brick, 2), name: "The Maltings", gone: "1971"),
   ]
   road = street(:halt, "Hog Lane", [("Station Road", "1862"), ("Old Station Road", "1926")])
-  add(edit records, road, houses)
+  add(edit archive, road, houses)
 }
 
-fn add_station_road(edit records: Archive) {
+fn add_station_road(edit archive: Archive) {
   houses = [
     house(0, "1", "before 1800", front(:cottage, :limewash, 1), name: "Toll Cottage"),
     house(1, "2", "1897", front(:villa, :stone, 2), name: "Jubilee Villa"),
@@ -165,10 +165,10 @@ fn add_station_road(edit records: Archive) {
     house(5, "6", "the 1960s", front(:modern, :brick, 1)),
     house(7, "8", "1988", front(:modern, :stone, 2)),
   ]
-  add(edit records, street(:east, "Gallows Lane", [("Station Road", "1926")]), houses)
+  add(edit archive, street(:east, "Gallows Lane", [("Station Road", "1926")]), houses)
 }
 
-fn add_jellicoe_street(edit records: Archive) {
+fn add_jellicoe_street(edit archive: Archive) {
   houses = [
     house(6, "1", "1825", front(:house, :stone, 3)),
     house(7, "2", "1825", front(:house, :limewash, 3)),
@@ -178,15 +178,15 @@ fn add_jellicoe_street(edit records: Archive) {
     house(3, "6", "1902", front(:hall, :stone, 1), name: "Free Library", note: "You are here."),
     house(0, "7", "c. 1780", front(:inn, :stone, 2), name: "The Ferryman"),
   ]
-  add(edit records, street(:bridge, "Hanover Street", [("Jellicoe Street", "1917")]), houses)
+  add(edit archive, street(:bridge, "Hanover Street", [("Jellicoe Street", "1917")]), houses)
 }
 
-fn add_church_walk(edit records: Archive) {
+fn add_church_walk(edit archive: Archive) {
   houses = [
     house(0, "1", "1702", front(:cottage, :brick, 1), name: "The Almshouses"),
     house(1, "2", "18th century", front(:cottage, :limewash, 2)),
     house(2, "3", "early Victorian", front(:house, :stone, 2)),
     house(5, "4", "1848", front(:villa, :stone, 3), name: "The Vicarage"),
   ]
-  add(edit records, street(:church, "Church Walk", []), houses)
+  add(edit archive, street(:church, "Church Walk", []), houses)
 }

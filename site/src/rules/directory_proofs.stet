@@ -66,18 +66,18 @@ pub proof fn a_pasted_line_stays_entered(before: Archive, change: Change, id: So
 // An entry is placed as an ordinary source is that has the directory's date, and the entry's full
 // wording for its address. They need only have the same reading and decision, if they have any.
 pub proof fn an_entry_is_placed_as_a_single_source(
-  records: Archive,
+  archive: Archive,
   places: Gazetteer,
   id: SourceId,
   single: Source,
 ) {
-  require records.sources.has(id)
+  require archive.sources.has(id)
 
-  spec entry = records.sources[id]
+  spec entry = archive.sources[id]
 
   require entry.origin is some(origin)
     and single.address == borrowing.full_wording(entry.address, origin.borrowed)
-    and single.details.date == records.directories[origin.directory].date
+    and single.details.date == archive.directories[origin.directory].date
   require single.origin is none
   require single.details.read_as == entry.details.read_as and single.decision == entry.decision
 
