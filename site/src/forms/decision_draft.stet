@@ -16,6 +16,8 @@ pub data DecisionDraft {
 }
 
 pub fn DecisionDraft.finish(self, archive: Archive, places: Gazetteer) -> Change {
+  // This follows from the next claim, but `recording_files_just_what_was_ticked` isn't proved
+  // without it.
   claim result is :decide(_, decision, others)
     and decision.building == @building
     and decision.reason == @reason

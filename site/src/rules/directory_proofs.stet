@@ -1,4 +1,4 @@
-// What must hold of a directory, from the pasted page to the saved records and their index.
+// Proofs of what must hold of a directory, from the pasted page to the saved records and their index.
 import ./archive { Archive, Change }
 import ./borrowing
 import ./directory { DirectoryId, PageEntry }

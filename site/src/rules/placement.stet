@@ -56,34 +56,16 @@ pub fn place(places: Gazetteer, source: Source) -> Placement {
     }
   }
 
-  // It's then as sure as Find would be of the same address and date.
+  // It then has Find's answer for the same address and date. So `place_by_address` has the whole
+  // rule for when a source is certain.
   claim if not stands {
-    result.status == place_by_address(places, source.reading(places), dated).status
+    answer = place_by_address(places, source.reading(places), dated)
+    result.status == answer.status and result.buildings == answer.buildings
   }
 
   // It's under no building twice, and it's called unplaced just if it's under none.
   claim result.buildings.all_distinct(id => id)
   claim (result.status == :unplaced) == result.buildings.is_empty()
-
-  // It's only called certain under one building, which was surely built before the source's date,
-  // and surely hadn't gone by the end of it.
-  claim if result.status == :certain {
-    result.buildings.size == 1
-      and places.town.buildings.get(result.buildings[0]) is some(building)
-      and building.built.span.last < dated.first
-      and if building.demolished is some(end) { dated.last < end.span.first }
-  }
-
-  // A street alone is never certain.
-  claim if result.status == :certain { picks_out_a_house(places, source.reading(places)) }
-
-  // Nor is it certain if it has a number for a name that no street or house has ever had.
-  claim if result.status == :certain { is_recognised(places, source.reading(places)) }
-
-  // Nor under a building in one street, when the address gives only others.
-  claim if result.status == :certain {
-    is_in_a_street_given(places, source.reading(places), result.buildings[0])
-  }
 
   // A decision holds for as long as its building could have been there.
   claim if stands and source.decision is some(chosen) {
