@@ -20,7 +20,7 @@ pub data Address {
 }
 
 // A run of numbers, or of other words, and any punctuation that comes after it.
-data Phrase { words: List<Text>, ending: Punctuation? = none }
+data Phrase { is_name: Bool, words: List<Text> = [], ending: Punctuation? = none }
 type Punctuation = comma | semicolon
 
 // The town's own name is dropped, since it may follow a street's without a comma.
@@ -31,9 +31,13 @@ pub const town_name = "Larkholt"
 pub fn parse(written: Str, streets: Set<Text>) -> Address {
   claim if written.has('?') { result.has_question_mark }
 
+  // Recording a decision reads addresses, so directory_proofs.stet needs the reading to return.
+  claim never panics
+  claim terminates
+
   var parts = List<Part>(), waiting = List<Text>(), follows_bare_street = false
   for phrase in phrases_of(written) {
-    if phrase.is_name() {
+    if phrase.is_name {
       part = Part { name: phrase.text(), numbers: replace(edit waiting, []) }
       follows_bare_street = streets.has(part.name) and not part.is_numbered()
       parts.push(part)
@@ -96,12 +100,12 @@ pub fn key_of(name: Str) -> Text { phrases_of(name).map(phrase => phrase.text())
 // Whether this would be read as one name, and as the same one after a number. A street or a house
 // can't be found by any other kind.
 pub fn is_one_name(name: Str) -> Bool {
-  phrases_of(name) is [only] and only.is_name() and key_of("1 {name}") == "1 {only.text()}"
+  phrases_of(name) is [only] and only.is_name and key_of("1 {name}") == "1 {only.text()}"
 }
 
 // Whether this would be read as one house number, such as 12 or 12a.
 pub fn is_one_number(number: Str) -> Bool {
-  phrases_of(number) is [only] and not only.is_name() and only.numbers() == [only.text()]
+  phrases_of(number) is [only] and not only.is_name and only.numbers() == [only.text()]
 }
 
 // Splits an address at its punctuation, and wherever numbers meet words. No phrase is empty, and
@@ -112,7 +116,7 @@ fn phrases_of(written: Str) -> List<Phrase> {
     for words in stretches_of(clause) {
       for at, word in words {
         if at == 0 or is_number(word) != is_number(words[at - 1]) {
-          phrases.push(Phrase { words: [] })
+          phrases.push(Phrase { is_name: not is_number(word) })
         }
 
         phrases[phrases.size - 1].words.push(word)
@@ -126,8 +130,6 @@ fn phrases_of(written: Str) -> List<Phrase> {
 
   phrases
 }
-
-fn Phrase.is_name(self) -> Bool { not is_number(@words[0]) }
 
 fn Phrase.text(self) -> Text { @words.join(" ") }
 

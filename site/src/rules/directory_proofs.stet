@@ -1,4 +1,4 @@
-// Proofs of what must hold of a directory, from the pasted page to the saved records and their index.
+// Proofs about a directory, from the pasted page to the saved records and their index.
 import ./archive { Archive, Change }
 import ./borrowing
 import ./directory { DirectoryId, PageEntry }
@@ -16,32 +16,27 @@ pub proof fn no_entry_is_lost_or_doubled(before: Archive, id: DirectoryId, page:
   spec shown = paste.read(page, before.entered(id))
   spec fresh = paste.new_entries(shown)
   spec change = Change.add_entries(id, fresh)
+  spec after = before.after(change)
 
   claim effects.is_allowed(before, change)
-  claim if before.after(change) returns after {
-    every content in shown {
-      if content.entry() is some(entry) { effects.is_entered(after, id, entry) }
-    }
+  claim every content in shown {
+    if content.entry() is some(entry) { effects.is_entered(after, id, entry) }
   }
 
-  claim if before.after(change) returns after {
-    every content in paste.read(page, after.entered(id)) { content is not :new_entry(_) }
-  }
+  claim every content in paste.read(page, after.entered(id)) { content is not :new_entry(_) }
 
   prove effects.is_allowed(before, change)
 
-  if before.after(change) returns after {
-    // What it had is still there, and each new entry is under its own id.
-    prove every other, item in before.sources { after.sources.get(other) == item }
+  // What it had is still there, and each new entry is under its own id.
+  prove every other, item in before.sources { after.sources.get(other) == item }
 
-    prove every at, entry in fresh { effects.is_entered(after, id, entry) } by {
-      prove after.sources.get(SourceId(before.next_id + at))
-        == source.from_entry(id, before.directories[id], entry)
-    }
+  prove every at, entry in fresh { effects.is_entered(after, id, entry) } by {
+    prove after.sources.get(SourceId(before.next_id + at))
+      == source.from_entry(id, before.directories[id], entry)
+  }
 
-    prove every entry: PageEntry {
-      if paste.read_alone(page).has(:new_entry(entry)) { effects.is_entered(after, id, entry) }
-    }
+  prove every entry: PageEntry {
+    if paste.read_alone(page).has(:new_entry(entry)) { effects.is_entered(after, id, entry) }
   }
 }
 
@@ -53,9 +48,8 @@ pub proof fn a_pasted_line_stays_entered(before: Archive, change: Change, id: So
 
   claim if item.origin is some(origin)
       and change != :remove_source(id)
-      and change != :remove_directory(origin.directory)
-      and before.after(change) returns after {
-    effects.is_entered(after, origin.directory, PageEntry {
+      and change != :remove_directory(origin.directory) {
+    effects.is_entered(before.after(change), origin.directory, PageEntry {
       title: origin.pasted_title,
       address: item.address,
       borrowed: origin.borrowed,

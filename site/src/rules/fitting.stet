@@ -25,9 +25,11 @@ pub spec fn fits(places: Gazetteer, item: Source, id: BuildingId) -> Bool {
 
 // `listed` has the buildings that the source's address leads to.
 pub fn is_misfit(places: Gazetteer, item: Source, listed: [BuildingId], id: BuildingId) -> Bool {
-  claim if (every other: BuildingId {
-    listed.has(other) == placement.leads_to(places, item, other)
-  }) {
+  // Asking that the reading returns only rules out running out of memory.
+  claim if item.reading(places) returns _
+      and (every other: BuildingId {
+        listed.has(other) == placement.leads_to(places, item, other)
+      }) {
     result == not fits(places, item, id)
   }
 

@@ -201,6 +201,11 @@ pub proof fn no_number_is_borrowed(places: Gazetteer, source: Source, id: Buildi
 
   require placed.status != :decided and placed.buildings.has(id)
 
+  // This only rules out running out of memory.
+  require every it in places.listings {
+    gazetteer.keys_of(places.town.buildings[it.building].name, it.number, it.street) returns _
+  }
+
   claim any door: Door, keys: Keys, year: Year {
     dated.has(year)
       and could_have_had(places.town, id, door, year)
@@ -222,7 +227,26 @@ pub proof fn no_number_is_borrowed(places: Gazetteer, source: Source, id: Buildi
     if lookup.is_stray(places, source.reading(places), listing.keys.house) {
       prove gives_stray_name(places, parts, listing.keys.house)
       prove placed.status == :possible
+    } else {
+      prove lookup.gives_keys(
+        source.reading(places),
+        listing.keys,
+        lookup.is_street_only(places, source.reading(places)),
+      )
+      prove gives_number(parts, listing.keys)
+        or gives_name(parts, listing.keys)
+        or (has_name(parts, listing.keys.street)
+          and is_vague(places, parts)
+          and placed.status == :possible)
     }
+
+    door = Door { number: listing.number, street: listing.street }
+    year = max(listing.years.first, dated.first)
+    prove gazetteer.keys_of(places.town.buildings[id].name, door.number, door.street) returns _
+    prove dated.has(year)
+      and could_have_had(places.town, id, door, year)
+      and listing.keys
+        == gazetteer.keys_of(places.town.buildings[id].name, door.number, door.street)
   }
 }
 
