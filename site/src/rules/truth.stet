@@ -122,8 +122,10 @@ pub proof fn no_name_is_overruled(places: Gazetteer, source: Source, named: Buil
     every id in placed.buildings { key_of(places.town.buildings[id].name) == name }
   }
 
-  // The name is a recorded one, so a certain building has a listing under it.
+  // The name is a recorded one.
   prove places.houses.has(name)
+
+  // So a certain building has a listing under it.
   if placed.status == :certain { prove lookup.is_called(places, placed.buildings[0], name) }
 }
 
@@ -186,6 +188,7 @@ pub proof fn no_address_is_invented(places: Gazetteer, listing: Listing, year: Y
   prove every at, number in numbers {
     if number.tenure(numbers).has(year) { could_be_in_use(numbers, at, year) }
   } by {
+    // It's the same lemma as for a name.
     succession.tenure_is_no_wider(numbers, at, year)
   }
 }
@@ -221,7 +224,9 @@ pub proof fn no_number_is_borrowed(places: Gazetteer, source: Source, id: Buildi
   // Take a listing that matches, in the first year that it shares with the source.
   matching = lookup.matches(places, source.reading(places), dated)
   if matching.first_where(it => it.building == id) is some(listing) {
-    no_address_is_invented(places, listing, max(listing.years.first, dated.first))
+    door = Door { number: listing.number, street: listing.street }
+    year = max(listing.years.first, dated.first)
+    no_address_is_invented(places, listing, year)
 
     // If it matches by a stray name, that keeps the source from being certain.
     if lookup.is_stray(places, source.reading(places), listing.keys.house) {
@@ -240,8 +245,7 @@ pub proof fn no_number_is_borrowed(places: Gazetteer, source: Source, id: Buildi
           and placed.status == :possible)
     }
 
-    door = Door { number: listing.number, street: listing.street }
-    year = max(listing.years.first, dated.first)
+    // Its door, its keys and that year are the ones that the claim asks for.
     prove gazetteer.keys_of(places.town.buildings[id].name, door.number, door.street) returns _
     prove dated.has(year)
       and could_have_had(places.town, id, door, year)
