@@ -138,3 +138,35 @@ test "a notice about unsaved work stays in view, however far the page is scrolle
   (bar, notice) = (tab.bounding_box(css(".shell > header")), tab.bounding_box(css(".alert")))
   expect (notice.y - (bar.y + bar.height)).abs() <= 1.0
 }
+
+test "the example in README.md runs as it's shown" {
+  set_time_limit(120s)
+  tab = open_tab("/")
+  answer = css("#answer .badge, #answer .title")
+  tab.type("Address", "7 High Street")
+  tab.type("When", "1900")
+  expect tab.texts(answer) == ["Certain", "The Blue Boar"]
+  tab.type("When", "the 1900s")
+  expect tab.texts(answer) == ["Possible", "7 High Street", "The Blue Boar"]
+
+  for button in ["To decide (10)", visit.bunting, "It’s this one: The Blue Boar"] {
+    tab.click(button)
+  }
+
+  tab.type("How do you know?", "The inn sign")
+  tab.click("Record the decision")
+  expect visit.whereabouts(tab) == ["Decided", "The Blue Boar"] and tab.is_visible("To decide (9)")
+
+  tab.click("Streets")
+  tab.click("Correct the renumbering of High Street, 1903")
+  tab.type("When", "1908")
+  expect tab.texts(css("aside h3, aside .title, .move dd")) == [
+    "2 sources would move",
+    "The hunt meets on Boxing Day", "today’s 7 High Street Certain", "The Blue Boar Certain",
+    "The bread van", "today’s 3 High Street Certain", "today’s 5 High Street Certain",
+  ]
+  tab.click("Save")
+  tab.click("The Blue Boar")
+  certain = tab.texts(css("#certain .title"))
+  expect certain.has(visit.bunting) and certain.has("The hunt meets on Boxing Day")
+}
