@@ -19,9 +19,9 @@ It opens on a sample town. If the records have been changed, Backup in the top b
 
 1. **Find an address.** In Find, type "7 High Street" under Address, and "1900" under When. The answer is Certain, and it's The Blue Boar, which is number 13 today. Change When to "the 1900s". The answer is now Possible under both today's 7 High Street and The Blue Boar, since the street was renumbered in 1903.
 2. **Decide a source.** Open "To decide (10)", and then "Bunting for the fair", which has that same address and date. Its picture shows an inn, so press "It’s this one" under The Blue Boar. Type "The inn sign" under "How do you know?", and press "Record the decision". The source is now Decided, and 9 are left to decide.
-3. **Correct a renumbering.** Open Streets, and press Correct beside High Street's renumbering of 1903. Change When to "1908". The form says that 2 sources would move. "The hunt meets on Boxing Day" goes from today's 7 High Street to The Blue Boar, and "The bread van" from today's 3 High Street to number 5. Press Save, and then open The Blue Boar from the row of houses. The hunt and the bunting are both among its certain sources.
+3. **Correct a renumbering.** Open Streets, and press Correct beside High Street's renumbering of 1903. Change When to "1908". The form says that 2 sources would move. "The hunt meets on Boxing Day" goes from today's 7 High Street to The Blue Boar, and "The bread van" from today's 3 High Street to number 5. Press Save, and then number 13 in High Street's row of houses, which opens The Blue Boar. The hunt and the bunting are both among its certain sources.
 
-A building's pane also has its addresses over time, its possible sources, and the other buildings that have had one of its addresses. The map's slider shows the names, numbers and buildings of each year since 1800. Sources lists every source and directory, and is where new ones are added. The top bar has Undo and Redo.
+A building's pane also has its addresses over time, its possible sources, and the other buildings that have had one of its addresses. The map's slider shows the names, numbers and buildings of each year since 1800. Sources lists every source and directory, and is where new ones are added. Streets is where names, buildings and renumberings are kept. The top bar has Undo and Redo.
 
 ## What is proved, in brief
 
@@ -209,25 +209,23 @@ Backup downloads the records, or replaces them all with a copy, the sample or an
 
 ## The proofs in full
 
-The files are in site/src/rules, unless a folder is given. A proof says what a change does to the records that it's given, and not that those are the newest. Undo, Redo and opening a backup replace all the records, so what's proved of a change doesn't cover them, and they can take away a source or a decision. The proofs are about calls that return, so they don't rule out a panic. Reading an address is the exception, and is proved to end without one (address.stet).
+The files are in site/src/rules, unless a folder is given. A proof says what a change does to the records that it's given, and not that those are the newest. Undo, Redo and opening a backup replace all the records, so what's proved of a change doesn't cover them, and they can take away a source or a decision. The proofs are about calls that return, so they don't rule out a panic. Splitting an address into names and numbers is the exception, and is proved to end without one (address.stet). Each item below is proved, apart from what it says is only tested.
 
-| Topic | Proved | Only tested |
-|-|-|-|
-| Written addresses | A new source's address is passed on and stored untouched. No change alters it, or an entry's borrowed words or directory (forms/source_draft.stet, archive.stet). | |
-| Reading | A "?" is noticed in the text itself, and the full wording loses none (truth.stet, borrowing.stet). | The rest of reading dates and addresses, including which spellings are one name. Which words an entry borrows, and putting its full wording together. |
-| Which buildings | Unless a decision counts, a source is once under each building that it could mean, and under no other. The addresses searched are just those that the records give. Nothing is under a building that wasn't yet built (placement.stet, gazetteer.stet). | The explanations. |
-| The true building | It's among those, however the loose dates really fell, if the records are right and the source gives its street and number of the time, its name or just its street. Each listed building could have stood at that address in one of the source's years. None is listed by a number that was read for another name (truth.stet). | |
-| Certain | An answer is Certain exactly when the six conditions hold, and Unplaced exactly when it has no building (placement.stet). By the buildings' own records, a source that names a house is never Certain under a building without that name (truth.stet). | Finding words such as "opposite". |
-| Decisions | The rules under [Decisions](#decisions). So if the records alone would be certain of another house, either the source is in To decide, or the address already led to that house when the choice was made (archive.stet, placement.stet, index.stet, truth.stet). | |
-| Deciding in one go | Which sources are offered, in what order, and which get each mark (alike.stet, fitting.stet). Recording files the opened and ticked sources or none, and changes nothing else. Each gets the decision that it would have got alone, by its own date and the records that the form had. It's refused just when a source or the building has gone, the building wasn't yet built at one's date, or a ticked source has a decision or is an unmarked misfit, by the records that it's filed in (forms/decision_draft.stet, archive.stet). | That the form draws the marks, and passes on its own marks and ticks. Its counts, leaving sources out, and the one step for Undo. |
-| Pasting | Only a blank line is passed over, and one with a tab or a bar is an entry or a problem. An entry's title and address are the two sides of its own line. Each entry that the directory lacks is new just once, and no other is. When a page can be saved, and that just its new entries are stored, as they were read. Pasting it again finds nothing new, and a line stays entered through any correction until its entry is removed (paste.stet, forms/page_draft.stet, archive.stet, directory_proofs.stet). | What counts as a problem or a heading. The entries' order, the totals, and that the preview draws those same entries. |
-| Entries | Every change leaves an entry with its directory's date and shelf mark. It's placed as a single source with that date and its full wording would be, given the same "Read as" and decision (archive.stet, directory_proofs.stet). | |
-| A building's pane | The index has each source once, in order of date. A building's certain list has just its Certain and Decided sources, and its possible list has the rest, with none twice (index.stet). | |
-| Previews | A source is listed exactly when the change would place it differently, with the right place at each end. Saving gives the records that were previewed, if no other tab has changed them (index.stet, archive.stet). | A new source's preview, and the counts that Remove gives. |
-| Changes | Just when a change is refused, that a refusal changes nothing, and what every record is afterwards. No change reuses an id, moves a building to another street, or gives it a number from another street's renumbering (archive.stet, effects.stet). | |
-| Forms | They pass on what was typed for a source's date and reading, a directory's date, when a building was built, and a renumbering's date and numbers (forms/). | The rest of the forms, that each screen and field passes the right things to the rules, and asking before work is lost. |
-| Undo and backups | The records that they're handed come back unaltered, and used ids stay used (archive.stet). | That they're handed the right ones, and downloading and opening a backup. |
-| Saving | The page saves only by a change, Undo, Redo, replacing all the records or discarding unreadable ones. Those last two need a yes first, and each save comes after a check for other tabs' saves has passed. These rest on Stet's experimental model of a page (site/src/app.stet). | That check itself, which records count as unreadable, and that only those are discarded. |
+- **Written addresses.** A new source's address is passed on and stored untouched. No change alters it, or an entry's borrowed words or directory (forms/source_draft.stet, archive.stet).
+- **Reading.** A "?" is noticed in the text itself, and an entry's full wording loses none (truth.stet, borrowing.stet). The rest of reading dates and addresses is only tested, including which spellings are one name, finding words such as "opposite", which words an entry borrows and putting its full wording together.
+- **Which buildings.** Unless a decision counts, a source is once under each building that it could mean, and under no other. The addresses that are searched are just those that the records give. Nothing is under a building that wasn't yet built (placement.stet, gazetteer.stet). The explanations are only tested.
+- **The true building** is among those, however the loose dates really fell. That needs the records to be right, and the source to give the building's street and number of the time, its name, or just its street. Each listed building could have stood at that address in one of the source's years, and none is listed by a number that was read for another name (truth.stet).
+- **Certain.** An answer is Certain exactly when the six conditions hold, and Unplaced exactly when it has no building (placement.stet). By the buildings' own records, a source that names a recorded house is never Certain under a building without that name (truth.stet).
+- **Decisions** follow [their rules](#decisions). So if the records alone would be certain of another house, either the source is in To decide, or the address already led to that house when the choice was made (archive.stet, placement.stet, index.stet, truth.stet).
+- **Deciding in one go.** The offers, their order and their marks follow the rules (alike.stet, fitting.stet). Recording files the opened and ticked sources or none, and changes nothing else. Each gets the decision that it would have got alone, by its own date and the records that the form had. Going by the records that they're filed in, it's refused just when a source or the building has gone, the building wasn't yet built at one's date, or a ticked source has a decision, or doesn't fit and wasn't marked (forms/decision_draft.stet, archive.stet). That the form draws the marks and passes on its own marks and ticks is only tested. So are its counts, leaving sources out and the one step for Undo.
+- **Pasting.** Only a blank line is passed over, and one with a tab or "|" is an entry or a problem. An entry's title and address are the two sides of its own line. Each entry that the directory lacks is new just once, and no other is. A page can be saved just when the rules say, and only its new entries are stored, as they were read. Pasting it again finds nothing new, and a line stays entered through any correction until its entry is removed (paste.stet, forms/page_draft.stet, archive.stet, directory_proofs.stet). What counts as a problem or a heading is only tested. So are the entries' order, the totals, and that the preview draws those same entries.
+- **An entry** has its directory's date and shelf mark after every change. It's placed as a single source with that date and its full wording would be, given the same "Read as" and decision (archive.stet, directory_proofs.stet).
+- **The index** has each source once, in order of date. A building's certain list has just its Certain and Decided sources, and its possible list has the rest, with none twice (index.stet).
+- **A preview** lists a source exactly when the change would place it differently, with the right place at each end. Saving gives the records that were previewed, if no other tab has changed them (index.stet, archive.stet). A new source's preview, and the counts that Remove gives, are only tested.
+- **A change** is refused just when effects.stet says, and then changes nothing. Otherwise it leaves every record as that file says. No change reuses an id, moves a building to another street, or gives it a number from another street's renumbering (archive.stet).
+- **The forms** pass on what was typed for a source's date and reading, a directory's date, when a building was built, and a renumbering's date and numbers (forms/). The rest of them is only tested. So is asking before work is lost, and that each screen and field passes the right things to the rules.
+- **Undo, Redo and opening a backup** bring back the records that they're handed unaltered, and used ids stay used (archive.stet). That they're handed the right ones is only tested, and so is downloading and opening a backup.
+- **Saving.** The page saves only by a change, Undo, Redo, replacing all the records or discarding unreadable ones. Those last two need a yes first, and each save comes after a check for other tabs' saves has passed. These claims rest on Stet's experimental model of a page (site/src/app.stet). The check itself is only tested, and so are which records count as unreadable and that only those are discarded.
 
 ## For the next programmer
 
